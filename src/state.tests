@@ -1,0 +1,25 @@
+// These tests break each rule in `State.rules` on purpose. The routes never do, so nothing else
+// would notice if a rule were weakened or removed.
+
+// Returns whether the rules allow this edit, starting from a State that has the template /0.
+fn is_allowed(make_edit: fn(edit State)) -> Bool {
+  var before = State {}
+  add_template(edit before, 0)
+  var after = copy before, tx = saved_state.fake_tx("sam", Moment.epoch())
+  make_edit(edit after)
+  saved_state.run_rules(before, after, edit tx)
+  tx.broken_rule is none
+}
+
+fn add_template(edit state: State, number: Int) {
+  state.templates.put("/{number}", Template.parse("/{number}") else panic("that's a template"))
+}
+
+test "a template is never changed or removed" {
+  expect not is_allowed(state => state.templates.remove("/0"))
+}
+
+test "there are at most 5,000 templates" {
+  expect is_allowed(state => for i in 1..5000 { add_template(edit state, i) })
+  expect not is_allowed(state => for i in 1..5001 { add_template(edit state, i) })
+}

@@ -1,0 +1,96 @@
+// Path templates, such as /invoices/{id}, and which of them a call's path belongs to.
+
+pub const max_path_size = 2000
+
+const reserved = ascii_set("\{}?#%* ")
+const path_ends = ascii_set("?#")
+
+pub type Segment = literal(Text) | parameter
+
+// `text` is the template as staff first wrote it.
+pub data Template { text: Text, segments: List<Segment> }
+
+// Returns none unless the text starts with a slash, and each segment is a name or a whole {name}.
+pub fn Template.parse(text: Str) -> Template? {
+  if not text.starts_with("/") or text.size > max_path_size { return none }
+  var segments = List<Segment>()
+  for part in text.split('/') {
+    if not part.is_empty() { segments.push(try parse_segment(part)) }
+  }
+
+  Template { text, segments }
+}
+
+fn parse_segment(part: Str) -> Segment? {
+  if part.strip_prefix("\{")?.strip_suffix("}") is some(name) {
+    return if is_plain_name(name) { :parameter } else { none }
+  }
+
+  if is_plain_name(part) { :literal(part) } else { none }
+}
+
+// Other notations, such as :id and *, are refused, since as literals they'd silently match nothing.
+fn is_plain_name(name: Str) -> Bool {
+  not name.is_empty()
+    and not name.starts_with(":")
+    and name.find_in(reserved) is none
+    and not name.chars.any(char => char.is_unsafe_to_print())
+}
+
+// What identifies a template. It leaves out the parameters' names, so /a/{id} and /a/{key} are one.
+pub fn Template.shape(self) -> Text {
+  parts = @segments.map(segment => match segment {
+    :literal(name) => copy name
+    :parameter => "\{}"
+  })
+
+  "/" + parts.join("/")
+}
+
+// A call's path, without its query or its fragment.
+pub fn without_query(path: Str) -> Str { path[..path.find_in(path_ends) else path.size] }
+
+// A path's segments, decoded. One with a broken escape stays as it is, and can fill a parameter.
+pub fn segments_of(path: Str) -> List<Text> {
+  var segments = List<Text>()
+  for part in without_query(path).split('/') {
+    if not part.is_empty() { segments.push(part.percent_decode() else copy part) }
+  }
+
+  segments
+}
+
+pub fn Template.matches(self, path: [Text]) -> Bool {
+  claim result
+    == (@segments.size == path.size and every at, segment in @segments {
+      if segment is :literal(name) { name == path[at] }
+    })
+
+  if @segments.size != path.size { return false }
+  for at, segment in @segments {
+    if segment is :literal(name) and name != path[at] { return false }
+  }
+
+  true
+}
+
+// Of two templates that match a path, the first to have a literal against a parameter wins.
+fn Template.wins_over(self, other: Template) -> Bool {
+  @segments.map(segment => segment is :literal(_))
+    > other.segments.map(segment => segment is :literal(_))
+}
+
+// Returns the position of the most specific template that matches the path.
+pub fn best_match(templates: [Template], path: [Text]) -> Size? {
+  claim (result is none) == every template in templates { not template.matches(path) }
+  claim if result is some(at) { at < templates.size and templates[at].matches(path) }
+
+  var best: Size? = none
+  for at, template in templates {
+    if not template.matches(path) { continue }
+    if best is some(earlier) and not template.wins_over(templates[earlier]) { continue }
+    best = at
+  }
+
+  best
+}
