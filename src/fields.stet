@@ -1,0 +1,56 @@
+// Fields, written as names joined by dots, such as contact.address.city. The empty field stands for
+// a whole template, so every field is nested under it.
+
+pub const whole = ""
+
+const max_size = 500
+const max_depth = 16
+
+// Returns a field in its one spelling, or none if it's malformed or over the limits. A list's items
+// share their fields, so lines[0].amount and lines[].amount are lines.amount. Anything else in
+// brackets is a name, so filter[status] is filter.status.
+pub fn parse(text: Str) -> Text? {
+  if text.size > max_size or text.chars.any(char => char.is_unsafe_to_print()) { return none }
+  var names = List<Str>()
+  for part in text.split('.') {
+    if part.is_empty() { return none }
+    for at, piece in part.split('[').list() {
+      name = if at == 0 { piece } else { try piece.strip_suffix("]") }
+      if name.has(']') { return none }
+      is_position = at > 0 and (name == "*" or name.bytes.all(byte => byte.is_digit()))
+      if not name.is_empty() and not is_position { names.push(name) }
+    }
+  }
+
+  if 1 <= names.size <= max_depth { names.join(".") } else { none }
+}
+
+// Whether `inner` is `outer` or is nested under it.
+pub fn covers(outer: Str, inner: Str) -> Bool {
+  claim result == (outer == "" or inner == outer or inner.bytes.starts_with(outer.bytes + ['.']))
+
+  outer == whole or inner == outer or (inner.starts_with(outer) and inner.get(outer.size) == '.')
+}
+
+// What's nested under a nested field is covered too, however deep it is.
+pub proof fn covers_every_depth(outer: Str, middle: Str, inner: Str) {
+  require covers(outer, middle), covers(middle, inner)
+  claim covers(outer, inner)
+}
+
+// The field that this one is directly under.
+pub fn parent(field: Str) -> Str? {
+  if field == whole { return none }
+  field[..field.find_last('.') else 0]
+}
+
+// The field itself and all that it's nested under, ending with the whole template.
+pub fn lineage(field: Str) -> List<Text> {
+  var found: List<Text> = [field], current = field
+  while parent(current) is some(outer) {
+    found.push(outer)
+    current = outer
+  }
+
+  found
+}

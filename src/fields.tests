@@ -1,0 +1,31 @@
+test "a list's items share their fields" {
+  text = each("lines.amount", "lines[].amount", "lines[12].amount", "lines[*][0].amount")
+  expect parse(text) == "lines.amount"
+}
+
+expect parse("filter[status]") == "filter.status"
+expect parse("[0].id") == "id"
+expect parse("boxes.7") == "boxes.7"
+
+test "a malformed field is refused" {
+  expect parse(each("", ".", "a.", ".a", "a..b", "a[", "a]", "a[0]b", "[]", "a\nb")) is none
+}
+
+expect parse("a".repeat(500)) is not none and parse("a".repeat(501)) is none
+expect parse("a" + ".a".repeat(15)) is not none and parse("a" + ".a".repeat(16)) is none
+
+test "a parsed field parses to itself" (text: Text) {
+  if parse(text) is some(field) { expect parse(field) == field }
+}
+
+expect covers("contact", "contact.address.city")
+expect not covers("contact", "contacts") and not covers("contact", "contact_id")
+expect not covers("contact.name", "contact")
+expect lineage("a.b.c") == ["a.b.c", "a.b", "a", ""]
+
+test "a field's lineage is just what covers it" {
+  some_fields = ["", "a", "ab", "a.b", "a.bc", "a.b.c", "b", "é.é"]
+  for outer in some_fields {
+    for inner in some_fields { expect lineage(inner).has(outer) == covers(outer, inner) }
+  }
+}
