@@ -1,5 +1,6 @@
 // Fields, written as names joined by dots, such as contact.address.city. The empty field stands for
 // a whole template, so every field is nested under it.
+import error
 
 pub const whole = ""
 
@@ -23,6 +24,15 @@ pub fn parse(text: Str) -> Text? {
   }
 
   if 1 <= names.size <= max_depth { names.join(".") } else { none }
+}
+
+// Parses a field from a request, or fails with a 400 about the input at `place`.
+pub fn check(place: Str, text: Str) -> Text {
+  error.check_field(
+    place,
+    parse(text),
+    "needs names such as lines.amount, of at most 500 bytes and 16 levels",
+  )
 }
 
 // Whether `inner` is `outer` or is nested under it.

@@ -9,11 +9,13 @@ import server/config
 import server/http
 import server/saved_state
 import ./access
+import ./call_routes
 import ./state { database }
 import ./template_routes
 
 fn add_routes(edit router: http.Router<Text>) {
   template_routes.add_routes(edit router)
+  call_routes.add_routes(edit router)
   router.health("/healthz", () => true)
 }
 

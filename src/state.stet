@@ -2,10 +2,28 @@
 // synced to a log on disk before its response is sent.
 import server/saved_state { Tx }
 import server/store
+import ./days { DaySet }
 import ./templates { Template }
+
+// The id of an app or a customer. A customer has the same one in every app.
+pub type Name = Text where 1 <= it.size <= 200
+
+// One customer's use of one field through one app, including its use of what's nested under it.
+// `is_used_whole` is true once a call has named the field and no part of it.
+pub data Tally { calls: Size, days: DaySet, is_used_whole: Bool }
+
+pub fn Tally.add(edit self, other: Tally) {
+  @calls += other.calls
+  @days.add_all(other.days)
+  @is_used_whole = @is_used_whole or other.is_used_whole
+}
+
+pub type Tallies = store.Table<(Text, Text, Text, Text), Tally>
 
 pub type State {
   pub templates: store.Table<Text, Template> = store.Table(),  // by shape
+  pub usage: Tallies = store.Table(),  // by template's shape, app, customer and field
+  pub unmatched: Tallies = store.Table(),  // by app, path, customer and field
 }
 
 pub State is store.Tables
@@ -15,11 +33,15 @@ pub const database = saved_state.Database<State>.new()
 pub State is saved_state.Stored {
   fn rules(before: State, after: State, edit tx: Tx) {
     // A new table won't compile until it's listed here. Give it a rule, or write `name: _`.
-    State { templates } = after
+    State { templates, usage, unmatched } = after
 
     // Usage and retirements refer to templates.
     templates_stay = templates.all_old_rows(before.templates, _ => false)
     tx.guard_rule("a template is never changed or removed", templates_stay)
+
+    none_lost = usage.all_changes(before.usage, (_, was, now) => has_grown(was, now))
+      and unmatched.all_changes(before.unmatched, (_, was, now) => has_grown(was, now))
+    tx.guard_rule("a recorded call is never lost", none_lost)
 
     // Every call is compared with every template.
     tx.guard_rule(
@@ -28,4 +50,9 @@ pub State is saved_state.Stored {
       message: "There are too many templates.",
     )
   }
+}
+
+fn has_grown(was: Tally?, now: Tally?) -> Bool {
+  earlier = was else return true
+  now is some(later) and later.calls >= earlier.calls
 }

@@ -1,14 +1,23 @@
 // These tests break each rule in `State.rules` on purpose. The routes never do, so nothing else
 // would notice if a rule were weakened or removed.
 
-// Returns whether the rules allow this edit, starting from a State that has the template /0.
+// Returns whether the rules allow this edit, starting from a State that has the template /0, and
+// two calls in each table of tallies.
 fn is_allowed(make_edit: fn(edit State)) -> Bool {
   var before = State {}
   add_template(edit before, 0)
+  before.usage.insert(tally_key, tally(2))
+  before.unmatched.insert(tally_key, tally(2))
   var after = copy before, tx = saved_state.fake_tx("sam", Moment.epoch())
   make_edit(edit after)
   saved_state.run_rules(before, after, edit tx)
   tx.broken_rule is none
+}
+
+const tally_key: (Text, Text, Text, Text) = ("a", "b", "c", "d")
+
+fn tally(calls: Size) -> Tally {
+  Tally { calls, days: DaySet.of(20_000), is_used_whole: false }
 }
 
 fn add_template(edit state: State, number: Int) {
@@ -22,4 +31,10 @@ test "a template is never changed or removed" {
 test "there are at most 5,000 templates" {
   expect is_allowed(state => for i in 1..5000 { add_template(edit state, i) })
   expect not is_allowed(state => for i in 1..5001 { add_template(edit state, i) })
+}
+
+test "a recorded call is never lost" {
+  expect is_allowed(state => state.usage.put(tally_key, tally(3)))
+  expect not is_allowed(state => state.usage.put(tally_key, tally(1)))
+  expect not is_allowed(state => state.unmatched.remove(tally_key))
 }
