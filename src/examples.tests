@@ -1,0 +1,39 @@
+// Helpers that build usage for the tests of other modules.
+import time
+import ./calls { Call }
+import ./days { Day }
+import ./state { State }
+import ./templates { Template }
+import ./usage { Reader, Use }
+
+pub fn day(date: Str) -> Day {
+  (time.Date.parse(date) else panic("that's a date")).day_number()
+}
+
+pub fn add_template(edit state: State, text: Str) {
+  template = Template.parse(text) else panic("that's a template")
+  state.templates.insert(template.shape(), template)
+}
+
+// Records a call for each line, which has an app, a customer, a path, a date and any fields.
+pub fn add_calls(edit state: State, lines: [Str]) {
+  for line in lines {
+    words = line.words().map(word => Text(word))
+    [app, customer, path, date, ..] = words else panic("a call has four words or more")
+    _ = calls.record(edit state, [Call { app, customer, path, day: day(date), fields: words[4..] }])
+  }
+}
+
+// A State with the templates /old and /new, and these calls.
+pub fn state_with(lines: [Str]) -> State {
+  var state = State {}
+  for text in ["/old", "/new"] { add_template(edit state, text) }
+  add_calls(edit state, lines)
+  state
+}
+
+// The uses of /old in these calls.
+pub fn uses_in(lines: [Str]) -> List<Frozen<Use>> {
+  state = state_with(lines)
+  Reader(state, :every_app).uses(state, "/old", _ => true)
+}
