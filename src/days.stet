@@ -6,6 +6,8 @@ pub type Day = Int where 10_957 <= it <= 376_199
 
 pub fn day_of(moment: Moment) -> Day? { Day.of(time.date(moment).day_number()) }
 
+pub fn today() -> time.DayNumber { time.date(Clock.now()).day_number() }
+
 pub fn date_of(day: time.DayNumber) -> time.Date { time.Date.from_day_number(day) }
 
 // A bit for each day, so that a year of daily use takes 46 bytes. The lowest bit of the first word

@@ -54,6 +54,14 @@ pub fn parent(field: Str) -> Str? {
   field[..field.find_last('.') else 0]
 }
 
+// The field directly under `outer` that leads to `inner`, which is nested under it.
+pub fn step_toward(outer: Str, inner: Str) -> Str {
+  require outer != inner and covers(outer, inner)
+
+  start = if outer == whole { 0 } else { outer.size + 1 }
+  inner[..start + inner[start..].find_or_end('.')]
+}
+
 // The field itself and all that it's nested under, ending with the whole template.
 pub fn lineage(field: Str) -> List<Text> {
   var found: List<Text> = [field], current = field

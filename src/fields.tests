@@ -29,3 +29,6 @@ test "a field's lineage is just what covers it" {
     for inner in some_fields { expect lineage(inner).has(outer) == covers(outer, inner) }
   }
 }
+
+expect step_toward("", "a.b") == "a" and step_toward("a", "a.bc.d") == "a.bc"
+expect step_toward("a", "a.b") == "a.b"

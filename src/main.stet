@@ -12,10 +12,12 @@ import ./access
 import ./call_routes
 import ./state { database }
 import ./template_routes
+import ./usage_routes
 
 fn add_routes(edit router: http.Router<Text>) {
   template_routes.add_routes(edit router)
   call_routes.add_routes(edit router)
+  usage_routes.add_routes(edit router)
   router.health("/healthz", () => true)
 }
 

@@ -1,7 +1,8 @@
 // These tests run the real server on a simulated network, disk and clock, which starts on
 // 2027-03-01.
 import json { Json }
-import server/scenarios { Reply, TestClient, anonymous, as_user, kill, start }
+import tasks
+import server/scenarios { Reply, TestClient, anonymous, as_user, kill, start, day, wait }
 
 with scenarios
 
@@ -45,7 +46,7 @@ data Batch is Json { calls: List<Call> }
 
 // `fields` are separated by spaces. Without a date, the call is made now.
 fn call(app: Str, customer: Str, path: Str, fields: Str, date: Str? = none) -> Call {
-  at = date.map(day => "{day}T12:00:00Z")
+  at = date.map(text => "{text}T12:00:00Z")
   Call { app, customer, path, fields: fields.words().map(field => Text(field)), at }
 }
 
@@ -86,5 +87,82 @@ test "a batch has at most 1,000 calls and 20,000 fields" {
     twenty_fields = call("a", "c", "/x", "a.b.c.d.e.f.g.h.i.j k.l.m.n.o.p.q.r.s.t")
     expect post_calls(List.filled(952, twenty_fields)).status() == 200
     expect post_calls(List.filled(953, twenty_fields)).status() == 413
+  })
+}
+
+test "the usage tree awaits a quarterly field as time passes, and then gives it up" {
+  with_server(() => {
+    _ = add_template(`/returns/{id}`)
+    for at, date in ["2026-06-30", "2026-09-30", "2026-12-31"] {
+      _ = post_calls([call("tax", "ann", "/returns/{at}", "boxes[0].vat", date)])
+    }
+
+    vat = "templates.0.usage.fields.0.fields.0"
+    tree = staff().get("/usage")
+    expect tree.text_at("{vat}.field") == "boxes.vat" and tree.int_at("{vat}.calls") == 3
+    expect tree.json_at("{vat}.habits")
+      == `[{"cadence":"quarterly","next_expected":"2027-03-31","awaited_until":"2027-04-21"}]`
+
+    wait(day * 51)
+    expect staff().get("/usage").text_at("{vat}.status") == "expected"
+    wait(day)
+    expect staff().get("/usage").text_at("{vat}.status") == "abandoned"
+  })
+}
+
+test "the usage tree can be narrowed to a template or an app" {
+  with_server(() => {
+    for template in [`/a/{id}`, "/b"] { _ = add_template(template) }
+    _ = post_calls([call("one", "c", "/a/1", "x"), call("two", "c", "/a/1", "y")])
+    tree = staff().get("/usage?template=/a/%7Bkey%7D&app=two")
+    expect tree.int_at("templates.size") == 1 and tree.int_at("templates.0.usage.calls") == 1
+    expect staff().get("/usage").text_at("templates.1.usage.status") == "never_used"
+    expect staff().get("/usage?template=/c").status() == 404
+  })
+}
+
+test "staff see the paths that match no template, until one is added" {
+  with_server(() => {
+    _ = post_calls([call("a", "c", "/x/1?key=secret", "f"), call("b", "c", "/x/1", "")])
+    _ = post_calls([call("a", "c", "/a", "")])
+    expect staff().get("/unmatched").body
+      == `{"calls":3,"path_count":2,"busiest":[{"path":"/x/1","calls":2},{"path":"/a","calls":1}]}`
+
+    _ = add_template(`/x/{id}`)
+    expect staff().get("/unmatched").int_at("calls") == 1
+    expect staff().get("/usage").int_at("templates.0.usage.calls") == 2
+  })
+}
+
+fn post_batch(number: Int) -> Reply {
+  calls = [call("a", "c", "/x", "f"), call("a", "c{number}", "/x", "g")]
+  post_calls(calls, gateway().with_header("idempotency-key", "batch-{number}"))
+}
+
+fn total_calls() -> Int { staff().get("/usage").int_at("templates.0.usage.calls") }
+
+test "whatever fails, an accepted batch is kept whole, and a retry isn't counted twice" {
+  with_server(() => {
+    _ = add_template("/x")
+    replies = simulate(() => tasks.map_index(3, number => post_batch(number)))
+    saved = total_calls()
+    expect saved % 2 == 0 and saved >= 2 * replies.count(reply => reply.end is :status(200))
+
+    for number in 0..3 { expect post_batch(number).status() == 200 }
+    expect total_calls() == 6
+  })
+}
+
+test "no call is missed when its template is added at the same time" {
+  with_server(() => {
+    _ = simulate(only: [], () => {
+      tasks.map_index(3, number => if number == 1 {
+        add_template("/x")
+      } else {
+        post_batch(number)
+      })
+    })
+
+    expect total_calls() == 4
   })
 }

@@ -1,6 +1,7 @@
 // Whether something is still in use, going by its last use and its habits.
-import time { DayNumber }
-import ./days { Day, DaySet }
+import json { Json }
+import time { Date, DayNumber }
+import ./days { Day, DaySet, date_of }
 import ./habits { Cadence }
 
 // More than a quarter, so that a quarterly job is safe even before its habit is recognized.
@@ -81,4 +82,26 @@ fn Outlook.is_awaited(self, today: DayNumber) -> Bool {
 // A habit's next use may come late, by as much as the habit's slack.
 pub fn Outlook.awaits(self, cadence: Cadence, today: DayNumber) -> Bool {
   @next_expected(cadence) is some(next) and today <= next + cadence.slack
+}
+
+pub data Habit { cadence: Cadence, next_expected: Date, awaited_until: Date }
+
+// An outlook as replies show it. It leaves out the habits that have been broken.
+pub data Standing { status: Status, last_used: Date?, habits: List<Habit> }
+pub Standing is Json { writes_null = true }
+
+pub fn Outlook.standing(self, today: DayNumber) -> Standing {
+  claim result.status == @status(today)
+
+  awaited = Cadence.all.filter_map(cadence => {
+    next = try @next_expected(cadence)
+    if not @awaits(cadence, today) { return none }
+    Habit { cadence, next_expected: date_of(next), awaited_until: date_of(next + cadence.slack) }
+  })
+
+  Standing {
+    status: @status(today),
+    last_used: @last_used.map(day => date_of(day)),
+    habits: awaited,
+  }
 }

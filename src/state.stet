@@ -28,6 +28,11 @@ pub type State {
 
 pub State is store.Tables
 
+// The registered template that this text spells, if there is one.
+pub fn State.find_template(self, text: Str) -> Template? {
+  @templates.get((try Template.parse(text)).shape())
+}
+
 pub const database = saved_state.Database<State>.new()
 
 pub State is saved_state.Stored {

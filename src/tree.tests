@@ -1,0 +1,22 @@
+import ./examples { day, uses_in }
+
+fn outline(node: Node) -> Text {
+  "({node.field} {node.calls} {node.standing.value.status}{node.fields.map(child => " " + outline(child)).join("")})"
+}
+
+test "a node counts each call once, and has its fields in order" {
+  uses =
+    uses_in(["a c /old 2026-05-01 b.y b.x", "a d /old 2026-01-01 b.z b-2", "e c /old 2026-05-01"])
+  root = Node.of("", uses, day("2026-06-01"))
+  expect outline(root)
+    == "( 3 active (b 2 active (b.x 1 active) (b.y 1 active) (b.z 1 abandoned)) (b-2 1 abandoned))"
+  expect root.apps == ["a", "e"] and root.customer_count == 1
+}
+
+// The monthly calls fill the silence in the parent's own days.
+test "a field isn't abandoned while a habit awaits something nested under it" {
+  monthly = List.filled_by(12, month => "a c /old 2025-{(month + 1).zero_pad(2)}-15 tax.rate")
+  lines = monthly + ["a c /old 2025-01-31 tax.total", "a c /old 2026-01-31 tax.total"]
+  expect outline(Node.of("", uses_in(lines.map(line => line[..])), day("2026-12-01")))
+    == "( 14 expected (tax 14 expected (tax.rate 12 abandoned) (tax.total 2 expected)))"
+}
