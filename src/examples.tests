@@ -2,6 +2,7 @@
 import time
 import ./calls { Call }
 import ./days { Day }
+import ./retirement { Part, Target }
 import ./state { State }
 import ./templates { Template }
 import ./usage { Reader, Use }
@@ -36,4 +37,14 @@ pub fn state_with(lines: [Str]) -> State {
 pub fn uses_in(lines: [Str]) -> List<Frozen<Use>> {
   state = state_with(lines)
   Reader(state, :every_app).uses(state, "/old", _ => true)
+}
+
+// Each part is a template without parameters, and then perhaps a space and a field.
+pub fn target(retired: Str, replacement: Str? = none) -> Target {
+  Target { part: part(retired), replacement: replacement.map(text => part(text)) }
+}
+
+fn part(text: Str) -> Part {
+  (template, field) = text.cut(' ')
+  Part { template, shape: template, field: field else "" }
 }

@@ -19,6 +19,7 @@ pub data Node is Json {
 }
 
 // `uses` are those of the field and of all that's nested under it.
+// allow(may-not-terminate): each call goes one level down, and a field has at most 16.
 pub fn Node.of(field: Str, uses: [Frozen<Use>], today: DayNumber) -> Node {
   claim every use in uses {
     if use.outlook.is_in_use(today) { result.standing.value.status is :active | :expected }

@@ -1,0 +1,45 @@
+import ./examples { day, target, uses_in }
+
+fn impact_of(retired: [Str], lines: [Str]) -> Impact {
+  Impact.of(retired.map(part => target(part)), uses_in(lines), day("2026-06-01"))
+}
+
+test "a customer who is affected through several apps and fields counts once" {
+  impact = impact_of(
+    ["/old x", "/old y", "/old x"],
+    [
+      "a ann /old 2026-05-01 x y",
+      "b ann /old 2026-05-01 y",
+      "b bo /old 2026-05-01 x",
+      "c cy /old 2026-05-01 z",
+    ],
+  )
+
+  expect impact.customer_count == 2 and impact.customers == ["ann", "bo"]
+  expect impact.apps.map(row => "{row.app} {row.customer_count}") == ["a 1", "b 2"]
+  expect impact.targets.map(row => row.customer_count) == [2, 1, 2]
+}
+
+test "a retirement includes what's nested, but not what's spelled alike or above it" {
+  lines: List<Str> = [
+    "deep ann /old 2026-05-01 contact.address.city",
+    "alike bo /old 2026-05-01 contact.address2",
+    "above cy /old 2026-05-01 contact",
+    "bare di /old 2026-05-01",
+  ]
+
+  impact = impact_of(["/old contact.address"], lines)
+  expect impact.customers == ["ann"] and impact.apps_using_parents == ["above"]
+  expect impact_of(["/old"], lines).customer_count == 4
+  expect impact_of(["/new"], lines).targets[0].standing.value.status == :never_used
+}
+
+test "a quiet app is affected if a habit awaits it, and otherwise is listed as lapsed" {
+  impact = impact_of(
+    ["/old x"],
+    ["yearly ann /old 2025-01-31 x", "yearly ann /old 2026-01-31 x", "once bo /old 2026-01-31 x"],
+  )
+
+  expect impact.apps.map(row => "{row.app} {row.standing.value.status}") == ["yearly expected"]
+  expect impact.lapsed_apps.map(row => copy row.app) == ["once"] and impact.customers == ["ann"]
+}

@@ -1,0 +1,30 @@
+// A proposal to retire some parts of the interface.
+import ./fields
+
+// A field with all that's nested under it, or a whole template. `shape` identifies the template,
+// and `template` is its text.
+pub data Part { template: Text, shape: Text, field: Text }
+
+pub fn Part.covers(self, shape: Str, field: Str) -> Bool {
+  @shape == shape and fields.covers(@field, field)
+}
+
+// Whether this part is, contains or is nested under that field.
+pub fn Part.overlaps(self, shape: Str, field: Str) -> Bool {
+  @shape == shape and (fields.covers(@field, field) or fields.covers(field, @field))
+}
+
+pub data Target { part: Part, replacement: Part? }
+
+// Partners know nothing of a retirement until it's announced.
+pub data Retirement { targets: List<Target>, is_announced: Bool }
+
+// Returns the position of a target whose replacement is being retired too. That includes one that
+// contains its own target, since calls to the old field would then count as progress.
+pub fn find_bad_replacement(targets: [Target]) -> Size? {
+  targets.find_where(target => {
+    new = target.replacement else return false
+    target.part.overlaps(new.shape, new.field)
+      or targets.any(other => other.part.covers(new.shape, new.field))
+  })
+}
