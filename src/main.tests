@@ -166,3 +166,69 @@ test "no call is missed when its template is added at the same time" {
     expect total_calls() == 4
   })
 }
+
+const retire_contact = """
+  \{"template":"/invoices/\{id}","field":"contact",
+   "replacement":\{"template":"/contacts/\{id}"}}
+  """
+
+fn propose(name: Str, targets: Str, announced: Bool = false) -> Reply {
+  staff().put("/retirements/{name}", "\{\"targets\":[{targets}],\"announced\":{announced}}")
+}
+
+fn add_invoices_and_contacts() {
+  for template in [`/invoices/{id}`, `/contacts/{id}`] {
+    expect add_template(template).status() == 201
+  }
+}
+
+test "staff propose a retirement, and its report follows later calls" {
+  with_server(() => {
+    add_invoices_and_contacts()
+    _ = post_calls([
+      call("a", "ann", "/invoices/1", "contact.name contact.fax"),
+      call("b", "ann", "/invoices/2", "contact.address.city"),
+      call("c", "bo", "/invoices/3", "contact_id"),
+      call("c", "bo", "/elsewhere", "contact"),
+    ])
+
+    report = propose("contacts", retire_contact)
+    expect report.status() == 201 and report.int_at("unmatched_calls") == 1
+    expect report.int_at("impact.app_count") == 2 and report.int_at("impact.customer_count") == 1
+
+    _ = post_calls([call("c", "bo", "/invoices/3", "contact")])
+    kill()
+    start([])
+    expect staff().get("/retirements/contacts").json_at("impact.customers") == `["ann","bo"]`
+    expect staff().put("/retirements/contacts", report.json_at("proposal")).status() == 200
+    expect staff().get("/retirements").json_at("retirements")
+      == `[{"name":"contacts","announced":false}]`
+
+    expect staff().delete("/retirements/contacts").status() == 204
+    expect staff().get("/retirements/contacts").status() == 404
+  })
+}
+
+test "a proposal that can't be right is refused, and isn't saved" {
+  with_server(() => {
+    add_invoices_and_contacts()
+    for (targets, field) in [
+      ("", "targets"),
+      (`{"template":"/invoice/{id}"}`, "targets[0].template"),
+      (`{"template":"/invoices/{id}","field":"a..b"}`, "targets[0].field"),
+      (
+        `{"template":"/invoices/{id}","replacement":{"template":"/x"}}`,
+        "targets[0].replacement.template",
+      ),
+      (
+        `{"template":"/invoices/{id}","replacement":{"template":"/invoices/{n}"}}`,
+        "targets[0].replacement",
+      ),
+    ] {
+      reply = propose("bad", targets)
+      expect reply.status() == 400 and reply.text_at("field") == field
+    }
+
+    expect staff().get("/retirements").int_at("retirements.size") == 0
+  })
+}

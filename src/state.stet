@@ -3,9 +3,11 @@
 import server/saved_state { Tx }
 import server/store
 import ./days { DaySet }
+import ./retirement { Retirement }
 import ./templates { Template }
 
-// The id of an app or a customer. A customer has the same one in every app.
+// What identifies an app, a customer, a partner or a retirement. A customer has the same one in
+// every app.
 pub type Name = Text where 1 <= it.size <= 200
 
 // One customer's use of one field through one app, including its use of what's nested under it.
@@ -24,6 +26,7 @@ pub type State {
   pub templates: store.Table<Text, Template> = store.Table(),  // by shape
   pub usage: Tallies = store.Table(),  // by template's shape, app, customer and field
   pub unmatched: Tallies = store.Table(),  // by app, path, customer and field
+  pub retirements: store.Table<Text, Retirement> = store.Table(),  // by name
 }
 
 pub State is store.Tables
@@ -38,7 +41,7 @@ pub const database = saved_state.Database<State>.new()
 pub State is saved_state.Stored {
   fn rules(before: State, after: State, edit tx: Tx) {
     // A new table won't compile until it's listed here. Give it a rule, or write `name: _`.
-    State { templates, usage, unmatched } = after
+    State { templates, usage, unmatched, retirements: _ } = after
 
     // Usage and retirements refer to templates.
     templates_stay = templates.all_old_rows(before.templates, _ => false)

@@ -1,6 +1,7 @@
 // Reads the stored totals for a report. Calls that matched no template when they came are matched
 // again here, so a template that's added later has them from the moment that it's saved.
 import ./outlook { Outlook }
+import ./retirement { Part }
 import ./state { State, Tally }
 import ./templates
 
@@ -79,6 +80,16 @@ pub fn Reader.uses(
 
   for (app, customer, field), tally in late {
     if is_wanted(field) { found.push(Use.of(shape, app, customer, field, tally)) }
+  }
+
+  found
+}
+
+// The uses of these parts, of what's nested under them, and of what they're nested under.
+pub fn Reader.uses_around(self, state: State, parts: [Part]) -> List<Frozen<Use>> {
+  var found = List<Frozen<Use>>()
+  for shape, own in parts.group_by(part => copy part.shape) {
+    found.append(@uses(state, shape, field => own.any(part => part.overlaps(shape, field))))
   }
 
   found

@@ -1,0 +1,131 @@
+// The routes by which staff propose retirements, and see who they'd affect.
+import error
+import json { Json }
+import time { DayNumber }
+import server/http { Request, Response, Staff }
+import server/rules
+import server/verbs { Verbs }
+import ./days
+import ./fields
+import ./impact { Impact }
+import ./reports
+import ./retirement { Part, Retirement, Target }
+import ./state { database, Name, State }
+import ./usage { Reader }
+
+pub fn add_routes(edit router: http.Router<Text>) {
+  router.read("GET /retirements", list)
+  router.write("DELETE /retirements/:name", withdraw)
+  router.with(reports.options, group => {
+    group.write("PUT /retirements/:name", propose)
+    group.read("GET /retirements/:name", show)
+  })
+}
+
+// Without a field, these stand for the whole template.
+data SentPart { template: Text, field: Text = "" }
+data SentTarget { template: Text, field: Text = "", replacement: SentPart? }
+
+type SentTargets = List<SentTarget> where 1 <= it.size <= 200, "must have 1 to 200 targets"
+data Proposal is Json { targets: SentTargets, announced: Bool = false }
+
+data Report is Json { name: Text, proposal: Proposal, impact: Impact, unmatched_calls: Int }
+
+// The report is made before the change, so that other writers don't wait for it. Templates are
+// never removed, so the ones that it checked are still there.
+fn propose(caller: Staff<Text>, request: Request, name: Name, proposal: Proposal) -> Response {
+  today = days.today()
+  (checked, body) = database.read(request, state => {
+    proposed = check_proposal(state, proposal)
+    (copy proposed, json.encode(report(state, name, proposed, today)))
+  })
+
+  // Repeating a PUT is harmless, and its report may be too large to keep for a repeat.
+  database.write(request, rules.staff(caller).ignore_idempotency_key(), (state, _) => {
+    status: u16 = if state.retirements.has(name) { 200 } else { 201 }
+    state.retirements.put(name, checked)
+    http.json(status, body)
+  })
+}
+
+fn check_proposal(state: State, proposal: Proposal) -> Retirement {
+  var targets = List<Target>()
+  for at, sent in proposal.targets {
+    part = check_part(state, "targets[{at}]", sent.template, sent.field)
+    replacement = sent.replacement.map(new => {
+      check_part(state, "targets[{at}].replacement", new.template, new.field)
+    })
+
+    targets.push(Target { part, replacement })
+  }
+
+  if retirement.find_bad_replacement(targets) is some(at) {
+    refusal = error.bad_request("can't be retired too, or contain what it replaces")
+    fail error.with_field(refusal, "targets[{at}].replacement")
+  }
+
+  Retirement { targets, is_announced: proposal.announced }
+}
+
+fn check_part(state: State, place: Str, template: Str, field: Str) -> Part {
+  found = error.check_field("{place}.template", state.find_template(template), "hasn't been added")
+  Part {
+    template: found.text,
+    shape: found.shape(),
+    field: if field == fields.whole { field } else { fields.check("{place}.field", field) },
+  }
+}
+
+fn show(_: Staff<Text>, request: Request, name: Name) -> Response {
+  today = days.today()
+  body = database.read(request, state => {
+    json.encode(report(state, name, error.found(state.retirements.get(name)), today))
+  })
+
+  http.json(200, body)
+}
+
+fn report(state: State, name: Str, proposed: Retirement, today: DayNumber) -> Report {
+  reader = Reader(state, :every_app)
+  uses = reader.uses_around(state, proposed.targets.map(target => copy target.part))
+  Report {
+    name,
+    proposal: as_sent(proposed),
+    impact: Impact.of(proposed.targets, uses, today),
+    unmatched_calls: reader.unmatched.values().sum(),
+  }
+}
+
+// In this form, a client can edit a proposal and send it back.
+fn as_sent(proposed: Retirement) -> Proposal {
+  targets = proposed.targets.map(target => SentTarget {
+    template: target.part.template,
+    field: target.part.field,
+    replacement: target.replacement.map(new => SentPart {
+      template: new.template,
+      field: new.field,
+    }),
+  })
+
+  Proposal { targets, announced: proposed.is_announced }
+}
+
+data Listed { name: Text, announced: Bool }
+data RetirementList is Json { retirements: List<Listed> }
+
+fn list(_: Staff<Text>, request: Request) -> RetirementList {
+  database.read(request, state => {
+    rows = state.retirements.all()
+    RetirementList {
+      retirements: rows.map(row => Listed { name: row.key(), announced: row.value().is_announced }),
+    }
+  })
+}
+
+fn withdraw(caller: Staff<Text>, request: Request, name: Name) -> Response {
+  database.write(request, caller, (state, _) => {
+    if not state.retirements.has(name) { fail error.not_found() }
+    state.retirements.remove(name)
+    http.empty(204)
+  })
+}
