@@ -232,3 +232,14 @@ test "a proposal that can't be right is refused, and isn't saved" {
     expect staff().get("/retirements").int_at("retirements.size") == 0
   })
 }
+
+test "a report warns when a broader template may have counted a target's earlier calls" {
+  with_server(() => {
+    add_invoices_and_contacts()
+    _ = post_calls([call("a", "ann", "/invoices/summary", "total")])
+    warning = "earlier_calls_counted_under"
+    expect add_template("/contacts/summary").json_at(warning) == "[]"
+    expect add_template("/invoices/summary").json_at(warning) == `["/invoices/{id}"]`
+    expect propose("s", `{"template":"/invoices/summary"}`).json_at(warning) == `["/invoices/{id}"]`
+  })
+}

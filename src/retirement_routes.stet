@@ -29,7 +29,14 @@ data SentTarget { template: Text, field: Text = "", replacement: SentPart? }
 type SentTargets = List<SentTarget> where 1 <= it.size <= 200, "must have 1 to 200 targets"
 data Proposal is Json { targets: SentTargets, announced: Bool = false }
 
-data Report is Json { name: Text, proposal: Proposal, impact: Impact, unmatched_calls: Int }
+// The last two fields are about calls that the impact may be missing.
+data Report is Json {
+  name: Text,
+  proposal: Proposal,
+  impact: Impact,
+  unmatched_calls: Int,
+  earlier_calls_counted_under: List<Text>,
+}
 
 // The report is made before the change, so that other writers don't wait for it. Templates are
 // never removed, so the ones that it checked are still there.
@@ -88,11 +95,13 @@ fn show(_: Staff<Text>, request: Request, name: Name) -> Response {
 fn report(state: State, name: Str, proposed: Retirement, today: DayNumber) -> Report {
   reader = Reader(state, :every_app)
   uses = reader.uses_around(state, proposed.targets.map(target => copy target.part))
+  broader = proposed.targets.flat_map(target => state.counted_under.get(target.part.shape) else [])
   Report {
     name,
     proposal: as_sent(proposed),
     impact: Impact.of(proposed.targets, uses, today),
     unmatched_calls: reader.unmatched.values().sum(),
+    earlier_calls_counted_under: Set.of(broader).keys(),
   }
 }
 

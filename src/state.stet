@@ -24,6 +24,11 @@ pub type Tallies = store.Table<(Text, Text, Text, Text), Tally>
 
 pub type State {
   pub templates: store.Table<Text, Template> = store.Table(),  // by shape
+
+  // By shape: the broader templates that had already counted calls when that one was added. Matched
+  // paths aren't kept, so any of those calls that were really its own can't be moved.
+  pub counted_under: store.Table<Text, List<Text>> = store.Table(),
+
   pub usage: Tallies = store.Table(),  // by template's shape, app, customer and field
   pub unmatched: Tallies = store.Table(),  // by app, path, customer and field
   pub retirements: store.Table<Text, Retirement> = store.Table(),  // by name
@@ -41,7 +46,7 @@ pub const database = saved_state.Database<State>.new()
 pub State is saved_state.Stored {
   fn rules(before: State, after: State, edit tx: Tx) {
     // A new table won't compile until it's listed here. Give it a rule, or write `name: _`.
-    State { templates, usage, unmatched, retirements: _ } = after
+    State { templates, counted_under: _, usage, unmatched, retirements: _ } = after
 
     // Usage and retirements refer to templates.
     templates_stay = templates.all_old_rows(before.templates, _ => false)

@@ -94,3 +94,15 @@ pub fn best_match(templates: [Template], path: [Text]) -> Size? {
 
   best
 }
+
+// Whether some path that matches `other` matches this template better.
+pub fn Template.takes_paths_from(self, other: Template) -> Bool {
+  if @segments.size != other.segments.size { return false }
+  for at, segment in @segments {
+    if segment is :literal(name) and other.segments[at] is :literal(theirs) and name != theirs {
+      return false
+    }
+  }
+
+  @wins_over(other)
+}

@@ -30,3 +30,10 @@ test "the earliest literal wins, whatever order the templates are in" {
   expect matched(texts, "/quotes/summary") == `/{kind}/summary`
   expect matched(texts, "/quotes/7") == `/{kind}/{id}`
 }
+
+test "a template takes paths only from a less specific one that it overlaps" {
+  summary = template(`/{kind}/summary`)
+  expect summary.takes_paths_from(template(`/{kind}/{id}`))
+  expect template(`/bills/{id}`).takes_paths_from(summary)
+  expect not summary.takes_paths_from(template(each(`/bills/{id}`, `/{kind}/total`, `/{kind}`)))
+}
