@@ -1,13 +1,19 @@
 // Who is calling. Each kind of caller has a type, which a handler takes as its first parameter.
+import codec
 import error
 import settings
 import server/auth
 import server/config
 import server/http { SignedIn }
 import server/verbs { NoDatabase }
+import ./state { database }
 
+const partner_role = 0
 const gateway_role = 1
 pub const staff_role = 2
+
+// Keeps partners' ids apart from the names of staff and gateways.
+const partner_prefix = "partner:"
 
 // The tokens that the operator gives the server when it starts.
 pub type Tokens { staff: config.Tokens, gateways: config.Tokens }
@@ -27,7 +33,15 @@ pub fn sign_in(tokens: Tokens, request: http.SignInRequest) -> auth.SignIn<Text>
     return auth.by_proof(proof, gateway_role)
   }
 
-  auth.by_proof(auth.verify_token(request.bearer(), tokens.staff), staff_role)
+  if auth.verify_token(request.bearer(), tokens.staff) is some(proof) {
+    return auth.by_proof(proof, staff_role)
+  }
+
+  auth.by_hash(request.bearer(), hash => {
+    (name, _) =
+      database.state().partners.find(it => it.key_hash, codec.hex(hash)) else return :unknown
+    :found("{partner_prefix}{name}", partner_role)
+  })
 }
 
 pub check Gateway { pub readonly caller: SignedIn<Text> }

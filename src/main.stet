@@ -10,6 +10,7 @@ import server/http
 import server/saved_state
 import ./access
 import ./call_routes
+import ./partner_routes
 import ./retirement_routes
 import ./state { database }
 import ./template_routes
@@ -20,6 +21,7 @@ fn add_routes(edit router: http.Router<Text>) {
   call_routes.add_routes(edit router)
   usage_routes.add_routes(edit router)
   retirement_routes.add_routes(edit router)
+  partner_routes.add_routes(edit router)
   router.health("/healthz", () => true)
 }
 

@@ -243,3 +243,36 @@ test "a report warns when a broader template may have counted a target's earlier
     expect propose("s", `{"template":"/invoices/summary"}`).json_at(warning) == `["/invoices/{id}"]`
   })
 }
+
+fn set_apps(partner: Str, apps: [Text]) -> Reply {
+  staff().put("/partners/{partner}", json.object().put("apps", apps).finish())
+}
+
+fn issue_key(partner: Str) -> TestClient {
+  bearer(partner, staff().post("/partners/{partner}/key", "").text_at("key"))
+}
+
+// A key that signs in gets 403 from a staff route, and one that doesn't gets 401.
+test "a partner's key works until it's replaced, or the partner is removed" {
+  with_server(() => {
+    expect staff().post("/partners/acme/key", "").status() == 404
+    expect set_apps("acme", ["b", "a", "b"]).status() == 201
+    first = issue_key("acme")
+    expect set_apps("acme", ["a"]).body == `{"name":"acme","apps":["a"],"has_key":true}`
+    expect first.get("/partners").status() == 403
+
+    second = issue_key("acme")
+    expect first.get("/partners").status() == 401 and second.get("/partners").status() == 403
+    expect staff().delete("/partners/acme").status() == 204
+    _ = set_apps("acme", ["a"])
+    expect second.get("/partners").status() == 401
+  })
+}
+
+test "when two partners are given the same app, only one gets it" {
+  with_server(() => {
+    statuses = simulate(only: [], () => tasks.map_index(2, i => set_apps("p{i}", ["a"]).status()))
+    expect statuses.sorted() == [201, 409]
+    expect staff().get("/partners").int_at("partners.size") == 1
+  })
+}

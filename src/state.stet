@@ -1,5 +1,6 @@
 // The stored data, and the rules that it follows. Rows are kept in memory, and each change is
 // synced to a log on disk before its response is sent.
+import error
 import server/saved_state { Tx }
 import server/store
 import ./days { DaySet }
@@ -22,6 +23,17 @@ pub fn Tally.add(edit self, other: Tally) {
 
 pub type Tallies = store.Table<(Text, Text, Text, Text), Tally>
 
+pub data Partner { apps: List<Text>, key_hash: Text? }
+
+pub data PartnerIndexes { pub app: store.Index<Text>, pub key_hash: store.Index<Text> }
+
+PartnerIndexes is store.Indexes<Text, Partner> {
+  fn add_keys(edit self, _name: Text, partner: Partner) {
+    for app in partner.apps { @app.add_unique(app) }  // An app has one partner.
+    if partner.key_hash is some(hash) { @key_hash.add_unique(hash) }
+  }
+}
+
 pub type State {
   pub templates: store.Table<Text, Template> = store.Table(),  // by shape
 
@@ -32,6 +44,8 @@ pub type State {
   pub usage: Tallies = store.Table(),  // by template's shape, app, customer and field
   pub unmatched: Tallies = store.Table(),  // by app, path, customer and field
   pub retirements: store.Table<Text, Retirement> = store.Table(),  // by name
+  // by name
+  pub partners: store.Table<Text, Partner, store.InMemory, PartnerIndexes> = store.Table(),
 }
 
 pub State is store.Tables
@@ -44,9 +58,14 @@ pub fn State.find_template(self, text: Str) -> Template? {
 pub const database = saved_state.Database<State>.new()
 
 pub State is saved_state.Stored {
+  // Only partners have stored keys, and they only read.
+  fn check_caller(self, user: saved_state.AppUser, _now: Moment) {
+    if user.key_hash is not none { fail error.forbidden() }
+  }
+
   fn rules(before: State, after: State, edit tx: Tx) {
     // A new table won't compile until it's listed here. Give it a rule, or write `name: _`.
-    State { templates, counted_under: _, usage, unmatched, retirements: _ } = after
+    State { templates, counted_under: _, usage, unmatched, retirements: _, partners: _ } = after
 
     // Usage and retirements refer to templates.
     templates_stay = templates.all_old_rows(before.templates, _ => false)
