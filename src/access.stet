@@ -53,3 +53,16 @@ pub Gateway is verbs.Caller<Text> {
     Gateway { caller: by }
   }
 }
+
+pub check SignedInPartner { pub readonly name: Text }
+
+pub SignedInPartner is verbs.Caller<Text> {
+  checks = ["partner"]
+  may_write = false
+  fn admit(take by: SignedIn<Text>, _given: (), edit _tx: NoDatabase) -> SignedInPartner {
+    if by.role != partner_role { fail error.forbidden() }
+    SignedInPartner {
+      name: by.id.strip_prefix(partner_prefix) else panic("sign_in adds the prefix"),
+    }
+  }
+}

@@ -31,7 +31,7 @@ pub data TargetImpact {
 }
 
 // The spec's words: the use is of a retired field or template, or of something nested under one.
-spec fn would_break(targets: [Target], use: Use) -> Bool {
+pub spec fn would_break(targets: [Target], use: Use) -> Bool {
   any target in targets {
     target.part.shape == use.shape and fields.covers(target.part.field, use.field)
   }

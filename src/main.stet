@@ -11,6 +11,7 @@ import server/saved_state
 import ./access
 import ./call_routes
 import ./partner_routes
+import ./progress_routes
 import ./retirement_routes
 import ./state { database }
 import ./template_routes
@@ -22,6 +23,7 @@ fn add_routes(edit router: http.Router<Text>) {
   usage_routes.add_routes(edit router)
   retirement_routes.add_routes(edit router)
   partner_routes.add_routes(edit router)
+  progress_routes.add_routes(edit router)
   router.health("/healthz", () => true)
 }
 

@@ -276,3 +276,29 @@ test "when two partners are given the same app, only one gets it" {
     expect staff().get("/partners").int_at("partners.size") == 1
   })
 }
+
+test "a partner sees only its own progress, and only once the retirement is announced" {
+  with_server(() => {
+    add_invoices_and_contacts()
+    _ = (set_apps("acme", ["acme-app"]), set_apps("rival", ["rival-app"]))
+    acme = issue_key("acme")
+    _ = post_calls([call("acme-app", "ann", "/invoices/1", "contact.name")])
+    _ = propose("contacts", retire_contact)
+    expect acme.get("/progress").body == `{"partner":"acme","retirements":[]}`
+
+    _ = propose("contacts", retire_contact, announced: true)
+    alone = acme.get("/progress")
+    expect alone.text_at("retirements.0.targets.0.apps.0.stage") == "not_started"
+    _ = post_calls([
+      call("rival-app", "ann", "/contacts/1", ""),
+      call("rival-app", "bo", "/invoices/1", "contact"),
+    ])
+    expect acme.get("/progress").body == alone.body
+    expect staff().get("/partners/acme/progress").body == alone.body
+    expect acme.get("/partners/rival/progress").status() == 403
+    expect staff().get("/progress").status() == 403 and gateway().get("/progress").status() == 403
+
+    _ = set_apps("acme", [])
+    expect not acme.get("/progress").contains("acme-app")
+  })
+}

@@ -1,0 +1,45 @@
+import ./examples { day, state_with, target }
+import ./retirement { Retirement }
+
+// The progress of a partner that has the apps a and b, as /old x gives way to /new y.
+fn progress_after(lines: [Str]) -> Progress {
+  var state = state_with(lines)
+  targets: List<Target> = [target("/old x", "/new y")]
+  state.retirements.insert("announced", Retirement { targets, is_announced: true })
+  state.retirements.insert("draft", Retirement { targets, is_announced: false })
+  [only] = of_partner(state, Partner { apps: ["a", "b"], key_hash: none }, day("2026-06-01"))
+    else panic("one is announced")
+  only
+}
+
+test "each customer who ever used the old field is at one stage" {
+  progress = progress_after([
+    "a waiting /old 2026-05-01 x.1 x.2",
+    "a both /old 2026-05-01 x",
+    "a both /new 2026-05-02 y.1",
+    "a moved /old 2026-01-01 x",
+    "a moved /new 2026-05-02 y",
+    "a left /old 2026-01-01 x",
+    "a newcomer /new 2026-05-02 y",
+    "b waiting /old 2026-05-01 x",
+    "b waiting /new 2026-05-01 z",
+  ])
+
+  [a, b] = progress.targets[0].apps else panic("both apps used it")
+  expect a.customers == StageCounts { not_started: 1, started: 1, moved: 1, stopped: 1 }
+  expect a.stage == :started and b.stage == :not_started
+  expect progress.remaining_customer_count == 2 and not progress.is_done
+}
+
+test "a partner is done once it has left the old field, unless a habit awaits it" {
+  lines: List<Str> = ["a c /old 2026-01-31 x", "a c /new 2026-05-01 y"]
+  expect progress_after(lines).is_done and progress_after(lines).targets[0].apps[0].stage == :moved
+  expect not progress_after(lines + ["a c /old 2025-01-31 x"]).is_done
+}
+
+// The other app's earlier call would make a yearly habit, if it were pooled with this one's.
+test "another partner's calls change nothing" {
+  own: List<Str> = ["a c /old 2026-01-31 x"]
+  other = each("ab c /old 2025-01-31 x", "ab c /old 2026-05-01 x", "ab c /new 2026-05-01 y")
+  expect progress_after(own + [other]) == progress_after(own)
+}
