@@ -2,6 +2,8 @@
 // 2027-03-01.
 import json { Json }
 import tasks
+import server/access_test { Customer }
+import server/request_search
 import server/scenarios { Reply, TestClient, anonymous, as_user, kill, start, day, wait }
 
 with scenarios
@@ -301,4 +303,38 @@ test "a partner sees only its own progress, and only once the retirement is anno
     _ = set_apps("acme", [])
     expect not acme.get("/progress").contains("acme-app")
   })
+}
+
+fn with_retirement(scene: fn()) {
+  with_server(() => {
+    add_invoices_and_contacts()
+    _ = propose("contacts", retire_contact, announced: true)
+    scene()
+  })
+}
+
+// A partner with one app, which uses a field that's being retired. The next two tests find each
+// route by themselves, including any that's added later. A partner has just one key, so there's no
+// spare to list as a leaver, and a scene tests that removing a partner ends its key.
+fn set_up_partner(name: Str) -> Customer {
+  _ = set_apps(name, ["{name}-app"])
+  partner = issue_key(name)
+  _ = post_calls([call("{name}-app", "{name}-customer", "/invoices/1", "contact.name")])
+  _ = propose("{name}-draft", retire_contact)
+  _ = propose("{name}-withdrawn", retire_contact)
+  _ = staff().delete("/retirements/{name}-withdrawn")
+  Customer {
+    people: [partner],
+    staff: [staff(), gateway()],
+    staff_only: ["/calls", "/templates", "/usage", "/unmatched", "/retirements/*", "/partners/*"],
+  }
+}
+
+test "each route keeps partners apart" {
+  set_time_limit(5m)
+  access_test.run(with_retirement, set_up_partner)
+}
+
+test "no sequence of requests breaks a rule" (seed: request_search.Seed) {
+  request_search.run(with_retirement, seed, set_up_partner)
 }
