@@ -320,6 +320,7 @@ fn set_up_partner(name: Str) -> Customer {
   _ = set_apps(name, ["{name}-app"])
   partner = issue_key(name)
   _ = post_calls([call("{name}-app", "{name}-customer", "/invoices/1", "contact.name")])
+  _ = add_template("/{name}-export")
   _ = propose("{name}-draft", retire_contact)
   _ = propose("{name}-withdrawn", retire_contact)
   _ = staff().delete("/retirements/{name}-withdrawn")

@@ -1,0 +1,97 @@
+#!/usr/bin/env python3
+"""Sends the built server the largest batches and proposals, kills it, and checks its reports.
+
+CUSTOMERS sets the size. Each customer adds 60 tallies, 40 of them from before their template.
+"""
+import datetime
+import json
+import os
+import subprocess
+import time
+import urllib.request
+
+CUSTOMERS = int(os.environ.get("CUSTOMERS", 3000))
+STAFF, GATEWAY = "staff-token-0123456789", "gateway-token-0123456789"
+APPS = [f"app-{number}" for number in range(50)]
+FIELDS = [f"group{group}.field{field}" for group in range(4) for field in range(4)][:15]
+slowest = {}
+
+
+def start():
+    tokens = {"STAFF_TOKENS": f"sam:{STAFF}", "GATEWAY_TOKENS": f"edge:{GATEWAY}"}
+    with open("server.log", "a") as log:
+        server = subprocess.Popen(
+            [os.environ["PROGRAM"]], env=os.environ | tokens, stdout=subprocess.PIPE, stderr=log
+        )
+    assert server.stdout.readline(), "the server didn't start"
+    return server
+
+
+def send(method, path, body=None, token=STAFF):
+    request = urllib.request.Request(
+        os.environ["URL"] + path,
+        method=method,
+        data=None if body is None else json.dumps(body).encode(),
+        headers={"authorization": f"Bearer {token}", "content-type": "application/json"},
+    )
+    began = time.monotonic()
+    with urllib.request.urlopen(request, timeout=130) as response:
+        reply = json.load(response)
+    route = f"{method} /{path.split('/')[1]}"
+    slowest[route] = max(slowest.get(route, 0), time.monotonic() - began)
+    return reply
+
+
+def send_yearly_runs(resource):
+    """Every customer has a yearly job, which last ran 200 days ago. A batch has 20,000 fields."""
+    for days_ago in (565, 200):
+        at = datetime.datetime.now(datetime.timezone.utc) - datetime.timedelta(days=days_ago)
+        calls = [
+            {
+                "app": APPS[number % len(APPS)],
+                "customer": f"customer-{number}",
+                "path": f"/{resource}/{number}-{days_ago}",
+                "fields": FIELDS,
+                "at": at.isoformat(),
+            }
+            for number in range(CUSTOMERS)
+        ]
+        for first in range(0, CUSTOMERS, 1000):
+            send("POST", "/calls", {"calls": calls[first : first + 1000]}, GATEWAY)
+
+
+server = start()
+try:
+    for number in range(4998):
+        send("POST", "/templates", {"template": f"/other{number}/{{id}}"})
+    send("POST", "/templates", {"template": "/invoices/{id}"})
+    send_yearly_runs("invoices")
+    send_yearly_runs("bills")
+    assert send("GET", "/unmatched")["calls"] == 2 * CUSTOMERS
+    send("POST", "/templates", {"template": "/bills/{id}"})
+    send("PUT", "/partners/acme", {"apps": APPS + [f"unused-{number}" for number in range(950)]})
+    key = send("POST", "/partners/acme/key", {})["key"]
+
+    server.kill()
+    server.wait()
+    server = start()
+
+    retired = FIELDS + [f"unused{number}" for number in range(85)]
+    targets = [
+        {"template": template, "field": field, "replacement": {"template": "/other0/{id}"}}
+        for template in ("/invoices/{id}", "/bills/{id}")
+        for field in retired
+    ]
+    impact = send("PUT", "/retirements/all", {"targets": targets, "announced": True})["impact"]
+    assert (impact["app_count"], impact["customer_count"]) == (len(APPS), CUSTOMERS)
+    [progress] = send("GET", "/progress", token=key)["retirements"]
+    assert progress["remaining_customer_count"] == CUSTOMERS
+    used = [row["usage"] for row in send("GET", "/usage")["templates"] if row["usage"]["calls"]]
+    assert [(root["calls"], root["status"]) for root in used] == [(2 * CUSTOMERS, "expected")] * 2
+
+    server.terminate()
+    assert server.wait(20) == 0, "the server didn't stop cleanly"
+finally:
+    server.kill()
+    for route, seconds in slowest.items():
+        print(f"{route}: {seconds:.2f} s at most")
