@@ -12,6 +12,11 @@ const partner_role = 0
 const gateway_role = 1
 pub const staff_role = 2
 
+// A report can take much memory, so one person or partner may have only a few requests open. A
+// gateway may have `gateway_share` times as many.
+pub const open_requests = 8
+const gateway_share = 64
+
 // Keeps partners' ids apart from the names of staff and gateways.
 const partner_prefix = "partner:"
 
@@ -30,7 +35,7 @@ pub fn Tokens.from_settings() -> Tokens {
 
 pub fn sign_in(tokens: Tokens, request: http.SignInRequest) -> auth.SignIn<Text> {
   if auth.verify_token(request.bearer(), tokens.gateways) is some(proof) {
-    return auth.by_proof(proof, gateway_role)
+    return auth.by_proof(proof, gateway_role).with_tenant_size(_ => gateway_share)
   }
 
   if auth.verify_token(request.bearer(), tokens.staff) is some(proof) {

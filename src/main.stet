@@ -32,7 +32,10 @@ fn main() {
   host = settings.host("HOST") else "127.0.0.1"
   port = settings.port("PORT") else 8080
   tokens = access.Tokens.from_settings()
-  http_config = http.Config { staff_role: access.staff_role }
+  http_config = http.Config {
+    staff_role: access.staff_role,
+    calls_per_tenant: access.open_requests,
+  }
 
   // Check the settings first, since opening the data may upgrade it, and that can't be undone.
   http_config.validate(host)

@@ -3,6 +3,7 @@
 
 CUSTOMERS sets the size. Each customer adds 60 tallies, 40 of them from before their template.
 """
+import concurrent.futures
 import datetime
 import json
 import os
@@ -88,6 +89,14 @@ try:
     assert progress["remaining_customer_count"] == CUSTOMERS
     used = [row["usage"] for row in send("GET", "/usage")["templates"] if row["usage"]["calls"]]
     assert [(root["calls"], root["status"]) for root in used] == [(2 * CUSTOMERS, "expected")] * 2
+
+    # The gateway is still served while a partner has as many reports open as it may.
+    with concurrent.futures.ThreadPoolExecutor(40) as pool:
+        reports = [pool.submit(send, "GET", "/progress", token=key) for _ in range(8)]
+        call = {"app": "new", "customer": "new", "path": "/other1/1", "fields": []}
+        batches = [pool.submit(send, "POST", "/calls", {"calls": [call]}, GATEWAY) for _ in range(200)]
+        assert all(report.result()["retirements"] == [progress] for report in reports)
+        assert sum(batch.result()["recorded"] for batch in batches) == 200
 
     server.terminate()
     assert server.wait(20) == 0, "the server didn't stop cleanly"
