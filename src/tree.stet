@@ -15,6 +15,7 @@ pub data Node is Json {
   standing: Flat<Standing>,
   apps: List<Text>,
   customer_count: Int,
+  lapsed_apps: List<Text>,
   fields: List<Node>,
 }
 
@@ -41,6 +42,7 @@ pub fn Node.of(field: Str, uses: [Frozen<Use>], today: DayNumber) -> Node {
     standing: Flat(audience.outlook.standing(today)),
     apps: audience.apps,
     customer_count: audience.customers.size,
+    lapsed_apps: audience.lapsed_apps,
     fields: by_child.keys().sorted().map(child => Node.of(child, by_child[child], today)),
   }
 }

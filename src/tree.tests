@@ -11,6 +11,7 @@ test "a node counts each call once, and has its fields in order" {
   expect outline(root)
     == "( 3 active (b 2 active (b.x 1 active) (b.y 1 active) (b.z 1 abandoned)) (b-2 1 abandoned))"
   expect root.apps == ["a", "e"] and root.customer_count == 1
+  expect root.fields[1].lapsed_apps == ["a"]
 }
 
 // The monthly calls fill the silence in the parent's own days.
