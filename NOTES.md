@@ -19,3 +19,23 @@
 5. A partner sees only its own progress, and nothing of a proposal that hasn't been announced.
 6. A call that the service has accepted is never lost, even if its template is added later, and a
    batch that's sent again under the same idempotency key isn't counted twice.
+
+## Other rules that a user would notice
+- Days are in UTC. A call's `at` may be from the year 2000 to an hour from now.
+- Names of apps, customers, partners and retirements have 1 to 200 bytes. They, fields and paths are
+  case-sensitive. A customer has the same name in every app.
+- An app's calls count whether or not it has a partner. Whoever has the app now sees all its history.
+- A path's query is dropped and never saved, empty segments are ignored, and escapes are decoded.
+- A template's `{parameter}` fills one whole segment, and its name doesn't matter. Where two
+  templates match a path, the first to have a literal against a parameter wins.
+- A template can't be changed or removed, and calls that were saved under it stay there.
+- Retiring a template doesn't retire longer paths: `/invoices` doesn't include `/invoices/{id}`.
+- A field has at most 500 bytes and 16 levels. `lines[0].amount` and `lines[].amount` are
+  `lines.amount`, and `filter[status]` is `filter.status`.
+- A call counts once for a field, however many parts of it the call names.
+- Habits are sought in each customer's use of a field through an app, in the app's, and in everyone's.
+  So an app can be affected with no customers, if its habit is for a different one each time.
+- Where several users have the same kind of habit, `next_expected` is the latest of theirs.
+- A later call never cancels a habit. Backdated calls can, if they show that there was no silence.
+- A target's template has to have been added, but its field needn't have been seen.
+- A replacement can't be retired by the same proposal, or contain the field that it replaces.
