@@ -1,4 +1,3 @@
-import arrays
 import ./calls
 import ./examples { day, target, uses_in }
 import ./state { State }
@@ -122,16 +121,9 @@ test "an impact agrees with a plain model" (
     Reader(state, :every_app).uses_around(state, targets.map(each_target => copy each_target.part))
   impact = Impact.of(targets, uses, today)
 
-  is_pair_affected = arrays.map(
-    [Who.one, Who.two],
-    app => arrays.map([Who.one, Who.two], customer => {
-      is_affected(
-        made.filter(call => call.app == app and call.customer == customer),
-        retired,
-        today,
-      )
-    }),
-  )
+  is_pair_affected = Who.all.map(app => Who.all.map(customer => {
+    is_affected(made.filter(call => call.app == app and call.customer == customer), retired, today)
+  }))
 
   customers = Who.all.filter(customer => is_pair_affected.any(row => row[Int(customer)]))
   apps = Who.all.filter(app => {
