@@ -14,11 +14,24 @@ pub fn date_of(day: time.DayNumber) -> time.Date { time.Date.from_day_number(day
 // is the day `first_word * 64`.
 pub data DaySet { first_word: Size, words: List<u64> }
 
-pub fn DaySet.of(day: Day) -> DaySet { DaySet { first_word: day / 64, words: [bit_for(day)] } }
+pub spec fn DaySet.has(self, day: Int) -> Bool { day >= 0 and has_bit(@word(day / 64), day % 64) }
+
+// The word for the 64 days from `number * 64` on.
+spec fn DaySet.word(self, number: Int) -> u64 {
+  if @first_word <= number < @first_word + @words.size { @words[number - @first_word] } else { 0 }
+}
+
+pub fn DaySet.of(day: Day) -> DaySet {
+  claim every other: Int { result.has(other) == (other == day) }
+
+  DaySet { first_word: day / 64, words: [bit_for(day)] }
+}
 
 fn bit_for(day: Day) -> u64 { u64(1) << (day % 64) }
 
 pub fn DaySet.add_all(edit self, other: DaySet) {
+  claim every day: Int { @has(day) == ((old self).has(day) or other.has(day)) }
+
   if other.first_word < @first_word {
     @words = List.filled(@first_word - other.first_word, u64(0)) + @words
     @first_word = other.first_word
@@ -29,16 +42,76 @@ pub fn DaySet.add_all(edit self, other: DaySet) {
   for at, word in other.words { @words[offset + at] |= word }
 }
 
+pub fn DaySet.has_all(self, other: DaySet) -> Bool {
+  claim result == every day: Int {
+    if other.has(day) { @has(day) }
+  }
+
+  for at, word in other.words {
+    invariant every day: Int {
+      if other.has(day) and day < (other.first_word + at) * 64 { @has(day) }
+    }
+
+    missing = word & ~(@words.get(other.first_word + at - @first_word) else 0)
+    if missing != 0 {
+      proof lowest_bit(missing)
+      spec day = (other.first_word + at) * 64 + missing.trailing_zeros()
+      prove other.has(day) and not @has(day)
+      return false
+    }
+  }
+
+  true
+}
+
 // The days, from the earliest to the latest.
 pub fn DaySet.list(self) -> List<Day> {
+  claim every day: Day { result.has(day) == @has(day) }
+  claim is_increasing(result)
+
   var found = List<Day>()
   for at, word in @words {
+    invariant every day: Day {
+      found.has(day) == (@has(day) and day < (@first_word + at) * 64)
+    }
+
+    invariant is_increasing(found)
+
     var left = word
+    spec var next = 0
     while left != 0 {
+      invariant 0 <= next <= 64
+      invariant every bit in 0..64 { has_bit(left, bit) == (has_bit(word, bit) and bit >= next) }
+      invariant every day: Day {
+        found.has(day) == (@has(day) and day < (@first_word + at) * 64 + next)
+      }
+
+      invariant is_increasing(found)
+
+      proof lowest_bit(left)
+      spec next = left.trailing_zeros() + 1
       found.push((@first_word + at) * 64 + left.trailing_zeros())
       left &= left - 1
     }
   }
 
   found
+}
+
+pub spec fn is_increasing(days: [Day]) -> Bool {
+  every j in 0..days.size {
+    every i in 0..j { days[i] < days[j] }
+  }
+}
+
+proof fn lowest_bit(word: u64) {
+  require word != 0
+  claim has_bit(word, word.trailing_zeros())
+  claim every bit in 0..64 {
+    if bit < word.trailing_zeros() { not has_bit(word, bit) }
+  }
+
+  claim every bit in 0..64 {
+    has_bit(word & (word - 1), bit) == (has_bit(word, bit) and bit != word.trailing_zeros())
+  }
 }

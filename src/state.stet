@@ -16,6 +16,13 @@ pub type Name = Text where 1 <= it.size <= 200
 pub data Tally { calls: Size, days: DaySet, is_used_whole: Bool }
 
 pub fn Tally.add(edit self, other: Tally) {
+  claim @calls == old @calls + other.calls
+  claim every day: Int {
+    @days.has(day) == ((old @days).has(day) or other.days.has(day))
+  }
+
+  claim @is_used_whole == (old @is_used_whole or other.is_used_whole)
+
   @calls += other.calls
   @days.add_all(other.days)
   @is_used_whole = @is_used_whole or other.is_used_whole
@@ -69,11 +76,13 @@ pub State is saved_state.Stored {
 
     // Usage and retirements refer to templates.
     templates_stay = templates.all_old_rows(before.templates, _ => false)
-    tx.guard_rule("a template is never changed or removed", templates_stay)
+    kept_templates_stay = tx.keeps_rule("a template is never changed or removed", templates_stay)
+    proved require kept_templates_stay
 
     none_lost = usage.all_changes(before.usage, (_, was, now) => has_grown(was, now))
       and unmatched.all_changes(before.unmatched, (_, was, now) => has_grown(was, now))
-    tx.guard_rule("a recorded call is never lost", none_lost)
+    kept_none_lost = tx.keeps_rule("a recorded call is never lost", none_lost)
+    proved require kept_none_lost
 
     // Every call is compared with every template.
     tx.guard_rule(
@@ -84,7 +93,11 @@ pub State is saved_state.Stored {
   }
 }
 
+// A prediction rests on a tally's days, and a warning on `is_used_whole`, so those count too.
 fn has_grown(was: Tally?, now: Tally?) -> Bool {
   earlier = was else return true
-  now is some(later) and later.calls >= earlier.calls
+  later = now else return false
+  later.calls >= earlier.calls
+    and later.days.has_all(earlier.days)
+    and (later.is_used_whole or not earlier.is_used_whole)
 }

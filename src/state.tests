@@ -17,7 +17,7 @@ fn is_allowed(make_edit: fn(edit State)) -> Bool {
 const tally_key: (Text, Text, Text, Text) = ("a", "b", "c", "d")
 
 fn tally(calls: Size) -> Tally {
-  Tally { calls, days: DaySet.of(20_000), is_used_whole: false }
+  Tally { calls, days: DaySet.of(20_000), is_used_whole: true }
 }
 
 fn add_template(edit state: State, number: Int) {
@@ -37,4 +37,24 @@ test "a recorded call is never lost" {
   expect is_allowed(state => state.usage.put(tally_key, tally(3)))
   expect not is_allowed(state => state.usage.put(tally_key, tally(1)))
   expect not is_allowed(state => state.unmatched.remove(tally_key))
+}
+
+test "a tally keeps its days, and that its field was used whole" {
+  is_matched = each(true, false)
+  expect may_become(Tally { ..tally(3), days: days_on([19_000, 20_000, 20_001]) }, is_matched)
+  other_day = each(19_936, 20_001, 20_064)
+  expect not may_become(Tally { ..tally(3), days: days_on([other_day]) }, is_matched)
+  expect not may_become(Tally { ..tally(3), is_used_whole: false }, is_matched)
+}
+
+fn may_become(now: Tally, is_matched: Bool) -> Bool {
+  is_allowed(state => {
+    if is_matched { state.usage.put(tally_key, now) } else { state.unmatched.put(tally_key, now) }
+  })
+}
+
+fn days_on(used: [Int]) -> DaySet {
+  var set = DaySet.of(used[0])
+  for day in used { set.add_all(DaySet.of(day)) }
+  set
 }
