@@ -1,45 +1,169 @@
 // Adds the gateway's calls to the stored totals.
 import ./days { Day, DaySet }
 import ./fields
-import ./state { Name, State, Tallies, Tally }
-import ./templates
+import ./state { Name, State, Tallies, Tally, TallyKey, count_in, has_day }
+import ./templates { Template }
 
 // `path` has no query, and each of `fields` is as `fields.parse` returns it.
 pub data Call { app: Name, customer: Name, path: Text, day: Day, fields: List<Text> }
 
+// A call uses its template, the fields that it names, and all that those are nested under.
+spec fn Call.uses(self, field: Str) -> Bool {
+  field == "" or any named in @fields { fields.covers(field, named) }
+}
+
 // Each field that the call counts for, once: those that it names, all that they're nested under,
 // and the whole template. The value says whether it used the field whole, naming no part of it.
 pub fn Call.counted_fields(self) -> Map<Text, Bool> {
+  claim every field: Text { result.has(field) == @uses(field) }
+
   var counted = Map.of_pairs([(Text(fields.whole), false)])
-  for field in @fields {
+  for done, field in @fields {
+    invariant every outer: Text {
+      counted.has(outer)
+        == (outer == "" or any named in @fields[..done] { fields.covers(outer, named) })
+    }
+
     _ = counted.get_or_insert(field, true)
-    for outer in fields.lineage(field)[1..] { counted[outer] = false }
+    spec before = counted
+    parents = fields.lineage(field)[1..]
+    for at, parent in parents {
+      invariant every outer: Text {
+        counted.has(outer) == (before.has(outer) or parents[..at].has(outer))
+      }
+
+      counted[parent] = false
+    }
   }
 
   counted
 }
 
+// Whether the call belongs in `State.usage` under this key.
+spec fn Call.is_matched_under(self, known: [Template], key: TallyKey) -> Bool {
+  require known.size <= Size.max_items()
+
+  (shape, app, customer, field) = key
+  templates.shape_for(known, @path) == shape
+    and app == @app
+    and customer == @customer
+    and @uses(field)
+}
+
+// Whether it belongs in `State.unmatched` under this key.
+spec fn Call.is_unmatched_under(self, known: [Template], key: TallyKey) -> Bool {
+  require known.size <= Size.max_items()
+
+  (app, path, customer, field) = key
+  templates.shape_for(known, @path) is none
+    and app == @app
+    and path == @path
+    and customer == @customer
+    and @uses(field)
+}
+
 // Returns how many of the calls matched no template. Those are kept under their paths.
 pub fn record(edit state: State, calls: [Call]) -> Int {
+  // Each call's day is added to the tally of each field that it uses, and to no other.
+  spec registered = (old state).templates.all().values()
+  claim every key: TallyKey, day: Day {
+    has_day(state.usage, key, day)
+      == (has_day(old state.usage, key, day)
+        or any call in calls { call.day == day and call.is_matched_under(registered, key) })
+  }
+
+  claim every key: TallyKey, day: Day {
+    has_day(state.unmatched, key, day)
+      == (has_day(old state.unmatched, key, day)
+        or any call in calls { call.day == day and call.is_unmatched_under(registered, key) })
+  }
+
+  // It counts once in each of those tallies.
+  claim every key: TallyKey {
+    count_in(state.usage, key)
+      == count_in(old state.usage, key)
+        + calls.count(call => call.is_matched_under(registered, key))
+  }
+
+  claim every key: TallyKey {
+    count_in(state.unmatched, key)
+      == count_in(old state.unmatched, key)
+        + calls.count(call => call.is_unmatched_under(registered, key))
+  }
+
   known = state.templates.all().values()
   var unmatched = 0
-  for call in calls {
-    matched = templates.best_match(known, templates.segments_of(call.path))
-    shape = matched.map(at => known[at].shape())
-    if shape is none { unmatched += 1 }
-    for field, is_used_whole in call.counted_fields() {
-      tally = Tally { calls: 1, days: DaySet.of(call.day), is_used_whole }
-      if shape is some(template) {
-        add_to(edit state.usage, (template, call.app, call.customer, field), tally)
-      } else {
-        add_to(edit state.unmatched, (call.app, call.path, call.customer, field), tally)
-      }
+  for done, call in calls {
+    invariant every key: TallyKey, day: Day {
+      has_day(state.usage, key, day)
+        == (has_day(old state.usage, key, day)
+          or any seen in calls[..done] { seen.day == day and seen.is_matched_under(known, key) })
+    }
+
+    invariant every key: TallyKey, day: Day {
+      has_day(state.unmatched, key, day)
+        == (has_day(old state.unmatched, key, day)
+          or any seen in calls[..done] { seen.day == day and seen.is_unmatched_under(known, key) })
+    }
+
+    invariant every key: TallyKey {
+      count_in(state.usage, key)
+        == count_in(old state.usage, key)
+          + calls[..done].count(seen => seen.is_matched_under(known, key))
+    }
+
+    invariant every key: TallyKey {
+      count_in(state.unmatched, key)
+        == count_in(old state.unmatched, key)
+          + calls[..done].count(seen => seen.is_unmatched_under(known, key))
+    }
+
+    shape = templates.shape_for(known, call.path)
+    if shape is some(template) {
+      add_call(edit state.usage, (template, call.app, call.customer), call)
+    } else {
+      add_call(edit state.unmatched, (call.app, call.path, call.customer), call)
+      unmatched += 1
     }
   }
 
   unmatched
 }
 
-fn add_to(edit tallies: Tallies, key: (Text, Text, Text, Text), tally: Tally) {
+// Adds the call to the tally of each of its fields. Their keys begin with `start`.
+fn add_call(edit tallies: Tallies, start: (Str, Str, Str), call: Call) {
+  claim every key: TallyKey {
+    has_gained(old tallies, tallies, key, call.day, begins_with(key, start) and call.uses(key.3))
+  }
+
+  counted = call.counted_fields()
+  for field, is_used_whole in counted {
+    invariant every key: TallyKey {
+      has_gained(
+        old tallies,
+        tallies,
+        key,
+        call.day,
+        begins_with(key, start) and counted.has(key.3) and not _rest.has(key.3),
+      )
+    }
+
+    tally = Tally { calls: 1, days: DaySet.of(call.day), is_used_whole }
+    add_to(edit tallies, (start.0, start.1, start.2, field), tally)
+  }
+}
+
+spec fn begins_with(key: TallyKey, start: (Str, Str, Str)) -> Bool {
+  key.0 == start.0 and key.1 == start.1 and key.2 == start.2
+}
+
+// The tally has one more call, on this day, or else is as it was.
+spec fn has_gained(was: Tallies, now: Tallies, key: TallyKey, day: Day, is_called: Bool) -> Bool {
+  count_in(now, key) == count_in(was, key) + (if is_called { 1 } else { 0 }) and every other: Day {
+    has_day(now, key, other) == (has_day(was, key, other) or (is_called and other == day))
+  }
+}
+
+fn add_to(edit tallies: Tallies, key: TallyKey, tally: Tally) {
   if not tallies.update(key, stored => stored.add(tally)) { tallies.insert(key, tally) }
 }

@@ -64,8 +64,16 @@ pub fn step_toward(outer: Str, inner: Str) -> Str {
 
 // The field itself and all that it's nested under, ending with the whole template.
 pub fn lineage(field: Str) -> List<Text> {
+  claim result.first() == field
+  claim every outer: Text { result.has(outer) == covers(outer, field) }
+
   var found: List<Text> = [field], current = field
   while parent(current) is some(outer) {
+    invariant covers(current, field)
+    invariant every other: Text {
+      found.has(other) == (covers(other, field) and other.size >= current.size)
+    }
+
     found.push(outer)
     current = outer
   }

@@ -29,6 +29,13 @@ pub fn Tally.add(edit self, other: Tally) {
 }
 
 pub type Tallies = store.Table<(Text, Text, Text, Text), Tally>
+pub type TallyKey = (Text, Text, Text, Text)
+
+pub spec fn count_in(tallies: Tallies, key: TallyKey) -> Int { tallies.row(key)?.calls else 0 }
+
+pub spec fn has_day(tallies: Tallies, key: TallyKey, day: Int) -> Bool {
+  tallies.row(key) is some(tally) and tally.days.has(day)
+}
 
 pub data Partner { apps: List<Text>, key_hash: Text? }
 

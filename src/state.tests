@@ -14,7 +14,7 @@ fn is_allowed(make_edit: fn(edit State)) -> Bool {
   tx.broken_rule is none
 }
 
-const tally_key: (Text, Text, Text, Text) = ("a", "b", "c", "d")
+const tally_key: TallyKey = ("a", "b", "c", "d")
 
 fn tally(calls: Size) -> Tally {
   Tally { calls, days: DaySet.of(20_000), is_used_whole: true }

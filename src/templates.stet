@@ -95,6 +95,18 @@ pub fn best_match(templates: [Template], path: [Text]) -> Size? {
   best
 }
 
+// The shape of the template that a call to this path counts under.
+pub fn shape_for(templates: [Template], path: Str) -> Text? {
+  claim (result is none) == every template in templates { not template.matches(segments_of(path)) }
+  claim if result is some(shape) {
+    any template in templates {
+      template.matches(segments_of(path)) and template.shape() == shape
+    }
+  }
+
+  templates[try best_match(templates, segments_of(path))].shape()
+}
+
 // Whether some path that matches `other` matches this template better.
 pub fn Template.takes_paths_from(self, other: Template) -> Bool {
   if @segments.size != other.segments.size { return false }
