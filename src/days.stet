@@ -16,6 +16,24 @@ pub data DaySet { first_word: Size, words: List<u64> }
 
 pub spec fn DaySet.has(self, day: Int) -> Bool { day >= 0 and has_bit(@word(day / 64), day % 64) }
 
+// The same days as `list` gives, for claims.
+pub spec fn DaySet.members(self) -> [Day] {
+  opaque
+
+  claim every day: Day { result.has(day) == @has(day) }
+
+  @members_up_to(376_199)
+}
+
+spec fn DaySet.members_up_to(self, last: Int) -> [Day] {
+  decreases last
+  claim every day: Day { result.has(day) == (day <= last and @has(day)) }
+
+  if last <= 0 { return [] }
+  earlier = @members_up_to(last - 1)
+  if Day.of(last) is some(day) and @has(day) { earlier + [day] } else { earlier }
+}
+
 // The word for the 64 days from `number * 64` on.
 spec fn DaySet.word(self, number: Int) -> u64 {
   if @first_word <= number < @first_word + @words.size { @words[number - @first_word] } else { 0 }

@@ -4,8 +4,10 @@
 // somewhere between them is a gap of at least `silence` days. A habit is a chain of `uses` such
 // uses. Other uses don't matter unless they fill the silence, so a close that takes a week or a
 // stray call leaves a habit as it was, and daily use isn't mistaken for one.
+part proofs/habits
+
 import time
-import ./days { Day, date_of }
+import ./days { Day, date_of, is_increasing }
 
 pub table Cadence | months: Int | period: Int | slack: Int | silence: Int | uses: Int {
   monthly         | 1           | 30          | 7          | 15           | 3
@@ -13,30 +15,95 @@ pub table Cadence | months: Int | period: Int | slack: Int | silence: Int | uses
   yearly          | 12          | 365         | 45         | 150          | 2
 }
 
+// Whether `last` ends a chain of `length` uses. `used` may be in any order, and have repeats.
+pub spec fn has_chain(used: [Day], last: Day, cadence: Cadence, length: Int) -> Bool {
+  decreases length
+
+  used.has(last)
+    and (length <= 1 or any earlier in used {
+      (last - earlier - cadence.period).abs() <= cadence.slack
+        and has_silence(used, earlier, last, cadence.silence)
+        and has_chain(used, earlier, cadence, length - 1)
+    })
+}
+
+pub spec fn has_silence(used: [Day], from: Day, to: Day, days: Int) -> Bool {
+  any start: Day {
+    from <= start and start + days <= to and every day in used { not (start < day < start + days) }
+  }
+}
+
+// Whether a habit's run was on this day.
+pub spec fn has_habit(used: [Day], last: Day, cadence: Cadence) -> Bool {
+  has_chain(used, last, cadence, cadence.uses)
+}
+
+// The same day of the month, a month, a quarter or a year later.
+pub spec fn run_after(last: Day, cadence: Cadence) -> Int {
+  opaque
+  date_of(last).plus_months(cadence.months)?.day_number() else 0
+}
+
 // Returns the day on which a habit's next use is expected, which may be in the past, or none if
-// the days show no such habit. `used` is in increasing order.
+// the days show no such habit.
 pub fn next_expected(used: [Day], cadence: Cadence) -> time.DayNumber? {
-  last = date_of(try last_in_chain(used, cadence))
-  next = last.plus_months(cadence.months) else panic("a Day is long before the year 9999")
+  proved require is_increasing(used)
+  claim every last in used {
+    if has_habit(used, last, cadence) { result is some(next) and next >= run_after(last, cadence) }
+  }
+
+  claim if result is some(next) {
+    any last in used {
+      has_habit(used, last, cadence) and next == run_after(last, cadence)
+    }
+  }
+
+  last = try last_in_chain(used, cadence)
+  prove every day in used {
+    if day <= last { run_after(day, cadence) <= run_after(last, cadence) }
+  } by {
+    runs_keep_order(day, last, cadence)
+  }
+
+  next = date_of(last).plus_months(cadence.months) else panic("a Day is long before the year 9999")
   next.day_number()
 }
 
 // The latest use that ends a long enough chain.
 fn last_in_chain(used: [Day], cadence: Cadence) -> Day? {
+  proved require is_increasing(used)
+  claim every day in used {
+    if has_habit(used, day, cadence) { result is some(last) and last >= day }
+  }
+
+  claim if result is some(last) { has_habit(used, last, cadence) }
+
   var lengths = List.filled(used.size, 1)  // of the longest chain that ends at each use
   var before_silence = 0                   // how many uses came before the latest silence
   var last: Day? = none
   for at, day in used {
-    if at > 0 and day - used[at - 1] >= cadence.silence { before_silence = at }
-    for earlier in reverse 0..before_silence {
-      gap = day - used[earlier]
-      if gap > cadence.period + cadence.slack { break }
-      if gap >= cadence.period - cadence.slack {
-        lengths[at] = max(lengths[at], lengths[earlier] + 1)
-      }
+    invariant lengths.size == used.size and every i in at..used.size { lengths[i] == 1 }
+    invariant every i in 0..at { is_longest(used, i, cadence, lengths[i]) }
+    invariant is_latest_silence(used, max(at - 1, 0), cadence, before_silence)
+    invariant every i in 0..at {
+      if has_habit(used, used[i], cadence) { last is some(found) and found >= used[i] }
     }
 
-    if lengths[at] >= cadence.uses { last = day }
+    invariant if last is some(found) { has_habit(used, found, cadence) }
+
+    if at > 0 and day - used[at - 1] >= cadence.silence { before_silence = at }
+    var longest = 1
+    for earlier in reverse 0..before_silence {
+      invariant is_longest_from(used, lengths, at, cadence, earlier, before_silence, longest)
+
+      gap = day - used[earlier]
+      if gap > cadence.period + cadence.slack { break }
+      if gap >= cadence.period - cadence.slack { longest = max(longest, lengths[earlier] + 1) }
+    }
+
+    proof chain_extends(used, lengths, at, cadence, before_silence, longest)
+    lengths[at] = longest
+    if longest >= cadence.uses { last = day }
   }
 
   last

@@ -2,7 +2,7 @@
 import json { Json }
 import time { Date, DayNumber }
 import ./days { Day, DaySet, date_of }
-import ./habits { Cadence }
+import ./habits { Cadence, has_habit, run_after }
 
 // More than a quarter, so that a quarterly job is safe even before its habit is recognized.
 const quiet_days = 100
@@ -15,8 +15,59 @@ pub data Outlook {
   yearly: DayNumber? = none,
 }
 
+// A status follows from the answers to these.
+pub spec type Question = was_used | is_recent | is_in_use
+
+// The answer that the days of use give, which an Outlook has to agree with.
+pub spec fn days_say(used: [Day], question: Question, today: DayNumber) -> Bool {
+  opaque
+  is_recent = any day in used { today - day <= 100 }
+  is_awaited = any last in used {
+    any cadence: Cadence {
+      has_habit(used, last, cadence) and today <= run_after(last, cadence) + cadence.slack
+    }
+  }
+
+  match question {
+    :was_used => any day: Day { used.has(day) }
+    :is_recent => is_recent
+    :is_in_use => is_recent or is_awaited
+  }
+}
+
+pub spec fn Outlook.says(self, question: Question, today: DayNumber) -> Bool {
+  match question {
+    :was_used => @last_used is not none
+    :is_recent => @is_recent(today)
+    :is_in_use => @is_in_use(today)
+  }
+}
+
+pub proof fn answers_ignore_order(a: [Day], b: [Day]) {
+  require every day: Day { a.has(day) == b.has(day) }
+  claim every question: Question, today: DayNumber {
+    days_say(a, question, today) == days_say(b, question, today)
+  }
+
+  habits.habits_ignore_order(a, b)
+}
+
 pub fn Outlook.of(set: DaySet) -> Outlook {
+  claim every question: Question, today: DayNumber {
+    result.says(question, today) == days_say(set.members(), question, today)
+  }
+
   used = set.list()
+  proof answers_ignore_order(used, set.members())
+  Outlook.of_list(used)
+}
+
+fn Outlook.of_list(used: [Day]) -> Outlook {
+  proved require days.is_increasing(used)
+  claim every question: Question, today: DayNumber {
+    result.says(question, today) == days_say(used, question, today)
+  }
+
   Outlook {
     last_used: used.last(),
     monthly: habits.next_expected(used, :monthly),
@@ -37,6 +88,10 @@ pub fn Outlook.next_expected(self, cadence: Cadence) -> DayNumber? {
 pub fn Outlook.combined_with(self, other: Outlook) -> Outlook {
   claim every today: DayNumber {
     result.is_in_use(today) == (@is_in_use(today) or other.is_in_use(today))
+  }
+
+  claim every question: Question, today: DayNumber {
+    result.says(question, today) == (@says(question, today) or other.says(question, today))
   }
 
   Outlook {
@@ -104,4 +159,40 @@ pub fn Outlook.standing(self, today: DayNumber) -> Standing {
     last_used: @last_used.map(day => date_of(day)),
     habits: awaited,
   }
+}
+
+// Whatever else was used before or after, a job that has run three quarters in a row, each
+// within three weeks of its time, isn't called abandoned for 110 days, which is longer than any
+// quarter. The numbers are README.md's, and not the table's.
+pub proof fn quarterly_job_is_awaited(
+  set: DaySet,
+  first: Day,
+  second: Day,
+  third: Day,
+  today: DayNumber,
+) {
+  require set.has(first), set.has(second), set.has(third)
+  require 70 <= second - first <= 112, 70 <= third - second <= 112
+  require every day: Day {
+    if set.has(day) { not (second - 40 < day < second or third - 40 < day < third) }
+  }
+
+  claim if today <= third + 110 and Outlook.of(set) returns outlook {
+    outlook.status(today) is :active | :expected
+  }
+
+  spec used = set.members()
+  prove habits.has_silence(used, first, second, 40) by {
+    habits.silence_before(used, first, second, 40)
+  }
+
+  prove habits.has_silence(used, second, third, 40) by {
+    habits.silence_before(used, second, third, 40)
+  }
+
+  prove habits.has_chain(used, first, :quarterly, 1)
+  prove habits.has_chain(used, second, :quarterly, 2)
+  prove has_habit(used, third, :quarterly)
+  habits.run_is_a_period_later(third, :quarterly)
+  prove if today <= third + 110 { days_say(used, :is_in_use, today) }
 }
