@@ -1,8 +1,11 @@
 // Who is behind some uses, and who of them still counts. The usage tree, a retirement's impact and
 // a partner's progress all take their apps and customers from here.
 import time { DayNumber }
-import ./days { DaySet }
-import ./outlook { Outlook }
+import ./days { Day, DaySet }
+import ./outlook {
+  Outlook, Question, Status, answers_ignore_order, days_say, is_quarterly_job,
+  quarterly_job_is_awaited, status_from,
+}
 import ./usage { Use }
 
 // `apps` and `customers` are those whose use is active or expected, and `lapsed_apps` have
@@ -14,6 +17,67 @@ pub data Audience {
   customers: List<Text>,
 }
 
+// The days on which any of these uses was of this field.
+pub spec fn pool(uses: [Frozen<Use>], shape: Str, field: Str) -> [Day] {
+  opaque
+
+  claim every day: Day {
+    result.has(day) == any use in uses {
+      use.shape == shape and use.field == field and use.tally.days.has(day)
+    }
+  }
+
+  uses
+    .filter(use => use.shape == shape and use.field == field)
+    .flat_map(use => use.tally.days.members())
+}
+
+pub spec fn through_app(app: Str, uses: [Frozen<Use>]) -> [Frozen<Use>] {
+  uses.filter(use => use.app == app)
+}
+
+// Habits are sought in each field's days together, in each app's, and in each customer's.
+pub spec fn pools_say(uses: [Frozen<Use>], question: Question, today: DayNumber) -> Bool {
+  opaque
+  any use in uses { days_say(pool(uses, use.shape, use.field), question, today) }
+}
+
+pub spec fn app_says(app: Str, uses: [Frozen<Use>], question: Question, today: DayNumber) -> Bool {
+  pools_say(through_app(app, uses), question, today)
+    or any use in uses { use.app == app and use.outlook.says(question, today) }
+}
+
+pub spec fn uses_say(uses: [Frozen<Use>], question: Question, today: DayNumber) -> Bool {
+  pools_say(uses, question, today) or any use in uses { app_says(use.app, uses, question, today) }
+}
+
+pub spec fn status_of(uses: [Frozen<Use>], today: DayNumber) -> Status {
+  opaque
+  status_from(question => uses_say(uses, question, today))
+}
+
+pub spec fn is_app_in_use(app: Str, uses: [Frozen<Use>], today: DayNumber) -> Bool {
+  app_says(app, uses, :is_in_use, today)
+}
+
+// `apps` has each app that still uses these, once, and no other.
+pub spec fn are_apps_in_use(apps: [Text], uses: [Frozen<Use>], today: DayNumber) -> Bool {
+  apps.all_distinct(app => app)
+    and every app: Text { apps.has(app) == is_app_in_use(app, uses, today) }
+}
+
+pub spec fn are_lapsed_apps(apps: [Text], uses: [Frozen<Use>], today: DayNumber) -> Bool {
+  apps.all_distinct(app => app) and every app: Text {
+    apps.has(app) == ((any use in uses { use.app == app }) and not is_app_in_use(app, uses, today))
+  }
+}
+
+// How many different customers have a use that's active or expected.
+pub spec fn customer_count_of(uses: [Frozen<Use>], today: DayNumber) -> Int {
+  opaque
+  SpecSet.of(uses.filter(use => use.outlook.is_in_use(today)).map(use => use.customer)).size()
+}
+
 pub fn Audience.of(uses: [Frozen<Use>], today: DayNumber) -> Audience {
   // Nothing that's still in use is left out, and a habit in any part keeps the whole in use.
   claim every use in uses {
@@ -21,14 +85,33 @@ pub fn Audience.of(uses: [Frozen<Use>], today: DayNumber) -> Audience {
   }
 
   claim result.customers == customers_in(uses, today)
+  claim every use in uses {
+    if use.outlook.is_in_use(today) { result.customers.has(use.customer) }
+  }
+
+  claim result.customers.size == customer_count_of(uses, today)
+  claim are_apps_in_use(result.apps, uses, today)
+  claim are_lapsed_apps(result.lapsed_apps, uses, today)
+  claim result.outlook.status(today) == status_of(uses, today)
 
   var outlook = pooled_outlook(uses), apps = List<Text>(), lapsed_apps = List<Text>()
   by_app = outlooks_by_app(uses, today)
   for app, app_outlook in by_app {
-    invariant every name, seen in by_app {
-      if not _rest.has(name) and seen.is_in_use(today) {
-        apps.has(name) and outlook.is_in_use(today)
-      }
+    invariant apps.all_distinct(name => name) and lapsed_apps.all_distinct(name => name)
+    invariant every name: Text {
+      apps.has(name)
+        == (not _rest.has(name) and by_app.get(name) is some(seen) and seen.is_in_use(today))
+    }
+
+    invariant every name: Text {
+      lapsed_apps.has(name)
+        == (not _rest.has(name) and by_app.get(name) is some(seen) and not seen.is_in_use(today))
+    }
+
+    invariant every question: Question {
+      outlook.says(question, today)
+        == (pools_say(uses, question, today)
+          or any name, seen in by_app { not _rest.has(name) and seen.says(question, today) })
     }
 
     outlook = outlook.combined_with(app_outlook)
@@ -43,6 +126,33 @@ pub fn Audience.of(uses: [Frozen<Use>], today: DayNumber) -> Audience {
   }
 }
 
+// A quarterly job keeps its field from being called abandoned, and its app and its customer in the
+// report, whether it shows in one customer's days, in one app's, or only in everyone's together.
+pub proof fn quarterly_job_counts(
+  uses: [Frozen<Use>],
+  use: Frozen<Use>,
+  runs: (Day, Day, Day),
+  today: DayNumber,
+) {
+  require any other in uses { identical(other, use) }
+  require today <= runs.2 + 110
+
+  spec by_customer = is_quarterly_job(use.tally.days.members(), runs)
+  spec by_app = is_quarterly_job(pool(through_app(use.app, uses), use.shape, use.field), runs)
+  spec by_anyone = is_quarterly_job(pool(uses, use.shape, use.field), runs)
+  claim if Audience.of(uses, today) returns audience {
+    (if by_customer { audience.customers.has(use.customer) })
+      and (if by_customer or by_app { audience.apps.has(use.app) })
+      and (if by_customer or by_app or by_anyone {
+        audience.outlook.status(today) is :active | :expected
+      })
+  }
+
+  quarterly_job_is_awaited(use.tally.days.members(), runs, today)
+  quarterly_job_is_awaited(pool(through_app(use.app, uses), use.shape, use.field), runs, today)
+  quarterly_job_is_awaited(pool(uses, use.shape, use.field), runs, today)
+}
+
 // The customers who have a use that's active or expected.
 pub fn customers_in(uses: [Frozen<Use>], today: DayNumber) -> List<Text> {
   claim every customer: Text {
@@ -54,6 +164,8 @@ pub fn customers_in(uses: [Frozen<Use>], today: DayNumber) -> List<Text> {
   claim every i in 0..result.size {
     every j in 0..i { result[i] != result[j] }
   }
+
+  claim result.size == customer_count_of(uses, today)
 
   var customers = Set<Text>()
   for done, use in uses {
@@ -75,9 +187,39 @@ fn outlooks_by_app(uses: [Frozen<Use>], today: DayNumber) -> Map<Text, Outlook> 
     }
   }
 
+  claim every app: Text {
+    result.has(app) == any use in uses { use.app == app }
+  }
+
+  claim every app: Text, question: Question {
+    (result.get(app) is some(found) and found.says(question, today))
+      == app_says(app, uses, question, today)
+  }
+
   var by_app = Map<Text, Outlook>()
-  for app, own in uses.group_by(use => copy use.app) { by_app[app] = pooled_outlook(own) }
-  for use in uses {
+  groups = uses.group_by(use => copy use.app)
+  for app, own in groups {
+    invariant every name: Text {
+      by_app.has(name) == (groups.has(name) and not _rest.has(name))
+    }
+
+    invariant every name, found in by_app {
+      every question: Question {
+        found.says(question, today) == pools_say(through_app(name, uses), question, today)
+      }
+    }
+
+    by_app[app] = pooled_outlook(own)
+  }
+
+  for done, use in uses {
+    invariant every name: Text { by_app.has(name) == groups.has(name) }
+    invariant every name: Text, question: Question {
+      (by_app.get(name) is some(found) and found.says(question, today))
+        == (pools_say(through_app(name, uses), question, today)
+          or any seen in uses[..done] { seen.app == name and seen.outlook.says(question, today) })
+    }
+
     by_app[use.app] = use.outlook.combined_with(by_app.get(use.app) else Outlook {})
   }
 
@@ -87,13 +229,49 @@ fn outlooks_by_app(uses: [Frozen<Use>], today: DayNumber) -> Map<Text, Outlook> 
 // A habit may show only in several customers' or apps' days together, as when an app files a
 // return for a different customer each quarter.
 fn pooled_outlook(uses: [Frozen<Use>]) -> Outlook {
-  var by_field = Map<(Str, Str), DaySet>(), outlook = Outlook {}
-  for use in uses {
+  claim every question: Question, today: DayNumber {
+    result.says(question, today) == pools_say(uses, question, today)
+  }
+
+  by_field = days_by_field(uses)
+  var outlook = Outlook {}
+  for (shape, field), days in by_field {
+    invariant every question: Question, today: DayNumber {
+      outlook.says(question, today) == any use in uses {
+        not _rest.has((use.shape, use.field))
+          and days_say(pool(uses, use.shape, use.field), question, today)
+      }
+    }
+
+    proof answers_ignore_order(days.members(), pool(uses, shape, field))
+    outlook = outlook.combined_with(Outlook.of(days))
+  }
+
+  outlook
+}
+
+fn days_by_field(uses: [Frozen<Use>]) -> Map<(Str, Str), DaySet> {
+  claim has_days_of(result, uses)
+
+  var by_field = Map<(Str, Str), DaySet>()
+  for done, use in uses {
+    invariant has_days_of(by_field, uses[..done])
+
     by_field
       .get_or_insert_by((use.shape, use.field), () => copy use.tally.days)
       .add_all(use.tally.days)
   }
 
-  for _, days in by_field { outlook = outlook.combined_with(Outlook.of(days)) }
-  outlook
+  by_field
+}
+
+spec fn has_days_of(by_field: Map<(Str, Str), DaySet>, uses: [Frozen<Use>]) -> Bool {
+  (every use in uses { by_field.has((use.shape, use.field)) })
+    and every (shape, field), days in by_field {
+      (any use in uses { use.shape == shape and use.field == field }) and every day: Day {
+        days.has(day) == any use in uses {
+          use.shape == shape and use.field == field and use.tally.days.has(day)
+        }
+      }
+    }
 }

@@ -107,6 +107,12 @@ fn later(a: DayNumber?, b: DayNumber?) -> DayNumber? { max(a else return b, b el
 // `expected` is quiet, but a habit expects another use.
 pub type Status = active | expected | abandoned | never_used
 
+pub spec fn status_from(answer: fn(Question) -> Bool) -> Status {
+  if answer(:is_recent) { return :active }
+  if answer(:is_in_use) { return :expected }
+  if answer(:was_used) { :abandoned } else { :never_used }
+}
+
 pub fn Outlook.status(self, today: DayNumber) -> Status {
   // Nothing is called abandoned until every use that's expected of it has passed.
   claim if result is :abandoned {
@@ -118,6 +124,7 @@ pub fn Outlook.status(self, today: DayNumber) -> Status {
   claim (result is :active) == (@last_used is some(last) and today - last <= 100)
   claim (result is :active | :expected) == @is_in_use(today)
   claim if result is :never_used { @last_used is none }
+  claim result == status_from(question => @says(question, today))
 
   if @is_recent(today) { return :active }
   if @is_awaited(today) { return :expected }
@@ -161,38 +168,30 @@ pub fn Outlook.standing(self, today: DayNumber) -> Standing {
   }
 }
 
-// Whatever else was used before or after, a job that has run three quarters in a row, each
-// within three weeks of its time, isn't called abandoned for 110 days, which is longer than any
-// quarter. The numbers are README.md's, and not the table's.
-pub proof fn quarterly_job_is_awaited(
-  set: DaySet,
-  first: Day,
-  second: Day,
-  third: Day,
-  today: DayNumber,
-) {
-  require set.has(first), set.has(second), set.has(third)
-  require 70 <= second - first <= 112, 70 <= third - second <= 112
-  require every day: Day {
-    if set.has(day) { not (second - 40 < day < second or third - 40 < day < third) }
+// README.md's words for a quarterly job, with its numbers and not those of the table of cadences.
+pub spec fn is_quarterly_job(used: [Day], runs: (Day, Day, Day)) -> Bool {
+  (first, second, third) = runs
+  used.has(first)
+    and used.has(second)
+    and used.has(third)
+    and 70 <= second - first <= 112
+    and 70 <= third - second <= 112
+    and every day in used { not (second - 40 < day < second or third - 40 < day < third) }
+}
+
+// Whatever else was used before or after it, a quarterly job is in use for 110 days after a run,
+// which is longer than any quarter.
+pub proof fn quarterly_job_is_awaited(used: [Day], runs: (Day, Day, Day), today: DayNumber) {
+  claim if is_quarterly_job(used, runs) and today <= runs.2 + 110 {
+    days_say(used, :is_in_use, today)
   }
 
-  claim if today <= third + 110 and Outlook.of(set) returns outlook {
-    outlook.status(today) is :active | :expected
-  }
-
-  spec used = set.members()
-  prove habits.has_silence(used, first, second, 40) by {
-    habits.silence_before(used, first, second, 40)
-  }
-
-  prove habits.has_silence(used, second, third, 40) by {
-    habits.silence_before(used, second, third, 40)
-  }
-
+  if not is_quarterly_job(used, runs) { return }
+  (first, second, third) = runs
+  habits.silence_before(used, first, second, 40)
+  habits.silence_before(used, second, third, 40)
   prove habits.has_chain(used, first, :quarterly, 1)
   prove habits.has_chain(used, second, :quarterly, 2)
   prove has_habit(used, third, :quarterly)
   habits.run_is_a_period_later(third, :quarterly)
-  prove if today <= third + 110 { days_say(used, :is_in_use, today) }
 }

@@ -1,12 +1,24 @@
 // Reads the stored totals for a report. Calls that matched no template when they came are matched
 // again here, so a template that's added later has them from the moment that it's saved.
-import ./outlook { Outlook }
+import time { DayNumber }
+import ./outlook { Outlook, Question, days_say }
 import ./retirement { Part }
 import ./state { State, Tally }
 import ./templates
 
 // One customer's use of one field through one app. `shape` is its template's.
-pub data Use { shape: Text, app: Text, customer: Text, field: Text, tally: Tally, outlook: Outlook }
+pub type Use {
+  pub readonly shape: Text,
+  pub readonly app: Text,
+  pub readonly customer: Text,
+  pub readonly field: Text,
+  pub readonly tally: Tally,
+  pub readonly outlook: Outlook,
+}
+  // The outlook is that of the tally's days.
+  claim every question: Question, today: DayNumber {
+    @outlook.says(question, today) == days_say(@tally.days.members(), question, today)
+  }
 
 // Whose calls a report is about.
 pub type Scope = every_app | only(List<Text>)
