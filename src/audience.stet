@@ -153,6 +153,17 @@ pub proof fn quarterly_job_counts(
   quarterly_job_is_awaited(pool(uses, use.shape, use.field), runs, today)
 }
 
+// An app's status among its own uses agrees with whether it's listed.
+pub proof fn app_status_agrees(app: Str, uses: [Frozen<Use>], today: DayNumber) {
+  claim (status_of(through_app(app, uses), today) is :active | :expected)
+    == is_app_in_use(app, uses, today)
+
+  spec own = through_app(app, uses)
+  prove identical(through_app(app, own), own)
+  prove uses_say(own, :is_in_use, today) == is_app_in_use(app, uses, today)
+  prove if uses_say(own, :is_recent, today) { uses_say(own, :is_in_use, today) }
+}
+
 // The customers who have a use that's active or expected.
 pub fn customers_in(uses: [Frozen<Use>], today: DayNumber) -> List<Text> {
   claim every customer: Text {

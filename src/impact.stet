@@ -2,7 +2,9 @@
 import format { Flat }
 import json { Json }
 import time { DayNumber }
-import ./audience { Audience }
+import ./audience {
+  Audience, are_apps_in_use, are_lapsed_apps, customer_count_of, status_of, through_app,
+}
 import ./fields
 import ./outlook { Standing }
 import ./retirement { Part, Target }
@@ -37,6 +39,28 @@ pub spec fn would_break(targets: [Target], use: Use) -> Bool {
   }
 }
 
+pub spec fn broken_by(targets: [Target], uses: [Frozen<Use>]) -> [Frozen<Use>] {
+  uses.filter(use => would_break(targets, use))
+}
+
+pub spec fn within(part: Part, uses: [Frozen<Use>]) -> [Frozen<Use>] {
+  uses.filter(use => part.shape == use.shape and fields.covers(part.field, use.field))
+}
+
+// `own` are the app's uses of what's being retired.
+spec fn AppImpact.is_right_for(self, own: [Frozen<Use>], today: DayNumber) -> Bool {
+  @standing.value.status == status_of(own, today)
+    and @customer_count == customer_count_of(own, today)
+}
+
+spec fn TargetImpact.is_right_for(self, part: Part, own: [Frozen<Use>], today: DayNumber) -> Bool {
+  @template == part.template
+    and @field == part.field
+    and @standing.value.status == status_of(own, today)
+    and are_apps_in_use(@apps, own, today)
+    and @customer_count == customer_count_of(own, today)
+}
+
 pub fn Impact.of(targets: [Target], uses: [Frozen<Use>], today: DayNumber) -> Impact {
   // The customers are just those who would be affected, and each counts once.
   claim every customer: Text {
@@ -58,30 +82,105 @@ pub fn Impact.of(targets: [Target], uses: [Frozen<Use>], today: DayNumber) -> Im
     }
   }
 
+  // The apps are just those that are affected, and each counts once. The rest have lapsed.
+  spec broken = broken_by(targets, uses)
+  claim are_apps_in_use(result.apps.map(row => row.app), broken, today)
+  claim result.app_count == result.apps.size
+  claim are_lapsed_apps(result.lapsed_apps.map(row => row.app), broken, today)
+
+  // Each row has the status and the customers of its own uses.
+  claim every row in result.apps + result.lapsed_apps {
+    row.is_right_for(through_app(row.app, broken), today)
+  }
+
+  claim result.targets.size == targets.size and every at, target in targets {
+    result.targets[at].is_right_for(target.part, within(target.part, uses), today)
+  }
+
+  // An app is never both affected and called abandoned, nor lapsed and still in use.
+  claim every row in result.apps { row.standing.value.status is :active | :expected }
+  claim every row in result.lapsed_apps { row.standing.value.status is not :active | :expected }
+
   retired = retired_uses(targets, uses)
   all = Audience.of(retired, today)
+  prove every target in targets {
+    identical(within(target.part, retired), within(target.part, uses))
+  } by {
+    target_is_broken(targets, target, uses)
+  }
+
   by_app = retired.group_by(use => copy use.app)
+  prove every app, own in by_app { identical(own, through_app(app, broken)) }
+  prove every app: Text {
+    (status_of(through_app(app, broken), today) is :active | :expected)
+      == audience.is_app_in_use(app, broken, today)
+  } by {
+    audience.app_status_agrees(app, broken, today)
+  }
+
+  apps = app_impacts(all.apps, by_app, today)
+  lapsed_apps = app_impacts(all.lapsed_apps, by_app, today)
+  prove every use in uses {
+    if use.outlook.is_in_use(today) and would_break(targets, use) { all.apps.has(use.app) }
+  }
+
+  prove every app in all.apps {
+    any row in apps { row.app == app }
+  }
+
+  prove every row in apps {
+    all.apps.has(row.app) and row.is_right_for(through_app(row.app, broken), today)
+  }
+
+  prove every row in lapsed_apps {
+    all.lapsed_apps.has(row.app) and row.is_right_for(through_app(row.app, broken), today)
+  }
+
   Impact {
     app_count: all.apps.size,
     customer_count: all.customers.size,
-    apps: all.apps.map(app => app_impact(app, by_app[app], today)),
+    apps,
     customers: all.customers,
     targets: targets.map(target => target_impact(target.part, retired, today)),
-    lapsed_apps: all.lapsed_apps.map(app => app_impact(app, by_app[app], today)),
+    lapsed_apps,
     apps_using_parents: apps_using_parents(targets, uses, today),
   }
 }
 
 pub fn retired_uses(targets: [Target], uses: [Frozen<Use>]) -> List<Frozen<Use>> {
+  claim identical(result, broken_by(targets, uses))
+
   uses.filter(use => targets.any(target => target.part.covers(use.shape, use.field)))
 }
 
 pub fn uses_of(part: Part, uses: [Frozen<Use>]) -> List<Frozen<Use>> {
+  claim identical(result, within(part, uses))
+
   uses.filter(use => part.covers(use.shape, use.field))
 }
 
+proof fn target_is_broken(targets: [Target], target: Target, uses: [Frozen<Use>]) {
+  require targets.has(target)
+  claim identical(within(target.part, broken_by(targets, uses)), within(target.part, uses))
+
+  if uses.size > 0 { target_is_broken(targets, target, uses[..uses.size - 1]) }
+}
+
+fn app_impacts(
+  apps: [Text],
+  by_app: Map<Text, List<Frozen<Use>>>,
+  today: DayNumber,
+) -> List<AppImpact> {
+  claim identical(result.map(row => row.app), apps)
+  claim every row in result {
+    by_app.get(row.app) is some(own) and row.is_right_for(own, today)
+  }
+
+  apps.map(app => app_impact(app, by_app[app], today))
+}
+
 fn app_impact(app: Str, uses: [Frozen<Use>], today: DayNumber) -> AppImpact {
-  claim result.app == app
+  claim result.app == app and result.is_right_for(uses, today)
 
   own = Audience.of(uses, today)
   AppImpact { app, standing: Flat(own.outlook.standing(today)), customer_count: own.customers.size }
@@ -93,6 +192,8 @@ fn target_impact(part: Part, uses: [Frozen<Use>], today: DayNumber) -> TargetImp
       result.standing.value.status is :active | :expected
     }
   }
+
+  claim result.is_right_for(part, within(part, uses), today)
 
   own = Audience.of(uses_of(part, uses), today)
   TargetImpact {
