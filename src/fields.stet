@@ -54,9 +54,31 @@ pub fn parent(field: Str) -> Str? {
   field[..field.find_last('.') else 0]
 }
 
+pub spec fn is_directly_under(child: Str, outer: Str) -> Bool {
+  start = if outer == "" { 0 } else { outer.size + 1 }
+  child != outer and covers(outer, child) and every at in start..child.size { child[at] != '.' }
+}
+
+// A field is under at most one of the fields that are directly under `outer`.
+pub proof fn siblings_are_apart(outer: Str) {
+  claim every one: Text, other: Text, inner: Text {
+    if is_directly_under(one, outer)
+        and is_directly_under(other, outer)
+        and covers(one, inner)
+        and covers(other, inner) {
+      one == other
+    }
+  }
+
+  claim every child: Text {
+    if is_directly_under(child, outer) { not covers(child, outer) }
+  }
+}
+
 // The field directly under `outer` that leads to `inner`, which is nested under it.
 pub fn step_toward(outer: Str, inner: Str) -> Str {
-  require outer != inner and covers(outer, inner)
+  require outer != inner and covers(outer, inner) and not inner.starts_with(".")
+  claim is_directly_under(result, outer) and covers(result, inner)
 
   start = if outer == whole { 0 } else { outer.size + 1 }
   inner[..start + inner[start..].find_or_end('.')]
