@@ -2,8 +2,8 @@
 import format { Flat }
 import json { Json }
 import time { DayNumber }
-import ./audience { Audience }
-import ./impact
+import ./audience { Audience, are_apps_in_use, customer_count_of, status_of, through_app }
+import ./impact { broken_by, within }
 import ./outlook { Standing }
 import ./retirement { Target }
 import ./state { Partner, State }
@@ -42,6 +42,52 @@ pub data Progress is Json {
   targets: List<TargetProgress>,
 }
 
+spec fn Progress.is_right_for(
+  self,
+  targets: [Target],
+  uses: [Frozen<Use>],
+  today: DayNumber,
+) -> Bool {
+  opaque
+  are_apps_in_use(@remaining_apps, broken_by(targets, uses), today)
+    and @is_done == (@remaining_apps.size == 0)
+    and @remaining_customer_count == customer_count_of(broken_by(targets, uses), today)
+    and @targets.size == targets.size
+    and every at, target in targets { @targets[at].is_right_for(target, uses, today) }
+}
+
+spec fn TargetProgress.is_right_for(
+  self,
+  target: Target,
+  uses: [Frozen<Use>],
+  today: DayNumber,
+) -> Bool {
+  opaque
+  old_uses = within(target.part, uses)
+  new_uses = if target.replacement is some(part) { within(part, uses) } else { [] }
+  @template == target.part.template
+    and @field == target.part.field
+    and @apps.all_distinct(row => row.app)
+    and (every app: Text {
+      (any row in @apps { row.app == app }) == any use in old_uses { use.app == app }
+    })
+    and every row in @apps {
+      row.is_right_for(through_app(row.app, old_uses), through_app(row.app, new_uses), today)
+    }
+}
+
+spec fn AppProgress.is_right_for(
+  self,
+  old_uses: [Frozen<Use>],
+  new_uses: [Frozen<Use>],
+  today: DayNumber,
+) -> Bool {
+  opaque
+  @standing.value.status == status_of(old_uses, today)
+    and (@stage is :not_started | :started) == (status_of(old_uses, today) is :active | :expected)
+    and (@stage is :started | :moved) == (status_of(new_uses, today) is :active | :expected)
+}
+
 // The partner's progress with each announced retirement, worked out from its own apps' calls alone.
 pub fn of_partner(state: State, partner: Partner, today: DayNumber) -> List<Progress> {
   claim every shown in result {
@@ -70,6 +116,8 @@ fn Progress.of(name: Str, targets: [Target], uses: [Frozen<Use>], today: DayNumb
     }
   }
 
+  claim result.is_right_for(targets, uses, today)
+
   remaining = Audience.of(impact.retired_uses(targets, uses), today)
   Progress {
     name,
@@ -81,9 +129,10 @@ fn Progress.of(name: Str, targets: [Target], uses: [Frozen<Use>], today: DayNumb
 }
 
 fn target_progress(target: Target, uses: [Frozen<Use>], today: DayNumber) -> TargetProgress {
-  old_by_app = impact.uses_of(target.part, uses).group_by(use => copy use.app)
+  claim result.is_right_for(target, uses, today)
+
+  old_uses = impact.uses_of(target.part, uses)
   new_uses = target.replacement.map(part => impact.uses_of(part, uses)) else []
-  new_by_app = new_uses.group_by(use => copy use.app)
   TargetProgress {
     template: target.part.template,
     field: target.part.field,
@@ -91,10 +140,39 @@ fn target_progress(target: Target, uses: [Frozen<Use>], today: DayNumber) -> Tar
       template: new.template,
       field: new.field,
     }),
-    apps: old_by_app.keys().sorted().map(app => {
-      app_progress(app, old_by_app[app], new_by_app.get(app) else [], today)
-    }),
+    apps: apps_progress(old_uses, new_uses, today),
   }
+}
+
+fn apps_progress(
+  old_uses: [Frozen<Use>],
+  new_uses: [Frozen<Use>],
+  today: DayNumber,
+) -> List<AppProgress> {
+  claim result.all_distinct(row => row.app)
+  claim every app: Text {
+    (any row in result { row.app == app }) == any use in old_uses { use.app == app }
+  }
+
+  claim every row in result {
+    row.is_right_for(through_app(row.app, old_uses), through_app(row.app, new_uses), today)
+  }
+
+  old_by_app = old_uses.group_by(use => copy use.app)
+  new_by_app = new_uses.group_by(use => copy use.app)
+  prove every app, own in old_by_app { identical(own, through_app(app, old_uses)) }
+  prove every app: Text {
+    identical(new_by_app.get(app) else [], through_app(app, new_uses))
+  }
+
+  apps = old_by_app.keys().sorted()
+  prove every app: Text {
+    apps.has(app) == any use in old_uses { use.app == app }
+  }
+
+  rows = apps.map(app => app_progress(app, old_by_app[app], new_by_app.get(app) else [], today))
+  prove identical(rows.map(row => row.app), apps)
+  rows
 }
 
 fn app_progress(
@@ -103,6 +181,8 @@ fn app_progress(
   new_uses: [Frozen<Use>],
   today: DayNumber,
 ) -> AppProgress {
+  claim result.app == app and result.is_right_for(old_uses, new_uses, today)
+
   (on_old, on_new) = (Audience.of(old_uses, today), Audience.of(new_uses, today))
   (old_customers, new_customers) = (Set.of(on_old.customers), Set.of(on_new.customers))
   stages = Set.of(old_uses.map(use => copy use.customer)).map(customer => {
