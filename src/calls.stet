@@ -2,7 +2,7 @@
 import ./days { Day, DaySet }
 import ./fields
 import ./state { Name, State, Tallies, Tally, TallyKey, count_in, has_day }
-import ./templates { Template }
+import ./templates
 
 // `path` has no query, and each of `fields` is as `fields.parse` returns it.
 pub data Call { app: Name, customer: Name, path: Text, day: Day, fields: List<Text> }
@@ -40,22 +40,15 @@ pub fn Call.counted_fields(self) -> Map<Text, Bool> {
 }
 
 // Whether the call belongs in `State.usage` under this key.
-spec fn Call.is_matched_under(self, known: [Template], key: TallyKey) -> Bool {
-  require known.size <= Size.max_items()
-
+spec fn Call.is_matched_under(self, state: State, key: TallyKey) -> Bool {
   (shape, app, customer, field) = key
-  templates.shape_for(known, @path) == shape
-    and app == @app
-    and customer == @customer
-    and @uses(field)
+  state.shape_for(@path) == shape and app == @app and customer == @customer and @uses(field)
 }
 
 // Whether it belongs in `State.unmatched` under this key.
-spec fn Call.is_unmatched_under(self, known: [Template], key: TallyKey) -> Bool {
-  require known.size <= Size.max_items()
-
+spec fn Call.is_unmatched_under(self, state: State, key: TallyKey) -> Bool {
   (app, path, customer, field) = key
-  templates.shape_for(known, @path) is none
+  state.shape_for(@path) is none
     and app == @app
     and path == @path
     and customer == @customer
@@ -65,57 +58,57 @@ spec fn Call.is_unmatched_under(self, known: [Template], key: TallyKey) -> Bool 
 // Returns how many of the calls matched no template. Those are kept under their paths.
 pub fn record(edit state: State, calls: [Call]) -> Int {
   // Each call's day is added to the tally of each field that it uses, and to no other.
-  spec registered = (old state).templates.all().values()
   claim every key: TallyKey, day: Day {
     has_day(state.usage, key, day)
       == (has_day(old state.usage, key, day)
-        or any call in calls { call.day == day and call.is_matched_under(registered, key) })
+        or any call in calls { call.day == day and call.is_matched_under(old state, key) })
   }
 
   claim every key: TallyKey, day: Day {
     has_day(state.unmatched, key, day)
       == (has_day(old state.unmatched, key, day)
-        or any call in calls { call.day == day and call.is_unmatched_under(registered, key) })
+        or any call in calls { call.day == day and call.is_unmatched_under(old state, key) })
   }
 
   // It counts once in each of those tallies.
   claim every key: TallyKey {
     count_in(state.usage, key)
-      == count_in(old state.usage, key)
-        + calls.count(call => call.is_matched_under(registered, key))
+      == count_in(old state.usage, key) + calls.count(call => call.is_matched_under(old state, key))
   }
 
   claim every key: TallyKey {
     count_in(state.unmatched, key)
       == count_in(old state.unmatched, key)
-        + calls.count(call => call.is_unmatched_under(registered, key))
+        + calls.count(call => call.is_unmatched_under(old state, key))
   }
 
-  known = state.templates.all().values()
+  known = state.known_templates()
   var unmatched = 0
   for done, call in calls {
     invariant every key: TallyKey, day: Day {
       has_day(state.usage, key, day)
-        == (has_day(old state.usage, key, day)
-          or any seen in calls[..done] { seen.day == day and seen.is_matched_under(known, key) })
+        == (has_day(old state.usage, key, day) or any seen in calls[..done] {
+          seen.day == day and seen.is_matched_under(old state, key)
+        })
     }
 
     invariant every key: TallyKey, day: Day {
       has_day(state.unmatched, key, day)
-        == (has_day(old state.unmatched, key, day)
-          or any seen in calls[..done] { seen.day == day and seen.is_unmatched_under(known, key) })
+        == (has_day(old state.unmatched, key, day) or any seen in calls[..done] {
+          seen.day == day and seen.is_unmatched_under(old state, key)
+        })
     }
 
     invariant every key: TallyKey {
       count_in(state.usage, key)
         == count_in(old state.usage, key)
-          + calls[..done].count(seen => seen.is_matched_under(known, key))
+          + calls[..done].count(seen => seen.is_matched_under(old state, key))
     }
 
     invariant every key: TallyKey {
       count_in(state.unmatched, key)
         == count_in(old state.unmatched, key)
-          + calls[..done].count(seen => seen.is_unmatched_under(known, key))
+          + calls[..done].count(seen => seen.is_unmatched_under(old state, key))
     }
 
     shape = templates.shape_for(known, call.path)

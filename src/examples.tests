@@ -36,15 +36,15 @@ pub fn state_with(lines: [Str]) -> State {
 // The uses of /old in these calls.
 pub fn uses_in(lines: [Str]) -> List<Frozen<Use>> {
   state = state_with(lines)
-  Reader(state, :every_app).uses(state, "/old", _ => true)
+  Reader(state, :every_app).uses_around(state, [part("/old")])
 }
 
-// Each part is a template without parameters, and then perhaps a space and a field.
+// Each part is a template's shape, and then perhaps a space and a field.
 pub fn target(retired: Str, replacement: Str? = none) -> Target {
   Target { part: part(retired), replacement: replacement.map(text => part(text)) }
 }
 
-fn part(text: Str) -> Part {
+pub fn part(text: Str) -> Part {
   (template, field) = text.cut(' ')
   Part { template, shape: template, field: field else "" }
 }

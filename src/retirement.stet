@@ -1,9 +1,14 @@
 // A proposal to retire some parts of the interface.
 import ./fields
+import ./templates { Template }
 
 // A field with all that's nested under it, or a whole template. `shape` identifies the template,
 // and `template` is its text.
 pub data Part { template: Text, shape: Text, field: Text }
+
+pub fn Part.whole(template: Template) -> Part {
+  Part { template: template.text, shape: template.shape(), field: fields.whole }
+}
 
 pub fn Part.covers(self, shape: Str, field: Str) -> Bool {
   @shape == shape and fields.covers(@field, field)

@@ -64,6 +64,18 @@ pub type State {
 
 pub State is store.Tables
 
+pub fn State.known_templates(self) -> List<Template> {
+  claim identical(result, @templates.entries().map(row => row.1))
+
+  @templates.all().values()
+}
+
+// The shape of the template that a call to this path counts under, going by today's templates.
+pub spec fn State.shape_for(self, path: Str) -> Text? {
+  known = @templates.entries().map(row => row.1)
+  if known.size <= Size.max_items() { templates.shape_for(known, path) } else { none }
+}
+
 // The registered template that this text spells, if there is one.
 pub fn State.find_template(self, text: Str) -> Template? {
   @templates.get((try Template.parse(text)).shape())

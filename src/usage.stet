@@ -1,10 +1,12 @@
 // Reads the stored totals for a report. Calls that matched no template when they came are matched
 // again here, so a template that's added later has them from the moment that it's saved.
 import time { DayNumber }
+import ./days { Day }
 import ./outlook { Outlook, Question, days_say }
 import ./retirement { Part }
-import ./state { State, Tally }
-import ./templates
+import ./rows { Row, Scope, is_around, reaches }
+import ./state { State, Tally, TallyKey, has_day }
+import ./templates { Template }
 
 // One customer's use of one field through one app. `shape` is its template's.
 pub type Use {
@@ -20,94 +22,281 @@ pub type Use {
     @outlook.says(question, today) == days_say(@tally.days.members(), question, today)
   }
 
-// Whose calls a report is about.
-pub type Scope = every_app | only(List<Text>)
+fn Use.of(take key: TallyKey, take tally: Tally) -> Frozen<Use> {
+  claim result.key() == key and identical(result.tally, tally)
 
-// Tallies of one template, by app, customer and field.
-type LateTallies = Map<(Text, Text, Text), Tally>
+  (shape, app, customer, field) = take key
+  outlook = Outlook.of(tally.days)
+  Frozen.of(Use { shape, app, customer, field, tally, outlook })
+}
+
+pub spec fn Use.key(self) -> TallyKey { (@shape, @app, @customer, @field) }
+
+// Whether calls with this key are stored, under their template or under a path that matches it now.
+pub spec fn is_stored(state: State, key: TallyKey) -> Bool {
+  state.usage.row(key) is not none or any early: TallyKey {
+    belongs_under(state, early, key) and state.unmatched.row(early) is not none
+  }
+}
+
+pub spec fn was_used_on(state: State, key: TallyKey, day: Day) -> Bool {
+  has_day(state.usage, key, day) or any early: TallyKey {
+    belongs_under(state, early, key) and has_day(state.unmatched, early, day)
+  }
+}
+
+// `early` is a key of `State.unmatched`.
+spec fn belongs_under(state: State, early: TallyKey, key: TallyKey) -> Bool {
+  state.shape_for(early.1) == key.0 and early.0 == key.1 and early.2 == key.2 and early.3 == key.3
+}
+
+// `uses` has each stored use of an app in the scope that's in or around these parts, with just the
+// days that are stored for it, and has no other.
+pub spec fn are_uses(uses: [Frozen<Use>], state: State, scope: Scope, parts: [Part]) -> Bool {
+  opaque
+  (every key: TallyKey {
+    (any use in uses { use.key() == key })
+      == (is_stored(state, key) and is_around(key, scope, parts))
+  })
+    and uses.all_distinct(use => use.key())
+    and every use in uses {
+      every day: Day {
+        use.tally.days.has(day) == was_used_on(state, use.key(), day)
+      }
+    }
+}
+
+type TalliesByKey = Map<TallyKey, Tally>
 
 pub type Reader {
-  scope: Scope,
-  matched_late: Map<Text, LateTallies>,    // by shape
+  pub readonly scope: Scope,
+  matched_late: Map<Text, TalliesByKey>,   // by shape
   pub readonly unmatched: Map<Text, Int>,  // the calls to each path that still has no template
 }
 
-pub fn Reader.new(state: State, scope: Scope) -> Reader {
-  known = state.templates.all().values()
-  var reader = Reader { scope, matched_late: Map(), unmatched: Map() }
-  var last_path = "", shape: Text? = none
-  walks = match scope {
-    :every_app => List.filled_by(1, _ => state.unmatched.all())
-    :only(apps) => apps.map(app => state.unmatched.all().under(app))
+spec fn Reader.late(self, key: TallyKey) -> Tally? { (try @matched_late.get(key.0)).get(key) }
+
+spec fn Reader.is_by_shape(self) -> Bool {
+  every shape, own in @matched_late {
+    every key, _ in own { key.0 == shape }
   }
+}
 
-  for walk in take walks {
-    for row in walk {
-      (app, path, customer, field) = row.key()
-      if path != last_path {
-        shape =
-          templates.best_match(known, templates.segments_of(path)).map(at => known[at].shape())
-        last_path = path
-      }
-
-      if shape is some(found) {
-        edit late = reader.matched_late.get_or_insert(found, LateTallies())
-        add_to(edit late, (app, customer, field), row.value())
-      } else if field == "" {
-        reader.unmatched.get_or_insert(path, 0) += row.value().calls
-      }
+// Whether it has gained the calls of just the rows of `State.unmatched` that were read.
+spec fn Reader.has_gained(
+  self,
+  before: Reader,
+  state: State,
+  is_read: fn(TallyKey) -> Bool,
+) -> Bool {
+  identical(@scope, before.scope)
+    and @is_by_shape()
+    and (every key: TallyKey {
+      (@late(key) is not none)
+        == (before.late(key) is not none or any early: TallyKey {
+          is_read(early)
+            and belongs_under(state, early, key)
+            and state.unmatched.row(early) is not none
+        })
+    })
+    and every key: TallyKey, day: Day {
+      @has_late(key, day)
+        == (before.has_late(key, day) or any early: TallyKey {
+          is_read(early)
+            and belongs_under(state, early, key)
+            and has_day(state.unmatched, early, day)
+        })
     }
+}
+
+spec fn Reader.has_late(self, key: TallyKey, day: Day) -> Bool {
+  @late(key) is some(tally) and tally.days.has(day)
+}
+
+// Whether it was made from this State.
+pub spec fn Reader.is_for(self, state: State) -> Bool {
+  opaque
+  @has_gained(Reader.empty(@scope), state, early => @scope.has(early.0))
+}
+
+fn Reader.empty(scope: Scope) -> Reader { Reader { scope, matched_late: Map(), unmatched: Map() } }
+
+pub fn Reader.new(state: State, scope: Scope) -> Reader {
+  claim identical(result.scope, scope) and result.is_for(state)
+
+  known = state.known_templates()
+  walks = scope.walks()
+  var reader = Reader.empty(scope)
+  for done, app in walks {
+    invariant reader.has_gained(Reader.empty(scope), state, early => any walk in walks[..done] {
+      reaches(walk, early.0)
+    })
+
+    reader.add_walk(state, known, app)
   }
 
   reader
 }
 
-fn add_to(edit late: LateTallies, key: (Text, Text, Text), tally: Tally) {
-  if edit late.get(key) is some(earlier) { earlier.add(tally) } else { late[key] = tally }
+fn Reader.add_walk(edit self, state: State, known: [Template], app: Text?) {
+  proved require identical(known, state.templates.entries().map(row => row.1)) and @is_by_shape()
+  claim @has_gained(old self, state, early => reaches(app, early.0))
+
+  // A path's rows are next to each other, so it's matched once.
+  var last_path: Text? = none, shape: Text? = none
+  walk = if app is some(name) { state.unmatched.all().under(name) } else { state.unmatched.all() }
+  for row in walk {
+    invariant if last_path is some(path) { shape == state.shape_for(path) }
+    invariant @has_gained(
+      old self,
+      state,
+      early => reaches(app, early.0) and not _rest.rows_left().has(early),
+    )
+
+    key = row.key()
+    if last_path != key.1 {
+      (last_path, shape) = (copy key.1, templates.shape_for(known, key.1))
+    }
+
+    @add(shape, key, row.value())
+  }
 }
 
-// The uses of one template's fields, for those fields that are wanted. They're Frozen so that
-// reports can filter and group them without copying.
-pub fn Reader.uses(
-  self,
-  state: State,
-  shape: Str,
-  is_wanted: fn(Str) -> Bool,
-) -> List<Frozen<Use>> {
-  var late = @matched_late.get(shape) else LateTallies(), found = List<Frozen<Use>>()
-  walks = match @scope {
-    :every_app => List.filled_by(1, _ => state.usage.all().under(shape))
-    :only(apps) => apps.map(app => state.usage.all().under((shape, app)))
-  }
-
-  for walk in take walks {
-    for row in walk {
-      (_, app, customer, field) = row.key()
-      if not is_wanted(field) { continue }
-      var tally = row.value()
-      if late.swap_remove((app, customer, field)) is some(earlier) { tally.add(earlier) }
-      found.push(Use.of(shape, app, customer, field, tally))
+// Adds a row of `State.unmatched`. `shape` is that of the template which its path matches now.
+fn Reader.add(edit self, shape: Text?, take early: TallyKey, take tally: Tally) {
+  claim identical(@scope, old @scope) and if (old self).is_by_shape() { @is_by_shape() }
+  claim every key: TallyKey {
+    if shape == key.0 and early.0 == key.1 and early.2 == key.2 and early.3 == key.3 {
+      is_sum(@late(key), (old self).late(key), tally)
+    } else {
+      identical(@late(key), (old self).late(key))
     }
   }
 
-  for (app, customer, field), tally in late {
-    if is_wanted(field) { found.push(Use.of(shape, app, customer, field, tally)) }
+  (app, path, customer, field) = take early
+  if shape is some(found) {
+    edit late = @matched_late.get_or_insert(found, TalliesByKey())
+    key = (copy found, app, customer, field)
+    if edit late.get(key) is some(earlier) { earlier.add(tally) } else { late[key] = tally }
+  } else if field == "" {
+    @unmatched.get_or_insert(path, 0) += tally.calls
   }
-
-  found
 }
 
-// The uses of these parts, of what's nested under them, and of what they're nested under.
+spec fn is_sum(sum: Tally?, one: Tally?, other: Tally?) -> Bool {
+  sum is some(both) and every day: Day {
+    both.days.has(day)
+      == ((one is some(a) and a.days.has(day)) or (other is some(b) and b.days.has(day)))
+  }
+}
+
+// The uses of these parts, of what's nested under them, and of what they're nested under. They're
+// Frozen so that reports can filter and group them without copying.
 pub fn Reader.uses_around(self, state: State, parts: [Part]) -> List<Frozen<Use>> {
-  var found = List<Frozen<Use>>()
-  for shape, own in parts.group_by(part => copy part.shape) {
-    found.append(@uses(state, shape, field => own.any(part => part.overlaps(shape, field))))
+  proved require @is_for(state)
+  claim are_uses(result, state, @scope, parts)
+
+  stored = rows.around(state.usage, @scope, parts)
+  late = @late_around(parts)
+  uses = merged(stored, late)
+  prove every key: TallyKey {
+    (any use in uses { use.key() == key })
+      == (is_stored(state, key) and is_around(key, @scope, parts))
+  }
+
+  prove every use in uses {
+    is_around(use.key(), @scope, parts)
+      and is_sum(use.tally, state.usage.row(use.key()), @late(use.key()))
+  }
+
+  uses
+}
+
+fn Reader.late_around(self, parts: [Part]) -> TalliesByKey {
+  proved require @is_by_shape()
+  claim every key: TallyKey {
+    identical(result.get(key), if is_around(key, :every_app, parts) { @late(key) } else { none })
+  }
+
+  var found = TalliesByKey()
+  by_shape = parts.group_by(part => copy part.shape)
+  for shape, own in by_shape {
+    invariant every key: TallyKey {
+      identical(
+        found.get(key),
+        if is_around(key, :every_app, parts) and not _rest.has(key.0) { @late(key) } else { none },
+      )
+    }
+
+    late = @matched_late.get(shape) else continue
+    spec before = found
+    for late_key, tally in late {
+      invariant every key: TallyKey {
+        identical(
+          found.get(key),
+          if late.has(key) and not _rest.has(key) and is_around(key, :every_app, parts) {
+            late.get(key)
+          } else {
+            before.get(key)
+          },
+        )
+      }
+
+      if own.any(part => part.overlaps(shape, late_key.3)) { found[late_key] = tally }
+    }
   }
 
   found
 }
 
-pub fn Use.of(shape: Str, app: Str, customer: Str, field: Str, take tally: Tally) -> Frozen<Use> {
-  outlook = Outlook.of(tally.days)
-  Frozen.of(Use { shape, app, customer, field, tally, outlook })
+// One use for each key that either has.
+fn merged(take stored: List<Row>, take late: TalliesByKey) -> List<Frozen<Use>> {
+  proved require stored.all_distinct(row => row.0)
+  claim result.all_distinct(use => use.key())
+  claim every key: TallyKey {
+    (any use in result { use.key() == key })
+      == (late.has(key) or any row in stored { row.0 == key })
+  }
+
+  claim every use in result { is_merged(use, stored, late) }
+
+  spec (all_stored, all_late) = (stored, late)
+  var left = late, found = List<Frozen<Use>>()
+  for done, (key, tally) in take stored {
+    invariant identical(found.map(use => use.key()), all_stored[..done].map(row => row.0))
+    invariant every other: TallyKey {
+      identical(
+        left.get(other),
+        if any row in all_stored[..done] { row.0 == other } { none } else { all_late.get(other) },
+      )
+    }
+
+    invariant every use in found { is_merged(use, all_stored, all_late) }
+
+    var sum = tally
+    if left.swap_remove(key) is some(earlier) { sum.add(earlier) }
+    found.push(Use.of(key, sum))
+  }
+
+  for key, tally in left {
+    invariant found.all_distinct(use => use.key())
+    invariant every other: TallyKey {
+      (any use in found { use.key() == other })
+        == ((left.has(other) and not _rest.has(other)) or any row in all_stored { row.0 == other })
+    }
+
+    invariant every use in found { is_merged(use, all_stored, all_late) }
+
+    found.push(Use.of(key, tally))
+  }
+
+  found
+}
+
+spec fn is_merged(use: Use, stored: [Row], late: TalliesByKey) -> Bool {
+  every day: Day {
+    use.tally.days.has(day)
+      == ((late.get(use.key()) is some(tally) and tally.days.has(day))
+        or any row in stored { row.0 == use.key() and row.1.days.has(day) })
+  }
 }

@@ -1,4 +1,4 @@
-import ./examples { add_calls, add_template, day, state_with }
+import ./examples { add_calls, add_template, day, part, state_with }
 
 test "calls from before and after a template was added make one habit" {
   var state = State {}
@@ -8,7 +8,8 @@ test "calls from before and after a template was added make one habit" {
   add_template(edit state, `/tax/{id}`)
   add_calls(edit state, ["a c /tax/3 2026-01-01 due"])
   reader = Reader(state, :every_app)
-  [use] = reader.uses(state, `/tax/{}`, field => field == "due") else panic("there's one use")
+  [use] = reader.uses_around(state, [part(`/tax/{}`)]).filter(use => use.field == "due")
+    else panic("there's one use")
   expect use.tally.calls == 3 and use.outlook.quarterly == day("2026-04-01")
   expect reader.unmatched.is_empty()
 }
@@ -18,6 +19,6 @@ test "a reader for some apps has nothing of the others" {
   add_calls(edit state, ["a c /late 2026-01-01", "ab c /late 2026-01-01", "b c /none 2026-01-01"])
   add_template(edit state, "/late")
   reader = Reader(state, :only(["a"]))
-  expect reader.uses(state, each("/old", "/late"), _ => true).map(use => copy use.app) == ["a"]
+  expect reader.uses_around(state, [part(each("/old", "/late"))]).map(use => copy use.app) == ["a"]
   expect reader.unmatched.is_empty()
 }

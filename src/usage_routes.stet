@@ -6,6 +6,7 @@ import server/verbs { Verbs }
 import ./days
 import ./fields
 import ./reports
+import ./retirement { Part }
 import ./state { database, Name }
 import ./tree { Node }
 import ./usage { Reader }
@@ -31,7 +32,7 @@ fn show_tree(_: Staff<Text>, request: Request, filter: Filter) -> Response {
 
     reader = Reader(state, if filter.app is some(app) { :only([app]) } else { :every_app })
     templates = wanted.map(template => {
-      uses = reader.uses(state, template.shape(), _ => true)
+      uses = reader.uses_around(state, [Part.whole(template)])
       TemplateUsage { template: template.text, usage: Node.of(fields.whole, uses, today) }
     })
 
