@@ -2,7 +2,8 @@
 import time
 
 // A day of the years 2000 to 2999, counted from 1970-01-01.
-pub type Day = Int where 10_957 <= it <= 376_199
+pub type Day = Int where 10_957 <= it <= last_day
+pub const last_day = 376_199
 
 pub fn day_of(moment: Moment) -> Day? { Day.of(time.date(moment).day_number()) }
 
@@ -22,16 +23,17 @@ pub spec fn DaySet.members(self) -> [Day] {
 
   claim every day: Day { result.has(day) == @has(day) }
 
-  @members_up_to(376_199)
+  days_where(day => @has(day), last_day)
 }
 
-spec fn DaySet.members_up_to(self, last: Int) -> [Day] {
+// The days up to `last` that pass the test.
+pub spec fn days_where(is_in: fn(Day) -> Bool, last: Int) -> [Day] {
   decreases last
-  claim every day: Day { result.has(day) == (day <= last and @has(day)) }
+  claim every day: Day { result.has(day) == (day <= last and is_in(day)) }
 
   if last <= 0 { return [] }
-  earlier = @members_up_to(last - 1)
-  if Day.of(last) is some(day) and @has(day) { earlier + [day] } else { earlier }
+  earlier = days_where(is_in, last - 1)
+  if Day.of(last) is some(day) and is_in(day) { earlier + [day] } else { earlier }
 }
 
 // The word for the 64 days from `number * 64` on.

@@ -8,7 +8,9 @@ import ./audience {
 import ./fields
 import ./outlook { Standing }
 import ./retirement { Part, Target }
-import ./usage { Use }
+import ./rows { is_around }
+import ./state { State, TallyKey }
+import ./usage { Reader, Use, are_uses, is_still_used }
 
 // `apps` and `customers` still use something that's being retired, or are expected to.
 // `lapsed_apps` did once, and `apps_using_parents` use a field whole that has a retired part.
@@ -61,7 +63,67 @@ spec fn TargetImpact.is_right_for(self, part: Part, own: [Frozen<Use>], today: D
     and @customer_count == customer_count_of(own, today)
 }
 
-pub fn Impact.of(targets: [Target], uses: [Frozen<Use>], today: DayNumber) -> Impact {
+// The apps are just those that are affected, each counts once, and the rest have lapsed. Each row
+// has the status and the customers of its own uses.
+spec fn Impact.is_right_for(
+  self,
+  targets: [Target],
+  uses: [Frozen<Use>],
+  today: DayNumber,
+) -> Bool {
+  broken = broken_by(targets, uses)
+  are_apps_in_use(@apps.map(row => row.app), broken, today)
+    and @app_count == @apps.size
+    and are_lapsed_apps(@lapsed_apps.map(row => row.app), broken, today)
+    and (every row in @apps + @lapsed_apps {
+      row.is_right_for(through_app(row.app, broken), today)
+    })
+    and @targets.size == targets.size
+    and every at, target in targets {
+      @targets[at].is_right_for(target.part, within(target.part, uses), today)
+    }
+}
+
+pub spec fn is_retired(targets: [Target], key: TallyKey) -> Bool {
+  any target in targets {
+    target.part.shape == key.0 and fields.covers(target.part.field, key.3)
+  }
+}
+
+pub fn predict(state: State, reader: Reader, targets: [Target], today: DayNumber) -> Impact {
+  proved require reader.is_for(state) and reader.scope is :every_app
+
+  // The impact is that of all the stored uses.
+  claim any uses: List<Frozen<Use>> {
+    are_uses(uses, state, :every_app, targets.map(target => target.part))
+      and result.is_right_for(targets, uses, today)
+  }
+
+  // Going by what's stored, nobody who would break is left out, and no customer is listed in vain.
+  claim every key: TallyKey {
+    if is_retired(targets, key) and is_still_used(state, key, today) {
+      result.customers.has(key.2) and any row in result.apps { row.app == key.1 }
+    }
+  }
+
+  claim every customer in result.customers {
+    any key: TallyKey {
+      key.2 == customer and is_retired(targets, key) and is_still_used(state, key, today)
+    }
+  }
+
+  parts = targets.map(target => copy target.part)
+  uses = reader.uses_around(state, parts)
+  proof usage.uses_are_as_stored(uses, state, :every_app, parts, today)
+  prove every use in uses { would_break(targets, use) == is_retired(targets, use.key()) }
+  prove every key: TallyKey {
+    if is_retired(targets, key) { is_around(key, :every_app, parts) }
+  }
+
+  Impact.of(targets, uses, today)
+}
+
+fn Impact.of(targets: [Target], uses: [Frozen<Use>], today: DayNumber) -> Impact {
   // The customers are just those who would be affected, and each counts once.
   claim every customer: Text {
     result.customers.has(customer) == any use in uses {
@@ -82,25 +144,13 @@ pub fn Impact.of(targets: [Target], uses: [Frozen<Use>], today: DayNumber) -> Im
     }
   }
 
-  // The apps are just those that are affected, and each counts once. The rest have lapsed.
-  spec broken = broken_by(targets, uses)
-  claim are_apps_in_use(result.apps.map(row => row.app), broken, today)
-  claim result.app_count == result.apps.size
-  claim are_lapsed_apps(result.lapsed_apps.map(row => row.app), broken, today)
-
-  // Each row has the status and the customers of its own uses.
-  claim every row in result.apps + result.lapsed_apps {
-    row.is_right_for(through_app(row.app, broken), today)
-  }
-
-  claim result.targets.size == targets.size and every at, target in targets {
-    result.targets[at].is_right_for(target.part, within(target.part, uses), today)
-  }
+  claim result.is_right_for(targets, uses, today)
 
   // An app is never both affected and called abandoned, nor lapsed and still in use.
   claim every row in result.apps { row.standing.value.status is :active | :expected }
   claim every row in result.lapsed_apps { row.standing.value.status is not :active | :expected }
 
+  spec broken = broken_by(targets, uses)
   retired = retired_uses(targets, uses)
   all = Audience.of(retired, today)
   prove every target in targets {

@@ -1,7 +1,5 @@
 import ./calls
 import ./examples { day, target, uses_in }
-import ./state { State }
-import ./usage { Reader }
 
 fn impact_of(retired: [Str], lines: [Str]) -> Impact {
   Impact.of(retired.map(part => target(part)), uses_in(lines), day("2026-06-01"))
@@ -117,9 +115,7 @@ test "an impact agrees with a plain model" (
     }
   })
 
-  uses =
-    Reader(state, :every_app).uses_around(state, targets.map(each_target => copy each_target.part))
-  impact = Impact.of(targets, uses, today)
+  impact = predict(state, Reader(state, :every_app), targets, today)
 
   is_pair_affected = Who.all.map(app => Who.all.map(customer => {
     is_affected(made.filter(call => call.app == app and call.customer == customer), retired, today)

@@ -3,11 +3,12 @@ import format { Flat }
 import json { Json }
 import time { DayNumber }
 import ./audience { Audience, are_apps_in_use, customer_count_of, status_of, through_app }
-import ./impact { broken_by, within }
+import ./impact { broken_by, is_retired, within }
 import ./outlook { Standing }
-import ./retirement { Target }
-import ./state { Partner, State }
-import ./usage { Reader, Use }
+import ./retirement { Part, Target }
+import ./rows { Scope, is_around }
+import ./state { Partner, State, TallyKey }
+import ./usage { Reader, Use, are_uses, is_still_used }
 
 pub type Stage = not_started | started | moved | stopped
 
@@ -94,16 +95,81 @@ pub fn of_partner(state: State, partner: Partner, today: DayNumber) -> List<Prog
     state.retirements.row(shown.name) is some(stored) and stored.is_announced
   }
 
-  reader = Reader(state, :only(partner.apps))
-  var found = List<Progress>()
-  for (name, proposed) in state.retirements.all().to_list() {
-    if not proposed.is_announced { continue }
-    parts = proposed.targets.map(target => copy target.part)
-      + proposed.targets.filter_map(target => copy target.replacement)
-    found.push(Progress.of(name, proposed.targets, reader.uses_around(state, parts), today))
+  // None that's announced is left out, and each is that of its own apps' stored uses.
+  claim every name: Text {
+    if state.retirements.row(name) is some(stored) and stored.is_announced {
+      any shown in result { shown.name == name }
+    }
   }
 
+  claim every shown in result {
+    state.retirements.row(shown.name) is some(stored)
+      and shown.is_as_stored(state, :only(partner.apps), stored.targets, today)
+  }
+
+  reader = Reader(state, :only(partner.apps))
+  announced = state.retirements.all().to_list().filter(row => row.1.is_announced)
+  found = announced.map(row => with_retirement(state, reader, row.0, row.1.targets, today))
+  prove identical(found.map(shown => shown.name), announced.map(row => row.0))
   found
+}
+
+fn with_retirement(
+  state: State,
+  reader: Reader,
+  name: Str,
+  targets: [Target],
+  today: DayNumber,
+) -> Progress {
+  proved require reader.is_for(state)
+  claim result.name == name and result.is_as_stored(state, reader.scope, targets, today)
+
+  parts = parts_of(targets)
+  uses = reader.uses_around(state, parts)
+  proof usage.uses_are_as_stored(uses, state, reader.scope, parts, today)
+  prove every use in uses {
+    impact.would_break(targets, use) == is_retired(targets, use.key())
+  }
+
+  prove every key: TallyKey {
+    if reader.scope.has(key.1) and is_retired(targets, key) { is_around(key, reader.scope, parts) }
+  }
+
+  Progress.of(name, targets, uses, today)
+}
+
+// What's being retired, and what replaces it.
+fn parts_of(targets: [Target]) -> List<Part> {
+  claim has_parts_of(result, targets)
+
+  targets.map(target => copy target.part) + targets.filter_map(target => copy target.replacement)
+}
+
+spec fn has_parts_of(parts: [Part], targets: [Target]) -> Bool {
+  every target in targets {
+    parts.has(target.part) and if target.replacement is some(new) { parts.has(new) }
+  }
+}
+
+// It's right for the scope's stored uses, and isn't done while one of those would break.
+spec fn Progress.is_as_stored(
+  self,
+  state: State,
+  scope: Scope,
+  targets: [Target],
+  today: DayNumber,
+) -> Bool {
+  opaque
+  (any parts: List<Part>, uses: List<Frozen<Use>> {
+    has_parts_of(parts, targets)
+      and are_uses(uses, state, scope, parts)
+      and @is_right_for(targets, uses, today)
+  })
+    and every key: TallyKey {
+      if scope.has(key.1) and is_retired(targets, key) and is_still_used(state, key, today) {
+        not @is_done
+      }
+    }
 }
 
 fn Progress.of(name: Str, targets: [Target], uses: [Frozen<Use>], today: DayNumber) -> Progress {

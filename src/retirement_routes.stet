@@ -94,12 +94,11 @@ fn show(_: Staff<Text>, request: Request, name: Name) -> Response {
 
 fn report(state: State, name: Str, proposed: Retirement, today: DayNumber) -> Report {
   reader = Reader(state, :every_app)
-  uses = reader.uses_around(state, proposed.targets.map(target => copy target.part))
   broader = proposed.targets.flat_map(target => state.counted_under.get(target.part.shape) else [])
   Report {
     name,
     proposal: as_sent(proposed),
-    impact: Impact.of(proposed.targets, uses, today),
+    impact: impact.predict(state, reader, proposed.targets, today),
     unmatched_calls: reader.unmatched.values().sum(),
     earlier_calls_counted_under: Set.of(broader).keys(),
   }

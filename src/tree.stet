@@ -5,7 +5,10 @@ import time { DayNumber }
 import ./audience { Audience, are_apps_in_use, are_lapsed_apps, customer_count_of, status_of }
 import ./fields
 import ./outlook { Standing }
-import ./usage { Use }
+import ./retirement { Part }
+import ./state { State }
+import ./templates { Template }
+import ./usage { Reader, Use, are_uses }
 
 // A node covers all that's nested under it. `calls` is for all time, while `apps` and
 // `customer_count` are for those who still use it.
@@ -40,9 +43,21 @@ spec fn Node.is_right_for(self, uses: [Frozen<Use>], today: DayNumber) -> Bool {
     }
 }
 
+pub fn of_template(state: State, reader: Reader, template: Template, today: DayNumber) -> Node {
+  proved require reader.is_for(state)
+
+  // The tree is that of all the template's stored uses.
+  spec whole = Part { template: template.text, shape: template.shape(), field: "" }
+  claim result.field == "" and any uses: List<Frozen<Use>> {
+    are_uses(uses, state, reader.scope, [whole]) and result.is_right_for(uses, today)
+  }
+
+  Node.of(fields.whole, reader.uses_around(state, [Part.whole(template)]), today)
+}
+
 // `uses` are those of the field and of all that's nested under it.
 // allow(may-not-terminate): each call goes one level down, and a field has at most 16.
-pub fn Node.of(field: Str, uses: [Frozen<Use>], today: DayNumber) -> Node {
+fn Node.of(field: Str, uses: [Frozen<Use>], today: DayNumber) -> Node {
   claim every use in uses {
     if use.outlook.is_in_use(today) { result.standing.value.status is :active | :expected }
   }

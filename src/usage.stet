@@ -1,8 +1,8 @@
 // Reads the stored totals for a report. Calls that matched no template when they came are matched
 // again here, so a template that's added later has them from the moment that it's saved.
 import time { DayNumber }
-import ./days { Day }
-import ./outlook { Outlook, Question, days_say }
+import ./days { Day, days_where, last_day }
+import ./outlook { Outlook, Question, answers_ignore_order, days_say }
 import ./retirement { Part }
 import ./rows { Row, Scope, is_around, reaches }
 import ./state { State, Tally, TallyKey, has_day }
@@ -45,6 +45,20 @@ pub spec fn was_used_on(state: State, key: TallyKey, day: Day) -> Bool {
   }
 }
 
+spec fn stored_days(state: State, key: TallyKey) -> [Day] {
+  opaque
+
+  claim every day: Day { result.has(day) == was_used_on(state, key, day) }
+
+  days_where(day => was_used_on(state, key, day), last_day)
+}
+
+// Whether the days that are stored for this key make it active or expected.
+pub spec fn is_still_used(state: State, key: TallyKey, today: DayNumber) -> Bool {
+  opaque
+  is_stored(state, key) and days_say(stored_days(state, key), :is_in_use, today)
+}
+
 // `early` is a key of `State.unmatched`.
 spec fn belongs_under(state: State, early: TallyKey, key: TallyKey) -> Bool {
   state.shape_for(early.1) == key.0 and early.0 == key.1 and early.2 == key.2 and early.3 == key.3
@@ -64,6 +78,33 @@ pub spec fn are_uses(uses: [Frozen<Use>], state: State, scope: Scope, parts: [Pa
         use.tally.days.has(day) == was_used_on(state, use.key(), day)
       }
     }
+}
+
+pub proof fn uses_are_as_stored(
+  uses: [Frozen<Use>],
+  state: State,
+  scope: Scope,
+  parts: [Part],
+  today: DayNumber,
+) {
+  require are_uses(uses, state, scope, parts)
+  claim every use in uses {
+    is_around(use.key(), scope, parts)
+      and use.outlook.is_in_use(today) == is_still_used(state, use.key(), today)
+  }
+
+  claim every key: TallyKey {
+    if is_around(key, scope, parts) and is_still_used(state, key, today) {
+      any use in uses { use.key() == key }
+    }
+  }
+
+  prove every use in uses {
+    use.outlook.says(:is_in_use, today)
+      == days_say(stored_days(state, use.key()), :is_in_use, today)
+  } by {
+    answers_ignore_order(use.tally.days.members(), stored_days(state, use.key()))
+  }
 }
 
 type TalliesByKey = Map<TallyKey, Tally>

@@ -4,9 +4,7 @@ import json { Json }
 import server/http { Request, Response, Staff }
 import server/verbs { Verbs }
 import ./days
-import ./fields
 import ./reports
-import ./retirement { Part }
 import ./state { database, Name }
 import ./tree { Node }
 import ./usage { Reader }
@@ -32,8 +30,10 @@ fn show_tree(_: Staff<Text>, request: Request, filter: Filter) -> Response {
 
     reader = Reader(state, if filter.app is some(app) { :only([app]) } else { :every_app })
     templates = wanted.map(template => {
-      uses = reader.uses_around(state, [Part.whole(template)])
-      TemplateUsage { template: template.text, usage: Node.of(fields.whole, uses, today) }
+      TemplateUsage {
+        template: template.text,
+        usage: tree.of_template(state, reader, template, today),
+      }
     })
 
     json.encode_deep(Tree { templates }) catch _ { panic("a field has at most 16 levels") }
