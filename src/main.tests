@@ -5,6 +5,7 @@ import tasks
 import server/access_test { Customer }
 import server/request_search
 import server/scenarios { Reply, TestClient, anonymous, as_user, kill, start, day, wait }
+import server/two_worlds
 
 with scenarios
 
@@ -338,4 +339,46 @@ test "each route keeps partners apart" {
 
 test "no sequence of requests breaks a rule" (seed: request_search.Seed) {
   request_search.run(with_retirement, seed, set_up_partner)
+}
+
+// Acme's one call is a year after the rival's first, so that pooling them would make a yearly
+// habit. They share a customer, and /late gets its template after its calls.
+test "a partner can't tell what another's apps have called" {
+  set_time_limit(5m)
+  path = each("/invoices/1", "/late")
+  two_worlds.run(with_retirement, worlds => {
+    _ = (set_apps("acme", ["app"]), set_apps("rival", ["ap", "app2"]))
+    (acme, rival) = (issue_key("acme"), issue_key("rival"))
+    _ = post_calls([call("app", "ann", path, "contact.name", "2026-06-01")])
+    _ = worlds.secretly(owner: rival, outsiders: [acme, anonymous()], () => post_calls([
+      call("ap", "ann", path, "contact.name", "2025-06-01"),
+      call("app2", "bo", path, "contact"),
+      call("app2", "ann", "/contacts/1", ""),
+    ]))
+
+    _ = add_template("/late")
+    _ = propose("late", `{"template":"/late"}`, announced: true)
+    try_to_remove([acme, anonymous()], "late")
+  })
+}
+
+test "a partner can't tell that a proposal has been drafted" {
+  set_time_limit(5m)
+  two_worlds.run(with_retirement, worlds => {
+    _ = set_apps("acme", ["app"])
+    acme = issue_key("acme")
+    _ = post_calls([call("app", "ann", "/invoices/1", "contact.name total")])
+    _ = worlds.secretly(owner: staff(), outsiders: [acme, anonymous()], () => {
+      propose("a-draft", `{"template":"/invoices/{id}"}`)
+    })
+
+    try_to_remove([acme, anonymous()], "a-draft")
+  })
+}
+
+// two_worlds can't make up these requests, but it compares their replies.
+fn try_to_remove(outsiders: [TestClient], retirement: Str) {
+  for outsider in outsiders {
+    _ = (outsider.delete("/retirements/{retirement}"), outsider.delete("/partners/rival"))
+  }
 }

@@ -1,14 +1,16 @@
 // How far a partner's apps have moved from what's being retired to its replacements.
+part proofs/same_progress
+
 import format { Flat }
 import json { Json }
 import time { DayNumber }
 import ./audience { Audience, are_apps_in_use, customer_count_of, status_of, through_app }
 import ./impact { broken_by, is_retired, within }
 import ./outlook { Standing }
-import ./retirement { Part, Target }
+import ./retirement { Part, Retirement, Target }
 import ./rows { Scope, is_around }
 import ./state { Partner, State, TallyKey }
-import ./usage { Reader, Use, are_uses, is_still_used }
+import ./usage { Reader, Use, are_uses, have_same_calls, is_still_used }
 
 pub type Stage = not_started | started | moved | stopped
 
@@ -89,8 +91,39 @@ spec fn AppProgress.is_right_for(
     and (@stage is :started | :moved) == (status_of(new_uses, today) is :active | :expected)
 }
 
+data PartnerProgress is Json { partner: Text, retirements: List<Progress> }
+
+// The body of the reply that a partner gets, or none if there's no such partner.
+pub fn reply(state: State, name: Str, today: DayNumber) -> Text? {
+  partner = try state.partners.get(name)
+  json.encode(PartnerProgress { partner: name, retirements: of_partner(state, partner, today) })
+}
+
+// A partner gets the same bytes from any two States that have the same templates, the same
+// announced retirements, and the same calls by its own apps.
+// - It says nothing of how long the reply takes, or of a request that runs out of time or memory.
+// - That the route passes the caller's own name is only tested.
+pub proof fn partner_sees_only_its_own(a: State, b: State, name: Str, today: DayNumber) {
+  require a.partners.row(name) == b.partners.row(name), have_same_announced(a, b)
+  require if a.partners.row(name) is some(partner) { have_same_calls(a, b, :only(partner.apps)) }
+  claim if reply(a, name, today) returns one and reply(b, name, today) returns other {
+    one == other
+  }
+
+  if a.partners.row(name) is some(partner) { same_progress(a, b, partner, today) }
+}
+
+spec fn have_same_announced(a: State, b: State) -> Bool {
+  every name: Text {
+    if a.retirements.row(name)?.is_announced == true
+        or b.retirements.row(name)?.is_announced == true {
+      a.retirements.row(name) == b.retirements.row(name)
+    }
+  }
+}
+
 // The partner's progress with each announced retirement, worked out from its own apps' calls alone.
-pub fn of_partner(state: State, partner: Partner, today: DayNumber) -> List<Progress> {
+fn of_partner(state: State, partner: Partner, today: DayNumber) -> List<Progress> {
   claim every shown in result {
     state.retirements.row(shown.name) is some(stored) and stored.is_announced
   }
@@ -107,11 +140,36 @@ pub fn of_partner(state: State, partner: Partner, today: DayNumber) -> List<Prog
       and shown.is_as_stored(state, :only(partner.apps), stored.targets, today)
   }
 
-  reader = Reader(state, :only(partner.apps))
-  announced = state.retirements.all().to_list().filter(row => row.1.is_announced)
-  found = announced.map(row => with_retirement(state, reader, row.0, row.1.targets, today))
+  announced = announced_in(state)
+  found = with_each(state, Reader(state, :only(partner.apps)), announced, today)
   prove identical(found.map(shown => shown.name), announced.map(row => row.0))
   found
+}
+
+fn with_each(
+  state: State,
+  reader: Reader,
+  announced: [(Text, Retirement)],
+  today: DayNumber,
+) -> List<Progress> {
+  proved require reader.is_for(state)
+  claim result.size == announced.size and every at, (name, proposed) in announced {
+    result[at].name == name
+      and result[at].is_as_stored(state, reader.scope, proposed.targets, today)
+  }
+
+  claim every at, (name, proposed) in announced {
+    with_retirement(state, reader, name, proposed.targets, today) returns _
+      and identical(result[at], with_retirement(state, reader, name, proposed.targets, today))
+  }
+
+  announced.map(row => with_retirement(state, reader, row.0, row.1.targets, today))
+}
+
+fn announced_in(state: State) -> List<(Text, Retirement)> {
+  claim identical(result, state.retirements.entries().filter(row => row.1.is_announced))
+
+  state.retirements.all().to_list().filter(row => row.1.is_announced)
 }
 
 fn with_retirement(

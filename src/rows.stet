@@ -127,3 +127,21 @@ fn of_app(usage: Tallies, shape: Text, app: Text?, parts: [Part]) -> List<Row> {
 
   found
 }
+
+// Two tables that have the same wanted rows give the same list.
+pub proof fn same_rows(
+  one: [Row],
+  a: Tallies,
+  other: [Row],
+  b: Tallies,
+  is_wanted: fn(TallyKey) -> Bool,
+) {
+  require are_rows(one, a, is_wanted), are_rows(other, b, is_wanted)
+  require every key: TallyKey {
+    if is_wanted(key) { a.row(key) == b.row(key) }
+  }
+
+  claim identical(one, other)
+
+  same_members_sorted(one, other, (x, y) => x.0 < y.0)
+}

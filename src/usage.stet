@@ -1,10 +1,12 @@
 // Reads the stored totals for a report. Calls that matched no template when they came are matched
 // again here, so a template that's added later has them from the moment that it's saved.
+part proofs/reading, proofs/same_reading
+
 import time { DayNumber }
 import ./days { Day, days_where, last_day }
 import ./outlook { Outlook, Question, answers_ignore_order, days_say }
 import ./retirement { Part }
-import ./rows { Row, Scope, is_around, reaches }
+import ./rows { Row, Scope, are_rows, is_around, reaches }
 import ./state { State, Tally, TallyKey, has_day }
 import ./templates { Template }
 
@@ -61,7 +63,11 @@ pub spec fn is_still_used(state: State, key: TallyKey, today: DayNumber) -> Bool
 
 // `early` is a key of `State.unmatched`.
 spec fn belongs_under(state: State, early: TallyKey, key: TallyKey) -> Bool {
-  state.shape_for(early.1) == key.0 and early.0 == key.1 and early.2 == key.2 and early.3 == key.3
+  is_key_for(key, state.shape_for(early.1), early)
+}
+
+spec fn is_key_for(key: TallyKey, shape: Text?, early: TallyKey) -> Bool {
+  shape == key.0 and early.0 == key.1 and early.2 == key.2 and early.3 == key.3
 }
 
 // `uses` has each stored use of an app in the scope that's in or around these parts, with just the
@@ -80,31 +86,15 @@ pub spec fn are_uses(uses: [Frozen<Use>], state: State, scope: Scope, parts: [Pa
     }
 }
 
-pub proof fn uses_are_as_stored(
-  uses: [Frozen<Use>],
-  state: State,
-  scope: Scope,
-  parts: [Part],
-  today: DayNumber,
-) {
-  require are_uses(uses, state, scope, parts)
-  claim every use in uses {
-    is_around(use.key(), scope, parts)
-      and use.outlook.is_in_use(today) == is_still_used(state, use.key(), today)
-  }
-
-  claim every key: TallyKey {
-    if is_around(key, scope, parts) and is_still_used(state, key, today) {
-      any use in uses { use.key() == key }
+// The two have the same templates, and the same calls by the scope's apps.
+pub spec fn have_same_calls(a: State, b: State, scope: Scope) -> Bool {
+  identical(a.templates.entries(), b.templates.entries())
+    and (every key: TallyKey {
+      if scope.has(key.1) { a.usage.row(key) == b.usage.row(key) }
+    })
+    and every key: TallyKey {
+      if scope.has(key.0) { a.unmatched.row(key) == b.unmatched.row(key) }
     }
-  }
-
-  prove every use in uses {
-    use.outlook.says(:is_in_use, today)
-      == days_say(stored_days(state, use.key()), :is_in_use, today)
-  } by {
-    answers_ignore_order(use.tally.days.members(), stored_days(state, use.key()))
-  }
 }
 
 type TalliesByKey = Map<TallyKey, Tally>
@@ -113,45 +103,6 @@ pub type Reader {
   pub readonly scope: Scope,
   matched_late: Map<Text, TalliesByKey>,   // by shape
   pub readonly unmatched: Map<Text, Int>,  // the calls to each path that still has no template
-}
-
-spec fn Reader.late(self, key: TallyKey) -> Tally? { (try @matched_late.get(key.0)).get(key) }
-
-spec fn Reader.is_by_shape(self) -> Bool {
-  every shape, own in @matched_late {
-    every key, _ in own { key.0 == shape }
-  }
-}
-
-// Whether it has gained the calls of just the rows of `State.unmatched` that were read.
-spec fn Reader.has_gained(
-  self,
-  before: Reader,
-  state: State,
-  is_read: fn(TallyKey) -> Bool,
-) -> Bool {
-  identical(@scope, before.scope)
-    and @is_by_shape()
-    and (every key: TallyKey {
-      (@late(key) is not none)
-        == (before.late(key) is not none or any early: TallyKey {
-          is_read(early)
-            and belongs_under(state, early, key)
-            and state.unmatched.row(early) is not none
-        })
-    })
-    and every key: TallyKey, day: Day {
-      @has_late(key, day)
-        == (before.has_late(key, day) or any early: TallyKey {
-          is_read(early)
-            and belongs_under(state, early, key)
-            and has_day(state.unmatched, early, day)
-        })
-    }
-}
-
-spec fn Reader.has_late(self, key: TallyKey, day: Day) -> Bool {
-  @late(key) is some(tally) and tally.days.has(day)
 }
 
 // Whether it was made from this State.
@@ -164,6 +115,7 @@ fn Reader.empty(scope: Scope) -> Reader { Reader { scope, matched_late: Map(), u
 
 pub fn Reader.new(state: State, scope: Scope) -> Reader {
   claim identical(result.scope, scope) and result.is_for(state)
+  claim result.comes_of_walks(state, scope, scope.walks())
 
   known = state.known_templates()
   walks = scope.walks()
@@ -173,7 +125,11 @@ pub fn Reader.new(state: State, scope: Scope) -> Reader {
       reaches(walk, early.0)
     })
 
+    invariant reader.comes_of_walks(state, scope, walks[..done])
+
+    spec before = reader
     reader.add_walk(state, known, app)
+    proof one_more_walk(before, reader, state, scope, walks, done)
   }
 
   reader
@@ -182,37 +138,48 @@ pub fn Reader.new(state: State, scope: Scope) -> Reader {
 fn Reader.add_walk(edit self, state: State, known: [Template], app: Text?) {
   proved require identical(known, state.templates.entries().map(row => row.1)) and @is_by_shape()
   claim @has_gained(old self, state, early => reaches(app, early.0))
+  claim @comes_of_walk(old self, state, app)
 
   // A path's rows are next to each other, so it's matched once.
   var last_path: Text? = none, shape: Text? = none
   walk = if app is some(name) { state.unmatched.all().under(name) } else { state.unmatched.all() }
+  spec var read = List<Row>()
   for row in walk {
-    invariant if last_path is some(path) { shape == state.shape_for(path) }
-    invariant @has_gained(
-      old self,
-      state,
+    invariant read.size + _rest.rows_allowed() <= 1 << 32
+    invariant identical((old self).with_rows(state, read), some(self))
+    invariant are_rows(
+      read,
+      state.unmatched,
       early => reaches(app, early.0) and not _rest.rows_left().has(early),
     )
+    invariant every seen in read {
+      every early: TallyKey {
+        if _rest.rows_left().has(early) { seen.0 < early }
+      }
+    }
+
+    invariant if last_path is some(path) { shape == state.shape_for(path) }
+    invariant @has_added(old self, state, read)
 
     key = row.key()
     if last_path != key.1 {
       (last_path, shape) = (copy key.1, templates.shape_for(known, key.1))
     }
 
-    @add(shape, key, row.value())
+    tally = row.value()
+    spec before = self
+    spec added = (key, tally)
+    @add(shape, key, tally)
+    proof one_more_row(old self, before, self, state, read, added)
+    spec read = read + [added]
   }
+
+  proof walk_is_done(old self, self, state, app, read)
 }
 
 // Adds a row of `State.unmatched`. `shape` is that of the template which its path matches now.
 fn Reader.add(edit self, shape: Text?, take early: TallyKey, take tally: Tally) {
-  claim identical(@scope, old @scope) and if (old self).is_by_shape() { @is_by_shape() }
-  claim every key: TallyKey {
-    if shape == key.0 and early.0 == key.1 and early.2 == key.2 and early.3 == key.3 {
-      is_sum(@late(key), (old self).late(key), tally)
-    } else {
-      identical(@late(key), (old self).late(key))
-    }
-  }
+  claim @has_added_row(old self, shape, early, tally)
 
   (app, path, customer, field) = take early
   if shape is some(found) {
@@ -221,13 +188,6 @@ fn Reader.add(edit self, shape: Text?, take early: TallyKey, take tally: Tally) 
     if edit late.get(key) is some(earlier) { earlier.add(tally) } else { late[key] = tally }
   } else if field == "" {
     @unmatched.get_or_insert(path, 0) += tally.calls
-  }
-}
-
-spec fn is_sum(sum: Tally?, one: Tally?, other: Tally?) -> Bool {
-  sum is some(both) and every day: Day {
-    both.days.has(day)
-      == ((one is some(a) and a.days.has(day)) or (other is some(b) and b.days.has(day)))
   }
 }
 
@@ -332,12 +292,4 @@ fn merged(take stored: List<Row>, take late: TalliesByKey) -> List<Frozen<Use>> 
   }
 
   found
-}
-
-spec fn is_merged(use: Use, stored: [Row], late: TalliesByKey) -> Bool {
-  every day: Day {
-    use.tally.days.has(day)
-      == ((late.get(use.key()) is some(tally) and tally.days.has(day))
-        or any row in stored { row.0 == use.key() and row.1.days.has(day) })
-  }
 }

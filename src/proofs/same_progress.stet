@@ -1,0 +1,70 @@
+// The steps of `partner_sees_only_its_own`, one for each function that's given the State.
+part of progress
+
+proof fn same_progress(a: State, b: State, partner: Partner, today: DayNumber) {
+  require have_same_calls(a, b, :only(partner.apps)), have_same_announced(a, b)
+  claim if of_partner(a, partner, today) returns one
+      and of_partner(b, partner, today) returns other {
+    identical(one, other)
+  }
+
+  usage.same_reader(a, b, :only(partner.apps))
+  same_announced(a, b)
+  if Reader(a, :only(partner.apps)) returns reader
+      and Reader(b, :only(partner.apps)) returns _
+      and announced_in(a) returns announced {
+    same_each(reader, a, b, announced, today)
+  }
+}
+
+proof fn same_each(
+  reader: Reader,
+  a: State,
+  b: State,
+  announced: [(Text, Retirement)],
+  today: DayNumber,
+) {
+  require have_same_calls(a, b, reader.scope), reader.is_for(a), reader.is_for(b)
+  claim if with_each(a, reader, announced, today) returns one
+      and with_each(b, reader, announced, today) returns other {
+    identical(one, other)
+  }
+
+  if with_each(a, reader, announced, today) returns one
+      and with_each(b, reader, announced, today) returns other {
+    prove every at in 0..announced.size { identical(one[at], other[at]) } by {
+      same_retirement(reader, a, b, announced[at].0, announced[at].1.targets, today)
+    }
+  }
+}
+
+proof fn same_announced(a: State, b: State) {
+  require have_same_announced(a, b)
+  claim identical(
+    a.retirements.entries().filter(row => row.1.is_announced),
+    b.retirements.entries().filter(row => row.1.is_announced),
+  )
+
+  same_members_sorted(
+    a.retirements.entries().filter(row => row.1.is_announced),
+    b.retirements.entries().filter(row => row.1.is_announced),
+    (x, y) => x.0 < y.0,
+  )
+}
+
+proof fn same_retirement(
+  reader: Reader,
+  a: State,
+  b: State,
+  name: Str,
+  targets: [Target],
+  today: DayNumber,
+) {
+  require have_same_calls(a, b, reader.scope), reader.is_for(a), reader.is_for(b)
+  claim if with_retirement(a, reader, name, targets, today) returns one
+      and with_retirement(b, reader, name, targets, today) returns other {
+    identical(one, other)
+  }
+
+  if parts_of(targets) returns parts { usage.same_uses(reader, a, b, parts) }
+}
