@@ -1,5 +1,5 @@
 import ./examples { day, state_with, target }
-import ./retirement { Retirement }
+import ./model { Field, Route, Run, Who }
 
 // The progress of a partner that has the apps a and b, as /old x gives way to /new y.
 fn progress_after(lines: [Str]) -> Progress {
@@ -42,4 +42,47 @@ test "another partner's calls change nothing" {
   own: List<Str> = ["a c /old 2026-01-31 x"]
   other = each("ab c /old 2025-01-31 x", "ab c /old 2026-05-01 x", "ab c /new 2026-05-01 y")
   expect progress_after(own + [other]) == progress_after(own)
+}
+
+test "stages and dates agree with a plain model" (
+  early: List<Run>,
+  late: List<Run>,
+  old_field: Field,
+  new_field: Field,
+  app: Who,
+  days_on: u8,
+) {
+  (recorded, all_made) = model.play(early, late)
+  var state = recorded
+  retired = Target {
+    part: model.part(:bill, old_field),
+    replacement: model.part(:summary, new_field),
+  }
+
+  state.retirements.insert("r", Retirement { targets: [retired], is_announced: true })
+  today = model.day_after(days_on)
+  rows = of_partner(state, Partner { apps: [app.name], key_hash: none }, today)[0].targets[0].apps
+
+  made = model.by_app(all_made, app)
+  old_calls = made.filter(call => call.route is :bill and model.is_within(call.field, old_field))
+  expect rows.size == if old_calls.is_empty() { 0 } else { 1 }
+  row = rows.first() else return
+  expect row.standing.value == model.standing_of(made, [(:bill, old_field)], today)
+
+  // Whether each customer who ever used the old field still uses that, and the new one.
+  still = Who.all
+    .filter(customer => old_calls.any(call => call.customer == customer))
+    .map(
+      customer => (
+        model.is_customer_affected(made, customer, [(:bill, old_field)], today),
+        model.is_customer_affected(made, customer, [(:summary, new_field)], today),
+      )
+    )
+
+  expect row.customers == StageCounts {
+    not_started: still.count(uses => uses.0 and not uses.1),
+    started: still.count(uses => uses.0 and uses.1),
+    moved: still.count(uses => not uses.0 and uses.1),
+    stopped: still.count(uses => not uses.0 and not uses.1),
+  }
 }

@@ -1,4 +1,5 @@
 import ./examples { day, uses_in }
+import ./model { Field, Route, Run }
 
 fn outline(node: Node) -> Text {
   "({node.field} {node.calls} {node.standing.value.status}{node.fields.map(child => " " + outline(child)).join("")})"
@@ -20,4 +21,30 @@ test "a field isn't abandoned while a habit awaits something nested under it" {
   lines = monthly + ["a c /old 2025-01-31 tax.total", "a c /old 2026-01-31 tax.total"]
   expect outline(Node.of("", uses_in(lines.map(line => line[..])), day("2026-12-01")))
     == "( 14 expected (tax 14 expected (tax.rate 12 abandoned) (tax.total 2 expected)))"
+}
+
+test "a tree's calls and dates agree with a plain model" (
+  early: List<Run>,
+  late: List<Run>,
+  route: Route,
+  days_on: u8,
+) {
+  (state, made) = model.play(early, late)
+  today = model.day_after(days_on)
+  root = of_template(state, Reader(state, :every_app), model.template(route), today)
+  expect root.calls == made.count(call => call.route == route)
+
+  for field in Field.all {
+    calls = made.count(call => call.route == route and model.is_within(call.field, field))
+    node = find(root, field.text)
+    expect (node?.calls else 0) == calls
+    if node is some(found) {
+      expect found.standing.value == model.standing_of(made, [(route, field)], today)
+    }
+  }
+}
+
+fn find(node: Node, field: Str) -> Node? {
+  if node.field == field { return copy node }
+  node.fields.filter_map(child => find(child, field)).first()
 }

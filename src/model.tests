@@ -1,0 +1,165 @@
+// A plain model of the whole way from calls to a report, which keeps every call and tries every
+// chain of days.
+import time
+import ./calls
+import ./examples
+import ./habits { Cadence }
+import ./outlook { Habit, Standing, Status }
+import ./retirement { Part }
+import ./state { State }
+import ./templates { Template }
+
+pub type Who = one | two
+pub type Route = bill | summary
+pub type Quarter = Int where 0 <= it <= 8
+
+pub table Field | text: Str {
+  parent        | "a"
+  child         | "a.b"
+  deep          | "a.b.c"
+  alike         | "a.bc"
+}
+
+pub data Run { app: Who, customer: Who, route: Route, field: Field, quarters: List<Quarter> }
+pub data PlainCall { app: Who, customer: Who, route: Route, field: Field, day: Int }
+
+const first_day = 20_000
+
+pub fn is_within(inner: Field, outer: Field) -> Bool {
+  inner == outer or outer == :parent or (outer == :child and inner == :deep)
+}
+
+// The day on which each of these days' habits expects its next use. Calls are a whole number of
+// quarters apart, so no habit is monthly.
+fn next_uses(days: [Int], cadence: Str) -> List<Int> {
+  days.filter_map(last => {
+    is_quarterly = days.has(last - 91) and days.has(last - 182)
+    is_yearly = days.has(last - 364) and [91, 182, 273].any(back => not days.has(last - back))
+    if cadence == "quarterly" and is_quarterly { return months_after(last, 3) }
+    if cadence == "yearly" and is_yearly { months_after(last, 12) } else { none }
+  })
+}
+
+fn is_alive(days: [Int], today: Int) -> Bool {
+  days.any(last => today <= last + 100)
+    or next_uses(days, "quarterly").any(next => today <= next + 21)
+    or next_uses(days, "yearly").any(next => today <= next + 45)
+}
+
+fn months_after(start: Int, months: Int) -> Int {
+  (time.Date.from_day_number(start).plus_months(months) else panic("that's a date")).day_number()
+}
+
+// The days of these calls for each field that's retired.
+fn days_by_field(made: [PlainCall], retired: [(Route, Field)]) -> List<List<Int>> {
+  retired.flat_map(
+    ((route, outer)) => Field.all.filter(field => is_within(field, outer)).map(field => {
+      made
+        .filter(call => call.route == route and is_within(call.field, field))
+        .map(call => call.day)
+    })
+  )
+}
+
+// Whether these calls keep alive any field that's retired.
+pub fn is_affected(made: [PlainCall], retired: [(Route, Field)], today: Int) -> Bool {
+  days_by_field(made, retired).any(days => is_alive(days, today))
+}
+
+pub fn is_customer_affected(
+  made: [PlainCall],
+  customer: Who,
+  retired: [(Route, Field)],
+  today: Int,
+) -> Bool {
+  Who.all.any(app => is_affected(by_customer(by_app(made, app), customer), retired, today))
+}
+
+pub fn is_app_affected(made: [PlainCall], app: Who, retired: [(Route, Field)], today: Int) -> Bool {
+  is_affected(by_app(made, app), retired, today)
+    or Who.all.any(customer => is_customer_affected(by_app(made, app), customer, retired, today))
+}
+
+pub fn by_app(made: [PlainCall], app: Who) -> List<PlainCall> {
+  made.filter(call => call.app == app)
+}
+
+pub fn by_customer(made: [PlainCall], customer: Who) -> List<PlainCall> {
+  made.filter(call => call.customer == customer)
+}
+
+// The status and the dates that a report should show for these calls' use of a field.
+pub fn standing_of(made: [PlainCall], retired: [(Route, Field)], today: Int) -> Standing {
+  var pools = days_by_field(made, retired)
+  for app in Who.all {
+    pools.append(days_by_field(by_app(made, app), retired))
+    for customer in Who.all {
+      pools.append(days_by_field(by_customer(by_app(made, app), customer), retired))
+    }
+  }
+
+  var habits = List<Habit>()
+  for (cadence, slack) in [(Cadence.quarterly, 21), (Cadence.yearly, 45)] {
+    next = pools.flat_map(days => next_uses(days, cadence.name)).max() else continue
+    if today <= next + slack {
+      habits.push(Habit { cadence, next_expected: date(next), awaited_until: date(next + slack) })
+    }
+  }
+
+  last = pools.filter_map(days => days.max()).max()
+    else return Standing { status: :never_used, last_used: none, habits }
+  status: Status = if today <= last + 100 {
+    :active
+  } else if habits.is_empty() {
+    :abandoned
+  } else {
+    :expected
+  }
+
+  Standing { status, last_used: date(last), habits }
+}
+
+fn date(day: Int) -> time.Date { time.Date.from_day_number(day) }
+
+fn template_of(route: Route) -> Str {
+  if route is :bill { `/bills/{id}` } else { "/bills/summary" }
+}
+
+pub fn template(route: Route) -> Template {
+  Template.parse(template_of(route)) else panic("that's a template")
+}
+
+pub fn part(route: Route, field: Field) -> Part {
+  Part { ..Part.whole(template(route)), field: field.text }
+}
+
+// Up to 510 days after the last possible call.
+pub fn day_after(days_on: u8) -> Int { first_day + 8 * 91 + 2 * Int(days_on) }
+
+// Records the early runs before their templates are added, and the late ones after.
+pub fn play(early: [Run], late: [Run]) -> (State, List<PlainCall>) {
+  var state = State {}, made = List<PlainCall>()
+  add_runs(edit state, edit made, early)
+  for route in Route.all { examples.add_template(edit state, template_of(route)) }
+  add_runs(edit state, edit made, late)
+  (state, made)
+}
+
+fn add_runs(edit state: State, edit made: List<PlainCall>, runs: [Run]) {
+  for Run { app, customer, route, field, quarters } in runs {
+    for quarter in quarters {
+      on = first_day + quarter * 91
+      path = if route is :bill { "/bills/{quarter}" } else { "/bills/summary" }
+      sent = calls.Call {
+        app: app.name,
+        customer: customer.name,
+        path,
+        day: on,
+        fields: [field.text],
+      }
+
+      _ = calls.record(edit state, [sent])
+      made.push(PlainCall { app, customer, route, field, day: on })
+    }
+  }
+}
