@@ -36,9 +36,18 @@ fn record(gateway: Gateway, request: Request, batch: Batch) -> Response {
 }
 
 fn check_batch(batch: Batch, now: Moment) -> List<Call> {
+  // An accepted batch has every call that was sent.
+  claim if succeeds {
+    result.size == batch.calls.size
+      and every at, sent in batch.calls { is_as_sent(result[at], sent, now) }
+  }
+
   if batch.calls.size > max_calls { fail too_large() }
   var checked = List<Call>(), counted_fields = 0
   for position, sent in batch.calls {
+    invariant checked.size == position
+      and every at in 0..position { is_as_sent(checked[at], batch.calls[at], now) }
+
     call = check_call(sent, "calls[{position}]", now)
     counted_fields += call.counted_fields().size
     if counted_fields > max_counted_fields { fail too_large() }
@@ -46,6 +55,16 @@ fn check_batch(batch: Batch, now: Moment) -> List<Call> {
   }
 
   checked
+}
+
+spec fn is_as_sent(call: Call, sent: SentCall, now: Moment) -> Bool {
+  opaque
+  call.app == sent.app
+    and call.customer == sent.customer
+    and call.path == templates.without_query(sent.path)
+    and days.day_of(sent.at else now) == call.day
+    and call.fields.size == sent.fields.size
+    and every at, text in sent.fields { fields.parse(text) == call.fields[at] }
 }
 
 fn too_large() -> error.Error {
@@ -58,6 +77,8 @@ fn too_large() -> error.Error {
 
 // `place` is where the call is in the request, for errors.
 fn check_call(sent: SentCall, place: Str, now: Moment) -> Call {
+  claim if succeeds { is_as_sent(result, sent, now) }
+
   // A query may have secrets, so it's never saved.
   path = templates.without_query(sent.path)
   is_path = path.starts_with("/") and path.size <= templates.max_path_size

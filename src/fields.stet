@@ -28,6 +28,8 @@ pub fn parse(text: Str) -> Text? {
 
 // Parses a field from a request, or fails with a 400 about the input at `place`.
 pub fn check(place: Str, text: Str) -> Text {
+  claim if succeeds { parse(text) == result }
+
   error.check_field(
     place,
     parse(text),

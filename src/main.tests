@@ -93,6 +93,24 @@ test "a batch has at most 1,000 calls and 20,000 fields" {
   })
 }
 
+test "a batch keeps each of its calls, even identical ones, and each of their fields" {
+  with_server(() => {
+    _ = add_template("/x")
+    wide = call("a", "c", "/x", List.filled_by(50, number => "f{number}").join(" "))
+    expect post_calls([wide, wide]).int_at("recorded") == 2
+    expect total_calls() == 2
+    expect staff().get("/usage").int_at("templates.0.usage.fields.size") == 50
+  })
+}
+
+test "the gateway's clock may be an hour ahead" {
+  with_server(() => {
+    now = call("a", "c", "/x", "")
+    expect post_calls([Call { ..now, at: "2027-03-01T10:00:00Z" }]).status() == 200
+    expect post_calls([Call { ..now, at: "2027-03-01T10:05:00Z" }]).status() == 400
+  })
+}
+
 test "the usage tree awaits a quarterly field as time passes, and then gives it up" {
   with_server(() => {
     _ = add_template(`/returns/{id}`)
@@ -212,6 +230,19 @@ test "staff propose a retirement, and its report follows later calls" {
   })
 }
 
+test "each of a proposal's targets counts, however it and the calls are spelled" {
+  with_server(() => {
+    add_invoices_and_contacts()
+    _ = post_calls([
+      call("a", "ann", "/invoices/1", "lines[3].tax"),
+      call("b", "bo", "/contacts/1", ""),
+    ])
+    targets =
+      `{"template":"/invoices/{number}/","field":"lines[].tax"},{"template":"/contacts/{id}"}`
+    expect propose("both", targets).json_at("impact.customers") == `["ann","bo"]`
+  })
+}
+
 test "a proposal that can't be right is refused, and isn't saved" {
   with_server(() => {
     add_invoices_and_contacts()
@@ -303,6 +334,28 @@ test "a partner sees only its own progress, and only once the retirement is anno
 
     _ = set_apps("acme", [])
     expect not acme.get("/progress").contains("acme-app")
+  })
+}
+
+// Each return is for another customer, so only the app's days together show the habit.
+test "staff and the partner see a quarterly app as affected until the same day" {
+  with_retirement(() => {
+    _ = set_apps("acme", ["tax"])
+    acme = issue_key("acme")
+    for at, date in ["2026-06-30", "2026-09-30", "2026-12-31"] {
+      _ = post_calls([call("tax", "customer-{at}", "/invoices/{at}", "contact.vat", date)])
+    }
+
+    for (days_later, status, apps) in [(51, "expected", 1), (1, "abandoned", 0)] {
+      wait(day * days_later)
+      progress = acme.get("/progress")
+      expect progress.text_at("retirements.0.targets.0.apps.0.status") == status
+      expect progress.int_at("retirements.0.remaining_apps.size") == apps
+      for report in [staff().get("/retirements/contacts"), propose("again", retire_contact)] {
+        expect report.text_at("impact.targets.0.status") == status
+        expect report.int_at("impact.app_count") == apps
+      }
+    }
   })
 }
 

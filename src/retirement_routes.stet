@@ -56,8 +56,26 @@ fn propose(caller: Staff<Text>, request: Request, name: Name, proposal: Proposal
 }
 
 fn check_proposal(state: State, proposal: Proposal) -> Retirement {
+  // It has every target that was sent, and is announced only if staff said so.
+  claim if succeeds {
+    result.is_announced == proposal.announced
+      and result.targets.size == proposal.targets.size
+      and every at, sent in proposal.targets {
+        is_as_sent(state, result.targets[at].part, sent.template, sent.field)
+      }
+  }
+
   var targets = List<Target>()
   for at, sent in proposal.targets {
+    invariant targets.size == at and every done in 0..at {
+      is_as_sent(
+        state,
+        targets[done].part,
+        proposal.targets[done].template,
+        proposal.targets[done].field,
+      )
+    }
+
     part = check_part(state, "targets[{at}]", sent.template, sent.field)
     replacement = sent.replacement.map(new => {
       check_part(state, "targets[{at}].replacement", new.template, new.field)
@@ -74,7 +92,17 @@ fn check_proposal(state: State, proposal: Proposal) -> Retirement {
   Retirement { targets, is_announced: proposal.announced }
 }
 
+// The part is spelled as calls are stored.
+spec fn is_as_sent(state: State, part: Part, template: Str, field: Str) -> Bool {
+  opaque
+  state.find_template(template) is some(found)
+    and part.shape == found.shape()
+    and if field == "" { part.field == "" } else { fields.parse(field) == part.field }
+}
+
 fn check_part(state: State, place: Str, template: Str, field: Str) -> Part {
+  claim if succeeds { is_as_sent(state, result, template, field) }
+
   found = error.check_field("{place}.template", state.find_template(template), "hasn't been added")
   Part {
     template: found.text,
