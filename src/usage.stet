@@ -99,9 +99,12 @@ pub spec fn have_same_calls(a: State, b: State, scope: Scope) -> Bool {
 
 type TalliesByKey = Map<TallyKey, Tally>
 
+// Tallies of one template, by app, customer and field.
+type LateTallies = Map<(Text, Text, Text), Tally>
+
 pub type Reader {
   pub readonly scope: Scope,
-  matched_late: Map<Text, TalliesByKey>,   // by shape
+  matched_late: Map<Text, LateTallies>,    // by shape
   pub readonly unmatched: Map<Text, Int>,  // the calls to each path that still has no template
 }
 
@@ -132,11 +135,12 @@ pub fn Reader.new(state: State, scope: Scope) -> Reader {
     proof one_more_walk(before, reader, state, scope, walks, done)
   }
 
+  proof walks_are_done(reader, state, scope, walks)
   reader
 }
 
 fn Reader.add_walk(edit self, state: State, known: [Template], app: Text?) {
-  proved require identical(known, state.templates.entries().map(row => row.1)) and @is_by_shape()
+  proved require identical(known, state.templates.entries().map(row => row.1))
   claim @has_gained(old self, state, early => reaches(app, early.0))
   claim @comes_of_walk(old self, state, app)
 
@@ -183,8 +187,8 @@ fn Reader.add(edit self, shape: Text?, take early: TallyKey, take tally: Tally) 
 
   (app, path, customer, field) = take early
   if shape is some(found) {
-    edit late = @matched_late.get_or_insert(found, TalliesByKey())
-    key = (copy found, app, customer, field)
+    edit late = @matched_late.get_or_insert(found, LateTallies())
+    key = (app, customer, field)
     if edit late.get(key) is some(earlier) { earlier.add(tally) } else { late[key] = tally }
   } else if field == "" {
     @unmatched.get_or_insert(path, 0) += tally.calls
@@ -214,7 +218,6 @@ pub fn Reader.uses_around(self, state: State, parts: [Part]) -> List<Frozen<Use>
 }
 
 fn Reader.late_around(self, parts: [Part]) -> TalliesByKey {
-  proved require @is_by_shape()
   claim every key: TallyKey {
     identical(result.get(key), if is_around(key, :every_app, parts) { @late(key) } else { none })
   }
@@ -231,19 +234,23 @@ fn Reader.late_around(self, parts: [Part]) -> TalliesByKey {
 
     late = @matched_late.get(shape) else continue
     spec before = found
-    for late_key, tally in late {
+    for (app, customer, field), tally in late {
       invariant every key: TallyKey {
         identical(
           found.get(key),
-          if late.has(key) and not _rest.has(key) and is_around(key, :every_app, parts) {
-            late.get(key)
+          if key.0 == shape
+              and not _rest.has((key.1, key.2, key.3))
+              and is_around(key, :every_app, parts) {
+            @late(key)
           } else {
             before.get(key)
           },
         )
       }
 
-      if own.any(part => part.overlaps(shape, late_key.3)) { found[late_key] = tally }
+      if own.any(part => part.overlaps(shape, field)) {
+        found[(shape, app, customer, field)] = tally
+      }
     }
   }
 
@@ -279,17 +286,16 @@ fn merged(take stored: List<Row>, take late: TalliesByKey) -> List<Frozen<Use>> 
     found.push(Use.of(key, sum))
   }
 
-  for key, tally in left {
-    invariant found.all_distinct(use => use.key())
-    invariant every other: TallyKey {
-      (any use in found { use.key() == other })
-        == ((left.has(other) and not _rest.has(other)) or any row in all_stored { row.0 == other })
-    }
+  found.append(into_uses(left))
+  found
+}
 
-    invariant every use in found { is_merged(use, all_stored, all_late) }
-
-    found.push(Use.of(key, tally))
+fn into_uses(take tallies: TalliesByKey) -> List<Frozen<Use>> {
+  claim result.size == tallies.size and every at, entry in tallies.entry_list() {
+    result[at].key() == entry.key and identical(result[at].tally, entry.value)
   }
 
+  var found = List<Frozen<Use>>()
+  for key, tally in take tallies { found.push(Use.of(key, tally)) }
   found
 }

@@ -1,12 +1,8 @@
 // Why a Reader gives just the stored uses.
 part of usage
 
-spec fn Reader.late(self, key: TallyKey) -> Tally? { (try @matched_late.get(key.0)).get(key) }
-
-spec fn Reader.is_by_shape(self) -> Bool {
-  every shape, own in @matched_late {
-    every key, _ in own { key.0 == shape }
-  }
+spec fn Reader.late(self, key: TallyKey) -> Tally? {
+  (try @matched_late.get(key.0)).get((key.1, key.2, key.3))
 }
 
 // Whether it has gained the calls of just the rows of `State.unmatched` that were read.
@@ -17,7 +13,6 @@ spec fn Reader.has_gained(
   is_read: fn(TallyKey) -> Bool,
 ) -> Bool {
   identical(@scope, before.scope)
-    and @is_by_shape()
     and (every key: TallyKey {
       (@late(key) is not none)
         == (before.late(key) is not none or any early: TallyKey {
@@ -54,6 +49,24 @@ proof fn one_more_walk(
   claim after.comes_of_walks(state, scope, walks[..done + 1])
 }
 
+proof fn walks_are_done(reader: Reader, state: State, scope: Scope, walks: [Text?]) {
+  require every app: Text {
+    scope.has(app) == any walk in walks { reaches(walk, app) }
+  }
+
+  require reader.has_gained(Reader.empty(scope), state, early => any walk in walks {
+    reaches(walk, early.0)
+  })
+
+  claim reader.is_for(state)
+
+  prove every early: TallyKey {
+    scope.has(early.0) == any walk in walks { reaches(walk, early.0) }
+  }
+
+  prove reader.has_gained(Reader.empty(scope), state, early => scope.has(early.0))
+}
+
 proof fn walk_is_done(before: Reader, after: Reader, state: State, app: Text?, read: [Row]) {
   require read.size <= 1 << 32, are_rows(read, state.unmatched, early => reaches(app, early.0))
   require identical(before.with_rows(state, read), some(after))
@@ -78,7 +91,6 @@ proof fn one_more_row(
 spec fn Reader.has_added(self, before: Reader, state: State, read: [Row]) -> Bool {
   opaque
   identical(@scope, before.scope)
-    and @is_by_shape()
     and (every key: TallyKey {
       (@late(key) is not none)
         == (before.late(key) is not none or any row in read { belongs_under(state, row.0, key) })
@@ -99,7 +111,6 @@ spec fn Reader.has_added_row(
 ) -> Bool {
   opaque
   identical(@scope, before.scope)
-    and (if before.is_by_shape() { @is_by_shape() })
     and (every key: TallyKey {
       (@late(key) is not none) == (before.late(key) is not none or is_key_for(key, shape, early))
     })
