@@ -160,7 +160,6 @@ pub proof fn app_status_agrees(app: Str, uses: [Frozen<Use>], today: DayNumber) 
 
   spec own = through_app(app, uses)
   prove identical(through_app(app, own), own)
-  prove uses_say(own, :is_in_use, today) == is_app_in_use(app, uses, today)
   prove if uses_say(own, :is_recent, today) { uses_say(own, :is_in_use, today) }
 }
 

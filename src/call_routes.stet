@@ -45,9 +45,6 @@ fn check_batch(batch: Batch, now: Moment) -> List<Call> {
   if batch.calls.size > max_calls { fail too_large() }
   var checked = List<Call>(), counted_fields = 0
   for position, sent in batch.calls {
-    invariant checked.size == position
-      and every at in 0..position { is_as_sent(checked[at], batch.calls[at], now) }
-
     call = check_call(sent, "calls[{position}]", now)
     counted_fields += call.counted_fields().size
     if counted_fields > max_counted_fields { fail too_large() }

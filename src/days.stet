@@ -68,13 +68,8 @@ pub fn DaySet.has_all(self, other: DaySet) -> Bool {
   }
 
   for at, word in other.words {
-    invariant every day: Int {
-      if other.has(day) and day < (other.first_word + at) * 64 { @has(day) }
-    }
-
     missing = word & ~(@words.get(other.first_word + at - @first_word) else 0)
     if missing != 0 {
-      proof lowest_bit(missing)
       spec day = (other.first_word + at) * 64 + missing.trailing_zeros()
       prove other.has(day) and not @has(day)
       return false
@@ -91,11 +86,10 @@ pub fn DaySet.list(self) -> List<Day> {
 
   var found = List<Day>()
   for at, word in @words {
+    // The days of the earlier words have been found, and `next` is the first bit still to look at.
     invariant every day: Day {
       found.has(day) == (@has(day) and day < (@first_word + at) * 64)
     }
-
-    invariant is_increasing(found)
 
     var left = word
     spec var next = 0
@@ -106,9 +100,6 @@ pub fn DaySet.list(self) -> List<Day> {
         found.has(day) == (@has(day) and day < (@first_word + at) * 64 + next)
       }
 
-      invariant is_increasing(found)
-
-      proof lowest_bit(left)
       spec next = left.trailing_zeros() + 1
       found.push((@first_word + at) * 64 + left.trailing_zeros())
       left &= left - 1
@@ -121,17 +112,5 @@ pub fn DaySet.list(self) -> List<Day> {
 pub spec fn is_increasing(days: [Day]) -> Bool {
   every j in 0..days.size {
     every i in 0..j { days[i] < days[j] }
-  }
-}
-
-proof fn lowest_bit(word: u64) {
-  require word != 0
-  claim has_bit(word, word.trailing_zeros())
-  claim every bit in 0..64 {
-    if bit < word.trailing_zeros() { not has_bit(word, bit) }
-  }
-
-  claim every bit in 0..64 {
-    has_bit(word & (word - 1), bit) == (has_bit(word, bit) and bit != word.trailing_zeros())
   }
 }

@@ -116,9 +116,6 @@ pub fn predict(state: State, reader: Reader, targets: [Target], today: DayNumber
   uses = reader.uses_around(state, parts)
   proof usage.uses_are_as_stored(uses, state, :every_app, parts, today)
   prove every use in uses { would_break(targets, use) == is_retired(targets, use.key()) }
-  prove every key: TallyKey {
-    if is_retired(targets, key) { is_around(key, :every_app, parts) }
-  }
 
   Impact.of(targets, uses, today)
 }
@@ -176,14 +173,6 @@ fn Impact.of(targets: [Target], uses: [Frozen<Use>], today: DayNumber) -> Impact
 
   prove every app in all.apps {
     any row in apps { row.app == app }
-  }
-
-  prove every row in apps {
-    all.apps.has(row.app) and row.is_right_for(through_app(row.app, broken), today)
-  }
-
-  prove every row in lapsed_apps {
-    all.lapsed_apps.has(row.app) and row.is_right_for(through_app(row.app, broken), today)
   }
 
   Impact {

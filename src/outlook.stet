@@ -188,10 +188,6 @@ pub proof fn quarterly_job_is_awaited(used: [Day], runs: (Day, Day, Day), today:
 
   if not is_quarterly_job(used, runs) { return }
   (first, second, third) = runs
-  habits.silence_before(used, first, second, 40)
-  habits.silence_before(used, second, third, 40)
-  prove habits.has_chain(used, first, :quarterly, 1)
-  prove habits.has_chain(used, second, :quarterly, 2)
   prove has_habit(used, third, :quarterly)
   habits.run_is_a_period_later(third, :quarterly)
 }

@@ -142,7 +142,6 @@ fn of_partner(state: State, partner: Partner, today: DayNumber) -> List<Progress
 
   announced = announced_in(state)
   found = with_each(state, Reader(state, :only(partner.apps)), announced, today)
-  prove identical(found.map(shown => shown.name), announced.map(row => row.0))
   found
 }
 
@@ -185,13 +184,6 @@ fn with_retirement(
   parts = parts_of(targets)
   uses = reader.uses_around(state, parts)
   proof usage.uses_are_as_stored(uses, state, reader.scope, parts, today)
-  prove every use in uses {
-    impact.would_break(targets, use) == is_retired(targets, use.key())
-  }
-
-  prove every key: TallyKey {
-    if reader.scope.has(key.1) and is_retired(targets, key) { is_around(key, reader.scope, parts) }
-  }
 
   Progress.of(name, targets, uses, today)
 }

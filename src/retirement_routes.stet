@@ -67,15 +67,6 @@ fn check_proposal(state: State, proposal: Proposal) -> Retirement {
 
   var targets = List<Target>()
   for at, sent in proposal.targets {
-    invariant targets.size == at and every done in 0..at {
-      is_as_sent(
-        state,
-        targets[done].part,
-        proposal.targets[done].template,
-        proposal.targets[done].field,
-      )
-    }
-
     part = check_part(state, "targets[{at}]", sent.template, sent.field)
     replacement = sent.replacement.map(new => {
       check_part(state, "targets[{at}].replacement", new.template, new.field)

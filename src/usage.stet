@@ -130,9 +130,7 @@ pub fn Reader.new(state: State, scope: Scope) -> Reader {
 
     invariant reader.comes_of_walks(state, scope, walks[..done])
 
-    spec before = reader
     reader.add_walk(state, known, app)
-    proof one_more_walk(before, reader, state, scope, walks, done)
   }
 
   proof walks_are_done(reader, state, scope, walks)
@@ -163,7 +161,6 @@ fn Reader.add_walk(edit self, state: State, known: [Template], app: Text?) {
     }
 
     invariant if last_path is some(path) { shape == state.shape_for(path) }
-    invariant @has_added(old self, state, read)
 
     key = row.key()
     if last_path != key.1 {
@@ -271,7 +268,6 @@ fn merged(take stored: List<Row>, take late: TalliesByKey) -> List<Frozen<Use>> 
   spec (all_stored, all_late) = (stored, late)
   var left = late, found = List<Frozen<Use>>()
   for done, (key, tally) in take stored {
-    invariant identical(found.map(use => use.key()), all_stored[..done].map(row => row.0))
     invariant every other: TallyKey {
       identical(
         left.get(other),

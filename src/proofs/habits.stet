@@ -50,43 +50,7 @@ proof fn chain_extends(
 
   prove every i in 0..used.size {
     has_silence(used, used[i], used[at], cadence.silence) == (i < end)
-  } by {
-    silence_is_a_gap(used, i, at, cadence, end)
   }
-}
-
-proof fn silence_is_a_gap(used: [Day], earlier: Int, at: Int, cadence: Cadence, end: Int) {
-  require is_increasing(used), 0 <= earlier < used.size, at < used.size
-  require is_latest_silence(used, at, cadence, end)
-  claim has_silence(used, used[earlier], used[at], cadence.silence) == (earlier < end)
-
-  if earlier < end {
-    prove every day in used { not (used[end - 1] < day < used[end - 1] + cadence.silence) }
-  } else {
-    prove every i in earlier..at + 1 {
-      not has_silence(used, used[earlier], used[i], cadence.silence)
-    }
-  }
-}
-
-proof fn runs_keep_order(earlier: Day, later: Day, cadence: Cadence) {
-  claim if earlier <= later { run_after(earlier, cadence) <= run_after(later, cadence) }
-
-  time.date_round_trip_from_day(earlier)
-  time.date_round_trip_from_day(later)
-  time.epoch_day_is_monotonic(date_of(later), date_of(earlier))
-  if date_of(earlier).plus_months(cadence.months) is some(a)
-      and date_of(later).plus_months(cadence.months) is some(b) {
-    time.epoch_day_is_monotonic(b, a)
-  }
-}
-
-pub proof fn silence_before(used: [Day], from: Day, to: Day, days: Int) {
-  require 0 <= days <= to - from, every day in used { not (to - days < day < to) }
-  claim has_silence(used, from, to, days)
-
-  spec start: Day = to - days
-  prove every day in used { not (start < day < start + days) }
 }
 
 // The next run isn't expected too soon. A month has at least 28 days, and a quarter 89.

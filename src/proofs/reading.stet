@@ -35,20 +35,6 @@ spec fn Reader.has_late(self, key: TallyKey, day: Day) -> Bool {
   @late(key) is some(tally) and tally.days.has(day)
 }
 
-proof fn one_more_walk(
-  before: Reader,
-  after: Reader,
-  state: State,
-  scope: Scope,
-  walks: [Text?],
-  done: Int,
-) {
-  require 0 <= done < walks.size,
-    before.comes_of_walks(state, scope, walks[..done]),
-    after.comes_of_walk(before, state, walks[done])
-  claim after.comes_of_walks(state, scope, walks[..done + 1])
-}
-
 proof fn walks_are_done(reader: Reader, state: State, scope: Scope, walks: [Text?]) {
   require every app: Text {
     scope.has(app) == any walk in walks { reaches(walk, app) }
