@@ -112,6 +112,9 @@ pub fn predict(state: State, reader: Reader, targets: [Target], today: DayNumber
     }
   }
 
+  claim result.customers.all_distinct(name => name)
+    and result.customer_count == result.customers.size
+
   parts = targets.map(target => copy target.part)
   uses = reader.uses_around(state, parts)
   proof usage.uses_are_as_stored(uses, state, :every_app, parts, today)

@@ -35,7 +35,7 @@ test "a retirement includes what's nested, but not what's spelled alike or above
   expect impact_of(["/new"], lines).targets[0].standing.value.status == :never_used
 }
 
-test "an app that names a parent whole is flagged only while it uses it, and only for a part of it" {
+test "an app is flagged only while it names whole a field that has a retired part" {
   lines: List<Str> = [
     "whole ann /old 2026-05-01 contact",
     "lapsed ann /old 2026-01-01 contact",
