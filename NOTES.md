@@ -9,6 +9,10 @@
 - **Does a call that names `contact` use `contact.fax`?** The spec only says that a retirement
   reaches down. So such an app isn't counted as affected, but the report names it for staff to check.
 - **When may partners see a proposal?** We chose: only once staff mark it as announced.
+- **Who is affected by a habit that shows only in several apps' calls together?** Say that a customer
+  files a yearly return through one app, and the next year's through another. The field is then
+  `expected`, but no app or customer is counted as affected, and each partner is told that it's done.
+  Staff see the target's status and the lapsed apps. Telling a partner would reveal another's calls.
 
 ## Rules that must always hold
 1. A customer who is affected through several apps or fields counts once.

@@ -66,24 +66,53 @@ only that), `started` (both), `moved` (only the replacement) or `stopped` (neith
 
 ## What's proved, and what's only tested
 
-Proved, for any usage that a report is given:
-- An impact's customers are exactly those with an active or expected use of something being retired.
-  Each is listed and counted once, and no app with such a use is left out.
-- A retired field includes what's nested under it at any depth, and nothing that's only spelled like it.
-- Nothing is called abandoned until the next use that each of its habits expects has passed. Nor is
-  a field or a target, while any customer's use of it, or of something under it, is active or expected.
-- A partner is never told that it's done while such a use remains, or shown a retirement that
-  hasn't been announced. The second trusts the store's library.
+The proofs are about calls that return, and those about stored rows trust the store's library.
+
+**Proved, from a request to the stored tallies:**
+- A batch that passes its checks keeps every call and field that was sent. Recording it adds each
+  call's day and count to the tallies of its template, its fields and their parents, and to no
+  other.
 - A path is given a template that it fits, whenever there is one.
+- No route removes a tally, lowers its count, drops one of its days, or changes or removes a
+  template. That's checked on every change too.
+- A proposal that passes its checks keeps every target, and is announced only if staff said so.
 
-Checked on every change: no stored count of calls falls, a template is never changed or removed, and
-an app has at most one partner.
+**Proved, from the stored tallies to a report:**
+- A report starts from just the stored uses that it's about, each once and with all its days. That
+  includes calls that came before their template.
+- The habits that are found are just those in the days, as src/habits.stet defines them. Each status
+  in an impact, the tree or a partner's progress is the one that those days give, counting habits in
+  one customer's use, in an app's and in everyone's.
+- So nothing is called abandoned until the next use that each of its habits expects has passed. A
+  quarterly job, with 40 quiet days before a run, is in use for 110 days after each from its third
+  on.
+- A retired field includes what's nested under it at any depth, and nothing that's only spelled like
+  it.
+- An impact lists just the apps and customers that are affected, and just the apps that have lapsed.
+  Each is listed once, and `app_count` and `customer_count` are the sizes of their lists.
+- Each app, target and node of the tree counts just the distinct customers who still use it. Each
+  target and node lists just the apps that do, and each field that has been used has a node.
+- A partner is shown each announced retirement and no other, with just its remaining apps, their
+  distinct customers and each app's stage. It's never told that it's done while one of its apps
+  would break.
+- A partner's progress is the same, byte for byte, whatever other apps have called and whatever
+  proposals are unannounced. That says nothing of how long it takes, or of a server that's
+  overloaded.
 
-Only tested:
-- Recognizing habits and working out their dates, and the way from calls to the usage that a report
-  is given. Both are also compared with plain models.
-- That the most specific template wins, the spelling of paths and fields, and a partner's stages.
-- Who may call each route, and that a partner's progress comes from its own apps' calls alone.
+**Only checked on every change:** an app has at most one partner, and there are at most 5,000 templates.
+
+**Only tested:**
+- That each route passes the right caller, filter and date to the proved code, and saves or sends
+  what that returns. Scenes also compare all that a partner is sent, with and without a rival's
+  calls or a draft.
+- The dates that a report shows, the tree's `calls`, and how many customers are at each stage. These
+  are compared with a plain model, whose habits are quarterly or yearly.
+- The numbers for monthly and yearly habits, which the claims take from the same table as the code.
+- `apps_using_parents`, `unmatched_calls`, `earlier_calls_counted_under`, the order of lists, and
+  which replacements are saved or refused.
+- That the most specific template wins, and the spelling of paths, fields and dates. The claims call
+  the same functions for these as the code does.
+- Who may call each route, and that valid requests are accepted.
 - That accepted calls outlast crashes and disk faults, and that retries aren't counted twice.
 
 ## Sizes
@@ -95,4 +124,4 @@ member of staff or a partner may have 8 requests open at once.
 The server keeps a tally in memory for each template, field, app and customer, and for good. A path
 that matches no template has tallies of its own, so add templates before sending much traffic.
 With 1.8 million tallies, a full batch took 0.15 s, and a report on all of them took 5 to 13 s, in
-under 1 GB. Eight such reports at once took 6 GB. test/load.py runs a tenth of that.
+about 1 GB. Eight such reports at once took under 7 GB. test/load.py runs a tenth of that.
