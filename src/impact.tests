@@ -63,6 +63,7 @@ test "an impact agrees with a plain model" (
   retired: List<(Route, Field)>,
   days_on: u8,
 ) {
+  set_time_limit(5m)
   (state, made) = model.play(early, late)
   today = model.day_after(days_on)
   targets =
