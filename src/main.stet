@@ -37,9 +37,13 @@ fn main() {
     calls_per_tenant: access.open_requests,
   }
 
+  // A gateway may send any number of batches in a day, each under its own key. Only it and staff
+  // can write.
+  store_options = saved_state.Options { max_idempotency_keys_per_caller: system.no_limit }
+
   // Check the settings first, since opening the data may upgrade it, and that can't be undone.
   http_config.validate(host)
-  with saved_state.Store = database.open() {
+  with saved_state.Store = database.open(store_options) {
     cores.each(config.core_count(port), _ => {
       http.serve(
         host,
