@@ -243,6 +243,15 @@ test "each of a proposal's targets counts, however it and the calls are spelled"
   })
 }
 
+test "a field with a dot in its brackets is recorded, and can be retired" {
+  with_server(() => {
+    add_invoices_and_contacts()
+    expect post_calls([call("a", "ann", "/invoices/1", "filter[contact.name]")]).status() == 200
+    target = `{"template":"/invoices/{id}","field":"filter[contact]"}`
+    expect propose("filter", target).json_at("impact.customers") == `["ann"]`
+  })
+}
+
 test "a proposal that can't be right is refused, and isn't saved" {
   with_server(() => {
     add_invoices_and_contacts()
