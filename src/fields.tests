@@ -7,6 +7,35 @@ expect parse("filter[status]") == "filter.status"
 expect parse("[0].id") == "id"
 expect parse("boxes.7") == "boxes.7"
 
+table Word | text: Str {
+  plain    | "contact"
+  accented | "é"
+  marked   | "@type-2"
+}
+
+// The ways to write the next one or two levels of a field.
+type Step = dotted(Word) | bracketed(Word) | both_bracketed(Word, Word) | position(u8) | any_item
+
+test "a field is accepted as its names, however its levels are written" (
+  first: Word,
+  steps: [Step; 7],
+) {
+  var text = Text(first.text), names: List<Str> = [first.text]
+  for step in steps {
+    (written, words): (Text, List<Word>) = match step {
+      :dotted(word) => (".{word.text}", [word])
+      :bracketed(word) => ("[{word.text}]", [word])
+      :both_bracketed(outer, inner) => ("[{outer.text}.{inner.text}]", [outer, inner])
+      :position(number) => ("[{number}]", [])
+      :any_item => ("[]", [])
+    }
+
+    text.add(written)
+    for word in words { names.push(word.text) }
+    expect parse(text) == names.join(".")
+  }
+}
+
 test "a malformed field is refused" {
   expect parse(each("", ".", "a.", ".a", "a..b", "a[", "a]", "a[0]b", "[]", "a\nb")) is none
 }
