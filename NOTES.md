@@ -35,7 +35,7 @@
 - A template can't be changed or removed, and calls that were saved under it stay there.
 - Retiring a template doesn't retire longer paths: `/invoices` doesn't include `/invoices/{id}`.
 - A field has at most 500 bytes and 16 levels. `lines[0].amount` and `lines[].amount` are
-  `lines.amount`, and `filter[status]` is `filter.status`.
+  `lines.amount`, `filter[status]` is `filter.status`, and `filter[a.b]` is `filter.a.b`.
 - A call counts once for a field, however many parts of it the call names.
 - Habits are sought in each customer's use of a field through an app, in the app's, and in everyone's.
   So an app can be affected with no customers, if its habit is for a different one each time.

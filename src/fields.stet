@@ -9,21 +9,40 @@ const max_depth = 16
 
 // Returns a field in its one spelling, or none if it's malformed or over the limits. A list's items
 // share their fields, so lines[0].amount and lines[].amount are lines.amount. Anything else in
-// brackets is a name, so filter[status] is filter.status.
+// brackets is a field, so filter[status] is filter.status, and filter[a.b] is filter.a.b.
 pub fn parse(text: Str) -> Text? {
   if text.size > max_size or text.chars.any(char => char.is_unsafe_to_print()) { return none }
   var names = List<Str>()
-  for part in text.split('.') {
+  for part in split_outside_brackets(text) {
     if part.is_empty() { return none }
     for at, piece in part.split('[').list() {
       name = if at == 0 { piece } else { try piece.strip_suffix("]") }
       if name.has(']') { return none }
       is_position = at > 0 and (name == "*" or name.bytes.all(byte => byte.is_digit()))
-      if not name.is_empty() and not is_position { names.push(name) }
+      if name.is_empty() or is_position { continue }
+      for level in name.split('.') {
+        if level.is_empty() { return none }
+        names.push(level)
+      }
     }
   }
 
   if 1 <= names.size <= max_depth { names.join(".") } else { none }
+}
+
+// Splits at each dot that isn't in brackets.
+fn split_outside_brackets(text: Str) -> List<Str> {
+  var parts = List<Str>(), start = 0, is_bracketed = false
+  for at, byte in text.bytes {
+    if byte is '[' | ']' { is_bracketed = byte == '[' }
+    if byte == '.' and not is_bracketed {
+      parts.push(text[start..at])
+      start = at + 1
+    }
+  }
+
+  parts.push(text[start..])
+  parts
 }
 
 // Parses a field from a request, or fails with a 400 about the input at `place`.

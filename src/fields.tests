@@ -40,8 +40,13 @@ test "a malformed field is refused" {
   expect parse(each("", ".", "a.", ".a", "a..b", "a[", "a]", "a[0]b", "[]", "a\nb")) is none
 }
 
+test "so is one whose brackets have a stray dot, or aren't closed" {
+  expect parse(each("a[.]", "a[.b]", "a[b.]", "a[b..c]", "a[b.c", "a[b.c[d]]")) is none
+}
+
 expect parse("a".repeat(500)) is not none and parse("a".repeat(501)) is none
 expect parse("a" + ".a".repeat(15)) is not none and parse("a" + ".a".repeat(16)) is none
+expect parse("a[a" + ".a".repeat(15) + "]") is none
 
 test "a parsed field parses to itself" (text: Text) {
   if parse(text) is some(field) { expect parse(field) == field }
