@@ -1,0 +1,72 @@
+#!/usr/bin/env python3
+"""Checks that templates which nobody calls don't slow a report of calls that came before theirs."""
+import concurrent.futures
+import json
+import os
+import subprocess
+import time
+import urllib.request
+
+PATHS = 100_000
+STAFF, GATEWAY = "staff-token-0123456789", "gateway-token-0123456789"
+REPORTS = ["/usage?app=billy"]
+
+
+def send(method, path, body=None, token=STAFF):
+    request = urllib.request.Request(
+        os.environ["URL"] + path,
+        method=method,
+        data=None if body is None else json.dumps(body).encode(),
+        headers={"authorization": f"Bearer {token}", "content-type": "application/json"},
+    )
+    with urllib.request.urlopen(request, timeout=130) as response:
+        return json.load(response)
+
+
+def add_template(template):
+    send("POST", "/templates", {"template": template})
+
+
+def unused_template(number):
+    return f"/api/v2/orgs/{{org}}/accounting/other{number}/{{id}}"
+
+
+def seconds_for(report):
+    """The best of three tries, since other scripts share the machine."""
+    tries = []
+    for _ in range(3):
+        began = time.monotonic()
+        send("GET", report)
+        tries.append(time.monotonic() - began)
+    return min(tries)
+
+
+def main():
+    for first in range(0, PATHS, 1000):
+        paths = [f"/api/v2/orgs/7/accounting/bills/{first + at}" for at in range(1000)]
+        calls = [{"app": "billy", "customer": "ann", "path": path, "fields": []} for path in paths]
+        send("POST", "/calls", {"calls": calls}, GATEWAY)
+    bills = "/api/v2/orgs/{org}/accounting/bills/{id}"
+    add_template(bills)
+    alone = {report: seconds_for(report) for report in REPORTS}
+
+    with concurrent.futures.ThreadPoolExecutor(4) as pool:
+        list(pool.map(add_template, map(unused_template, range(4999))))
+    for report in REPORTS:
+        seconds = seconds_for(report)
+        assert seconds < 5 * alone[report] + 1, f"{report}: {alone[report]:.1f} s, now {seconds:.1f} s"
+
+    used = {row["template"]: row["usage"]["calls"] for row in send("GET", "/usage")["templates"]}
+    assert used[bills] == sum(used.values()) == PATHS
+
+
+tokens = {"STAFF_TOKENS": f"sam:{STAFF}", "GATEWAY_TOKENS": f"edge:{GATEWAY}"}
+with open("server.log", "w") as log:
+    server = subprocess.Popen(
+        [os.environ["PROGRAM"]], env=os.environ | tokens, stdout=subprocess.PIPE, stderr=log
+    )
+try:
+    assert server.stdout.readline(), "the server didn't start"
+    main()
+finally:
+    server.kill()
