@@ -1,15 +1,17 @@
 #!/usr/bin/env python3
-"""Checks that templates which nobody calls don't slow a report of calls that came before theirs."""
+"""Checks that templates which nobody calls don't slow any report of calls that came before theirs."""
 import concurrent.futures
 import json
 import os
+import random
 import subprocess
 import time
 import urllib.request
 
 PATHS = 100_000
+PATH = "/api/v2/orgs/7/accounting/bills/{id}"
 STAFF, GATEWAY = "staff-token-0123456789", "gateway-token-0123456789"
-REPORTS = ["/usage?app=billy"]
+REPORTS = ["/usage?app=billy", "/unmatched", "/retirements/bills", "/partners/acme/progress"]
 
 
 def send(method, path, body=None, token=STAFF):
@@ -28,7 +30,11 @@ def add_template(template):
 
 
 def unused_template(number):
-    return f"/api/v2/orgs/{{org}}/accounting/other{number}/{{id}}"
+    """It would match the calls but for one segment, which may be any. Others may be parameters."""
+    draw = random.Random(number)
+    segments = [draw.choice([name, name, "{id}"]) for name in PATH.split("/")[1:]]
+    segments[draw.randrange(len(segments))] = f"other{number}"
+    return "/" + "/".join(segments)
 
 
 def seconds_for(report):
@@ -43,11 +49,13 @@ def seconds_for(report):
 
 def main():
     for first in range(0, PATHS, 1000):
-        paths = [f"/api/v2/orgs/7/accounting/bills/{first + at}" for at in range(1000)]
+        paths = [PATH.format(id=first + at) for at in range(1000)]
         calls = [{"app": "billy", "customer": "ann", "path": path, "fields": []} for path in paths]
         send("POST", "/calls", {"calls": calls}, GATEWAY)
     bills = "/api/v2/orgs/{org}/accounting/bills/{id}"
     add_template(bills)
+    send("PUT", "/retirements/bills", {"targets": [{"template": bills}], "announced": True})
+    send("PUT", "/partners/acme", {"apps": ["billy"]})
     alone = {report: seconds_for(report) for report in REPORTS}
 
     with concurrent.futures.ThreadPoolExecutor(4) as pool:
