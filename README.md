@@ -72,7 +72,7 @@ The proofs are about calls that return, and those about stored rows trust the st
 - A batch that passes its checks keeps every call and field that was sent. Recording it adds each
   call's day and count to the tallies of its template, its fields and their parents, and to no
   other.
-- A path is given a template that it fits, whenever there is one.
+- A path is given the most specific template that it fits, whenever there is one.
 - No route removes a tally, lowers its count, drops one of its days, or changes or removes a
   template. That's checked on every change too.
 - A proposal that passes its checks keeps every target, and is announced only if staff said so.
@@ -110,8 +110,8 @@ The proofs are about calls that return, and those about stored rows trust the st
 - The numbers for monthly and yearly habits, which the claims take from the same table as the code.
 - `apps_using_parents`, `unmatched_calls`, `earlier_calls_counted_under`, the order of lists, and
   which replacements are saved or refused.
-- That the most specific template wins, and the spelling of paths, fields and dates. The claims call
-  the same functions for these as the code does.
+- The spelling of paths, templates, fields and dates. The claims call the same functions for these
+  as the code does.
 - Who may call each route, and that valid requests are accepted.
 - That accepted calls outlast crashes and disk faults, and that retries aren't counted twice.
 

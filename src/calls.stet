@@ -2,7 +2,6 @@
 import ./days { Day, DaySet }
 import ./fields
 import ./state { Name, State, Tallies, Tally, TallyKey, count_in, has_day }
-import ./templates
 
 // `path` has no query, and each of `fields` is as `fields.parse` returns it.
 pub data Call { app: Name, customer: Name, path: Text, day: Day, fields: List<Text> }
@@ -82,7 +81,7 @@ pub fn record(edit state: State, calls: [Call]) -> Int {
         + calls.count(call => call.is_unmatched_under(old state, key))
   }
 
-  known = state.known_templates()
+  matcher = state.matcher()
   var unmatched = 0
   for done, call in calls {
     invariant every key: TallyKey, day: Day {
@@ -111,7 +110,7 @@ pub fn record(edit state: State, calls: [Call]) -> Int {
           + calls[..done].count(seen => seen.is_unmatched_under(old state, key))
     }
 
-    shape = templates.shape_for(known, call.path)
+    shape = matcher.shape_for(call.path)
     if shape is some(template) {
       add_call(edit state.usage, (template, call.app, call.customer), call)
     } else {

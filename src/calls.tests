@@ -1,3 +1,5 @@
+import ./templates
+
 fn call(path: Str, named: [Str]) -> Call {
   Call { app: "a", customer: "c", path, day: 20_000, fields: named.map(field => Text(field)) }
 }

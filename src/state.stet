@@ -4,6 +4,7 @@ import error
 import server/saved_state { Tx }
 import server/store
 import ./days { DaySet }
+import ./matcher { Matcher }
 import ./retirement { Retirement }
 import ./templates { Template }
 
@@ -64,16 +65,15 @@ pub type State {
 
 pub State is store.Tables
 
-pub fn State.known_templates(self) -> List<Template> {
-  claim identical(result, @templates.entries().map(row => row.1))
+pub fn State.matcher(self) -> Matcher {
+  claim identical(result.known, @templates.entries().map(row => row.1))
 
-  @templates.all().values()
+  Matcher.of(@templates.all().values())
 }
 
 // The shape of the template that a call to this path counts under, going by today's templates.
 pub spec fn State.shape_for(self, path: Str) -> Text? {
-  known = @templates.entries().map(row => row.1)
-  if known.size <= Size.max_items() { templates.shape_for(known, path) } else { none }
+  templates.shape_for(@templates.entries().map(row => row.1), path)
 }
 
 // The registered template that this text spells, if there is one.

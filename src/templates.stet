@@ -60,51 +60,42 @@ pub fn segments_of(path: Str) -> List<Text> {
   segments
 }
 
-pub fn Template.matches(self, path: [Text]) -> Bool {
-  claim result
-    == (@segments.size == path.size and every at, segment in @segments {
-      if segment is :literal(name) { name == path[at] }
-    })
-
-  if @segments.size != path.size { return false }
-  for at, segment in @segments {
-    if segment is :literal(name) and name != path[at] { return false }
+pub spec fn fits(segments: [Segment], path: [Text]) -> Bool {
+  segments.size == path.size and every at, segment in segments {
+    if segment is :literal(name) { name == path[at] }
   }
-
-  true
 }
+
+// Where the two first differ, if they do, `one` has the literal.
+pub spec fn is_as_specific(one: [Segment], other: [Segment]) -> Bool {
+  decreases one.size
+
+  if one.size == 0 or other.size == 0 { return true }
+  if one[0] == other[0] { is_as_specific(one[1..], other[1..]) } else { one[0] is :literal(_) }
+}
+
+pub spec fn best_fit(known: [Template], path: [Text]) -> Template? {
+  known.first_where(
+    best => fits(best.segments, path) and every other in known {
+      if fits(other.segments, path) { is_as_specific(best.segments, other.segments) }
+    }
+  )
+}
+
+// The shape of the template that a call to this path counts under.
+pub spec fn shape_for(known: [Template], path: Str) -> Text? {
+  opaque
+  shape_of(try best_fit(known, try decoded(path)))
+}
+
+// `segments_of` and `shape`, in forms that a claim can call.
+fn decoded(path: Str) -> List<Text>? { segments_of(path) }
+fn shape_of(template: Template) -> Text? { template.shape() }
 
 // Of two templates that match a path, the first to have a literal against a parameter wins.
 fn Template.wins_over(self, other: Template) -> Bool {
   @segments.map(segment => segment is :literal(_))
     > other.segments.map(segment => segment is :literal(_))
-}
-
-// Returns the position of the most specific template that matches the path.
-pub fn best_match(templates: [Template], path: [Text]) -> Size? {
-  claim (result is none) == every template in templates { not template.matches(path) }
-  claim if result is some(at) { at < templates.size and templates[at].matches(path) }
-
-  var best: Size? = none
-  for at, template in templates {
-    if not template.matches(path) { continue }
-    if best is some(earlier) and not template.wins_over(templates[earlier]) { continue }
-    best = at
-  }
-
-  best
-}
-
-// The shape of the template that a call to this path counts under.
-pub fn shape_for(templates: [Template], path: Str) -> Text? {
-  claim (result is none) == every template in templates { not template.matches(segments_of(path)) }
-  claim if result is some(shape) {
-    any template in templates {
-      template.matches(segments_of(path)) and template.shape() == shape
-    }
-  }
-
-  templates[try best_match(templates, segments_of(path))].shape()
 }
 
 // Whether some path that matches `other` matches this template better.

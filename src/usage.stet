@@ -4,11 +4,11 @@ part proofs/reading, proofs/same_reading
 
 import time { DayNumber }
 import ./days { Day, days_where, last_day }
+import ./matcher { Matcher }
 import ./outlook { Outlook, Question, answers_ignore_order, days_say }
 import ./retirement { Part }
 import ./rows { Row, Scope, are_rows, is_around, reaches }
 import ./state { State, Tally, TallyKey, has_day }
-import ./templates { Template }
 
 // One customer's use of one field through one app. `shape` is its template's.
 pub type Use {
@@ -120,7 +120,7 @@ pub fn Reader.new(state: State, scope: Scope) -> Reader {
   claim identical(result.scope, scope) and result.is_for(state)
   claim result.comes_of_walks(state, scope, scope.walks())
 
-  known = state.known_templates()
+  matcher = state.matcher()
   walks = scope.walks()
   var reader = Reader.empty(scope)
   for done, app in walks {
@@ -130,15 +130,15 @@ pub fn Reader.new(state: State, scope: Scope) -> Reader {
 
     invariant reader.comes_of_walks(state, scope, walks[..done])
 
-    reader.add_walk(state, known, app)
+    reader.add_walk(state, matcher, app)
   }
 
   proof walks_are_done(reader, state, scope, walks)
   reader
 }
 
-fn Reader.add_walk(edit self, state: State, known: [Template], app: Text?) {
-  proved require identical(known, state.templates.entries().map(row => row.1))
+fn Reader.add_walk(edit self, state: State, matcher: Matcher, app: Text?) {
+  proved require identical(matcher.known, state.templates.entries().map(row => row.1))
   claim @has_gained(old self, state, early => reaches(app, early.0))
   claim @comes_of_walk(old self, state, app)
 
@@ -163,9 +163,7 @@ fn Reader.add_walk(edit self, state: State, known: [Template], app: Text?) {
     invariant if last_path is some(path) { shape == state.shape_for(path) }
 
     key = row.key()
-    if last_path != key.1 {
-      (last_path, shape) = (copy key.1, templates.shape_for(known, key.1))
-    }
+    if last_path != key.1 { (last_path, shape) = (copy key.1, matcher.shape_for(key.1)) }
 
     tally = row.value()
     spec before = self
