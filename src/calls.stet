@@ -98,12 +98,14 @@ pub fn record(edit state: State, calls: [Call]) -> Int {
         })
     }
 
+    // Each call so far has counted once, in `usage`
     invariant every key: TallyKey {
       count_in(state.usage, key)
         == count_in(old state.usage, key)
           + calls[..done].count(seen => seen.is_matched_under(old state, key))
     }
 
+    // or else in `unmatched`.
     invariant every key: TallyKey {
       count_in(state.unmatched, key)
         == count_in(old state.unmatched, key)

@@ -15,6 +15,7 @@ pub fn Matcher.of(take known: List<Template>) -> Matcher {
 
   var root = Branch {}
   for position, template in known {
+    // The tree has just the templates that came before this one.
     invariant root.has_just(known[..position])
 
     root.add(template.segments, position)

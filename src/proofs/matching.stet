@@ -101,7 +101,6 @@ proof fn best_is_chosen(matcher: Matcher, path: [Text], position: Size) {
     and best.segments == matcher.known[position].segments
 
   spec found = matcher.known[position].segments
-  prove matcher.root.is_best(found, path)
   if best_fit(matcher.known, path) is some(best) { ties_are_equal(found, best.segments, path) }
 }
 

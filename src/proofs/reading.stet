@@ -45,12 +45,6 @@ proof fn walks_are_done(reader: Reader, state: State, scope: Scope, walks: [Text
   })
 
   claim reader.is_for(state)
-
-  prove every early: TallyKey {
-    scope.has(early.0) == any walk in walks { reaches(walk, early.0) }
-  }
-
-  prove reader.has_gained(Reader.empty(scope), state, early => scope.has(early.0))
 }
 
 proof fn walk_is_done(before: Reader, after: Reader, state: State, app: Text?, read: [Row]) {
