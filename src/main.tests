@@ -44,6 +44,13 @@ test "staff add each template once, and it outlasts a crash" {
   })
 }
 
+test "a template has at most 64 segments" {
+  with_server(() => {
+    expect add_template("/a".repeat(64)).status() == 201
+    expect add_template("/a".repeat(65)).status() == 400
+  })
+}
+
 data Call { app: Text, customer: Text, path: Text, fields: List<Text>, at: Text? }
 data Batch is Json { calls: List<Call> }
 
