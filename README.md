@@ -118,9 +118,9 @@ The proofs are about calls that return, and those about stored rows trust the st
 ## Sizes
 
 A batch may have 1,000 calls, 2 MB, and 20,000 fields, counting each call's parent fields and its
-template. There may be 5,000 templates, 200 targets in a proposal and 1,000 apps for a partner. A
-member of staff or a partner may have 8 requests open at once. A gateway may send any number of
-batches, and each idempotency key takes up to 500 bytes of memory for a day.
+template. There may be 5,000 templates of up to 64 segments, 200 targets in a proposal and 1,000 apps
+for a partner. A member of staff or a partner may have 8 requests open at once. A gateway may send
+any number of batches, and each idempotency key takes up to 500 bytes of memory for a day.
 
 The server keeps a tally in memory for each template, field, app and customer, and for good. A path
 that matches no template has tallies of its own, so add templates before sending much traffic.

@@ -24,7 +24,7 @@ pub fn Matcher.of(take known: List<Template>) -> Matcher {
   Matcher { known, root }
 }
 
-// allow(deep-input): a template has at most 1,000 segments.
+// allow(deep-input): a template has at most 64 segments.
 fn Branch.add(edit self, segments: [Segment], position: Size) {
   decreases segments.size
   claim every other: List<Segment> {

@@ -29,6 +29,6 @@ test "a literal that leads nowhere gives way to a parameter" {
 }
 
 test "the shortest and the longest templates match" {
-  text = each(Text("/"), "/a".repeat(1000))
+  text = each(Text("/"), "/a".repeat(64))
   expect matched(["/a", text], text) == text
 }

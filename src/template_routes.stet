@@ -18,7 +18,7 @@ fn add(caller: Staff<Text>, request: Request, new: NewTemplate) -> Response {
   template = error.check_field(
     "template",
     Template.parse(new.template),
-    `must be a path such as /invoices/{id}, of at most 2,000 bytes`,
+    `must be a path such as /invoices/{id}, of at most 2,000 bytes and 64 segments`,
   )
 
   database.write(request, caller, (state, _) => {

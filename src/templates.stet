@@ -2,6 +2,9 @@
 
 pub const max_path_size = 2000
 
+// Each batch builds a Matcher, which takes memory for every segment of every template.
+const max_segments = 64
+
 const reserved = ascii_set("\{}?#%* ")
 const path_ends = ascii_set("?#")
 
@@ -10,7 +13,8 @@ pub type Segment = literal(Text) | parameter
 // `text` is the template as staff first wrote it.
 pub data Template { text: Text, segments: List<Segment> }
 
-// Returns none unless the text starts with a slash, and each segment is a name or a whole {name}.
+// Returns none unless the text is within the limits, it starts with a slash, and each segment is a
+// name or a whole {name}.
 pub fn Template.parse(text: Str) -> Template? {
   if not text.starts_with("/") or text.size > max_path_size { return none }
   var segments = List<Segment>()
@@ -18,7 +22,7 @@ pub fn Template.parse(text: Str) -> Template? {
     if not part.is_empty() { segments.push(try parse_segment(part)) }
   }
 
-  Template { text, segments }
+  if segments.size <= max_segments { Template { text, segments } } else { none }
 }
 
 fn parse_segment(part: Str) -> Segment? {
