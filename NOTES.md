@@ -1,18 +1,40 @@
 # Notes
 
 ## Open questions about the spec
-- **Does a call's method matter?** The spec lists only an app, a customer, a path and fields, so a
-  template stands for every method at its path.
-- **When is a use abandoned?** The spec gives no time. We chose 100 days of silence, which is more
-  than a quarter, and longer while a habit expects another use. A yearly job that has been seen only
-  once is therefore called abandoned after 100 days, so reports still list such apps, as lapsed.
-- **Does a call that names `contact` use `contact.fax`?** The spec only says that a retirement
-  reaches down. So such an app isn't counted as affected, but the report names it for staff to check.
-- **When may partners see a proposal?** We chose: only once staff mark it as announced.
+- **Should a partner be warned when `is_done` may be wrong?** It's told that it's done if its app
+  only names a parent of the retired field, or if its calls were saved under `/reports/{name}` before
+  `/reports/vat` was added and retired. In the second case even a quarterly job shows as `never_used`
+  until it runs again. Staff get a warning of both, and the partner of neither. It could be given the
+  same warnings, worked out from its own calls.
 - **Who is affected by a habit that shows only in several apps' calls together?** Say that a customer
   files a yearly return through one app, and the next year's through another. The field is then
   `expected`, but no app or customer is counted as affected, and each partner is told that it's done.
-  Staff see the target's status and the lapsed apps. Telling a partner would reveal another's calls.
+  Staff see the target's status and the lapsed apps. Telling a partner would reveal another's calls,
+  but staff's report could count the customer, if habits were also sought in its use of all its apps.
+- **Should a yearly job be seen through other use of its field?** It needs 150 days of silence
+  between its last two runs, in that field and what's nested under it. So a weekly sync hides it, and
+  even two stray calls can end a habit that was recognized. Once they stop, the app lapses 100 days
+  after its last call, and is told that it's done. Without the silence, any use that lasted a year
+  would be awaited for another.
+- **When is a use abandoned?** The spec gives no time. We chose 100 days of silence, which is more
+  than a quarter, and longer while a habit expects another use. A yearly job that has been seen only
+  once is therefore called abandoned after 100 days, so reports still list such apps, as lapsed. A job
+  with uneven quarters, such as 28 April, July, October and February, is called abandoned shortly
+  before its late run. About 125 days would cover that, but partners would be done that much later.
+- **Does a call that names `contact` use `contact.fax`?** The spec only says that a retirement
+  reaches down. So such an app isn't counted as affected, but the report names it for staff to check.
+  It stays named for as long as it uses any part of `contact`, since the days on which it named it
+  whole aren't stored. Storing them would let the warning clear, and make most tallies larger.
+- **Does a call with no fields, or with `*` or `contact.*`, use every field?** We chose no, and `*`
+  is an ordinary name. Such an app isn't counted or named when a field that it didn't list is
+  retired, so the gateway has to list them all.
+- **Should one malformed call refuse its whole batch?** We chose yes, and the reply says which it
+  is. If apps can make up the field names that the gateway sends, it has to drop that call and retry.
+- **Does a call's method matter?** The spec lists only an app, a customer, a path and fields, so a
+  template stands for every method at its path.
+- **When may partners see a proposal?** We chose: only once staff mark it as announced.
+- **How much usage must one report cover?** The spec gives no size. A report has 2 GB, whatever the
+  machine has, and README.md says how many tallies fit. A proposal whose report doesn't can't be saved.
 
 ## Rules that must always hold
 1. A customer who is affected through several apps or fields counts once.
@@ -22,7 +44,7 @@
 4. An app or a customer that still uses what's being retired is never left out of the prediction.
 5. A partner sees only its own progress, and nothing of a proposal that hasn't been announced.
 6. A call that the service has accepted is never lost, even if its template is added later, and a
-   batch that's sent again under the same idempotency key isn't counted twice.
+   batch that a gateway sends again within a day, under the same idempotency key, isn't counted twice.
 
 ## Other rules that a user would notice
 - Days are in UTC. A call's `at` may be from the year 2000 to an hour from now.
@@ -36,10 +58,12 @@
 - Retiring a template doesn't retire longer paths: `/invoices` doesn't include `/invoices/{id}`.
 - A field has at most 500 bytes and 16 levels. `lines[0].amount` and `lines[].amount` are
   `lines.amount`, `filter[status]` is `filter.status`, and `filter[a.b]` is `filter.a.b`.
-- A call counts once for a field, however many parts of it the call names.
+- A call counts once for a field, however many parts of it the call names. One that names both
+  `contact` and `contact.name` hasn't named `contact` whole.
 - Habits are sought in each customer's use of a field through an app, in the app's, and in everyone's.
   So an app can be affected with no customers, if its habit is for a different one each time.
 - Where several users have the same kind of habit, `next_expected` is the latest of theirs.
-- A later call never cancels a habit. Backdated calls can, if they show that there was no silence.
+- A later call never cancels the use that a habit expects next, but it can keep that use from
+  renewing the habit. Backdated calls can cancel it, if they show that there was no silence.
 - A target's template has to have been added, but its field needn't have been seen.
 - A replacement can't be retired by the same proposal, or contain the field that it replaces.

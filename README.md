@@ -32,7 +32,7 @@ Each of those settings is a list of `name:token` pairs, separated by commas. The
 
 | Who | Route | What it does |
 |-|-|-|
-| Gateway | `POST /calls` | Records a batch, whole or not at all. A call may have an RFC 3339 `at`, which is how to load history. A retry within a day under the same `Idempotency-Key` isn't counted again |
+| Gateway | `POST /calls` | Records a batch, whole or not at all. A call may have an RFC 3339 `at`, which is how to load history. A retry within a day, under the same gateway name and `Idempotency-Key`, isn't counted again |
 | Staff | `POST /templates`, `GET /templates` | Adds or lists path templates |
 | Staff | `GET /usage?template=&app=` | The usage tree. Both filters are optional |
 | Staff | `GET /unmatched` | The 200 busiest paths that match no template. Their calls count as soon as one is added |
@@ -57,16 +57,21 @@ something being retired is active or expected.
 
 Before you retire something, also look at what the prediction can't be sure of:
 - `lapsed_apps` have gone quiet. One may have a yearly job that has been seen only once.
-- `apps_using_parents` name a field such as `contact` whole, and you're retiring a part of it.
+- `apps_using_parents` have at some time named a field such as `contact` whole, and still use it or
+  a part of it. You're retiring a part.
 - `unmatched_calls` belong to no template yet.
 - `earlier_calls_counted_under` names broader templates that had calls before a target's was added.
+  Those calls aren't counted for the target.
 
 In a partner's progress, each app and customer that ever used a target is `not_started` (it uses
-only that), `started` (both), `moved` (only the replacement) or `stopped` (neither).
+only that), `started` (both), `moved` (only the replacement) or `stopped` (neither). A partner gets
+none of the warnings above, so `is_done` only means that none of its apps counts as affected.
 
 ## What's proved, and what's only tested
 
-The proofs are about calls that return, and those about stored rows trust the store's library.
+The proofs are about calls that return, and those about stored rows trust the store's library. They
+show that reports follow the rules above. An app can still break if those rules miss its use, and
+the open questions in NOTES.md say when they do.
 
 **Proved, from a request to the stored tallies:**
 - A batch that passes its checks keeps every call and field that was sent. Recording it adds each
@@ -79,7 +84,7 @@ The proofs are about calls that return, and those about stored rows trust the st
 
 **Proved, from the stored tallies to a report:**
 - A report starts from just the stored uses that it's about, each once and with all its days. That
-  includes calls that came before their template.
+  includes calls that came before their template, unless a broader one matched them at the time.
 - The habits that are found are just those in the days, as src/habits.stet defines them. Each status
   in an impact, the tree or a partner's progress is the one that those days give, counting habits in
   one customer's use, in an app's and in everyone's.
@@ -94,7 +99,7 @@ The proofs are about calls that return, and those about stored rows trust the st
   target and node lists just the apps that do, and each field that has been used has a node.
 - A partner is shown each announced retirement and no other, with just its remaining apps, their
   distinct customers and each app's stage. It's never told that it's done while one of its apps
-  would break.
+  is affected.
 - A partner's progress is the same, byte for byte, whatever other apps have called and whatever
   proposals are unannounced. That says nothing of how long it takes, or of a server that's
   overloaded.
@@ -125,4 +130,5 @@ any number of batches, and each idempotency key takes up to 500 bytes of memory 
 The server keeps a tally in memory for each template, field, app and customer, and for good. A path
 that matches no template has tallies of its own, so add templates before sending much traffic.
 With 1.8 million tallies, a full batch took 0.15 s, and a report on all of them took 5 to 13 s, in
-about 1 GB. Eight such reports at once took under 7 GB. test/load.py runs a tenth of that.
+about 1 GB. Eight such reports at once took under 7 GB. test/load.py runs a tenth of that. A report
+may use 2 GB, which was enough for 4 million tallies of one template, but not for 8 million.
