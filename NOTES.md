@@ -11,30 +11,10 @@
   `expected`, but no app or customer is counted as affected, and each partner is told that it's done.
   Staff see the target's status and the lapsed apps. Telling a partner would reveal another's calls,
   but staff's report could count the customer, if habits were also sought in its use of all its apps.
-- **Should a yearly job be seen through other use of its field?** It needs 150 days of silence
-  between its last two runs, in that field and what's nested under it. So a weekly sync hides it, and
-  even two stray calls can end a habit that was recognized. Once they stop, the app lapses 100 days
-  after its last call, and is told that it's done. Without the silence, any use that lasted a year
-  would be awaited for another.
-- **When is a use abandoned?** The spec gives no time. We chose 100 days of silence, which is more
-  than a quarter, and longer while a habit expects another use. A yearly job that has been seen only
-  once is therefore called abandoned after 100 days, so reports still list such apps, as lapsed. A job
-  with uneven quarters, such as 28 April, July, October and February, is called abandoned shortly
-  before its late run. About 125 days would cover that, but partners would be done that much later.
-- **Does a call that names `contact` use `contact.fax`?** The spec only says that a retirement
-  reaches down. So such an app isn't counted as affected, but the report names it for staff to check.
-  It stays named for as long as it uses any part of `contact`, since the days on which it named it
-  whole aren't stored. Storing them would let the warning clear, and make most tallies larger.
-- **Does a call with no fields, or with `*` or `contact.*`, use every field?** We chose no, and `*`
-  is an ordinary name. Such an app isn't counted or named when a field that it didn't list is
-  retired, so the gateway has to list them all.
-- **Should one malformed call refuse its whole batch?** We chose yes, and the reply says which it
-  is. If apps can make up the field names that the gateway sends, it has to drop that call and retry.
-- **Does a call's method matter?** The spec lists only an app, a customer, a path and fields, so a
-  template stands for every method at its path.
-- **When may partners see a proposal?** We chose: only once staff mark it as announced.
-- **How much usage must one report cover?** The spec gives no size. A report has 2 GB, whatever the
-  machine has, and README.md says how many tallies fit. A proposal whose report doesn't can't be saved.
+- **Should a job with uneven quarters be awaited longer?** One that runs on 28 April, July, October
+  and February is called abandoned shortly before its late run.
+- **Should the warning about parents clear, and see wildcards?** An app that once named `contact`
+  whole stays in it for as long as it uses any part, and one that sends `contact.*` or `*` never is.
 
 ## Rules that must always hold
 1. A customer who is affected through several apps or fields counts once.
@@ -47,8 +27,10 @@
    batch that a gateway sends again within a day, under the same idempotency key, isn't counted twice.
 
 ## Other rules that a user would notice
-- Days are in UTC. A call's `at` may be from the year 2000 to an hour from now.
-- Names of apps, customers, partners and retirements have 1 to 200 bytes. They, fields and paths are
+- One malformed call refuses its whole batch, and the reply says which it is.
+- Methods aren't told apart, so a template stands for every method at its path.
+- Days are in UTC.
+- Names of apps, customers, partners and retirements can't be empty. They, fields and paths are
   case-sensitive. A customer has the same name in every app.
 - An app's calls count whether or not it has a partner. Whoever has the app now sees all its history.
 - A path's query is dropped and never saved, empty segments are ignored, and escapes are decoded.
@@ -56,14 +38,20 @@
   templates match a path, the first to have a literal against a parameter wins.
 - A template can't be changed or removed, and calls that were saved under it stay there.
 - Retiring a template doesn't retire longer paths: `/invoices` doesn't include `/invoices/{id}`.
-- A field has at most 500 bytes and 16 levels. `lines[0].amount` and `lines[].amount` are
-  `lines.amount`, `filter[status]` is `filter.status`, and `filter[a.b]` is `filter.a.b`.
+- `lines[0].amount` and `lines[].amount` are `lines.amount`, `filter[status]` is `filter.status`, and
+  `filter[a.b]` is `filter.a.b`.
 - A call counts once for a field, however many parts of it the call names. One that names both
   `contact` and `contact.name` hasn't named `contact` whole.
 - Habits are sought in each customer's use of a field through an app, in the app's, and in everyone's.
   So an app can be affected with no customers, if its habit is for a different one each time.
+- A use is abandoned after 100 quiet days, unless a habit awaits it. So is a yearly job that has been
+  seen only once.
+- A habit needs its silence, in its field and what's nested under it. So other use can hide a yearly
+  job.
+- Naming a retired field's parent whole is a warning, and doesn't count as affected.
 - Where several users have the same kind of habit, `next_expected` is the latest of theirs.
 - A later call never cancels the use that a habit expects next, but it can keep that use from
   renewing the habit. Backdated calls can cancel it, if they show that there was no silence.
 - A target's template has to have been added, but its field needn't have been seen.
 - A replacement can't be retired by the same proposal, or contain the field that it replaces.
+- A proposal whose report needs more than 2 GB can't be saved.

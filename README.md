@@ -71,7 +71,7 @@ none of the warnings above, so `is_done` only means that none of its apps counts
 
 The proofs are about calls that return, and those about stored rows trust the store's library. They
 show that reports follow the rules above. An app can still break if those rules miss its use, and
-the open questions in NOTES.md say when they do.
+NOTES.md says when they do.
 
 **Proved, from a request to the stored tallies:**
 - A batch that passes its checks keeps every call and field that was sent. Recording it adds each
@@ -120,15 +120,26 @@ the open questions in NOTES.md say when they do.
 - Who may call each route, and that valid requests are accepted.
 - That accepted calls outlast crashes and disk faults, and that retries aren't counted twice.
 
-## Sizes
+## Limits and sizes
 
-A batch may have 1,000 calls, 2 MB, and 20,000 fields, counting each call's parent fields and its
-template. There may be 5,000 templates of up to 64 segments, 200 targets in a proposal and 1,000 apps
-for a partner. A member of staff or a partner may have 8 requests open at once. A gateway may send
-any number of batches, and each idempotency key takes up to 500 bytes of memory for a day.
+| What | At most |
+|-|-|
+| A batch | 1,000 calls, 2 MB, and 20,000 fields, counting each call's parent fields and its template |
+| A call's path | 2,000 bytes before its query |
+| A call's `at` | An hour from now, and no earlier than the year 2000 |
+| A field | 500 bytes and 16 levels |
+| The name of an app, a customer, a partner or a retirement | 200 bytes |
+| Templates | 5,000, each of 2,000 bytes and 64 segments |
+| A proposal | 200 targets |
+| A partner | 1,000 apps |
+| Requests open at once | 8 for a member of staff or a partner, and 512 for a gateway |
+| A report | 2 GB of memory, 60 s of CPU time and 120 s in all |
+
+A gateway may send any number of batches, and each idempotency key takes up to 500 bytes of memory
+for a day.
 
 The server keeps a tally in memory for each template, field, app and customer, and for good. A path
 that matches no template has tallies of its own, so add templates before sending much traffic.
 With 1.8 million tallies, a full batch took 0.15 s, and a report on all of them took 5 to 13 s, in
-about 1 GB. Eight such reports at once took under 7 GB. test/load.py runs a tenth of that. A report
-may use 2 GB, which was enough for 4 million tallies of one template, but not for 8 million.
+about 1 GB. Eight such reports at once took under 7 GB. test/load.py runs a tenth of that. A report's
+2 GB was enough for 4 million tallies of one template, but not for 8 million.
