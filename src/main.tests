@@ -2,6 +2,7 @@
 // 2027-03-01.
 import json { Json }
 import tasks
+import time
 import server/access_test { Customer }
 import server/request_search
 import server/scenarios { Reply, TestClient, anonymous, as_user, kill, start, day, wait }
@@ -371,6 +372,68 @@ test "staff and the partner see a quarterly app as affected until the same day" 
         expect report.text_at("impact.targets.0.status") == status
         expect report.int_at("impact.app_count") == apps
       }
+    }
+  })
+}
+
+// Today's call is made now, since noon is still to come.
+fn call_ago(days: Int, app: Str, customer: Str, path: Str, fields: Str = "") -> Call {
+  date = "{time.date(Clock.now() - day * days)}"
+  call(app, customer, path, fields, if days == 0 { none } else { some(date) })
+}
+
+// Announces the retirement of one part, and gives the partner acme the app billy alone.
+fn retire(template: Str, field: Str = "") -> Reply {
+  _ = set_apps("acme", ["billy"])
+  target = json.object().put("template", template).put("field", field).finish()
+  propose("retired", target, announced: true)
+}
+
+// What acme is told of that retirement, as JSON.
+fn acme_sees(name: Str) -> Text {
+  issue_key("acme").get("/progress").json_at("retirements.0.{name}")
+}
+
+fn file_yearly_through_two_apps() {
+  _ = add_template("/returns")
+  _ = post_calls([
+    call_ago(565, "billy", "ann", "/returns"),
+    call_ago(200, "rival", "ann", "/returns"),
+  ])
+}
+
+test "a customer who changed apps is affected, though neither app is" {
+  with_server(() => {
+    file_yearly_through_two_apps()
+    report = retire("/returns")
+    expect report.text_at("impact.targets.0.status") == "expected"
+    expect report.json_at("impact.customers") == `["ann"]`
+    expect report.int_at("impact.app_count") == 0 and report.int_at("impact.lapsed_apps.size") == 2
+    for at in 0..2 {
+      expect report.text_at("impact.lapsed_apps.{at}.status") == "abandoned"
+      expect report.int_at("impact.lapsed_apps.{at}.customer_count") == 0
+    }
+
+    expect acme_sees("is_done") == "true" and acme_sees("remaining_customer_count") == "0"
+
+    _ = set_apps("acme", ["billy", "rival"])
+    expect acme_sees("remaining_apps") == "[]" and acme_sees("remaining_customer_count") == "1"
+    expect acme_sees("is_done") == "false"
+  })
+}
+
+test "a customer who changed apps is expected, even if somebody else called in between" {
+  with_server(() => {
+    file_yearly_through_two_apps()
+    _ = post_calls([480, 360, 240].map(days => call_ago(days, "third", "bob", "/returns")))
+    report = retire("/returns")
+    expect report.json_at("impact.customers") == `["ann"]`
+    for (reply, row) in [
+      (report, "impact.targets.0"),
+      (staff().get("/usage"), "templates.0.usage"),
+    ] {
+      expect reply.text_at("{row}.status") == "expected"
+      expect reply.int_at("{row}.customer_count") == 1
     }
   })
 }
