@@ -10,7 +10,7 @@ import ./outlook { Standing }
 import ./retirement { Part, Target }
 import ./rows { is_around }
 import ./state { State, TallyKey }
-import ./usage { Reader, Use, are_uses, is_still_used }
+import ./usage { Reader, Use, are_uses, customer_still_uses, is_still_used }
 
 // `apps` and `customers` still use something that's being retired, or are expected to.
 // `lapsed_apps` did once, and `apps_using_parents` use a field whole that has a retired part.
@@ -106,9 +106,17 @@ pub fn predict(state: State, reader: Reader, targets: [Target], today: DayNumber
     }
   }
 
+  claim every key: TallyKey {
+    if is_retired(targets, key) and customer_still_uses(state, :every_app, key, today) {
+      result.customers.has(key.2)
+    }
+  }
+
   claim every customer in result.customers {
     any key: TallyKey {
-      key.2 == customer and is_retired(targets, key) and is_still_used(state, key, today)
+      key.2 == customer
+        and is_retired(targets, key)
+        and customer_still_uses(state, :every_app, key, today)
     }
   }
 

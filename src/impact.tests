@@ -78,9 +78,11 @@ test "an impact agrees with a plain model" (
   for row in impact.apps + impact.lapsed_apps {
     own = made.filter(call => call.app.name == row.app)
     expect row.standing.value == model.standing_of(own, retired, today)
+    expect row.customer_count == model.customer_count(own, retired, today)
   }
 
   for at, row in impact.targets {
     expect row.standing.value == model.standing_of(made, [retired[at]], today)
+    expect row.customer_count == model.customer_count(made, [retired[at]], today)
   }
 }

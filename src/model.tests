@@ -72,7 +72,13 @@ pub fn is_customer_affected(
   retired: [(Route, Field)],
   today: Int,
 ) -> Bool {
-  Who.all.any(app => is_affected(by_customer(by_app(made, app), customer), retired, today))
+  own = by_customer(made, customer)
+  is_affected(own, retired, today)
+    or Who.all.any(app => is_affected(by_app(own, app), retired, today))
+}
+
+pub fn customer_count(made: [PlainCall], retired: [(Route, Field)], today: Int) -> Int {
+  Who.all.count(customer => is_customer_affected(made, customer, retired, today))
 }
 
 pub fn is_app_affected(made: [PlainCall], app: Who, retired: [(Route, Field)], today: Int) -> Bool {
@@ -91,6 +97,10 @@ pub fn by_customer(made: [PlainCall], customer: Who) -> List<PlainCall> {
 // The status and the dates that a report should show for these calls' use of a field.
 pub fn standing_of(made: [PlainCall], retired: [(Route, Field)], today: Int) -> Standing {
   var pools = days_by_field(made, retired)
+  for customer in Who.all {
+    pools.append(days_by_field(by_customer(made, customer), retired))
+  }
+
   for app in Who.all {
     pools.append(days_by_field(by_app(made, app), retired))
     for customer in Who.all {

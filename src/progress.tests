@@ -86,3 +86,24 @@ test "stages and dates agree with a plain model" (
     stopped: still.count(uses => not uses.0 and not uses.1),
   }
 }
+
+test "who remains agrees with a plain model" (
+  early: List<Run>,
+  late: List<Run>,
+  field: Field,
+  apps: List<Who>,
+  days_on: u8,
+) {
+  (recorded, all_made) = model.play(early, late)
+  var state = recorded
+  retired = Target { part: model.part(:bill, field), replacement: none }
+  state.retirements.insert("r", Retirement { targets: [retired], is_announced: true })
+  today = model.day_after(days_on)
+  partner = Partner { apps: apps.map(app => Text(app.name)), key_hash: none }
+  progress = of_partner(state, partner, today)[0]
+
+  made = all_made.filter(call => apps.has(call.app))
+  remaining = Who.all.filter(app => model.is_app_affected(made, app, [(:bill, field)], today))
+  expect progress.remaining_apps == remaining.map(app => Text(app.name))
+  expect progress.remaining_customer_count == model.customer_count(made, [(:bill, field)], today)
+}

@@ -40,6 +40,7 @@ test "a tree's calls and dates agree with a plain model" (
     expect (node?.calls else 0) == calls
     if node is some(found) {
       expect found.standing.value == model.standing_of(made, [(route, field)], today)
+      expect found.customer_count == model.customer_count(made, [(route, field)], today)
     }
   }
 }
