@@ -6,11 +6,6 @@
   `/reports/vat` was added and retired. In the second case even a quarterly job shows as `never_used`
   until it runs again. Staff get a warning of both, and the partner of neither. It could be given the
   same warnings, worked out from its own calls.
-- **Who is affected by a habit that shows only in several apps' calls together?** Say that a customer
-  files a yearly return through one app, and the next year's through another. The field is then
-  `expected`, but no app or customer is counted as affected, and each partner is told that it's done.
-  Staff see the target's status and the lapsed apps. Telling a partner would reveal another's calls,
-  but staff's report could count the customer, if habits were also sought in its use of all its apps.
 - **Should a job with uneven quarters be awaited longer?** One that runs on 28 April, July, October
   and February is called abandoned shortly before its late run.
 - **Should the warning about parents clear, and see wildcards?** An app that once named `contact`
@@ -22,6 +17,7 @@
 3. A field with a recognized habit, whether monthly, quarterly or yearly, is never called abandoned
    before its next expected use has passed.
 4. An app or a customer that still uses what's being retired is never left out of the prediction.
+   That includes a customer whose own calls show an awaited habit, whichever apps made them.
 5. A partner sees only its own progress, and nothing of a proposal that hasn't been announced.
 6. A call that the service has accepted is never lost, even if its template is added later, and a
    batch that a gateway sends again within a day, under the same idempotency key, isn't counted twice.
@@ -42,8 +38,10 @@
   `filter[a.b]` is `filter.a.b`.
 - A call counts once for a field, however many parts of it the call names. One that names both
   `contact` and `contact.name` hasn't named `contact` whole.
-- Habits are sought in each customer's use of a field through an app, in the app's, and in everyone's.
-  So an app can be affected with no customers, if its habit is for a different one each time.
+- Habits are sought in each customer's use of a field through an app, in its use through all its
+  apps, in each app's, and in everyone's. So an app can be affected with no customers, if its habit is
+  for a different one each time, and a customer can be affected with no app, if it changed apps.
+- A partner's customers are counted from its own apps' calls alone.
 - A use is abandoned after 100 quiet days, unless a habit awaits it. So is a yearly job that has been
   seen only once.
 - A habit needs its silence, in its field and what's nested under it. So other use can hide a yearly

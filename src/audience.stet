@@ -36,7 +36,12 @@ pub spec fn through_app(app: Str, uses: [Frozen<Use>]) -> [Frozen<Use>] {
   uses.filter(use => use.app == app)
 }
 
-// Habits are sought in each field's days together, in each app's, and in each customer's.
+pub spec fn for_customer(customer: Str, uses: [Frozen<Use>]) -> [Frozen<Use>] {
+  uses.filter(use => use.customer == customer)
+}
+
+// Habits are sought in each field's days together, in each app's, in each customer's through one
+// app, and in each customer's through all of its apps.
 pub spec fn pools_say(uses: [Frozen<Use>], question: Question, today: DayNumber) -> Bool {
   opaque
   any use in uses { days_say(pool(uses, use.shape, use.field), question, today) }
@@ -47,8 +52,21 @@ pub spec fn app_says(app: Str, uses: [Frozen<Use>], question: Question, today: D
     or any use in uses { use.app == app and use.outlook.says(question, today) }
 }
 
+// What a customer's days say when those of its apps are put together, if it has used several.
+pub spec fn across_apps_say(
+  customer: Str,
+  uses: [Frozen<Use>],
+  question: Question,
+  today: DayNumber,
+) -> Bool {
+  own = for_customer(customer, uses)
+  own.any(use => use.app != own[0].app) and pools_say(own, question, today)
+}
+
 pub spec fn uses_say(uses: [Frozen<Use>], question: Question, today: DayNumber) -> Bool {
-  pools_say(uses, question, today) or any use in uses { app_says(use.app, uses, question, today) }
+  pools_say(uses, question, today) or any use in uses {
+    app_says(use.app, uses, question, today) or across_apps_say(use.customer, uses, question, today)
+  }
 }
 
 pub spec fn status_of(uses: [Frozen<Use>], today: DayNumber) -> Status {
@@ -58,6 +76,11 @@ pub spec fn status_of(uses: [Frozen<Use>], today: DayNumber) -> Status {
 
 pub spec fn is_app_in_use(app: Str, uses: [Frozen<Use>], today: DayNumber) -> Bool {
   app_says(app, uses, :is_in_use, today)
+}
+
+pub spec fn is_customer_in_use(customer: Str, uses: [Frozen<Use>], today: DayNumber) -> Bool {
+  across_apps_say(customer, uses, :is_in_use, today)
+    or any use in uses { use.customer == customer and use.outlook.is_in_use(today) }
 }
 
 // `apps` has each app that still uses these, once, and no other.
@@ -72,10 +95,11 @@ pub spec fn are_lapsed_apps(apps: [Text], uses: [Frozen<Use>], today: DayNumber)
   }
 }
 
-// How many different customers have a use that's active or expected.
+// How many different customers still use these.
 pub spec fn customer_count_of(uses: [Frozen<Use>], today: DayNumber) -> Int {
   opaque
-  SpecSet.of(uses.filter(use => use.outlook.is_in_use(today)).map(use => use.customer)).size()
+  SpecSet.of(uses.map(use => use.customer).filter(name => is_customer_in_use(name, uses, today)))
+    .size()
 }
 
 pub fn Audience.of(uses: [Frozen<Use>], today: DayNumber) -> Audience {
@@ -84,7 +108,11 @@ pub fn Audience.of(uses: [Frozen<Use>], today: DayNumber) -> Audience {
     if use.outlook.is_in_use(today) { result.apps.has(use.app) and result.outlook.is_in_use(today) }
   }
 
-  claim result.customers == customers_in(uses, today)
+  claim result.customers.all_distinct(name => name)
+  claim every name: Text {
+    result.customers.has(name) == is_customer_in_use(name, uses, today)
+  }
+
   claim every use in uses {
     if use.outlook.is_in_use(today) { result.customers.has(use.customer) }
   }
@@ -118,11 +146,15 @@ pub fn Audience.of(uses: [Frozen<Use>], today: DayNumber) -> Audience {
     if app_outlook.is_in_use(today) { apps.push(app) } else { lapsed_apps.push(app) }
   }
 
+  // A habit that a customer took from one app to another is neither app's.
+  across_apps = outlooks_across_apps(uses)
+  for _, customer_outlook in across_apps { outlook = outlook.combined_with(customer_outlook) }
+
   Audience {
     outlook,
     apps: apps.sorted(),
     lapsed_apps: lapsed_apps.sorted(),
-    customers: customers_in(uses, today),
+    customers: customers_in(uses, across_apps, today),
   }
 }
 
@@ -163,12 +195,14 @@ pub proof fn app_status_agrees(app: Str, uses: [Frozen<Use>], today: DayNumber) 
   prove if uses_say(own, :is_recent, today) { uses_say(own, :is_in_use, today) }
 }
 
-// The customers who have a use that's active or expected.
-pub fn customers_in(uses: [Frozen<Use>], today: DayNumber) -> List<Text> {
-  claim every customer: Text {
-    result.has(customer)
-      == any use in uses { use.customer == customer and use.outlook.is_in_use(today) }
-  }
+// The customers whose use is active or expected, through one app or through several together.
+fn customers_in(
+  uses: [Frozen<Use>],
+  across_apps: Map<Text, Outlook>,
+  today: DayNumber,
+) -> List<Text> {
+  proved require are_across_apps(across_apps, uses)
+  claim every name: Text { result.has(name) == is_customer_in_use(name, uses, today) }
 
   // Each counts once.
   claim every i in 0..result.size {
@@ -187,7 +221,31 @@ pub fn customers_in(uses: [Frozen<Use>], today: DayNumber) -> List<Text> {
     if use.outlook.is_in_use(today) { customers.add(use.customer) }
   }
 
+  for customer, outlook in across_apps {
+    if outlook.is_in_use(today) { customers.add(customer) }
+  }
+
   customers.keys().sorted()
+}
+
+// The outlook for each customer who has used several apps, with the days of all of them together.
+fn outlooks_across_apps(uses: [Frozen<Use>]) -> Map<Text, Outlook> {
+  claim are_across_apps(result, uses)
+
+  var by_customer = Map<Text, Outlook>()
+  groups = uses.group_by(use => copy use.customer)
+  for customer, own in groups {
+    if own.any(use => use.app != own[0].app) { by_customer[customer] = pooled_outlook(own) }
+  }
+
+  by_customer
+}
+
+spec fn are_across_apps(by_customer: Map<Text, Outlook>, uses: [Frozen<Use>]) -> Bool {
+  every customer: Text, question: Question, today: DayNumber {
+    (by_customer.get(customer) is some(found) and found.says(question, today))
+      == across_apps_say(customer, uses, question, today)
+  }
 }
 
 fn outlooks_by_app(uses: [Frozen<Use>], today: DayNumber) -> Map<Text, Outlook> {

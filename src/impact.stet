@@ -3,7 +3,8 @@ import format { Flat }
 import json { Json }
 import time { DayNumber }
 import ./audience {
-  Audience, are_apps_in_use, are_lapsed_apps, customer_count_of, status_of, through_app,
+  Audience, are_apps_in_use, are_lapsed_apps, customer_count_of, is_customer_in_use, status_of,
+  through_app,
 }
 import ./fields
 import ./outlook { Standing }
@@ -134,9 +135,7 @@ pub fn predict(state: State, reader: Reader, targets: [Target], today: DayNumber
 fn Impact.of(targets: [Target], uses: [Frozen<Use>], today: DayNumber) -> Impact {
   // The customers are just those who would be affected, and each counts once.
   claim every customer: Text {
-    result.customers.has(customer) == any use in uses {
-      use.customer == customer and use.outlook.is_in_use(today) and would_break(targets, use)
-    }
+    result.customers.has(customer) == is_customer_in_use(customer, broken_by(targets, uses), today)
   }
 
   claim every i in 0..result.customers.size {

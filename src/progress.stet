@@ -53,7 +53,7 @@ spec fn Progress.is_right_for(
 ) -> Bool {
   opaque
   are_apps_in_use(@remaining_apps, broken_by(targets, uses), today)
-    and @is_done == (@remaining_apps.size == 0)
+    and @is_done == (@remaining_apps.size == 0 and @remaining_customer_count == 0)
     and @remaining_customer_count == customer_count_of(broken_by(targets, uses), today)
     and @targets.size == targets.size
     and every at, target in targets { @targets[at].is_right_for(target, uses, today) }
@@ -237,7 +237,7 @@ fn Progress.of(name: Str, targets: [Target], uses: [Frozen<Use>], today: DayNumb
   remaining = Audience.of(impact.retired_uses(targets, uses), today)
   Progress {
     name,
-    is_done: remaining.apps.is_empty(),
+    is_done: remaining.apps.is_empty() and remaining.customers.is_empty(),
     remaining_apps: remaining.apps,
     remaining_customer_count: remaining.customers.size,
     targets: targets.map(target => target_progress(target, uses, today)),
