@@ -438,6 +438,17 @@ test "a customer who changed apps is expected, even if somebody else called in b
   })
 }
 
+test "an app and its customer are affected while a quarterly run is late" {
+  with_server(() => {
+    _ = add_template("/returns")
+    _ = post_calls([299, 208, 116].map(days => call_ago(days, "billy", "ann", "/returns")))
+    report = retire("/returns")
+    expect report.int_at("impact.app_count") == 1
+      and report.json_at("impact.customers") == `["ann"]`
+    expect acme_sees("remaining_apps") == `["billy"]`
+  })
+}
+
 fn with_retirement(scene: fn()) {
   with_server(() => {
     add_invoices_and_contacts()

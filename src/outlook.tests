@@ -25,6 +25,19 @@ test "a quarterly habit is awaited until three weeks after its next use" {
   expect outlook.status(day("2026-07-22")) == :abandoned
 }
 
+test "a quarterly job is awaited through its long quarter" {
+  outlook = used_on("2026-04-28 2026-07-28 2026-10-28")
+  habit = Habit {
+    cadence: :quarterly,
+    next_expected: date_of(day("2027-01-28")),
+    awaited_until: date_of(day("2027-03-14")),
+  }
+
+  standing = outlook.standing(day(each("2027-02-19", "2027-03-14")))
+  expect standing.status == :expected and standing.habits == [habit]
+  expect outlook.status(day("2027-03-15")) == :abandoned
+}
+
 test "a yearly habit is awaited for a year and 45 days" {
   outlook = used_on("2025-01-20 2026-01-31")
   expect outlook.status(day(each("2026-06-01", "2027-01-31", "2027-03-17"))) == :expected
