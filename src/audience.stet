@@ -167,7 +167,7 @@ pub proof fn quarterly_job_counts(
   today: DayNumber,
 ) {
   require any other in uses { identical(other, use) }
-  require today <= runs.2 + 110
+  require today <= runs.2 + 134
 
   spec by_customer = is_quarterly_job(use.tally.days.members(), runs)
   spec by_app = is_quarterly_job(pool(through_app(use.app, uses), use.shape, use.field), runs)

@@ -42,7 +42,7 @@ fn next_uses(days: [Int], cadence: Str) -> List<Int> {
 
 fn is_alive(days: [Int], today: Int) -> Bool {
   days.any(last => today <= last + 100)
-    or next_uses(days, "quarterly").any(next => today <= next + 21)
+    or next_uses(days, "quarterly").any(next => today <= next + 45)
     or next_uses(days, "yearly").any(next => today <= next + 45)
 }
 
@@ -109,10 +109,10 @@ pub fn standing_of(made: [PlainCall], retired: [(Route, Field)], today: Int) -> 
   }
 
   var habits = List<Habit>()
-  for (cadence, slack) in [(Cadence.quarterly, 21), (Cadence.yearly, 45)] {
+  for cadence in [Cadence.quarterly, Cadence.yearly] {
     next = pools.flat_map(days => next_uses(days, cadence.name)).max() else continue
-    if today <= next + slack {
-      habits.push(Habit { cadence, next_expected: date(next), awaited_until: date(next + slack) })
+    if today <= next + 45 {
+      habits.push(Habit { cadence, next_expected: date(next), awaited_until: date(next + 45) })
     }
   }
 

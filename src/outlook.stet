@@ -179,10 +179,10 @@ pub spec fn is_quarterly_job(used: [Day], runs: (Day, Day, Day)) -> Bool {
     and every day in used { not (second - 40 < day < second or third - 40 < day < third) }
 }
 
-// Whatever else was used before or after it, a quarterly job is in use for 110 days after a run,
-// which is longer than any quarter.
+// Whatever else was used before or after it, a quarterly job is in use for 134 days after a run,
+// which is 45 more than the shortest quarter.
 pub proof fn quarterly_job_is_awaited(used: [Day], runs: (Day, Day, Day), today: DayNumber) {
-  claim if is_quarterly_job(used, runs) and today <= runs.2 + 110 {
+  claim if is_quarterly_job(used, runs) and today <= runs.2 + 134 {
     days_say(used, :is_in_use, today)
   }
 
