@@ -6,8 +6,6 @@
   `/reports/vat` was added and retired. In the second case even a quarterly job shows as `never_used`
   until it runs again. Staff get a warning of both, and the partner of neither. It could be given the
   same warnings, worked out from its own calls.
-- **Should a job with uneven quarters be awaited longer?** One that runs on 28 April, July, October
-  and February is called abandoned shortly before its late run.
 - **Should the warning about parents clear, and see wildcards?** An app that once named `contact`
   whole stays in it for as long as it uses any part, and one that sends `contact.*` or `*` never is.
 

@@ -52,7 +52,7 @@ something being retired is active or expected.
 | Habit | Uses needed | Days apart | With a silence between them of | Awaited past `next_expected` for |
 |-|-|-|-|-|
 | monthly | 3 | 30 ± 7 | 15 days | 7 days |
-| quarterly | 3 | 91 ± 21 | 40 days | 21 days |
+| quarterly | 3 | 91 ± 21 | 40 days | 45 days |
 | yearly | 2 | 365 ± 45 | 150 days | 45 days |
 
 Before you retire something, also look at what the prediction can't be sure of:
@@ -89,7 +89,7 @@ NOTES.md says when they do.
   in an impact, the tree or a partner's progress is the one that those days give, counting habits in
   one customer's use, in an app's and in everyone's.
 - So nothing is called abandoned until the next use that each of its habits expects has passed. A
-  quarterly job, with 40 quiet days before a run, is in use for 110 days after each from its third
+  quarterly job, with 40 quiet days before a run, is in use for 134 days after each from its third
   on.
 - A retired field includes what's nested under it at any depth, and nothing that's only spelled like
   it.

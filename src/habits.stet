@@ -9,10 +9,12 @@ part proofs/habits
 import time
 import ./days { Day, date_of, is_increasing }
 
-pub table Cadence | months: Int | period: Int | slack: Int | silence: Int | uses: Int {
-  monthly         | 1           | 30          | 7          | 15           | 3
-  quarterly       | 3           | 91          | 21         | 40           | 3
-  yearly          | 12          | 365         | 45         | 150          | 2
+// A habit's next use is awaited for `grace` days after it's due, which has no part in recognizing
+// it.
+pub table Cadence | months: Int | period: Int | slack: Int | silence: Int | uses: Int | grace: Int {
+  monthly         | 1           | 30          | 7          | 15           | 3         | 7
+  quarterly       | 3           | 91          | 21         | 40           | 3         | 45
+  yearly          | 12          | 365         | 45         | 150          | 2         | 45
 }
 
 // Whether `last` ends a chain of `length` uses. `used` may be in any order, and have repeats.

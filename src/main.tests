@@ -130,9 +130,9 @@ test "the usage tree awaits a quarterly field as time passes, and then gives it 
     tree = staff().get("/usage")
     expect tree.text_at("{vat}.field") == "boxes.vat" and tree.int_at("{vat}.calls") == 3
     expect tree.json_at("{vat}.habits")
-      == `[{"cadence":"quarterly","next_expected":"2027-03-31","awaited_until":"2027-04-21"}]`
+      == `[{"cadence":"quarterly","next_expected":"2027-03-31","awaited_until":"2027-05-15"}]`
 
-    wait(day * 51)
+    wait(day * 75)
     expect staff().get("/usage").text_at("{vat}.status") == "expected"
     wait(day)
     expect staff().get("/usage").text_at("{vat}.status") == "abandoned"
@@ -363,7 +363,7 @@ test "staff and the partner see a quarterly app as affected until the same day" 
       _ = post_calls([call("tax", "customer-{at}", "/invoices/{at}", "contact.vat", date)])
     }
 
-    for (days_later, status, apps) in [(51, "expected", 1), (1, "abandoned", 0)] {
+    for (days_later, status, apps) in [(75, "expected", 1), (1, "abandoned", 0)] {
       wait(day * days_later)
       progress = acme.get("/progress")
       expect progress.text_at("retirements.0.targets.0.apps.0.status") == status

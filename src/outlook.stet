@@ -24,7 +24,7 @@ pub spec fn days_say(used: [Day], question: Question, today: DayNumber) -> Bool 
   is_recent = any day in used { today - day <= 100 }
   is_awaited = any last in used {
     any cadence: Cadence {
-      has_habit(used, last, cadence) and today <= run_after(last, cadence) + cadence.slack
+      has_habit(used, last, cadence) and today <= run_after(last, cadence) + cadence.grace
     }
   }
 
@@ -141,9 +141,9 @@ fn Outlook.is_awaited(self, today: DayNumber) -> Bool {
   @awaits(:monthly, today) or @awaits(:quarterly, today) or @awaits(:yearly, today)
 }
 
-// A habit's next use may come late, by as much as the habit's slack.
+// A habit's next use may come late, by as much as the habit's grace.
 pub fn Outlook.awaits(self, cadence: Cadence, today: DayNumber) -> Bool {
-  @next_expected(cadence) is some(next) and today <= next + cadence.slack
+  @next_expected(cadence) is some(next) and today <= next + cadence.grace
 }
 
 pub data Habit { cadence: Cadence, next_expected: Date, awaited_until: Date }
@@ -158,7 +158,7 @@ pub fn Outlook.standing(self, today: DayNumber) -> Standing {
   awaited = Cadence.all.filter_map(cadence => {
     next = try @next_expected(cadence)
     if not @awaits(cadence, today) { return none }
-    Habit { cadence, next_expected: date_of(next), awaited_until: date_of(next + cadence.slack) }
+    Habit { cadence, next_expected: date_of(next), awaited_until: date_of(next + cadence.grace) }
   })
 
   Standing {

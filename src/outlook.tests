@@ -18,11 +18,11 @@ test "a use without a habit is abandoned after 100 quiet days" {
   expect outlook.status(day("2026-04-12")) == :abandoned
 }
 
-test "a quarterly habit is awaited until three weeks after its next use" {
+test "a quarterly habit is awaited until 45 days after its next use" {
   outlook = used_on("2025-09-30 2025-12-31 2026-03-31")
   expect outlook.status(day("2026-06-30")) == :active
-  expect outlook.status(day("2026-07-21")) == :expected
-  expect outlook.status(day("2026-07-22")) == :abandoned
+  expect outlook.status(day("2026-08-14")) == :expected
+  expect outlook.status(day("2026-08-15")) == :abandoned
 }
 
 test "a quarterly job is awaited through its long quarter" {
