@@ -449,6 +449,43 @@ test "an app and its customer are affected while a quarterly run is late" {
   })
 }
 
+// Retires contact.fax once billy has made these calls, each some days ago and with some fields.
+fn retire_fax_after(calls: [(Int, Str)]) -> Reply {
+  _ = add_template(`/invoices/{id}`)
+  _ = post_calls(
+    calls.map(((days, fields)) => call_ago(days, "billy", "ann", "/invoices/1", fields))
+  )
+  retire(`/invoices/{id}`, "contact.fax")
+}
+
+fn expect_parents(report: Reply, apps: Str) {
+  expect report.int_at("impact.app_count") == 0
+  expect report.json_at("impact.apps_using_parents") == apps
+}
+
+test "an app is warned of if it names a parent whole, or by a wildcard" {
+  fields = each("contact", "contact.*", "*")
+  with_server(() => expect_parents(retire_fax_after([(0, fields)]), `["billy"]`))
+}
+
+test "a call with no fields names no parent" {
+  with_server(() => expect_parents(retire_fax_after([(0, "")]), "[]"))
+}
+
+test "the warning about a parent clears after 100 days, while its other parts are in use" {
+  (days, apps) = each((100, `["billy"]`), (101, "[]"))
+  with_server(
+    () => expect_parents(retire_fax_after([(days, "contact"), (0, "contact.name")]), apps)
+  )
+}
+
+test "a yearly job that names a parent whole is seen through daily use of a part" {
+  daily: List<(Int, Str)> = List.filled_by(601, days => (days, "contact.name"))
+  with_server(() => {
+    expect_parents(retire_fax_after(daily + [(565, "contact"), (200, "contact")]), `["billy"]`)
+  })
+}
+
 fn with_retirement(scene: fn()) {
   with_server(() => {
     add_invoices_and_contacts()
