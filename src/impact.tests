@@ -1,5 +1,5 @@
 import ./examples { day, target, uses_in }
-import ./model { Field, Route, Run, Who }
+import ./model { Field, NamingRun, Route, Run, Who }
 
 fn impact_of(retired: [Str], lines: [Str]) -> Impact {
   Impact.of(retired.map(part => target(part)), uses_in(lines), day("2026-06-01"))
@@ -85,4 +85,25 @@ test "an impact agrees with a plain model" (
     expect row.standing.value == model.standing_of(made, [retired[at]], today)
     expect row.customer_count == model.customer_count(made, [retired[at]], today)
   }
+}
+
+test "the warning about parents agrees with a plain model" (
+  early: List<NamingRun>,
+  late: List<NamingRun>,
+  retired: List<(Route, Field)>,
+  days_on: u8,
+) {
+  var state = State {}
+  model.add_naming_runs(edit state, early)
+  model.add_templates(edit state)
+  model.add_naming_runs(edit state, late)
+  today = model.day_after(days_on)
+  targets =
+    retired.map(((route, field)) => Target { part: model.part(route, field), replacement: none })
+  apps = Who.all.filter(app => {
+    retired.any(((route, field)) => model.uses_parent(early + late, app, route, field, today))
+  })
+
+  expect predict(state, Reader(state, :every_app), targets, today).apps_using_parents
+    == apps.map(app => Text(app.name))
 }

@@ -2,6 +2,7 @@
 // chain of days.
 import time
 import ./calls
+import ./days { Day }
 import ./examples
 import ./habits { Cadence }
 import ./outlook { Habit, Standing, Status }
@@ -150,26 +151,96 @@ pub fn day_after(days_on: u8) -> Int { first_day + 8 * 91 + 2 * Int(days_on) }
 pub fn play(early: [Run], late: [Run]) -> (State, List<PlainCall>) {
   var state = State {}, made = List<PlainCall>()
   add_runs(edit state, edit made, early)
-  for route in Route.all { examples.add_template(edit state, template_of(route)) }
+  add_templates(edit state)
   add_runs(edit state, edit made, late)
   (state, made)
+}
+
+pub fn add_templates(edit state: State) {
+  for route in Route.all { examples.add_template(edit state, template_of(route)) }
 }
 
 fn add_runs(edit state: State, edit made: List<PlainCall>, runs: [Run]) {
   for Run { app, customer, route, field, quarters } in runs {
     for quarter in quarters {
-      on = first_day + quarter * 91
-      path = if route is :bill { "/bills/{quarter}" } else { "/bills/summary" }
-      sent = calls.Call {
-        app: app.name,
-        customer: customer.name,
-        path,
-        day: on,
-        fields: [field.text],
-      }
-
-      _ = calls.record(edit state, [sent])
-      made.push(PlainCall { app, customer, route, field, day: on })
+      add_call(edit state, app, customer, route, field.text, quarter)
+      made.push(PlainCall { app, customer, route, field, day: day_in(quarter) })
     }
   }
+}
+
+fn day_in(quarter: Quarter) -> Day { first_day + quarter * 91 }
+
+// `fields` are separated by spaces.
+fn add_call(
+  edit state: State,
+  app: Who,
+  customer: Who,
+  route: Route,
+  fields: Str,
+  quarter: Quarter,
+) {
+  sent = calls.Call {
+    app: app.name,
+    customer: customer.name,
+    path: if route is :bill { "/bills/{quarter}" } else { "/bills/summary" },
+    day: day_in(quarter),
+    fields: fields.words().map(field => Text(field)),
+  }
+
+  _ = calls.record(edit state, [sent])
+}
+
+// The fields of a call, and the one that it names whole. "" is the template, and "-" is none.
+pub table Naming     | fields: Str     | whole: Str {
+  nothing            | ""              | "-"
+  parent             | "a"             | "a"
+  child              | "a.b"           | "a.b"
+  deep               | "a.b.c"         | "a.b.c"
+  parent_and_part    | "a a.x"         | "-"
+  wildcard           | "a.*"           | "a"
+  child_wildcard     | "a.b.*"         | "a.b"
+  wildcard_and_parts | "a.* a.*.x a.x" | "a"
+  inner_wildcard     | "a.*.x"         | "-"
+  other_wildcard     | "ab.*"          | "-"
+  everything         | "* x"           | ""
+}
+
+pub data NamingRun {
+  app: Who,
+  customer: Who,
+  route: Route,
+  naming: Naming,
+  quarters: List<Quarter>,
+}
+
+pub fn add_naming_runs(edit state: State, runs: [NamingRun]) {
+  for NamingRun { app, customer, route, naming, quarters } in runs {
+    for quarter in quarters {
+      add_call(edit state, app, customer, route, naming.fields, quarter)
+    }
+  }
+}
+
+// Whether the app's calls that name a parent of the field whole are alive by themselves. They may
+// be all of those calls or one parent's, and all of its customers' or one's.
+pub fn uses_parent(runs: [NamingRun], app: Who, route: Route, field: Field, today: Int) -> Bool {
+  parents: List<Str> = match field {
+    :parent => [""]
+    :child | :alike => ["", "a"]
+    :deep => ["", "a", "a.b"]
+  }
+
+  named =
+    runs.filter(run => run.app == app and run.route == route and parents.has(run.naming.whole))
+  var pools = parents.map(parent => named.filter(run => run.naming.whole == parent))
+  pools.push(named)
+  pools.any(pool => {
+    are_alive(pool, today)
+      or Who.all.any(customer => are_alive(pool.filter(run => run.customer == customer), today))
+  })
+}
+
+fn are_alive(runs: [NamingRun], today: Int) -> Bool {
+  is_alive(runs.flat_map(run => run.quarters.map(quarter => day_in(quarter))), today)
 }
