@@ -6,8 +6,6 @@
   `/reports/vat` was added and retired. In the second case even a quarterly job shows as `never_used`
   until it runs again. Staff get a warning of both, and the partner of neither. It could be given the
   same warnings, worked out from its own calls.
-- **Should the warning about parents clear, and see wildcards?** An app that once named `contact`
-  whole stays in it for as long as it uses any part, and one that sends `contact.*` or `*` never is.
 
 ## Rules that must always hold
 1. A customer who is affected through several apps or fields counts once.
@@ -44,7 +42,10 @@
   seen only once.
 - A habit needs its silence, in its field and what's nested under it. So other use can hide a yearly
   job.
-- Naming a retired field's parent whole is a warning, and doesn't count as affected.
+- Naming a retired field's parent whole is a warning, and doesn't count as affected. Habits are
+  sought in an app's calls that name each parent, and in those that name any of one target's parents.
+- A wildcard names its parent whole whatever else the call names, but only as a field's last name:
+  `contact.*.id` doesn't. Except in that warning, `*` is an ordinary name.
 - Where several users have the same kind of habit, `next_expected` is the latest of theirs.
 - A later call never cancels the use that a habit expects next, but it can keep that use from
   renewing the habit. Backdated calls can cancel it, if they show that there was no silence.

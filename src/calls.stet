@@ -1,5 +1,5 @@
 // Adds the gateway's calls to the stored totals.
-import ./days { Day, DaySet }
+import ./days { Day }
 import ./fields
 import ./state { Name, State, Tallies, Tally, TallyKey, count_in, has_day }
 
@@ -12,7 +12,8 @@ spec fn Call.uses(self, field: Str) -> Bool {
 }
 
 // Each field that the call counts for, once: those that it names, all that they're nested under,
-// and the whole template. The value says whether it used the field whole, naming no part of it.
+// and the whole template. The value says whether it used the field whole, by naming it and no part
+// of it. A wildcard that it names is whole either way.
 pub fn Call.counted_fields(self) -> Map<Text, Bool> {
   claim every field: Text { result.has(field) == @uses(field) }
 
@@ -33,6 +34,10 @@ pub fn Call.counted_fields(self) -> Map<Text, Bool> {
 
       counted[parent] = false
     }
+  }
+
+  for field in @fields {
+    if fields.wildcard_parent(field) is not none { counted[field] = true }
   }
 
   counted
@@ -131,7 +136,7 @@ fn add_call(edit tallies: Tallies, start: (Str, Str, Str), call: Call) {
   }
 
   counted = call.counted_fields()
-  for field, is_used_whole in counted {
+  for field, is_whole in counted {
     invariant every key: TallyKey {
       has_gained(
         old tallies,
@@ -142,8 +147,7 @@ fn add_call(edit tallies: Tallies, start: (Str, Str, Str), call: Call) {
       )
     }
 
-    tally = Tally { calls: 1, days: DaySet.of(call.day), is_used_whole }
-    add_to(edit tallies, (start.0, start.1, start.2, field), tally)
+    add_to(edit tallies, (start.0, start.1, start.2, field), Tally.of_call(call.day, is_whole))
   }
 }
 

@@ -75,6 +75,12 @@ pub fn parent(field: Str) -> Str? {
   field[..field.find_last('.') else 0]
 }
 
+// The field that a wildcard stands for, as `contact.*` does for `contact`, and `*` for the
+// template.
+pub fn wildcard_parent(field: Str) -> Str? {
+  if field == "*" { whole } else { field.strip_suffix(".*") }
+}
+
 pub spec fn is_directly_under(child: Str, outer: Str) -> Bool {
   start = if outer == "" { 0 } else { outer.size + 1 }
   child != outer and covers(outer, child) and every at in start..child.size { child[at] != '.' }

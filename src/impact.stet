@@ -12,6 +12,7 @@ import ./retirement { Part, Target }
 import ./rows { is_around }
 import ./state { State, TallyKey }
 import ./usage { Reader, Use, are_uses, customer_still_uses, is_still_used }
+import ./warnings
 
 // `apps` and `customers` still use something that's being retired, or are expected to.
 // `lapsed_apps` did once, and `apps_using_parents` use a field whole that has a retired part.
@@ -192,7 +193,7 @@ fn Impact.of(targets: [Target], uses: [Frozen<Use>], today: DayNumber) -> Impact
     customers: all.customers,
     targets: targets.map(target => target_impact(target.part, retired, today)),
     lapsed_apps,
-    apps_using_parents: apps_using_parents(targets, uses, today),
+    apps_using_parents: warnings.apps_using_parents(targets, uses, today),
   }
 }
 
@@ -252,15 +253,4 @@ fn target_impact(part: Part, uses: [Frozen<Use>], today: DayNumber) -> TargetImp
     apps: own.apps,
     customer_count: own.customers.size,
   }
-}
-
-// A call that names `contact` alone may or may not need `contact.fax`, so staff have to ask.
-fn apps_using_parents(targets: [Target], uses: [Frozen<Use>], today: DayNumber) -> List<Text> {
-  parents = uses.filter(use => {
-    use.tally.is_used_whole and targets.any(target => {
-      target.part.overlaps(use.shape, use.field) and not target.part.covers(use.shape, use.field)
-    })
-  })
-
-  Audience.of(parents, today).apps
 }

@@ -54,9 +54,9 @@ pub spec fn are_rows(rows: [Row], tallies: Tallies, is_wanted: fn(TallyKey) -> B
 }
 
 // Whether this key of `State.usage` is for an app in the scope, and for one of the parts, something
-// nested under one, or something that one is nested under.
+// nested under one, something that one is nested under, or a wildcard for that.
 pub spec fn is_around(key: TallyKey, scope: Scope, parts: [Part]) -> Bool {
-  scope.has(key.1) and any part in parts { part.overlaps(key.0, key.3) }
+  scope.has(key.1) and any part in parts { part.concerns(key.0, key.3) }
 }
 
 pub fn around(usage: Tallies, scope: Scope, parts: [Part]) -> List<Row> {
@@ -122,7 +122,7 @@ fn of_app(usage: Tallies, shape: Text, app: Text?, parts: [Part]) -> List<Row> {
     }
 
     key = row.key()
-    if parts.any(part => part.overlaps(key.0, key.3)) { found.push((key, row.value())) }
+    if parts.any(part => part.concerns(key.0, key.3)) { found.push((key, row.value())) }
   }
 
   found

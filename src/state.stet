@@ -3,7 +3,7 @@
 import error
 import server/saved_state { Tx }
 import server/store
-import ./days { DaySet }
+import ./days { Day, DaySet }
 import ./matcher { Matcher }
 import ./retirement { Retirement }
 import ./templates { Template }
@@ -13,8 +13,27 @@ import ./templates { Template }
 pub type Name = Text where 1 <= it.size <= 200
 
 // One customer's use of one field through one app, including its use of what's nested under it.
-// `is_used_whole` is true once a call has named the field and no part of it.
-pub data Tally { calls: Size, days: DaySet, is_used_whole: Bool }
+// `layers` has the same days again, split up as the warnings need them.
+pub data Tally { calls: Size, days: DaySet, layers: List<Layer> }
+
+// The days of the calls that named the field whole, or else of those that didn't.
+pub data Layer { is_whole: Bool, days: DaySet }
+
+pub Tally is store.Row {
+  version = 2
+  fn upgrade(take old: TallyV1) -> Tally {
+    layer = Layer { is_whole: old.is_used_whole, days: old.days }
+    Tally { calls: old.calls, days: old.days, layers: [layer] }
+  }
+}
+
+// `is_used_whole` is true if any of the calls named the field whole.
+data TallyV1 { calls: Size, days: DaySet, is_used_whole: Bool }
+pub TallyV1 is store.Row
+
+pub fn Tally.of_call(day: Day, is_whole: Bool) -> Tally {
+  Tally { calls: 1, days: DaySet.of(day), layers: [Layer { is_whole, days: DaySet.of(day) }] }
+}
 
 pub fn Tally.add(edit self, other: Tally) {
   claim @calls == old @calls + other.calls
@@ -22,11 +41,25 @@ pub fn Tally.add(edit self, other: Tally) {
     @days.has(day) == ((old @days).has(day) or other.days.has(day))
   }
 
-  claim @is_used_whole == (old @is_used_whole or other.is_used_whole)
+  claim keeps_layers(old @layers, @layers)
 
   @calls += other.calls
   @days.add_all(other.days)
-  @is_used_whole = @is_used_whole or other.is_used_whole
+  for layer in other.layers { add_layer(edit @layers, layer) }
+}
+
+fn add_layer(edit layers: List<Layer>, new: Layer) {
+  match layers.find_where(layer => layer.is_whole == new.is_whole) {
+    some(at) => layers[at].days.add_all(new.days)
+    none => layers.push(new)
+  }
+}
+
+// Each layer is still in its place, with all of its days.
+fn keeps_layers(earlier: [Layer], later: [Layer]) -> Bool {
+  earlier.size <= later.size and every at, layer in earlier {
+    later[at].is_whole == layer.is_whole and later[at].days.has_all(layer.days)
+  }
 }
 
 pub type Tallies = store.Table<(Text, Text, Text, Text), Tally>
@@ -112,11 +145,11 @@ pub State is saved_state.Stored {
   }
 }
 
-// A prediction rests on a tally's days, and a warning on `is_used_whole`, so those count too.
+// A prediction rests on a tally's days, and a warning on its layers, so those count too.
 fn has_grown(was: Tally?, now: Tally?) -> Bool {
   earlier = was else return true
   later = now else return false
   later.calls >= earlier.calls
     and later.days.has_all(earlier.days)
-    and (later.is_used_whole or not earlier.is_used_whole)
+    and keeps_layers(earlier.layers, later.layers)
 }

@@ -16,9 +16,7 @@ fn is_allowed(make_edit: fn(edit State)) -> Bool {
 
 const tally_key: TallyKey = ("a", "b", "c", "d")
 
-fn tally(calls: Size) -> Tally {
-  Tally { calls, days: DaySet.of(20_000), is_used_whole: true }
-}
+fn tally(calls: Size) -> Tally { Tally { ..Tally.of_call(20_000, true), calls } }
 
 fn add_template(edit state: State, number: Int) {
   state.templates.put("/{number}", Template.parse("/{number}") else panic("that's a template"))
@@ -39,12 +37,14 @@ test "a recorded call is never lost" {
   expect not is_allowed(state => state.unmatched.remove(tally_key))
 }
 
-test "a tally keeps its days, and that its field was used whole" {
+test "a tally keeps its days, and those on which its field was used whole" {
   is_matched = each(true, false)
   expect may_become(Tally { ..tally(3), days: days_on([19_000, 20_000, 20_001]) }, is_matched)
   other_day = each(19_936, 20_001, 20_064)
   expect not may_become(Tally { ..tally(3), days: days_on([other_day]) }, is_matched)
-  expect not may_become(Tally { ..tally(3), is_used_whole: false }, is_matched)
+  for layers in [Tally.of_call(20_000, false).layers, Tally.of_call(other_day, true).layers, []] {
+    expect not may_become(Tally { ..tally(3), layers }, is_matched)
+  }
 }
 
 fn may_become(now: Tally, is_matched: Bool) -> Bool {
