@@ -57,8 +57,9 @@ something being retired is active or expected.
 
 Before you retire something, also look at what the prediction can't be sure of:
 - `lapsed_apps` have gone quiet. One may have a yearly job that has been seen only once.
-- `apps_using_parents` have at some time named a field such as `contact` whole, and still use it or
-  a part of it. You're retiring a part.
+- `apps_using_parents` name a field such as `contact` whole, and you're retiring a part of it. An app
+  is listed while those calls, taken alone, are active or expected. `contact.*` names `contact` whole
+  too, and `*` names whole a parent of every field of its template.
 - `unmatched_calls` belong to no template yet.
 - `earlier_calls_counted_under` names broader templates that had calls before a target's was added.
   Those calls aren't counted for the target.
@@ -66,6 +67,16 @@ Before you retire something, also look at what the prediction can't be sure of:
 In a partner's progress, each app and customer that ever used a target is `not_started` (it uses
 only that), `started` (both), `moved` (only the replacement) or `stopped` (neither). A partner gets
 none of the warnings above, so `is_done` only means that none of its apps counts as affected.
+
+### Data from before these warnings
+
+Data that an earlier version saved still opens, though that version can't open it again afterward.
+Where it can't tell whether to give a warning, the warning is given:
+- It only says that `contact` was named whole at some time. So on a day when a part of `contact` was
+  used, it may or may not have been named whole too.
+
+An app is listed if any reading of those days would list it. Unless it goes on making such calls, that
+ends at most a year and 45 days after the last of them.
 
 ## What's proved, and what's only tested
 

@@ -62,6 +62,17 @@ pub fn DaySet.add_all(edit self, other: DaySet) {
   for at, word in other.words { @words[offset + at] |= word }
 }
 
+pub fn DaySet.without(self, other: DaySet) -> DaySet {
+  claim every day: Int { result.has(day) == (@has(day) and not other.has(day)) }
+
+  var left = copy self
+  for at, word in @words {
+    left.words[at] = word & ~(other.words.get(@first_word + at - other.first_word) else 0)
+  }
+
+  left
+}
+
 pub fn DaySet.has_all(self, other: DaySet) -> Bool {
   claim result == every day: Int {
     if other.has(day) { @has(day) }

@@ -1,9 +1,10 @@
 // Helpers that build usage for the tests of other modules.
 import time
+import server/store
 import ./calls { Call }
 import ./days { Day }
 import ./retirement { Part, Target }
-import ./state { State }
+import ./state { State, Tallies, Tally }
 import ./templates { Template }
 import ./usage { Reader, Use }
 
@@ -31,6 +32,23 @@ pub fn state_with(lines: [Str]) -> State {
   for text in ["/old", "/new"] { add_template(edit state, text) }
   add_calls(edit state, lines)
   state
+}
+
+// The State as it would be read if it had been saved before tallies had layers.
+pub fn as_old_data(take state: State) -> State {
+  State { ..state, usage: as_old_tallies(state.usage), unmatched: as_old_tallies(state.unmatched) }
+}
+
+fn as_old_tallies(tallies: Tallies) -> Tallies {
+  var upgraded: Tallies = store.Table()
+  for (key, tally) in tallies.all().to_list() {
+    upgraded.insert(
+      key,
+      Tally.of_old(tally.calls, tally.days, tally.layers.any(layer => layer.is_whole)),
+    )
+  }
+
+  upgraded
 }
 
 // The uses of /old in these calls.

@@ -60,9 +60,34 @@ pub fn next_expected(used: [Day], cadence: Cadence) -> time.DayNumber? {
     }
   }
 
-  last = try last_in_chain(used, cadence)
+  next_run(try last_in_chain(used, cadence), cadence)
+}
+
+fn next_run(last: Day, cadence: Cadence) -> time.DayNumber {
   next = date_of(last).plus_months(cadence.months) else panic("a Day is long before the year 9999")
   next.day_number()
+}
+
+// The latest that `next_expected` could be, if there was a use on each `sure` day, and on any of
+// the other `possible` ones. Only a sure use has to fill a silence. Both lists are in order.
+pub fn latest_possible(possible: [Day], sure: [Day], cadence: Cadence) -> time.DayNumber? {
+  var lengths = List.filled(possible.size, 1)  // of the longest chain that could end on each day
+  var silence_start = 0                        // the latest day on which one could have begun
+  var last: Day? = none
+  for at, day in possible {
+    previous = sure[..sure.partition_point(other => other < day)].last() else 0
+    if day - previous >= cadence.silence { silence_start = day - cadence.silence }
+    from = day - cadence.period - cadence.slack
+    to = min(day - cadence.period + cadence.slack, silence_start)
+    for earlier in possible.partition_point(other => other < from)..at {
+      if possible[earlier] > to { break }
+      lengths[at] = max(lengths[at], lengths[earlier] + 1)
+    }
+
+    if lengths[at] >= cadence.uses { last = day }
+  }
+
+  next_run(try last, cadence)
 }
 
 // The latest use that ends a long enough chain.

@@ -93,3 +93,23 @@ test "a later use never cancels a habit or brings it forward" (gaps: [u8; 12], c
     expect next_expected(used, cadence) is some(later) and later >= earlier
   }
 }
+
+test "the latest possible run is the latest that any choice of the unsure days gives" (
+  gaps: [u8; 7],
+  sure_bits: u8,
+  cadence: Cadence,
+) {
+  possible = days_with_gaps(gaps, cadence)
+  choices = List.filled_by(256, bits => chosen(possible, u8(bits) | sure_bits))
+  expect latest_possible(possible, chosen(possible, sure_bits), cadence)
+    == choices.filter_map(used => next_expected(used, cadence)).max()
+}
+
+fn chosen(possible: [Day], bits: u8) -> List<Day> {
+  var used = List<Day>()
+  for at, each_day in possible {
+    if ((bits >> at) & 1) == 1 { used.push(each_day) }
+  }
+
+  used
+}

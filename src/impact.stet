@@ -130,10 +130,15 @@ pub fn predict(state: State, reader: Reader, targets: [Target], today: DayNumber
   proof usage.uses_are_as_stored(uses, state, :every_app, parts, today)
   prove every use in uses { would_break(targets, use) == is_retired(targets, use.key()) }
 
-  Impact.of(targets, uses, today)
+  Impact.of(targets, uses, warnings.apps_using_parents(state, reader, targets, uses, today), today)
 }
 
-fn Impact.of(targets: [Target], uses: [Frozen<Use>], today: DayNumber) -> Impact {
+fn Impact.of(
+  targets: [Target],
+  uses: [Frozen<Use>],
+  take apps_using_parents: List<Text>,
+  today: DayNumber,
+) -> Impact {
   // The customers are just those who would be affected, and each counts once.
   claim every customer: Text {
     result.customers.has(customer) == is_customer_in_use(customer, broken_by(targets, uses), today)
@@ -193,7 +198,7 @@ fn Impact.of(targets: [Target], uses: [Frozen<Use>], today: DayNumber) -> Impact
     customers: all.customers,
     targets: targets.map(target => target_impact(target.part, retired, today)),
     lapsed_apps,
-    apps_using_parents: warnings.apps_using_parents(targets, uses, today),
+    apps_using_parents,
   }
 }
 

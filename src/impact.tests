@@ -1,8 +1,11 @@
-import ./examples { day, target, uses_in }
+import ./days { date_of }
+import ./examples { add_calls, as_old_data, day, state_with, target }
 import ./model { Field, NamingRun, Route, Run, Who }
 
-fn impact_of(retired: [Str], lines: [Str]) -> Impact {
-  Impact.of(retired.map(part => target(part)), uses_in(lines), day("2026-06-01"))
+fn impact_of(retired: [Str], lines: [Str]) -> Impact { impact_in(state_with(lines), retired) }
+
+fn impact_in(state: State, retired: [Str]) -> Impact {
+  predict(state, Reader(state, :every_app), retired.map(part => target(part)), day("2026-06-01"))
 }
 
 test "a customer who is affected through several apps and fields counts once" {
@@ -45,6 +48,42 @@ test "an app is flagged only while it names whole a field that has a retired par
 
   expect impact_of(["/old contact.address.city"], lines).apps_using_parents == ["whole"]
   expect impact_of(["/old contact"], lines).apps_using_parents.is_empty()
+}
+
+// Calls by the app a that name these fields each week, from one date until another.
+fn weekly(fields: Str, from: Str, until: Str) -> List<Text> {
+  weeks = (day(until) - day(from)) / 7
+  List.filled_by(weeks, week => "a ann /old {date_of(day(from) + 7 * week)} {fields}")
+}
+
+fn is_warned_by_old_data(old_lines: [Text], new_lines: [Text] = []) -> Bool {
+  var state = as_old_data(state_with(old_lines.map(line => line[..])))
+  add_calls(edit state, new_lines.map(line => line[..]))
+  impact_in(state, ["/old contact.fax"]).apps_using_parents == ["a"]
+}
+
+test "old data warns of a parent if it can't tell which calls named it whole" {
+  expect is_warned_by_old_data([
+    "a ann /old 2025-01-01 contact",
+    "a ann /old 2026-05-01 contact.name",
+  ])
+  expect is_warned_by_old_data(["a ann /old 2026-05-01 contact.* contact.*.id"])
+  yearly: List<Text> = ["a ann /old 2024-11-01 contact", "a ann /old 2025-11-01 contact"]
+  expect is_warned_by_old_data(yearly + weekly("contact.name", "2024-10-01", "2026-01-01"))
+}
+
+test "old data doesn't warn of a parent if it can tell" {
+  expect not is_warned_by_old_data(weekly("contact.name", "2024-10-01", "2026-06-01"))
+  stopped = weekly(each("contact", "contact.*", "*"), "2024-10-01", "2026-01-01")
+  expect not is_warned_by_old_data(stopped + ["a ann /old 2024-12-25 contact.name"])
+  expect not is_warned_by_old_data(
+    ["a ann /old 2026-01-01 contact"],
+    ["a ann /old 2026-05-01 contact.name"],
+  )
+}
+
+test "an old call and a new one can make a habit of naming a parent" {
+  expect is_warned_by_old_data(["a ann /old 2024-11-01 contact"], ["a ann /old 2025-11-01 *"])
 }
 
 test "a quiet app is affected if a habit awaits it, and otherwise is listed as lapsed" {

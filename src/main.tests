@@ -13,10 +13,13 @@ with scenarios
 const staff_token = "staff-token-0123456789"
 const gateway_token = "gateway-token-0123456789"
 
-fn with_server(scene: fn()) {
+fn with_server(scene: fn()) { with_files([], scene) }
+
+fn with_files(files: [(Str, [u8])], scene: fn()) {
   scenarios.run(
     main,
     settings: ["STAFF_TOKENS=sam:{staff_token}", "GATEWAY_TOKENS=edge:{gateway_token}"],
+    files: files,
     scene,
   )
 }
@@ -483,6 +486,26 @@ test "a yearly job that names a parent whole is seen through daily use of a part
   daily: List<(Int, Str)> = List.filled_by(601, days => (days, "contact.name"))
   with_server(() => {
     expect_parents(retire_fax_after(daily + [(565, "contact"), (200, "contact")]), `["billy"]`)
+  })
+}
+
+// The server saved this before tallies had layers. It had /invoices/{id} and /reports/{name}, was
+// sent these calls for ann, and was then given /reports/vat.
+// - billy: `contact` on 2026-01-01, and `contact.name` on 2027-01-01
+// - star: `*` on 2027-01-01
+// - billy: /reports/vat on 2026-05-19, 2026-08-18 and 2026-11-17
+// - gone: `contact` and /reports/vat on 2026-01-01
+const old_data: [(Str, [u8])] = embed "../test/old_data/"
+
+fn with_old_data(scene: fn()) {
+  paths = old_data.map(file => "data/{file.0}")
+  with_files(List.filled_by(paths.size, at => (paths[at][..], old_data[at].1)), scene)
+}
+
+test "old data opens, and warns of each app that may name a parent whole" {
+  with_old_data(() => {
+    expect total_calls() == 4
+    expect_parents(retire(`/invoices/{id}`, "contact.fax"), `["billy","star"]`)
   })
 }
 

@@ -76,6 +76,17 @@ fn Outlook.of_list(used: [Day]) -> Outlook {
   }
 }
 
+// It's in use if any choice of the `possible` days would be, of those that have all the `sure`
+// ones.
+pub fn Outlook.at_most(possible: [Day], sure: [Day]) -> Outlook {
+  Outlook {
+    last_used: possible.last(),
+    monthly: habits.latest_possible(possible, sure, :monthly),
+    quarterly: habits.latest_possible(possible, sure, :quarterly),
+    yearly: habits.latest_possible(possible, sure, :yearly),
+  }
+}
+
 pub fn Outlook.next_expected(self, cadence: Cadence) -> DayNumber? {
   match cadence {
     :monthly => @monthly

@@ -16,23 +16,30 @@ pub type Name = Text where 1 <= it.size <= 200
 // `layers` has the same days again, split up as the warnings need them.
 pub data Tally { calls: Size, days: DaySet, layers: List<Layer> }
 
-// The days of the calls that named the field whole, or else of those that didn't.
-pub data Layer { is_whole: Bool, days: DaySet }
+// The days of the calls that named the field whole, or else of those that didn't. An old layer has
+// all that was saved before there were layers, and is whole if any of those calls was.
+pub data Layer { is_old: Bool, is_whole: Bool, days: DaySet }
+
+fn Layer.is_like(self, other: Layer) -> Bool {
+  @is_old == other.is_old and @is_whole == other.is_whole
+}
 
 pub Tally is store.Row {
   version = 2
-  fn upgrade(take old: TallyV1) -> Tally {
-    layer = Layer { is_whole: old.is_used_whole, days: old.days }
-    Tally { calls: old.calls, days: old.days, layers: [layer] }
-  }
+  fn upgrade(take old: TallyV1) -> Tally { Tally.of_old(old.calls, old.days, old.is_used_whole) }
 }
 
 // `is_used_whole` is true if any of the calls named the field whole.
 data TallyV1 { calls: Size, days: DaySet, is_used_whole: Bool }
 pub TallyV1 is store.Row
 
+pub fn Tally.of_old(calls: Size, days: DaySet, is_whole: Bool) -> Tally {
+  Tally { calls, days, layers: [Layer { is_old: true, is_whole, days }] }
+}
+
 pub fn Tally.of_call(day: Day, is_whole: Bool) -> Tally {
-  Tally { calls: 1, days: DaySet.of(day), layers: [Layer { is_whole, days: DaySet.of(day) }] }
+  layer = Layer { is_old: false, is_whole, days: DaySet.of(day) }
+  Tally { calls: 1, days: DaySet.of(day), layers: [layer] }
 }
 
 pub fn Tally.add(edit self, other: Tally) {
@@ -49,7 +56,7 @@ pub fn Tally.add(edit self, other: Tally) {
 }
 
 fn add_layer(edit layers: List<Layer>, new: Layer) {
-  match layers.find_where(layer => layer.is_whole == new.is_whole) {
+  match layers.find_where(layer => layer.is_like(new)) {
     some(at) => layers[at].days.add_all(new.days)
     none => layers.push(new)
   }
@@ -58,7 +65,7 @@ fn add_layer(edit layers: List<Layer>, new: Layer) {
 // Each layer is still in its place, with all of its days.
 fn keeps_layers(earlier: [Layer], later: [Layer]) -> Bool {
   earlier.size <= later.size and every at, layer in earlier {
-    later[at].is_whole == layer.is_whole and later[at].days.has_all(layer.days)
+    later[at].is_like(layer) and later[at].days.has_all(layer.days)
   }
 }
 

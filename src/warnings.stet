@@ -1,18 +1,34 @@
 // Finds the apps that a retirement may break, though their calls don't count for what it retires.
 import time { DayNumber }
-import ./days { DaySet }
+import ./days { Day, DaySet }
 import ./fields
 import ./outlook { Outlook }
-import ./retirement { Target }
-import ./usage { Use }
+import ./retirement { Part, Target }
+import ./state { Layer, State, TallyKey }
+import ./usage { Reader, Use }
 
-// Some of the days on which a customer called a field through an app.
-data Sighting { app: Str, customer: Str, field: Str, days: DaySet }
+// Some days on which a customer called a field through an app, or on which old data can't tell.
+data Sighting { app: Str, customer: Str, field: Str, days: DaySet, is_sure: Bool }
 
 // A call that names `contact` whole may or may not need `contact.fax`. Returns the apps whose calls
-// of that kind are active or expected by themselves, in order.
-pub fn apps_using_parents(targets: [Target], uses: [Frozen<Use>], today: DayNumber) -> List<Text> {
-  by_parent = parents_named_whole(targets, uses)
+// of that kind are active or expected by themselves, in order. `uses` are those around the targets.
+pub fn apps_using_parents(
+  state: State,
+  reader: Reader,
+  targets: [Target],
+  uses: [Frozen<Use>],
+  today: DayNumber,
+) -> List<Text> {
+  proved require reader.is_for(state)
+
+  parents = Set.of(targets.flat_map(target => parents_of(target)))
+  naming = uses.filter(use => {
+    use.tally.layers.any(layer => may_be_whole(use, layer))
+      and not named_by(use, parents).is_empty()
+  })
+
+  nested = reader.uses_around(state, parts_with_old_calls(naming))
+  by_parent = sightings_by_parent(naming, parents, old_days_of_parts(nested))
 
   // Targets often have the same parents.
   lineages = Set.of(targets.map(target => parents_of(target).filter(key => by_parent.has(key))))
@@ -34,18 +50,45 @@ fn parents_of(target: Target) -> List<FieldKey> {
   fields.lineage(target.part.field)[1..].map(field => (copy target.part.shape, copy field))
 }
 
-fn parents_named_whole(targets: [Target], uses: [Frozen<Use>]) -> Map<FieldKey, List<Sighting>> {
-  parents = Set.of(targets.flat_map(target => parents_of(target)))
+// Which of the parents a call names whole, if it names this use's field whole.
+fn named_by(use: Use, parents: Set<FieldKey>) -> List<Str> {
+  [some(use.field[..]), fields.wildcard_parent(use.field)].filter_map(named => {
+    if parents.has((use.shape, try named)) { named } else { none }
+  })
+}
+
+// Old data doesn't say whether a wildcard was named in the same call as a part of it.
+fn may_be_whole(use: Use, layer: Layer) -> Bool {
+  layer.is_whole or (layer.is_old and fields.wildcard_parent(use.field) is not none)
+}
+
+fn sightings_by_parent(
+  naming: [Frozen<Use>],
+  parents: Set<FieldKey>,
+  days_of_parts: Map<TallyKey, DaySet>,
+) -> Map<FieldKey, List<Sighting>> {
   var by_parent = Map<FieldKey, List<Sighting>>()
-  for use in uses {
-    for named in [some(use.field[..]), fields.wildcard_parent(use.field)] {
-      field = named else continue
-      key: FieldKey = (use.shape, field)
-      if not parents.has(key) { continue }
+  for use in naming {
+    for field in named_by(use, parents) {
+      edit found = by_parent.get_or_insert((use.shape, field), [])
       for layer in use.tally.layers {
-        if not layer.is_whole { continue }
-        seen = Sighting { app: use.app, customer: use.customer, field, days: layer.days }
-        by_parent.get_or_insert(key, []).push(seen)
+        if not may_be_whole(use, layer) { continue }
+        seen = Sighting {
+          app: use.app,
+          customer: use.customer,
+          field,
+          days: layer.days,
+          is_sure: true,
+        }
+
+        // An old call was surely whole only if no part of its field was used that day.
+        if layer.is_old
+            and days_of_parts.get((use.shape, use.app, use.customer, use.field)) is some(unsure) {
+          found.push(Sighting { ..seen, days: layer.days.without(unsure) })
+          found.push(Sighting { ..seen, is_sure: false })
+        } else {
+          found.push(seen)
+        }
       }
     }
   }
@@ -53,12 +96,34 @@ fn parents_named_whole(targets: [Target], uses: [Frozen<Use>]) -> Map<FieldKey, 
   by_parent
 }
 
+fn parts_with_old_calls(uses: [Frozen<Use>]) -> List<Part> {
+  old_uses = uses.filter(use => use.tally.layers.any(layer => layer.is_old))
+  Set.of(old_uses.map(use => Part { template: use.shape, shape: use.shape, field: use.field }))
+    .keys()
+}
+
+// For each key, the days on which old calls used a part of its field.
+fn old_days_of_parts(uses: [Frozen<Use>]) -> Map<TallyKey, DaySet> {
+  var by_key = Map<TallyKey, DaySet>()
+  for use in uses {
+    parent = fields.parent(use.field) else continue
+    for layer in use.tally.layers {
+      if not layer.is_old { continue }
+      by_key
+        .get_or_insert_by((use.shape, use.app, use.customer, parent), () => copy layer.days)
+        .add_all(layer.days)
+    }
+  }
+
+  by_key
+}
+
 // A job may name one parent in one run, and another in the next.
 fn is_any_parent_in_use(own: [Sighting], today: DayNumber) -> Bool {
-  any_pool(own, pool => is_in_use(pool, today))
+  any_pool(own, pool => may_be_in_use(pool, today))
     or own
       .group_by(seen => seen.field)
-      .any((_, same) => any_pool(same, pool => is_in_use(pool, today)))
+      .any((_, same) => any_pool(same, pool => may_be_in_use(pool, today)))
 }
 
 // As for an app that's affected, habits are sought in all of its days, and in each customer's.
@@ -66,8 +131,12 @@ fn any_pool(own: [Sighting], passes: fn([Sighting]) -> Bool) -> Bool {
   passes(own) or own.group_by(seen => seen.customer).any((_, pool) => passes(pool))
 }
 
-fn is_in_use(pool: [Sighting], today: DayNumber) -> Bool {
-  var used = copy pool[0].days
+fn may_be_in_use(pool: [Sighting], today: DayNumber) -> Bool {
+  Outlook.at_most(days_in(pool), days_in(pool.filter(seen => seen.is_sure))).is_in_use(today)
+}
+
+fn days_in(pool: [Sighting]) -> List<Day> {
+  var used = copy (pool.first() else return []).days
   for seen in pool { used.add_all(seen.days) }
-  Outlook.of(used).is_in_use(today)
+  used.list()
 }
