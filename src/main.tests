@@ -471,6 +471,13 @@ test "an app is warned of if it names a parent whole, or by a wildcard" {
   with_server(() => expect_parents(retire_fax_after([(0, fields)]), `["billy"]`))
 }
 
+test "a partner isn't done while its app names a parent whole" {
+  with_server(() => {
+    _ = retire_fax_after([(0, "contact")])
+    expect acme_sees("remaining_apps") == "[]" and acme_sees("is_done") == "false"
+  })
+}
+
 test "a call with no fields names no parent" {
   with_server(() => expect_parents(retire_fax_after([(0, "")]), "[]"))
 }
@@ -486,6 +493,23 @@ test "a yearly job that names a parent whole is seen through daily use of a part
   daily: List<(Int, Str)> = List.filled_by(601, days => (days, "contact.name"))
   with_server(() => {
     expect_parents(retire_fax_after(daily + [(565, "contact"), (200, "contact")]), `["billy"]`)
+  })
+}
+
+// Billy's quarterly job is counted under a broader template before its own is added.
+fn retire_vat_after_its_runs() -> Reply {
+  _ = add_template(`/reports/{name}`)
+  _ = post_calls([286, 195, 104].map(days => call_ago(days, "billy", "ann", "/reports/vat")))
+  _ = add_template("/reports/vat")
+  retire("/reports/vat")
+}
+
+test "a partner isn't done while a broader template has its app's job" {
+  with_server(() => {
+    report = retire_vat_after_its_runs()
+    expect report.text_at("impact.targets.0.status") == "never_used"
+    expect report.int_at("impact.app_count") == 0
+    expect acme_sees("remaining_apps") == "[]" and acme_sees("is_done") == "false"
   })
 }
 
