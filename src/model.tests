@@ -163,7 +163,7 @@ pub fn add_templates(edit state: State) {
 fn add_runs(edit state: State, edit made: List<PlainCall>, runs: [Run]) {
   for Run { app, customer, route, field, quarters } in runs {
     for quarter in quarters {
-      add_call(edit state, app, customer, route, field.text, quarter)
+      add_call(edit state, app, customer, path_of(route, quarter), field.text, quarter)
       made.push(PlainCall { app, customer, route, field, day: day_in(quarter) })
     }
   }
@@ -171,19 +171,23 @@ fn add_runs(edit state: State, edit made: List<PlainCall>, runs: [Run]) {
 
 fn day_in(quarter: Quarter) -> Day { first_day + quarter * 91 }
 
+fn path_of(route: Route, quarter: Quarter) -> Text {
+  if route is :bill { "/bills/{quarter}" } else { "/bills/summary" }
+}
+
 // `fields` are separated by spaces.
-fn add_call(
+pub fn add_call(
   edit state: State,
   app: Who,
   customer: Who,
-  route: Route,
+  path: Str,
   fields: Str,
   quarter: Quarter,
 ) {
   sent = calls.Call {
     app: app.name,
     customer: customer.name,
-    path: if route is :bill { "/bills/{quarter}" } else { "/bills/summary" },
+    path,
     day: day_in(quarter),
     fields: fields.words().map(field => Text(field)),
   }
@@ -217,7 +221,7 @@ pub data NamingRun {
 pub fn add_naming_runs(edit state: State, runs: [NamingRun]) {
   for NamingRun { app, customer, route, naming, quarters } in runs {
     for quarter in quarters {
-      add_call(edit state, app, customer, route, naming.fields, quarter)
+      add_call(edit state, app, customer, path_of(route, quarter), naming.fields, quarter)
     }
   }
 }

@@ -1,5 +1,6 @@
 import ./examples { day, state_with, target }
-import ./model { Field, Route, Run, Who }
+import ./history { Job, Pattern, Phase }
+import ./model { Field, NamingRun, Route, Run, Who }
 
 // The progress of a partner that has the apps a and b, as /old x gives way to /new y.
 fn progress_after(lines: [Str]) -> Progress {
@@ -106,4 +107,45 @@ test "who remains agrees with a plain model" (
   remaining = Who.all.filter(app => model.is_app_affected(made, app, [(:bill, field)], today))
   expect progress.remaining_apps == remaining.map(app => Text(app.name))
   expect progress.remaining_customer_count == model.customer_count(made, [(:bill, field)], today)
+}
+
+fn progress_of(app: Who, recorded: State, targets: [Target], today: DayNumber) -> Progress {
+  var state = copy recorded
+  state.retirements.insert("r", Retirement { targets, is_announced: true })
+  of_partner(state, Partner { apps: [app.name], key_hash: none }, today)[0]
+}
+
+test "a partner is done just when staff see its app neither affected nor naming a parent" (
+  runs: List<NamingRun>,
+  field: Field,
+  days_on: u8,
+) {
+  var state = State {}
+  model.add_templates(edit state)
+  model.add_naming_runs(edit state, runs)
+  today = model.day_after(days_on)
+  targets: List<Target> = [Target { part: model.part(:bill, field), replacement: none }]
+  staff_see = impact.predict(state, Reader(state, :every_app), targets, today)
+  for app in Who.all {
+    progress = progress_of(app, state, targets, today)
+    is_affected = staff_see.apps.any(row => row.app == app.name)
+    is_listed = staff_see.apps_using_parents.has(app.name)
+    expect progress.is_done != (is_affected or is_listed)
+  }
+}
+
+test "the warning about broader templates agrees with a plain model" (
+  early: List<Job>,
+  phases: [Phase; 4],
+  retired: List<Pattern>,
+  days_on: u8,
+) {
+  set_time_limit(5m)
+  played = history.play(early, phases)
+  (targets, today) = (played.targets(retired), model.day_after(days_on))
+  warned = Who.all.filter(app => played.is_under_broader(app, retired, today))
+  for app in Who.all {
+    progress = progress_of(app, played.state, targets, today)
+    expect progress.is_done != warned.has(app)
+  }
 }
