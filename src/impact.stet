@@ -12,10 +12,10 @@ import ./retirement { Part, Target }
 import ./rows { is_around }
 import ./state { State, TallyKey }
 import ./usage { Reader, Use, are_uses, customer_still_uses, is_still_used }
-import ./warnings
+import ./warnings { Warnings }
 
 // `apps` and `customers` still use something that's being retired, or are expected to.
-// `lapsed_apps` did once, and `apps_using_parents` use a field whole that has a retired part.
+// `lapsed_apps` did once.
 pub data Impact is Json {
   app_count: Int,
   customer_count: Int,
@@ -23,7 +23,7 @@ pub data Impact is Json {
   customers: List<Text>,
   targets: List<TargetImpact>,
   lapsed_apps: List<AppImpact>,
-  apps_using_parents: List<Text>,
+  warnings: Flat<Warnings>,
 }
 
 pub data AppImpact { app: Text, standing: Flat<Standing>, customer_count: Int }
@@ -130,13 +130,13 @@ pub fn predict(state: State, reader: Reader, targets: [Target], today: DayNumber
   proof usage.uses_are_as_stored(uses, state, :every_app, parts, today)
   prove every use in uses { would_break(targets, use) == is_retired(targets, use.key()) }
 
-  Impact.of(targets, uses, warnings.apps_using_parents(state, reader, targets, uses, today), today)
+  Impact.of(targets, uses, Warnings.of(state, reader, targets, uses, today), today)
 }
 
 fn Impact.of(
   targets: [Target],
   uses: [Frozen<Use>],
-  take apps_using_parents: List<Text>,
+  take warned: Warnings,
   today: DayNumber,
 ) -> Impact {
   // The customers are just those who would be affected, and each counts once.
@@ -198,7 +198,7 @@ fn Impact.of(
     customers: all.customers,
     targets: targets.map(target => target_impact(target.part, retired, today)),
     lapsed_apps,
-    apps_using_parents,
+    warnings: Flat(warned),
   }
 }
 

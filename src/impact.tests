@@ -33,7 +33,7 @@ test "a retirement includes what's nested, but not what's spelled alike or above
   ]
 
   impact = impact_of(["/old contact.address"], lines)
-  expect impact.customers == ["ann"] and impact.apps_using_parents == ["above"]
+  expect impact.customers == ["ann"] and impact.warnings.value.apps_using_parents == ["above"]
   expect impact_of(["/old"], lines).customer_count == 4
   expect impact_of(["/new"], lines).targets[0].standing.value.status == :never_used
 }
@@ -46,8 +46,9 @@ test "an app is flagged only while it names whole a field that has a retired par
     "other ann /old 2026-05-01 contacts",
   ]
 
-  expect impact_of(["/old contact.address.city"], lines).apps_using_parents == ["whole"]
-  expect impact_of(["/old contact"], lines).apps_using_parents.is_empty()
+  expect impact_of(["/old contact.address.city"], lines).warnings.value.apps_using_parents
+    == ["whole"]
+  expect impact_of(["/old contact"], lines).warnings.value.apps_using_parents.is_empty()
 }
 
 // Calls by the app a that name these fields each week, from one date until another.
@@ -59,7 +60,7 @@ fn weekly(fields: Str, from: Str, until: Str) -> List<Text> {
 fn is_warned_by_old_data(old_lines: [Text], new_lines: [Text] = []) -> Bool {
   var state = as_old_data(state_with(old_lines.map(line => line[..])))
   add_calls(edit state, new_lines.map(line => line[..]))
-  impact_in(state, ["/old contact.fax"]).apps_using_parents == ["a"]
+  impact_in(state, ["/old contact.fax"]).warnings.value.apps_using_parents == ["a"]
 }
 
 test "old data warns of a parent if it can't tell which calls named it whole" {
@@ -143,6 +144,6 @@ test "the warning about parents agrees with a plain model" (
     retired.any(((route, field)) => model.uses_parent(early + late, app, route, field, today))
   })
 
-  expect predict(state, Reader(state, :every_app), targets, today).apps_using_parents
+  expect predict(state, Reader(state, :every_app), targets, today).warnings.value.apps_using_parents
     == apps.map(app => Text(app.name))
 }

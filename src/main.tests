@@ -464,6 +464,9 @@ fn retire_fax_after(calls: [(Int, Str)]) -> Reply {
 fn expect_parents(report: Reply, apps: Str) {
   expect report.int_at("impact.app_count") == 0
   expect report.json_at("impact.apps_using_parents") == apps
+  is_listed = apps.contains("billy")
+  expect acme_sees("apps_using_parents") == if is_listed { `["billy"]` } else { "[]" }
+  expect acme_sees("remaining_apps") == "[]" and acme_sees("is_done") == "{not is_listed}"
 }
 
 test "an app is warned of if it names a parent whole, or by a wildcard" {

@@ -11,6 +11,7 @@ import ./retirement { Part, Retirement, Target }
 import ./rows { Scope, is_around }
 import ./state { Partner, State, TallyKey }
 import ./usage { Reader, Use, are_uses, have_same_calls, is_still_used }
+import ./warnings { Warnings }
 
 pub type Stage = not_started | started | moved | stopped
 
@@ -42,6 +43,7 @@ pub data Progress is Json {
   is_done: Bool,
   remaining_apps: List<Text>,
   remaining_customer_count: Int,
+  warnings: Flat<Warnings>,
   targets: List<TargetProgress>,
 }
 
@@ -53,7 +55,10 @@ spec fn Progress.is_right_for(
 ) -> Bool {
   opaque
   are_apps_in_use(@remaining_apps, broken_by(targets, uses), today)
-    and @is_done == (@remaining_apps.size == 0 and @remaining_customer_count == 0)
+    and @is_done
+      == (@remaining_apps.size == 0
+        and @remaining_customer_count == 0
+        and @warnings.value.apps_using_parents.size == 0)
     and @remaining_customer_count == customer_count_of(broken_by(targets, uses), today)
     and @targets.size == targets.size
     and every at, target in targets { @targets[at].is_right_for(target, uses, today) }
@@ -185,7 +190,7 @@ fn with_retirement(
   uses = reader.uses_around(state, parts)
   proof usage.uses_are_as_stored(uses, state, reader.scope, parts, today)
 
-  Progress.of(name, targets, uses, today)
+  Progress.of(name, targets, uses, Warnings.of(state, reader, targets, uses, today), today)
 }
 
 // What's being retired, and what replaces it.
@@ -222,7 +227,13 @@ spec fn Progress.is_as_stored(
     }
 }
 
-fn Progress.of(name: Str, targets: [Target], uses: [Frozen<Use>], today: DayNumber) -> Progress {
+fn Progress.of(
+  name: Str,
+  targets: [Target],
+  uses: [Frozen<Use>],
+  take warned: Warnings,
+  today: DayNumber,
+) -> Progress {
   claim result.name == name
 
   // A partner is never told that it's done while one of its apps would break.
@@ -237,9 +248,10 @@ fn Progress.of(name: Str, targets: [Target], uses: [Frozen<Use>], today: DayNumb
   remaining = Audience.of(impact.retired_uses(targets, uses), today)
   Progress {
     name,
-    is_done: remaining.apps.is_empty() and remaining.customers.is_empty(),
+    is_done: remaining.apps.is_empty() and remaining.customers.is_empty() and warned.is_empty(),
     remaining_apps: remaining.apps,
     remaining_customer_count: remaining.customers.size,
+    warnings: Flat(warned),
     targets: targets.map(target => target_progress(target, uses, today)),
   }
 }

@@ -129,8 +129,10 @@ test "a partner is done just when staff see its app neither affected nor naming 
   for app in Who.all {
     progress = progress_of(app, state, targets, today)
     is_affected = staff_see.apps.any(row => row.app == app.name)
-    is_listed = staff_see.apps_using_parents.has(app.name)
+    is_listed = staff_see.warnings.value.apps_using_parents.has(app.name)
     expect progress.is_done != (is_affected or is_listed)
+    expect progress.warnings.value.apps_using_parents
+      == staff_see.warnings.value.apps_using_parents.filter(name => name == app.name)
   }
 }
 

@@ -1,142 +1,24 @@
-// Finds the apps that a retirement may break, though their calls don't count for what it retires.
+// The apps that a retirement may break, though the calls that show it don't count for a target.
 import time { DayNumber }
-import ./days { Day, DaySet }
-import ./fields
-import ./outlook { Outlook }
-import ./retirement { Part, Target }
-import ./state { Layer, State, TallyKey }
+import ./parents
+import ./retirement { Target }
+import ./state { State }
 import ./usage { Reader, Use }
 
-// Some days on which a customer called a field through an app, or on which old data can't tell.
-data Sighting { app: Str, customer: Str, field: Str, days: DaySet, is_sure: Bool }
+// Each list is sorted, and has only apps in the Reader's scope.
+pub data Warnings { apps_using_parents: List<Text> }
 
-// A call that names `contact` whole may or may not need `contact.fax`. Returns the apps whose calls
-// of that kind are active or expected by themselves, in order. `uses` are those around the targets.
-pub fn apps_using_parents(
+// `uses` include all of those around the targets.
+pub fn Warnings.of(
   state: State,
   reader: Reader,
   targets: [Target],
   uses: [Frozen<Use>],
   today: DayNumber,
-) -> List<Text> {
+) -> Warnings {
   proved require reader.is_for(state)
 
-  parents = Set.of(targets.flat_map(target => parents_of(target)))
-  naming = uses.filter(use => {
-    use.tally.layers.any(layer => may_be_whole(use, layer))
-      and not named_by(use, parents).is_empty()
-  })
-
-  nested = reader.uses_around(state, parts_with_old_calls(naming))
-  by_parent = sightings_by_parent(naming, parents, old_days_of_parts(nested))
-
-  // Targets often have the same parents.
-  lineages = Set.of(targets.map(target => parents_of(target).filter(key => by_parent.has(key))))
-  var listed = Set<Text>()
-  for lineage in lineages {
-    for app, own in lineage.flat_map(key => by_parent[key]).group_by(seen => seen.app) {
-      if not listed.has(app) and is_any_parent_in_use(own, today) { listed.add(app) }
-    }
-  }
-
-  listed.keys().sorted()
+  Warnings { apps_using_parents: parents.apps_using(state, reader, targets, uses, today) }
 }
 
-// A template's shape and a field.
-type FieldKey = (Text, Text)
-
-// All that a target is nested under, ending with its whole template.
-fn parents_of(target: Target) -> List<FieldKey> {
-  fields.lineage(target.part.field)[1..].map(field => (copy target.part.shape, copy field))
-}
-
-// Which of the parents a call names whole, if it names this use's field whole.
-fn named_by(use: Use, parents: Set<FieldKey>) -> List<Str> {
-  [some(use.field[..]), fields.wildcard_parent(use.field)].filter_map(named => {
-    if parents.has((use.shape, try named)) { named } else { none }
-  })
-}
-
-// Old data doesn't say whether a wildcard was named in the same call as a part of it.
-fn may_be_whole(use: Use, layer: Layer) -> Bool {
-  layer.is_whole or (layer.is_old and fields.wildcard_parent(use.field) is not none)
-}
-
-fn sightings_by_parent(
-  naming: [Frozen<Use>],
-  parents: Set<FieldKey>,
-  days_of_parts: Map<TallyKey, DaySet>,
-) -> Map<FieldKey, List<Sighting>> {
-  var by_parent = Map<FieldKey, List<Sighting>>()
-  for use in naming {
-    for field in named_by(use, parents) {
-      edit found = by_parent.get_or_insert((use.shape, field), [])
-      for layer in use.tally.layers {
-        if not may_be_whole(use, layer) { continue }
-        seen = Sighting {
-          app: use.app,
-          customer: use.customer,
-          field,
-          days: layer.days,
-          is_sure: true,
-        }
-
-        // An old call was surely whole only if no part of its field was used that day.
-        if layer.is_old
-            and days_of_parts.get((use.shape, use.app, use.customer, use.field)) is some(unsure) {
-          found.push(Sighting { ..seen, days: layer.days.without(unsure) })
-          found.push(Sighting { ..seen, is_sure: false })
-        } else {
-          found.push(seen)
-        }
-      }
-    }
-  }
-
-  by_parent
-}
-
-fn parts_with_old_calls(uses: [Frozen<Use>]) -> List<Part> {
-  old_uses = uses.filter(use => use.tally.layers.any(layer => layer.is_old))
-  Set.of(old_uses.map(use => Part { template: use.shape, shape: use.shape, field: use.field }))
-    .keys()
-}
-
-// For each key, the days on which old calls used a part of its field.
-fn old_days_of_parts(uses: [Frozen<Use>]) -> Map<TallyKey, DaySet> {
-  var by_key = Map<TallyKey, DaySet>()
-  for use in uses {
-    parent = fields.parent(use.field) else continue
-    for layer in use.tally.layers {
-      if not layer.is_old { continue }
-      by_key
-        .get_or_insert_by((use.shape, use.app, use.customer, parent), () => copy layer.days)
-        .add_all(layer.days)
-    }
-  }
-
-  by_key
-}
-
-// A job may name one parent in one run, and another in the next.
-fn is_any_parent_in_use(own: [Sighting], today: DayNumber) -> Bool {
-  any_pool(own, pool => may_be_in_use(pool, today))
-    or own
-      .group_by(seen => seen.field)
-      .any((_, same) => any_pool(same, pool => may_be_in_use(pool, today)))
-}
-
-// As for an app that's affected, habits are sought in all of its days, and in each customer's.
-fn any_pool(own: [Sighting], passes: fn([Sighting]) -> Bool) -> Bool {
-  passes(own) or own.group_by(seen => seen.customer).any((_, pool) => passes(pool))
-}
-
-fn may_be_in_use(pool: [Sighting], today: DayNumber) -> Bool {
-  Outlook.at_most(days_in(pool), days_in(pool.filter(seen => seen.is_sure))).is_in_use(today)
-}
-
-fn days_in(pool: [Sighting]) -> List<Day> {
-  var used = copy (pool.first() else return []).days
-  for seen in pool { used.add_all(seen.days) }
-  used.list()
-}
+pub fn Warnings.is_empty(self) -> Bool { @apps_using_parents.is_empty() }
