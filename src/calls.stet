@@ -1,7 +1,7 @@
 // Adds the gateway's calls to the stored totals.
 import ./days { Day }
 import ./fields
-import ./state { Name, State, Tallies, Tally, TallyKey, count_in, has_day }
+import ./state { Era, Name, State, Tallies, Tally, TallyKey, count_in, first_era, has_day }
 
 // `path` has no query, and each of `fields` is as `fields.parse` returns it.
 pub data Call { app: Name, customer: Name, path: Text, day: Day, fields: List<Text> }
@@ -119,9 +119,10 @@ pub fn record(edit state: State, calls: [Call]) -> Int {
 
     shape = matcher.shape_for(call.path)
     if shape is some(template) {
-      add_call(edit state.usage, (template, call.app, call.customer), call)
+      era = state.eras.get(template) else first_era
+      add_call(edit state.usage, (template, call.app, call.customer), era, call)
     } else {
-      add_call(edit state.unmatched, (call.app, call.path, call.customer), call)
+      add_call(edit state.unmatched, (call.app, call.path, call.customer), first_era, call)
       unmatched += 1
     }
   }
@@ -130,7 +131,7 @@ pub fn record(edit state: State, calls: [Call]) -> Int {
 }
 
 // Adds the call to the tally of each of its fields. Their keys begin with `start`.
-fn add_call(edit tallies: Tallies, start: (Str, Str, Str), call: Call) {
+fn add_call(edit tallies: Tallies, start: (Str, Str, Str), era: Era, call: Call) {
   claim every key: TallyKey {
     has_gained(old tallies, tallies, key, call.day, begins_with(key, start) and call.uses(key.3))
   }
@@ -147,7 +148,7 @@ fn add_call(edit tallies: Tallies, start: (Str, Str, Str), call: Call) {
       )
     }
 
-    add_to(edit tallies, (start.0, start.1, start.2, field), Tally.of_call(call.day, is_whole))
+    add_to(edit tallies, (start.0, start.1, start.2, field), Tally.of_call(call.day, era, is_whole))
   }
 }
 

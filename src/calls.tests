@@ -1,3 +1,4 @@
+import ./examples { add_calls, add_template }
 import ./templates
 
 fn call(path: Str, named: [Str]) -> Call {
@@ -23,4 +24,21 @@ test "calls add up under their template, or else under their path" {
   expect state.usage.get((`/bills/{}`, "a", "c", ""))?.calls == 2
   expect state.usage.get((`/bills/{}`, "a", "c", "a"))?.calls == 1
   expect state.unmatched.all().keys() == [("a", "/x", "c", "")]
+}
+
+test "a tally gains a layer only for a new day after a narrower template" {
+  var state = State {}
+  add_template(edit state, `/bills/{id}`)
+  for (added, date) in [
+    ("/other", "2026-01-01"),
+    ("/another", "2026-01-02"),
+    ("/bills/summary", "2026-01-02"),
+    ("/bills/totals", "2025-01-01"),
+  ] {
+    add_template(edit state, added)
+    add_calls(edit state, ["a c /bills/1 {date}"])
+  }
+
+  tally = state.usage.get((`/bills/{}`, "a", "c", "")) else panic("it was called")
+  expect tally.layers.map(layer => (layer.era, layer.days.list().size)) == [(1, 2), (5, 1)]
 }

@@ -14,7 +14,7 @@ pub fn day(date: Str) -> Day {
 
 pub fn add_template(edit state: State, text: Str) {
   template = Template.parse(text) else panic("that's a template")
-  state.templates.insert(template.shape(), template)
+  _ = state.add_template(template)
 }
 
 // Records a call for each line, which has an app, a customer, a path, a date and any fields.
@@ -35,8 +35,16 @@ pub fn state_with(lines: [Str]) -> State {
 }
 
 // The State as it would be read if it had been saved before tallies had layers.
-pub fn as_old_data(take state: State) -> State {
-  State { ..state, usage: as_old_tallies(state.usage), unmatched: as_old_tallies(state.unmatched) }
+pub fn as_old_data(state: State) -> State {
+  var upgraded = copy state
+  upgraded.usage = as_old_tallies(state.usage)
+  upgraded.unmatched = as_old_tallies(state.unmatched)
+  upgraded.eras.clear()
+  for (shape, template) in state.templates.all().to_list() {
+    upgraded.templates.put(shape, Template { ..template, position: 0 })
+  }
+
+  upgraded
 }
 
 fn as_old_tallies(tallies: Tallies) -> Tallies {

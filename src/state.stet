@@ -16,13 +16,21 @@ pub type Name = Text where 1 <= it.size <= 200
 // `layers` has the same days again, split up as the warnings need them.
 pub data Tally { calls: Size, days: DaySet, layers: List<Layer> }
 
-// The days of the calls that named the field whole, or else of those that didn't. An old layer has
-// all that was saved before there were layers, and is whole if any of those calls was.
-pub data Layer { is_old: Bool, is_whole: Bool, days: DaySet }
+// The days of one era's calls that named the field whole, or else of those that didn't. It may
+// leave out a day that an earlier era has.
+pub data Layer { era: Era, is_whole: Bool, days: DaySet }
 
-fn Layer.is_like(self, other: Layer) -> Bool {
-  @is_old == other.is_old and @is_whole == other.is_whole
-}
+// When a call arrived. A template's calls are in a new era each time that one is added which takes
+// paths from it. The era's number is how many templates there are then, so a call came before such
+// a template just if its era is at most that one's `position`.
+pub type Era = Size
+pub const first_era = 1
+
+// An old layer has all that was saved before there were layers, and is whole if any of it was.
+pub const old_era = 0
+pub fn Layer.is_old(self) -> Bool { @era == old_era }
+
+fn Layer.is_like(self, other: Layer) -> Bool { @era == other.era and @is_whole == other.is_whole }
 
 pub Tally is store.Row {
   version = 2
@@ -34,11 +42,11 @@ data TallyV1 { calls: Size, days: DaySet, is_used_whole: Bool }
 pub TallyV1 is store.Row
 
 pub fn Tally.of_old(calls: Size, days: DaySet, is_whole: Bool) -> Tally {
-  Tally { calls, days, layers: [Layer { is_old: true, is_whole, days }] }
+  Tally { calls, days, layers: [Layer { era: old_era, is_whole, days }] }
 }
 
-pub fn Tally.of_call(day: Day, is_whole: Bool) -> Tally {
-  layer = Layer { is_old: false, is_whole, days: DaySet.of(day) }
+pub fn Tally.of_call(day: Day, era: Era, is_whole: Bool) -> Tally {
+  layer = Layer { era, is_whole, days: DaySet.of(day) }
   Tally { calls: 1, days: DaySet.of(day), layers: [layer] }
 }
 
@@ -56,6 +64,14 @@ pub fn Tally.add(edit self, other: Tally) {
 }
 
 fn add_layer(edit layers: List<Layer>, new: Layer) {
+  // Otherwise a busy tally would gain a layer for each template in a burst of them.
+  is_known = layers.any(layer => {
+    old_era < layer.era < new.era
+      and layer.is_whole == new.is_whole
+      and layer.days.has_all(new.days)
+  })
+
+  if is_known { return }
   match layers.find_where(layer => layer.is_like(new)) {
     some(at) => layers[at].days.add_all(new.days)
     none => layers.push(new)
@@ -96,6 +112,9 @@ pub type State {
   // paths aren't kept, so any of those calls that were really its own can't be moved.
   pub counted_under: store.Table<Text, List<Text>> = store.Table(),
 
+  // By shape: the era that its calls are in now. Without a row, that's the first.
+  pub eras: store.Table<Text, Era> = store.Table(),
+
   pub usage: Tallies = store.Table(),  // by template's shape, app, customer and field
   pub unmatched: Tallies = store.Table(),  // by app, path, customer and field
   pub retirements: store.Table<Text, Retirement> = store.Table(),  // by name
@@ -116,6 +135,23 @@ pub spec fn State.shape_for(self, path: Str) -> Text? {
   templates.shape_for(@templates.entries().map(row => row.1), path)
 }
 
+// Adds a template whose shape is new, and returns the broader ones that have counted calls.
+pub fn State.add_template(edit self, template: Template) -> List<Text> {
+  position = @templates.size()
+  var with_calls = List<Text>()
+  for other in @templates.all().values() {
+    if not template.takes_paths_from(other) { continue }
+    @eras.put(other.shape(), position + 1)
+    if @usage.count_under(other.shape()) > 0 { with_calls.push(other.text) }
+  }
+
+  // Any narrower templates that there are came before all of its own calls.
+  @eras.put(template.shape(), position + 1)
+  @templates.insert(template.shape(), Template { ..template, position })
+  if not with_calls.is_empty() { @counted_under.insert(template.shape(), with_calls) }
+  with_calls
+}
+
 // The registered template that this text spells, if there is one.
 pub fn State.find_template(self, text: Str) -> Template? {
   @templates.get((try Template.parse(text)).shape())
@@ -131,7 +167,8 @@ pub State is saved_state.Stored {
 
   fn rules(before: State, after: State, edit tx: Tx) {
     // A new table won't compile until it's listed here. Give it a rule, or write `name: _`.
-    State { templates, counted_under: _, usage, unmatched, retirements: _, partners: _ } = after
+    State { templates, counted_under: _, eras: _, usage, unmatched, retirements: _, partners: _ } =
+      after
 
     // Usage and retirements refer to templates.
     templates_stay = templates.all_old_rows(before.templates, _ => false)

@@ -16,7 +16,7 @@ fn is_allowed(make_edit: fn(edit State)) -> Bool {
 
 const tally_key: TallyKey = ("a", "b", "c", "d")
 
-fn tally(calls: Size) -> Tally { Tally { ..Tally.of_call(20_000, true), calls } }
+fn tally(calls: Size) -> Tally { Tally { ..Tally.of_call(20_000, 1, true), calls } }
 
 fn add_template(edit state: State, number: Int) {
   state.templates.put("/{number}", Template.parse("/{number}") else panic("that's a template"))
@@ -37,12 +37,13 @@ test "a recorded call is never lost" {
   expect not is_allowed(state => state.unmatched.remove(tally_key))
 }
 
-test "a tally keeps its days, and those on which its field was used whole" {
+test "a tally keeps its days, with the era of each, and whether its field was used whole" {
   is_matched = each(true, false)
   expect may_become(Tally { ..tally(3), days: days_on([19_000, 20_000, 20_001]) }, is_matched)
   other_day = each(19_936, 20_001, 20_064)
   expect not may_become(Tally { ..tally(3), days: days_on([other_day]) }, is_matched)
-  for layers in [Tally.of_call(20_000, false).layers, Tally.of_call(other_day, true).layers, []] {
+  (day, era, is_whole) = each((other_day, 1, true), (20_000, 2, true), (20_000, 1, false))
+  for layers in [Tally.of_call(day, era, is_whole).layers, []] {
     expect not may_become(Tally { ..tally(3), layers }, is_matched)
   }
 }

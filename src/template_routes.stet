@@ -3,7 +3,7 @@ import error
 import json { Json }
 import server/http { Created, Reply, Request, Response, Staff }
 import server/verbs { Verbs }
-import ./state { database, State }
+import ./state { database }
 import ./templates { Template }
 
 pub fn add_routes(edit router: http.Router<Text>) {
@@ -23,18 +23,9 @@ fn add(caller: Staff<Text>, request: Request, new: NewTemplate) -> Response {
 
   database.write(request, caller, (state, _) => {
     if state.templates.has(template.shape()) { fail error.conflict(code: "template_exists") }
-    state.templates.insert(template.shape(), template)
-    broader = broader_with_calls(state, template)
-    if not broader.is_empty() { state.counted_under.insert(template.shape(), broader) }
+    broader = state.add_template(template)
     Created(AddedTemplate { template: template.text, earlier_calls_counted_under: broader })
       .respond()
-  })
-}
-
-fn broader_with_calls(state: State, template: Template) -> List<Text> {
-  state.templates.all().values().filter_map(other => {
-    is_broader = template.takes_paths_from(other) and state.usage.count_under(other.shape()) > 0
-    if is_broader { copy other.text } else { none }
   })
 }
 

@@ -10,8 +10,9 @@ const path_ends = ascii_set("?#")
 
 pub type Segment = literal(Text) | parameter
 
-// `text` is the template as staff first wrote it.
-pub data Template { text: Text, segments: List<Segment> }
+// `text` is the template as staff first wrote it. `position` is how many templates had been added
+// before it, or 0 if it was saved before those were counted.
+pub data Template { text: Text, segments: List<Segment>, position: Size = 0 }
 
 // Returns none unless the text is within the limits, it starts with a slash, and each segment is a
 // name or a whole {name}.
