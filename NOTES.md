@@ -1,11 +1,7 @@
 # Notes
 
 ## Open questions about the spec
-- **Should a partner be warned when `is_done` may be wrong?** It's told that it's done if its app
-  only names a parent of the retired field, or if its calls were saved under `/reports/{name}` before
-  `/reports/vat` was added and retired. In the second case even a quarterly job shows as `never_used`
-  until it runs again. Staff get a warning of both, and the partner of neither. It could be given the
-  same warnings, worked out from its own calls.
+None.
 
 ## Rules that must always hold
 1. A customer who is affected through several apps or fields counts once.
@@ -14,9 +10,12 @@
    before its next expected use has passed.
 4. An app or a customer that still uses what's being retired is never left out of the prediction.
    That includes a customer whose own calls show an awaited habit, whichever apps made them.
-5. A partner sees only its own progress, and nothing of a proposal that hasn't been announced.
+5. A partner sees only its own progress, and nothing of a proposal that hasn't been announced. Nothing
+   that it sees depends on other apps' calls.
 6. A call that the service has accepted is never lost, even if its template is added later, and a
    batch that a gateway sends again within a day, under the same idempotency key, isn't counted twice.
+7. A partner is never told that it's done while staff see one of its apps as affected, in
+   `apps_using_parents` or in `apps_under_broader_templates`.
 
 ## Other rules that a user would notice
 - One malformed call refuses its whole batch, and the reply says which it is.
@@ -46,6 +45,9 @@
   sought in an app's calls that name each parent, and in those that name any of one target's parents.
 - A wildcard names its parent whole whatever else the call names, but only as a field's last name:
   `contact.*.id` doesn't. Except in that warning, `*` is an ordinary name.
+- An app is in `apps_under_broader_templates` only if it called the broader template between that
+  one's addition and the target's. Its still earlier calls that the broader one counted are then
+  included. By themselves those raise no warning, since their paths are kept.
 - Where several users have the same kind of habit, `next_expected` is the latest of theirs.
 - A later call never cancels the use that a habit expects next, but it can keep that use from
   renewing the habit. Backdated calls can cancel it, if they show that there was no silence.

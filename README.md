@@ -47,7 +47,8 @@ Each of those settings is a list of `name:token` pairs, separated by commas. The
 
 A `status` is `active` if there was a use in the last 100 days, `expected` if a habit still awaits
 one, and otherwise `abandoned` or `never_used`. An app or a customer is **affected** if its use of
-something being retired is active or expected.
+something being retired is active or expected. A customer's habit counts even if it moved from one
+app to another, though that makes neither app affected.
 
 | Habit | Uses needed | Days apart | With a silence between them of | Awaited past `next_expected` for |
 |-|-|-|-|-|
@@ -63,10 +64,16 @@ Before you retire something, also look at what the prediction can't be sure of:
 - `unmatched_calls` belong to no template yet.
 - `earlier_calls_counted_under` names broader templates that had calls before a target's was added.
   Those calls aren't counted for the target.
+- `apps_under_broader_templates` would be affected today by retiring such a template whole, going only
+  by the calls that it had counted by then. Calls that arrive later change nothing, whatever their `at`.
+
+Both lists of apps are sorted. An app is listed whether or not it's also affected, and being listed
+changes no count or stage.
 
 In a partner's progress, each app and customer that ever used a target is `not_started` (it uses
-only that), `started` (both), `moved` (only the replacement) or `stopped` (neither). A partner gets
-none of the warnings above, so `is_done` only means that none of its apps counts as affected.
+only that), `started` (both), `moved` (only the replacement) or `stopped` (neither). Each retirement
+also has `apps_using_parents` and `apps_under_broader_templates`, with the partner's own apps alone.
+`is_done` is true just when no app or customer remains, and both lists are empty.
 
 ### Data from before these warnings
 

@@ -513,6 +513,75 @@ test "a partner isn't done while a broader template has its app's job" {
     expect report.text_at("impact.targets.0.status") == "never_used"
     expect report.int_at("impact.app_count") == 0
     expect acme_sees("remaining_apps") == "[]" and acme_sees("is_done") == "false"
+    expect_broader(`["billy"]`)
+    kill()
+    start([])
+    expect_broader(`["billy"]`)
+  })
+}
+
+fn expect_broader(apps: Str) {
+  report = staff().get("/retirements/retired")
+  expect report.json_at("impact.apps_using_parents") == "[]"
+    and acme_sees("apps_using_parents") == "[]"
+  expect report.json_at("impact.apps_under_broader_templates") == apps
+  is_listed = apps.contains("billy")
+  expect acme_sees("apps_under_broader_templates") == if is_listed { `["billy"]` } else { "[]" }
+  expect acme_sees("is_done") == "{not is_listed}"
+}
+
+test "calls that reach a broader template later don't raise its warning" {
+  with_server(() => {
+    _ = add_template(`/reports/{name}`)
+    _ = post_calls([
+      call_ago(101, "billy", "ann", "/reports/vat"),
+      call_ago(1, "rival", "ann", "/reports/vat"),
+    ])
+    _ = add_template("/reports/vat")
+    _ = post_calls([5, 0].map(days => call_ago(days, "billy", "ann", "/reports/sales")))
+    _ = retire("/reports/vat")
+    expect_broader(`["rival"]`)
+  })
+}
+
+test "nor do they cancel or prolong it" {
+  with_server(() => {
+    _ = retire_vat_after_its_runs()
+    _ = post_calls(List.filled_by(300, days => call_ago(days, "billy", "ann", "/reports/sales")))
+    wait(day * 33)
+    expect_broader(`["billy"]`)
+    wait(day)
+    expect_broader("[]")
+  })
+}
+
+test "a job is warned of if it began before the broader template too" {
+  with_server(() => {
+    _ = post_calls([call_ago(286, "billy", "ann", "/reports/vat")])
+    _ = add_template(`/reports/{name}`)
+    _ = post_calls([195, 104].map(days => call_ago(days, "billy", "ann", "/reports/vat")))
+    _ = add_template("/reports/vat")
+    expect retire("/reports/vat").int_at("impact.app_count") == 0
+    expect_broader(`["billy"]`)
+  })
+}
+
+test "a call that comes while its template is being added is counted for it, or else warned of" {
+  with_server(() => {
+    _ = add_template(`/reports/{name}`)
+    _ = simulate(only: [], () => {
+      tasks.map_index(3, number => if number == 1 {
+        add_template("/reports/vat")
+      } else {
+        post_calls([call_ago(0, "app{number}", "ann", "/reports/vat")])
+      })
+    })
+
+    report = retire("/reports/vat")
+    for app in ["app0", "app2"] {
+      expect report.json_at("impact.apps").contains(app)
+        != report.json_at("impact.apps_under_broader_templates").contains(app)
+    }
   })
 }
 

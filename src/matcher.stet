@@ -60,3 +60,12 @@ fn Branch.find(self, path: [Text]) -> Size? {
   // A literal wins over a parameter.
   @next.get(:literal(name))?.find(path[1..]) else @next.get(:parameter)?.find(path[1..])
 }
+
+// The positions in `known` of all the templates that match the path, the most specific first.
+pub fn Matcher.all_fits(self, path: Str) -> List<Size> { @root.find_all(segments_of(path)) }
+
+fn Branch.find_all(self, path: [Text]) -> List<Size> {
+  name = path.first() else return if @position is some(found) { [found] } else { [] }
+  (@next.get(:literal(name))?.find_all(path[1..]) else [])
+    + (@next.get(:parameter)?.find_all(path[1..]) else [])
+}

@@ -58,7 +58,8 @@ spec fn Progress.is_right_for(
     and @is_done
       == (@remaining_apps.size == 0
         and @remaining_customer_count == 0
-        and @warnings.value.apps_using_parents.size == 0)
+        and @warnings.value.apps_using_parents.size == 0
+        and @warnings.value.apps_under_broader_templates.size == 0)
     and @remaining_customer_count == customer_count_of(broken_by(targets, uses), today)
     and @targets.size == targets.size
     and every at, target in targets { @targets[at].is_right_for(target, uses, today) }

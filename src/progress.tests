@@ -146,8 +146,12 @@ test "the warning about broader templates agrees with a plain model" (
   played = history.play(early, phases)
   (targets, today) = (played.targets(retired), model.day_after(days_on))
   warned = Who.all.filter(app => played.is_under_broader(app, retired, today))
+  staff_see = impact.predict(played.state, Reader(played.state, :every_app), targets, today)
+  expect staff_see.warnings.value.apps_under_broader_templates == warned.map(app => Text(app.name))
   for app in Who.all {
     progress = progress_of(app, played.state, targets, today)
+    expect progress.warnings.value.apps_under_broader_templates
+      == warned.filter(other => other == app).map(own => Text(own.name))
     expect progress.is_done != warned.has(app)
   }
 }

@@ -128,6 +128,13 @@ fn of_app(usage: Tallies, shape: Text, app: Text?, parts: [Part]) -> List<Row> {
   found
 }
 
+// An app's rows of `State.unmatched`.
+pub fn early(unmatched: Tallies, app: Text) -> List<Row> {
+  claim are_rows(result, unmatched, key => key.0 == app)
+
+  unmatched.all().under(app).to_list()
+}
+
 // Two tables that have the same wanted rows give the same list.
 pub proof fn same_rows(
   one: [Row],
