@@ -1,7 +1,10 @@
 # Notes
 
 ## Open questions about the spec
-None.
+- **May a partner learn that nobody had called a broader template before a narrower one was added?**
+  Only data from an earlier version raises this, since it can't tell that from the partner's own calls.
+  We chose no, by rule 5. So a partner may be warned of an app that staff aren't, for up to a year and
+  45 days after the upgrade.
 
 ## Rules that must always hold
 1. A customer who is affected through several apps or fields counts once.

@@ -81,9 +81,12 @@ Data that an earlier version saved still opens, though that version can't open i
 Where it can't tell whether to give a warning, the warning is given:
 - It only says that `contact` was named whole at some time. So on a day when a part of `contact` was
   used, it may or may not have been named whole too.
+- It doesn't say which of a broader template's calls came before a narrower one was added, so any of
+  them may have. Staff's list leaves out a template that had no calls from any app by then. A
+  partner's can't, since that would tell it of other apps' calls, so it may have more apps.
 
-An app is listed if any reading of those days would list it. Unless it goes on making such calls, that
-ends at most a year and 45 days after the last of them.
+An app is listed if any reading of that data would list it. The doubt ends at most a year and 45 days
+after the last call that was saved in it.
 
 ## What's proved, and what's only tested
 

@@ -605,6 +605,17 @@ test "old data opens, and warns of each app that may name a parent whole" {
   })
 }
 
+test "old data warns of a job that a broader template counted, across a restart" {
+  with_old_data(() => {
+    _ = retire("/reports/vat")
+    _ = post_calls([call_ago(0, "gone", "ann", "/reports/sales")])
+    expect_broader(`["billy"]`)
+    kill()
+    start([])
+    expect_broader(`["billy"]`)
+  })
+}
+
 fn with_retirement(scene: fn()) {
   with_server(() => {
     add_invoices_and_contacts()

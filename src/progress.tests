@@ -1,4 +1,4 @@
-import ./examples { day, state_with, target }
+import ./examples { add_calls, add_template, as_old_data, day, state_with, target }
 import ./history { Job, Pattern, Phase }
 import ./model { Field, NamingRun, Route, Run, Who }
 
@@ -154,4 +154,65 @@ test "the warning about broader templates agrees with a plain model" (
       == warned.filter(other => other == app).map(own => Text(own.name))
     expect progress.is_done != warned.has(app)
   }
+}
+
+// Old data has less to go by than the model, so it may list more apps, but never fewer.
+test "old data misses no app under a broader template" (
+  early: List<Job>,
+  old_phases: [Phase; 3],
+  new_phase: Phase,
+  retired: List<Pattern>,
+  days_on: u8,
+) {
+  set_time_limit(5m)
+  var played = history.play(early, old_phases)
+  played.state = as_old_data(played.state)
+  played.add(new_phase)
+  (targets, today) = (played.targets(retired), model.day_after(days_on))
+  staff_see = impact.predict(played.state, Reader(played.state, :every_app), targets, today)
+  for app in Who.all {
+    is_listed = staff_see.warnings.value.apps_under_broader_templates.has(app.name)
+    if played.is_under_broader(app, retired, today) { expect is_listed }
+    if is_listed {
+      expect not progress_of(app, played.state, targets, today).is_done
+    }
+  }
+}
+
+// Old data in which /reports/vat was added between the first calls and the second.
+fn old_reports(first: [Str], second: [Str]) -> State {
+  var state = State {}
+  add_template(edit state, `/reports/{name}`)
+  add_calls(edit state, first)
+  add_template(edit state, "/reports/vat")
+  add_calls(edit state, second)
+  as_old_data(state)
+}
+
+// Whether the app "one" is listed for staff, and whether it is for its partner.
+fn is_under_reports(state: State) -> (Bool, Bool) {
+  (targets, today) = (List.filled(1, target("/reports/vat")), day("2026-06-01"))
+  staff_see = impact.predict(state, Reader(state, :every_app), targets, today)
+  (
+    staff_see.warnings.value.apps_under_broader_templates.has("one"),
+    progress_of(:one, state, targets, today).warnings.value.apps_under_broader_templates.has("one"),
+  )
+}
+
+test "old data warns of a yearly job that later calls to the broader template would hide" {
+  yearly: List<Str> = ["one c /reports/vat 2024-11-01", "one c /reports/vat 2025-11-01"]
+  monthly = List.filled_by(12, month => "one c /reports/sales 2025-{(month + 1).zero_pad(2)}-15")
+  expect is_under_reports(old_reports(yearly, monthly.map(line => line[..]))) == (true, true)
+}
+
+test "calls that arrive after old data is opened don't raise its warning" {
+  var state = old_reports(["one c /reports/vat 2026-01-01"], [])
+  add_calls(edit state, ["one c /reports/sales 2025-01-01", "one c /reports/sales 2026-05-01"])
+  expect is_under_reports(state) == (false, false)
+}
+
+test "old data doesn't tell a partner whether another app called the broader template first" {
+  own: List<Str> = ["one c /reports/sales 2026-05-01"]
+  expect is_under_reports(old_reports(["two c /reports/vat 2026-01-01"], own)) == (true, true)
+  expect is_under_reports(old_reports([], own)) == (false, true)
 }
