@@ -59,8 +59,15 @@ pub spec fn across_apps_say(
   question: Question,
   today: DayNumber,
 ) -> Bool {
-  own = for_customer(customer, uses)
-  own.any(use => use.app != own[0].app) and pools_say(own, question, today)
+  has_several_apps(customer, uses) and pools_say(for_customer(customer, uses), question, today)
+}
+
+spec fn has_several_apps(customer: Str, uses: [Frozen<Use>]) -> Bool {
+  any one in uses {
+    any other in uses {
+      one.customer == customer and other.customer == customer and one.app != other.app
+    }
+  }
 }
 
 pub spec fn uses_say(uses: [Frozen<Use>], question: Question, today: DayNumber) -> Bool {
@@ -232,13 +239,22 @@ fn customers_in(
 fn outlooks_across_apps(uses: [Frozen<Use>]) -> Map<Text, Outlook> {
   claim are_across_apps(result, uses)
 
+  movers = customers_of_several_apps(uses)
+  groups = uses.filter(use => movers.has(use.customer)).group_by(use => copy use.customer)
   var by_customer = Map<Text, Outlook>()
-  groups = uses.group_by(use => copy use.customer)
-  for customer, own in groups {
-    if own.any(use => use.app != own[0].app) { by_customer[customer] = pooled_outlook(own) }
+  for customer, own in groups { by_customer[customer] = pooled_outlook(own) }
+  by_customer
+}
+
+fn customers_of_several_apps(uses: [Frozen<Use>]) -> Set<Str> {
+  claim every customer: Text { result.has(customer) == has_several_apps(customer, uses) }
+
+  var first_apps = Map<Str, Str>(), found = Set<Str>()
+  for use in uses {
+    if first_apps.get_or_insert(use.customer, use.app) != use.app { found.add(use.customer) }
   }
 
-  by_customer
+  found
 }
 
 spec fn are_across_apps(by_customer: Map<Text, Outlook>, uses: [Frozen<Use>]) -> Bool {
