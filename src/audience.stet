@@ -1,5 +1,7 @@
 // Who is behind some uses, and who of them still counts. The usage tree, a retirement's impact and
 // a partner's progress all take their apps and customers from here.
+part proofs/across_apps
+
 import time { DayNumber }
 import ./days { Day, DaySet }
 import ./outlook {
@@ -59,10 +61,16 @@ pub spec fn across_apps_say(
   question: Question,
   today: DayNumber,
 ) -> Bool {
+  opaque
+
+  claim if result {
+    any use in uses { use.customer == customer }
+  }
+
   has_several_apps(customer, uses) and pools_say(for_customer(customer, uses), question, today)
 }
 
-spec fn has_several_apps(customer: Str, uses: [Frozen<Use>]) -> Bool {
+pub spec fn has_several_apps(customer: Str, uses: [Frozen<Use>]) -> Bool {
   any one in uses {
     any other in uses {
       one.customer == customer and other.customer == customer and one.app != other.app
@@ -86,6 +94,7 @@ pub spec fn is_app_in_use(app: Str, uses: [Frozen<Use>], today: DayNumber) -> Bo
 }
 
 pub spec fn is_customer_in_use(customer: Str, uses: [Frozen<Use>], today: DayNumber) -> Bool {
+  opaque
   across_apps_say(customer, uses, :is_in_use, today)
     or any use in uses { use.customer == customer and use.outlook.is_in_use(today) }
 }
@@ -155,10 +164,10 @@ pub fn Audience.of(uses: [Frozen<Use>], today: DayNumber) -> Audience {
 
   // A habit that a customer took from one app to another is neither app's.
   across_apps = outlooks_across_apps(uses)
-  for _, customer_outlook in across_apps { outlook = outlook.combined_with(customer_outlook) }
-
+  carried = all_together(across_apps)
+  proof all_is_said(uses, across_apps, carried, today)
   Audience {
-    outlook,
+    outlook: outlook.combined_with(carried),
     apps: apps.sorted(),
     lapsed_apps: lapsed_apps.sorted(),
     customers: customers_in(uses, across_apps, today),
@@ -229,10 +238,22 @@ fn customers_in(
   }
 
   for customer, outlook in across_apps {
+    invariant every name: Text {
+      customers.has(name)
+        == ((not _rest.has(name) and across_apps.get(name) is some(seen) and seen.is_in_use(today))
+          or any use in uses { use.customer == name and use.outlook.is_in_use(today) })
+    }
+
     if outlook.is_in_use(today) { customers.add(customer) }
   }
 
-  customers.keys().sorted()
+  prove every name: Text { customers.has(name) == is_customer_in_use(name, uses, today) }
+  sorted = customers.keys().sorted()
+  proof same_count(
+    sorted,
+    uses.map(use => use.customer).filter(name => is_customer_in_use(name, uses, today)),
+  )
+  sorted
 }
 
 // The outlook for each customer who has used several apps, with the days of all of them together.
@@ -242,15 +263,60 @@ fn outlooks_across_apps(uses: [Frozen<Use>]) -> Map<Text, Outlook> {
   movers = customers_of_several_apps(uses)
   groups = uses.filter(use => movers.has(use.customer)).group_by(use => copy use.customer)
   var by_customer = Map<Text, Outlook>()
-  for customer, own in groups { by_customer[customer] = pooled_outlook(own) }
+  prove every name: Text { groups.has(name) == has_several_apps(name, uses) }
+  prove every name, own in groups { identical(own, for_customer(name, uses)) } by {
+    keeps_customer(name, movers, uses)
+  }
+
+  for customer, own in groups {
+    invariant every name: Text {
+      by_customer.has(name) == (groups.has(name) and not _rest.has(name))
+    }
+
+    invariant every name, found in by_customer {
+      every question: Question, today: DayNumber {
+        found.says(question, today) == pools_say(for_customer(name, uses), question, today)
+      }
+    }
+
+    by_customer[customer] = pooled_outlook(own)
+  }
+
   by_customer
+}
+
+fn all_together(outlooks: Map<Text, Outlook>) -> Outlook {
+  claim every question: Question, today: DayNumber {
+    result.says(question, today) == any _, seen in outlooks { seen.says(question, today) }
+  }
+
+  var together = Outlook {}
+  for _, outlook in outlooks {
+    invariant every question: Question, today: DayNumber {
+      together.says(question, today)
+        == any name, seen in outlooks { not _rest.has(name) and seen.says(question, today) }
+    }
+
+    together = together.combined_with(outlook)
+  }
+
+  together
 }
 
 fn customers_of_several_apps(uses: [Frozen<Use>]) -> Set<Str> {
   claim every customer: Text { result.has(customer) == has_several_apps(customer, uses) }
 
   var first_apps = Map<Str, Str>(), found = Set<Str>()
-  for use in uses {
+  for done, use in uses {
+    invariant every name in found { has_several_apps(name, uses) }
+    invariant every name, app in first_apps {
+      any seen in uses { seen.customer == name and seen.app == app }
+    }
+
+    invariant every seen in uses[..done] {
+      first_apps.get(seen.customer) is some(app) and (app == seen.app or found.has(seen.customer))
+    }
+
     if first_apps.get_or_insert(use.customer, use.app) != use.app { found.add(use.customer) }
   }
 

@@ -1,12 +1,17 @@
 // The warning about broader templates. Calls to /reports/vat were counted under /reports/{name}
 // until it had a template of its own, and a matched call's path isn't kept.
+part proofs/same_broader
+
 import time { DayNumber }
 import ./days { Day, DaySet }
+import ./fields
 import ./matcher { Matcher }
 import ./outlook { Outlook }
 import ./retirement { Part, Target }
-import ./rows { Row, Scope }
-import ./state { State }
+import ./rows { Row, Scope, is_around }
+import ./state { State, Tallies, TallyKey }
+import ./templates { Template }
+import ./usage { have_same_calls }
 
 // For each broader template's shape, the positions of the targets' templates, in order.
 type Cutoffs = Map<Text, List<Size>>
@@ -18,40 +23,82 @@ data Counted { customer: Str, field: Str, days: read DaySet, first: Size, last: 
 // The apps that would be affected by retiring a broader template whole, going by the calls that it
 // had counted when a target's was added.
 pub fn apps_under(state: State, scope: Scope, targets: [Target], today: DayNumber) -> List<Text> {
-  cutoffs = cutoffs_for(state, scope, targets)
+  known = state.templates.all().values()
+
+  // This rules out some templates that old data leaves in doubt. It depends on every app's calls,
+  // so a partner has to do without it.
+  with_calls = if scope is :every_app { some(state.counted_under.all().to_map()) } else { none }
+  cutoffs = cutoffs_for(targets, known, with_calls)
   if cutoffs.is_empty() { return [] }
-  matcher = state.matcher()
-  parts = cutoffs.map((shape, _) => Part { template: shape, shape, field: "" })
-  stored = rows.around(state.usage, scope, parts)
-  by_app = stored.chunks_by(row => (row.0.0[..], row.0.1[..])).group_by(run => copy run[0].0.1)
-  by_app.keys().sorted().filter(app => {
-    is_listed(by_app[app], rows.early(state.unmatched, app), matcher, cutoffs, today)
-  })
+
+  stored = rows.around(state.usage, scope, whole_parts(cutoffs))
+  listed_apps(runs_by_app(stored), state.unmatched, Matcher.of(known), cutoffs, today)
 }
 
-fn cutoffs_for(state: State, scope: Scope, targets: [Target]) -> Cutoffs {
-  known = state.templates.all().values()
+fn cutoffs_for(
+  targets: [Target],
+  known: [Template],
+  with_calls: Map<Text, List<Text>>?,
+) -> Cutoffs {
   shapes = Set.of(targets.map(target => copy target.part.shape))
-  narrower =
-    shapes.map(shape => state.templates.get(shape) else panic("a template is never removed"))
   var cutoffs = Cutoffs()
-  for template in narrower.sorted_by(item => item.position) {
-    // This rules out some templates that old data would leave in doubt. It depends on every app's
-    // calls, so a partner has to do without it.
-    with_calls = if scope is :every_app {
-      some(state.counted_under.get(template.shape()) else [])
-    } else {
-      none
-    }
-
+  for template in known.filter(one => shapes.has(one.shape())).sorted_by(one => one.position) {
     for other in known {
-      if template.takes_paths_from(other) and with_calls?.has(other.text) != false {
-        cutoffs.get_or_insert(other.shape(), []).push(template.position)
+      if not template.takes_paths_from(other) { continue }
+      if with_calls is some(by_shape)
+          and not (by_shape.get(template.shape()) else []).has(other.text) {
+        continue
       }
+
+      cutoffs.get_or_insert(other.shape(), []).push(template.position)
     }
   }
 
   cutoffs
+}
+
+fn whole_parts(cutoffs: Cutoffs) -> List<Part> {
+  cutoffs.map((shape, _) => Part { template: shape, shape, field: fields.whole })
+}
+
+// For each app, its rows of each template.
+fn runs_by_app(stored: [Row]) -> Map<Text, List<[Row]>> {
+  claim every app, _ in result {
+    any row in stored { row.0.1 == app }
+  }
+
+  stored.chunks_by(row => (row.0.0[..], row.0.1[..])).group_by(run => copy run[0].0.1)
+}
+
+fn listed_apps(
+  by_app: Map<Text, List<[Row]>>,
+  unmatched: Tallies,
+  matcher: Matcher,
+  cutoffs: Cutoffs,
+  today: DayNumber,
+) -> List<Text> {
+  claim every j in 0..result.size {
+    every i in 0..j { result[i] < result[j] }
+  }
+
+  claim every app in result { by_app.has(app) }
+  claim every app, own in by_app {
+    is_answer(result.has(app), app, own, unmatched, matcher, cutoffs, today)
+  }
+
+  // There may be very many unmatched rows, so they're read for one app at a time.
+  var listed = Set<Text>()
+  for app, own in by_app {
+    invariant every name in listed { by_app.has(name) and not _rest.has(name) }
+    invariant every name, theirs in by_app {
+      _rest.has(name)
+        or is_answer(listed.has(name), name, theirs, unmatched, matcher, cutoffs, today)
+    }
+
+    if is_listed(own, rows.early(unmatched, app), matcher, cutoffs, today) { listed.add(app) }
+  }
+
+  listed.keys().sorted()
 }
 
 // `stored` has one app's rows for each broader template, and `early` has its unmatched ones.

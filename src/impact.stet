@@ -1,17 +1,22 @@
 // Predicts who would be affected by a retirement.
+part proofs/customers
+
 import format { Flat }
 import json { Json }
 import time { DayNumber }
 import ./audience {
-  Audience, are_apps_in_use, are_lapsed_apps, customer_count_of, is_customer_in_use, status_of,
-  through_app,
+  Audience, are_apps_in_use, are_lapsed_apps, customer_count_of, for_customer, is_customer_in_use,
+  pool, status_of, through_app,
 }
+import ./days { Day }
 import ./fields
-import ./outlook { Standing }
+import ./outlook { Standing, answers_ignore_order, days_say }
 import ./retirement { Part, Target }
 import ./rows { is_around }
 import ./state { State, TallyKey }
-import ./usage { Reader, Use, are_uses, customer_still_uses, is_still_used }
+import ./usage {
+  Reader, Use, are_uses, customer_days, customer_still_uses, is_still_used, was_used_on,
+}
 import ./warnings { Warnings }
 
 // `apps` and `customers` still use something that's being retired, or are expected to.
@@ -109,16 +114,14 @@ pub fn predict(state: State, reader: Reader, targets: [Target], today: DayNumber
   }
 
   claim every key: TallyKey {
-    if is_retired(targets, key) and customer_still_uses(state, :every_app, key, today) {
+    if is_retired(targets, key) and customer_still_uses(state, key, today) {
       result.customers.has(key.2)
     }
   }
 
   claim every customer in result.customers {
     any key: TallyKey {
-      key.2 == customer
-        and is_retired(targets, key)
-        and customer_still_uses(state, :every_app, key, today)
+      key.2 == customer and is_retired(targets, key) and customer_still_uses(state, key, today)
     }
   }
 
@@ -129,6 +132,7 @@ pub fn predict(state: State, reader: Reader, targets: [Target], today: DayNumber
   uses = reader.uses_around(state, parts)
   proof usage.uses_are_as_stored(uses, state, :every_app, parts, today)
   prove every use in uses { would_break(targets, use) == is_retired(targets, use.key()) }
+  proof customers_are_as_stored(uses, state, targets, today)
 
   Impact.of(targets, uses, Warnings.of(state, reader, targets, uses, today), today)
 }

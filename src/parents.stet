@@ -5,7 +5,7 @@ import ./fields
 import ./outlook { Outlook }
 import ./retirement { Part, Target }
 import ./state { Layer, State, TallyKey }
-import ./usage { Reader, Use }
+import ./usage { Reader, Use, have_same_calls }
 
 // Some days on which a customer called a field through an app, or on which old data can't tell.
 data Sighting { app: Str, customer: Str, field: Str, days: DaySet, is_sure: Bool }
@@ -20,14 +20,46 @@ pub fn apps_using(
 ) -> List<Text> {
   proved require reader.is_for(state)
 
-  parents = Set.of(targets.flat_map(target => parents_of(target)))
-  naming = uses.filter(use => {
+  naming = naming_a_parent(targets, uses)
+  nested = reader.uses_around(state, parts_with_old_calls(naming))
+  apps_in(targets, naming, old_days_of_parts(nested), today)
+}
+
+// The answer depends on no calls outside the Reader's scope.
+pub proof fn same_apps(
+  reader: Reader,
+  a: State,
+  b: State,
+  targets: [Target],
+  uses: [Frozen<Use>],
+  today: DayNumber,
+) {
+  require have_same_calls(a, b, reader.scope), reader.is_for(a), reader.is_for(b)
+  claim if apps_using(a, reader, targets, uses, today) returns one
+      and apps_using(b, reader, targets, uses, today) returns other {
+    identical(one, other)
+  }
+
+  if naming_a_parent(targets, uses) returns naming and parts_with_old_calls(naming) returns parts {
+    usage.same_uses(reader, a, b, parts)
+  }
+}
+
+fn naming_a_parent(targets: [Target], uses: [Frozen<Use>]) -> List<Frozen<Use>> {
+  parents = all_parents(targets)
+  uses.filter(use => {
     use.tally.layers.any(layer => may_be_whole(use, layer))
       and not named_by(use, parents).is_empty()
   })
+}
 
-  nested = reader.uses_around(state, parts_with_old_calls(naming))
-  by_parent = sightings_by_parent(naming, parents, old_days_of_parts(nested))
+fn apps_in(
+  targets: [Target],
+  naming: [Frozen<Use>],
+  days_of_parts: Map<TallyKey, DaySet>,
+  today: DayNumber,
+) -> List<Text> {
+  by_parent = sightings_by_parent(naming, all_parents(targets), days_of_parts)
 
   // Targets often have the same parents.
   lineages = Set.of(targets.map(target => parents_of(target).filter(key => by_parent.has(key))))
@@ -47,6 +79,10 @@ type FieldKey = (Text, Text)
 // All that a target is nested under, ending with its whole template.
 fn parents_of(target: Target) -> List<FieldKey> {
   fields.lineage(target.part.field)[1..].map(field => (copy target.part.shape, copy field))
+}
+
+fn all_parents(targets: [Target]) -> Set<FieldKey> {
+  Set.of(targets.flat_map(target => parents_of(target)))
 }
 
 // Which of the parents a call names whole, if it names this use's field whole.

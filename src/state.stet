@@ -57,10 +57,21 @@ pub fn Tally.add(edit self, other: Tally) {
   }
 
   claim keeps_layers(old @layers, @layers)
+  claim every era: Era, is_whole: Bool, day: Int {
+    had_call(@layers, era, is_whole, day)
+      == (had_call(old @layers, era, is_whole, day) or had_call(other.layers, era, is_whole, day))
+  }
 
   @calls += other.calls
   @days.add_all(other.days)
   for layer in other.layers { add_layer(edit @layers, layer) }
+}
+
+// Whether a call of this kind on this day had arrived by the end of the era.
+spec fn had_call(layers: [Layer], era: Era, is_whole: Bool, day: Int) -> Bool {
+  any layer in layers {
+    layer.era <= era and layer.is_whole == is_whole and layer.days.has(day)
+  }
 }
 
 fn add_layer(edit layers: List<Layer>, new: Layer) {

@@ -61,31 +61,22 @@ pub spec fn is_still_used(state: State, key: TallyKey, today: DayNumber) -> Bool
   is_stored(state, key) and days_say(stored_days(state, key), :is_in_use, today)
 }
 
-// The days on which this key's customer used its field, through any app in the scope.
-spec fn customer_days(state: State, scope: Scope, key: TallyKey) -> [Day] {
+// The days on which this key's customer used its field, through any app.
+pub spec fn customer_days(state: State, key: TallyKey) -> [Day] {
   opaque
 
-  claim every day: Day { result.has(day) == customer_used_on(state, scope, key, day) }
+  claim every day: Day { result.has(day) == customer_used_on(state, key, day) }
 
-  days_where(day => customer_used_on(state, scope, key, day), last_day)
+  days_where(day => customer_used_on(state, key, day), last_day)
 }
 
-spec fn customer_used_on(state: State, scope: Scope, key: TallyKey, day: Day) -> Bool {
-  any app: Text {
-    scope.has(app) and was_used_on(state, (key.0, app, key.2, key.3), day)
-  }
+pub spec fn customer_used_on(state: State, key: TallyKey, day: Day) -> Bool {
+  any app: Text { was_used_on(state, (key.0, app, key.2, key.3), day) }
 }
 
-// Whether this key's customer still uses its field, through its app or through all of the scope's
-// apps together.
-pub spec fn customer_still_uses(
-  state: State,
-  scope: Scope,
-  key: TallyKey,
-  today: DayNumber,
-) -> Bool {
-  opaque
-  is_still_used(state, key, today) or days_say(customer_days(state, scope, key), :is_in_use, today)
+// Whether this key's customer still uses its field, through its app or through all apps together.
+pub spec fn customer_still_uses(state: State, key: TallyKey, today: DayNumber) -> Bool {
+  is_still_used(state, key, today) or days_say(customer_days(state, key), :is_in_use, today)
 }
 
 // `early` is a key of `State.unmatched`.

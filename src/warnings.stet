@@ -4,7 +4,7 @@ import ./broader
 import ./parents
 import ./retirement { Target }
 import ./state { State }
-import ./usage { Reader, Use }
+import ./usage { Reader, Use, have_same_calls }
 
 // Each list is sorted, and has only apps in the Reader's scope.
 pub data Warnings { apps_using_parents: List<Text>, apps_under_broader_templates: List<Text> }
@@ -27,4 +27,24 @@ pub fn Warnings.of(
 
 pub fn Warnings.is_empty(self) -> Bool {
   @apps_using_parents.is_empty() and @apps_under_broader_templates.is_empty()
+}
+
+// A partner's warnings depend on no other app's calls.
+pub proof fn same_warnings(
+  reader: Reader,
+  a: State,
+  b: State,
+  targets: [Target],
+  uses: [Frozen<Use>],
+  today: DayNumber,
+) {
+  require have_same_calls(a, b, reader.scope), reader.is_for(a), reader.is_for(b)
+  require reader.scope is :only(_)
+  claim if Warnings.of(a, reader, targets, uses, today) returns one
+      and Warnings.of(b, reader, targets, uses, today) returns other {
+    identical(one, other)
+  }
+
+  parents.same_apps(reader, a, b, targets, uses, today)
+  broader.same_apps(a, b, reader.scope, targets, today)
 }

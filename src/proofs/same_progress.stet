@@ -25,6 +25,7 @@ proof fn same_each(
   today: DayNumber,
 ) {
   require have_same_calls(a, b, reader.scope), reader.is_for(a), reader.is_for(b)
+  require reader.scope is :only(_)
   claim if with_each(a, reader, announced, today) returns one
       and with_each(b, reader, announced, today) returns other {
     identical(one, other)
@@ -61,10 +62,16 @@ proof fn same_retirement(
   today: DayNumber,
 ) {
   require have_same_calls(a, b, reader.scope), reader.is_for(a), reader.is_for(b)
+  require reader.scope is :only(_)
   claim if with_retirement(a, reader, name, targets, today) returns one
       and with_retirement(b, reader, name, targets, today) returns other {
     identical(one, other)
   }
 
-  if parts_of(targets) returns parts { usage.same_uses(reader, a, b, parts) }
+  if parts_of(targets) returns parts {
+    usage.same_uses(reader, a, b, parts)
+    if reader.uses_around(a, parts) returns uses {
+      warnings.same_warnings(reader, a, b, targets, uses, today)
+    }
+  }
 }

@@ -1,0 +1,66 @@
+// Why a partner's warning about broader templates depends on no other app's calls.
+part of broader
+
+pub proof fn same_apps(a: State, b: State, scope: Scope, targets: [Target], today: DayNumber) {
+  require have_same_calls(a, b, scope), scope is :only(_)
+  claim if apps_under(a, scope, targets, today) returns one
+      and apps_under(b, scope, targets, today) returns other {
+    identical(one, other)
+  }
+
+  if a.templates.all().values() returns known
+      and b.templates.all().values() returns theirs
+      and cutoffs_for(targets, known, none) returns cutoffs
+      and whole_parts(cutoffs) returns parts
+      and rows.around(a.usage, scope, parts) returns one
+      and rows.around(b.usage, scope, parts) returns other {
+    prove identical(known, theirs)
+    rows.same_rows(one, a.usage, other, b.usage, key => is_around(key, scope, parts))
+    if runs_by_app(one) returns by_app and Matcher.of(known) returns matcher {
+      same_listed(by_app, a.unmatched, b.unmatched, matcher, cutoffs, today)
+    }
+  }
+}
+
+proof fn same_listed(
+  by_app: Map<Text, List<[Row]>>,
+  a: Tallies,
+  b: Tallies,
+  matcher: Matcher,
+  cutoffs: Cutoffs,
+  today: DayNumber,
+) {
+  require every key: TallyKey {
+    if by_app.has(key.0) { a.row(key) == b.row(key) }
+  }
+
+  claim if listed_apps(by_app, a, matcher, cutoffs, today) returns one
+      and listed_apps(by_app, b, matcher, cutoffs, today) returns other {
+    identical(one, other)
+  }
+
+  if listed_apps(by_app, a, matcher, cutoffs, today) returns one
+      and listed_apps(by_app, b, matcher, cutoffs, today) returns other {
+    prove every app, _ in by_app { one.has(app) == other.has(app) } by {
+      if rows.early(a, app) returns ours and rows.early(b, app) returns theirs {
+        rows.same_rows(ours, a, theirs, b, key => key.0 == app)
+      }
+    }
+
+    same_members_sorted(one, other, (x, y) => x < y)
+  }
+}
+
+spec fn is_answer(
+  answer: Bool,
+  app: Text,
+  own: [[Row]],
+  unmatched: Tallies,
+  matcher: Matcher,
+  cutoffs: Cutoffs,
+  today: DayNumber,
+) -> Bool {
+  rows.early(unmatched, app) returns _
+    and is_listed(own, rows.early(unmatched, app), matcher, cutoffs, today) returns _
+    and answer == is_listed(own, rows.early(unmatched, app), matcher, cutoffs, today)
+}
