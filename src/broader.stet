@@ -3,7 +3,7 @@
 part proofs/same_broader
 
 import time { DayNumber }
-import ./days { Day, DaySet }
+import ./days { DaySet }
 import ./fields
 import ./matcher { Matcher }
 import ./outlook { Outlook }
@@ -168,15 +168,19 @@ fn was_in_use(pool: [Counted], positions: [Size], today: DayNumber) -> Bool {
     at => (pool.count(item => item.first <= at), pool.count(item => item.last < at))
   )
   distinct.any(at => {
-    used = days_in(pool.filter(item => item.first <= at <= item.last))
+    used = days_at(pool, at) else return false
 
     // Old data doesn't say which of its calls came before which of its templates.
-    Outlook.at_most(used, if at == 0 { [] } else { used }).is_in_use(today)
+    (if at == 0 { Outlook.at_most(used.list(), []) } else { Outlook.of(used) }).is_in_use(today)
   })
 }
 
-fn days_in(pool: [Counted]) -> List<Day> {
-  var used = copy (pool.first() else return []).days
-  for item in pool { used.add_all(item.days) }
-  used.list()
+fn days_at(pool: [Counted], position: Size) -> DaySet? {
+  var used: DaySet? = none
+  for item in pool {
+    if position < item.first or position > item.last { continue }
+    if edit used is some(set) { set.add_all(item.days) } else { used = copy item.days }
+  }
+
+  used
 }
