@@ -4,7 +4,7 @@
 - **May a partner learn that nobody had called a broader template before a narrower one was added?**
   Only data from an earlier version raises this, since it can't tell that from the partner's own calls.
   We chose no, by rule 5. So a partner may be warned of an app that staff aren't, for up to a year and
-  45 days after the upgrade.
+  45 days after the upgrade. Saying yes would clear those warnings, and let that one fact leak.
 
 ## Rules that must always hold
 1. A customer who is affected through several apps or fields counts once.
@@ -46,6 +46,7 @@
   job.
 - Naming a retired field's parent whole is a warning, and doesn't count as affected. Habits are
   sought in an app's calls that name each parent, and in those that name any of one target's parents.
+- A call with no fields names nothing, so it counts only for its template.
 - A wildcard names its parent whole whatever else the call names, but only as a field's last name:
   `contact.*.id` doesn't. Except in that warning, `*` is an ordinary name.
 - An app is in `apps_under_broader_templates` only if it called the broader template between that
@@ -56,4 +57,5 @@
   renewing the habit. Backdated calls can cancel it, if they show that there was no silence.
 - A target's template has to have been added, but its field needn't have been seen.
 - A replacement can't be retired by the same proposal, or contain the field that it replaces.
-- A proposal whose report needs more than 2 GB can't be saved.
+- A report has 2 GB, whatever the machine has, and a proposal whose report needs more can't be saved.
+  A template of more than 64 segments is refused.

@@ -64,8 +64,9 @@ Before you retire something, also look at what the prediction can't be sure of:
 - `unmatched_calls` belong to no template yet.
 - `earlier_calls_counted_under` names broader templates that had calls before a target's was added.
   Those calls aren't counted for the target.
-- `apps_under_broader_templates` would be affected today by retiring such a template whole, going only
-  by the calls that it had counted by then. Calls that arrive later change nothing, whatever their `at`.
+- `apps_under_broader_templates` would be affected today by retiring such a template whole, going
+  only by the calls that it had counted by then. Calls that arrive later change nothing, whatever
+  their `at`.
 
 Both lists of apps are sorted. An app is listed whether or not it's also affected, and being listed
 changes no count or stage.
@@ -85,8 +86,8 @@ Where it can't tell whether to give a warning, the warning is given:
   them may have. Staff's list leaves out a template that had no calls from any app by then. A
   partner's can't, since that would tell it of other apps' calls, so it may have more apps.
 
-An app is listed if any reading of that data would list it. The doubt ends at most a year and 45 days
-after the last call that was saved in it.
+An app is listed if any reading of that data would list it. Unless later calls carry on a habit that
+it may have begun, the doubt ends within a year and 45 days of its last call.
 
 ## What's proved, and what's only tested
 
@@ -108,22 +109,23 @@ NOTES.md says when they do.
   includes calls that came before their template, unless a broader one matched them at the time.
 - The habits that are found are just those in the days, as src/habits.stet defines them. Each status
   in an impact, the tree or a partner's progress is the one that those days give, counting habits in
-  one customer's use, in an app's and in everyone's.
+  one customer's use of one app or of all its apps, in an app's use, and in everyone's.
 - So nothing is called abandoned until the next use that each of its habits expects has passed. A
   quarterly job, with 40 quiet days before a run, is in use for 134 days after each from its third
   on.
 - A retired field includes what's nested under it at any depth, and nothing that's only spelled like
   it.
 - An impact lists just the apps and customers that are affected, and just the apps that have lapsed.
-  Each is listed once, and `app_count` and `customer_count` are the sizes of their lists.
+  Each is listed once, and `app_count` and `customer_count` are the sizes of their lists. A customer
+  whose own calls show an awaited habit is there, whichever apps made them.
 - Each app, target and node of the tree counts just the distinct customers who still use it. Each
   target and node lists just the apps that do, and each field that has been used has a node.
-- A partner is shown each announced retirement and no other, with just its remaining apps, their
-  distinct customers and each app's stage. It's never told that it's done while one of its apps
-  is affected.
-- A partner's progress is the same, byte for byte, whatever other apps have called and whatever
-  proposals are unannounced. That says nothing of how long it takes, or of a server that's
-  overloaded.
+- A partner is shown each announced retirement and no other, with just its remaining apps, the
+  distinct customers who remain and each app's stage. It's told that it's done just when no app or
+  customer remains, and both of the lists that it's shown are empty. Who is in those is only tested.
+- A partner's progress, with both lists, is the same, byte for byte, whatever is stored for other
+  apps and whatever proposals are unannounced. That says nothing of how long it takes, or of a server
+  that's overloaded.
 
 **Only checked on every change:** an app has at most one partner, and there are at most 5,000 templates.
 
@@ -133,9 +135,14 @@ NOTES.md says when they do.
   calls or a draft.
 - The dates that a report shows, the tree's `calls`, and how many customers are at each stage. These
   are compared with a plain model, whose habits are quarterly or yearly.
-- The numbers for monthly and yearly habits, which the claims take from the same table as the code.
-- `apps_using_parents`, `unmatched_calls`, `earlier_calls_counted_under`, the order of lists, and
-  which replacements are saved or refused.
+- The numbers for monthly and yearly habits, which the claims take from the same table as the code,
+  and that a quarterly habit is awaited for no longer than 45 days.
+- Who is in `apps_using_parents` and `apps_under_broader_templates`, and that a partner's lists have
+  each of its apps that staff's have. That includes recording which calls named a field whole, and
+  which came before a template. Both lists are compared with plain models.
+- That old data opens and gives its warnings. test/old_data is a store that an earlier version wrote.
+- `unmatched_calls`, `earlier_calls_counted_under`, the order of lists, and which replacements are
+  saved or refused.
 - The spelling of paths, templates, fields and dates. The claims call the same functions for these
   as the code does.
 - Who may call each route, and that valid requests are accepted.
@@ -161,6 +168,9 @@ for a day.
 
 The server keeps a tally in memory for each template, field, app and customer, and for good. A path
 that matches no template has tallies of its own, so add templates before sending much traffic.
-With 1.8 million tallies, a full batch took 0.15 s, and a report on all of them took 5 to 13 s, in
-about 1 GB. Eight such reports at once took under 7 GB. test/load.py runs a tenth of that. A report's
-2 GB was enough for 4 million tallies of one template, but not for 8 million.
+With 1.8 million tallies, a full batch took 0.3 s at most, and a report on all of them took 5 to 19 s,
+in about 1.5 GB. Eight such reports at once took under 10 GB. test/load.py runs a tenth of that. A
+report's 2 GB was enough for 4 million tallies of one template, but not for 5 million.
+
+A report also reads the tallies of any template that's broader than a target's. For 200 targets under
+one with 1.8 million, it took 12 to 16 s. test/late_templates.py runs a small case of that.

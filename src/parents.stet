@@ -131,6 +131,7 @@ fn sightings_by_parent(
   by_parent
 }
 
+// The fields whose parts have to be read, to see on which old days they were surely named whole.
 fn parts_with_old_calls(uses: [Frozen<Use>]) -> List<Part> {
   old_uses = uses.filter(use => use.tally.layers.any(layer => layer.is_old()))
   Set.of(old_uses.map(use => Part { template: use.shape, shape: use.shape, field: use.field }))
