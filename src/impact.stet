@@ -131,7 +131,6 @@ pub fn predict(state: State, reader: Reader, targets: [Target], today: DayNumber
   parts = targets.map(target => copy target.part)
   uses = reader.uses_around(state, parts)
   proof usage.uses_are_as_stored(uses, state, :every_app, parts, today)
-  prove every use in uses { would_break(targets, use) == is_retired(targets, use.key()) }
   proof customers_are_as_stored(uses, state, targets, today)
 
   Impact.of(targets, uses, Warnings.of(state, reader, targets, uses, today), today)

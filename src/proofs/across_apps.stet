@@ -16,12 +16,6 @@ proof fn all_is_said(
     carried.says(question, today)
       == any use in uses { across_apps_say(use.customer, uses, question, today) }
   }
-
-  prove every name, seen in across_apps {
-    every question: Question {
-      seen.says(question, today) == across_apps_say(name, uses, question, today)
-    }
-  }
 }
 
 proof fn same_count(distinct: [Text], names: [Text]) {

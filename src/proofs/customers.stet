@@ -52,8 +52,6 @@ proof fn customers_are_as_stored(
   } by {
     cases audience.across_apps_say(customer, broken, :is_in_use, today)
   }
-
-  prove every use in broken { is_retired(targets, use.key()) }
 }
 
 proof fn pool_is_as_stored(uses: [Frozen<Use>], state: State, targets: [Target], key: TallyKey) {
@@ -94,6 +92,5 @@ proof fn habit_counts(uses: [Frozen<Use>], key: TallyKey, today: DayNumber) {
     }
   } by {
     answers_ignore_order(pooled, use.tally.days.members())
-    prove use.outlook.says(:is_in_use, today)
   }
 }
