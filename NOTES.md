@@ -1,10 +1,10 @@
 # Notes
 
 ## Open questions about the spec
-- **May a partner learn that nobody had called a broader template before a narrower one was added?**
-  Only data from an earlier version raises this, since it can't tell that from the partner's own calls.
-  We chose no, by rule 5. So a partner may be warned of an app that staff aren't, for up to a year and
-  45 days after the upgrade. Saying yes would clear those warnings, and let that one fact leak.
+- **Should a cleared app's later call take over a habit that several uncleared apps made?** Say that a
+  customer's yearly job ran through one uncleared app and then another, and a cleared app then called
+  the same field for it. We follow the ticket's rule about the latest day, so that customer isn't
+  outstanding, though it stays in the impact. We read rule 9 as being about one uncleared app.
 
 ## Rules that must always hold
 1. A customer who is affected through several apps or fields counts once.
@@ -14,11 +14,17 @@
 4. An app or a customer that still uses what's being retired is never left out of the prediction.
    That includes a customer whose own calls show an awaited habit, whichever apps made them.
 5. A partner sees only its own progress, and nothing of a proposal that hasn't been announced. Nothing
-   that it sees depends on other apps' calls.
+   that it sees depends on other apps' calls, not even whether anybody had called a broader template.
 6. A call that the service has accepted is never lost, even if its template is added later, and a
    batch that a gateway sends again within a day, under the same idempotency key, isn't counted twice.
 7. A partner is never told that it's done while staff see one of its apps as affected, in
    `apps_using_parents` or in `apps_under_broader_templates`.
+8. An app is never cleared for a target that it didn't sign for, or while it has a call to a target
+   dated on or after `since`, whenever that call arrived.
+9. A sign-off changes no status, stage, warning, `impact` or `is_done`. It hides no customer who still
+   uses a target through an uncleared app.
+10. A partner can't change or learn of another's sign-offs, nor learn that an unannounced retirement
+    exists.
 
 ## Other rules that a user would notice
 - One malformed call refuses its whole batch, and the reply says which it is.
@@ -59,3 +65,11 @@
 - A replacement can't be retired by the same proposal, or contain the field that it replaces.
 - A report has 2 GB, whatever the machine has, and a proposal whose report needs more can't be saved.
   A template of more than 64 segments is refused.
+- A sign-off is for the targets that there were when its request began. An edit that comes while it's
+  being saved counts as coming after it.
+- Staff may sign off an app that has never called and has no partner. An app's slash is sent as `%2F`.
+- A sign-off's body is checked first, so a bad one gets 400 whether or not the retirement exists.
+- Signing and withdrawing ignore `Idempotency-Key`, so a repeat is checked and answered afresh.
+- Staff still see a retirement's readiness while it's unannounced, but can't change its sign-offs.
+- Whether a customer is outstanding through all its apps is asked of each retired field by itself,
+  nested ones included. If several apps share the latest day, one uncleared app is enough.
