@@ -13,6 +13,7 @@ import ./call_routes
 import ./partner_routes
 import ./progress_routes
 import ./retirement_routes
+import ./sign_off_routes
 import ./state { database }
 import ./template_routes
 import ./usage_routes
@@ -22,6 +23,7 @@ fn add_routes(edit router: http.Router<Text>) {
   call_routes.add_routes(edit router)
   usage_routes.add_routes(edit router)
   retirement_routes.add_routes(edit router)
+  sign_off_routes.add_routes(edit router)
   partner_routes.add_routes(edit router)
   progress_routes.add_routes(edit router)
   router.health("/healthz", () => true)

@@ -616,6 +616,77 @@ test "old data warns of a job that a broader template counted, across a restart"
   })
 }
 
+const invoices = `/invoices/{id}`
+
+// Sets the targets of the retirement r to these fields of an invoice.
+fn set_targets(fields: [Str], announced: Bool = true) -> Reply {
+  targets =
+    fields.map(field => json.object().put("template", invoices).put("field", field).finish())
+  propose("r", targets.join(","), announced)
+}
+
+// The retirement r is of an invoice's contact. The scene is given acme, whose one app is billy.
+fn with_acme(scene: fn(TestClient)) {
+  with_server(() => {
+    _ = (add_template(invoices), set_targets(["contact"]), set_apps("acme", ["billy"]))
+    scene(issue_key("acme"))
+  })
+}
+
+fn call_invoice(days: Int, app: Str, customer: Str, fields: Str) {
+  expect post_calls([call_ago(days, app, customer, "/invoices/1", fields)]).status() == 200
+}
+
+fn make_usual_calls() {
+  _ = post_calls(
+    List.filled_by(30, at => call_ago(61 + at, "billy", "ann", "/invoices/1", "contact.fax"))
+  )
+}
+
+fn date_ago(days: Int) -> Text { "{time.date(Clock.now() - day * days)}" }
+
+fn since(days: Int) -> Text { json.object().put("since", date_ago(days)).finish() }
+
+fn sign(client: TestClient, app: Str, days: Int) -> Reply {
+  client.put("/retirements/r/sign-offs/{app}", since(days))
+}
+
+fn unsign(client: TestClient, app: Str) -> Reply { client.delete("/retirements/r/sign-offs/{app}") }
+
+// A sign-off's row, as JSON. Its dates are given as days ago.
+fn row(app: Str, days: Int, state: Str, last_used: Int?) -> Text {
+  last = if last_used is some(ago) { "\"{date_ago(ago)}\"" } else { "null" }
+  "\{\"app\":\"{app}\",\"since\":\"{date_ago(days)}\",\"state\":\"{state}\",\"last_used\":{last}}"
+}
+
+test "staff sign off any app, and withdraw that" {
+  with_acme(_ => {
+    make_usual_calls()
+    first = sign(staff(), "billy", 61)
+    expect first.status() == 201 and first.body == row("billy", 61, "broken", 61)
+    expect sign(staff(), "unseen", 60).body == row("unseen", 60, "holds", none)
+    kill()
+    start([])
+    second = sign(staff(), "billy", 60)
+    expect second.status() == 200 and second.body == row("billy", 60, "holds", 61)
+    expect unsign(staff(), "billy").status() == 204 and unsign(staff(), "billy").status() == 404
+
+    expect staff().delete("/retirements/r").status() == 204
+    _ = set_targets(["contact"])
+    expect unsign(staff(), "unseen").status() == 404
+  })
+}
+
+test "an app can be signed off whatever its name has in it, if that could be an app's" {
+  app = each("shop/eu", "/", "a b?%2F#", "é".repeat(100))
+  with_acme(_ => {
+    call_invoice(3, app, "ann", "contact")
+    expect sign(staff(), app.percent_encode(), 30).body == row(app, 30, "broken", 3)
+    expect unsign(staff(), app.percent_encode()).status() == 204
+    for bad in ["", "a".repeat(201)] { expect sign(staff(), bad, 30).status() == 404 }
+  })
+}
+
 fn with_retirement(scene: fn()) {
   with_server(() => {
     add_invoices_and_contacts()

@@ -153,6 +153,7 @@ fn withdraw(caller: Staff<Text>, request: Request, name: Name) -> Response {
   database.write(request, caller, (state, _) => {
     if not state.retirements.has(name) { fail error.not_found() }
     state.retirements.remove(name)
+    _ = state.sign_offs.remove_range(:under(name))
     http.empty(204)
   })
 }

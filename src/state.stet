@@ -6,6 +6,7 @@ import server/store
 import ./days { Day, DaySet }
 import ./matcher { Matcher }
 import ./retirement { Retirement }
+import ./sign_off { SignOff }
 import ./templates { Template }
 
 // What identifies an app, a customer, a partner or a retirement. A customer has the same one in
@@ -129,6 +130,7 @@ pub type State {
   pub usage: Tallies = store.Table(),  // by template's shape, app, customer and field
   pub unmatched: Tallies = store.Table(),  // by app, path, customer and field
   pub retirements: store.Table<Text, Retirement> = store.Table(),  // by name
+  pub sign_offs: store.Table<(Text, Text), SignOff> = store.Table(),  // by retirement and app
   // by name
   pub partners: store.Table<Text, Partner, store.InMemory, PartnerIndexes> = store.Table(),
 }
@@ -178,8 +180,16 @@ pub State is saved_state.Stored {
 
   fn rules(before: State, after: State, edit tx: Tx) {
     // A new table won't compile until it's listed here. Give it a rule, or write `name: _`.
-    State { templates, counted_under: _, eras: _, usage, unmatched, retirements: _, partners: _ } =
-      after
+    State {
+      templates,
+      counted_under: _,
+      eras: _,
+      usage,
+      unmatched,
+      retirements,
+      sign_offs,
+      partners: _,
+    } = after
 
     // Usage and retirements refer to templates.
     templates_stay = templates.all_old_rows(before.templates, _ => false)
@@ -190,6 +200,18 @@ pub State is saved_state.Stored {
       and unmatched.all_changes(before.unmatched, (_, was, now) => has_grown(was, now))
     kept_none_lost = tx.keeps_rule("a recorded call is never lost", none_lost)
     proved require kept_none_lost
+
+    // Otherwise a later retirement of the same name would start with apps already cleared.
+    none_orphaned = sign_offs.all_changes(
+      before.sign_offs,
+      (key, _, now) => now is none or retirements.has(key.0),
+    )
+      and retirements.all_changes(before.retirements, (name, _, now) => {
+        now is not none or sign_offs.count_under(name) == 0
+      })
+
+    kept_none_orphaned = tx.keeps_rule("a sign-off never outlasts its retirement", none_orphaned)
+    proved require kept_none_orphaned
 
     // Every call is compared with every template.
     tx.guard_rule(

@@ -1,13 +1,15 @@
 // These tests break each rule in `State.rules` on purpose. The routes never do, so nothing else
 // would notice if a rule were weakened or removed.
 
-// Returns whether the rules allow this edit, starting from a State that has the template /0, and
-// two calls in each table of tallies.
+// Returns whether the rules allow this edit, starting from a State that has the template /0, two
+// calls in each table of tallies, and the retirement r, for which the app billy is signed off.
 fn is_allowed(make_edit: fn(edit State)) -> Bool {
   var before = State {}
   add_template(edit before, 0)
   before.usage.insert(tally_key, tally(2))
   before.unmatched.insert(tally_key, tally(2))
+  before.retirements.insert("r", Retirement { targets: [], is_announced: true })
+  sign(edit before, "r", "billy")
   var after = copy before, tx = saved_state.fake_tx("sam", Moment.epoch())
   make_edit(edit after)
   saved_state.run_rules(before, after, edit tx)
@@ -58,4 +60,14 @@ fn days_on(used: [Int]) -> DaySet {
   var set = DaySet.of(used[0])
   for day in used { set.add_all(DaySet.of(day)) }
   set
+}
+
+fn sign(edit state: State, name: Str, app: Str) {
+  state.sign_offs.put((name, app), SignOff { since: 20_000, parts: [] })
+}
+
+test "a sign-off never outlasts its retirement" {
+  expect is_allowed(state => sign(edit state, "r", "other"))
+  expect not is_allowed(state => sign(edit state, "missing", "other"))
+  expect not is_allowed(state => state.retirements.remove("r"))
 }
