@@ -6,7 +6,7 @@ import server/auth
 import server/config
 import server/http { SignedIn }
 import server/verbs { NoDatabase }
-import ./state { database }
+import ./state { database, State }
 
 const partner_role = 0
 const gateway_role = 1
@@ -70,4 +70,26 @@ pub SignedInPartner is verbs.Caller<Text> {
       name: by.id.strip_prefix(partner_prefix) else panic("sign_in adds the prefix"),
     }
   }
+}
+
+// Staff or a partner. `may_sign_for` says for which apps.
+pub check Signer { pub readonly caller: SignedIn<Text> }
+
+pub Signer is verbs.Caller<Text> {
+  checks = ["staff or partner"]
+  fn admit(take by: SignedIn<Text>, _given: (), edit _tx: NoDatabase) -> Signer {
+    if by.role != staff_role and by.role != partner_role { fail error.forbidden() }
+    Signer { caller: by }
+  }
+}
+
+// Whether the caller with this id and role may change the app's sign-offs.
+pub fn may_sign_for(state: State, id: Str, role: Int, app: Str) -> Bool {
+  name = partner_name(id, role) else return role == staff_role
+  state.partners.get(name) is some(partner) and partner.apps.has(app)
+}
+
+// The name of the partner who has this id and role, if it's a partner's.
+pub fn partner_name(id: Str, role: Int) -> Str? {
+  if role == partner_role { id.strip_prefix(partner_prefix) } else { none }
 }

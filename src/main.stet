@@ -39,8 +39,8 @@ fn main() {
     calls_per_tenant: access.open_requests,
   }
 
-  // A gateway may send any number of batches in a day, each under its own key. Only it and staff
-  // can write.
+  // A gateway may send any number of batches in a day, each under its own key. No keys are kept for
+  // partners, since their writes ignore them.
   store_options = saved_state.Options { max_idempotency_keys_per_caller: system.no_limit }
 
   // Check the settings first, since opening the data may upgrade it, and that can't be undone.

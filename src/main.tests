@@ -687,6 +687,70 @@ test "an app can be signed off whatever its name has in it, if that could be an 
   })
 }
 
+test "a partner can't reach a draft or another's app, or tell them from what's missing" {
+  with_acme(acme => {
+    _ = (propose("draft", `{"template":"/invoices/{id}"}`), set_apps("other", ["rival"]))
+    other = issue_key("other")
+    expect sign(other, "rival", 30).status() == 201
+    missing = acme.put("/retirements/missing/sign-offs/billy", since(10))
+    expect missing.status() == 404
+    for (client, path) in [
+      (acme, "missing/sign-offs/billy"),
+      (acme, "draft/sign-offs/billy"),
+      (acme, "r/sign-offs/rival"),
+      (acme, "r/sign-offs/nobodys"),
+      (staff(), "draft/sign-offs/billy"),
+    ] {
+      url = "/retirements/{path}"
+      for reply in [client.put(url, since(10)), client.delete(url)] {
+        expect reply.status() == 404 and reply.body == missing.body
+      }
+    }
+
+    for reply in [sign(gateway(), "rival", 10), unsign(gateway(), "rival")] {
+      expect reply.status() == 403
+    }
+
+    url = "/retirements/r"
+    for reply in [
+      acme.get(url),
+      acme.put(url, staff().get(url).json_at("proposal")),
+      acme.delete(url),
+    ] {
+      expect reply.status() == 403
+    }
+
+    _ = issue_key("other")
+    expect sign(other, "rival", 10).status() == 401 and unsign(other, "rival").status() == 401
+    expect unsign(staff(), "rival").status() == 204 and unsign(staff(), "nobodys").status() == 404
+  })
+}
+
+test "a repeat under an idempotency key is checked and answered afresh" {
+  with_acme(acme => {
+    (signing, withdrawing) =
+      (acme.with_header("idempotency-key", "a"), acme.with_header("idempotency-key", "b"))
+    expect sign(signing, "billy", 30).body == row("billy", 30, "holds", none)
+    call_invoice(0, "billy", "ann", "contact")
+    expect sign(signing, "billy", 30).body == row("billy", 30, "broken", 0)
+    expect unsign(withdrawing, "billy").status() == 204
+
+    _ = (sign(acme, "billy", 30), set_apps("acme", []))
+    expect sign(signing, "billy", 30).status() == 404
+    expect unsign(withdrawing, "billy").status() == 404
+  })
+}
+
+test "when staff and a partner sign at once, only one of them is first" {
+  with_acme(acme => {
+    statuses = simulate(only: [], () => {
+      tasks.map_index(2, at => sign(if at == 0 { acme } else { staff() }, "billy", 30).status())
+    })
+
+    expect statuses.sorted() == [200, 201]
+  })
+}
+
 fn with_retirement(scene: fn()) {
   with_server(() => {
     add_invoices_and_contacts()
@@ -702,6 +766,7 @@ fn set_up_partner(name: Str) -> Customer {
   _ = set_apps(name, ["{name}-app"])
   partner = issue_key(name)
   _ = post_calls([call("{name}-app", "{name}-customer", "/invoices/1", "contact.name")])
+  _ = partner.put("/retirements/contacts/sign-offs/{name}-app", since(30))
   _ = add_template("/{name}-export")
   _ = propose("{name}-draft", retire_contact)
   _ = propose("{name}-withdrawn", retire_contact)
@@ -709,7 +774,10 @@ fn set_up_partner(name: Str) -> Customer {
   Customer {
     people: [partner],
     staff: [staff(), gateway()],
-    staff_only: ["/calls", "/templates", "/usage", "/unmatched", "/retirements/*", "/partners/*"],
+    staff_only: [
+      "/calls", "/templates", "/usage", "/unmatched", "/retirements", "/retirements/:name",
+      "/partners/*",
+    ],
   }
 }
 
@@ -739,7 +807,7 @@ test "a partner can't tell what another's apps have called" {
 
     _ = add_template("/late")
     _ = propose("late", `{"template":"/late"}`, announced: true)
-    try_to_remove([acme, anonymous()], "late")
+    try_to_change([acme, anonymous()], "late")
   })
 }
 
@@ -753,13 +821,17 @@ test "a partner can't tell that a proposal has been drafted" {
       propose("a-draft", `{"template":"/invoices/{id}"}`)
     })
 
-    try_to_remove([acme, anonymous()], "a-draft")
+    try_to_change([acme, anonymous()], "a-draft")
   })
 }
 
 // two_worlds can't make up these requests, but it compares their replies.
-fn try_to_remove(outsiders: [TestClient], retirement: Str) {
+fn try_to_change(outsiders: [TestClient], retirement: Str) {
   for outsider in outsiders {
     _ = (outsider.delete("/retirements/{retirement}"), outsider.delete("/partners/rival"))
+    for app in ["app", "ap"] {
+      url = "/retirements/{retirement}/sign-offs/{app}"
+      _ = (outsider.delete(url), outsider.put(url, since(30)))
+    }
   }
 }

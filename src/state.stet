@@ -3,6 +3,7 @@
 import error
 import server/saved_state { Tx }
 import server/store
+import ./access
 import ./days { Day, DaySet }
 import ./matcher { Matcher }
 import ./retirement { Retirement }
@@ -170,26 +171,23 @@ pub fn State.find_template(self, text: Str) -> Template? {
   @templates.get((try Template.parse(text)).shape())
 }
 
+pub fn State.is_announced(self, name: Str) -> Bool {
+  @retirements.read(name, stored => stored.is_announced) == true
+}
+
 pub const database = saved_state.Database<State>.new()
 
 pub State is saved_state.Stored {
-  // Only partners have stored keys, and they only read.
+  // Only partners have stored keys, and one may be revoked while its request is running.
   fn check_caller(self, user: saved_state.AppUser, _now: Moment) {
-    if user.key_hash is not none { fail error.forbidden() }
+    hash = user.key_hash else return
+    if @partners.find(it => it.key_hash, hash) is none { fail error.new(401, code: "key_revoked") }
   }
 
   fn rules(before: State, after: State, edit tx: Tx) {
     // A new table won't compile until it's listed here. Give it a rule, or write `name: _`.
-    State {
-      templates,
-      counted_under: _,
-      eras: _,
-      usage,
-      unmatched,
-      retirements,
-      sign_offs,
-      partners: _,
-    } = after
+    State { templates, counted_under, eras, usage, unmatched, retirements, sign_offs, partners } =
+      after
 
     // Usage and retirements refer to templates.
     templates_stay = templates.all_old_rows(before.templates, _ => false)
@@ -212,6 +210,23 @@ pub State is saved_state.Stored {
 
     kept_none_orphaned = tx.keeps_rule("a sign-off never outlasts its retirement", none_orphaned)
     proved require kept_none_orphaned
+
+    if access.partner_name(tx.user_id, tx.role) is not none {
+      only_its_own = sign_offs.all_changes(before.sign_offs, (key, _, _) => {
+        before.is_announced(key.0) and access.may_sign_for(before, tx.user_id, tx.role, key.1)
+      })
+
+      tx.guard_rule("a partner signs only for its own apps, and what's announced", only_its_own)
+
+      nothing_else = templates.all_changes(before.templates, (_, _, _) => false)
+        and counted_under.all_changes(before.counted_under, (_, _, _) => false)
+        and eras.all_changes(before.eras, (_, _, _) => false)
+        and usage.all_changes(before.usage, (_, _, _) => false)
+        and unmatched.all_changes(before.unmatched, (_, _, _) => false)
+        and retirements.all_changes(before.retirements, (_, _, _) => false)
+        and partners.all_changes(before.partners, (_, _, _) => false)
+      tx.guard_rule("a partner changes nothing but sign-offs", nothing_else)
+    }
 
     // Every call is compared with every template.
     tx.guard_rule(

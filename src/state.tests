@@ -2,15 +2,22 @@
 // would notice if a rule were weakened or removed.
 
 // Returns whether the rules allow this edit, starting from a State that has the template /0, two
-// calls in each table of tallies, and the retirement r, for which the app billy is signed off.
-fn is_allowed(make_edit: fn(edit State)) -> Bool {
+// calls in each table of tallies, the retirements r and draft, and the partner acme. Its app billy
+// and the app rival are signed off for r.
+fn is_allowed(make_edit: fn(edit State)) -> Bool { may_edit("sam", access.staff_role, make_edit) }
+
+fn may_acme(make_edit: fn(edit State)) -> Bool { may_edit("partner:acme", 0, make_edit) }
+
+fn may_edit(id: Str, role: Int, make_edit: fn(edit State)) -> Bool {
   var before = State {}
   add_template(edit before, 0)
   before.usage.insert(tally_key, tally(2))
   before.unmatched.insert(tally_key, tally(2))
   before.retirements.insert("r", Retirement { targets: [], is_announced: true })
-  sign(edit before, "r", "billy")
-  var after = copy before, tx = saved_state.fake_tx("sam", Moment.epoch())
+  before.retirements.insert("draft", Retirement { targets: [], is_announced: false })
+  before.partners.insert("acme", Partner { apps: ["billy"], key_hash: none })
+  for app in ["billy", "rival"] { sign(edit before, "r", app) }
+  var after = copy before, tx = saved_state.fake_tx(id, Moment.epoch(), role)
   make_edit(edit after)
   saved_state.run_rules(before, after, edit tx)
   tx.broken_rule is none
@@ -70,4 +77,21 @@ test "a sign-off never outlasts its retirement" {
   expect is_allowed(state => sign(edit state, "r", "other"))
   expect not is_allowed(state => sign(edit state, "missing", "other"))
   expect not is_allowed(state => state.retirements.remove("r"))
+}
+
+test "a partner signs only for its own apps, and what's announced" {
+  expect may_acme(state => state.sign_offs.remove(("r", "billy")))
+  expect not may_acme(state => state.sign_offs.remove(("r", "rival")))
+  expect not may_acme(state => sign(edit state, "r", "other"))
+  expect not may_acme(state => sign(edit state, "draft", "billy"))
+}
+
+test "a partner changes nothing but sign-offs" {
+  expect not may_acme(state => add_template(edit state, 1))
+  expect not may_acme(state => state.counted_under.put("/0", []))
+  expect not may_acme(state => state.eras.put("/0", 2))
+  expect not may_acme(state => state.usage.put(tally_key, tally(3)))
+  expect not may_acme(state => state.unmatched.put(tally_key, tally(3)))
+  expect not may_acme(state => state.retirements.remove("draft"))
+  expect not may_acme(state => state.partners.remove("acme"))
 }
