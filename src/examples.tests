@@ -3,6 +3,8 @@ import time
 import server/store
 import ./calls { Call }
 import ./days { Day }
+import ./impact { Impact }
+import ./readiness
 import ./retirement { Part, Target }
 import ./state { State, Tallies, Tally }
 import ./templates { Template }
@@ -57,6 +59,11 @@ fn as_old_tallies(tallies: Tallies) -> Tallies {
   }
 
   upgraded
+}
+
+// The impact that staff's report would have.
+pub fn predict(state: State, targets: [Target], today: time.DayNumber) -> Impact {
+  readiness.with_impact(state, Reader(state, :every_app), "r", targets, today).0
 }
 
 // The uses of /old in these calls.

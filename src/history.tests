@@ -1,12 +1,10 @@
 // A plain model of the warning about broader templates. It keeps a copy of the whole State from
 // just before each template is added, and asks each copy who would be affected.
 import ./examples
-import ./impact
 import ./model { Field, Quarter, Who }
 import ./retirement { Part, Target }
 import ./state { State }
 import ./templates { Template }
-import ./usage { Reader }
 
 // Each takes paths from all of those below it.
 pub table Pattern | text: Str {
@@ -71,8 +69,7 @@ pub fn History.is_under_broader(self, app: Who, retired: [Pattern], today: Int) 
     Pattern.all[Int(pattern) + 1..].any(broader => {
       target = Target { part: whole(broader), replacement: none }
       earlier.usage.count_under((target.part.shape, app.name)) > 0
-        and impact.predict(earlier, Reader(earlier, :every_app), [target], today).apps
-          .any(row => row.app == app.name)
+        and examples.predict(earlier, [target], today).apps.any(row => row.app == app.name)
     })
   })
 }

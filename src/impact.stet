@@ -97,14 +97,18 @@ pub spec fn is_retired(targets: [Target], key: TallyKey) -> Bool {
   }
 }
 
-pub fn predict(state: State, reader: Reader, targets: [Target], today: DayNumber) -> Impact {
+pub fn predict(
+  state: State,
+  reader: Reader,
+  targets: [Target],
+  uses: [Frozen<Use>],
+  today: DayNumber,
+) -> Impact {
   proved require reader.is_for(state) and reader.scope is :every_app
 
   // The impact is that of all the stored uses.
-  claim any uses: List<Frozen<Use>> {
-    are_uses(uses, state, :every_app, targets.map(target => target.part))
-      and result.is_right_for(targets, uses, today)
-  }
+  proved require are_uses(uses, state, :every_app, targets.map(target => target.part))
+  claim result.is_right_for(targets, uses, today)
 
   // Going by what's stored, nobody who would break is left out, and no customer is listed in vain.
   claim every key: TallyKey {
@@ -128,9 +132,7 @@ pub fn predict(state: State, reader: Reader, targets: [Target], today: DayNumber
   claim result.customers.all_distinct(name => name)
     and result.customer_count == result.customers.size
 
-  parts = targets.map(target => copy target.part)
-  uses = reader.uses_around(state, parts)
-  proof usage.uses_are_as_stored(uses, state, :every_app, parts, today)
+  proof usage.uses_are_as_stored(uses, state, :every_app, targets.map(target => target.part), today)
   proof customers_are_as_stored(uses, state, targets, today)
 
   Impact.of(targets, uses, Warnings.of(state, reader, targets, uses, today), today)

@@ -5,7 +5,7 @@ import ./model { Field, NamingRun, Route, Run, Who }
 fn impact_of(retired: [Str], lines: [Str]) -> Impact { impact_in(state_with(lines), retired) }
 
 fn impact_in(state: State, retired: [Str]) -> Impact {
-  predict(state, Reader(state, :every_app), retired.map(part => target(part)), day("2026-06-01"))
+  examples.predict(state, retired.map(part => target(part)), day("2026-06-01"))
 }
 
 test "a customer who is affected through several apps and fields counts once" {
@@ -108,7 +108,7 @@ test "an impact agrees with a plain model" (
   today = model.day_after(days_on)
   targets =
     retired.map(((route, field)) => Target { part: model.part(route, field), replacement: none })
-  impact = predict(state, Reader(state, :every_app), targets, today)
+  impact = examples.predict(state, targets, today)
 
   customers = Who.all.filter(customer => model.is_customer_affected(made, customer, retired, today))
   apps = Who.all.filter(app => model.is_app_affected(made, app, retired, today))
@@ -144,6 +144,6 @@ test "the warning about parents agrees with a plain model" (
     retired.any(((route, field)) => model.uses_parent(early + late, app, route, field, today))
   })
 
-  expect predict(state, Reader(state, :every_app), targets, today).warnings.value.apps_using_parents
+  expect examples.predict(state, targets, today).warnings.value.apps_using_parents
     == apps.map(app => Text(app.name))
 }

@@ -751,6 +751,118 @@ test "when staff and a partner sign at once, only one of them is first" {
   })
 }
 
+// A readiness as JSON, from what staff would be shown of it. A partner isn't shown the names.
+fn readiness(rows: [Text], apps: [Text], customers: [Text], has_names: Bool = true) -> Text {
+  is_ready = apps.is_empty() and customers.is_empty()
+  names = if has_names { ",\"outstanding_customers\":{json.encode(customers)}" } else { "" }
+  "\{\"sign_offs\":[{rows.join(",")}],\"outstanding_apps\":{json.encode(apps)},"
+    + "\"outstanding_customer_count\":{customers.size},\"is_ready\":{is_ready}{names}}"
+}
+
+fn staff_see(name: Str) -> Text { staff().get("/retirements/r").json_at(name) }
+
+test "a sign-off that holds leaves nobody outstanding, and changes no impact" {
+  with_acme(acme => {
+    make_usual_calls()
+    expect staff_see("readiness") == readiness([], ["billy"], ["ann"])
+    impact = staff_see("impact")
+    expect staff_see("impact.apps.0.app") == `"billy"`
+      and staff_see("impact.customers") == `["ann"]`
+
+    (reply, holds) = (sign(acme, "billy", 60), row("billy", 60, "holds", 61))
+    expect reply.status() == 201 and reply.body == holds
+    for _ in 0..2 {
+      expect staff_see("readiness") == readiness([holds], [], [])
+      expect staff_see("impact") == impact
+      kill()
+      start([])
+    }
+
+    expect unsign(acme, "billy").status() == 204
+    expect staff_see("readiness") == readiness([], ["billy"], ["ann"])
+    expect unsign(acme, "billy").status() == 404
+  })
+}
+
+test "each sign-off replaces the last, unless it's refused" {
+  with_acme(acme => {
+    make_usual_calls()
+    for (days, status, state) in [
+      (61, 201, "broken"),
+      (7, 200, "holds"),
+      (6, 200, "waiting"),
+      (-1, 200, "waiting"),
+    ] {
+      (reply, expected) = (sign(acme, "billy", days), row("billy", days, state, 61))
+      expect reply.status() == status and reply.body == expected
+      (apps, customers): (List<Text>, List<Text>) = if state == "holds" {
+        ([], [])
+      } else {
+        (["billy"], ["ann"])
+      }
+
+      expect staff_see("readiness") == readiness([expected], apps, customers)
+    }
+
+    for body in [since(-2), `{"since":"1999-12-31"}`, `{"since":"2026-02-30"}`, `{}`] {
+      expect acme.put("/retirements/r/sign-offs/billy", body).status() == 400
+    }
+
+    expect staff_see("readiness.sign_offs.0") == row("billy", -1, "waiting", 61)
+    wait(day * 7)
+    expect staff_see("readiness.sign_offs.0.state") == `"waiting"`
+    wait(day)
+    expect staff_see("readiness.sign_offs.0.state") == `"holds"`
+  })
+}
+
+test "a call that arrives later breaks a sign-off, if it's to a target and isn't too old" {
+  with_acme(acme => {
+    make_usual_calls()
+    _ = sign(acme, "billy", 60)
+    for (days, field) in [(0, "contacts"), (61, "contact.address.city")] {
+      call_invoice(days, "billy", "bob", field)
+      expect staff_see("readiness") == readiness([row("billy", 60, "holds", 61)], [], [])
+    }
+
+    call_invoice(60, "billy", "bob", "contact.address.city")
+    expect staff_see("readiness")
+      == readiness([row("billy", 60, "broken", 60)], ["billy"], ["ann", "bob"])
+  })
+}
+
+test "a call that came before its template breaks a sign-off too" {
+  with_acme(acme => {
+    _ = post_calls([call_ago(5, "billy", "ann", "/late")])
+    _ = (add_template("/late"), propose("r", `{"template":"/late"}`, announced: true))
+    broken = row("billy", 30, "broken", 5)
+    expect sign(acme, "billy", 30).body == broken
+    expect staff_see("readiness") == readiness([broken], ["billy"], ["ann"])
+  })
+}
+
+test "a sign-off outlasts edits of its retirement, but clears no new target" {
+  with_acme(acme => {
+    make_usual_calls()
+    _ = sign(acme, "billy", 60)
+    ready = readiness([row("billy", 60, "holds", 61)], [], [])
+    outdated = readiness([row("billy", 60, "outdated", 61)], ["billy"], ["ann"])
+    expect set_targets(["contact.fax"]).json_at("readiness") == ready
+    expect set_targets(["contact", "total"]).json_at("readiness") == outdated
+    expect set_targets([""]).json_at("readiness") == outdated
+    _ = add_template(`/contacts/{id}`)
+    for announced in [true, false, true] {
+      expect propose("r", retire_contact, announced).json_at("readiness") == ready
+    }
+
+    expect propose("r2", retire_contact).json_at("readiness.sign_offs") == "[]"
+    _ = staff().delete("/retirements/r2")
+    expect staff_see("readiness") == ready
+    _ = staff().delete("/retirements/r")
+    expect set_targets(["contact"]).json_at("readiness") == readiness([], ["billy"], ["ann"])
+  })
+}
+
 fn with_retirement(scene: fn()) {
   with_server(() => {
     add_invoices_and_contacts()

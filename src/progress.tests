@@ -125,7 +125,7 @@ test "a partner is done just when staff see its app neither affected nor naming 
   model.add_naming_runs(edit state, runs)
   today = model.day_after(days_on)
   targets: List<Target> = [Target { part: model.part(:bill, field), replacement: none }]
-  staff_see = impact.predict(state, Reader(state, :every_app), targets, today)
+  staff_see = examples.predict(state, targets, today)
   for app in Who.all {
     progress = progress_of(app, state, targets, today)
     is_affected = staff_see.apps.any(row => row.app == app.name)
@@ -146,7 +146,7 @@ test "the warning about broader templates agrees with a plain model" (
   played = history.play(early, phases)
   (targets, today) = (played.targets(retired), model.day_after(days_on))
   warned = Who.all.filter(app => played.is_under_broader(app, retired, today))
-  staff_see = impact.predict(played.state, Reader(played.state, :every_app), targets, today)
+  staff_see = examples.predict(played.state, targets, today)
   expect staff_see.warnings.value.apps_under_broader_templates == warned.map(app => Text(app.name))
   for app in Who.all {
     progress = progress_of(app, played.state, targets, today)
@@ -169,7 +169,7 @@ test "old data misses no app under a broader template" (
   played.state = as_old_data(played.state)
   played.add(new_phase)
   (targets, today) = (played.targets(retired), model.day_after(days_on))
-  staff_see = impact.predict(played.state, Reader(played.state, :every_app), targets, today)
+  staff_see = examples.predict(played.state, targets, today)
   for app in Who.all {
     is_listed = staff_see.warnings.value.apps_under_broader_templates.has(app.name)
     if played.is_under_broader(app, retired, today) { expect is_listed }
@@ -192,7 +192,7 @@ fn old_reports(first: [Str], second: [Str]) -> State {
 // Whether the app "one" is listed for staff, and whether it is for its partner.
 fn is_under_reports(state: State) -> (Bool, Bool) {
   (targets, today) = (List.filled(1, target("/reports/vat")), day("2026-06-01"))
-  staff_see = impact.predict(state, Reader(state, :every_app), targets, today)
+  staff_see = examples.predict(state, targets, today)
   (
     staff_see.warnings.value.apps_under_broader_templates.has("one"),
     progress_of(:one, state, targets, today).warnings.value.apps_under_broader_templates.has("one"),

@@ -8,6 +8,7 @@ import server/verbs { Verbs }
 import ./days
 import ./fields
 import ./impact { Impact }
+import ./readiness { StaffReadiness }
 import ./reports
 import ./retirement { Part, Retirement, Target }
 import ./state { database, Name, State }
@@ -34,6 +35,7 @@ data Report is Json {
   name: Text,
   proposal: Proposal,
   impact: Impact,
+  readiness: StaffReadiness,
   unmatched_calls: Int,
   earlier_calls_counted_under: List<Text>,
 }
@@ -113,11 +115,13 @@ fn show(_: Staff<Text>, request: Request, name: Name) -> Response {
 
 fn report(state: State, name: Str, proposed: Retirement, today: DayNumber) -> Report {
   reader = Reader(state, :every_app)
+  (predicted, left) = readiness.with_impact(state, reader, name, proposed.targets, today)
   broader = proposed.targets.flat_map(target => state.counted_under.get(target.part.shape) else [])
   Report {
     name,
     proposal: as_sent(proposed),
-    impact: impact.predict(state, reader, proposed.targets, today),
+    impact: predicted,
+    readiness: left,
     unmatched_calls: reader.unmatched.values().sum(),
     earlier_calls_counted_under: Set.of(broader).keys(),
   }

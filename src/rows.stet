@@ -33,7 +33,7 @@ pub fn Scope.walks(self) -> List<Text?> {
 
 pub spec fn reaches(walk: Text?, app: Text) -> Bool { walk is none or walk == app }
 
-fn in_order_once(names: [Text]) -> List<Text> {
+pub fn in_order_once(names: [Text]) -> List<Text> {
   claim every name: Text { result.has(name) == names.has(name) }
   claim every j in 0..result.size {
     every i in 0..j { result[i] < result[j] }
