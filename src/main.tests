@@ -761,25 +761,37 @@ fn readiness(rows: [Text], apps: [Text], customers: [Text], has_names: Bool = tr
 
 fn staff_see(name: Str) -> Text { staff().get("/retirements/r").json_at(name) }
 
+// What a partner is told of its first retirement, as JSON.
+fn told(partner: TestClient, name: Str) -> Text {
+  partner.get("/progress").json_at("retirements.0.{name}")
+}
+
+// Staff and the partner are shown this same readiness.
+fn expect_both(partner: TestClient, rows: [Text], apps: [Text], customers: [Text]) {
+  expect staff_see("readiness") == readiness(rows, apps, customers)
+  expect told(partner, "readiness") == readiness(rows, apps, customers, has_names: false)
+}
+
 test "a sign-off that holds leaves nobody outstanding, and changes no impact" {
   with_acme(acme => {
     make_usual_calls()
-    expect staff_see("readiness") == readiness([], ["billy"], ["ann"])
-    impact = staff_see("impact")
+    expect_both(acme, [], ["billy"], ["ann"])
+    (impact, stages) = (staff_see("impact"), told(acme, "targets"))
     expect staff_see("impact.apps.0.app") == `"billy"`
       and staff_see("impact.customers") == `["ann"]`
 
     (reply, holds) = (sign(acme, "billy", 60), row("billy", 60, "holds", 61))
     expect reply.status() == 201 and reply.body == holds
     for _ in 0..2 {
-      expect staff_see("readiness") == readiness([holds], [], [])
+      expect_both(acme, [holds], [], [])
       expect staff_see("impact") == impact
+      expect told(acme, "targets") == stages and told(acme, "is_done") == "false"
       kill()
       start([])
     }
 
     expect unsign(acme, "billy").status() == 204
-    expect staff_see("readiness") == readiness([], ["billy"], ["ann"])
+    expect_both(acme, [], ["billy"], ["ann"])
     expect unsign(acme, "billy").status() == 404
   })
 }
@@ -801,7 +813,7 @@ test "each sign-off replaces the last, unless it's refused" {
         (["billy"], ["ann"])
       }
 
-      expect staff_see("readiness") == readiness([expected], apps, customers)
+      expect_both(acme, [expected], apps, customers)
     }
 
     for body in [since(-2), `{"since":"1999-12-31"}`, `{"since":"2026-02-30"}`, `{}`] {
@@ -837,7 +849,7 @@ test "a call that came before its template breaks a sign-off too" {
     _ = (add_template("/late"), propose("r", `{"template":"/late"}`, announced: true))
     broken = row("billy", 30, "broken", 5)
     expect sign(acme, "billy", 30).body == broken
-    expect staff_see("readiness") == readiness([broken], ["billy"], ["ann"])
+    expect_both(acme, [broken], ["billy"], ["ann"])
   })
 }
 
@@ -860,6 +872,81 @@ test "a sign-off outlasts edits of its retirement, but clears no new target" {
     expect staff_see("readiness") == ready
     _ = staff().delete("/retirements/r")
     expect set_targets(["contact"]).json_at("readiness") == readiness([], ["billy"], ["ann"])
+  })
+}
+
+test "a partner's readiness is that of its own apps, and a sign-off moves with its app" {
+  with_acme(acme => {
+    make_usual_calls()
+    call_invoice(70, "billy", "bob", "contact")
+    call_invoice(20, "rival", "ann", "contact")
+    _ = sign(acme, "billy", 60)
+    (billy, rival) = (row("billy", 60, "holds", 61), row("rival", 10, "holds", 20))
+    expect staff_see("readiness") == readiness([billy], ["rival"], ["ann"])
+    expect staff_see("impact.app_count") == "2" and staff_see("impact.customers") == `["ann","bob"]`
+    expect told(acme, "readiness") == readiness([billy], [], [], has_names: false)
+
+    before = acme.get("/progress").body
+    _ = sign(staff(), "rival", 10)
+    expect staff_see("readiness") == readiness([billy, rival], [], [])
+    expect acme.get("/progress").body == before
+
+    _ = set_apps("acme", ["rival", "billy"])
+    expect_both(acme, [billy, rival], [], [])
+    _ = (staff().delete("/partners/acme"), set_apps("heir", ["billy", "rival"]))
+    expect_both(issue_key("heir"), [billy, rival], [], [])
+  })
+}
+
+test "a customer who changed apps is outstanding until the app that it used last is cleared" {
+  (app, last_used) = each(("billy", 565), ("rival", 200))
+  with_acme(acme => {
+    call_invoice(565, "billy", "ann", "contact")
+    call_invoice(200, "rival", "ann", "contact")
+    _ = sign(staff(), app, 30)
+    customers: List<Text> = if app == "billy" { ["ann"] } else { [] }
+    expect staff_see("readiness") == readiness([row(app, 30, "holds", last_used)], [], customers)
+    expect told(acme, "readiness.is_ready") == "true"
+    expect staff_see("impact.targets.0.status") == `"expected"`
+    expect staff_see("impact.customers") == `["ann"]`
+  })
+}
+
+// Billy is in this list of warnings, and has no call that counts for the target.
+fn expect_word_settles(acme: TestClient, warning: Str) {
+  expect_both(acme, [], ["billy"], [])
+  holds = row("billy", 30, "holds", none)
+  expect sign(acme, "billy", 30).body == holds
+  expect_both(acme, [holds], [], [])
+  expect staff_see("impact.{warning}") == `["billy"]` and told(acme, warning) == `["billy"]`
+  expect told(acme, "is_done") == "false"
+}
+
+test "a partner's word settles the doubt about a parent" {
+  field = each("contact", "contact.*", "*")
+  with_acme(acme => {
+    _ = set_targets(["contact.fax"])
+    call_invoice(0, "billy", "ann", field)
+    expect_word_settles(acme, "apps_using_parents")
+  })
+}
+
+test "a partner's word settles the doubt about a broader template" {
+  with_acme(acme => {
+    _ = add_template(`/reports/{name}`)
+    _ = post_calls([call_ago(5, "billy", "ann", "/reports/vat")])
+    _ = (add_template("/reports/vat"), propose("r", `{"template":"/reports/vat"}`, announced: true))
+    expect_word_settles(acme, "apps_under_broader_templates")
+  })
+}
+
+test "an app in old data can be signed off" {
+  with_old_data(() => {
+    _ = (set_targets(["contact.fax"]), set_apps("acme", ["billy"]))
+    expect sign(issue_key("acme"), "billy", 30).status() == 201
+    kill()
+    start([])
+    expect staff_see("readiness") == readiness([row("billy", 30, "holds", none)], ["star"], [])
   })
 }
 
@@ -934,6 +1021,21 @@ test "a partner can't tell that a proposal has been drafted" {
     })
 
     try_to_change([acme, anonymous()], "a-draft")
+  })
+}
+
+test "a partner can't tell that another's app has been signed off" {
+  set_time_limit(5m)
+  two_worlds.run(with_retirement, worlds => {
+    _ = (set_apps("acme", ["app"]), set_apps("rival", ["ap"]))
+    (acme, rival) = (issue_key("acme"), issue_key("rival"))
+    call_invoice(565, "app", "ann", "contact")
+    call_invoice(200, "ap", "ann", "contact")
+    _ = worlds.secretly(owner: rival, outsiders: [acme, anonymous()], () => {
+      rival.put("/retirements/contacts/sign-offs/ap", since(30))
+    })
+
+    try_to_change([acme, anonymous()], "contacts")
   })
 }
 

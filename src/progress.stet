@@ -7,8 +7,10 @@ import time { DayNumber }
 import ./audience { Audience, are_apps_in_use, customer_count_of, status_of, through_app }
 import ./impact { broken_by, is_retired, within }
 import ./outlook { Standing }
+import ./readiness { Readiness }
 import ./retirement { Part, Retirement, Target }
 import ./rows { Scope, is_around }
+import ./sign_off { SignOffRow }
 import ./state { Partner, State, TallyKey }
 import ./usage { Reader, Use, are_uses, have_same_calls, is_still_used }
 import ./warnings { Warnings }
@@ -44,6 +46,7 @@ pub data Progress is Json {
   remaining_apps: List<Text>,
   remaining_customer_count: Int,
   warnings: Flat<Warnings>,
+  readiness: Readiness,
   targets: List<TargetProgress>,
 }
 
@@ -191,7 +194,10 @@ fn with_retirement(
   uses = reader.uses_around(state, parts)
   proof usage.uses_are_as_stored(uses, state, reader.scope, parts, today)
 
-  Progress.of(name, targets, uses, Warnings.of(state, reader, targets, uses, today), today)
+  warned = Warnings.of(state, reader, targets, uses, today)
+  retired = impact.retired_uses(targets, uses)
+  sign_offs = readiness.rows_in(state, reader.scope, name, targets, retired, today)
+  Progress.of(name, targets, uses, warned, sign_offs, today)
 }
 
 // What's being retired, and what replaces it.
@@ -233,6 +239,7 @@ fn Progress.of(
   targets: [Target],
   uses: [Frozen<Use>],
   take warned: Warnings,
+  take sign_offs: List<SignOffRow>,
   today: DayNumber,
 ) -> Progress {
   claim result.name == name
@@ -246,13 +253,16 @@ fn Progress.of(
 
   claim result.is_right_for(targets, uses, today)
 
-  remaining = Audience.of(impact.retired_uses(targets, uses), today)
+  retired = impact.retired_uses(targets, uses)
+  remaining = Audience.of(retired, today)
+  left = readiness.assess(sign_offs, remaining.apps, warned, retired, today)
   Progress {
     name,
     is_done: remaining.apps.is_empty() and remaining.customers.is_empty() and warned.is_empty(),
     remaining_apps: remaining.apps,
     remaining_customer_count: remaining.customers.size,
     warnings: Flat(warned),
+    readiness: left.readiness.value,
     targets: targets.map(target => target_progress(target, uses, today)),
   }
 }
