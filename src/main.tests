@@ -950,6 +950,77 @@ test "an app in old data can be signed off" {
   })
 }
 
+// Acme signs billy off while `other` is sent. Returns the status that acme gets.
+fn sign_during(acme: TestClient, other: fn() -> Reply) -> Int {
+  replies = simulate(only: [], () => {
+    tasks.map_index(2, at => if at == 0 { sign(acme, "billy", 30) } else { other() })
+  })
+
+  expect replies[1].status() < 300
+  replies[0].status()
+}
+
+test "a sign-off that comes as its retirement is withdrawn isn't left for the next" {
+  with_acme(acme => {
+    expect sign_during(acme, () => staff().delete("/retirements/r")) is 201 | 404
+    expect set_targets(["contact"]).json_at("readiness.sign_offs") == "[]"
+  })
+}
+
+test "a sign-off that comes as a partner loses its right is saved just if it's accepted" {
+  (loss, refusal) = each(("app", 404), ("announcement", 404), ("key", 401))
+  with_acme(acme => {
+    status = sign_during(acme, () => match loss {
+      "app" => set_apps("acme", [])
+      "announcement" => set_targets(["contact"], announced: false)
+      else => staff().post("/partners/acme/key", "")
+    })
+
+    expect status == if staff_see("readiness.sign_offs") == "[]" { refusal } else { 201 }
+  })
+}
+
+test "a call that comes during a sign-off breaks it" {
+  with_acme(acme => {
+    late = call_ago(30, "billy", "ann", "/invoices/1", "contact")
+    expect sign_during(acme, () => post_calls([late])) == 201
+    expect_both(acme, [row("billy", 30, "broken", 30)], ["billy"], ["ann"])
+  })
+}
+
+test "a target that's added during a sign-off is signed for just if the reply counted it" {
+  with_acme(acme => {
+    call_invoice(40, "billy", "ann", "total")
+    replies = simulate(only: [], () => {
+      tasks.map_index(2, at => if at == 0 {
+        sign(acme, "billy", 30)
+      } else {
+        set_targets(["contact", "total"])
+      })
+    })
+
+    state = if replies[0].json_at("last_used") == "null" { "outdated" } else { "holds" }
+    expect staff_see("readiness.sign_offs.0") == row("billy", 30, state, 40)
+  })
+}
+
+test "whatever fails, a sign-off or a withdrawal that was accepted is kept" {
+  with_acme(acme => {
+    _ = sign(staff(), "rival", 30)
+    replies = simulate(() => {
+      tasks.map_index(2, at => if at == 0 {
+        sign(acme, "billy", 30)
+      } else {
+        unsign(staff(), "rival")
+      })
+    })
+
+    rows = staff_see("readiness.sign_offs")
+    if replies[0].end is :status(200 | 201) { expect rows.contains("billy") }
+    if replies[1].end is :status(204) { expect not rows.contains("rival") }
+  })
+}
+
 fn with_retirement(scene: fn()) {
   with_server(() => {
     add_invoices_and_contacts()

@@ -248,3 +248,53 @@ pub fn uses_parent(runs: [NamingRun], app: Who, route: Route, field: Field, toda
 fn are_alive(runs: [NamingRun], today: Int) -> Bool {
   is_alive(runs.flat_map(run => run.quarters.map(quarter => day_in(quarter))), today)
 }
+
+pub type FewDays = Int where -1 <= it <= 8
+
+// A sign-off's first day is that of a possible call, the day after one, or close to today.
+pub type Start = on(Quarter) | after(Quarter) | days_ago(FewDays)
+
+// Without `parts`, the app signed for just what's being retired.
+pub data Signing { start: Start, parts: List<(Route, Field)>? }
+
+pub fn Signing.since(self, today: Int) -> Int {
+  match @start {
+    :on(quarter) => day_in(quarter)
+    :after(quarter) => day_in(quarter) + 1
+    :days_ago(days) => today - days
+  }
+}
+
+fn is_among(parts: [(Route, Field)], route: Route, field: Field) -> Bool {
+  parts.any(part => part.0 == route and is_within(field, part.1))
+}
+
+// The days of the calls that count for a target.
+pub fn days_of_use(made: [PlainCall], retired: [(Route, Field)]) -> List<Int> {
+  made.filter(call => is_among(retired, call.route, call.field)).map(call => call.day)
+}
+
+// `own` are the calls of the app that signed.
+pub fn Signing.state(self, own: [PlainCall], retired: [(Route, Field)], today: Int) -> Text {
+  signed = @parts else copy retired
+  if retired.any(((route, field)) => not is_among(signed, route, field)) { return "outdated" }
+  if days_of_use(own, retired).any(day => day >= @since(today)) { return "broken" }
+  if today < @since(today) + 7 { "waiting" } else { "holds" }
+}
+
+// `own` are one customer's calls.
+pub fn is_outstanding(
+  own: [PlainCall],
+  uncleared: [Who],
+  retired: [(Route, Field)],
+  today: Int,
+) -> Bool {
+  uncleared.any(app => is_affected(by_app(own, app), retired, today))
+    or Route.all.any(route => Field.all.any(field => {
+      of_field = own.filter(call => call.route == route and is_within(call.field, field))
+      days = of_field.map(call => call.day)
+      is_among(retired, route, field)
+        and is_alive(days, today)
+        and of_field.any(call => uncleared.has(call.app) and days.max() == call.day)
+    }))
+}

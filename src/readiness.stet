@@ -1,5 +1,6 @@
 // Who is left to chase for a retirement, once the apps whose sign-offs hold are set aside.
 import format { Flat }
+import json { Json }
 import time { DayNumber }
 import ./audience
 import ./impact { Impact }
@@ -11,7 +12,7 @@ import ./usage { Reader, Use }
 import ./warnings { Warnings }
 
 // Each list is sorted. It has no customer's name, so a partner may see it.
-pub data Readiness {
+pub data Readiness is Json {
   sign_offs: List<SignOffRow>,
   outstanding_apps: List<Text>,
   outstanding_customer_count: Int,
