@@ -14,6 +14,7 @@ import urllib.request
 CUSTOMERS = int(os.environ.get("CUSTOMERS", 3000))
 STAFF, GATEWAY = "staff-token-0123456789", "gateway-token-0123456789"
 APPS = [f"app-{number}" for number in range(50)]
+ACME_APPS = APPS + [f"unused-{number}" for number in range(950)]
 FIELDS = [f"group{group}.field{field}" for group in range(4) for field in range(4)][:15]
 slowest = {}
 
@@ -37,8 +38,8 @@ def send(method, path, body=None, token=STAFF):
     )
     began = time.monotonic()
     with urllib.request.urlopen(request, timeout=130) as response:
-        reply = json.load(response)
-    route = f"{method} /{path.split('/')[1]}"
+        reply = None if response.status == 204 else json.load(response)
+    route = f"{method} /{'/'.join(path.split('/')[1::2])}"
     slowest[route] = max(slowest.get(route, 0), time.monotonic() - began)
     return reply
 
@@ -61,6 +62,23 @@ def send_yearly_runs(resource):
             send("POST", "/calls", {"calls": calls[first : first + 1000]}, GATEWAY)
 
 
+def sign_off_every_app(key, impact):
+    """All but the first app sign, and then that one does too."""
+    since = datetime.datetime.now(datetime.timezone.utc).date() - datetime.timedelta(days=30)
+    for signing, left in (ACME_APPS[1:], APPS[:1]), (APPS[:1], []):
+        for app in signing:
+            row = send("PUT", f"/retirements/all/sign-offs/{app}", {"since": str(since)}, key)
+            assert row["state"] == "holds" and (row["last_used"] is not None) == (app in APPS)
+        report = send("GET", "/retirements/all")
+        assert report["impact"] == impact
+        readiness = report["readiness"]
+        customers = [f"customer-{number}" for number in range(0, CUSTOMERS, len(APPS)) if left]
+        assert readiness.pop("outstanding_customers") == sorted(customers)
+        assert (readiness["outstanding_apps"], readiness["is_ready"]) == (left, not left)
+        assert [row["app"] for row in readiness["sign_offs"]] == sorted(set(ACME_APPS) - set(left))
+        assert send("GET", "/progress", token=key)["retirements"][0]["readiness"] == readiness
+
+
 server = start()
 try:
     for number in range(4998):
@@ -70,7 +88,7 @@ try:
     send_yearly_runs("bills")
     assert send("GET", "/unmatched")["calls"] == 2 * CUSTOMERS
     send("POST", "/templates", {"template": "/bills/{id}"})
-    send("PUT", "/partners/acme", {"apps": APPS + [f"unused-{number}" for number in range(950)]})
+    send("PUT", "/partners/acme", {"apps": ACME_APPS})
     key = send("POST", "/partners/acme/key", {})["key"]
 
     server.kill()
@@ -97,6 +115,10 @@ try:
         batches = [pool.submit(send, "POST", "/calls", {"calls": [call]}, GATEWAY) for _ in range(200)]
         assert all(report.result()["retirements"] == [progress] for report in reports)
         assert sum(batch.result()["recorded"] for batch in batches) == 200
+
+    sign_off_every_app(key, impact)
+    send("DELETE", f"/retirements/all/sign-offs/{APPS[0]}", token=key)
+    send("DELETE", "/retirements/all")
 
     server.terminate()
     assert server.wait(20) == 0, "the server didn't stop cleanly"
