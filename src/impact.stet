@@ -72,7 +72,7 @@ spec fn TargetImpact.is_right_for(self, part: Part, own: [Frozen<Use>], today: D
 
 // The apps are just those that are affected, each counts once, and the rest have lapsed. Each row
 // has the status and the customers of its own uses.
-spec fn Impact.is_right_for(
+pub spec fn Impact.is_right_for(
   self,
   targets: [Target],
   uses: [Frozen<Use>],

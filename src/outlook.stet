@@ -52,6 +52,31 @@ pub proof fn answers_ignore_order(a: [Day], b: [Day]) {
   habits.habits_ignore_order(a, b)
 }
 
+// `last` is the latest of the days, or none if there are none.
+pub spec fn is_latest(last: DayNumber?, used: [Day]) -> Bool {
+  (every day in used { last is some(latest) and day <= latest })
+    and if last is some(latest) {
+      any day in used { day == latest }
+    }
+}
+
+// An outlook that gives the days' answers on every date has their last day.
+pub proof fn last_used_is_latest(outlook: Outlook, used: [Day]) {
+  require every today: DayNumber {
+    outlook.says(:is_recent, today) == days_say(used, :is_recent, today)
+  }
+
+  claim is_latest(outlook.last_used, used)
+
+  prove every day in used { outlook.last_used is some(last) and day <= last } by {
+    prove days_say(used, :is_recent, day + 100)
+  }
+
+  if outlook.last_used is some(last) {
+    prove days_say(used, :is_recent, min(last + 100, days.last_day + 101))
+  }
+}
+
 pub fn Outlook.of(set: DaySet) -> Outlook {
   claim every question: Question, today: DayNumber {
     result.says(question, today) == days_say(set.members(), question, today)

@@ -7,7 +7,7 @@ import time { DayNumber }
 import ./audience { Audience, are_apps_in_use, customer_count_of, status_of, through_app }
 import ./impact { broken_by, is_retired, within }
 import ./outlook { Standing }
-import ./readiness { Readiness }
+import ./readiness { Readiness, have_same_sign_offs }
 import ./retirement { Part, Retirement, Target }
 import ./rows { Scope, is_around }
 import ./sign_off { SignOffRow }
@@ -64,6 +64,7 @@ spec fn Progress.is_right_for(
         and @warnings.value.apps_using_parents.size == 0
         and @warnings.value.apps_under_broader_templates.size == 0)
     and @remaining_customer_count == customer_count_of(broken_by(targets, uses), today)
+    and @readiness.is_right_for(@remaining_apps, @warnings.value, broken_by(targets, uses), today)
     and @targets.size == targets.size
     and every at, target in targets { @targets[at].is_right_for(target, uses, today) }
 }
@@ -109,12 +110,15 @@ pub fn reply(state: State, name: Str, today: DayNumber) -> Text? {
 }
 
 // A partner gets the same bytes from any two States that have the same templates, the same
-// announced retirements, and the same calls by its own apps.
+// announced retirements, and the same calls and sign-offs by its own apps.
 // - It says nothing of how long the reply takes, or of a request that runs out of time or memory.
 // - That the route passes the caller's own name is only tested.
 pub proof fn partner_sees_only_its_own(a: State, b: State, name: Str, today: DayNumber) {
   require a.partners.row(name) == b.partners.row(name), have_same_announced(a, b)
-  require if a.partners.row(name) is some(partner) { have_same_calls(a, b, :only(partner.apps)) }
+  require if a.partners.row(name) is some(partner) {
+    have_same_calls(a, b, :only(partner.apps)) and have_same_signed(a, b, :only(partner.apps))
+  }
+
   claim if reply(a, name, today) returns one and reply(b, name, today) returns other {
     one == other
   }
@@ -131,7 +135,14 @@ spec fn have_same_announced(a: State, b: State) -> Bool {
   }
 }
 
-// The partner's progress with each announced retirement, worked out from its own apps' calls alone.
+// Sign-offs for an unannounced retirement may differ, even those of the scope's apps.
+spec fn have_same_signed(a: State, b: State, scope: Scope) -> Bool {
+  every name: Text {
+    if a.retirements.row(name)?.is_announced == true { have_same_sign_offs(a, b, scope, name) }
+  }
+}
+
+// The partner's progress with each announced retirement, worked out from its own apps' data alone.
 fn of_partner(state: State, partner: Partner, today: DayNumber) -> List<Progress> {
   claim every shown in result {
     state.retirements.row(shown.name) is some(stored) and stored.is_announced
@@ -193,6 +204,7 @@ fn with_retirement(
   parts = parts_of(targets)
   uses = reader.uses_around(state, parts)
   proof usage.uses_are_as_stored(uses, state, reader.scope, parts, today)
+  proof readiness.calls_are_read(uses, state, reader.scope, parts, targets)
 
   warned = Warnings.of(state, reader, targets, uses, today)
   retired = impact.retired_uses(targets, uses)
@@ -227,6 +239,7 @@ spec fn Progress.is_as_stored(
       and are_uses(uses, state, scope, parts)
       and @is_right_for(targets, uses, today)
   })
+    and readiness.are_as_stored(@readiness.sign_offs, state, scope, @name, targets, today)
     and every key: TallyKey {
       if scope.has(key.1) and is_retired(targets, key) and is_still_used(state, key, today) {
         not @is_done
@@ -242,7 +255,8 @@ fn Progress.of(
   take sign_offs: List<SignOffRow>,
   today: DayNumber,
 ) -> Progress {
-  claim result.name == name
+  proved require broken_by(targets, uses).all_distinct(use => use.key())
+  claim result.name == name and identical(result.readiness.sign_offs, sign_offs)
 
   // A partner is never told that it's done while one of its apps would break.
   claim if result.is_done {

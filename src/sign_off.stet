@@ -2,6 +2,7 @@
 import json { Json }
 import time { Date, DayNumber }
 import ./days { Day, date_of }
+import ./fields
 import ./retirement { Part, Target }
 
 // How long an app has to go without calling a target before its word is taken.
@@ -22,6 +23,27 @@ pub fn first_day(since: Date, today: DayNumber) -> Day? {
   if since.day_number() <= today + 1 { Day.of(since.day_number()) } else { none }
 }
 
+// Each target was one at signing, or is nested under one that was.
+pub spec fn SignOff.is_for(self, targets: [Target]) -> Bool {
+  every target in targets {
+    any part in @parts {
+      part.shape == target.part.shape and fields.covers(part.field, target.part.field)
+    }
+  }
+}
+
+// README.md's table of states. `has_called` says whether the app has called a target since.
+pub spec fn SignOff.state_if(
+  self,
+  has_called: Bool,
+  targets: [Target],
+  today: DayNumber,
+) -> Verdict {
+  if not @is_for(targets) { return :outdated }
+  if has_called { return :broken }
+  if today < @since + 7 { :waiting } else { :holds }
+}
+
 pub fn SignOff.row(
   self,
   app: Str,
@@ -29,6 +51,9 @@ pub fn SignOff.row(
   last_used: DayNumber?,
   today: DayNumber,
 ) -> SignOffRow {
+  claim result.app == app
+    and result.state == @state_if(last_used is some(last) and last >= @since, targets, today)
+
   SignOffRow {
     app,
     since: date_of(@since),

@@ -3,6 +3,7 @@ part of progress
 
 proof fn same_progress(a: State, b: State, partner: Partner, today: DayNumber) {
   require have_same_calls(a, b, :only(partner.apps)), have_same_announced(a, b)
+  require have_same_signed(a, b, :only(partner.apps))
   claim if of_partner(a, partner, today) returns one
       and of_partner(b, partner, today) returns other {
     identical(one, other)
@@ -26,6 +27,7 @@ proof fn same_each(
 ) {
   require have_same_calls(a, b, reader.scope), reader.is_for(a), reader.is_for(b)
   require reader.scope is :only(_)
+  require every (name, _) in announced { have_same_sign_offs(a, b, reader.scope, name) }
   claim if with_each(a, reader, announced, today) returns one
       and with_each(b, reader, announced, today) returns other {
     identical(one, other)
@@ -62,7 +64,7 @@ proof fn same_retirement(
   today: DayNumber,
 ) {
   require have_same_calls(a, b, reader.scope), reader.is_for(a), reader.is_for(b)
-  require reader.scope is :only(_)
+  require reader.scope is :only(_), have_same_sign_offs(a, b, reader.scope, name)
   claim if with_retirement(a, reader, name, targets, today) returns one
       and with_retirement(b, reader, name, targets, today) returns other {
     identical(one, other)
@@ -72,6 +74,12 @@ proof fn same_retirement(
     usage.same_uses(reader, a, b, parts)
     if reader.uses_around(a, parts) returns uses {
       warnings.same_warnings(reader, a, b, targets, uses, today)
+      if reader.uses_around(b, parts) returns _
+          and impact.retired_uses(targets, uses) returns retired {
+        readiness.calls_are_read(uses, a, reader.scope, parts, targets)
+        readiness.calls_are_read(uses, b, reader.scope, parts, targets)
+        readiness.same_rows(a, b, reader.scope, name, targets, retired, today)
+      }
     }
   }
 }
