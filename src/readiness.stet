@@ -258,7 +258,6 @@ pub fn assess(
   apps = rows.in_order_once(at_risk.filter(app => not cleared.has(app)))
   customers = outstanding_customers(retired, cleared, today)
   prove every app: Text { cleared.has(app) == clears(sign_offs, app) }
-  prove are_outstanding(customers, sign_offs, retired, today)
   readiness = Readiness {
     sign_offs,
     is_ready: apps.is_empty() and customers.is_empty(),

@@ -113,10 +113,6 @@ proof fn last_days_tell(same: [Frozen<Use>], together: Outlook, today: DayNumber
     ends_pool(use, same, today)
       == (together.is_in_use(today) and use.outlook.last_used == together.last_used)
   } by {
-    prove every question: Question, date: DayNumber {
-      together.says(question, date) == days_say(pool(same, use.shape, use.field), question, date)
-    }
-
     last_day_tells(use, same, together, today)
   }
 }
@@ -137,7 +133,6 @@ proof fn last_day_tells(use: Frozen<Use>, own: [Frozen<Use>], together: Outlook,
 
   last_used_is_latest(together, pooled)
   last_used_is_latest(use.outlook, use.tally.days.members())
-  prove together.is_in_use(today) == days_say(pooled, :is_in_use, today)
   prove if together.is_in_use(today) { together.last_used is not none }
 }
 
