@@ -16,7 +16,12 @@ import ./usage { Reader }
 
 pub fn add_routes(edit router: http.Router<Text>) {
   router.read("GET /retirements", list)
-  router.write("DELETE /retirements/:name", withdraw)
+
+  // Its sign-offs go in the same change, and there may be one for every app.
+  router.with(
+    http.Options { cpu: 10s },
+    group => group.write("DELETE /retirements/:name", withdraw),
+  )
   router.with(reports.options, group => {
     group.write("PUT /retirements/:name", propose)
     group.read("GET /retirements/:name", show)
