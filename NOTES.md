@@ -68,6 +68,8 @@
 - A sign-off is for the targets that there were when its request began. An edit that comes while it's
   being saved counts as coming after it.
 - Staff may sign off an app that has never called and has no partner. An app's slash is sent as `%2F`.
+  One whose name has a control byte, or a segment that's `.` or `..`, can't be signed off, since the
+  server refuses such a path with 400.
 - A sign-off's body is checked first, so a bad one gets 400 whether or not the retirement exists.
 - Signing and withdrawing ignore `Idempotency-Key`, so a repeat is checked and answered afresh.
 - Staff still see a retirement's readiness while it's unannounced, but can't change its sign-offs.

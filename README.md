@@ -2,7 +2,7 @@
 
 An HTTP service that totals which interface fields marketplace apps use, and predicts who would be
 affected by retiring any set of them. The gateway reports calls, staff propose retirements, and each
-partner follows its own move to the replacements.
+partner follows its own move to the replacements, and signs its apps off when they're ready.
 
 ## Running it
 
@@ -27,6 +27,7 @@ Each of those settings is a list of `name:token` pairs, separated by commas. The
     as $STAFF /partners/acme -X PUT --json '{"apps": ["billy"]}'
     KEY=$(as $STAFF /partners/acme/key -X POST | cut -d'"' -f8)
     as $KEY /progress
+    as $KEY /retirements/inline-contacts/sign-offs/billy -X PUT --json '{"since": "2026-11-08"}'
 
 ## Routes
 
@@ -36,11 +37,12 @@ Each of those settings is a list of `name:token` pairs, separated by commas. The
 | Staff | `POST /templates`, `GET /templates` | Adds or lists path templates |
 | Staff | `GET /usage?template=&app=` | The usage tree. Both filters are optional |
 | Staff | `GET /unmatched` | The 200 busiest paths that match no template. Their calls count as soon as one is added |
-| Staff | `PUT`, `GET`, `DELETE /retirements/:name`, `GET /retirements` | Saves a proposal and reports its impact, reports that again as of today, withdraws it, or lists them. Without a `field`, a target or a replacement is the whole template |
+| Staff | `PUT`, `GET`, `DELETE /retirements/:name`, `GET /retirements` | Saves a proposal and reports its impact and readiness, reports those again as of today, withdraws it, or lists them. Without a `field`, a target or a replacement is the whole template |
 | Staff | `PUT`, `DELETE /partners/:name`, `GET /partners` | Sets a partner's apps, removes the partner, or lists them |
 | Staff | `POST /partners/:name/key` | Issues the partner's key, and revokes its last one |
 | Staff | `GET /partners/:name/progress` | What that partner sees |
 | Partner | `GET /progress` | Its own progress with each retirement that's `announced` |
+| Staff, or the app's partner | `PUT`, `DELETE /retirements/:name/sign-offs/:app` | Signs an app off for a retirement that's `announced`, or withdraws that |
 | Anyone | `GET /healthz` | Whether the server is up |
 
 ## Reading a report
@@ -76,6 +78,40 @@ only that), `started` (both), `moved` (only the replacement) or `stopped` (neith
 also has `apps_using_parents` and `apps_under_broader_templates`, with the partner's own apps alone.
 `is_done` is true just when no app or customer remains, and both lists are empty.
 
+### Sign-offs and readiness
+
+An app that has switched over stays affected for 100 days, or about 410 with a yearly habit. So a
+partner can sign it off, with the first day on which it needs none of the targets. That's `since`, a
+date from 2000-01-01 to tomorrow. The reply is the sign-off's row, in which `last_used` is the app's
+last use of any of today's targets, or null:
+
+    {"app": "billy", "since": "2026-11-08", "state": "holds", "last_used": "2026-11-07"}
+
+**A sign-off is the partner's word.** It's checked only against the calls that have arrived, so a job
+that hasn't run since may still break. Its `state` is worked out for each reply, as the first that fits:
+
+| State | When |
+|-|-|
+| `outdated` | A target was neither a target at signing, nor nested under one. Replacements don't matter |
+| `broken` | The app has a call that counts for a target, dated on or after `since`. Naming a parent whole doesn't count, nor does a call under a broader template |
+| `waiting` | Today is less than 7 days after `since` |
+| `holds` | Otherwise. Only this **clears** the app |
+
+Signing again replaces the sign-off. It stays with its app when that changes partners, and outlasts
+any edit of the retirement, but is removed when that's withdrawn. For an unannounced retirement, or an
+app that isn't the partner's, the reply is the 404 for a retirement that doesn't exist.
+
+Sign-offs change nothing in a report but its `readiness`, whose lists are sorted:
+- `sign_offs` has the rows.
+- `outstanding_apps` are the uncleared apps that are affected, or are in either list of warnings.
+- `outstanding_customers` has each customer whose use of a retired field is active or expected through
+  one uncleared app, or through all its apps together if an uncleared one made a call on the latest of
+  those days. `outstanding_customer_count` counts them.
+- `is_ready` is true just when no app or customer is outstanding.
+
+Each retirement in a partner's progress has a `readiness` too, from its own apps' calls and sign-offs
+alone, and without the customers' names.
+
 ### Data from before these warnings
 
 Data that an earlier version saved still opens, though that version can't open it again afterward.
@@ -101,7 +137,7 @@ NOTES.md says when they do.
   other.
 - A path is given the most specific template that it fits, whenever there is one.
 - No route removes a tally, lowers its count, drops one of its days, or changes or removes a
-  template. That's checked on every change too.
+  template. None leaves a sign-off without its retirement. Those are checked on every change too.
 - A proposal that passes its checks keeps every target, and is announced only if staff said so.
 
 **Proved, from the stored tallies to a report:**
@@ -123,16 +159,25 @@ NOTES.md says when they do.
 - A partner is shown each announced retirement and no other, with just its remaining apps, the
   distinct customers who remain and each app's stage. It's told that it's done just when no app or
   customer remains, and both of the lists that it's shown are empty. Who is in those is only tested.
-- A partner's progress, with both lists, is the same, byte for byte, whatever is stored for other
-  apps and whatever proposals are unannounced. That says nothing of how long it takes, or of a server
-  that's overloaded.
+- A readiness has one row for each stored sign-off, or for a partner, each of its own apps'. A row's
+  state is the one that the table above gives for the stored calls, whenever they arrived. So an app
+  is never cleared for a target that its stored sign-off doesn't cover, or that it has called since.
+- Given the two lists of warnings, a readiness has just the apps that are outstanding, and counts just
+  the customers, once each. Staff's names just those customers. It's ready just when there are none of
+  either, so no customer is hidden who still uses a target through an uncleared app.
+- A partner's progress, with both lists and its readiness, is the same, byte for byte, whatever calls
+  and sign-offs are stored for other apps, and whatever proposals are unannounced. That says nothing
+  of how long it takes, or of a server that's overloaded.
 
 **Only checked on every change:** an app has at most one partner, and there are at most 5,000 templates.
+A partner changes nothing but its own apps' sign-offs for announced retirements.
 
 **Only tested:**
 - That each route passes the right caller, filter and date to the proved code, and saves or sends
   what that returns. Scenes also compare all that a partner is sent, with and without a rival's
-  calls or a draft.
+  calls, its sign-off or a draft.
+- That a sign-off is saved with the date that was sent and the targets of the time, and which get 404.
+  That sign-offs change nothing but readiness, and the dates in their rows, are tested on drawn data.
 - The dates that a report shows, the tree's `calls`, and how many customers are at each stage. These
   are compared with a plain model, whose habits are quarterly or yearly.
 - The numbers for monthly and yearly habits, which the claims take from the same table as the code,
@@ -146,7 +191,8 @@ NOTES.md says when they do.
 - The spelling of paths, templates, fields and dates. The claims call the same functions for these
   as the code does.
 - Who may call each route, and that valid requests are accepted.
-- That accepted calls outlast crashes and disk faults, and that retries aren't counted twice.
+- That accepted calls and sign-offs outlast crashes and disk faults, and that retried calls aren't
+  counted twice.
 
 ## Limits and sizes
 
@@ -170,7 +216,13 @@ The server keeps a tally in memory for each template, field, app and customer, a
 that matches no template has tallies of its own, so add templates before sending much traffic.
 With 1.8 million tallies, a full batch took 0.3 s at most, and a report on all of them took 5 to 19 s,
 in about 1.5 GB. Eight such reports at once took under 10 GB. test/load.py runs a tenth of that. A
-report's 2 GB was enough for 4 million tallies of one template, but not for 5 million.
+report's 2 GB was enough for 3.6 million tallies of one template, all of them retired, but not for
+4 million. A partner's progress needs more, and didn't fit at 3.6 million.
 
 A report also reads the tallies of any template that's broader than a target's. For 200 targets under
 one with 1.8 million, it took 12 to 16 s. test/late_templates.py runs a small case of that.
+
+Signing reads the app's own tallies, under a report's limits, and took 3 s for an app with 1.8 million.
+Each sign-off keeps a copy of the targets. That's about 25 KB for 200 short ones, and 1 MB for the
+longest that are allowed. With 100,000 sign-offs of 200 targets, a report took 16 s, and withdrawing
+the retirement held up other writers for under 2 s. slow/many_sign_offs.py runs that.
