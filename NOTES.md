@@ -1,10 +1,10 @@
 # Notes
 
 ## Open questions about the spec
-- **Should a cleared app's later call take over a habit that several uncleared apps made?** Say that a
-  customer's yearly job ran through one uncleared app and then another, and a cleared app then called
-  the same field for it. We follow the ticket's rule about the latest day, so that customer isn't
-  outstanding, though it stays in the impact. We read rule 9 as being about one uncleared app.
+- **Should an unannounced retirement's date count toward a deadline?** The ticket takes the earliest
+  date of any retirement, but rule 5 keeps drafts from partners. So staff's deadlines count every
+  retirement, and a partner's count only those that are announced. Until a draft is announced, staff
+  may see an earlier deadline than partners are told. `GET /partners/:name/progress` shows theirs.
 
 ## Rules that must always hold
 1. A customer who is affected through several apps or fields counts once.
@@ -25,6 +25,9 @@
    uses a target through an uncleared app.
 10. A partner can't change or learn of another's sign-offs, nor learn that an unannounced retirement
     exists.
+11. A target's deadline is never later than its own retirement's date.
+12. A date, even one that has passed, changes no status, stage, warning, sign-off, readiness or
+    `is_done`.
 
 ## Other rules that a user would notice
 - One malformed call refuses its whole batch, and the reply says which it is.
@@ -74,4 +77,12 @@
 - Signing and withdrawing ignore `Idempotency-Key`, so a repeat is checked and answered afresh.
 - Staff still see a retirement's readiness while it's unannounced, but can't change its sign-offs.
 - Whether a customer is outstanding through all its apps is asked of each retired field by itself,
-  nested ones included. If several apps share the latest day, one uncleared app is enough.
+  nested ones included. Its calls that are dated after the last one by an uncleared app are ignored,
+  and a cleared app's call on that same day isn't after it.
+- A `removal_date` of null is the same as none, so it clears the date.
+- The deadlines in the reply to a `PUT` go by the proposal that was sent, and by the other retirements
+  as they were when its request began.
+- A tie between two other retirements goes by their names' bytes, so `Z` comes before `a`, whichever
+  has the closer parent.
+- A deadline comes only from its own template, and not from a broader one. Retiring `contact.*` gives
+  none to `contact.fax`.
