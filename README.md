@@ -105,8 +105,8 @@ Sign-offs change nothing in a report but its `readiness`, whose lists are sorted
 - `sign_offs` has the rows.
 - `outstanding_apps` are the uncleared apps that are affected, or are in either list of warnings.
 - `outstanding_customers` has each customer whose use of a retired field is active or expected through
-  one uncleared app, or through all its apps together if an uncleared one made a call on the latest of
-  those days. `outstanding_customer_count` counts them.
+  one uncleared app, or through all its apps together, ignoring its calls of that field that are dated
+  after the last one by an uncleared app. `outstanding_customer_count` counts them.
 - `is_ready` is true just when no app or customer is outstanding.
 
 Each retirement in a partner's progress has a `readiness` too, from its own apps' calls and sign-offs

@@ -912,6 +912,21 @@ test "a customer who changed apps is outstanding until the app that it used last
   })
 }
 
+test "a cleared app's later call doesn't take over a customer's habit" {
+  cleared = each("three", "one")
+  with_acme(_ => {
+    for (days, app) in [(565, "one"), (200, "two"), (150, cleared)] {
+      call_invoice(days, app, "ann", "contact")
+    }
+
+    _ = sign(staff(), cleared, 30)
+    first = row(cleared, 30, "holds", 150)
+    expect staff_see("readiness") == readiness([first], [], ["ann"])
+    _ = sign(staff(), "two", 30)
+    expect staff_see("readiness") == readiness([first, row("two", 30, "holds", 200)], [], [])
+  })
+}
+
 // Billy is in this list of warnings, and has no call that counts for the target.
 fn expect_word_settles(acme: TestClient, warning: Str) {
   expect_both(acme, [], ["billy"], [])

@@ -292,9 +292,10 @@ pub fn is_outstanding(
   uncleared.any(app => is_affected(by_app(own, app), retired, today))
     or Route.all.any(route => Field.all.any(field => {
       of_field = own.filter(call => call.route == route and is_within(call.field, field))
-      days = of_field.map(call => call.day)
-      is_among(retired, route, field)
-        and is_alive(days, today)
-        and of_field.any(call => uncleared.has(call.app) and days.max() == call.day)
+      rest = of_field.filter(call => {
+        of_field.any(other => uncleared.has(other.app) and call.day <= other.day)
+      })
+
+      is_among(retired, route, field) and is_alive(rest.map(call => call.day), today)
     }))
 }

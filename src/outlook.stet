@@ -87,6 +87,16 @@ pub fn Outlook.of(set: DaySet) -> Outlook {
   Outlook.of_list(used)
 }
 
+// The outlook that the days give if those after `last` are ignored.
+pub fn Outlook.through(set: DaySet, last: DayNumber) -> Outlook {
+  claim every question: Question, today: DayNumber {
+    result.says(question, today)
+      == days_say(set.members().filter(day => day <= last), question, today)
+  }
+
+  Outlook.of_list(set.list().filter(day => day <= last))
+}
+
 fn Outlook.of_list(used: [Day]) -> Outlook {
   proved require days.is_increasing(used)
   claim every question: Question, today: DayNumber {

@@ -4,13 +4,11 @@ part proofs/outstanding, proofs/same_sign_offs
 import format { Flat }
 import json { Json }
 import time { DayNumber }
-import ./audience { for_customer, pool, pools_say }
-import ./days { Day }
+import ./audience { for_customer, pool }
+import ./days { Day, DaySet }
 import ./fields
 import ./impact { Impact, broken_by, is_retired }
-import ./outlook {
-  Outlook, Question, answers_ignore_order, days_say, is_latest, last_used_is_latest,
-}
+import ./outlook { Outlook, answers_ignore_order, days_say, is_latest, last_used_is_latest }
 import ./retirement { Part, Target }
 import ./rows { Scope, is_around }
 import ./sign_off { SignOff, SignOffRow }
@@ -72,13 +70,20 @@ spec fn clears(sign_offs: [SignOffRow], app: Text) -> Bool {
   any row in sign_offs { row.app == app and row.state is :holds }
 }
 
-// The customer's use of this one's field through all its apps is active or expected, and this one
-// has the latest of those days. `own` are the customer's uses.
+// The customer's calls of this one's field through all its apps are active or expected, if those
+// that are dated after this one's last are ignored. `own` are the customer's uses.
 spec fn ends_pool(use: Use, own: [Frozen<Use>], today: DayNumber) -> Bool {
   opaque
-  together = pool(own, use.shape, use.field)
-  days_say(together, :is_in_use, today) and any day in together {
-    use.tally.days.has(day) and every other in together { other <= day }
+  use.outlook.last_used is some(last)
+    and days_say(pool(own, use.shape, use.field).filter(day => day <= last), :is_in_use, today)
+}
+
+// No uncleared app called this one's field on a later day than it did.
+spec fn is_last_uncleared(use: Use, own: [Frozen<Use>], is_cleared: fn(Text) -> Bool) -> Bool {
+  every other in own {
+    if other.shape == use.shape and other.field == use.field and not is_cleared(other.app) {
+      (other.outlook.last_used else 0) <= (use.outlook.last_used else 0)
+    }
   }
 }
 
@@ -89,7 +94,9 @@ spec fn has_uncleared_use(
   today: DayNumber,
 ) -> Bool {
   any use in own {
-    not is_cleared(use.app) and (use.outlook.is_in_use(today) or ends_pool(use, own, today))
+    not is_cleared(use.app)
+      and (use.outlook.is_in_use(today)
+        or (is_last_uncleared(use, own, is_cleared) and ends_pool(use, own, today)))
   }
 }
 
@@ -323,7 +330,9 @@ fn is_outstanding(own: [Frozen<Use>], cleared: Set<Text>, today: DayNumber) -> B
 
   for _, same in by_field {
     invariant every use in own {
-      _rest.has((use.shape, use.field)) or cleared.has(use.app) or not ends_pool(use, own, today)
+      _rest.has((use.shape, use.field))
+        or cleared.has(use.app)
+        or not (is_last_uncleared(use, own, app => cleared.has(app)) and ends_pool(use, own, today))
     }
 
     if rests_with_uncleared(same, cleared, today) { return true }
@@ -332,16 +341,30 @@ fn is_outstanding(own: [Frozen<Use>], cleared: Set<Text>, today: DayNumber) -> B
   false
 }
 
-// `same` are one customer's uses of one field. A habit that spans several apps is expected next
-// through whichever it used last.
+// `same` are one customer's uses of one field. A cleared app's later calls don't show that it has
+// taken over a habit, so they're ignored.
 fn rests_with_uncleared(same: [Frozen<Use>], cleared: Set<Text>, today: DayNumber) -> Bool {
   proved require every use in same { use.shape == same[0].shape and use.field == same[0].field }
-  claim result == any use in same { not cleared.has(use.app) and ends_pool(use, same, today) }
+  claim result == any use in same {
+    not cleared.has(use.app)
+      and is_last_uncleared(use, same, app => cleared.has(app))
+      and ends_pool(use, same, today)
+  }
 
-  together = audience.pooled_outlook(same)
-  proof last_days_tell(same, together, today)
-  together.is_in_use(today)
-    and same.any(use => not cleared.has(use.app) and use.outlook.last_used == together.last_used)
+  uncleared = same.filter(use => not cleared.has(use.app))
+  last = uncleared.filter_map(use => use.outlook.last_used).max() else return false
+  Outlook.through(days_together(same), last).is_in_use(today)
+}
+
+fn days_together(uses: [Frozen<Use>]) -> DaySet {
+  require not uses.is_empty()
+  claim every day: Day {
+    result.has(day) == any use in uses { use.tally.days.has(day) }
+  }
+
+  var together = copy uses[0].tally.days
+  for use in uses { together.add_all(use.tally.days) }
+  together
 }
 
 // The row that this sign-off would have. It reads no other app's calls.

@@ -24,7 +24,7 @@ test "a cleared app's later call doesn't hide a use through an uncleared one" {
   expect outstanding(["a", "b"], lines).is_empty()
 }
 
-test "one uncleared app is enough on the latest day of a habit" {
+test "one uncleared app is enough on the last day of a habit" {
   lines: List<Str> = [
     "a ann /old 2024-11-01 x",
     "b ann /old 2025-11-01 x",
@@ -34,7 +34,7 @@ test "one uncleared app is enough on the latest day of a habit" {
   expect outstanding(["b", "c"], lines).is_empty()
 }
 
-test "each nested field has its own latest day" {
+test "each nested field has its own last call by an uncleared app" {
   lines: List<Str> = [
     "a ann /old 2024-11-01 x.tax",
     "b ann /old 2025-11-01 x.tax",
@@ -44,11 +44,33 @@ test "each nested field has its own latest day" {
   expect outstanding(["b", "c"], lines).is_empty()
 }
 
-// This is the open question in NOTES.md.
-test "a habit that uncleared apps made passes to a cleared one that was used since" {
+test "a habit that uncleared apps made doesn't pass to a cleared one that was used since" {
   lines: List<Str> = ["a ann /old 2024-11-01 x", "b ann /old 2025-11-01 x"]
   expect outstanding(["c"], lines) == ["ann"]
-  expect outstanding(["c"], lines + ["c ann /old 2025-12-01 x"]).is_empty()
+  expect outstanding(["c"], lines + ["c ann /old 2025-12-01 x"]) == ["ann"]
+}
+
+// The cleared app's calls are 320 days apart, so a day less would be no yearly habit.
+test "a cleared app's call counts on the day of an uncleared app's last, but not the day after" {
+  lines: List<Str> = ["a ann /old 2024-12-17 x", "a ann /old 2025-11-02 x"]
+  expect outstanding(["a"], lines + ["b ann /old 2025-11-02 x"]) == ["ann"]
+  expect outstanding(["a"], lines + ["b ann /old 2025-11-01 x"]).is_empty()
+}
+
+// The apps' calls are whole months apart, and end before the sign-offs begin.
+test "cleared apps' later calls neither hide a customer nor make one outstanding" (
+  earlier: List<(Who, Bool, u8)>,
+  later: List<u8>,
+) {
+  made = earlier.map(((app, is_cleared, months)) => {
+    (if is_cleared { "c" } else { app.name }, day("2026-01-01") - 30 * Int(months % 20))
+  })
+
+  last = made.filter(call => call.0 != "c").map(call => call.1).max() else day("2026-01-01")
+  more = later.map(days => ("c", min(last + 1 + 2 * Int(days), day("2026-05-19"))))
+  lines = (made + more).map(((app, date)) => "{app} ann /old {date_of(date)} x")
+  all = lines.map(line => line[..])
+  expect outstanding(["c"], all) == outstanding(["c"], all[..made.size])
 }
 
 // What the model says of these apps, going by their own calls alone.

@@ -102,40 +102,6 @@ proof fn other_fields_are_apart(use: Use, own: [Frozen<Use>], today: DayNumber) 
   answers_ignore_order(pool(same, use.shape, use.field), pool(own, use.shape, use.field))
 }
 
-// `same` are uses of one field, and `together` is the outlook of all their days.
-proof fn last_days_tell(same: [Frozen<Use>], together: Outlook, today: DayNumber) {
-  require every use in same { use.shape == same[0].shape and use.field == same[0].field }
-  require every question: Question, date: DayNumber {
-    together.says(question, date) == pools_say(same, question, date)
-  }
-
-  claim every use in same {
-    ends_pool(use, same, today)
-      == (together.is_in_use(today) and use.outlook.last_used == together.last_used)
-  } by {
-    last_day_tells(use, same, together, today)
-  }
-}
-
-proof fn last_day_tells(use: Frozen<Use>, own: [Frozen<Use>], together: Outlook, today: DayNumber) {
-  spec pooled = pool(own, use.shape, use.field)
-
-  require every day: Day {
-    if use.tally.days.has(day) { pooled.has(day) }
-  }
-
-  require every question: Question, date: DayNumber {
-    together.says(question, date) == days_say(pooled, question, date)
-  }
-
-  claim ends_pool(use, own, today)
-    == (together.is_in_use(today) and use.outlook.last_used == together.last_used)
-
-  last_used_is_latest(together, pooled)
-  last_used_is_latest(use.outlook, use.tally.days.members())
-  prove if together.is_in_use(today) { together.last_used is not none }
-}
-
 proof fn is_assessed(
   shown: Readiness,
   customers: List<Text>,
