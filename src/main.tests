@@ -593,9 +593,11 @@ test "a call that comes while its template is being added is counted for it, or 
 // - gone: `contact` and /reports/vat on 2026-01-01
 const old_data: [(Str, [u8])] = embed "../test/old_data/"
 
-fn with_old_data(scene: fn()) {
-  paths = old_data.map(file => "data/{file.0}")
-  with_files(List.filled_by(paths.size, at => (paths[at][..], old_data[at].1)), scene)
+fn with_old_data(scene: fn()) { with_data(old_data, scene) }
+
+fn with_data(saved: [(Str, [u8])], scene: fn()) {
+  paths = saved.map(file => "data/{file.0}")
+  with_files(List.filled_by(paths.size, at => (paths[at][..], saved[at].1)), scene)
 }
 
 test "old data opens, and warns of each app that may name a parent whole" {
@@ -1033,6 +1035,123 @@ test "whatever fails, a sign-off or a withdrawal that was accepted is kept" {
     rows = staff_see("readiness.sign_offs")
     if replies[0].end is :status(200 | 201) { expect rows.contains("billy") }
     if replies[1].end is :status(204) { expect not rows.contains("rival") }
+  })
+}
+
+// Retires these fields of an invoice, on the date if there is one.
+fn retire_on(name: Str, fields: [Str], date: Str?, announced: Bool = true) -> Reply {
+  targets =
+    fields.map(field => json.object().put("template", invoices).put("field", field).finish())
+  propose_on(name, targets.join(","), date.map(text => json.quote(text)), announced)
+}
+
+// `targets` and `date` are JSON.
+fn propose_on(name: Str, targets: Str, date: Text?, announced: Bool = true) -> Reply {
+  dated = if date is some(value) { ",\"removal_date\":{value}" } else { "" }
+  staff().put("/retirements/{name}", "\{\"targets\":[{targets}],\"announced\":{announced}{dated}}")
+}
+
+// There are no retirements yet. The scene is given acme, whose one app is billy.
+fn with_invoices(scene: fn(TestClient)) {
+  with_server(() => {
+    _ = (add_template(invoices), add_template("/invoices"), set_apps("acme", ["billy"]))
+    scene(issue_key("acme"))
+  })
+}
+
+// Staff's report on a retirement, their list of them, and the partner's progress.
+fn all_shown(partner: TestClient, name: Str) -> List<Text> {
+  replies = [
+    staff().get("/retirements/{name}"),
+    staff().get("/retirements"),
+    partner.get("/progress"),
+  ]
+  expect replies.all(reply => reply.status() == 200)
+  replies.map(reply => copy reply.body)
+}
+
+fn has_no_date(body: Str) -> Bool { not body.contains("removal_date") }
+
+// The only retirement is fax, and everyone is shown this date for it.
+fn expect_dated(partner: TestClient, date: Str) {
+  expect staff().get("/retirements/fax").text_at("proposal.removal_date") == date
+  expect staff().get("/retirements").text_at("retirements.0.removal_date") == date
+  expect partner.get("/progress").text_at("retirements.0.removal_date") == date
+}
+
+test "a retirement's date is shown until it's saved without one" {
+  with_invoices(acme => {
+    first = retire_on("fax", ["contact.fax"], none)
+    undated = all_shown(acme, "fax")
+    expect has_no_date(first.body) and undated.all(body => has_no_date(body))
+
+    expect retire_on("fax", ["contact.fax"], "2027-06-01").status() == 200
+    expect_dated(acme, "2027-06-01")
+    dated = all_shown(acme, "fax")
+    kill()
+    start([])
+    expect all_shown(acme, "fax") == dated
+
+    later = retire_on("fax", ["contact.fax"], "2027-09-01")
+    expect later.text_at("proposal.removal_date") == "2027-09-01"
+    expect staff().put("/retirements/fax", later.json_at("proposal")).body == later.body
+    expect_dated(acme, "2027-09-01")
+
+    expect retire_on("fax", ["contact.fax"], none).body == first.body
+    expect all_shown(acme, "fax") == undated
+  })
+}
+
+test "a retirement's date is a day from 2000 to 2099, and a bad one changes nothing" {
+  with_invoices(acme => {
+    _ = retire_on("fax", ["contact.fax"], "2027-06-01")
+    before = all_shown(acme, "fax")
+    total = `{"template":"/invoices/{id}","field":"total"}`
+    for bad in [
+      `"1999-12-31"`,
+      `"2100-01-01"`,
+      `"2027-02-30"`,
+      `"2027-06-01T00:00:00Z"`,
+      "5",
+      "21000",
+      `"2027-6-1"`,
+      `""`,
+    ] {
+      for name in ["fax", "new"] {
+        reply = propose_on(name, total, Text(bad))
+        expect reply.status() == 400 and reply.text_at("field") == "removal_date"
+      }
+
+      expect all_shown(acme, "fax") == before
+    }
+
+    for date in ["2000-01-01", "2099-12-31"] {
+      expect retire_on("fax", ["contact.fax"], date).status() == 200
+      expect_dated(acme, date)
+    }
+
+    expect propose_on("fax", total, "null").status() == 200
+    expect all_shown(acme, "fax").all(body => has_no_date(body))
+  })
+}
+
+// The server saved this before retirements had dates. In it, r retires an invoice's contact, and
+// draft, which is unannounced, the whole invoice. Acme's app billy is signed off for r.
+const undated_data: [(Str, [u8])] = embed "../test/undated_data/"
+
+test "old retirements open with no date, and can be given one" {
+  with_data(undated_data, () => {
+    acme = issue_key("acme")
+    expect all_shown(acme, "r").all(body => has_no_date(body))
+    expect staff().get("/retirements").json_at("retirements")
+      == `[{"name":"draft","announced":false},{"name":"r","announced":true}]`
+    expect staff_see("proposal.targets.0.replacement.field") == `"buyer"`
+
+    _ = retire_on("r", ["contact"], "2027-06-01")
+    kill()
+    start([])
+    expect told(acme, "removal_date") == `"2027-06-01"`
+    expect told(acme, "readiness.sign_offs.0.state") == `"holds"`
   })
 }
 

@@ -8,7 +8,7 @@ import ./audience { Audience, are_apps_in_use, customer_count_of, status_of, thr
 import ./impact { broken_by, is_retired, within }
 import ./outlook { Standing }
 import ./readiness { Readiness, have_same_sign_offs }
-import ./retirement { Part, Retirement, Target }
+import ./retirement { Part, RemovalDate, Retirement, Target }
 import ./rows { Scope, is_around }
 import ./sign_off { SignOffRow }
 import ./state { Partner, State, TallyKey }
@@ -42,6 +42,7 @@ pub data TargetProgress {
 
 pub data Progress is Json {
   name: Text,
+  removal_date: RemovalDate?,
   is_done: Bool,
   remaining_apps: List<Text>,
   remaining_customer_count: Int,
@@ -178,11 +179,11 @@ fn with_each(
   }
 
   claim every at, (name, proposed) in announced {
-    with_retirement(state, reader, name, proposed.targets, today) returns _
-      and identical(result[at], with_retirement(state, reader, name, proposed.targets, today))
+    with_retirement(state, reader, name, proposed, today) returns _
+      and identical(result[at], with_retirement(state, reader, name, proposed, today))
   }
 
-  announced.map(row => with_retirement(state, reader, row.0, row.1.targets, today))
+  announced.map(row => with_retirement(state, reader, row.0, row.1, today))
 }
 
 fn announced_in(state: State) -> List<(Text, Retirement)> {
@@ -195,12 +196,13 @@ fn with_retirement(
   state: State,
   reader: Reader,
   name: Str,
-  targets: [Target],
+  proposed: Retirement,
   today: DayNumber,
 ) -> Progress {
   proved require reader.is_for(state)
-  claim result.name == name and result.is_as_stored(state, reader.scope, targets, today)
+  claim result.name == name and result.is_as_stored(state, reader.scope, proposed.targets, today)
 
+  targets = proposed.targets
   parts = parts_of(targets)
   uses = reader.uses_around(state, parts)
   proof usage.uses_are_as_stored(uses, state, reader.scope, parts, today)
@@ -209,7 +211,7 @@ fn with_retirement(
   warned = Warnings.of(state, reader, targets, uses, today)
   retired = impact.retired_uses(targets, uses)
   sign_offs = readiness.rows_in(state, reader.scope, name, targets, retired, today)
-  Progress.of(name, targets, uses, warned, sign_offs, today)
+  Progress.of(name, proposed, uses, warned, sign_offs, today)
 }
 
 // What's being retired, and what replaces it.
@@ -249,35 +251,36 @@ spec fn Progress.is_as_stored(
 
 fn Progress.of(
   name: Str,
-  targets: [Target],
+  proposed: Retirement,
   uses: [Frozen<Use>],
   take warned: Warnings,
   take sign_offs: List<SignOffRow>,
   today: DayNumber,
 ) -> Progress {
-  proved require broken_by(targets, uses).all_distinct(use => use.key())
+  proved require broken_by(proposed.targets, uses).all_distinct(use => use.key())
   claim result.name == name and identical(result.readiness.sign_offs, sign_offs)
 
   // A partner is never told that it's done while one of its apps would break.
   claim if result.is_done {
     every use in uses {
-      not (use.outlook.is_in_use(today) and impact.would_break(targets, use))
+      not (use.outlook.is_in_use(today) and impact.would_break(proposed.targets, use))
     }
   }
 
-  claim result.is_right_for(targets, uses, today)
+  claim result.is_right_for(proposed.targets, uses, today)
 
-  retired = impact.retired_uses(targets, uses)
+  retired = impact.retired_uses(proposed.targets, uses)
   remaining = Audience.of(retired, today)
   left = readiness.assess(sign_offs, remaining.apps, warned, retired, today)
   Progress {
     name,
+    removal_date: proposed.removal_date,
     is_done: remaining.apps.is_empty() and remaining.customers.is_empty() and warned.is_empty(),
     remaining_apps: remaining.apps,
     remaining_customer_count: remaining.customers.size,
     warnings: Flat(warned),
     readiness: left.readiness.value,
-    targets: targets.map(target => target_progress(target, uses, today)),
+    targets: proposed.targets.map(target => target_progress(target, uses, today)),
   }
 }
 

@@ -1,4 +1,5 @@
 // A proposal to retire some parts of the interface.
+import time { Date }
 import ./fields
 import ./templates { Template }
 
@@ -27,8 +28,10 @@ pub fn Part.concerns(self, shape: Str, field: Str) -> Bool {
 
 pub data Target { part: Part, replacement: Part? }
 
+pub type RemovalDate = Date where 2000 <= it.year <= 2099, "must be from 2000-01-01 to 2099-12-31"
+
 // Partners know nothing of a retirement until it's announced.
-pub data Retirement { targets: List<Target>, is_announced: Bool }
+pub data Retirement { targets: List<Target>, is_announced: Bool, removal_date: RemovalDate? = none }
 
 // Returns the position of a target whose replacement is being retired too. That includes one that
 // contains its own target, since calls to the old field would then count as progress.

@@ -10,7 +10,7 @@ import ./fields
 import ./impact { Impact }
 import ./readiness { StaffReadiness }
 import ./reports
-import ./retirement { Part, Retirement, Target }
+import ./retirement { Part, RemovalDate, Retirement, Target }
 import ./state { database, Name, State }
 import ./usage { Reader }
 
@@ -33,7 +33,7 @@ data SentPart { template: Text, field: Text = "" }
 data SentTarget { template: Text, field: Text = "", replacement: SentPart? }
 
 type SentTargets = List<SentTarget> where 1 <= it.size <= 200, "must have 1 to 200 targets"
-data Proposal is Json { targets: SentTargets, announced: Bool = false }
+data Proposal is Json { targets: SentTargets, announced: Bool = false, removal_date: RemovalDate? }
 
 // The last two fields are about calls that the impact may be missing.
 data Report is Json {
@@ -63,9 +63,10 @@ fn propose(caller: Staff<Text>, request: Request, name: Name, proposal: Proposal
 }
 
 fn check_proposal(state: State, proposal: Proposal) -> Retirement {
-  // It has every target that was sent, and is announced only if staff said so.
+  // It has every target and the date that were sent, and is announced only if staff said so.
   claim if succeeds {
     result.is_announced == proposal.announced
+      and result.removal_date == proposal.removal_date
       and result.targets.size == proposal.targets.size
       and every at, sent in proposal.targets {
         is_as_sent(state, result.targets[at].part, sent.template, sent.field)
@@ -87,7 +88,7 @@ fn check_proposal(state: State, proposal: Proposal) -> Retirement {
     fail error.with_field(refusal, "targets[{at}].replacement")
   }
 
-  Retirement { targets, is_announced: proposal.announced }
+  Retirement { targets, is_announced: proposal.announced, removal_date: proposal.removal_date }
 }
 
 // The part is spelled as calls are stored.
@@ -143,18 +144,20 @@ fn as_sent(proposed: Retirement) -> Proposal {
     }),
   })
 
-  Proposal { targets, announced: proposed.is_announced }
+  Proposal { targets, announced: proposed.is_announced, removal_date: proposed.removal_date }
 }
 
-data Listed { name: Text, announced: Bool }
+data Listed { name: Text, announced: Bool, removal_date: RemovalDate? }
 data RetirementList is Json { retirements: List<Listed> }
 
 fn list(_: Staff<Text>, request: Request) -> RetirementList {
   database.read(request, state => {
-    rows = state.retirements.all()
-    RetirementList {
-      retirements: rows.map(row => Listed { name: row.key(), announced: row.value().is_announced }),
-    }
+    rows = state.retirements.all().map(row => {
+      stored = row.value()
+      Listed { name: row.key(), announced: stored.is_announced, removal_date: stored.removal_date }
+    })
+
+    RetirementList { retirements: rows }
   })
 }
 

@@ -36,7 +36,7 @@ proof fn same_each(
   if with_each(a, reader, announced, today) returns one
       and with_each(b, reader, announced, today) returns other {
     prove every at in 0..announced.size { identical(one[at], other[at]) } by {
-      same_retirement(reader, a, b, announced[at].0, announced[at].1.targets, today)
+      same_retirement(reader, a, b, announced[at].0, announced[at].1, today)
     }
   }
 }
@@ -60,16 +60,17 @@ proof fn same_retirement(
   a: State,
   b: State,
   name: Str,
-  targets: [Target],
+  proposed: Retirement,
   today: DayNumber,
 ) {
   require have_same_calls(a, b, reader.scope), reader.is_for(a), reader.is_for(b)
   require reader.scope is :only(_), have_same_sign_offs(a, b, reader.scope, name)
-  claim if with_retirement(a, reader, name, targets, today) returns one
-      and with_retirement(b, reader, name, targets, today) returns other {
+  claim if with_retirement(a, reader, name, proposed, today) returns one
+      and with_retirement(b, reader, name, proposed, today) returns other {
     identical(one, other)
   }
 
+  spec targets = proposed.targets
   if parts_of(targets) returns parts {
     usage.same_uses(reader, a, b, parts)
     if reader.uses_around(a, parts) returns uses {

@@ -1,0 +1,2 @@
+
+600280402 3025 10 2 2483
