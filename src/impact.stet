@@ -13,6 +13,7 @@ import ./fields
 import ./outlook { Standing, answers_ignore_order, days_say }
 import ./retirement { Part, Target }
 import ./rows { is_around }
+import ./schedule { Deadline }
 import ./state { State, TallyKey }
 import ./usage {
   Reader, Use, are_uses, customer_days, customer_still_uses, is_still_used, was_used_on,
@@ -36,6 +37,7 @@ pub data AppImpact { app: Text, standing: Flat<Standing>, customer_count: Int }
 pub data TargetImpact {
   template: Text,
   field: Text,
+  deadline: Deadline? = none,
   standing: Flat<Standing>,
   apps: List<Text>,
   customer_count: Int,
@@ -205,6 +207,15 @@ fn Impact.of(
     lapsed_apps,
     warnings: Flat(warned),
   }
+}
+
+// Deadlines are added last, so that no date can change the prediction.
+pub fn Impact.with_deadlines(take self, deadlines: [Deadline?]) -> Impact {
+  require deadlines.size == @targets.size
+
+  var dated = self
+  for at, deadline in deadlines { dated.targets[at].deadline = deadline }
+  dated
 }
 
 pub fn retired_uses(targets: [Target], uses: [Frozen<Use>]) -> List<Frozen<Use>> {

@@ -1070,13 +1070,36 @@ fn all_shown(partner: TestClient, name: Str) -> List<Text> {
   replies.map(reply => copy reply.body)
 }
 
-fn has_no_date(body: Str) -> Bool { not body.contains("removal_date") }
+fn has_no_date(body: Str) -> Bool {
+  not body.contains("removal_date") and not body.contains("deadline")
+}
+
+fn deadline(date: Str, name: Str) -> Text {
+  json.object().put("date", date).put("retirement", name).finish()
+}
+
+// The deadline of each target in the list at this path, as JSON, or "" if it's left out.
+fn deadlines_in(reply: Reply, path: Str) -> List<Text> {
+  List.filled_by(reply.int_at("{path}.size"), at => {
+    is_shown = reply.json_at("{path}.{at}").contains("deadline")
+    if is_shown { reply.json_at("{path}.{at}.deadline") } else { "" }
+  })
+}
+
+fn staff_deadlines(name: Str) -> List<Text> {
+  deadlines_in(staff().get("/retirements/{name}"), "impact.targets")
+}
+
+fn expect_deadlines(_partner: TestClient, name: Str, expected: [Text]) {
+  expect staff_deadlines(name) == expected
+}
 
 // The only retirement is fax, and everyone is shown this date for it.
 fn expect_dated(partner: TestClient, date: Str) {
   expect staff().get("/retirements/fax").text_at("proposal.removal_date") == date
   expect staff().get("/retirements").text_at("retirements.0.removal_date") == date
   expect partner.get("/progress").text_at("retirements.0.removal_date") == date
+  expect_deadlines(partner, "fax", [deadline(date, "fax")])
 }
 
 test "a retirement's date is shown until it's saved without one" {
@@ -1094,6 +1117,7 @@ test "a retirement's date is shown until it's saved without one" {
 
     later = retire_on("fax", ["contact.fax"], "2027-09-01")
     expect later.text_at("proposal.removal_date") == "2027-09-01"
+    expect deadlines_in(later, "impact.targets") == [deadline("2027-09-01", "fax")]
     expect staff().put("/retirements/fax", later.json_at("proposal")).body == later.body
     expect_dated(acme, "2027-09-01")
 
@@ -1132,6 +1156,62 @@ test "a retirement's date is a day from 2000 to 2099, and a bad one changes noth
 
     expect propose_on("fax", total, "null").status() == 200
     expect all_shown(acme, "fax").all(body => has_no_date(body))
+  })
+}
+
+test "a target goes early with its parent, until that retirement is withdrawn" {
+  with_invoices(acme => {
+    _ = retire_on("fax", ["contact.fax", "total"], "2027-06-01")
+    _ = retire_on("inline", ["contact"], "2027-03-01")
+    own = deadline("2027-06-01", "fax")
+    expect_deadlines(acme, "fax", [deadline("2027-03-01", "inline"), own])
+    expect staff().get("/retirements/fax").text_at("proposal.removal_date") == "2027-06-01"
+    expect told(acme, "removal_date") == `"2027-06-01"`
+
+    expect staff().delete("/retirements/inline").status() == 204
+    expect_deadlines(acme, "fax", [own, own])
+  })
+}
+
+test "only a retirement that takes all of a target sets its deadline" {
+  with_invoices(acme => {
+    _ = retire_on("inline", ["contact"], "2027-06-01")
+    for (name, target) in [
+      ("part", `{"template":"/invoices/{id}","field":"contact.fax"}`),
+      ("alike", `{"template":"/invoices/{id}","field":"contacts"}`),
+      ("list", `{"template":"/invoices"}`),
+      (
+        "buyer",
+        `{"template":"/invoices/{id}","field":"buyer","replacement":{"template":"/invoices/{id}","field":"contact"}}`,
+      ),
+    ] {
+      expect propose_on(name, target, `"2027-02-01"`).status() == 201
+    }
+
+    expect_deadlines(acme, "inline", [deadline("2027-06-01", "inline")])
+    _ = propose_on("v1", `{"template":"/invoices/{number}"}`, `"2027-04-01"`)
+    expect_deadlines(acme, "inline", [deadline("2027-04-01", "v1")])
+  })
+}
+
+test "a tied deadline is the target's own retirement's, or else the first name's" {
+  with_invoices(acme => {
+    for name in ["c", "b"] { _ = retire_on(name, ["contact"], "2027-03-01") }
+    _ = retire_on("a", ["contact"], none)
+    for (name, first) in [("a", "b"), ("b", "b"), ("c", "c")] {
+      expect_deadlines(acme, name, [deadline("2027-03-01", first)])
+    }
+
+    expect all_shown(acme, "a").map(body => body.count("removal_date")) == [0, 2, 2]
+  })
+}
+
+test "the reply to a PUT owes no deadline to the targets that it replaced" {
+  with_invoices(_ => {
+    _ = retire_on("r", ["contact"], "2027-03-01")
+    _ = retire_on("other", ["contact.fax"], "2027-05-01")
+    reply = retire_on("r", ["contact.fax", "contact.name"], none)
+    expect deadlines_in(reply, "impact.targets") == [deadline("2027-05-01", "other"), ""]
   })
 }
 

@@ -11,6 +11,7 @@ import ./impact { Impact }
 import ./readiness { StaffReadiness }
 import ./reports
 import ./retirement { Part, RemovalDate, Retirement, Target }
+import ./schedule { Deadline, Schedule }
 import ./state { database, Name, State }
 import ./usage { Reader }
 
@@ -120,17 +121,26 @@ fn show(_: Staff<Text>, request: Request, name: Name) -> Response {
 }
 
 fn report(state: State, name: Str, proposed: Retirement, today: DayNumber) -> Report {
+  deadlines = deadlines_for_staff(state, name, proposed)
   reader = Reader(state, :every_app)
   (predicted, left) = readiness.with_impact(state, reader, name, proposed.targets, today)
   broader = proposed.targets.flat_map(target => state.counted_under.get(target.part.shape) else [])
   Report {
     name,
     proposal: as_sent(proposed),
-    impact: predicted,
+    impact: predicted.with_deadlines(deadlines),
     readiness: left,
     unmatched_calls: reader.unmatched.values().sum(),
     earlier_calls_counted_under: Set.of(broader).keys(),
   }
+}
+
+// Staff's count unannounced retirements too. `proposed` may not have been saved yet, so it takes
+// the place of what's stored under its name.
+fn deadlines_for_staff(state: State, name: Str, proposed: Retirement) -> List<Deadline?> {
+  var all = state.retirements.all().to_list().filter(row => row.0 != name)
+  all.push((name, proposed))
+  Schedule.of(all).deadlines(name, proposed)
 }
 
 // In this form, a client can edit a proposal and send it back.
