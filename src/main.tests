@@ -1090,8 +1090,16 @@ fn staff_deadlines(name: Str) -> List<Text> {
   deadlines_in(staff().get("/retirements/{name}"), "impact.targets")
 }
 
-fn expect_deadlines(_partner: TestClient, name: Str, expected: [Text]) {
-  expect staff_deadlines(name) == expected
+fn told_deadlines(partner: TestClient, name: Str) -> List<Text> {
+  reply = partner.get("/progress")
+  names =
+    List.filled_by(reply.int_at("retirements.size"), at => reply.text_at("retirements.{at}.name"))
+  deadlines_in(reply, "retirements.{names.find(name) else panic("it's announced")}.targets")
+}
+
+// Staff and the partner are shown these same deadlines.
+fn expect_deadlines(partner: TestClient, name: Str, expected: [Text]) {
+  expect staff_deadlines(name) == expected and told_deadlines(partner, name) == expected
 }
 
 // The only retirement is fax, and everyone is shown this date for it.
@@ -1215,6 +1223,63 @@ test "the reply to a PUT owes no deadline to the targets that it replaced" {
   })
 }
 
+test "an unannounced retirement sets deadlines for staff, but not for partners" {
+  date = each(none, some("2027-06-01"))
+  with_invoices(acme => {
+    _ = retire_on("fax", ["contact.fax"], date)
+    (before, early) = (acme.get("/progress").body, deadline("2027-03-01", "draft"))
+    _ = retire_on("draft", ["contact"], "2027-03-01", announced: false)
+    expect staff_deadlines("fax") == [early] and staff_deadlines("draft") == [early]
+    expect acme.get("/progress").body == before
+    expect staff().get("/partners/acme/progress").body == before
+
+    _ = retire_on("draft", ["contact"], "2027-03-01")
+    expect_deadlines(acme, "fax", [early])
+    _ = retire_on("draft", ["contact"], "2027-03-01", announced: false)
+    expect acme.get("/progress").body == before
+  })
+}
+
+test "a date that has passed changes nothing else" {
+  with_invoices(acme => {
+    call_invoice(61, "billy", "ann", "contact")
+    _ = retire_on("inline", ["contact"], none)
+    expect acme.put("/retirements/inline/sign-offs/billy", since(60)).status() == 201
+    (before, date) = (all_shown(acme, "inline"), date_ago(90))
+
+    report = retire_on("inline", ["contact"], date)
+    expect_deadlines(acme, "inline", [deadline(date, "inline")])
+    expect before == all_shown(acme, "inline").map(body => {
+      body
+        .replace(",\"removal_date\":\"{date}\"", "")
+        .replace(",\"deadline\":{deadline(date, "inline")}", "")
+    })
+
+    expect report.text_at("impact.apps.0.app") == "billy"
+    expect report.json_at("impact.customers") == `["ann"]`
+    expect report.json_at("readiness") == readiness([row("billy", 60, "holds", 61)], [], [])
+  })
+}
+
+test "when two retirements are dated at once, each reply has a deadline that could be right" {
+  with_invoices(acme => {
+    _ = (retire_on("fax", ["contact.fax"], "2027-01-01"), retire_on("inline", ["contact"], none))
+    replies = simulate(only: [], () => {
+      tasks.map_index(2, at => if at == 0 {
+        retire_on("fax", ["contact.fax"], "2027-06-01")
+      } else {
+        retire_on("inline", ["contact"], "2027-03-01")
+      })
+    })
+
+    (own, early) = (deadline("2027-06-01", "fax"), deadline("2027-03-01", "inline"))
+    shown = deadlines_in(replies[0], "impact.targets")
+    expect shown == [own] or shown == [early]
+    expect deadlines_in(replies[1], "impact.targets") == [early]
+    expect_deadlines(acme, "fax", [early])
+  })
+}
+
 // The server saved this before retirements had dates. In it, r retires an invoice's contact, and
 // draft, which is unannounced, the whole invoice. Acme's app billy is signed off for r.
 const undated_data: [(Str, [u8])] = embed "../test/undated_data/"
@@ -1297,12 +1362,13 @@ test "a partner can't tell what another's apps have called" {
 
 test "a partner can't tell that a proposal has been drafted" {
   set_time_limit(5m)
+  date: Text? = each(none, some(`"2027-03-01"`))
   two_worlds.run(with_retirement, worlds => {
     _ = set_apps("acme", ["app"])
     acme = issue_key("acme")
     _ = post_calls([call("app", "ann", "/invoices/1", "contact.name total")])
     _ = worlds.secretly(owner: staff(), outsiders: [acme, anonymous()], () => {
-      propose("a-draft", `{"template":"/invoices/{id}"}`)
+      propose_on("a-draft", `{"template":"/invoices/{id}"}`, date, announced: false)
     })
 
     try_to_change([acme, anonymous()], "a-draft")

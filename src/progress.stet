@@ -10,6 +10,7 @@ import ./outlook { Standing }
 import ./readiness { Readiness, have_same_sign_offs }
 import ./retirement { Part, RemovalDate, Retirement, Target }
 import ./rows { Scope, is_around }
+import ./schedule { Deadline, Schedule }
 import ./sign_off { SignOffRow }
 import ./state { Partner, State, TallyKey }
 import ./usage { Reader, Use, are_uses, have_same_calls, is_still_used }
@@ -37,6 +38,7 @@ pub data TargetProgress {
   template: Text,
   field: Text,
   replacement: ShownPart?,
+  deadline: Deadline?,
   apps: List<AppProgress>,
 }
 
@@ -179,11 +181,16 @@ fn with_each(
   }
 
   claim every at, (name, proposed) in announced {
-    with_retirement(state, reader, name, proposed, today) returns _
-      and identical(result[at], with_retirement(state, reader, name, proposed, today))
+    with_retirement(state, reader, Schedule.of(announced), name, proposed, today) returns _
+      and identical(
+        result[at],
+        with_retirement(state, reader, Schedule.of(announced), name, proposed, today),
+      )
   }
 
-  announced.map(row => with_retirement(state, reader, row.0, row.1, today))
+  // A deadline from an unannounced retirement would tell of it.
+  planned = Schedule.of(announced)
+  announced.map(row => with_retirement(state, reader, planned, row.0, row.1, today))
 }
 
 fn announced_in(state: State) -> List<(Text, Retirement)> {
@@ -195,6 +202,7 @@ fn announced_in(state: State) -> List<(Text, Retirement)> {
 fn with_retirement(
   state: State,
   reader: Reader,
+  planned: Schedule,
   name: Str,
   proposed: Retirement,
   today: DayNumber,
@@ -211,7 +219,7 @@ fn with_retirement(
   warned = Warnings.of(state, reader, targets, uses, today)
   retired = impact.retired_uses(targets, uses)
   sign_offs = readiness.rows_in(state, reader.scope, name, targets, retired, today)
-  Progress.of(name, proposed, uses, warned, sign_offs, today)
+  Progress.of(name, proposed, planned, uses, warned, sign_offs, today)
 }
 
 // What's being retired, and what replaces it.
@@ -252,6 +260,7 @@ spec fn Progress.is_as_stored(
 fn Progress.of(
   name: Str,
   proposed: Retirement,
+  planned: Schedule,
   uses: [Frozen<Use>],
   take warned: Warnings,
   take sign_offs: List<SignOffRow>,
@@ -280,11 +289,23 @@ fn Progress.of(
     remaining_customer_count: remaining.customers.size,
     warnings: Flat(warned),
     readiness: left.readiness.value,
-    targets: proposed.targets.map(target => target_progress(target, uses, today)),
+    targets: proposed.targets.map(target => {
+      target_progress(
+        target,
+        planned.deadline(target.part, name, proposed.removal_date),
+        uses,
+        today,
+      )
+    }),
   }
 }
 
-fn target_progress(target: Target, uses: [Frozen<Use>], today: DayNumber) -> TargetProgress {
+fn target_progress(
+  target: Target,
+  deadline: Deadline?,
+  uses: [Frozen<Use>],
+  today: DayNumber,
+) -> TargetProgress {
   claim result.is_right_for(target, uses, today)
 
   old_uses = impact.uses_of(target.part, uses)
@@ -296,6 +317,7 @@ fn target_progress(target: Target, uses: [Frozen<Use>], today: DayNumber) -> Tar
       template: new.template,
       field: new.field,
     }),
+    deadline,
     apps: apps_progress(old_uses, new_uses, today),
   }
 }

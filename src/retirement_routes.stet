@@ -140,7 +140,8 @@ fn report(state: State, name: Str, proposed: Retirement, today: DayNumber) -> Re
 fn deadlines_for_staff(state: State, name: Str, proposed: Retirement) -> List<Deadline?> {
   var all = state.retirements.all().to_list().filter(row => row.0 != name)
   all.push((name, proposed))
-  Schedule.of(all).deadlines(name, proposed)
+  planned = Schedule.of(all)
+  proposed.targets.map(target => planned.deadline(target.part, name, proposed.removal_date))
 }
 
 // In this form, a client can edit a proposal and send it back.

@@ -27,12 +27,10 @@ pub fn Schedule.of(retirements: [(Text, Retirement)]) -> Schedule {
   Schedule { firsts }
 }
 
-// The deadline of each of a retirement's targets. It has to be one of the schedule's retirements.
-pub fn Schedule.deadlines(self, name: Str, own: Retirement) -> List<Deadline?> {
-  own.targets.map(target => {
-    first = try @first_for(target.part)
-    if own.removal_date == first.date { Deadline { ..first, retirement: name } } else { first }
-  })
+// The deadline of a target of one of the schedule's retirements, which has this name and date.
+pub fn Schedule.deadline(self, part: Part, name: Str, own_date: Date?) -> Deadline? {
+  first = try @first_for(part)
+  if own_date == first.date { Deadline { ..first, retirement: name } } else { first }
 }
 
 fn Schedule.first_for(self, part: Part) -> Deadline? {

@@ -12,7 +12,9 @@ fn deadline_of(lines: [Str]) -> Text {
     )
   })
 
-  found = Schedule.of(all).deadlines(all[0].0, all[0].1)[0] else return "none"
+  (own_name, own) = all[0]
+  found =
+    Schedule.of(all).deadline(own.targets[0].part, own_name, own.removal_date) else return "none"
   "{found.date} {found.retirement}"
 }
 

@@ -33,10 +33,11 @@ proof fn same_each(
     identical(one, other)
   }
 
-  if with_each(a, reader, announced, today) returns one
+  if Schedule.of(announced) returns planned
+      and with_each(a, reader, announced, today) returns one
       and with_each(b, reader, announced, today) returns other {
     prove every at in 0..announced.size { identical(one[at], other[at]) } by {
-      same_retirement(reader, a, b, announced[at].0, announced[at].1, today)
+      same_retirement(reader, a, b, planned, announced[at].0, announced[at].1, today)
     }
   }
 }
@@ -59,14 +60,15 @@ proof fn same_retirement(
   reader: Reader,
   a: State,
   b: State,
+  planned: Schedule,
   name: Str,
   proposed: Retirement,
   today: DayNumber,
 ) {
   require have_same_calls(a, b, reader.scope), reader.is_for(a), reader.is_for(b)
   require reader.scope is :only(_), have_same_sign_offs(a, b, reader.scope, name)
-  claim if with_retirement(a, reader, name, proposed, today) returns one
-      and with_retirement(b, reader, name, proposed, today) returns other {
+  claim if with_retirement(a, reader, planned, name, proposed, today) returns one
+      and with_retirement(b, reader, planned, name, proposed, today) returns other {
     identical(one, other)
   }
 
