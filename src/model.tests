@@ -299,3 +299,34 @@ pub fn is_outstanding(
       is_among(retired, route, field) and is_alive(rest.map(call => call.day), today)
     }))
 }
+
+pub type PlanName = a | b | c | d
+pub type PlanTargets = List<(Route, Field?)> where 1 <= it.size <= 200
+pub type Week = Int where 0 <= it <= 2
+
+// A retirement. A target without a field is its whole template, and `week` picks a date from a few,
+// so that ties are common.
+pub data Plan { targets: PlanTargets, week: Week?, is_announced: Bool }
+
+pub fn Plan.date(self) -> time.Date? { @week.map(week => date(day_in(8) + 7 * week)) }
+
+fn Plan.takes(self, route: Route, field: Field?) -> Bool {
+  @targets.any(((its_route, its_field)) => {
+    outer = its_field else return its_route == route
+    its_route == route and field is some(inner) and is_within(inner, outer)
+  })
+}
+
+// The deadline of each of the named plan's targets, as a date and a name.
+pub fn deadlines(plans: Map<PlanName, Plan>, own: PlanName) -> List<(time.Date, PlanName)?> {
+  plans[own].targets.map(((route, field)) => {
+    for week in 0..=2 {
+      for name in [own, :a, :b, :c, :d] {
+        plan = plans.get(name) else continue
+        if plan.week == week and plan.takes(route, field) { return (try plan.date(), name) }
+      }
+    }
+
+    none
+  })
+}
