@@ -138,10 +138,15 @@ fn report(state: State, name: Str, proposed: Retirement, today: DayNumber) -> Re
 // Staff's count unannounced retirements too. `proposed` may not have been saved yet, so it takes
 // the place of what's stored under its name.
 fn deadlines_for_staff(state: State, name: Str, proposed: Retirement) -> List<Deadline?> {
-  var all = state.retirements.all().to_list().filter(row => row.0 != name)
+  dated = state.retirements.all().keys().filter(other => other != name and is_dated(state, other))
+  var all = state.retirements.get_all(dated)
   all.push((name, proposed))
   planned = Schedule.of(all)
   proposed.targets.map(target => planned.deadline(target.part, name, proposed.removal_date))
+}
+
+fn is_dated(state: State, name: Str) -> Bool {
+  state.retirements.read(name, stored => stored.removal_date is not none) == true
 }
 
 // In this form, a client can edit a proposal and send it back.

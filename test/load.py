@@ -101,7 +101,8 @@ try:
         for template in ("/invoices/{id}", "/bills/{id}")
         for field in retired
     ]
-    impact = send("PUT", "/retirements/all", {"targets": targets, "announced": True})["impact"]
+    proposal = {"targets": targets, "announced": True, "removal_date": "2000-01-01"}
+    impact = send("PUT", "/retirements/all", proposal)["impact"]
     assert (impact["app_count"], impact["customer_count"]) == (len(APPS), CUSTOMERS)
     [progress] = send("GET", "/progress", token=key)["retirements"]
     assert progress["remaining_customer_count"] == CUSTOMERS
