@@ -36,6 +36,15 @@ pub spec fn days_where(is_in: fn(Day) -> Bool, last: Int) -> [Day] {
   if Day.of(last) is some(day) and is_in(day) { earlier + [day] } else { earlier }
 }
 
+// The days that aren't after `last`.
+pub spec fn days_through(used: [Day], last: Int) -> [Day] {
+  opaque
+
+  claim every day: Day { result.has(day) == (used.has(day) and day <= last) }
+
+  used.filter(day => day <= last)
+}
+
 // The word for the 64 days from `number * 64` on.
 spec fn DaySet.word(self, number: Int) -> u64 {
   if @first_word <= number < @first_word + @words.size { @words[number - @first_word] } else { 0 }

@@ -212,6 +212,10 @@ fn Impact.of(
 // Deadlines are added last, so that no date can change the prediction.
 pub fn Impact.with_deadlines(take self, deadlines: [Deadline?]) -> Impact {
   require deadlines.size == @targets.size
+  claim identical(result, Impact { ..old self, targets: result.targets })
+  claim result.targets.size == deadlines.size and every at, deadline in deadlines {
+    identical(result.targets[at], TargetImpact { ..(old self).targets[at], deadline })
+  }
 
   var dated = self
   for at, deadline in deadlines { dated.targets[at].deadline = deadline }

@@ -1,7 +1,7 @@
 // Whether something is still in use, going by its last use and its habits.
 import json { Json }
 import time { Date, DayNumber }
-import ./days { Day, DaySet, date_of }
+import ./days { Day, DaySet, date_of, days_through }
 import ./habits { Cadence, has_habit, run_after }
 
 // More than a quarter, so that a quarterly job is safe even before its habit is recognized.
@@ -90,11 +90,12 @@ pub fn Outlook.of(set: DaySet) -> Outlook {
 // The outlook that the days give if those after `last` are ignored.
 pub fn Outlook.through(set: DaySet, last: DayNumber) -> Outlook {
   claim every question: Question, today: DayNumber {
-    result.says(question, today)
-      == days_say(set.members().filter(day => day <= last), question, today)
+    result.says(question, today) == days_say(days_through(set.members(), last), question, today)
   }
 
-  Outlook.of_list(set.list().filter(day => day <= last))
+  used = set.list().filter(day => day <= last)
+  proof answers_ignore_order(used, days_through(set.members(), last))
+  Outlook.of_list(used)
 }
 
 fn Outlook.of_list(used: [Day]) -> Outlook {

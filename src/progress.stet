@@ -72,6 +72,27 @@ spec fn Progress.is_right_for(
     and every at, target in targets { @targets[at].is_right_for(target, uses, today) }
 }
 
+// It shows the retirement's date, and each target's deadline among `all`.
+spec fn Progress.has_dates_of(self, own: Retirement, all: [(Text, Retirement)]) -> Bool {
+  opaque
+  @removal_date == own.removal_date
+    and @targets.size == own.targets.size
+    and every at, target in own.targets {
+      schedule.is_deadline(@targets[at].deadline, target.part, @name, all)
+        and schedule.is_in_time(@targets[at].deadline, own.removal_date)
+    }
+}
+
+// Its dates are right for whichever retirements the schedule was made from.
+spec fn Progress.is_dated_by(self, planned: Schedule, own: Retirement) -> Bool {
+  opaque
+  every all: List<(Text, Retirement)> {
+    if planned.is_of(all) and all.all_distinct(row => row.0) and all.has((@name, own)) {
+      @has_dates_of(own, all)
+    }
+  }
+}
+
 spec fn TargetProgress.is_right_for(
   self,
   target: Target,
@@ -163,6 +184,12 @@ fn of_partner(state: State, partner: Partner, today: DayNumber) -> List<Progress
       and shown.is_as_stored(state, :only(partner.apps), stored.targets, today)
   }
 
+  // Its deadlines go by all the announced retirements, and no other.
+  claim every shown in result {
+    state.retirements.row(shown.name) is some(stored)
+      and shown.has_dates_of(stored, state.retirements.entries().filter(row => row.1.is_announced))
+  }
+
   announced = announced_in(state)
   found = with_each(state, Reader(state, :only(partner.apps)), announced, today)
   found
@@ -174,10 +201,11 @@ fn with_each(
   announced: [(Text, Retirement)],
   today: DayNumber,
 ) -> List<Progress> {
-  proved require reader.is_for(state)
+  proved require reader.is_for(state) and announced.all_distinct(row => row.0)
   claim result.size == announced.size and every at, (name, proposed) in announced {
     result[at].name == name
       and result[at].is_as_stored(state, reader.scope, proposed.targets, today)
+      and result[at].has_dates_of(proposed, announced)
   }
 
   claim every at, (name, proposed) in announced {
@@ -209,6 +237,7 @@ fn with_retirement(
 ) -> Progress {
   proved require reader.is_for(state)
   claim result.name == name and result.is_as_stored(state, reader.scope, proposed.targets, today)
+  claim result.is_dated_by(planned, proposed)
 
   targets = proposed.targets
   parts = parts_of(targets)
@@ -277,6 +306,7 @@ fn Progress.of(
   }
 
   claim result.is_right_for(proposed.targets, uses, today)
+  claim result.is_dated_by(planned, proposed)
 
   retired = impact.retired_uses(proposed.targets, uses)
   remaining = Audience.of(retired, today)
@@ -306,7 +336,7 @@ fn target_progress(
   uses: [Frozen<Use>],
   today: DayNumber,
 ) -> TargetProgress {
-  claim result.is_right_for(target, uses, today)
+  claim result.is_right_for(target, uses, today) and result.deadline == deadline
 
   old_uses = impact.uses_of(target.part, uses)
   new_uses = target.replacement.map(part => impact.uses_of(part, uses)) else []

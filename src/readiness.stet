@@ -5,7 +5,7 @@ import format { Flat }
 import json { Json }
 import time { DayNumber }
 import ./audience { for_customer, pool }
-import ./days { Day, DaySet }
+import ./days { Day, DaySet, days_through }
 import ./fields
 import ./impact { Impact, broken_by, is_retired }
 import ./outlook { Outlook, answers_ignore_order, days_say, is_latest, last_used_is_latest }
@@ -74,15 +74,21 @@ spec fn clears(sign_offs: [SignOffRow], app: Text) -> Bool {
 // that are dated after this one's last are ignored. `own` are the customer's uses.
 spec fn ends_pool(use: Use, own: [Frozen<Use>], today: DayNumber) -> Bool {
   opaque
+
+  claim if result { use.outlook.last_used is not none }
+
   use.outlook.last_used is some(last)
-    and days_say(pool(own, use.shape, use.field).filter(day => day <= last), :is_in_use, today)
+    and days_say(days_through(pool(own, use.shape, use.field), last), :is_in_use, today)
 }
 
 // No uncleared app called this one's field on a later day than it did.
 spec fn is_last_uncleared(use: Use, own: [Frozen<Use>], is_cleared: fn(Text) -> Bool) -> Bool {
   every other in own {
-    if other.shape == use.shape and other.field == use.field and not is_cleared(other.app) {
-      (other.outlook.last_used else 0) <= (use.outlook.last_used else 0)
+    if other.shape == use.shape
+        and other.field == use.field
+        and not is_cleared(other.app)
+        and other.outlook.last_used is some(day) {
+      use.outlook.last_used is some(last) and day <= last
     }
   }
 }
@@ -328,6 +334,13 @@ fn is_outstanding(own: [Frozen<Use>], cleared: Set<Text>, today: DayNumber) -> B
     other_fields_are_apart(use, own, today)
   }
 
+  prove every _, same in by_field {
+    every use in same {
+      is_last_uncleared(use, same, app => cleared.has(app))
+        == is_last_uncleared(use, own, app => cleared.has(app))
+    }
+  }
+
   for _, same in by_field {
     invariant every use in own {
       _rest.has((use.shape, use.field))
@@ -353,7 +366,22 @@ fn rests_with_uncleared(same: [Frozen<Use>], cleared: Set<Text>, today: DayNumbe
 
   uncleared = same.filter(use => not cleared.has(use.app))
   last = uncleared.filter_map(use => use.outlook.last_used).max() else return false
-  Outlook.through(days_together(same), last).is_in_use(today)
+  together = days_together(same)
+  rest = Outlook.through(together, last)
+  proof rest_tells(same, together, last, rest, today)
+  prove any use in same { not cleared.has(use.app) and use.outlook.last_used == last }
+  prove every use in same {
+    if not cleared.has(use.app) and use.outlook.last_used is some(day) { day <= last }
+  }
+
+  prove every use in same {
+    if not cleared.has(use.app) {
+      (is_last_uncleared(use, same, app => cleared.has(app)) and use.outlook.last_used is not none)
+        == (use.outlook.last_used == last)
+    }
+  }
+
+  rest.is_in_use(today)
 }
 
 fn days_together(uses: [Frozen<Use>]) -> DaySet {

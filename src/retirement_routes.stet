@@ -121,6 +121,13 @@ fn show(_: Staff<Text>, request: Request, name: Name) -> Response {
 }
 
 fn report(state: State, name: Str, proposed: Retirement, today: DayNumber) -> Report {
+  claim result.impact.targets.size == proposed.targets.size
+  claim every at, target in proposed.targets {
+    shown = result.impact.targets[at].deadline
+    schedule.is_deadline(shown, target.part, name, after_saving(state, name, proposed))
+      and schedule.is_in_time(shown, proposed.removal_date)
+  }
+
   deadlines = deadlines_for_staff(state, name, proposed)
   reader = Reader(state, :every_app)
   (predicted, left) = readiness.with_impact(state, reader, name, proposed.targets, today)
@@ -135,14 +142,40 @@ fn report(state: State, name: Str, proposed: Retirement, today: DayNumber) -> Re
   }
 }
 
-// Staff's count unannounced retirements too. `proposed` may not have been saved yet, so it takes
-// the place of what's stored under its name.
+// Staff's deadlines count unannounced retirements too. `proposed` may not have been saved yet, so
+// it takes the place of what's stored under its name.
 fn deadlines_for_staff(state: State, name: Str, proposed: Retirement) -> List<Deadline?> {
+  claim result.size == proposed.targets.size
+  claim every at, target in proposed.targets {
+    schedule.is_deadline(result[at], target.part, name, after_saving(state, name, proposed))
+      and schedule.is_in_time(result[at], proposed.removal_date)
+  }
+
   dated = state.retirements.all().keys().filter(other => other != name and is_dated(state, other))
-  var all = state.retirements.get_all(dated)
+  var all = dated.map(other => (copy other, state.retirements.get(other) else panic("it's stored")))
   all.push((name, proposed))
   planned = Schedule.of(all)
+  spec saved = after_saving(state, name, proposed)
+  prove every row in all { saved.has(row) }
+  prove every (other, stored) in state.retirements.entries() {
+    if other != name and stored.removal_date is not none { dated.has(other) }
+  }
+
+  prove every other in dated {
+    state.retirements.row(other) is some(stored) and all.has((other, stored))
+  }
+
+  prove every row in saved { row.1.removal_date is none or all.has(row) }
+  proof schedule.undated_are_ignored(planned, all, saved)
+  prove every target in proposed.targets {
+    schedule.is_own(target.part, name, proposed.removal_date, saved)
+  }
+
   proposed.targets.map(target => planned.deadline(target.part, name, proposed.removal_date))
+}
+
+spec fn after_saving(state: State, name: Text, proposed: Retirement) -> [(Text, Retirement)] {
+  state.retirements.entries().filter(row => row.0 != name) + [(name, proposed)]
 }
 
 fn is_dated(state: State, name: Str) -> Bool {

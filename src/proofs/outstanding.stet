@@ -83,7 +83,9 @@ proof fn one_app_has_no_pool(own: [Frozen<Use>], today: DayNumber) {
   claim every use in own {
     if ends_pool(use, own, today) { use.outlook.is_in_use(today) }
   } by {
-    answers_ignore_order(pool(own, use.shape, use.field), use.tally.days.members())
+    spec rest = days_through(pool(own, use.shape, use.field), use.outlook.last_used else 0)
+    last_used_is_latest(use.outlook, use.tally.days.members())
+    answers_ignore_order(rest, use.tally.days.members())
   }
 }
 
@@ -99,7 +101,37 @@ proof fn other_fields_are_apart(use: Use, own: [Frozen<Use>], today: DayNumber) 
     pool(same, use.shape, use.field).has(day) == pool(own, use.shape, use.field).has(day)
   }
 
-  answers_ignore_order(pool(same, use.shape, use.field), pool(own, use.shape, use.field))
+  if use.outlook.last_used is some(last) {
+    answers_ignore_order(
+      days_through(pool(same, use.shape, use.field), last),
+      days_through(pool(own, use.shape, use.field), last),
+    )
+  }
+}
+
+// `same` are uses of one field, and `rest` is the outlook of all their days up to `last`.
+proof fn rest_tells(
+  same: [Frozen<Use>],
+  together: DaySet,
+  last: DayNumber,
+  rest: Outlook,
+  today: DayNumber,
+) {
+  require every use in same { use.shape == same[0].shape and use.field == same[0].field }
+  require every day: Day {
+    together.has(day) == any use in same { use.tally.days.has(day) }
+  }
+
+  require rest.is_in_use(today)
+    == days_say(days_through(together.members(), last), :is_in_use, today)
+  claim every use in same {
+    if use.outlook.last_used == last { ends_pool(use, same, today) == rest.is_in_use(today) }
+  } by {
+    answers_ignore_order(
+      days_through(pool(same, use.shape, use.field), last),
+      days_through(together.members(), last),
+    )
+  }
 }
 
 proof fn is_assessed(

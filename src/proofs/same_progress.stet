@@ -26,7 +26,7 @@ proof fn same_each(
   today: DayNumber,
 ) {
   require have_same_calls(a, b, reader.scope), reader.is_for(a), reader.is_for(b)
-  require reader.scope is :only(_)
+  require reader.scope is :only(_), announced.all_distinct(row => row.0)
   require every (name, _) in announced { have_same_sign_offs(a, b, reader.scope, name) }
   claim if with_each(a, reader, announced, today) returns one
       and with_each(b, reader, announced, today) returns other {
