@@ -370,16 +370,6 @@ fn rests_with_uncleared(same: [Frozen<Use>], cleared: Set<Text>, today: DayNumbe
   rest = Outlook.through(together, last)
   proof rest_tells(same, together, last, rest, today)
   prove any use in same { not cleared.has(use.app) and use.outlook.last_used == last }
-  prove every use in same {
-    if not cleared.has(use.app) and use.outlook.last_used is some(day) { day <= last }
-  }
-
-  prove every use in same {
-    if not cleared.has(use.app) {
-      (is_last_uncleared(use, same, app => cleared.has(app)) and use.outlook.last_used is not none)
-        == (use.outlook.last_used == last)
-    }
-  }
 
   rest.is_in_use(today)
 }

@@ -161,11 +161,6 @@ fn deadlines_for_staff(state: State, name: Str, proposed: Retirement) -> List<De
     if other != name and stored.removal_date is not none { dated.has(other) }
   }
 
-  prove every other in dated {
-    state.retirements.row(other) is some(stored) and all.has((other, stored))
-  }
-
-  prove every row in saved { row.1.removal_date is none or all.has(row) }
   proof schedule.undated_are_ignored(planned, all, saved)
   prove every target in proposed.targets {
     schedule.is_own(target.part, name, proposed.removal_date, saved)

@@ -97,10 +97,6 @@ proof fn other_fields_are_apart(use: Use, own: [Frozen<Use>], today: DayNumber) 
   spec same = of_field(own, use.shape, use.field)
   claim ends_pool(use, same, today) == ends_pool(use, own, today)
 
-  prove every day: Day {
-    pool(same, use.shape, use.field).has(day) == pool(own, use.shape, use.field).has(day)
-  }
-
   if use.outlook.last_used is some(last) {
     answers_ignore_order(
       days_through(pool(same, use.shape, use.field), last),
