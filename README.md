@@ -21,7 +21,8 @@ Each of those settings is a list of `name:token` pairs, separated by commas. The
       "customer": "ann", "path": "/invoices/7", "fields": ["total", "contact.address.city"]}]}'
     as $STAFF /usage
 
-    as $STAFF /retirements/inline-contacts -X PUT --json '{"announced": true, "targets": [
+    as $STAFF /retirements/inline-contacts -X PUT --json '{"announced": true,
+      "removal_date": "2027-03-01", "targets": [
       {"template": "/invoices/{id}", "field": "contact", "replacement": {"template": "/contacts/{id}"}}]}'
 
     as $STAFF /partners/acme -X PUT --json '{"apps": ["billy"]}'
@@ -37,7 +38,7 @@ Each of those settings is a list of `name:token` pairs, separated by commas. The
 | Staff | `POST /templates`, `GET /templates` | Adds or lists path templates |
 | Staff | `GET /usage?template=&app=` | The usage tree. Both filters are optional |
 | Staff | `GET /unmatched` | The 200 busiest paths that match no template. Their calls count as soon as one is added |
-| Staff | `PUT`, `GET`, `DELETE /retirements/:name`, `GET /retirements` | Saves a proposal and reports its impact and readiness, reports those again as of today, withdraws it, or lists them. Without a `field`, a target or a replacement is the whole template |
+| Staff | `PUT`, `GET`, `DELETE /retirements/:name`, `GET /retirements` | Saves a proposal and reports its impact and readiness, reports those again as of today, withdraws it, or lists them. Without a `field`, a target or a replacement is the whole template. `removal_date` is optional |
 | Staff | `PUT`, `DELETE /partners/:name`, `GET /partners` | Sets a partner's apps, removes the partner, or lists them |
 | Staff | `POST /partners/:name/key` | Issues the partner's key, and revokes its last one |
 | Staff | `GET /partners/:name/progress` | What that partner sees |
@@ -77,6 +78,29 @@ In a partner's progress, each app and customer that ever used a target is `not_s
 only that), `started` (both), `moved` (only the replacement) or `stopped` (neither). Each retirement
 also has `apps_using_parents` and `apps_under_broader_templates`, with the partner's own apps alone.
 `is_done` is true just when no app or customer remains, and both lists are empty.
+
+### Dates and deadlines
+
+A retirement may have a `removal_date`, past or future, from 2000-01-01 to 2099-12-31. A `PUT` without
+one clears it. It's shown in the report's `proposal`, in `GET /retirements` and in a partner's progress.
+
+Retirements can overlap, so each target in an `impact` or a partner's progress has a `deadline`, the
+first day on which it goes. Say that `fax` retires `contact.fax`, with `"removal_date": "2027-06-01"`.
+The example above takes all of `contact` before that, so the target in `fax` has:
+
+    "deadline": {"date": "2027-03-01", "retirement": "inline-contacts"}
+
+That's the earliest date among the retirements that have the target, or one that it's nested under. A
+whole template contains all its fields. Retiring only a part of the target doesn't count, nor does
+naming it as a replacement. A tie goes to the target's own retirement, and then to the name that sorts
+first. If none of them has a date, `deadline` is left out. It's worked out for each reply.
+
+**A partner's deadlines count only the retirements that are announced,** while staff's count them all.
+So a draft can give staff an earlier deadline than partners have been told.
+
+A date only informs. Even one that has passed changes no status, stage, warning, sign-off, readiness or
+`is_done`. Retirements that an earlier version saved have no date, and that version can't open the data
+once a date has been saved.
 
 ### Sign-offs and readiness
 
@@ -138,7 +162,7 @@ NOTES.md says when they do.
 - A path is given the most specific template that it fits, whenever there is one.
 - No route removes a tally, lowers its count, drops one of its days, or changes or removes a
   template. None leaves a sign-off without its retirement. Those are checked on every change too.
-- A proposal that passes its checks keeps every target, and is announced only if staff said so.
+- A proposal that passes its checks keeps every target and its date, and is announced only if staff said so.
 
 **Proved, from the stored tallies to a report:**
 - A report starts from just the stored uses that it's about, each once and with all its days. That
@@ -165,9 +189,12 @@ NOTES.md says when they do.
 - Given the two lists of warnings, a readiness has just the apps that are outstanding, and counts just
   the customers, once each. Staff's names just those customers. It's ready just when there are none of
   either, so no customer is hidden who still uses a target through an uncleared app.
-- A partner's progress, with both lists and its readiness, is the same, byte for byte, whatever calls
-  and sign-offs are stored for other apps, and whatever proposals are unannounced. That says nothing
-  of how long it takes, or of a server that's overloaded.
+- Each target's deadline is the one that the rule above gives, so it's never later than its own
+  retirement's date. Staff's go by the proposal that's reported and every other stored retirement, and
+  a partner's by just the announced ones. A partner is shown each one's stored date.
+- A partner's progress, with its lists, readiness and deadlines, is the same, byte for byte, whatever
+  calls and sign-offs are stored for other apps, and whatever proposals are unannounced. That says
+  nothing of how long it takes, or of a server that's overloaded.
 
 **Only checked on every change:** an app has at most one partner, and there are at most 5,000 templates.
 A partner changes nothing but its own apps' sign-offs for announced retirements.
@@ -178,14 +205,17 @@ A partner changes nothing but its own apps' sign-offs for announced retirements.
   calls, its sign-off or a draft.
 - That a sign-off is saved with the date that was sent and the targets of the time, and which get 404.
   That sign-offs change nothing but readiness, and the dates in their rows, are tested on drawn data.
-- The dates that a report shows, the tree's `calls`, and how many customers are at each stage. These
-  are compared with a plain model, whose habits are quarterly or yearly.
+- That a `removal_date` is refused outside its range, and is shown in `proposal` and the list. That it
+  changes nothing else, warnings included, is tested on drawn data.
+- The other dates that a report shows, the tree's `calls`, and how many customers are at each stage.
+  These are compared with a plain model, whose habits are quarterly or yearly.
 - The numbers for monthly and yearly habits, which the claims take from the same table as the code,
   and that a quarterly habit is awaited for no longer than 45 days.
 - Who is in `apps_using_parents` and `apps_under_broader_templates`, and that a partner's lists have
   each of its apps that staff's have. That includes recording which calls named a field whole, and
   which came before a template. Both lists are compared with plain models.
-- That old data opens and gives its warnings. test/old_data is a store that an earlier version wrote.
+- That old data opens and gives its warnings. Earlier versions wrote the stores in test/old_data and
+  test/undated_data.
 - `unmatched_calls`, `earlier_calls_counted_under`, the order of lists, and which replacements are
   saved or refused.
 - The spelling of paths, templates, fields and dates. The claims call the same functions for these
@@ -221,6 +251,10 @@ report's 2 GB was enough for 3.6 million tallies of one template, all of them re
 
 A report also reads the tallies of any template that's broader than a target's. For 200 targets under
 one with 1.8 million, it took 12 to 16 s. test/late_templates.py runs a small case of that.
+
+A report copies every dated retirement, to work out its deadlines. With 500 of the largest that are
+allowed, at 1 MB each, it took 0.6 s, and a partner's progress took 6 s. test/many_retirements.py runs
+a fifth of that.
 
 Signing reads the app's own tallies, under a report's limits, and took 3 s for an app with 1.8 million.
 Each sign-off keeps a copy of the targets. That's about 25 KB for 200 short ones, and 1 MB for the
