@@ -151,9 +151,12 @@ it may have begun, the doubt ends within a year and 45 days of its last call.
 
 ## What's proved, and what's only tested
 
-The proofs are about calls that return, and those about stored rows trust the store's library. They
-show that reports follow the rules above. An app can still break if those rules miss its use, and
-NOTES.md says when they do.
+The proofs show that reports follow the rules above. An app can still break if those rules miss its
+use, and NOTES.md and REVIEWS.md say when they do. The proofs trust the store's library, and don't show
+that a request finishes within its limits of time and memory.
+
+A **tally** is what's stored of one customer's use of one field through one app: how many calls there
+were, and on which days.
 
 **Proved, from a request to the stored tallies:**
 - A batch that passes its checks keeps every call and field that was sent. Recording it adds each
@@ -162,17 +165,19 @@ NOTES.md says when they do.
 - A path is given the most specific template that it fits, whenever there is one.
 - No route removes a tally, lowers its count, drops one of its days, or changes or removes a
   template. None leaves a sign-off without its retirement. Those are checked on every change too.
-- A proposal that passes its checks keeps every target and its date, and is announced only if staff said so.
+- A proposal that passes its checks keeps its `removal_date` and every target, and is announced only if
+  staff said so.
 
 **Proved, from the stored tallies to a report:**
-- A report starts from just the stored uses that it's about, each once and with all its days. That
+- A report starts from just the tallies that it's about, each once and with all its days. That
   includes calls that came before their template, unless a broader one matched them at the time.
+  Those stay with the broader one, so a habit that's split between the two can be missed.
 - The habits that are found are just those in the days, as src/habits.stet defines them. Each status
   in an impact, the tree or a partner's progress is the one that those days give, counting habits in
   one customer's use of one app or of all its apps, in an app's use, and in everyone's.
-- So nothing is called abandoned until the next use that each of its habits expects has passed. A
-  quarterly job, with 40 quiet days before a run, is in use for 134 days after each from its third
-  on.
+- So nothing is called abandoned until the next use that each of its habits expects has passed. After
+  any three quarterly runs in a row, with 40 quiet days before the second and the third, a job is in use
+  for at least 134 more days.
 - A retired field includes what's nested under it at any depth, and nothing that's only spelled like
   it.
 - An impact lists just the apps and customers that are affected, and just the apps that have lapsed.
@@ -180,28 +185,33 @@ NOTES.md says when they do.
   whose own calls show an awaited habit is there, whichever apps made them.
 - Each app, target and node of the tree counts just the distinct customers who still use it. Each
   target and node lists just the apps that do, and each field that has been used has a node.
-- A partner is shown each announced retirement and no other, with just its remaining apps, the
-  distinct customers who remain and each app's stage. It's told that it's done just when no app or
-  customer remains, and both of the lists that it's shown are empty. Who is in those is only tested.
-- A readiness has one row for each stored sign-off, or for a partner, each of its own apps'. A row's
+- A partner is shown each announced retirement and no other, with just its remaining apps, the number
+  of distinct customers who remain and each app's stage. It's told that it's done just when no app or
+  customer remains, and both of its lists of warnings are empty.
+- Staff see one row for each stored sign-off, and a partner sees those of its own apps. A row's
   state is the one that the table above gives for the stored calls, whenever they arrived. So an app
   is never cleared for a target that its stored sign-off doesn't cover, or that it has called since.
-- Given the two lists of warnings, a readiness has just the apps that are outstanding, and counts just
-  the customers, once each. Staff's names just those customers. It's ready just when there are none of
-  either, so no customer is hidden who still uses a target through an uncleared app.
+- A readiness lists just the outstanding apps, and counts each outstanding customer once. Staff also get
+  those customers' names. `is_ready` is true just when no app or customer is outstanding, so it hides no
+  customer who still uses a target through an uncleared app.
 - Each target's deadline is the one that the rule above gives, so it's never later than its own
   retirement's date. Staff's go by the proposal that's reported and every other stored retirement, and
-  a partner's by just the announced ones. A partner is shown each one's stored date.
+  a partner's by just the announced ones. A partner is shown each announced one's `removal_date`.
 - A partner's progress, with its lists, readiness and deadlines, is the same, byte for byte, whatever
   calls and sign-offs are stored for other apps, and whatever proposals are unannounced. That says
-  nothing of how long it takes, or of a server that's overloaded.
+  nothing of how long it takes. It also starts from what's stored for the partner's own apps, and it isn't
+  proved that the records behind their warnings are saved without regard to other apps' calls.
+
+**Who is in the two lists of warnings is only tested.** The proofs of `is_done`, `outstanding_apps` and
+`is_ready` take those lists as given.
 
 **Only checked on every change:** an app has at most one partner, and there are at most 5,000 templates.
-A partner changes nothing but its own apps' sign-offs for announced retirements.
+A partner changes nothing but its own apps' sign-offs for announced retirements. That check and the
+routes use the same function to tell whose app it is, and that function is only tested.
 
 **Only tested:**
 - That each route passes the right caller, filter and date to the proved code, and saves or sends
-  what that returns. Scenes also compare all that a partner is sent, with and without a rival's
+  what that returns. Tests also compare all that a partner is sent, with and without a rival's
   calls, its sign-off or a draft.
 - That a sign-off is saved with the date that was sent and the targets of the time, and which get 404.
   That sign-offs change nothing but readiness, and the dates in their rows, are tested on drawn data.
