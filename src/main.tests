@@ -566,6 +566,83 @@ test "a job is warned of if it began before the broader template too" {
   })
 }
 
+// `app` calls /reports/vat on each of these days ago, and then that gets a template of its own.
+fn add_vat_after(runs: [Int], app: Str = "billy", fields: Str = "") {
+  _ = add_template(`/reports/{name}`)
+  _ = post_calls(runs.map(days => call_ago(days, app, "ann", "/reports/vat", fields)))
+  _ = add_template("/reports/vat")
+}
+
+fn call_report(name: Str, runs: [Int], fields: Str = "") {
+  calls = runs.map(days => call_ago(days, "billy", "ann", "/reports/{name}", fields))
+  expect post_calls(calls).status() == 200
+}
+
+fn is_ready() -> Bool {
+  staff().get("/retirements/retired").json_at("readiness.is_ready") == "true"
+}
+
+test "a job is warned of if its template was added between two runs" {
+  jobs: List<(List<Int>, List<Int>)> = [
+    ([377, 286, 195], [104]),
+    ([286], [195, 104]),
+    ([565], [200]),
+  ]
+  (earlier, later) = jobs[each(0..3)]
+  with_server(() => {
+    add_vat_after(earlier)
+    call_report("vat", later)
+    _ = retire("/reports/vat")
+    for _ in 0..2 {
+      report = staff().get("/retirements/retired")
+      expect report.text_at("impact.targets.0.status") == "abandoned"
+      expect report.int_at("impact.app_count") == 0 and not is_ready()
+      expect_broader(`["billy"]`)
+      kill()
+      start([])
+    }
+  })
+}
+
+test "but not if it's overdue, went on under the broader template, or was another app's" {
+  (first, app, name) = each((423, "billy", "vat"), (377, "billy", "sales"), (377, "rival", "vat"))
+  with_server(() => {
+    add_vat_after([first, first - 91, first - 182], app)
+    call_report(name, [first - 273])
+    _ = retire("/reports/vat")
+    expect_broader("[]")
+    expect is_ready()
+  })
+}
+
+test "nor if its app is affected anyway" {
+  with_server(() => {
+    add_vat_after([300])
+    call_report("vat", [5])
+    report = retire("/reports/vat")
+    expect report.text_at("impact.apps.0.app") == "billy"
+    for list in ["apps_using_parents", "apps_under_broader_templates"] {
+      expect report.json_at("impact.{list}") == "[]" and acme_sees(list) == "[]"
+    }
+  })
+}
+
+test "a job that's split between two templates is warned of for the fields that it names" {
+  with_server(() => {
+    add_vat_after([377, 286, 195], fields: "total")
+    call_report("vat", [104], "total")
+    call_report("vat", [0], "net")
+    _ = retire("/reports/vat", "total")
+    expect_broader(`["billy"]`)
+    _ = retire("/reports/vat", "notes")
+    expect_broader("[]")
+
+    // Being affected by one target doesn't hide the doubt about another.
+    targets = `{"template":"/reports/vat"},{"template":"/reports/vat","field":"total"}`
+    expect propose("both", targets).json_at("impact.apps_under_broader_templates") == `["billy"]`
+  })
+}
+
 test "a call that comes while its template is being added is counted for it, or else warned of" {
   with_server(() => {
     _ = add_template(`/reports/{name}`)
