@@ -169,7 +169,7 @@ fn add_runs(edit state: State, edit made: List<PlainCall>, runs: [Run]) {
   }
 }
 
-fn day_in(quarter: Quarter) -> Day { first_day + quarter * 91 }
+pub fn day_in(quarter: Quarter) -> Day { first_day + quarter * 91 }
 
 fn path_of(route: Route, quarter: Quarter) -> Text {
   if route is :bill { "/bills/{quarter}" } else { "/bills/summary" }

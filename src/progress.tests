@@ -1,5 +1,6 @@
+import ./days { date_of }
 import ./examples { add_calls, add_template, as_old_data, day, state_with, target }
-import ./history { Job, Pattern, Phase }
+import ./history { Habit, Job, Pattern, Phase, Retired }
 import ./model { Field, NamingRun, Route, Run, Who }
 
 // The progress of a partner that has the apps a and b, as /old x gives way to /new y.
@@ -156,6 +157,74 @@ test "the warning about broader templates agrees with a plain model" (
   }
 }
 
+// A day on which a run in the last quarter is no longer recent, and a habit may still await one.
+type QuietDays = Int where 101 <= it <= 140
+
+test "the warning about a habit that's split between templates agrees with a plain model" (
+  habit: Habit,
+  early: List<Job>,
+  phases: [Phase; 4],
+  others: List<Retired>,
+  field: Field?,
+  quiet: QuietDays,
+) {
+  set_time_limit(5m)
+  played = history.play_with(habit, each(0..4), early, phases)
+  today = model.day_in(8) + quiet
+  for pattern in Pattern.all {
+    retired = others + [(pattern, field)]
+    targets = played.targets_for(retired)
+    warned = Who.all.filter(app => {
+      played.is_under_broader(app, retired.map(one => one.0), today)
+        or retired.any(one => played.has_split_habit(app, one, today))
+    })
+
+    expect examples.predict(
+      played.state, targets, today,
+    ).warnings.value.apps_under_broader_templates == warned.map(app => Text(app.name))
+    for app in Who.all {
+      expect progress_of(
+        app, played.state, targets, today,
+      ).warnings.value.apps_under_broader_templates
+        == warned.filter(other => other == app).map(own => Text(own.name))
+    }
+  }
+}
+
+type Drift = Int where -4 <= it <= 4
+type RunCount = Int where 0 <= it <= 4
+
+// This doesn't go by the warning's rule, but by what the same calls give with their template first.
+test "whenever a job's template is added, its partner isn't done while the job is awaited" (
+  drifts: [Drift; 4],
+  customers: [Who; 4],
+  added_after: RunCount,
+  is_old_data: Bool,
+  is_whole: Bool,
+) {
+  period = each(30, 91, 365)
+  last = day("2026-01-01")
+  lines = List.filled_by(4, at => {
+    "one {customers[at].name} /reports/vat {date_of(last - (3 - at) * period + drifts[at])} a.b"
+  })
+
+  runs = lines.map(line => line[..])
+  var timely = State {}
+  add_template(edit timely, "/reports/vat")
+  add_calls(edit timely, runs)
+  var late = reports_after(runs[..added_after], runs[added_after..])
+  if is_old_data { late = as_old_data(late) }
+
+  targets = List.filled(1, target(if is_whole { "/reports/vat" } else { "/reports/vat a" }))
+  for today in last..last + 420 by 15 {
+    if examples.predict(timely, targets, today).app_count == 0 { continue }
+    staff_see = examples.predict(late, targets, today)
+    expect staff_see.app_count == 1
+      or staff_see.warnings.value.apps_under_broader_templates == ["one"]
+    expect not progress_of(:one, late, targets, today).is_done
+  }
+}
+
 // Old data has less to go by than the model, so it may list more apps, but never fewer.
 test "old data misses no app under a broader template" (
   early: List<Job>,
@@ -179,15 +248,17 @@ test "old data misses no app under a broader template" (
   }
 }
 
-// Old data in which /reports/vat was added between the first calls and the second.
-fn old_reports(first: [Str], second: [Str]) -> State {
+// /reports/vat is added between the first calls and the second.
+fn reports_after(first: [Str], second: [Str]) -> State {
   var state = State {}
   add_template(edit state, `/reports/{name}`)
   add_calls(edit state, first)
   add_template(edit state, "/reports/vat")
   add_calls(edit state, second)
-  as_old_data(state)
+  state
 }
+
+fn old_reports(first: [Str], second: [Str]) -> State { as_old_data(reports_after(first, second)) }
 
 // Whether the app "one" is listed for staff, and whether it is for its partner.
 fn is_under_reports(state: State) -> (Bool, Bool) {
@@ -203,6 +274,12 @@ test "old data warns of a yearly job that later calls to the broader template wo
   yearly: List<Str> = ["one c /reports/vat 2024-11-01", "one c /reports/vat 2025-11-01"]
   monthly = List.filled_by(12, month => "one c /reports/sales 2025-{(month + 1).zero_pad(2)}-15")
   expect is_under_reports(old_reports(yearly, monthly.map(line => line[..]))) == (true, true)
+}
+
+test "old data warns of a split job that later calls to the broader template would hide" {
+  monthly = List.filled_by(9, month => "one c /reports/sales 2025-{(month + 1).zero_pad(2)}-15")
+  later = monthly.map(line => line[..]) + ["one c /reports/vat 2025-11-01"]
+  expect is_under_reports(old_reports(["one c /reports/vat 2024-11-01"], later)) == (true, true)
 }
 
 test "calls that arrive after old data is opened don't raise its warning" {
