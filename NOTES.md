@@ -1,10 +1,7 @@
 # Notes
 
 ## Open questions about the spec
-- **Should an unannounced retirement's date count toward a deadline?** The ticket takes the earliest
-  date of any retirement, but rule 5 keeps drafts from partners. So staff's deadlines count every
-  retirement, and a partner's count only those that are announced. Until a draft is announced, staff
-  may see an earlier deadline than partners are told. `GET /partners/:name/progress` shows theirs.
+None.
 
 ## Rules that must always hold
 1. A customer who is affected through several apps or fields counts once.
@@ -28,6 +25,8 @@
 11. A target's deadline is never later than its own retirement's date.
 12. A date, even one that has passed, changes no status, stage, warning, sign-off, readiness or
     `is_done`.
+13. An app is affected or warned of while its calls to a target, with its earlier ones under a broader
+    template, show an awaited habit.
 
 ## Other rules that a user would notice
 - One malformed call refuses its whole batch, and the reply says which it is.
@@ -60,7 +59,10 @@
   `contact.*.id` doesn't. Except in that warning, `*` is an ordinary name.
 - An app is in `apps_under_broader_templates` only if it called the broader template between that
   one's addition and the target's. Its still earlier calls that the broader one counted are then
-  included. By themselves those raise no warning, since their paths are kept.
+  included. By themselves, or with only the target's calls, those raise no warning, since their paths
+  are kept.
+- Whether a split habit lists an app is asked of each target by itself. So an app that's affected by one
+  target can be listed for another.
 - Where several users have the same kind of habit, `next_expected` is the latest of theirs.
 - A later call never cancels the use that a habit expects next, but it can keep that use from
   renewing the habit. Backdated calls can cancel it, if they show that there was no silence.

@@ -69,7 +69,16 @@ Before you retire something, also look at what the prediction can't be sure of:
   Those calls aren't counted for the target.
 - `apps_under_broader_templates` would be affected today by retiring such a template whole, going
   only by the calls that it had counted by then. Calls that arrive later change nothing, whatever
-  their `at`.
+  their `at`. It also has each app that isn't affected by a target, but would be if those calls of one
+  broader template had been the target's template's too. That finds a habit whose template was added
+  between two runs.
+
+That last list still misses a habit:
+- whose earlier runs were counted by two different broader templates, if neither has enough of them;
+- whose silence is filled by the app's calls to the broader template's other paths, for the same
+  customer and field, since nothing tells those from the job's;
+- of naming a target's parent whole, or of a customer who changed apps, if it's split between a broader
+  template and the target's.
 
 Both lists of apps are sorted. An app is listed whether or not it's also affected, and being listed
 changes no count or stage.
@@ -171,7 +180,7 @@ were, and on which days.
 **Proved, from the stored tallies to a report:**
 - A report starts from just the tallies that it's about, each once and with all its days. That
   includes calls that came before their template, unless a broader one matched them at the time.
-  Those stay with the broader one, so a habit that's split between the two can be missed.
+  Those stay with the broader one, so a habit that's split between the two gets only a warning.
 - The habits that are found are just those in the days, as src/habits.stet defines them. Each status
   in an impact, the tree or a partner's progress is the one that those days give, counting habits in
   one customer's use of one app or of all its apps, in an app's use, and in everyone's.

@@ -378,7 +378,7 @@ fn outlooks_by_app(uses: [Frozen<Use>], today: DayNumber) -> Map<Text, Outlook> 
 
 // A habit may show only in several customers' or apps' days together, as when an app files a
 // return for a different customer each quarter.
-fn pooled_outlook(uses: [Frozen<Use>]) -> Outlook {
+pub fn pooled_outlook(uses: [Frozen<Use>]) -> Outlook {
   claim every question: Question, today: DayNumber {
     result.says(question, today) == pools_say(uses, question, today)
   }

@@ -3,6 +3,7 @@
 part proofs/same_broader
 
 import time { DayNumber }
+import ./audience
 import ./days { DaySet }
 import ./fields
 import ./matcher { Matcher }
@@ -11,18 +12,31 @@ import ./retirement { Part, Target }
 import ./rows { Row, Scope, is_around }
 import ./state { State, Tallies, TallyKey }
 import ./templates { Template }
-import ./usage { have_same_calls }
+import ./usage { Use, have_same_calls }
 
-// For each broader template's shape, the positions of the targets' templates, in order.
-type Cutoffs = Map<Text, List<Size>>
+// A template that has targets, when it was added, and the targets' fields.
+data Cutoff { shape: Text, position: Size, retired: List<Text> }
+
+// For each broader template's shape, those that took paths from it, in order.
+type Cutoffs = Map<Text, List<Cutoff>>
 
 // Days of calls that a template had counted when one at a position from `first` to `last` was
 // added.
 data Counted { customer: Str, field: Str, days: read DaySet, first: Size, last: Int }
 
-// The apps that would be affected by retiring a broader template whole, going by the calls that it
-// had counted when a target's was added.
-pub fn apps_under(state: State, scope: Scope, targets: [Target], today: DayNumber) -> List<Text> {
+// One app's uses of a field of the template at `position`, which may carry on a habit.
+data Sequel { position: Size, uses: List<Frozen<Use>> }
+
+// Goes by the calls that a broader template had counted when a target's was added. An app is listed
+// if it would be affected by retiring that template whole, or if it isn't affected by the target
+// but would be with those calls. `uses` include all of the targets'.
+pub fn apps_under(
+  state: State,
+  scope: Scope,
+  targets: [Target],
+  uses: [Frozen<Use>],
+  today: DayNumber,
+) -> List<Text> {
   known = state.templates.all().values()
 
   // This rules out some templates that old data leaves in doubt. It depends on every app's calls,
@@ -32,7 +46,14 @@ pub fn apps_under(state: State, scope: Scope, targets: [Target], today: DayNumbe
   if cutoffs.is_empty() { return [] }
 
   stored = rows.around(state.usage, scope, whole_parts(cutoffs))
-  listed_apps(runs_by_app(stored), state.unmatched, Matcher.of(known), cutoffs, today)
+  listed_apps(
+    runs_by_app(stored),
+    state.unmatched,
+    uses_by_app(uses),
+    Matcher.of(known),
+    cutoffs,
+    today,
+  )
 }
 
 fn cutoffs_for(
@@ -40,17 +61,18 @@ fn cutoffs_for(
   known: [Template],
   with_calls: Map<Text, List<Text>>?,
 ) -> Cutoffs {
-  shapes = Set.of(targets.map(target => copy target.part.shape))
+  by_shape = targets.group_by(target => target.part.shape[..])
   var cutoffs = Cutoffs()
-  for template in known.filter(one => shapes.has(one.shape())).sorted_by(one => one.position) {
+  for template in known.filter(one => by_shape.has(one.shape())).sorted_by(one => one.position) {
+    retired = by_shape[template.shape()].map(target => copy target.part.field)
+    cutoff = Cutoff { shape: template.shape(), position: template.position, retired }
     for other in known {
       if not template.takes_paths_from(other) { continue }
-      if with_calls is some(by_shape)
-          and not (by_shape.get(template.shape()) else []).has(other.text) {
+      if with_calls is some(called) and not (called.get(template.shape()) else []).has(other.text) {
         continue
       }
 
-      cutoffs.get_or_insert(other.shape(), []).push(template.position)
+      cutoffs.get_or_insert(other.shape(), []).push(cutoff)
     }
   }
 
@@ -70,9 +92,14 @@ fn runs_by_app(stored: [Row]) -> Map<Text, List<[Row]>> {
   stored.chunks_by(row => (row.0.0[..], row.0.1[..])).group_by(run => copy run[0].0.1)
 }
 
+fn uses_by_app(uses: [Frozen<Use>]) -> Map<Str, List<Frozen<Use>>> {
+  uses.group_by(use => use.app[..])
+}
+
 fn listed_apps(
   by_app: Map<Text, List<[Row]>>,
   unmatched: Tallies,
+  uses: Map<Str, List<Frozen<Use>>>,
   matcher: Matcher,
   cutoffs: Cutoffs,
   today: DayNumber,
@@ -83,7 +110,7 @@ fn listed_apps(
 
   claim every app in result { by_app.has(app) }
   claim every app, own in by_app {
-    is_answer(result.has(app), app, own, unmatched, matcher, cutoffs, today)
+    is_answer(result.has(app), app, own, unmatched, uses, matcher, cutoffs, today)
   }
 
   // There may be very many unmatched rows, so they're read for one app at a time.
@@ -92,10 +119,12 @@ fn listed_apps(
     invariant every name in listed { by_app.has(name) and not _rest.has(name) }
     invariant every name, theirs in by_app {
       _rest.has(name)
-        or is_answer(listed.has(name), name, theirs, unmatched, matcher, cutoffs, today)
+        or is_answer(listed.has(name), name, theirs, unmatched, uses, matcher, cutoffs, today)
     }
 
-    if is_listed(own, rows.early(unmatched, app), matcher, cutoffs, today) { listed.add(app) }
+    if is_listed(own, rows.early(unmatched, app), uses.get(app) else [], matcher, cutoffs, today) {
+      listed.add(app)
+    }
   }
 
   listed.keys().sorted()
@@ -105,6 +134,7 @@ fn listed_apps(
 fn is_listed(
   stored: [[Row]],
   early: [Row],
+  uses: [Frozen<Use>],
   matcher: Matcher,
   cutoffs: Cutoffs,
   today: DayNumber,
@@ -117,18 +147,61 @@ fn is_listed(
 
     // Early calls keep their paths, so by themselves they leave no doubt of whose they are.
     since = counted.map(item => item.first).min() else panic("a tally has a layer")
-    positions = cutoffs[shape].filter(position => position >= since)
+    later = cutoffs[shape].filter(cutoff => cutoff.position >= since)
     counted.extend(early_by_shape.get(shape) else [])
 
-    // As for an app that's affected, habits are sought in each field's days, and in each
-    // customer's.
-    counted.group_by(item => item.field).any((_, pool) => {
-      was_in_use(pool, positions, today)
-        or pool
-          .group_by(item => item.customer)
-          .any((_, theirs) => was_in_use(theirs, positions, today))
+    positions = later.map(cutoff => cutoff.position)
+    sequels = sequels_by_field(later, uses, today)
+    counted.group_by(item => item.field).any((field, pool) => {
+      shows_use(pool, positions, sequels.get(field) else [], today)
     })
   })
+}
+
+// One app's uses of the targets that it isn't affected by.
+fn sequels_by_field(
+  cutoffs: [Cutoff],
+  uses: [Frozen<Use>],
+  today: DayNumber,
+) -> Map<Text, List<Sequel>> {
+  by_shape = uses.group_by(use => use.shape[..])
+  var sequels = Map<Text, List<Sequel>>()
+  for cutoff in cutoffs {
+    by_field = (by_shape.get(cutoff.shape) else continue).group_by(use => use.field[..])
+    in_use = by_field.keys().filter(field => is_still_used(by_field[field], today))
+    quiet = cutoff.retired.filter(outer => not in_use.any(field => fields.covers(outer, field)))
+    for field, own in by_field {
+      if quiet.any(outer => fields.covers(outer, field)) {
+        sequels.get_or_insert(field, []).push(Sequel { position: cutoff.position, uses: own })
+      }
+    }
+  }
+
+  sequels
+}
+
+// `own` are one app's uses.
+fn is_still_used(own: [Frozen<Use>], today: DayNumber) -> Bool {
+  own.any(use => use.outlook.is_in_use(today)) or audience.pooled_outlook(own).is_in_use(today)
+}
+
+// `pool` is one app's use of one field. As for an app that's affected, habits are sought in all of
+// its days, and in each customer's.
+fn shows_use(pool: [Counted], positions: [Size], sequels: [Sequel], today: DayNumber) -> Bool {
+  if was_in_use(pool, positions, none, today) { return true }
+  by_customer = pool.group_by(item => item.customer)
+  by_customer.any((_, theirs) => was_in_use(theirs, positions, none, today))
+    or sequels.any(sequel => {
+      was_in_use(pool, [sequel.position], usage.days_together(sequel.uses), today)
+        or sequel.uses.any(use => {
+          was_in_use(
+            by_customer.get(use.customer) else [],
+            [sequel.position],
+            use.tally.days,
+            today,
+          )
+        })
+    })
 }
 
 // A call that came before its template counted under each that fits it, until a better one was
@@ -160,18 +233,24 @@ fn add_layers(edit counted: List<Counted>, row: Row, last: Int) {
   }
 }
 
-// Whether the days that had been counted at any of these positions are active or expected today.
-fn was_in_use(pool: [Counted], positions: [Size], today: DayNumber) -> Bool {
+// Whether the days that had been counted at any of these positions, with the `added` ones, are
+// active or expected today.
+fn was_in_use(pool: [Counted], positions: [Size], added: DaySet?, today: DayNumber) -> Bool {
   // Of the positions that had the same calls, the first stands for the rest.
   var distinct = copy positions
   distinct.dedup_by(
     at => (pool.count(item => item.first <= at), pool.count(item => item.last < at))
   )
   distinct.any(at => {
-    used = days_at(pool, at) else return false
+    var used = days_at(pool, at) else return false
+    if added is some(days) { used.add_all(days) }
 
     // Old data doesn't say which of its calls came before which of its templates.
-    (if at == 0 { Outlook.at_most(used.list(), []) } else { Outlook.of(used) }).is_in_use(today)
+    (if at == 0 {
+      Outlook.at_most(used.list(), added?.list() else [])
+    } else {
+      Outlook.of(used)
+    }).is_in_use(today)
   })
 }
 

@@ -126,7 +126,13 @@ pub fn History.has_split_habit(self, app: Who, retired: Retired, today: Int) -> 
 
 // Three runs of a job, on a path that every template fits. They're a quarter or a year apart, and
 // the last is in the last quarter.
-pub data Habit { app: Who, field: Field, is_yearly: Bool, customers: [Who; 3], is_split_early: Bool }
+pub data Habit {
+  app: Who,
+  field: Field,
+  is_yearly: Bool,
+  customers: [Who; 3],
+  is_split_early: Bool,
+}
 
 // Plays the phases, with the habit's runs on either side of the start of the one at `split`.
 pub fn play_with(habit: Habit, split: Size, early: [Job], phases: [Phase]) -> History {

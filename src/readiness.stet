@@ -366,23 +366,12 @@ fn rests_with_uncleared(same: [Frozen<Use>], cleared: Set<Text>, today: DayNumbe
 
   uncleared = same.filter(use => not cleared.has(use.app))
   last = uncleared.filter_map(use => use.outlook.last_used).max() else return false
-  together = days_together(same)
+  together = usage.days_together(same)
   rest = Outlook.through(together, last)
   proof rest_tells(same, together, last, rest, today)
   prove any use in same { not cleared.has(use.app) and use.outlook.last_used == last }
 
   rest.is_in_use(today)
-}
-
-fn days_together(uses: [Frozen<Use>]) -> DaySet {
-  require not uses.is_empty()
-  claim every day: Day {
-    result.has(day) == any use in uses { use.tally.days.has(day) }
-  }
-
-  var together = copy uses[0].tally.days
-  for use in uses { together.add_all(use.tally.days) }
-  together
 }
 
 // The row that this sign-off would have. It reads no other app's calls.

@@ -3,7 +3,7 @@
 part proofs/reading, proofs/same_reading
 
 import time { DayNumber }
-import ./days { Day, days_where, last_day }
+import ./days { Day, DaySet, days_where, last_day }
 import ./matcher { Matcher }
 import ./outlook { Outlook, Question, answers_ignore_order, days_say }
 import ./retirement { Part }
@@ -310,4 +310,15 @@ fn into_uses(take tallies: TalliesByKey) -> List<Frozen<Use>> {
   var found = List<Frozen<Use>>()
   for key, tally in take tallies { found.push(Use.of(key, tally)) }
   found
+}
+
+pub fn days_together(uses: [Frozen<Use>]) -> DaySet {
+  require not uses.is_empty()
+  claim every day: Day {
+    result.has(day) == any use in uses { use.tally.days.has(day) }
+  }
+
+  var together = copy uses[0].tally.days
+  for use in uses { together.add_all(use.tally.days) }
+  together
 }

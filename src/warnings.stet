@@ -21,7 +21,7 @@ pub fn Warnings.of(
 
   Warnings {
     apps_using_parents: parents.apps_using(state, reader, targets, uses, today),
-    apps_under_broader_templates: broader.apps_under(state, reader.scope, targets, today),
+    apps_under_broader_templates: broader.apps_under(state, reader.scope, targets, uses, today),
   }
 }
 
@@ -46,5 +46,5 @@ pub proof fn same_warnings(
   }
 
   parents.same_apps(reader, a, b, targets, uses, today)
-  broader.same_apps(a, b, reader.scope, targets, today)
+  broader.same_apps(a, b, reader.scope, targets, uses, today)
 }

@@ -1,10 +1,17 @@
 // Why a partner's warning about broader templates depends on no other app's calls.
 part of broader
 
-pub proof fn same_apps(a: State, b: State, scope: Scope, targets: [Target], today: DayNumber) {
+pub proof fn same_apps(
+  a: State,
+  b: State,
+  scope: Scope,
+  targets: [Target],
+  uses: [Frozen<Use>],
+  today: DayNumber,
+) {
   require have_same_calls(a, b, scope), scope is :only(_)
-  claim if apps_under(a, scope, targets, today) returns one
-      and apps_under(b, scope, targets, today) returns other {
+  claim if apps_under(a, scope, targets, uses, today) returns one
+      and apps_under(b, scope, targets, uses, today) returns other {
     identical(one, other)
   }
 
@@ -16,8 +23,10 @@ pub proof fn same_apps(a: State, b: State, scope: Scope, targets: [Target], toda
       and rows.around(b.usage, scope, parts) returns other {
     prove identical(known, theirs)
     rows.same_rows(one, a.usage, other, b.usage, key => is_around(key, scope, parts))
-    if runs_by_app(one) returns by_app and Matcher.of(known) returns matcher {
-      same_listed(by_app, a.unmatched, b.unmatched, matcher, cutoffs, today)
+    if runs_by_app(one) returns by_app
+        and uses_by_app(uses) returns used
+        and Matcher.of(known) returns matcher {
+      same_listed(by_app, a.unmatched, b.unmatched, used, matcher, cutoffs, today)
     }
   }
 }
@@ -26,6 +35,7 @@ proof fn same_listed(
   by_app: Map<Text, List<[Row]>>,
   a: Tallies,
   b: Tallies,
+  uses: Map<Str, List<Frozen<Use>>>,
   matcher: Matcher,
   cutoffs: Cutoffs,
   today: DayNumber,
@@ -34,13 +44,13 @@ proof fn same_listed(
     if by_app.has(key.0) { a.row(key) == b.row(key) }
   }
 
-  claim if listed_apps(by_app, a, matcher, cutoffs, today) returns one
-      and listed_apps(by_app, b, matcher, cutoffs, today) returns other {
+  claim if listed_apps(by_app, a, uses, matcher, cutoffs, today) returns one
+      and listed_apps(by_app, b, uses, matcher, cutoffs, today) returns other {
     identical(one, other)
   }
 
-  if listed_apps(by_app, a, matcher, cutoffs, today) returns one
-      and listed_apps(by_app, b, matcher, cutoffs, today) returns other {
+  if listed_apps(by_app, a, uses, matcher, cutoffs, today) returns one
+      and listed_apps(by_app, b, uses, matcher, cutoffs, today) returns other {
     prove every app, _ in by_app { one.has(app) == other.has(app) } by {
       if rows.early(a, app) returns ours and rows.early(b, app) returns theirs {
         rows.same_rows(ours, a, theirs, b, key => key.0 == app)
@@ -56,11 +66,20 @@ spec fn is_answer(
   app: Text,
   own: [[Row]],
   unmatched: Tallies,
+  uses: Map<Str, List<Frozen<Use>>>,
   matcher: Matcher,
   cutoffs: Cutoffs,
   today: DayNumber,
 ) -> Bool {
   rows.early(unmatched, app) returns _
-    and is_listed(own, rows.early(unmatched, app), matcher, cutoffs, today) returns _
-    and answer == is_listed(own, rows.early(unmatched, app), matcher, cutoffs, today)
+    and is_listed(
+      own,
+      rows.early(unmatched, app),
+      uses.get(app) else [],
+      matcher,
+      cutoffs,
+      today,
+    ) returns _
+    and answer
+      == is_listed(own, rows.early(unmatched, app), uses.get(app) else [], matcher, cutoffs, today)
 }
