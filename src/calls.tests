@@ -1,3 +1,4 @@
+import bytes
 import ./examples { add_calls, add_template }
 import ./templates
 
@@ -41,4 +42,37 @@ test "a tally gains a layer only for a new day after a narrower template" {
 
   tally = state.usage.get((`/bills/{}`, "a", "c", "")) else panic("it was called")
   expect tally.layers.map(layer => (layer.era, layer.days.list().size)) == [(1, 2), (5, 1)]
+}
+
+// For each of some days in turn, a template is added that takes paths from /bills/{id}, and then
+// that's called.
+type DayCount = Int where 1 <= it <= 1200
+type Stride = Int where -3 <= it <= 3
+data Spell { start: u8, days: DayCount, stride: Stride, names_part: Bool }
+
+// The bytes that the tally of `a` takes. Its template's era is set by hand, since 5,000 real
+// templates would take long to add.
+fn tally_size(spells: [Spell], are_templates_first: Bool) -> Int {
+  var state = State {}, era = first_era
+  add_template(edit state, `/bills/{id}`)
+  for Spell { start, days, stride, names_part } in spells {
+    for step in 0..days {
+      if not are_templates_first { era += 1 }
+      state.eras.put(`/bills/{}`, era)
+      made = call("/bills/1", [if names_part { "a.b" } else { "a" }])
+      _ = record(edit state, [Call { ..made, day: made.day + Int(start) + stride * step }])
+    }
+  }
+
+  tally = state.usage.get((`/bills/{}`, "a", "c", "a")) else panic("it was called")
+  bytes.memory_size(tally) else panic("a tally has a size")
+}
+
+// A batch rewrites each of its tallies, so its limits leave room for this much more in each.
+test "whenever templates are added, they add at most 4 bytes a day to a tally, and 3,400 in all" (
+  spells: [Spell; 3],
+) {
+  set_time_limit(5m)
+  added = tally_size(spells, false) - tally_size(spells, true)
+  expect added <= 128 + 4 * spells.sum(spell => spell.days) and added <= 3400
 }

@@ -1377,6 +1377,32 @@ test "old retirements open with no date, and can be given one" {
   })
 }
 
+// The server saved this while a tally had a layer for each era, and a target could end in a
+// wildcard.
+// - Billy, which is acme's, named `contact.fax` and `lines.0.amount` of an invoice on 2027-01-01.
+// - It called /reports/sales on 2026-08-18, on 2026-11-17, on 2026-05-19, and then on both
+//   2026-09-15 and 2026-10-15. After each of those four, a template was added, from /reports/first
+//   on.
+// - r retires `contact.*` on 2027-06-01, for `contact.name`. Billy and idle signed from 2026-12-01.
+// - The draft whole retires an invoice's `*`, for that of /reports/first.
+const layered_data: [(Str, [u8])] = embed "../test/layered_data/"
+
+test "old layers still tell which calls came before each template" {
+  with_data(layered_data, () => {
+    for _ in 0..2 {
+      for name in ["first", "second", "third", "fourth"] {
+        report = propose(name, json.object().put("template", "/reports/{name}").finish())
+        expect report.json_at("impact.apps_under_broader_templates")
+          == if name == "third" { `["billy"]` } else { "[]" }
+      }
+
+      call_report("sales", [0, 130, 220], "total")
+      kill()
+      start([])
+    }
+  })
+}
+
 fn with_retirement(scene: fn()) {
   with_server(() => {
     add_invoices_and_contacts()

@@ -1,0 +1,2 @@
+
+3809860226 5704 20 2 2546
