@@ -27,6 +27,7 @@ None.
     `is_done`.
 13. An app is affected or warned of while its calls to a target, with its earlier ones under a broader
     template, show an awaited habit.
+14. A batch within the limits isn't refused because of when templates were added.
 
 ## Other rules that a user would notice
 - One malformed call refuses its whole batch, and the reply says which it is.

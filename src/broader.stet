@@ -4,13 +4,13 @@ part proofs/same_broader
 
 import time { DayNumber }
 import ./audience
-import ./days { DaySet }
+import ./days { Day, DaySet }
 import ./fields
 import ./matcher { Matcher }
 import ./outlook { Outlook }
 import ./retirement { Part, Target }
 import ./rows { Row, Scope, is_around }
-import ./state { State, Tallies, TallyKey }
+import ./state { State, Tallies, Tally, TallyKey }
 import ./templates { Template }
 import ./usage { Use, have_same_calls }
 
@@ -20,9 +20,8 @@ data Cutoff { shape: Text, position: Size, retired: List<Text> }
 // For each broader template's shape, those that took paths from it, in order.
 type Cutoffs = Map<Text, List<Cutoff>>
 
-// Days of calls that a template had counted when one at a position from `first` to `last` was
-// added.
-data Counted { customer: Str, field: Str, days: read DaySet, first: Size, last: Int }
+// A tally whose calls counted under a template, until one was added at the position `last`.
+data Counted { customer: Str, field: Str, tally: read Tally, last: Int }
 
 // One app's uses of a field of the template at `position`, which may carry on a habit.
 data Sequel { position: Size, uses: List<Frozen<Use>> }
@@ -92,14 +91,14 @@ fn runs_by_app(stored: [Row]) -> Map<Text, List<[Row]>> {
   stored.chunks_by(row => (row.0.0[..], row.0.1[..])).group_by(run => copy run[0].0.1)
 }
 
-fn uses_by_app(uses: [Frozen<Use>]) -> Map<Str, List<Frozen<Use>>> {
-  uses.group_by(use => use.app[..])
+fn uses_by_app(uses: [Frozen<Use>]) -> Map<Text, List<Frozen<Use>>> {
+  uses.group_by(use => copy use.app)
 }
 
 fn listed_apps(
   by_app: Map<Text, List<[Row]>>,
   unmatched: Tallies,
-  uses: Map<Str, List<Frozen<Use>>>,
+  uses: Map<Text, List<Frozen<Use>>>,
   matcher: Matcher,
   cutoffs: Cutoffs,
   today: DayNumber,
@@ -142,11 +141,10 @@ fn is_listed(
   early_by_shape = counted_early(early, matcher, cutoffs)
   stored.any(own => {
     shape = own[0].0.0
-    var counted = List<Counted>()
-    for row in own { add_layers(edit counted, row, Int.max_value()) }
+    var counted = own.map(row => Counted.of(row, Int.max_value()))
 
     // Early calls keep their paths, so by themselves they leave no doubt of whose they are.
-    since = counted.map(item => item.first).min() else panic("a tally has a layer")
+    since = counted.map(item => item.tally.arrivals.first).min() else panic("a run has a row")
     later = cutoffs[shape].filter(cutoff => cutoff.position >= since)
     counted.extend(early_by_shape.get(shape) else [])
 
@@ -214,7 +212,7 @@ fn counted_early(early: [Row], matcher: Matcher, cutoffs: Cutoffs) -> Map<Text, 
       shape = matcher.known[at].shape()
       if cutoffs.has(shape) {
         edit counted = by_shape.get_or_insert(shape, [])
-        for row in of_path { add_layers(edit counted, row, last) }
+        for row in of_path { counted.push(Counted.of(row, last)) }
       }
 
       last = min(last, matcher.known[at].position)
@@ -224,42 +222,41 @@ fn counted_early(early: [Row], matcher: Matcher, cutoffs: Cutoffs) -> Map<Text, 
   by_shape
 }
 
-fn add_layers(edit counted: List<Counted>, row: Row, last: Int) {
+fn Counted.of(row: Row, last: Int) -> Counted {
   from row
 
   ((_, _, customer, field), tally) = row
-  for layer in tally.layers {
-    counted.push(Counted { customer, field, days: layer.days, first: layer.era, last })
-  }
+  Counted { customer, field, tally, last }
 }
 
 // Whether the days that had been counted at any of these positions, with the `added` ones, are
-// active or expected today.
+// active or expected today. The positions are in order, and a range of them is ruled out at once if
+// no choice of its days would be.
+// allow(deep-input): each call halves the positions.
 fn was_in_use(pool: [Counted], positions: [Size], added: DaySet?, today: DayNumber) -> Bool {
-  // Of the positions that had the same calls, the first stands for the rest.
-  var distinct = copy positions
-  distinct.dedup_by(
-    at => (pool.count(item => item.first <= at), pool.count(item => item.last < at))
-  )
-  distinct.any(at => {
-    var used = days_at(pool, at) else return false
-    if added is some(days) { used.add_all(days) }
+  decreases positions.size
 
-    // Old data doesn't say which of its calls came before which of its templates.
-    (if at == 0 {
-      Outlook.at_most(used.list(), added?.list() else [])
-    } else {
-      Outlook.of(used)
-    }).is_in_use(today)
-  })
+  first = positions.first() else return false
+  last = positions[positions.size - 1]
+  possible = days_at(pool, last, first, added)
+
+  // Old data doesn't say which of its calls came before which of its templates.
+  sure = days_at(if first == 0 { [] } else { pool }, first, last, added)
+  if not Outlook.at_most(possible, sure).is_in_use(today) { return false }
+  if first == last { return true }
+  half = positions.size / 2
+  was_in_use(pool, positions[..half], added, today)
+    or was_in_use(pool, positions[half..], added, today)
 }
 
-fn days_at(pool: [Counted], position: Size) -> DaySet? {
-  var used: DaySet? = none
-  for item in pool {
-    if position < item.first or position > item.last { continue }
-    if edit used is some(set) { set.add_all(item.days) } else { used = copy item.days }
+// The `added` days, and those that had arrived by one position and still counted at another.
+fn days_at(pool: [Counted], arrived_by: Size, counted_at: Size, added: DaySet?) -> List<Day> {
+  var used = copy added
+  for Counted { tally, last, .. } in pool {
+    if arrived_by < tally.arrivals.first or counted_at > last { continue }
+    days = tally.arrivals.days_by(tally.days, arrived_by)
+    if edit used is some(set) { set.add_all(days) } else { used = days }
   }
 
-  used
+  used?.list() else []
 }

@@ -17,8 +17,15 @@ const max_counted_fields = 20_000
 // How far the gateway's clock may be ahead of ours.
 const max_skew = 1h
 
+// A batch rewrites each of its tallies. With the longest names, days since 2000 and an era for each
+// that keeps one, those take about 10 KB each.
+pub const max_saved_bytes = 256 << 20
+
 pub fn add_routes(edit router: http.Router<Text>) {
-  router.with(http.Options { cpu: 2s }, group => group.write("POST /calls", record))
+  router.with(
+    http.Options { cpu: 2s, memory: 4 * max_saved_bytes },
+    group => group.write("POST /calls", record),
+  )
 }
 
 data SentCall { app: Name, customer: Name, path: Text, fields: List<Text>, at: Moment? }

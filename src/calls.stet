@@ -1,7 +1,10 @@
 // Adds the gateway's calls to the stored totals.
 import ./days { Day }
 import ./fields
-import ./state { Era, Name, State, Tallies, Tally, TallyKey, count_in, first_era, has_day }
+import ./state {
+  Era, Name, State, Tallies, Tally, TallyKey, count_in, first_era, growth_adds_up, has_day,
+  is_grown,
+}
 
 // `path` has no query, and each of `fields` is as `fields.parse` returns it.
 pub data Call { app: Name, customer: Name, path: Text, day: Day, fields: List<Text> }
@@ -86,9 +89,15 @@ pub fn record(edit state: State, calls: [Call]) -> Int {
         + calls.count(call => call.is_unmatched_under(old state, key))
   }
 
+  claim have_grown(old state.usage, state.usage)
+    and have_grown(old state.unmatched, state.unmatched)
+
+  proof growth_adds_up()
   matcher = state.matcher()
   var unmatched = 0
   for done, call in calls {
+    invariant have_grown(old state.usage, state.usage)
+      and have_grown(old state.unmatched, state.unmatched)
     invariant every key: TallyKey, day: Day {
       has_day(state.usage, key, day)
         == (has_day(old state.usage, key, day) or any seen in calls[..done] {
@@ -136,8 +145,12 @@ fn add_call(edit tallies: Tallies, start: (Str, Str, Str), era: Era, call: Call)
     has_gained(old tallies, tallies, key, call.day, begins_with(key, start) and call.uses(key.3))
   }
 
+  claim have_grown(old tallies, tallies)
+
+  proof growth_adds_up()
   counted = call.counted_fields()
   for field, is_whole in counted {
+    invariant have_grown(old tallies, tallies)
     invariant every key: TallyKey {
       has_gained(
         old tallies,
@@ -148,8 +161,12 @@ fn add_call(edit tallies: Tallies, start: (Str, Str, Str), era: Era, call: Call)
       )
     }
 
-    add_to(edit tallies, (start.0, start.1, start.2, field), Tally.of_call(call.day, era, is_whole))
+    add_to(edit tallies, (start.0, start.1, start.2, field), call.day, era, is_whole)
   }
+}
+
+spec fn have_grown(was: Tallies, now: Tallies) -> Bool {
+  every key: TallyKey { is_grown(was.row(key), now.row(key)) }
 }
 
 spec fn begins_with(key: TallyKey, start: (Str, Str, Str)) -> Bool {
@@ -163,6 +180,8 @@ spec fn has_gained(was: Tallies, now: Tallies, key: TallyKey, day: Day, is_calle
   }
 }
 
-fn add_to(edit tallies: Tallies, key: TallyKey, tally: Tally) {
-  if not tallies.update(key, stored => stored.add(tally)) { tallies.insert(key, tally) }
+fn add_to(edit tallies: Tallies, key: TallyKey, day: Day, era: Era, is_whole: Bool) {
+  if not tallies.update(key, stored => stored.add_call(day, era, is_whole)) {
+    tallies.insert(key, Tally.of_call(day, era, is_whole))
+  }
 }

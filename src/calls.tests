@@ -27,7 +27,7 @@ test "calls add up under their template, or else under their path" {
   expect state.unmatched.all().keys() == [("a", "/x", "c", "")]
 }
 
-test "a tally gains a layer only for a new day after a narrower template" {
+test "a day has the era of its first call, and only a narrower template starts one" {
   var state = State {}
   add_template(edit state, `/bills/{id}`)
   for (added, date) in [
@@ -41,7 +41,7 @@ test "a tally gains a layer only for a new day after a narrower template" {
   }
 
   tally = state.usage.get((`/bills/{}`, "a", "c", "")) else panic("it was called")
-  expect tally.layers.map(layer => (layer.era, layer.days.list().size)) == [(1, 2), (5, 1)]
+  expect [1, 4, 5].map(era => tally.arrivals.days_by(tally.days, era).list().size) == [2, 2, 3]
 }
 
 // For each of some days in turn, a template is added that takes paths from /bills/{id}, and then

@@ -4,6 +4,7 @@ import time
 // A day of the years 2000 to 2999, counted from 1970-01-01.
 pub type Day = Int where 10_957 <= it <= last_day
 pub const last_day = 376_199
+const first_day = 10_957
 
 pub fn day_of(moment: Moment) -> Day? { Day.of(time.date(moment).day_number()) }
 
@@ -82,6 +83,25 @@ pub fn DaySet.without(self, other: DaySet) -> DaySet {
   left
 }
 
+// Removes the days that are on or after `from`, and before `until`.
+pub fn DaySet.remove_range(edit self, from: Size, until: Size) {
+  for number in max(from / 64, @first_word)..min(until.ceil_div(64), @first_word + @words.size) {
+    start = number * 64
+    @words[number - @first_word] &= ~(bits_from(from - start) & ~bits_from(until - start))
+  }
+}
+
+// A word that has the bit at this place, and all the higher ones.
+fn bits_from(place: Int) -> u64 {
+  if place >= 64 { 0 } else { u64.max_value() <<% max(place, 0) }
+}
+
+pub fn DaySet.contains(self, day: Day) -> Bool {
+  claim result == @has(day)
+
+  ((@words.get(day / 64 - @first_word) else 0) & bit_for(day)) != 0
+}
+
 pub fn DaySet.has_all(self, other: DaySet) -> Bool {
   claim result == every day: Int {
     if other.has(day) { @has(day) }
@@ -127,6 +147,49 @@ pub fn DaySet.list(self) -> List<Day> {
   }
 
   found
+}
+
+// It's one of the days, and is at most `span` days before the last of them.
+pub spec fn DaySet.is_among_latest(self, day: Day, span: Size) -> Bool {
+  @has(day) and every other: Day {
+    if @has(other) { other <= day + span }
+  }
+}
+
+// The days that are at most `span` before the last, in order.
+pub fn DaySet.latest(self, span: Size) -> List<Day> {
+  claim every day: Day { result.has(day) == @is_among_latest(day, span) }
+  claim is_increasing(result)
+
+  last = @last() else return []
+  var found = List<Day>()
+  for day in max(max(last - span, @first_word * 64), first_day)..last + 1 {
+    invariant is_increasing(found)
+    invariant every other: Day {
+      found.has(other) == (@has(other) and last - span <= other < day)
+    }
+
+    if @contains(day) { found.push(day) }
+  }
+
+  found
+}
+
+pub fn DaySet.last(self) -> Day? {
+  claim if result is some(last) { @has(last) }
+  claim every day: Day {
+    if @has(day) { result is some(last) and day <= last }
+  }
+
+  for day in reverse first_day..min(@first_word + @words.size, last_day / 64 + 1) * 64 {
+    invariant every other: Day {
+      if other >= day { not @has(other) }
+    }
+
+    if day <= last_day and @contains(day) { return day }
+  }
+
+  none
 }
 
 pub spec fn is_increasing(days: [Day]) -> Bool {

@@ -21,3 +21,19 @@ test "two sets merge, however far apart their days are" (a: Day, b: Day, c: Day,
   left.add_all(right)
   expect left.list() == Set.of([a, b, c, d]).keys().sorted()
 }
+
+test "a set gives its latest days, and can lose a range of them" (
+  first: u8,
+  others: List<u8>,
+  span: u8,
+  range: (u8, u8),
+) {
+  all: List<Day> = Set.of(others + [first]).keys().sorted().map(day => 20_000 + Int(day))
+  var set = DaySet.of(all[0])
+  for day in all { set.add_all(DaySet.of(day)) }
+  expect set.latest(span) == all.filter(day => all.all(other => other <= day + span))
+
+  (from, until) = (20_000 + Int(range.0), 20_000 + Int(range.1))
+  set.remove_range(from, until)
+  expect set.list() == all.filter(day => not (from <= day < until))
+}

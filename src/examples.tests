@@ -1,12 +1,13 @@
 // Helpers that build usage for the tests of other modules.
 import time
 import server/store
+import ./arrivals { Arrivals }
 import ./calls { Call }
 import ./days { Day }
 import ./impact { Impact }
 import ./readiness
 import ./retirement { Part, Target }
-import ./state { State, Tallies, Tally }
+import ./state { Layer, State, Tallies, Tally, old_era }
 import ./templates { Template }
 import ./usage { Reader, Use }
 
@@ -52,10 +53,9 @@ pub fn as_old_data(state: State) -> State {
 fn as_old_tallies(tallies: Tallies) -> Tallies {
   var upgraded: Tallies = store.Table()
   for (key, tally) in tallies.all().to_list() {
-    upgraded.insert(
-      key,
-      Tally.of_old(tally.calls, tally.days, tally.layers.any(layer => layer.is_whole)),
-    )
+    is_whole = tally.layers.any(layer => layer.is_whole)
+    layer = Layer { is_old: true, is_whole, days: tally.days }
+    upgraded.insert(key, Tally { ..tally, layers: [layer], arrivals: Arrivals { first: old_era } })
   }
 
   upgraded

@@ -41,7 +41,10 @@ fn main() {
 
   // A gateway may send any number of batches in a day, each under its own key. No keys are kept for
   // partners, since their writes ignore them.
-  store_options = saved_state.Options { max_idempotency_keys_per_caller: system.no_limit }
+  store_options = saved_state.Options {
+    max_idempotency_keys_per_caller: system.no_limit,
+    max_change_bytes: call_routes.max_saved_bytes,
+  }
 
   // Check the settings first, since opening the data may upgrade it, and that can't be undone.
   http_config.validate(host)

@@ -94,7 +94,7 @@ fn named_by(use: Use, parents: Set<FieldKey>) -> List<Str> {
 
 // Old data doesn't say whether a wildcard was named in the same call as a part of it.
 fn may_be_whole(use: Use, layer: Layer) -> Bool {
-  layer.is_whole or (layer.is_old() and fields.wildcard_parent(use.field) is not none)
+  layer.is_whole or (layer.is_old and fields.wildcard_parent(use.field) is not none)
 }
 
 fn sightings_by_parent(
@@ -117,7 +117,7 @@ fn sightings_by_parent(
         }
 
         // An old call was surely whole only if no part of its field was used that day.
-        if layer.is_old()
+        if layer.is_old
             and days_of_parts.get((use.shape, use.app, use.customer, use.field)) is some(unsure) {
           found.push(Sighting { ..seen, days: layer.days.without(unsure) })
           found.push(Sighting { ..seen, is_sure: false })
@@ -133,7 +133,7 @@ fn sightings_by_parent(
 
 // The fields whose parts have to be read, to see on which old days they were surely named whole.
 fn parts_with_old_calls(uses: [Frozen<Use>]) -> List<Part> {
-  old_uses = uses.filter(use => use.tally.layers.any(layer => layer.is_old()))
+  old_uses = uses.filter(use => use.tally.layers.any(layer => layer.is_old))
   Set.of(old_uses.map(use => Part { template: use.shape, shape: use.shape, field: use.field }))
     .keys()
 }
@@ -144,7 +144,7 @@ fn old_days_of_parts(uses: [Frozen<Use>]) -> Map<TallyKey, DaySet> {
   for use in uses {
     parent = fields.parent(use.field) else continue
     for layer in use.tally.layers {
-      if not layer.is_old() { continue }
+      if not layer.is_old { continue }
       by_key
         .get_or_insert_by((use.shape, use.app, use.customer, parent), () => copy layer.days)
         .add_all(layer.days)

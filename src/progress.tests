@@ -225,6 +225,24 @@ test "whenever a job's template is added, its partner isn't done while the job i
   }
 }
 
+// The yearly job's runs are as far apart as they may be, and each day since has an era of its own.
+test "a habit that's still awaited keeps its eras, however many have come since" {
+  (is_first_early, today) = (each(true, false), day("2028-04-15"))
+  (first, second) =
+    ("one c /reports/vat {date_of(today - 821)}", "one c /reports/vat {date_of(today - 411)}")
+  var state = reports_after(if is_first_early { [first, second] } else { [second] }, [])
+  for ago in reverse -1..900 {
+    add_template(edit state, "/reports/r{ago}")
+    add_calls(edit state, ["one c /reports/sales {date_of(today - ago)}"])
+  }
+
+  targets = List.filled(1, target("/reports/vat"))
+  for on in [today, today + 1] {
+    warned = examples.predict(state, targets, on).warnings.value.apps_under_broader_templates
+    expect warned.has("one") == (is_first_early and on == today)
+  }
+}
+
 // Old data has less to go by than the model, so it may list more apps, but never fewer.
 test "old data misses no app under a broader template" (
   early: List<Job>,

@@ -51,9 +51,13 @@ test "a tally keeps its days, with the era of each, and whether its field was us
   expect may_become(Tally { ..tally(3), days: days_on([19_000, 20_000, 20_001]) }, is_matched)
   other_day = each(19_936, 20_001, 20_064)
   expect not may_become(Tally { ..tally(3), days: days_on([other_day]) }, is_matched)
-  (day, era, is_whole) = each((other_day, 1, true), (20_000, 2, true), (20_000, 1, false))
-  for layers in [Tally.of_call(day, era, is_whole).layers, []] {
+  (day, is_whole) = each((other_day, true), (20_000, false))
+  for layers in [Tally.of_call(day, 1, is_whole).layers, []] {
     expect not may_become(Tally { ..tally(3), layers }, is_matched)
+  }
+
+  for arrivals in [Arrivals { first: 2 }, Arrivals.of(1, [20_000], [2])] {
+    expect not may_become(Tally { ..tally(3), arrivals }, is_matched)
   }
 }
 

@@ -82,3 +82,25 @@ pub proof fn habits_ignore_order(a: [Day], b: [Day]) {
     has_chain(a, last, cadence, 3) == has_chain(b, last, cadence, 3)
   }
 }
+
+// A chain depends only on the days that its periods can reach back to.
+pub proof fn habits_ignore_earlier(a: [Day], b: [Day], last: Day, cadence: Cadence, length: Int) {
+  require length >= 1,
+    every day: Day {
+      if day >= last - (length - 1) * (cadence.period + cadence.slack) { a.has(day) == b.has(day) }
+    }
+
+  claim has_chain(a, last, cadence, length) == has_chain(b, last, cadence, length)
+  decreases length
+
+  if length == 1 { return }
+  prove every earlier: Day {
+    if earlier >= last - cadence.period - cadence.slack {
+      has_chain(a, earlier, cadence, length - 1) == has_chain(b, earlier, cadence, length - 1)
+        and has_silence(a, earlier, last, cadence.silence)
+          == has_silence(b, earlier, last, cadence.silence)
+    }
+  } by {
+    habits_ignore_earlier(a, b, earlier, cadence, length - 1)
+  }
+}

@@ -15,18 +15,28 @@ pub proof fn same_apps(
     identical(one, other)
   }
 
-  if a.templates.all().values() returns known
-      and b.templates.all().values() returns theirs
-      and cutoffs_for(targets, known, none) returns cutoffs
-      and whole_parts(cutoffs) returns parts
-      and rows.around(a.usage, scope, parts) returns one
-      and rows.around(b.usage, scope, parts) returns other {
+  if apps_under(a, scope, targets, uses, today) returns _
+      and apps_under(b, scope, targets, uses, today) returns _
+      and a.templates.all().values() returns known
+      and b.templates.all().values() returns theirs {
     prove identical(known, theirs)
-    rows.same_rows(one, a.usage, other, b.usage, key => is_around(key, scope, parts))
-    if runs_by_app(one) returns by_app
-        and uses_by_app(uses) returns used
-        and Matcher.of(known) returns matcher {
-      same_listed(by_app, a.unmatched, b.unmatched, used, matcher, cutoffs, today)
+    prove cutoffs_for(targets, known, none) returns _
+    if cutoffs_for(targets, known, none) returns cutoffs and not cutoffs.is_empty() {
+      prove whole_parts(cutoffs) returns _
+      if whole_parts(cutoffs) returns parts
+          and rows.around(a.usage, scope, parts) returns one
+          and rows.around(b.usage, scope, parts) returns other {
+        rows.same_rows(one, a.usage, other, b.usage, key => is_around(key, scope, parts))
+        prove runs_by_app(one) returns _
+        prove Matcher.of(known) returns _
+        if runs_by_app(one) returns by_app
+            and uses_by_app(uses) returns used
+            and Matcher.of(known) returns matcher {
+          same_listed(by_app, a.unmatched, b.unmatched, used, matcher, cutoffs, today)
+          prove listed_apps(by_app, a.unmatched, used, matcher, cutoffs, today) returns _
+          prove listed_apps(by_app, b.unmatched, used, matcher, cutoffs, today) returns _
+        }
+      }
     }
   }
 }
@@ -35,7 +45,7 @@ proof fn same_listed(
   by_app: Map<Text, List<[Row]>>,
   a: Tallies,
   b: Tallies,
-  uses: Map<Str, List<Frozen<Use>>>,
+  uses: Map<Text, List<Frozen<Use>>>,
   matcher: Matcher,
   cutoffs: Cutoffs,
   today: DayNumber,
@@ -66,7 +76,7 @@ spec fn is_answer(
   app: Text,
   own: [[Row]],
   unmatched: Tallies,
-  uses: Map<Str, List<Frozen<Use>>>,
+  uses: Map<Text, List<Frozen<Use>>>,
   matcher: Matcher,
   cutoffs: Cutoffs,
   today: DayNumber,

@@ -1,0 +1,178 @@
+// In which era each of a tally's days had its first call. That tells which of them a template had
+// counted when a narrower one was added.
+import time { DayNumber }
+import ./days { Day, DaySet }
+import ./habits { Cadence, has_habit, run_after }
+import ./outlook { days_say }
+import ./state { Era }
+
+// How long before a tally's last day its days keep their eras. Earlier ones can't show a habit
+// that's still awaited. Without a limit, a batch's tallies could grow too large to be saved.
+pub const kept_days = 830
+
+// No call is dated after tomorrow, so no warning depends on a day that has lost its era.
+pub proof fn earlier_days_are_ignored(a: [Day], b: [Day], today: DayNumber) {
+  require every day: Day {
+    if day >= today + 1 - kept_days { a.has(day) == b.has(day) }
+  }
+
+  claim days_say(a, :is_in_use, today) == days_say(b, :is_in_use, today)
+
+  prove every last: Day, cadence: Cadence {
+    if today <= run_after(last, cadence) + cadence.grace {
+      has_habit(a, last, cadence) == has_habit(b, last, cadence)
+    }
+  } by {
+    habits.run_is_a_period_later(last, cadence)
+    habits.habits_ignore_earlier(a, b, last, cadence, cadence.uses)
+  }
+}
+
+// Its days are in the era `first`, which is the earliest, until the first of the `changes`. Those
+// are in order, and are Frozen so that a report doesn't copy them.
+pub data Arrivals { first: Era, changes: Frozen<List<Change>>? = none }
+
+// A day, and the era of the days from then until the next change. It takes four bytes, since a
+// tally may have one for each day.
+type Change = u32
+const era_limit = 8192
+
+fn change_to(era: Era, day: Day) -> Change {
+  require era < era_limit  // There are at most 5,000 templates.
+  claim day_of(result) == day and era_of(result) == era
+
+  u32(day * era_limit + era)
+}
+
+fn day_of(change: Change) -> Size { Int(change) / era_limit }
+
+fn era_of(change: Change) -> Era { Int(change) % era_limit }
+
+fn Arrivals.all_changes(self) -> [Change] {
+  if @changes is some(all) { all.value } else { [] }
+}
+
+pub spec fn Arrivals.era_on(self, day: Int) -> Era { era_after(@first, @all_changes(), day) }
+
+spec fn era_after(first: Era, changes: [Change], day: Int) -> Era {
+  decreases changes.size
+
+  last = changes.last() else return first
+  if day_of(last) <= day {
+    era_of(last)
+  } else {
+    era_after(first, changes[..changes.size - 1], day)
+  }
+}
+
+// `eras` has the era of each of the days.
+pub fn Arrivals.of(first: Era, used: [Day], eras: [Era]) -> Arrivals {
+  proved require days.is_increasing(used) and eras.size == used.size
+  claim result.first == first and every at, day in used { result.era_on(day) == eras[at] }
+
+  var changes = List<Change>(), current = first
+  for at, day in used {
+    invariant every i in 0..at { era_after(first, changes, used[i]) == eras[i] }
+    invariant every i in at..used.size { era_after(first, changes, used[i]) == current }
+
+    if eras[at] != current { changes.push(change_to(eras[at], day)) }
+    current = eras[at]
+  }
+
+  Arrivals { first, changes: if changes.is_empty() { none } else { Frozen.of(changes) } }
+}
+
+fn Arrivals.eras_on(self, used: [Day]) -> List<Era> {
+  proved require days.is_increasing(used)
+  claim result.size == used.size and every at, day in used { result[at] == @era_on(day) }
+
+  var eras = List.filled(used.size, @first), left = @all_changes()
+  for at, day in reverse used {
+    invariant every i in at..used.size { eras[i] == @era_on(used[i]) }
+    invariant every i in 0..at { @era_on(used[i]) == era_after(@first, left, used[i]) }
+
+    while left.last() is some(last) and day_of(last) > day {
+      invariant every i in 0..=at { @era_on(used[i]) == era_after(@first, left, used[i]) }
+
+      left = left[..left.size - 1]
+    }
+
+    if left.last() is some(last) { eras[at] = era_of(last) }
+  }
+
+  eras
+}
+
+// Gives a new day its era. `used` are the tally's days, including that one.
+pub fn Arrivals.add(edit self, used: DaySet, new: Day, era: Era) {
+  claim @first == old @first
+  claim every day: Day {
+    if used.is_among_latest(day, kept_days) {
+      @era_on(day) == if day == new { era } else { (old self).era_on(day) }
+    }
+  }
+
+  if @eras_on([new])[0] == era { return }
+
+  // Most calls come in order, and then the earlier changes stand.
+  changes = @all_changes()
+  if changes.size < kept_days and used.last() == new {
+    @changes = Frozen.of(changes + [change_to(era, new)])
+    return
+  }
+
+  kept = used.latest(kept_days)
+  var eras = @eras_on(kept)
+  if kept.find(new) is some(at) { eras[at] = era }
+  self = Arrivals.of(@first, kept, eras)
+}
+
+// Whether each day that `earlier` was for has the same era here, of those that keep theirs.
+pub fn Arrivals.keeps(self, used: DaySet, earlier: Arrivals, used_earlier: DaySet) -> Bool {
+  claim result
+    == (@first == earlier.first and every day: Day {
+      if used.is_among_latest(day, kept_days) and used_earlier.has(day) {
+        @era_on(day) == earlier.era_on(day)
+      }
+    })
+
+  if @first != earlier.first { return false }
+  (was, now) = (earlier.all_changes(), @all_changes())
+  if was.size <= now.size
+      and now[..was.size] == was
+      and now[was.size..].all(
+        change => used_earlier.last() is some(last) and last < day_of(change)
+      ) {
+    proof later_changes_are_ignored(@first, now, was.size)
+    return true
+  }
+
+  kept = used.latest(kept_days).filter(day => used_earlier.contains(day))
+  @eras_on(kept) == earlier.eras_on(kept)
+}
+
+proof fn later_changes_are_ignored(first: Era, changes: [Change], count: Size) {
+  require count <= changes.size
+  claim every day: Day {
+    if (every at in count..changes.size { day < day_of(changes[at]) }) {
+      era_after(first, changes, day) == era_after(first, changes[..count], day)
+    }
+  }
+
+  if count < changes.size {
+    later_changes_are_ignored(first, changes[..changes.size - 1], count)
+  }
+}
+
+// Those of the tally's days that had arrived by the end of the era, which isn't before `first`.
+pub fn Arrivals.days_by(self, used: DaySet, era: Era) -> DaySet {
+  changes = @all_changes()
+  var arrived = copy used
+  for at, change in changes {
+    if era_of(change) <= era { continue }
+    until = if changes.get(at + 1) is some(next) { day_of(next) } else { days.last_day + 1 }
+    arrived.remove_range(day_of(change), until)
+  }
+
+  arrived
+}
