@@ -1403,6 +1403,88 @@ test "old layers still tell which calls came before each template" {
   })
 }
 
+test "a target's final wildcard stands for all that it's under" {
+  (sent, shown) =
+    each(("contact.*", "contact"), ("*", ""), ("contact.*.*", "contact"), ("[0].*", ""))
+  with_invoices(acme => {
+    call_invoice(0, "billy", "ann", "contact.fax")
+    report = set_targets([sent])
+    expect report.text_at("impact.targets.0.status") == "active"
+    expect report.text_at("impact.apps.0.app") == "billy"
+    expect report.json_at("impact.customers") == `["ann"]` and told(acme, "is_done") == "false"
+    for path in ["proposal.targets.0.field", "impact.targets.0.field"] {
+      expect report.text_at(path) == shown
+    }
+
+    expect told(acme, "targets.0.field") == json.quote(shown)
+  })
+}
+
+test "but not for what's only spelled like it" {
+  with_invoices(_ => {
+    call_invoice(0, "billy", "ann", "contacts")
+    expect set_targets(["contact.*"]).text_at("impact.targets.0.status") == "never_used"
+  })
+}
+
+test "a target with a wildcard sets deadlines and is signed for as its field is" {
+  with_invoices(acme => {
+    _ = retire_on("a", ["contact.*"], "2027-03-01")
+    _ = retire_on("b", ["contact.fax"], "2027-06-01")
+    expect_deadlines(acme, "b", [deadline("2027-03-01", "a")])
+
+    expect acme.put("/retirements/a/sign-offs/billy", since(30)).status() == 201
+    expect retire_on("a", ["contact"], "2027-03-01").json_at("readiness.sign_offs.0")
+      == row("billy", 30, "holds", none)
+  })
+}
+
+// The field of an invoice is replaced by one of that template.
+fn replacing(field: Str, template: Str, new_field: Str) -> Text {
+  new = json.object().put("template", template).put("field", new_field)
+  json.object().put("template", invoices).put("field", field).object("replacement", new).finish()
+}
+
+test "a replacement is checked and followed without its wildcard" {
+  with_invoices(acme => {
+    for (field, new) in [
+      ("contact.*", "contact.name"),
+      ("contact.fax", "contact.*"),
+      ("total", "*"),
+    ] {
+      reply = propose("r", replacing(field, invoices, new))
+      expect reply.status() == 400 and reply.text_at("field") == "targets[0].replacement"
+    }
+
+    call_invoice(0, "billy", "ann", "contact buyer.name")
+    _ = propose("r", replacing("contact", invoices, "buyer.*"), announced: true)
+    expect told(acme, "targets.0.replacement.field") == `"buyer"`
+    expect told(acme, "targets.0.apps.0.stage") == `"started"`
+  })
+}
+
+test "saved retirements and sign-offs lose their wildcards, even if they would now be refused" {
+  with_data(layered_data, () => {
+    acme = issue_key("acme")
+    for (name, field, new) in [("r", "contact", "contact.name"), ("whole", "", "")] {
+      report = staff().get("/retirements/{name}")
+      expect report.text_at("proposal.targets.0.field") == field
+      expect report.text_at("proposal.targets.0.replacement.field") == new
+      expect report.text_at("impact.targets.0.status") == "active"
+      expect report.json_at("impact.customers") == `["ann"]`
+    }
+
+    expect told(acme, "remaining_apps") == `["billy"]` and told(acme, "is_done") == "false"
+    expect staff().put("/retirements/r", staff_see("proposal")).status() == 400
+
+    _ = set_targets(["contact"])
+    kill()
+    start([])
+    expect staff_see("readiness.sign_offs.0.state") == `"broken"`
+    expect staff_see("readiness.sign_offs.1.state") == `"holds"`
+  })
+}
+
 fn with_retirement(scene: fn()) {
   with_server(() => {
     add_invoices_and_contacts()
