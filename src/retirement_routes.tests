@@ -1,4 +1,5 @@
-import ./model { NamingRun, Plan, PlanName, Run, Signing, Who }
+import ./days { date_of }
+import ./model { Field, NamingRun, Plan, PlanName, Route, Run, Signing, Who }
 import ./progress
 import ./sign_off { SignOff }
 import ./state { Partner }
@@ -96,4 +97,64 @@ test "dates change nothing else that staff or a partner is sent" (
     expect undated(json.encode(report(dated, name.name, retirement_of(plan), today)), plans)
       == json.encode(report(plain, name.name, retirement_of(dateless[name]), today))
   }
+}
+
+// What may follow a field's name, without changing what's retired.
+table Ending | text: Str {
+  nothing    | ""
+  wildcard   | ".*"
+  twice      | ".*.*"
+  of_items   | "[].*"
+  bracketed  | "[*.*]"
+}
+
+// Without a field, it's the whole template.
+data Written { route: Route, field: Field?, ending: Ending }
+
+fn Written.sent(self, has_ending: Bool) -> SentPart {
+  field = "{@field?.text else ""}{if has_ending { @ending.text } else { "" }}"
+  SentPart { template: model.template(@route).text, field: field.trim_prefix(".") }
+}
+
+type WrittenTargets = List<(Written, Written?)> where 1 <= it.size <= 200
+
+// What staff and the partner are sent once each of these proposals is saved, or refused.
+fn replies_to(
+  proposals: [WrittenTargets],
+  has_endings: Bool,
+  recorded: State,
+  today: DayNumber,
+) -> List<Text> {
+  var state = with_plans(recorded, Map()), replies = List<Text>()
+  for at, written in proposals {
+    targets = written.map(((retired, new)) => {
+      SentPart { template, field } = retired.sent(has_endings)
+      SentTarget { template, field, replacement: new.map(part => part.sent(has_endings)) }
+    })
+
+    proposal = Proposal { targets, announced: true, removal_date: date_of(today - at) }
+    proposed = check_proposal(state, proposal) catch _ {
+      replies.push("refused")
+      continue
+    }
+
+    state.retirements.put("r{at}", proposed)
+    replies.push(json.encode(report(state, "r{at}", proposed, today)))
+  }
+
+  replies + [reply_to_partner(state, today)]
+}
+
+test "final wildcards change nothing that staff or a partner is sent" (
+  runs: List<Run>,
+  namings: List<NamingRun>,
+  proposals: [WrittenTargets; 2],
+  days_on: u8,
+) {
+  set_time_limit(5m)
+  var recorded = model.play([], runs).0
+  model.add_naming_runs(edit recorded, namings)
+  today = model.day_after(days_on)
+  expect replies_to(proposals, true, recorded, today)
+    == replies_to(proposals, false, recorded, today)
 }
