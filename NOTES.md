@@ -6,6 +6,7 @@ None.
 ## Rules that must always hold
 1. A customer who is affected through several apps or fields counts once.
 2. Retiring a field includes everything nested under it, and nothing that's only spelled like it.
+   That's so whether or not it's written with a final wildcard.
 3. A field with a recognized habit, whether monthly, quarterly or yearly, is never called abandoned
    before its next expected use has passed.
 4. An app or a customer that still uses what's being retired is never left out of the prediction.
@@ -57,7 +58,8 @@ None.
   sought in an app's calls that name each parent, and in those that name any of one target's parents.
 - A call with no fields names nothing, so it counts only for its template.
 - A wildcard names its parent whole whatever else the call names, but only as a field's last name:
-  `contact.*.id` doesn't. Except in that warning, `*` is an ordinary name.
+  `contact.*.id` doesn't. Except in that warning and at the end of a target or a replacement, `*` is an
+  ordinary name.
 - An app is in `apps_under_broader_templates` only if it called the broader template between that
   one's addition and the target's. Its still earlier calls that the broader one counted are then
   included. By themselves, or with only the target's calls, those raise no warning, since their paths
@@ -68,7 +70,8 @@ None.
 - A later call never cancels the use that a habit expects next, but it can keep that use from
   renewing the habit. Backdated calls can cancel it, if they show that there was no silence.
 - A target's template has to have been added, but its field needn't have been seen.
-- A replacement can't be retired by the same proposal, or contain the field that it replaces.
+- A replacement can't be retired by the same proposal, or contain the field that it replaces. One that
+  was saved with a wildcard may do either, and is reported on, but can't be saved again as it is.
 - A report has 2 GB, whatever the machine has, and a proposal whose report needs more can't be saved.
   A template of more than 64 segments is refused.
 - A sign-off is for the targets that there were when its request began. An edit that comes while it's
@@ -87,5 +90,4 @@ None.
   as they were when its request began.
 - A tie between two other retirements goes by their names' bytes, so `Z` comes before `a`, whichever
   has the closer parent.
-- A deadline comes only from its own template, and not from a broader one. Retiring `contact.*` gives
-  none to `contact.fax`.
+- A deadline comes only from its own template, and not from a broader one.

@@ -53,6 +53,9 @@ one, and otherwise `abandoned` or `never_used`. An app or a customer is **affect
 something being retired is active or expected. A customer's habit counts even if it moved from one
 app to another, though that makes neither app affected.
 
+As a target or a replacement, `contact.*` is `contact`, and `*` is the whole template. Replies show them
+so, even in retirements that an earlier version saved, and its sign-offs count the same way.
+
 | Habit | Uses needed | Days apart | With a silence between them of | Awaited past `next_expected` for |
 |-|-|-|-|-|
 | monthly | 3 | 30 ± 7 | 15 days | 7 days |

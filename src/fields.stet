@@ -81,6 +81,21 @@ pub fn wildcard_parent(field: Str) -> Str? {
   if field == "*" { whole } else { field.strip_suffix(".*") }
 }
 
+// The field that a target or a replacement means, as `contact.*` and `contact.*.*` mean `contact`.
+pub fn without_wildcards(field: Str) -> Str {
+  claim covers(result, field) and wildcard_parent(result) is none
+  claim if wildcard_parent(field) is none { result == field }
+
+  var left = field
+  while wildcard_parent(left) is some(outer) {
+    invariant covers(left, field) and if wildcard_parent(field) is none { left == field }
+
+    left = outer
+  }
+
+  left
+}
+
 pub spec fn is_directly_under(child: Str, outer: Str) -> Bool {
   start = if outer == "" { 0 } else { outer.size + 1 }
   child != outer and covers(outer, child) and every at in start..child.size { child[at] != '.' }

@@ -52,6 +52,9 @@ test "a parsed field parses to itself" (text: Text) {
   if parse(text) is some(field) { expect parse(field) == field }
 }
 
+expect without_wildcards("a.*.b.*.*") == "a.*.b" and without_wildcards("*.*") == ""
+expect without_wildcards("a.b*") == "a.b*" and without_wildcards("a.0") == "a.0"
+
 expect covers("contact", "contact.address.city")
 expect not covers("contact", "contacts") and not covers("contact", "contact_id")
 expect not covers("contact.name", "contact")

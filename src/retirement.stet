@@ -1,11 +1,23 @@
 // A proposal to retire some parts of the interface.
 import time { Date }
+import server/store
 import ./fields
 import ./templates { Template }
 
 // A field with all that's nested under it, or a whole template. `shape` identifies the template,
 // and `template` is its text.
 pub data Part { template: Text, shape: Text, field: Text }
+
+pub Part is store.Row {
+  version = 2
+  fn upgrade(take old: PartV1) -> Part {
+    Part { template: old.template, shape: old.shape, field: fields.without_wildcards(old.field) }
+  }
+}
+
+// Its field was saved with any final wildcards.
+data PartV1 { template: Text, shape: Text, field: Text }
+pub PartV1 is store.Row
 
 pub fn Part.whole(template: Template) -> Part {
   Part { template: template.text, shape: template.shape(), field: fields.whole }

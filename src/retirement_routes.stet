@@ -92,23 +92,24 @@ fn check_proposal(state: State, proposal: Proposal) -> Retirement {
   Retirement { targets, is_announced: proposal.announced, removal_date: proposal.removal_date }
 }
 
-// The part is spelled as calls are stored.
+// The part is spelled as calls are stored, and has no final wildcard.
 spec fn is_as_sent(state: State, part: Part, template: Str, field: Str) -> Bool {
   opaque
   state.find_template(template) is some(found)
     and part.shape == found.shape()
-    and if field == "" { part.field == "" } else { fields.parse(field) == part.field }
+    and if field == "" {
+      part.field == ""
+    } else {
+      fields.parse(field) is some(parsed) and part.field == fields.without_wildcards(parsed)
+    }
 }
 
 fn check_part(state: State, place: Str, template: Str, field: Str) -> Part {
   claim if succeeds { is_as_sent(state, result, template, field) }
 
   found = error.check_field("{place}.template", state.find_template(template), "hasn't been added")
-  Part {
-    template: found.text,
-    shape: found.shape(),
-    field: if field == fields.whole { field } else { fields.check("{place}.field", field) },
-  }
+  parsed: Text = if field == fields.whole { field } else { fields.check("{place}.field", field) }
+  Part { template: found.text, shape: found.shape(), field: fields.without_wildcards(parsed) }
 }
 
 fn show(_: Staff<Text>, request: Request, name: Name) -> Response {
