@@ -1485,6 +1485,43 @@ test "saved retirements and sign-offs lose their wildcards, even if they would n
   })
 }
 
+test "an app is warned of if it names what may be an item of a retired field's list" {
+  named = each("lines.0.amount", "lines.*.amount", "lines.0")
+  with_invoices(_ => {
+    call_invoice(0, "billy", "ann", named)
+    for field in ["lines.amount", "lines.tax"] {
+      report = retire(invoices, field)
+      expect report.text_at("impact.targets.0.status") == "never_used"
+      expect report.json_at("impact.apps_under_broader_templates") == "[]"
+      expect_parents(report, `["billy"]`)
+    }
+
+    expect_parents(retire(invoices, "total"), "[]")
+    report = retire(invoices, "lines")
+    expect report.text_at("impact.apps.0.app") == "billy"
+    expect report.json_at("impact.apps_using_parents") == "[]"
+      and acme_sees("apps_using_parents") == "[]"
+  })
+}
+
+test "but not if the name isn't all digits, or the call is too old" {
+  (days, named) = each((0, "lines.0a.amount"), (0, "lines.a0.amount"), (101, "lines.0.amount"))
+  with_invoices(_ => {
+    call_invoice(days, "billy", "ann", named)
+    expect_parents(retire(invoices, "lines.amount"), "[]")
+  })
+}
+
+test "a saved call that names a list's item is warned of too, and keeps its spelling" {
+  with_data(layered_data, () => {
+    report = set_targets(["lines.amount"])
+    expect report.json_at("impact.apps_using_parents") == `["billy"]`
+    expect told(issue_key("acme"), "is_done") == "false"
+    expect staff().get("/usage").text_at("templates.0.usage.fields.1.fields.0.fields.0.field")
+      == "lines.0.amount"
+  })
+}
+
 fn with_retirement(scene: fn()) {
   with_server(() => {
     add_invoices_and_contacts()
