@@ -147,3 +147,29 @@ test "the warning about parents agrees with a plain model" (
   expect examples.predict(state, targets, today).warnings.value.apps_using_parents
     == apps.map(app => Text(app.name))
 }
+
+// A name, and how the list's item that follows it is written, if it has one.
+type Item = no_item | numbered(u32) | any_item
+type Levels = List<(Who, Item)> where 1 <= it.size <= 7
+
+// This doesn't go by the warning's rule, but by what brackets give, since those are exact.
+test "an app that would be affected with its positions in brackets isn't missed with them in dots" (
+  levels: Levels,
+  is_old_data: Bool,
+  is_template_late: Bool,
+) {
+  written = levels.map(((name, item)) => match item {
+    :no_item => Text(name.name)
+    :numbered(position) => "{name.name}.{position}"
+    :any_item => "{name.name}.*"
+  })
+
+  path = if is_template_late { "/late" } else { "/old" }
+  var state = state_with(["a ann {path} 2026-05-01 {written.join(".")}"])
+  examples.add_template(edit state, "/late")
+  if is_old_data { state = as_old_data(state) }
+  for depth in 1..=levels.size {
+    impact = impact_in(state, ["{path} {levels[..depth].map(level => level.0.name).join(".")}"])
+    expect impact.app_count == 1 or impact.warnings.value.apps_using_parents == ["a"]
+  }
+}

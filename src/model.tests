@@ -195,7 +195,7 @@ pub fn add_call(
   _ = calls.record(edit state, [sent])
 }
 
-// The fields of a call, and the one that it names whole. "" is the template, and "-" is none.
+// The fields of a call, and those that it names whole. "" is the template, and "-" is none.
 pub table Naming     | fields: Str     | whole: Str {
   nothing            | ""              | "-"
   parent             | "a"             | "a"
@@ -205,10 +205,18 @@ pub table Naming     | fields: Str     | whole: Str {
   wildcard           | "a.*"           | "a"
   child_wildcard     | "a.b.*"         | "a.b"
   wildcard_and_parts | "a.* a.*.x a.x" | "a"
-  inner_wildcard     | "a.*.x"         | "-"
+  inner_wildcard     | "a.*.x"         | "a"
   other_wildcard     | "ab.*"          | "-"
   everything         | "* x"           | ""
+  item               | "a.0"           | "a"
+  part_of_item       | "a a.b.12.c"    | "a.b"
+  two_lists          | "a.1.x a.b.*.2" | "a,a.b"
+  outer_item         | "7.a"           | ""
+  list_in_sibling    | "a.x.0"         | "-"
+  not_items          | "a.0a a.b.a0.c" | "-"
 }
+
+fn Naming.names_whole(self, field: Str) -> Bool { @whole.split(',').has(field) }
 
 pub data NamingRun {
   app: Who,
@@ -235,9 +243,12 @@ pub fn uses_parent(runs: [NamingRun], app: Who, route: Route, field: Field, toda
     :deep => ["", "a", "a.b"]
   }
 
-  named =
-    runs.filter(run => run.app == app and run.route == route and parents.has(run.naming.whole))
-  var pools = parents.map(parent => named.filter(run => run.naming.whole == parent))
+  named = runs.filter(
+    run => run.app == app
+      and run.route == route
+      and parents.any(parent => run.naming.names_whole(parent))
+  )
+  var pools = parents.map(parent => named.filter(run => run.naming.names_whole(parent)))
   pools.push(named)
   pools.any(pool => {
     are_alive(pool, today)
