@@ -57,9 +57,9 @@ None.
 - Naming a retired field's parent whole is a warning, and doesn't count as affected. Habits are
   sought in an app's calls that name each parent, and in those that name any of one target's parents.
 - A call with no fields names nothing, so it counts only for its template.
-- A wildcard names its parent whole whatever else the call names, but only as a field's last name:
-  `contact.*.id` doesn't. Except in that warning and at the end of a target or a replacement, `*` is an
-  ordinary name.
+- A name that's `*` or all digits names what comes before it whole, whatever else the call names. As
+  a field's first name, that's the whole template. Except in that warning, and for `*` at the end of a
+  target or a replacement, those are ordinary names.
 - An app is in `apps_under_broader_templates` only if it called the broader template between that
   one's addition and the target's. Its still earlier calls that the broader one counted are then
   included. By themselves, or with only the target's calls, those raise no warning, since their paths

@@ -66,7 +66,8 @@ Before you retire something, also look at what the prediction can't be sure of:
 - `lapsed_apps` have gone quiet. One may have a yearly job that has been seen only once.
 - `apps_using_parents` name a field such as `contact` whole, and you're retiring a part of it. An app
   is listed while those calls, taken alone, are active or expected. `contact.*` names `contact` whole
-  too, and `*` names whole a parent of every field of its template.
+  too, and `*` names whole a parent of every field of its template. A call's field also names whole what
+  comes before any of its names that's `*` or all digits, so `lines.0.amount` names `lines`.
 - `unmatched_calls` belong to no template yet.
 - `earlier_calls_counted_under` names broader templates that had calls before a target's was added.
   Those calls aren't counted for the target.
@@ -82,6 +83,11 @@ That last list still misses a habit:
   customer and field, since nothing tells those from the job's;
 - of naming a target's parent whole, or of a customer who changed apps, if it's split between a broader
   template and the target's.
+
+**Only a position in brackets gets an exact answer,** as in `lines[0].amount`. Nothing tells whether the
+0 in `lines.0.amount` is a position or a key, so that call keeps its spelling and doesn't count for
+`lines.amount`. Its app is only warned of, and for any part of `lines`. A target that's written
+`lines.0.amount` or `lines.*.amount` is just the field of that spelling.
 
 Both lists of apps are sorted. An app is listed whether or not it's also affected, and being listed
 changes no count or stage.

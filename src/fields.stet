@@ -81,6 +81,14 @@ pub fn wildcard_parent(field: Str) -> Str? {
   if field == "*" { whole } else { field.strip_suffix(".*") }
 }
 
+// The list that this field may be an item of, as `lines.0` and `lines.*` may be of `lines`. Its
+// last name may be a key instead, and nothing tells which.
+pub fn possible_list(field: Str) -> Str? {
+  start = (field.bytes.find_last_where(byte => not byte.is_digit()) else -1) + 1
+  if start == field.size { return wildcard_parent(field) }
+  if start == 0 { whole } else { field[..start].strip_suffix(".") }
+}
+
 // The field that a target or a replacement means, as `contact.*` and `contact.*.*` mean `contact`.
 pub fn without_wildcards(field: Str) -> Str {
   claim covers(result, field) and wildcard_parent(result) is none

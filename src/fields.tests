@@ -52,6 +52,12 @@ test "a parsed field parses to itself" (text: Text) {
   if parse(text) is some(field) { expect parse(field) == field }
 }
 
+expect possible_list("a.b.10") == "a.b" and possible_list("a.*") == "a" and possible_list("7") == ""
+
+test "only a last name that's * or all digits may be an item" {
+  expect possible_list(each("", "a", "a0", "a.0a", "a.é0", "a.-1", "a.b*", "a.0.b")) is none
+}
+
 expect without_wildcards("a.*.b.*.*") == "a.*.b" and without_wildcards("*.*") == ""
 expect without_wildcards("a.b*") == "a.b*" and without_wildcards("a.0") == "a.0"
 

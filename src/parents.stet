@@ -1,4 +1,5 @@
-// The warning about parents. A call that names `contact` whole may or may not need `contact.fax`.
+// The warning about parents. A call that names `contact` whole may or may not need `contact.fax`,
+// and one that names `lines.0.amount` may or may not mean `lines.amount`.
 import time { DayNumber }
 import ./days { Day, DaySet }
 import ./fields
@@ -9,6 +10,10 @@ import ./usage { Reader, Use, have_same_calls }
 
 // Some days on which a customer called a field through an app, or on which old data can't tell.
 data Sighting { app: Str, customer: Str, field: Str, days: DaySet, is_sure: Bool }
+
+fn Sighting.of(use: Use, field: Str, days: DaySet) -> Sighting {
+  Sighting { app: use.app, customer: use.customer, field, days, is_sure: true }
+}
 
 // The apps whose calls that name a target's parent whole are active or expected by themselves.
 pub fn apps_using(
@@ -22,7 +27,7 @@ pub fn apps_using(
 
   naming = naming_a_parent(targets, uses)
   nested = reader.uses_around(state, parts_with_old_calls(naming))
-  apps_in(targets, naming, old_days_of_parts(nested), today)
+  apps_in(targets, naming, uses, old_days_of_parts(nested), today)
 }
 
 // The answer depends on no calls outside the Reader's scope.
@@ -48,18 +53,18 @@ pub proof fn same_apps(
 fn naming_a_parent(targets: [Target], uses: [Frozen<Use>]) -> List<Frozen<Use>> {
   parents = all_parents(targets)
   uses.filter(use => {
-    use.tally.layers.any(layer => may_be_whole(use, layer))
-      and not named_by(use, parents).is_empty()
+    use.tally.layers.any(layer => may_be_whole(use, layer)) and parents.has((use.shape, use.field))
   })
 }
 
 fn apps_in(
   targets: [Target],
   naming: [Frozen<Use>],
+  uses: [Frozen<Use>],
   days_of_parts: Map<TallyKey, DaySet>,
   today: DayNumber,
 ) -> List<Text> {
-  by_parent = sightings_by_parent(naming, all_parents(targets), days_of_parts)
+  by_parent = sightings_by_parent(naming, uses, all_parents(targets), days_of_parts)
 
   // Targets often have the same parents.
   lineages = Set.of(targets.map(target => parents_of(target).filter(key => by_parent.has(key))))
@@ -85,13 +90,6 @@ fn all_parents(targets: [Target]) -> Set<FieldKey> {
   Set.of(targets.flat_map(target => parents_of(target)))
 }
 
-// Which of the parents a call names whole, if it names this use's field whole.
-fn named_by(use: Use, parents: Set<FieldKey>) -> List<Str> {
-  [some(use.field[..]), fields.wildcard_parent(use.field)].filter_map(named => {
-    if parents.has((use.shape, try named)) { named } else { none }
-  })
-}
-
 // Old data doesn't say whether a wildcard was named in the same call as a part of it.
 fn may_be_whole(use: Use, layer: Layer) -> Bool {
   layer.is_whole or (layer.is_old and fields.wildcard_parent(use.field) is not none)
@@ -99,32 +97,33 @@ fn may_be_whole(use: Use, layer: Layer) -> Bool {
 
 fn sightings_by_parent(
   naming: [Frozen<Use>],
+  uses: [Frozen<Use>],
   parents: Set<FieldKey>,
   days_of_parts: Map<TallyKey, DaySet>,
 ) -> Map<FieldKey, List<Sighting>> {
   var by_parent = Map<FieldKey, List<Sighting>>()
   for use in naming {
-    for field in named_by(use, parents) {
-      edit found = by_parent.get_or_insert((use.shape, field), [])
-      for layer in use.tally.layers {
-        if not may_be_whole(use, layer) { continue }
-        seen = Sighting {
-          app: use.app,
-          customer: use.customer,
-          field,
-          days: layer.days,
-          is_sure: true,
-        }
+    edit found = by_parent.get_or_insert((use.shape, use.field), [])
+    for layer in use.tally.layers {
+      if not may_be_whole(use, layer) { continue }
+      seen = Sighting.of(use, use.field, layer.days)
 
-        // An old call was surely whole only if no part of its field was used that day.
-        if layer.is_old
-            and days_of_parts.get((use.shape, use.app, use.customer, use.field)) is some(unsure) {
-          found.push(Sighting { ..seen, days: layer.days.without(unsure) })
-          found.push(Sighting { ..seen, is_sure: false })
-        } else {
-          found.push(seen)
-        }
+      // An old call was surely whole only if no part of its field was used that day.
+      if layer.is_old
+          and days_of_parts.get((use.shape, use.app, use.customer, use.field)) is some(unsure) {
+        found.push(Sighting { ..seen, days: layer.days.without(unsure) })
+        found.push(Sighting { ..seen, is_sure: false })
+      } else {
+        found.push(seen)
       }
+    }
+  }
+
+  // An item's tally has every call that named it or a part of it, and each named its list whole.
+  for use in uses {
+    list = fields.possible_list(use.field) else continue
+    if parents.has((use.shape, list)) {
+      by_parent.get_or_insert((use.shape, list), []).push(Sighting.of(use, list, use.tally.days))
     }
   }
 

@@ -32,10 +32,11 @@ pub fn Part.overlaps(self, shape: Str, field: Str) -> Bool {
   @shape == shape and (fields.covers(@field, field) or fields.covers(field, @field))
 }
 
-// Whether a report on this part needs that field, which overlaps it or is a wildcard that does.
+// Whether a report on this part needs that field, which overlaps it or may be an item of a list
+// that does.
 pub fn Part.concerns(self, shape: Str, field: Str) -> Bool {
   @overlaps(shape, field)
-    or (fields.wildcard_parent(field) is some(outer) and @overlaps(shape, outer))
+    or (fields.possible_list(field) is some(outer) and @overlaps(shape, outer))
 }
 
 pub data Target { part: Part, replacement: Part? }

@@ -54,7 +54,7 @@ pub spec fn are_rows(rows: [Row], tallies: Tallies, is_wanted: fn(TallyKey) -> B
 }
 
 // Whether this key of `State.usage` is for an app in the scope, and for one of the parts, something
-// nested under one, something that one is nested under, or a wildcard for that.
+// nested under one, something that one is nested under, or what may be an item of that.
 pub spec fn is_around(key: TallyKey, scope: Scope, parts: [Part]) -> Bool {
   scope.has(key.1) and any part in parts { part.concerns(key.0, key.3) }
 }

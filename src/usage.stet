@@ -209,7 +209,7 @@ fn Reader.add(edit self, shape: Text?, take early: TallyKey, take tally: Tally) 
 }
 
 // The uses of these parts, of what's nested under them, and of what they're nested under, with its
-// wildcards. They're Frozen so that reports can filter and group them without copying.
+// possible items. They're Frozen so that reports can filter and group them without copying.
 pub fn Reader.uses_around(self, state: State, parts: [Part]) -> List<Frozen<Use>> {
   proved require @is_for(state)
   claim are_uses(result, state, @scope, parts)
