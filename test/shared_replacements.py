@@ -5,6 +5,7 @@ CUSTOMERS sets how many use the replacement. Each adds 20 tallies.
 """
 import json
 import os
+import random
 import subprocess
 import urllib.request
 
@@ -70,6 +71,17 @@ def main():
 
     whole = {"template": NEW}
     compare([whole], [whole] * 200)
+
+    # Whichever replacements there are, in whatever order and spelling, each is paid for once.
+    draw = random.Random(1)
+    for _ in range(3):
+        fields = [""] + draw.sample(FIELDS[:19], draw.randrange(1, 19))
+        spellings = [
+            {"template": template, "field": f"{field}{ending}".removeprefix(".")}
+            for field in fields
+            for template, ending in [(NEW, ""), ("/v2/invoices/{number}/", ".*")]
+        ]
+        compare(spellings[::2], draw.choices(spellings, k=200))
 
 
 tokens = {"STAFF_TOKENS": f"sam:{STAFF}", "GATEWAY_TOKENS": f"edge:{GATEWAY}"}
