@@ -234,7 +234,7 @@ pub fn uses_of(part: Part, uses: [Frozen<Use>]) -> List<Frozen<Use>> {
   uses.filter(use => part.covers(use.shape, use.field))
 }
 
-proof fn target_is_broken(targets: [Target], target: Target, uses: [Frozen<Use>]) {
+pub proof fn target_is_broken(targets: [Target], target: Target, uses: [Frozen<Use>]) {
   require targets.has(target)
   claim identical(within(target.part, broken_by(targets, uses)), within(target.part, uses))
 

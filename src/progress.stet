@@ -101,7 +101,7 @@ spec fn TargetProgress.is_right_for(
 ) -> Bool {
   opaque
   old_uses = within(target.part, uses)
-  new_uses = if target.replacement is some(part) { within(part, uses) } else { [] }
+  new_uses = uses_of_new(target.replacement, uses)
   @template == target.part.template
     and @field == target.part.field
     and @apps.all_distinct(row => row.app)
@@ -109,20 +109,21 @@ spec fn TargetProgress.is_right_for(
       (any row in @apps { row.app == app }) == any use in old_uses { use.app == app }
     })
     and every row in @apps {
-      row.is_right_for(through_app(row.app, old_uses), through_app(row.app, new_uses), today)
+      is_on_new = status_of(through_app(row.app, new_uses), today) is :active | :expected
+      row.is_right_for(through_app(row.app, old_uses), is_on_new, today)
     }
 }
 
 spec fn AppProgress.is_right_for(
   self,
   old_uses: [Frozen<Use>],
-  new_uses: [Frozen<Use>],
+  is_on_new: Bool,
   today: DayNumber,
 ) -> Bool {
   opaque
   @standing.value.status == status_of(old_uses, today)
     and (@stage is :not_started | :started) == (status_of(old_uses, today) is :active | :expected)
-    and (@stage is :started | :moved) == (status_of(new_uses, today) is :active | :expected)
+    and (@stage is :started | :moved) == is_on_new
 }
 
 data PartnerProgress is Json { partner: Text, retirements: List<Progress> }
@@ -311,6 +312,13 @@ fn Progress.of(
   retired = impact.retired_uses(proposed.targets, uses)
   remaining = Audience.of(retired, today)
   left = readiness.assess(sign_offs, remaining.apps, warned, retired, today)
+  uptakes = uptakes_by_replacement(proposed.targets, uses, today)
+  prove every target in proposed.targets {
+    identical(within(target.part, retired), within(target.part, uses))
+  } by {
+    impact.target_is_broken(proposed.targets, target, uses)
+  }
+
   Progress {
     name,
     removal_date: proposed.removal_date,
@@ -320,26 +328,87 @@ fn Progress.of(
     warnings: Flat(warned),
     readiness: left.readiness.value,
     targets: proposed.targets.map(target => {
-      target_progress(
-        target,
-        planned.deadline(target.part, name, proposed.removal_date),
-        uses,
-        today,
-      )
+      deadline = planned.deadline(target.part, name, proposed.removal_date)
+      target_progress(target, deadline, retired, uptakes[target.replacement], today)
     }),
   }
+}
+
+// For each app that still uses a replacement, its customers that do.
+type Uptake = Map<Text, Set<Text>>
+
+spec fn is_uptake_of(uptake: Uptake, new_uses: [Frozen<Use>], today: DayNumber) -> Bool {
+  opaque
+  every app: Text {
+    uptake.has(app) == (status_of(through_app(app, new_uses), today) is :active | :expected)
+  }
+}
+
+spec fn uses_of_new(replacement: Part?, uses: [Frozen<Use>]) -> [Frozen<Use>] {
+  if replacement is some(part) { within(part, uses) } else { [] }
+}
+
+// Many targets may share a replacement, so each one's uses are gone through just once.
+fn uptakes_by_replacement(
+  targets: [Target],
+  uses: [Frozen<Use>],
+  today: DayNumber,
+) -> Map<Part?, Uptake> {
+  claim every target in targets { result.has(target.replacement) }
+  claim every new, uptake in result { is_uptake_of(uptake, uses_of_new(new, uses), today) }
+
+  var uptakes = Map<Part?, Uptake>()
+  for done, target in targets {
+    invariant every seen in targets[..done] { uptakes.has(seen.replacement) }
+    invariant every new, uptake in uptakes { is_uptake_of(uptake, uses_of_new(new, uses), today) }
+
+    if uptakes.has(target.replacement) { continue }
+    new_uses = target.replacement.map(part => impact.uses_of(part, uses)) else []
+    uptakes[target.replacement] = uptake_of(new_uses, today)
+  }
+
+  uptakes
+}
+
+fn uptake_of(new_uses: [Frozen<Use>], today: DayNumber) -> Uptake {
+  claim is_uptake_of(result, new_uses, today)
+
+  by_app = new_uses.group_by(use => copy use.app)
+  prove every app: Text {
+    identical(by_app.get(app) else [], through_app(app, new_uses))
+  }
+
+  var uptake = Uptake()
+  for app, own in by_app {
+    invariant every name: Text {
+      uptake.has(name)
+        == (by_app.has(name)
+          and not _rest.has(name)
+          and status_of(through_app(name, new_uses), today) is :active | :expected)
+    }
+
+    on_new = Audience.of(own, today)
+    if on_new.outlook.is_in_use(today) { uptake[app] = Set.of(on_new.customers) }
+  }
+
+  uptake
 }
 
 fn target_progress(
   target: Target,
   deadline: Deadline?,
-  uses: [Frozen<Use>],
+  retired: [Frozen<Use>],
+  uptake: Uptake,
   today: DayNumber,
 ) -> TargetProgress {
-  claim result.is_right_for(target, uses, today) and result.deadline == deadline
+  claim result.deadline == deadline
+  claim every uses: List<Frozen<Use>> {
+    if identical(within(target.part, retired), within(target.part, uses))
+        and is_uptake_of(uptake, uses_of_new(target.replacement, uses), today) {
+      result.is_right_for(target, uses, today)
+    }
+  }
 
-  old_uses = impact.uses_of(target.part, uses)
-  new_uses = target.replacement.map(part => impact.uses_of(part, uses)) else []
   TargetProgress {
     template: target.part.template,
     field: target.part.field,
@@ -348,37 +417,29 @@ fn target_progress(
       field: new.field,
     }),
     deadline,
-    apps: apps_progress(old_uses, new_uses, today),
+    apps: apps_progress(impact.uses_of(target.part, retired), uptake, today),
   }
 }
 
-fn apps_progress(
-  old_uses: [Frozen<Use>],
-  new_uses: [Frozen<Use>],
-  today: DayNumber,
-) -> List<AppProgress> {
+fn apps_progress(old_uses: [Frozen<Use>], uptake: Uptake, today: DayNumber) -> List<AppProgress> {
   claim result.all_distinct(row => row.app)
   claim every app: Text {
     (any row in result { row.app == app }) == any use in old_uses { use.app == app }
   }
 
   claim every row in result {
-    row.is_right_for(through_app(row.app, old_uses), through_app(row.app, new_uses), today)
+    row.is_right_for(through_app(row.app, old_uses), uptake.has(row.app), today)
   }
 
   old_by_app = old_uses.group_by(use => copy use.app)
-  new_by_app = new_uses.group_by(use => copy use.app)
   prove every app, own in old_by_app { identical(own, through_app(app, old_uses)) }
-  prove every app: Text {
-    identical(new_by_app.get(app) else [], through_app(app, new_uses))
-  }
 
   apps = old_by_app.keys().sorted()
   prove every app: Text {
     apps.has(app) == any use in old_uses { use.app == app }
   }
 
-  rows = apps.map(app => app_progress(app, old_by_app[app], new_by_app.get(app) else [], today))
+  rows = apps.map(app => app_progress(app, old_by_app[app], uptake, today))
   prove identical(rows.map(row => row.app), apps)
   rows
 }
@@ -386,20 +447,20 @@ fn apps_progress(
 fn app_progress(
   app: Str,
   old_uses: [Frozen<Use>],
-  new_uses: [Frozen<Use>],
+  uptake: Uptake,
   today: DayNumber,
 ) -> AppProgress {
-  claim result.app == app and result.is_right_for(old_uses, new_uses, today)
+  claim result.app == app and result.is_right_for(old_uses, uptake.has(app), today)
 
-  (on_old, on_new) = (Audience.of(old_uses, today), Audience.of(new_uses, today))
-  (old_customers, new_customers) = (Set.of(on_old.customers), Set.of(on_new.customers))
+  on_old = Audience.of(old_uses, today)
+  old_customers = Set.of(on_old.customers)
   stages = Set.of(old_uses.map(use => copy use.customer)).map(customer => {
-    stage_of(old_customers.has(customer), new_customers.has(customer))
+    stage_of(old_customers.has(customer), uptake.get(app) is some(on_new) and on_new.has(customer))
   })
 
   AppProgress {
     app,
-    stage: stage_of(on_old.outlook.is_in_use(today), on_new.outlook.is_in_use(today)),
+    stage: stage_of(on_old.outlook.is_in_use(today), uptake.has(app)),
     standing: Flat(on_old.outlook.standing(today)),
     customers: StageCounts {
       not_started: stages.count(stage => stage is :not_started),
