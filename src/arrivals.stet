@@ -29,8 +29,8 @@ pub proof fn earlier_days_are_ignored(a: [Day], b: [Day], today: DayNumber) {
 }
 
 // Its days are in the era `first`, which is the earliest, until the first of the `changes`. Those
-// are in order, and are Frozen so that a report doesn't copy them.
-pub data Arrivals { first: Era, changes: Frozen<List<Change>>? = none }
+// are in order. They aren't Frozen, since the store wouldn't pack a tally that had one.
+pub data Arrivals { first: Era, changes: List<Change> = [] }
 
 // A day, and the era of the days from then until the next change. It takes four bytes, since a
 // tally may have one for each day.
@@ -41,18 +41,14 @@ fn change_to(era: Era, day: Day) -> Change {
   require era < era_limit  // There are at most 5,000 templates.
   claim day_of(result) == day and era_of(result) == era
 
-  u32(day * era_limit + era)
+  u32((day - days.first_day) * era_limit + era)
 }
 
-fn day_of(change: Change) -> Size { Int(change) / era_limit }
+fn day_of(change: Change) -> Size { days.first_day + Int(change) / era_limit }
 
 fn era_of(change: Change) -> Era { Int(change) % era_limit }
 
-fn Arrivals.all_changes(self) -> [Change] {
-  if @changes is some(all) { all.value } else { [] }
-}
-
-pub spec fn Arrivals.era_on(self, day: Int) -> Era { era_after(@first, @all_changes(), day) }
+pub spec fn Arrivals.era_on(self, day: Int) -> Era { era_after(@first, @changes, day) }
 
 spec fn era_after(first: Era, changes: [Change], day: Int) -> Era {
   decreases changes.size
@@ -79,14 +75,14 @@ pub fn Arrivals.of(first: Era, used: [Day], eras: [Era]) -> Arrivals {
     current = eras[at]
   }
 
-  Arrivals { first, changes: if changes.is_empty() { none } else { Frozen.of(changes) } }
+  Arrivals { first, changes }
 }
 
 fn Arrivals.eras_on(self, used: [Day]) -> List<Era> {
   proved require days.is_increasing(used)
   claim result.size == used.size and every at, day in used { result[at] == @era_on(day) }
 
-  var eras = List.filled(used.size, @first), left = @all_changes()
+  var eras = List.filled(used.size, @first), left = @changes[..]
   for at, day in reverse used {
     invariant every i in at..used.size { eras[i] == @era_on(used[i]) }
     invariant every i in 0..at { @era_on(used[i]) == era_after(@first, left, used[i]) }
@@ -115,9 +111,8 @@ pub fn Arrivals.add(edit self, used: DaySet, new: Day, era: Era) {
   if @eras_on([new])[0] == era { return }
 
   // Most calls come in order, and then the earlier changes stand.
-  changes = @all_changes()
-  if changes.size < kept_days and used.last() == new {
-    @changes = Frozen.of(changes + [change_to(era, new)])
+  if @changes.size < kept_days and used.last() == new {
+    @changes = @changes[..] + [change_to(era, new)]
     return
   }
 
@@ -137,7 +132,7 @@ pub fn Arrivals.keeps(self, used: DaySet, earlier: Arrivals, used_earlier: DaySe
     })
 
   if @first != earlier.first { return false }
-  (was, now) = (earlier.all_changes(), @all_changes())
+  (was, now) = (earlier.changes[..], @changes[..])
   if was.size <= now.size
       and now[..was.size] == was
       and now[was.size..].all(
@@ -164,13 +159,30 @@ proof fn later_changes_are_ignored(first: Era, changes: [Change], count: Size) {
   }
 }
 
+// It has just the changes that tell which days came before the templates at these positions, which
+// are in order. Without any positions, it has none.
+pub fn Arrivals.trimmed_to(self, positions: [Size]) -> Arrivals {
+  claim never panics
+  claim terminates
+
+  var kept = List<Change>(), current = positions.partition_point(position => position < @first)
+  for at, change in @changes {
+    invariant kept.size <= at
+
+    passed = positions.partition_point(position => position < era_of(change))
+    if passed != current { kept.push(change) }
+    current = passed
+  }
+
+  Arrivals { first: @first, changes: kept }
+}
+
 // Those of the tally's days that had arrived by the end of the era, which isn't before `first`.
 pub fn Arrivals.days_by(self, used: DaySet, era: Era) -> DaySet {
-  changes = @all_changes()
   var arrived = copy used
-  for at, change in changes {
+  for at, change in @changes {
     if era_of(change) <= era { continue }
-    until = if changes.get(at + 1) is some(next) { day_of(next) } else { days.last_day + 1 }
+    until = if @changes.get(at + 1) is some(next) { day_of(next) } else { days.last_day + 1 }
     arrived.remove_range(day_of(change), until)
   }
 

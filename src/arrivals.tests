@@ -23,8 +23,14 @@ test "the days that had arrived by each era agree with a list of the calls" (spe
   }
 
   kept = tally.days.latest(kept_days)
-  for cutoff in 1..=era by 1 + era / 20 {
-    expect tally.arrivals.days_by(tally.days, cutoff).list().filter(day => day >= kept[0])
-      == kept.filter(day => first_eras[day] <= cutoff)
+  var cutoffs = List<Size>()
+  for cutoff in 1..=era by 1 + era / 20 { cutoffs.push(cutoff) }
+  for arrivals in [tally.arrivals, tally.arrivals.trimmed_to(cutoffs)] {
+    for cutoff in cutoffs {
+      expect arrivals.days_by(tally.days, cutoff).list().filter(day => day >= kept[0])
+        == kept.filter(day => first_eras[day] <= cutoff)
+    }
   }
+
+  expect tally.arrivals.trimmed_to([]).changes.is_empty()
 }

@@ -44,7 +44,7 @@ pub fn apps_under(
   cutoffs = cutoffs_for(targets, known, with_calls)
   if cutoffs.is_empty() { return [] }
 
-  stored = rows.around(state.usage, scope, whole_parts(cutoffs))
+  stored = rows.around(state.usage, scope, whole_parts(cutoffs), all_positions(cutoffs))
   listed_apps(
     runs_by_app(stored),
     state.unmatched,
@@ -80,6 +80,10 @@ fn cutoffs_for(
 
 fn whole_parts(cutoffs: Cutoffs) -> List<Part> {
   cutoffs.map((shape, _) => Part { template: shape, shape, field: fields.whole })
+}
+
+fn all_positions(cutoffs: Cutoffs) -> List<Size> {
+  Set.of(cutoffs.values().flat_map(all => all.map(cutoff => cutoff.position))).keys().sorted()
 }
 
 // For each app, its rows of each template.

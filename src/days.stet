@@ -4,7 +4,7 @@ import time
 // A day of the years 2000 to 2999, counted from 1970-01-01.
 pub type Day = Int where 10_957 <= it <= last_day
 pub const last_day = 376_199
-const first_day = 10_957
+pub const first_day = 10_957
 
 pub fn day_of(moment: Moment) -> Day? { Day.of(time.date(moment).day_number()) }
 

@@ -53,63 +53,107 @@ pub spec fn are_rows(rows: [Row], tallies: Tallies, is_wanted: fn(TallyKey) -> B
     }
 }
 
+// The same, but with each tally's eras trimmed.
+pub spec fn are_trimmed_rows(
+  rows: [Row],
+  tallies: Tallies,
+  positions: [Size],
+  is_wanted: fn(TallyKey) -> Bool,
+) -> Bool {
+  (every j in 0..rows.size {
+    every i in 0..j { rows[i].0 < rows[j].0 }
+  })
+    and (every row in rows {
+      tallies.row(row.0) is some(tally) and row.1 == trimmed(tally, positions) and is_wanted(row.0)
+    })
+    and every key: TallyKey {
+      if is_wanted(key) and tallies.row(key) is some(tally) {
+        rows.has((key, trimmed(tally, positions)))
+      }
+    }
+}
+
+fn trimmed(take tally: Tally, positions: [Size]) -> Tally {
+  arrivals = tally.arrivals.trimmed_to(positions)
+  Tally { ..tally, arrivals }
+}
+
 // Whether this key of `State.usage` is for an app in the scope, and for one of the parts, something
 // nested under one, something that one is nested under, or what may be an item of that.
 pub spec fn is_around(key: TallyKey, scope: Scope, parts: [Part]) -> Bool {
   scope.has(key.1) and any part in parts { part.concerns(key.0, key.3) }
 }
 
-pub fn around(usage: Tallies, scope: Scope, parts: [Part]) -> List<Row> {
-  claim are_rows(result, usage, key => is_around(key, scope, parts))
+// A report holds all the rows that it reads, so their eras are trimmed to the templates at
+// `positions`, which are in order.
+pub fn around(usage: Tallies, scope: Scope, parts: [Part], positions: [Size]) -> List<Row> {
+  claim are_trimmed_rows(result, usage, positions, key => is_around(key, scope, parts))
 
   shapes = in_order_once(parts.map(part => copy part.shape))
   var found = List<Row>()
   for done, shape in shapes {
-    invariant are_rows(
+    invariant are_trimmed_rows(
       found,
       usage,
+      positions,
       key => is_around(key, scope, parts) and shapes[..done].has(key.0),
     )
 
-    found.append(of_template(usage, shape, scope, parts.filter(part => part.shape == shape)))
+    found.append(
+      of_template(usage, shape, scope, parts.filter(part => part.shape == shape), positions)
+    )
   }
 
   found
 }
 
-fn of_template(usage: Tallies, shape: Text, scope: Scope, parts: [Part]) -> List<Row> {
-  claim are_rows(result, usage, key => key.0 == shape and is_around(key, scope, parts))
+fn of_template(
+  usage: Tallies,
+  shape: Text,
+  scope: Scope,
+  parts: [Part],
+  positions: [Size],
+) -> List<Row> {
+  claim are_trimmed_rows(
+    result,
+    usage,
+    positions,
+    key => key.0 == shape and is_around(key, scope, parts),
+  )
 
   walks = scope.walks()
   var found = List<Row>()
   for done, app in walks {
-    invariant are_rows(
+    invariant are_trimmed_rows(
       found,
       usage,
+      positions,
       key => key.0 == shape
         and is_around(key, scope, parts)
         and any walk in walks[..done] { reaches(walk, key.1) },
     )
 
-    found.append(of_app(usage, shape, app, parts))
+    found.append(of_app(usage, shape, app, parts, positions))
   }
 
   found
 }
 
-fn of_app(usage: Tallies, shape: Text, app: Text?, parts: [Part]) -> List<Row> {
-  claim are_rows(
+fn of_app(usage: Tallies, shape: Text, app: Text?, parts: [Part], positions: [Size]) -> List<Row> {
+  claim are_trimmed_rows(
     result,
     usage,
+    positions,
     key => key.0 == shape and reaches(app, key.1) and is_around(key, :every_app, parts),
   )
 
   walk = if app is some(name) { usage.all().under((shape, name)) } else { usage.all().under(shape) }
   var found = List<Row>()
   for row in walk {
-    invariant are_rows(
+    invariant are_trimmed_rows(
       found,
       usage,
+      positions,
       key => key.0 == shape
         and reaches(app, key.1)
         and is_around(key, :every_app, parts)
@@ -122,7 +166,9 @@ fn of_app(usage: Tallies, shape: Text, app: Text?, parts: [Part]) -> List<Row> {
     }
 
     key = row.key()
-    if parts.any(part => part.concerns(key.0, key.3)) { found.push((key, row.value())) }
+    if parts.any(part => part.concerns(key.0, key.3)) {
+      found.push((key, trimmed(row.value(), positions)))
+    }
   }
 
   found
@@ -144,6 +190,25 @@ pub proof fn same_rows(
   is_wanted: fn(TallyKey) -> Bool,
 ) {
   require are_rows(one, a, is_wanted), are_rows(other, b, is_wanted)
+  require every key: TallyKey {
+    if is_wanted(key) { a.row(key) == b.row(key) }
+  }
+
+  claim identical(one, other)
+
+  same_members_sorted(one, other, (x, y) => x.0 < y.0)
+}
+
+pub proof fn same_trimmed_rows(
+  one: [Row],
+  a: Tallies,
+  other: [Row],
+  b: Tallies,
+  positions: [Size],
+  is_wanted: fn(TallyKey) -> Bool,
+) {
+  require are_trimmed_rows(one, a, positions, is_wanted),
+    are_trimmed_rows(other, b, positions, is_wanted)
   require every key: TallyKey {
     if is_wanted(key) { a.row(key) == b.row(key) }
   }

@@ -214,7 +214,7 @@ pub fn Reader.uses_around(self, state: State, parts: [Part]) -> List<Frozen<Use>
   proved require @is_for(state)
   claim are_uses(result, state, @scope, parts)
 
-  stored = rows.around(state.usage, @scope, parts)
+  stored = rows.around(state.usage, @scope, parts, [])
   late = @late_around(parts)
   uses = merged(stored, late)
   prove every key: TallyKey {

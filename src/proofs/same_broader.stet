@@ -24,9 +24,17 @@ pub proof fn same_apps(
     if cutoffs_for(targets, known, none) returns cutoffs and not cutoffs.is_empty() {
       prove whole_parts(cutoffs) returns _
       if whole_parts(cutoffs) returns parts
-          and rows.around(a.usage, scope, parts) returns one
-          and rows.around(b.usage, scope, parts) returns other {
-        rows.same_rows(one, a.usage, other, b.usage, key => is_around(key, scope, parts))
+          and all_positions(cutoffs) returns positions
+          and rows.around(a.usage, scope, parts, positions) returns one
+          and rows.around(b.usage, scope, parts, positions) returns other {
+        rows.same_trimmed_rows(
+          one,
+          a.usage,
+          other,
+          b.usage,
+          positions,
+          key => is_around(key, scope, parts),
+        )
         prove runs_by_app(one) returns _
         prove Matcher.of(known) returns _
         if runs_by_app(one) returns by_app

@@ -107,8 +107,15 @@ pub proof fn same_uses(reader: Reader, a: State, b: State, parts: [Part]) {
     identical(one, other)
   }
 
-  if rows.around(a.usage, reader.scope, parts) returns one
-      and rows.around(b.usage, reader.scope, parts) returns other {
-    rows.same_rows(one, a.usage, other, b.usage, key => is_around(key, reader.scope, parts))
+  if rows.around(a.usage, reader.scope, parts, []) returns one
+      and rows.around(b.usage, reader.scope, parts, []) returns other {
+    rows.same_trimmed_rows(
+      one,
+      a.usage,
+      other,
+      b.usage,
+      [],
+      key => is_around(key, reader.scope, parts),
+    )
   }
 }
