@@ -4,6 +4,7 @@ other one a day. That one may take three times the CPU time and the memory, and 
 
 CUSTOMERS and DAYS set the size. Each customer adds 20 tallies.
 """
+import collections
 import datetime
 import json
 import os
@@ -17,88 +18,90 @@ REPORTS = ["/retirements/r", "/usage", "/partners/acme/progress"]
 NOW = datetime.datetime.now(datetime.timezone.utc)
 
 
-def send(method, path, body=None, token=STAFF):
-    request = urllib.request.Request(
-        os.environ["URL"] + path,
-        method=method,
-        data=None if body is None else json.dumps(body).encode(),
-        headers={"authorization": f"Bearer {token}", "content-type": "application/json"},
-    )
-    with urllib.request.urlopen(request, timeout=130) as response:
-        return json.load(response)
+class Server:
+    def __init__(self, number):
+        self.port = int(os.environ["PORT"]) + number
+        settings = {"STAFF_TOKENS": f"sam:{STAFF}", "GATEWAY_TOKENS": f"edge:{GATEWAY}"}
+        settings |= {"PORT": str(self.port), "DATA": f"data{number}"}
+        with open(f"server{number}.log", "w") as log:
+            self.process = subprocess.Popen(
+                [os.environ["PROGRAM"]], env=os.environ | settings, stdout=subprocess.PIPE, stderr=log
+            )
+        self.costs = collections.Counter()
+
+    def send(self, method, path, body=None, token=STAFF):
+        request = urllib.request.Request(
+            f"http://127.0.0.1:{self.port}{path}",
+            method=method,
+            data=None if body is None else json.dumps(body).encode(),
+            headers={"authorization": f"Bearer {token}", "content-type": "application/json"},
+        )
+        began = self.cpu_seconds()
+        with urllib.request.urlopen(request, timeout=130) as response:
+            reply = json.load(response)
+        self.costs[f"{method} {path}, in s"] += self.cpu_seconds() - began
+        return reply
+
+    def add_template(self, name):
+        self.send("POST", "/templates", {"template": f"/reports/{name}"})
+
+    def send_day(self, days_ago):
+        at = (NOW - datetime.timedelta(days=days_ago)).isoformat()
+        call = {"app": "billy", "path": "/reports/sales", "fields": FIELDS, "at": at}
+        calls = [call | {"customer": f"c{number}"} for number in range(CUSTOMERS)]
+        for start in range(0, CUSTOMERS, 1000):
+            self.send("POST", "/calls", {"calls": calls[start : start + 1000]}, GATEWAY)
+
+    def cpu_seconds(self):
+        with open(f"/proc/{self.process.pid}/stat") as stat:
+            user, system = stat.read().rpartition(")")[2].split()[11:13]
+        return (int(user) + int(system)) / os.sysconf("SC_CLK_TCK")
+
+    def peak_megabytes(self):
+        with open(f"/proc/{self.process.pid}/status") as status:
+            return next(int(line.split()[1]) for line in status if line.startswith("VmHWM")) / 1024
 
 
-def add_template(name):
-    send("POST", "/templates", {"template": f"/reports/{name}"})
-
-
-def send_day(days_ago):
-    at = (NOW - datetime.timedelta(days=days_ago)).isoformat()
-    call = {"app": "billy", "path": "/reports/sales", "fields": FIELDS, "at": at}
-    calls = [call | {"customer": f"c{number}"} for number in range(CUSTOMERS)]
-    for first in range(0, CUSTOMERS, 1000):
-        send("POST", "/calls", {"calls": calls[first : first + 1000]}, GATEWAY)
-
-
-def cpu_seconds(server):
-    """Other scripts run at the same time, so the clock would measure them too."""
-    with open(f"/proc/{server.pid}/stat") as stat:
-        user, system = stat.read().rpartition(")")[2].split()[11:13]
-    return (int(user) + int(system)) / os.sysconf("SC_CLK_TCK")
-
-
-def peak_megabytes(server):
-    with open(f"/proc/{server.pid}/status") as status:
-        return next(int(line.split()[1]) for line in status if line.startswith("VmHWM")) / 1024
-
-
-def measure(server, are_first):
-    add_template("{name}")
-    send("PUT", "/retirements/r", {"targets": [{"template": "/reports/{name}"}], "announced": True})
-    send("PUT", "/partners/acme", {"apps": ["billy"]})
-    for number in range(1, DAYS + 1) if are_first else []:
-        add_template(f"r{number}")
+def main(first, between):
+    """The two take turns, so that whatever else the machine is doing slows both alike."""
+    both = [first, between]
+    for server in both:
+        assert server.process.stdout.readline(), "the server didn't start"
+        server.add_template("{name}")
+        proposal = {"targets": [{"template": "/reports/{name}"}], "announced": True}
+        server.send("PUT", "/retirements/r", proposal)
+        server.send("PUT", "/partners/acme", {"apps": ["billy"]})
+    for number in range(1, DAYS + 1):
+        first.add_template(f"r{number}")
 
     for number in range(DAYS + 1):
-        if number == DAYS - 9:
-            began = cpu_seconds(server)
-        if number > 0 and not are_first:
-            add_template(f"r{number}")
-        send_day(DAYS - number)
-    costs = {"the last 10 days' batches, in s": cpu_seconds(server) - began}
+        if number > 0:
+            between.add_template(f"r{number}")
+        for server in both:
+            if number == DAYS - 9:
+                server.costs.clear()  # The last days are the dearest.
+            server.send_day(DAYS - number)
 
-    for path in REPORTS:
-        began = cpu_seconds(server)
-        for _ in range(10):
-            send("GET", path)
-        costs[f"10 of GET {path}, in s"] = cpu_seconds(server) - began
-    costs["peak memory, in MB"] = peak_megabytes(server)
+    for path in REPORTS * 10:
+        for server in both:
+            server.send("GET", path)
+    for server in both:
+        server.costs["peak memory, in MB"] = server.peak_megabytes()
+    for name, cost in first.costs.items():
+        print(f"{name}: {between.costs[name]:.2f}, against {cost:.2f} with the templates first")
+    assert all(between.costs[name] <= 3 * cost for name, cost in first.costs.items())
 
-    impact = send("GET", "/retirements/r")["impact"]
-    assert (impact["app_count"], impact["customer_count"]) == (1, CUSTOMERS)
-    narrower = [{"template": f"/reports/r{number}"} for number in range(1, min(DAYS, 200) + 1)]
-    impact = send("PUT", "/retirements/narrower", {"targets": narrower})["impact"]
-    is_recent = DAYS - len(narrower) < 100
-    assert impact["apps_under_broader_templates"] == (["billy"] if is_recent and not are_first else [])
-    return costs
-
-
-def run(are_first):
-    settings = {"STAFF_TOKENS": f"sam:{STAFF}", "GATEWAY_TOKENS": f"edge:{GATEWAY}"}
-    settings["DATA"] = "first" if are_first else "between"
-    with open("server.log", "a") as log:
-        server = subprocess.Popen(
-            [os.environ["PROGRAM"]], env=os.environ | settings, stdout=subprocess.PIPE, stderr=log
-        )
-    try:
-        assert server.stdout.readline(), "the server didn't start"
-        return measure(server, are_first)
-    finally:
-        server.kill()
-        server.wait()
+    narrower = [{"template": f"/reports/r{number}"} for number in range(1, DAYS + 1)[-200:]]
+    for server, listed in (first, []), (between, ["billy"]):
+        impact = server.send("GET", "/retirements/r")["impact"]
+        assert (impact["app_count"], impact["customer_count"]) == (1, CUSTOMERS)
+        impact = server.send("PUT", "/retirements/narrower", {"targets": narrower})["impact"]
+        assert impact["apps_under_broader_templates"] == listed
 
 
-first, between = run(are_first=True), run(are_first=False)
-for name in first:
-    print(f"{name}: {between[name]:.2f}, against {first[name]:.2f} with the templates first")
-assert all(between[name] <= 3 * first[name] for name in first)
+servers = [Server(0), Server(1)]
+try:
+    main(*servers)
+finally:
+    for each in servers:
+        each.process.kill()
