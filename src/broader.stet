@@ -18,7 +18,7 @@ import ./usage { Use, have_same_calls }
 data Cutoff { shape: Text, position: Size, retired: List<Text> }
 
 // For each broader template's shape, those that took paths from it, in order.
-type Cutoffs = Map<Text, List<Cutoff>>
+type Cutoffs = Map<Text, List<Frozen<Cutoff>>>
 
 // A tally whose calls counted under a template, until one was added at the position `last`.
 data Counted { customer: Str, field: Str, tally: read Tally, last: Int }
@@ -64,7 +64,7 @@ fn cutoffs_for(
   var cutoffs = Cutoffs()
   for template in known.filter(one => by_shape.has(one.shape())).sorted_by(one => one.position) {
     retired = by_shape[template.shape()].map(target => copy target.part.field)
-    cutoff = Cutoff { shape: template.shape(), position: template.position, retired }
+    cutoff = Frozen.of(Cutoff { shape: template.shape(), position: template.position, retired })
     for other in known {
       if not template.takes_paths_from(other) { continue }
       if with_calls is some(called) and not (called.get(template.shape()) else []).has(other.text) {
@@ -162,7 +162,7 @@ fn is_listed(
 
 // One app's uses of the targets that it isn't affected by.
 fn sequels_by_field(
-  cutoffs: [Cutoff],
+  cutoffs: [Frozen<Cutoff>],
   uses: [Frozen<Use>],
   today: DayNumber,
 ) -> Map<Text, List<Sequel>> {
