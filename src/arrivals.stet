@@ -68,6 +68,7 @@ pub fn Arrivals.of(first: Era, used: [Day], eras: [Era]) -> Arrivals {
 
   var changes = List<Change>(), current = first
   for at, day in used {
+    // The days so far have their eras, and the rest would be in the current one.
     invariant every i in 0..at { era_after(first, changes, used[i]) == eras[i] }
     invariant every i in at..used.size { era_after(first, changes, used[i]) == current }
 
@@ -84,7 +85,6 @@ fn Arrivals.eras_on(self, used: [Day]) -> List<Era> {
 
   var eras = List.filled(used.size, @first), left = @changes[..]
   for at, day in reverse used {
-    invariant every i in at..used.size { eras[i] == @era_on(used[i]) }
     invariant every i in 0..at { @era_on(used[i]) == era_after(@first, left, used[i]) }
 
     while left.last() is some(last) and day_of(last) > day {
@@ -166,9 +166,7 @@ pub fn Arrivals.trimmed_to(self, positions: [Size]) -> Arrivals {
   claim terminates
 
   var kept = List<Change>(), current = positions.partition_point(position => position < @first)
-  for at, change in @changes {
-    invariant kept.size <= at
-
+  for change in @changes {
     passed = positions.partition_point(position => position < era_of(change))
     if passed != current { kept.push(change) }
     current = passed

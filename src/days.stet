@@ -164,7 +164,6 @@ pub fn DaySet.latest(self, span: Size) -> List<Day> {
   last = @last() else return []
   var found = List<Day>()
   for day in max(max(last - span, @first_word * 64), first_day)..last + 1 {
-    invariant is_increasing(found)
     invariant every other: Day {
       found.has(other) == (@has(other) and last - span <= other < day)
     }
@@ -182,10 +181,6 @@ pub fn DaySet.last(self) -> Day? {
   }
 
   for day in reverse first_day..min(@first_word + @words.size, last_day / 64 + 1) * 64 {
-    invariant every other: Day {
-      if other >= day { not @has(other) }
-    }
-
     if day <= last_day and @contains(day) { return day }
   }
 

@@ -95,11 +95,7 @@ pub fn without_wildcards(field: Str) -> Str {
   claim if wildcard_parent(field) is none { result == field }
 
   var left = field
-  while wildcard_parent(left) is some(outer) {
-    invariant covers(left, field) and if wildcard_parent(field) is none { left == field }
-
-    left = outer
-  }
+  while wildcard_parent(left) is some(outer) { left = outer }
 
   left
 }

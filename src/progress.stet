@@ -358,10 +358,7 @@ fn uptakes_by_replacement(
   claim every new, uptake in result { is_uptake_of(uptake, uses_of_new(new, uses), today) }
 
   var uptakes = Map<Part?, Uptake>()
-  for done, target in targets {
-    invariant every seen in targets[..done] { uptakes.has(seen.replacement) }
-    invariant every new, uptake in uptakes { is_uptake_of(uptake, uses_of_new(new, uses), today) }
-
+  for target in targets {
     if uptakes.has(target.replacement) { continue }
     new_uses = target.replacement.map(part => impact.uses_of(part, uses)) else []
     uptakes[target.replacement] = uptake_of(new_uses, today)

@@ -163,9 +163,6 @@ fn deadlines_for_staff(state: State, name: Str, proposed: Retirement) -> List<De
   }
 
   proof schedule.undated_are_ignored(planned, all, saved)
-  prove every target in proposed.targets {
-    schedule.is_own(target.part, name, proposed.removal_date, saved)
-  }
 
   proposed.targets.map(target => planned.deadline(target.part, name, proposed.removal_date))
 }

@@ -25,7 +25,6 @@ proof fn customers_are_as_stored(
   }
 
   usage.uses_are_as_stored(uses, state, :every_app, targets.map(target => target.part), today)
-  prove every use in uses { would_break(targets, use) == is_retired(targets, use.key()) }
   prove every key: TallyKey {
     if is_retired(targets, key) and days_say(customer_days(state, key), :is_in_use, today) {
       is_customer_in_use(key.2, broken, today)

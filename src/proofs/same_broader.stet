@@ -36,13 +36,10 @@ pub proof fn same_apps(
           key => is_around(key, scope, parts),
         )
         prove runs_by_app(one) returns _
-        prove Matcher.of(known) returns _
         if runs_by_app(one) returns by_app
             and uses_by_app(uses) returns used
             and Matcher.of(known) returns matcher {
           same_listed(by_app, a.unmatched, b.unmatched, used, matcher, cutoffs, today)
-          prove listed_apps(by_app, a.unmatched, used, matcher, cutoffs, today) returns _
-          prove listed_apps(by_app, b.unmatched, used, matcher, cutoffs, today) returns _
         }
       }
     }
