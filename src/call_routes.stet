@@ -23,7 +23,7 @@ pub const max_saved_bytes = 256 << 20
 
 pub fn add_routes(edit router: http.Router<Text>) {
   router.with(
-    http.Options { cpu: 2s, memory: 4 * max_saved_bytes },
+    http.Options { cpu: 10s, memory: 4 * max_saved_bytes },
     group => group.write("POST /calls", record),
   )
 }

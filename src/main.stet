@@ -37,6 +37,7 @@ fn main() {
   http_config = http.Config {
     staff_role: access.staff_role,
     calls_per_tenant: access.open_requests,
+    cpu: 2s,  // Even a small write may have to do the store's upkeep for the large batch before it.
   }
 
   // A gateway may send any number of batches in a day, each under its own key. No keys are kept for
