@@ -50,9 +50,9 @@ type DayCount = Int where 1 <= it <= 1200
 type Stride = Int where -3 <= it <= 3
 data Spell { start: u8, days: DayCount, stride: Stride, names_part: Bool }
 
-// The bytes that the tally of `a` takes. Its template's era is set by hand, since 5,000 real
+// The tally of `a` after those. Its template's era is set by hand, since 5,000 real
 // templates would take long to add.
-fn tally_size(spells: [Spell], are_templates_first: Bool) -> Int {
+fn tally_after(spells: [Spell], are_templates_first: Bool) -> Tally {
   var state = State {}, era = first_era
   add_template(edit state, `/bills/{id}`)
   for Spell { start, days, stride, names_part } in spells {
@@ -64,15 +64,21 @@ fn tally_size(spells: [Spell], are_templates_first: Bool) -> Int {
     }
   }
 
-  tally = state.usage.get((`/bills/{}`, "a", "c", "a")) else panic("it was called")
-  bytes.memory_size(tally) else panic("a tally has a size")
+  state.usage.get((`/bills/{}`, "a", "c", "a")) else panic("it was called")
 }
+
+fn size_of<T: Owned>(value: T) -> Int { bytes.memory_size(value) else panic("it has a size") }
 
 // A batch rewrites each of its tallies, so its limits leave room for this much more in each.
 test "whenever templates are added, they add at most 4 bytes a day to a tally, and 3,400 in all" (
   spells: [Spell; 3],
 ) {
   set_time_limit(5m)
-  added = tally_size(spells, false) - tally_size(spells, true)
-  expect added <= 128 + 4 * spells.sum(spell => spell.days) and added <= 3400
+  (between, first) = (tally_after(spells, false), tally_after(spells, true))
+  allowed = min(4 * between.days.list().size, 3400)
+  expect 4 * between.arrivals.changes.size <= allowed
+  expect Tally { ..between, arrivals: first.arrivals } == first
+
+  // The allocator rounds sizes up, as it does for a list of that many bytes.
+  expect size_of(between) - size_of(first) <= size_of(List.filled(allowed, u8(0)))
 }
