@@ -184,7 +184,7 @@ were, and on which days.
 - No route removes a tally, lowers its count, drops one of its days, or changes or removes a
   template. None leaves a sign-off without its retirement. Those are checked on every change too.
 - A proposal that passes its checks keeps its `removal_date` and every target, and is announced only if
-  staff said so.
+  staff said so. No target that it keeps ends in a wildcard, and each covers the field that was sent.
 
 **Proved, from the stored tallies to a report:**
 - A report starts from just the tallies that it's about, each once and with all its days. That
@@ -196,6 +196,8 @@ were, and on which days.
 - So nothing is called abandoned until the next use that each of its habits expects has passed. After
   any three quarterly runs in a row, with 40 quiet days before the second and the third, a job is in use
   for at least 134 more days.
+- Whether something is in use doesn't depend on any day from 830 or more days ago. So a tally needn't
+  remember which templates there were when such a day's calls came.
 - A retired field includes what's nested under it at any depth, and nothing that's only spelled like
   it.
 - An impact lists just the apps and customers that are affected, and just the apps that have lapsed.
@@ -241,9 +243,13 @@ routes use the same function to tell whose app it is, and that function is only 
   and that a quarterly habit is awaited for no longer than 45 days.
 - Who is in `apps_using_parents` and `apps_under_broader_templates`, and that a partner's lists have
   each of its apps that staff's have. That includes recording which calls named a field whole, and
-  which came before a template. Both lists are compared with plain models.
-- That old data opens and gives its warnings. Earlier versions wrote the stores in test/old_data and
-  test/undated_data.
+  which came before a template. Both lists are compared with plain models. Drawn jobs are also tried
+  with their template added between any two runs, and drawn fields with their positions in dots.
+- That old data opens and gives its warnings. Earlier versions wrote the stores in test/old_data,
+  test/undated_data and test/layered_data.
+- That a replacement loses its final wildcards, and that saved retirements and sign-offs lose theirs.
+  That those wildcards change nothing in a reply is tested on drawn data.
+- How much a tally grows as templates are added, and the times and sizes below.
 - `unmatched_calls`, `earlier_calls_counted_under`, the order of lists, and which replacements are
   saved or refused.
 - The spelling of paths, templates, fields and dates. The claims call the same functions for these
@@ -273,12 +279,23 @@ for a day.
 The server keeps a tally in memory for each template, field, app and customer, and for good. A path
 that matches no template has tallies of its own, so add templates before sending much traffic.
 With 1.8 million tallies, a full batch took 0.3 s at most, and a report on all of them took 5 to 19 s,
-in about 1.5 GB. Eight such reports at once took under 10 GB. test/load.py runs a tenth of that. A
+in about 1.6 GB. test/load.py runs a tenth of that. A
 report's 2 GB was enough for 3.6 million tallies of one template, all of them retired, but not for
-4 million. A partner's progress needs more, and didn't fit at 3.6 million.
+4 million. A partner's progress needs more, and may not fit at 3.6 million.
+
+A tally grows by 4 bytes for the first new day that it's used on after each narrower template, and by
+3.4 KB at most. With 300,000 tallies and a template added on each of 70 days, a report took under 2 s
+and the server 0.4 GB, against 0.3 GB with the templates first. Batches took twice as long, as they
+did for 20,000 tallies and 130 days, which test/templates_over_time.py runs. With 900 templates between
+backdated days, and days since 2000, a full batch took up to 3 s. Data that the last version saved
+takes up to twice as long to open as it did, until the store next rewrites its files.
 
 A report also reads the tallies of any template that's broader than a target's. For 200 targets under
-one with 1.8 million, it took 12 to 16 s. test/late_templates.py runs a small case of that.
+one with 1.8 million, it took about 5 s. test/late_templates.py runs a small case of that.
+
+A partner's progress reads a replacement once for each retirement that has it. With 200 targets that
+share one of 1.8 million tallies, it took 5 s, against 4 s for one target. test/shared_replacements.py
+runs a tenth of that.
 
 A report copies every dated retirement, to work out its deadlines. With 500 of the largest that are
 allowed, at 1 MB each, it took 0.6 s, and a partner's progress took 6 s. test/many_retirements.py runs
