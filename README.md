@@ -279,7 +279,7 @@ for a day.
 The server keeps a tally in memory for each template, field, app and customer, and for good. A path
 that matches no template has tallies of its own, so add templates before sending much traffic.
 With 1.8 million tallies, a full batch took 0.3 s at most, and a report on all of them took 5 to 19 s,
-in about 1.6 GB. test/load.py runs a tenth of that. A
+in about 1.6 GB. Eight such reports at once took about 10 GB. test/load.py runs a tenth of that. A
 report's 2 GB was enough for 3.6 million tallies of one template, all of them retired, but not for
 4 million. A partner's progress needs more, and may not fit at 3.6 million.
 
@@ -287,7 +287,7 @@ A tally grows by 4 bytes for the first new day that it's used on after each narr
 3.4 KB at most. With 300,000 tallies and a template added on each of 70 days, a report took under 2 s
 and the server 0.4 GB, against 0.3 GB with the templates first. Batches took twice as long, as they
 did for 20,000 tallies and 130 days, which test/templates_over_time.py runs. With 900 templates between
-backdated days, and days since 2000, a full batch took up to 3 s. Data that the last version saved
+backdated days, and days since 2000, a full batch took 1 to 4 s. Data that the last version saved
 takes up to twice as long to open as it did, until the store next rewrites its files.
 
 A report also reads the tallies of any template that's broader than a target's. For 200 targets under
