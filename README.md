@@ -189,7 +189,8 @@ were, and on which days.
 **Proved, from the stored tallies to a report:**
 - A report starts from just the tallies that it's about, each once and with all its days. That
   includes calls that came before their template, unless a broader one matched them at the time.
-  Those stay with the broader one, so a habit that's split between the two gets only a warning.
+  Those stay with the broader one, so a habit that's split between the two isn't counted. The warning
+  of one is only tested.
 - The habits that are found are just those in the days, as src/habits.stet defines them. Each status
   in an impact, the tree or a partner's progress is the one that those days give, counting habits in
   one customer's use of one app or of all its apps, in an app's use, and in everyone's.
@@ -283,8 +284,9 @@ in about 1.6 GB. Eight such reports at once took about 10 GB. test/load.py runs 
 report's 2 GB was enough for 3.6 million tallies of one template, all of them retired, but not for
 4 million. A partner's progress needs more, and may not fit at 3.6 million.
 
-A tally grows by 4 bytes for the first new day that it's used on after each narrower template, and by
-3.4 KB at most. With 300,000 tallies and a template added on each of 70 days, a report took under 2 s
+A tally grows by 4 bytes for the first new day that it's used on after each narrower template, by up
+to 8 for a backdated day, and by 3.4 KB at most.
+With 300,000 tallies and a template added on each of 70 days, a report took under 2 s
 and the server 0.4 GB, against 0.3 GB with the templates first. Batches took twice as long, as they
 did for 20,000 tallies and 130 days, which test/templates_over_time.py runs. With 900 templates between
 backdated days, and days since 2000, a full batch took 1 to 4 s. Data that the last version saved
