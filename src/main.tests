@@ -199,19 +199,31 @@ test "no call is missed when its template is added at the same time" {
   })
 }
 
-const retire_contact = """
-  \{"template":"/invoices/\{id}","field":"contact",
-   "replacement":\{"template":"/contacts/\{id}"}}
-  """
+const invoices = `/invoices/{id}`
+const contacts = `/contacts/{id}`
 
-fn propose(name: Str, targets: Str, announced: Bool = false) -> Reply {
-  staff().put("/retirements/{name}", "\{\"targets\":[{targets}],\"announced\":{announced}}")
+data Replacement { template: Text, field: Text? }
+data Target is Json { template: Text, field: Text?, replacement: Replacement? = none }
+data Proposal is Json { targets: List<Target>, announced: Bool, removal_date: Text? }
+
+fn target(template: Str, field: Str? = none) -> Target { Target { template, field } }
+
+fn invoice(field: Str) -> Target { target(invoices, field) }
+
+fn Target.replaced_by(self, new: Target) -> Target {
+  Target { ..self, replacement: Replacement { template: new.template, field: new.field } }
+}
+
+fn inline_contact() -> Target { invoice("contact").replaced_by(target(contacts)) }
+
+// Saves a retirement, and returns its report.
+fn retire(name: Str, targets: [Target], date: Str? = none, announced: Bool = true) -> Reply {
+  proposal = Proposal { targets, announced, removal_date: date }
+  staff().put("/retirements/{name}", json.encode(proposal))
 }
 
 fn add_invoices_and_contacts() {
-  for template in [`/invoices/{id}`, `/contacts/{id}`] {
-    expect add_template(template).status() == 201
-  }
+  for template in [invoices, contacts] { expect add_template(template).status() == 201 }
 }
 
 test "staff propose a retirement, and its report follows later calls" {
@@ -224,7 +236,7 @@ test "staff propose a retirement, and its report follows later calls" {
       call("c", "bo", "/elsewhere", "contact"),
     ])
 
-    report = propose("contacts", retire_contact)
+    report = retire("contacts", [inline_contact()], announced: false)
     expect report.status() == 201 and report.int_at("unmatched_calls") == 1
     expect report.int_at("impact.app_count") == 2 and report.int_at("impact.customer_count") == 1
 
@@ -248,9 +260,8 @@ test "each of a proposal's targets counts, however it and the calls are spelled"
       call("a", "ann", "/invoices/1", "lines[3].tax"),
       call("b", "bo", "/contacts/1", ""),
     ])
-    targets =
-      `{"template":"/invoices/{number}/","field":"lines[].tax"},{"template":"/contacts/{id}"}`
-    expect propose("both", targets).json_at("impact.customers") == `["ann","bo"]`
+    targets = [target(`/invoices/{number}/`, "lines[].tax"), target(contacts)]
+    expect retire("both", targets, announced: false).json_at("impact.customers") == `["ann","bo"]`
   })
 }
 
@@ -258,28 +269,23 @@ test "a field with a dot in its brackets is recorded, and can be retired" {
   with_server(() => {
     add_invoices_and_contacts()
     expect post_calls([call("a", "ann", "/invoices/1", "filter[contact.name]")]).status() == 200
-    target = `{"template":"/invoices/{id}","field":"filter[contact]"}`
-    expect propose("filter", target).json_at("impact.customers") == `["ann"]`
+    report = retire("filter", [invoice("filter[contact]")], announced: false)
+    expect report.json_at("impact.customers") == `["ann"]`
   })
 }
 
 test "a proposal that can't be right is refused, and isn't saved" {
   with_server(() => {
     add_invoices_and_contacts()
-    for (targets, field) in [
-      ("", "targets"),
-      (`{"template":"/invoice/{id}"}`, "targets[0].template"),
-      (`{"template":"/invoices/{id}","field":"a..b"}`, "targets[0].field"),
-      (
-        `{"template":"/invoices/{id}","replacement":{"template":"/x"}}`,
-        "targets[0].replacement.template",
-      ),
-      (
-        `{"template":"/invoices/{id}","replacement":{"template":"/invoices/{n}"}}`,
-        "targets[0].replacement",
-      ),
-    ] {
-      reply = propose("bad", targets)
+    refused: List<(List<Target>, Str)> = [
+      ([], "targets"),
+      ([target(`/invoice/{id}`)], "targets[0].template"),
+      ([invoice("a..b")], "targets[0].field"),
+      ([target(invoices).replaced_by(target("/x"))], "targets[0].replacement.template"),
+      ([target(invoices).replaced_by(target(`/invoices/{n}`))], "targets[0].replacement"),
+    ]
+    for (targets, field) in refused {
+      reply = retire("bad", targets, announced: false)
       expect reply.status() == 400 and reply.text_at("field") == field
     }
 
@@ -294,7 +300,8 @@ test "a report warns when a broader template may have counted a target's earlier
     warning = "earlier_calls_counted_under"
     expect add_template("/contacts/summary").json_at(warning) == "[]"
     expect add_template("/invoices/summary").json_at(warning) == `["/invoices/{id}"]`
-    expect propose("s", `{"template":"/invoices/summary"}`).json_at(warning) == `["/invoices/{id}"]`
+    report = retire("s", [target("/invoices/summary")], announced: false)
+    expect report.json_at(warning) == `["/invoices/{id}"]`
   })
 }
 
@@ -337,10 +344,10 @@ test "a partner sees only its own progress, and only once the retirement is anno
     _ = (set_apps("acme", ["acme-app"]), set_apps("rival", ["rival-app"]))
     acme = issue_key("acme")
     _ = post_calls([call("acme-app", "ann", "/invoices/1", "contact.name")])
-    _ = propose("contacts", retire_contact)
+    _ = retire("contacts", [inline_contact()], announced: false)
     expect acme.get("/progress").body == `{"partner":"acme","retirements":[]}`
 
-    _ = propose("contacts", retire_contact, announced: true)
+    _ = retire("contacts", [inline_contact()])
     alone = acme.get("/progress")
     expect alone.text_at("retirements.0.targets.0.apps.0.stage") == "not_started"
     _ = post_calls([
@@ -371,7 +378,10 @@ test "staff and the partner see a quarterly app as affected until the same day" 
       progress = acme.get("/progress")
       expect progress.text_at("retirements.0.targets.0.apps.0.status") == status
       expect progress.int_at("retirements.0.remaining_apps.size") == apps
-      for report in [staff().get("/retirements/contacts"), propose("again", retire_contact)] {
+      for report in [
+        staff().get("/retirements/contacts"),
+        retire("again", [inline_contact()], announced: false),
+      ] {
         expect report.text_at("impact.targets.0.status") == status
         expect report.int_at("impact.app_count") == apps
       }
@@ -383,13 +393,6 @@ test "staff and the partner see a quarterly app as affected until the same day" 
 fn call_ago(days: Int, app: Str, customer: Str, path: Str, fields: Str = "") -> Call {
   date = "{time.date(Clock.now() - day * days)}"
   call(app, customer, path, fields, if days == 0 { none } else { some(date) })
-}
-
-// Announces the retirement of one part, and gives the partner acme the app billy alone.
-fn retire(template: Str, field: Str = "") -> Reply {
-  _ = set_apps("acme", ["billy"])
-  target = json.object().put("template", template).put("field", field).finish()
-  propose("retired", target, announced: true)
 }
 
 // What acme is told of that retirement, as JSON.
@@ -408,7 +411,8 @@ fn file_yearly_through_two_apps() {
 test "a customer who changed apps is affected, though neither app is" {
   with_server(() => {
     file_yearly_through_two_apps()
-    report = retire("/returns")
+    _ = set_apps("acme", ["billy"])
+    report = retire("r", [target("/returns")])
     expect report.text_at("impact.targets.0.status") == "expected"
     expect report.json_at("impact.customers") == `["ann"]`
     expect report.int_at("impact.app_count") == 0 and report.int_at("impact.lapsed_apps.size") == 2
@@ -429,7 +433,8 @@ test "a customer who changed apps is expected, even if somebody else called in b
   with_server(() => {
     file_yearly_through_two_apps()
     _ = post_calls([480, 360, 240].map(days => call_ago(days, "third", "bob", "/returns")))
-    report = retire("/returns")
+    _ = set_apps("acme", ["billy"])
+    report = retire("r", [target("/returns")])
     expect report.json_at("impact.customers") == `["ann"]`
     for (reply, row) in [
       (report, "impact.targets.0"),
@@ -445,7 +450,8 @@ test "an app and its customer are affected while a quarterly run is late" {
   with_server(() => {
     _ = add_template("/returns")
     _ = post_calls([299, 208, 116].map(days => call_ago(days, "billy", "ann", "/returns")))
-    report = retire("/returns")
+    _ = set_apps("acme", ["billy"])
+    report = retire("r", [target("/returns")])
     expect report.int_at("impact.app_count") == 1
       and report.json_at("impact.customers") == `["ann"]`
     expect acme_sees("remaining_apps") == `["billy"]`
@@ -458,7 +464,8 @@ fn retire_fax_after(calls: [(Int, Str)]) -> Reply {
   _ = post_calls(
     calls.map(((days, fields)) => call_ago(days, "billy", "ann", "/invoices/1", fields))
   )
-  retire(`/invoices/{id}`, "contact.fax")
+  _ = set_apps("acme", ["billy"])
+  retire("r", [invoice("contact.fax")])
 }
 
 fn expect_parents(report: Reply, apps: Str) {
@@ -504,7 +511,8 @@ fn retire_vat_after_its_runs() -> Reply {
   _ = add_template(`/reports/{name}`)
   _ = post_calls([286, 195, 104].map(days => call_ago(days, "billy", "ann", "/reports/vat")))
   _ = add_template("/reports/vat")
-  retire("/reports/vat")
+  _ = set_apps("acme", ["billy"])
+  retire("r", [target("/reports/vat")])
 }
 
 test "a partner isn't done while a broader template has its app's job" {
@@ -521,7 +529,7 @@ test "a partner isn't done while a broader template has its app's job" {
 }
 
 fn expect_broader(apps: Str) {
-  report = staff().get("/retirements/retired")
+  report = staff().get("/retirements/r")
   expect report.json_at("impact.apps_using_parents") == "[]"
     and acme_sees("apps_using_parents") == "[]"
   expect report.json_at("impact.apps_under_broader_templates") == apps
@@ -539,7 +547,8 @@ test "calls that reach a broader template later don't raise its warning" {
     ])
     _ = add_template("/reports/vat")
     _ = post_calls([5, 0].map(days => call_ago(days, "billy", "ann", "/reports/sales")))
-    _ = retire("/reports/vat")
+    _ = set_apps("acme", ["billy"])
+    _ = retire("r", [target("/reports/vat")])
     expect_broader(`["rival"]`)
   })
 }
@@ -561,7 +570,8 @@ test "a job is warned of if it began before the broader template too" {
     _ = add_template(`/reports/{name}`)
     _ = post_calls([195, 104].map(days => call_ago(days, "billy", "ann", "/reports/vat")))
     _ = add_template("/reports/vat")
-    expect retire("/reports/vat").int_at("impact.app_count") == 0
+    _ = set_apps("acme", ["billy"])
+    expect retire("r", [target("/reports/vat")]).int_at("impact.app_count") == 0
     expect_broader(`["billy"]`)
   })
 }
@@ -579,7 +589,7 @@ fn call_report(name: Str, runs: [Int], fields: Str = "") {
 }
 
 fn is_ready() -> Bool {
-  staff().get("/retirements/retired").json_at("readiness.is_ready") == "true"
+  staff().get("/retirements/r").json_at("readiness.is_ready") == "true"
 }
 
 test "a job is warned of if its template was added between two runs" {
@@ -592,9 +602,10 @@ test "a job is warned of if its template was added between two runs" {
   with_server(() => {
     add_vat_after(earlier)
     call_report("vat", later)
-    _ = retire("/reports/vat")
+    _ = set_apps("acme", ["billy"])
+    _ = retire("r", [target("/reports/vat")])
     for _ in 0..2 {
-      report = staff().get("/retirements/retired")
+      report = staff().get("/retirements/r")
       expect report.text_at("impact.targets.0.status") == "abandoned"
       expect report.int_at("impact.app_count") == 0 and not is_ready()
       expect_broader(`["billy"]`)
@@ -609,7 +620,8 @@ test "but not if it's overdue, went on under the broader template, or was anothe
   with_server(() => {
     add_vat_after([first, first - 91, first - 182], app)
     call_report(name, [first - 273])
-    _ = retire("/reports/vat")
+    _ = set_apps("acme", ["billy"])
+    _ = retire("r", [target("/reports/vat")])
     expect_broader("[]")
     expect is_ready()
   })
@@ -619,7 +631,8 @@ test "nor if its app is affected anyway" {
   with_server(() => {
     add_vat_after([300])
     call_report("vat", [5])
-    report = retire("/reports/vat")
+    _ = set_apps("acme", ["billy"])
+    report = retire("r", [target("/reports/vat")])
     expect report.text_at("impact.apps.0.app") == "billy"
     for list in ["apps_using_parents", "apps_under_broader_templates"] {
       expect report.json_at("impact.{list}") == "[]" and acme_sees(list) == "[]"
@@ -632,14 +645,17 @@ test "a job that's split between two templates is warned of for the fields that 
     add_vat_after([377, 286, 195], fields: "total")
     call_report("vat", [104], "total")
     call_report("vat", [0], "net")
-    _ = retire("/reports/vat", "total")
+    _ = set_apps("acme", ["billy"])
+    _ = retire("r", [target("/reports/vat", "total")])
     expect_broader(`["billy"]`)
-    _ = retire("/reports/vat", "notes")
+    _ = set_apps("acme", ["billy"])
+    _ = retire("r", [target("/reports/vat", "notes")])
     expect_broader("[]")
 
     // Being affected by one target doesn't hide the doubt about another.
-    targets = `{"template":"/reports/vat"},{"template":"/reports/vat","field":"total"}`
-    expect propose("both", targets).json_at("impact.apps_under_broader_templates") == `["billy"]`
+    targets = [target("/reports/vat"), target("/reports/vat", "total")]
+    report = retire("both", targets, announced: false)
+    expect report.json_at("impact.apps_under_broader_templates") == `["billy"]`
   })
 }
 
@@ -654,7 +670,8 @@ test "a call that comes while its template is being added is counted for it, or 
       })
     })
 
-    report = retire("/reports/vat")
+    _ = set_apps("acme", ["billy"])
+    report = retire("r", [target("/reports/vat")])
     for app in ["app0", "app2"] {
       expect report.json_at("impact.apps").contains(app)
         != report.json_at("impact.apps_under_broader_templates").contains(app)
@@ -680,13 +697,15 @@ fn with_data(saved: [(Str, [u8])], scene: fn()) {
 test "old data opens, and warns of each app that may name a parent whole" {
   with_old_data(() => {
     expect total_calls() == 4
-    expect_parents(retire(`/invoices/{id}`, "contact.fax"), `["billy","star"]`)
+    _ = set_apps("acme", ["billy"])
+    expect_parents(retire("r", [invoice("contact.fax")]), `["billy","star"]`)
   })
 }
 
 test "old data warns of a job that a broader template counted, across a restart" {
   with_old_data(() => {
-    _ = retire("/reports/vat")
+    _ = set_apps("acme", ["billy"])
+    _ = retire("r", [target("/reports/vat")])
     _ = post_calls([call_ago(0, "gone", "ann", "/reports/sales")])
     expect_broader(`["billy"]`)
     kill()
@@ -695,19 +714,10 @@ test "old data warns of a job that a broader template counted, across a restart"
   })
 }
 
-const invoices = `/invoices/{id}`
-
-// Sets the targets of the retirement r to these fields of an invoice.
-fn set_targets(fields: [Str], announced: Bool = true) -> Reply {
-  targets =
-    fields.map(field => json.object().put("template", invoices).put("field", field).finish())
-  propose("r", targets.join(","), announced)
-}
-
 // The retirement r is of an invoice's contact. The scene is given acme, whose one app is billy.
 fn with_acme(scene: fn(TestClient)) {
   with_server(() => {
-    _ = (add_template(invoices), set_targets(["contact"]), set_apps("acme", ["billy"]))
+    _ = (add_template(invoices), retire("r", [invoice("contact")]), set_apps("acme", ["billy"]))
     scene(issue_key("acme"))
   })
 }
@@ -751,7 +761,7 @@ test "staff sign off any app, and withdraw that" {
     expect unsign(staff(), "billy").status() == 204 and unsign(staff(), "billy").status() == 404
 
     expect staff().delete("/retirements/r").status() == 204
-    _ = set_targets(["contact"])
+    _ = retire("r", [invoice("contact")])
     expect unsign(staff(), "unseen").status() == 404
   })
 }
@@ -768,7 +778,7 @@ test "an app can be signed off whatever its name has in it, if that could be an 
 
 test "a partner can't reach a draft or another's app, or tell them from what's missing" {
   with_acme(acme => {
-    _ = (propose("draft", `{"template":"/invoices/{id}"}`), set_apps("other", ["rival"]))
+    _ = (retire("draft", [target(invoices)], announced: false), set_apps("other", ["rival"]))
     other = issue_key("other")
     expect sign(other, "rival", 30).status() == 201
     missing = acme.put("/retirements/missing/sign-offs/billy", since(10))
@@ -925,7 +935,7 @@ test "a call that arrives later breaks a sign-off, if it's to a target and isn't
 test "a call that came before its template breaks a sign-off too" {
   with_acme(acme => {
     _ = post_calls([call_ago(5, "billy", "ann", "/late")])
-    _ = (add_template("/late"), propose("r", `{"template":"/late"}`, announced: true))
+    _ = (add_template("/late"), retire("r", [target("/late")]))
     broken = row("billy", 30, "broken", 5)
     expect sign(acme, "billy", 30).body == broken
     expect_both(acme, [broken], ["billy"], ["ann"])
@@ -938,19 +948,20 @@ test "a sign-off outlasts edits of its retirement, but clears no new target" {
     _ = sign(acme, "billy", 60)
     ready = readiness([row("billy", 60, "holds", 61)], [], [])
     outdated = readiness([row("billy", 60, "outdated", 61)], ["billy"], ["ann"])
-    expect set_targets(["contact.fax"]).json_at("readiness") == ready
-    expect set_targets(["contact", "total"]).json_at("readiness") == outdated
-    expect set_targets([""]).json_at("readiness") == outdated
+    expect retire("r", [invoice("contact.fax")]).json_at("readiness") == ready
+    expect retire("r", [invoice("contact"), invoice("total")]).json_at("readiness") == outdated
+    expect retire("r", [invoice("")]).json_at("readiness") == outdated
     _ = add_template(`/contacts/{id}`)
     for announced in [true, false, true] {
-      expect propose("r", retire_contact, announced).json_at("readiness") == ready
+      expect retire("r", [inline_contact()], announced: announced).json_at("readiness") == ready
     }
 
-    expect propose("r2", retire_contact).json_at("readiness.sign_offs") == "[]"
+    expect retire("r2", [inline_contact()], announced: false).json_at("readiness.sign_offs") == "[]"
     _ = staff().delete("/retirements/r2")
     expect staff_see("readiness") == ready
     _ = staff().delete("/retirements/r")
-    expect set_targets(["contact"]).json_at("readiness") == readiness([], ["billy"], ["ann"])
+    expect retire("r", [invoice("contact")]).json_at("readiness")
+      == readiness([], ["billy"], ["ann"])
   })
 }
 
@@ -1019,7 +1030,7 @@ fn expect_word_settles(acme: TestClient, warning: Str) {
 test "a partner's word settles the doubt about a parent" {
   field = each("contact", "contact.*", "*")
   with_acme(acme => {
-    _ = set_targets(["contact.fax"])
+    _ = retire("r", [invoice("contact.fax")])
     call_invoice(0, "billy", "ann", field)
     expect_word_settles(acme, "apps_using_parents")
   })
@@ -1029,14 +1040,14 @@ test "a partner's word settles the doubt about a broader template" {
   with_acme(acme => {
     _ = add_template(`/reports/{name}`)
     _ = post_calls([call_ago(5, "billy", "ann", "/reports/vat")])
-    _ = (add_template("/reports/vat"), propose("r", `{"template":"/reports/vat"}`, announced: true))
+    _ = (add_template("/reports/vat"), retire("r", [target("/reports/vat")]))
     expect_word_settles(acme, "apps_under_broader_templates")
   })
 }
 
 test "an app in old data can be signed off" {
   with_old_data(() => {
-    _ = (set_targets(["contact.fax"]), set_apps("acme", ["billy"]))
+    _ = (retire("r", [invoice("contact.fax")]), set_apps("acme", ["billy"]))
     expect sign(issue_key("acme"), "billy", 30).status() == 201
     kill()
     start([])
@@ -1057,7 +1068,7 @@ fn sign_during(acme: TestClient, other: fn() -> Reply) -> Int {
 test "a sign-off that comes as its retirement is withdrawn isn't left for the next" {
   with_acme(acme => {
     expect sign_during(acme, () => staff().delete("/retirements/r")) is 201 | 404
-    expect set_targets(["contact"]).json_at("readiness.sign_offs") == "[]"
+    expect retire("r", [invoice("contact")]).json_at("readiness.sign_offs") == "[]"
   })
 }
 
@@ -1066,7 +1077,7 @@ test "a sign-off that comes as a partner loses its right is saved just if it's a
   with_acme(acme => {
     status = sign_during(acme, () => match loss {
       "app" => set_apps("acme", [])
-      "announcement" => set_targets(["contact"], announced: false)
+      "announcement" => retire("r", [invoice("contact")], announced: false)
       else => staff().post("/partners/acme/key", "")
     })
 
@@ -1089,7 +1100,7 @@ test "a target that's added during a sign-off is signed for just if the reply co
       tasks.map_index(2, at => if at == 0 {
         sign(acme, "billy", 30)
       } else {
-        set_targets(["contact", "total"])
+        retire("r", [invoice("contact"), invoice("total")])
       })
     })
 
@@ -1113,19 +1124,6 @@ test "whatever fails, a sign-off or a withdrawal that was accepted is kept" {
     if replies[0].end is :status(200 | 201) { expect rows.contains("billy") }
     if replies[1].end is :status(204) { expect not rows.contains("rival") }
   })
-}
-
-// Retires these fields of an invoice, on the date if there is one.
-fn retire_on(name: Str, fields: [Str], date: Str?, announced: Bool = true) -> Reply {
-  targets =
-    fields.map(field => json.object().put("template", invoices).put("field", field).finish())
-  propose_on(name, targets.join(","), date.map(text => json.quote(text)), announced)
-}
-
-// `targets` and `date` are JSON.
-fn propose_on(name: Str, targets: Str, date: Text?, announced: Bool = true) -> Reply {
-  dated = if date is some(value) { ",\"removal_date\":{value}" } else { "" }
-  staff().put("/retirements/{name}", "\{\"targets\":[{targets}],\"announced\":{announced}{dated}}")
 }
 
 // There are no retirements yet. The scene is given acme, whose one app is billy.
@@ -1189,33 +1187,37 @@ fn expect_dated(partner: TestClient, date: Str) {
 
 test "a retirement's date is shown until it's saved without one" {
   with_invoices(acme => {
-    first = retire_on("fax", ["contact.fax"], none)
+    first = retire("fax", [invoice("contact.fax")])
     undated = all_shown(acme, "fax")
     expect has_no_date(first.body) and undated.all(body => has_no_date(body))
 
-    expect retire_on("fax", ["contact.fax"], "2027-06-01").status() == 200
+    expect retire("fax", [invoice("contact.fax")], "2027-06-01").status() == 200
     expect_dated(acme, "2027-06-01")
     dated = all_shown(acme, "fax")
     kill()
     start([])
     expect all_shown(acme, "fax") == dated
 
-    later = retire_on("fax", ["contact.fax"], "2027-09-01")
+    later = retire("fax", [invoice("contact.fax")], "2027-09-01")
     expect later.text_at("proposal.removal_date") == "2027-09-01"
     expect deadlines_in(later, "impact.targets") == [deadline("2027-09-01", "fax")]
     expect staff().put("/retirements/fax", later.json_at("proposal")).body == later.body
     expect_dated(acme, "2027-09-01")
 
-    expect retire_on("fax", ["contact.fax"], none).body == first.body
+    expect retire("fax", [invoice("contact.fax")]).body == first.body
     expect all_shown(acme, "fax") == undated
   })
 }
 
+// A proposal whose date is this JSON, which needn't be a string.
+fn proposal_dated(date: Str) -> Text {
+  "\{\"targets\":[{json.encode(invoice("total"))}],\"announced\":true,\"removal_date\":{date}}"
+}
+
 test "a retirement's date is a day from 2000 to 2099, and a bad one changes nothing" {
   with_invoices(acme => {
-    _ = retire_on("fax", ["contact.fax"], "2027-06-01")
+    _ = retire("fax", [invoice("contact.fax")], "2027-06-01")
     before = all_shown(acme, "fax")
-    total = `{"template":"/invoices/{id}","field":"total"}`
     for bad in [
       `"1999-12-31"`,
       `"2100-01-01"`,
@@ -1227,7 +1229,7 @@ test "a retirement's date is a day from 2000 to 2099, and a bad one changes noth
       `""`,
     ] {
       for name in ["fax", "new"] {
-        reply = propose_on(name, total, Text(bad))
+        reply = staff().put("/retirements/{name}", proposal_dated(bad))
         expect reply.status() == 400 and reply.text_at("field") == "removal_date"
       }
 
@@ -1235,19 +1237,19 @@ test "a retirement's date is a day from 2000 to 2099, and a bad one changes noth
     }
 
     for date in ["2000-01-01", "2099-12-31"] {
-      expect retire_on("fax", ["contact.fax"], date).status() == 200
+      expect retire("fax", [invoice("contact.fax")], date).status() == 200
       expect_dated(acme, date)
     }
 
-    expect propose_on("fax", total, "null").status() == 200
+    expect staff().put("/retirements/fax", proposal_dated("null")).status() == 200
     expect all_shown(acme, "fax").all(body => has_no_date(body))
   })
 }
 
 test "a target goes early with its parent, until that retirement is withdrawn" {
   with_invoices(acme => {
-    _ = retire_on("fax", ["contact.fax", "total"], "2027-06-01")
-    _ = retire_on("inline", ["contact"], "2027-03-01")
+    _ = retire("fax", [invoice("contact.fax"), invoice("total")], "2027-06-01")
+    _ = retire("inline", [invoice("contact")], "2027-03-01")
     own = deadline("2027-06-01", "fax")
     expect_deadlines(acme, "fax", [deadline("2027-03-01", "inline"), own])
     expect staff().get("/retirements/fax").text_at("proposal.removal_date") == "2027-06-01"
@@ -1260,29 +1262,26 @@ test "a target goes early with its parent, until that retirement is withdrawn" {
 
 test "only a retirement that takes all of a target sets its deadline" {
   with_invoices(acme => {
-    _ = retire_on("inline", ["contact"], "2027-06-01")
-    for (name, target) in [
-      ("part", `{"template":"/invoices/{id}","field":"contact.fax"}`),
-      ("alike", `{"template":"/invoices/{id}","field":"contacts"}`),
-      ("list", `{"template":"/invoices"}`),
-      (
-        "buyer",
-        `{"template":"/invoices/{id}","field":"buyer","replacement":{"template":"/invoices/{id}","field":"contact"}}`,
-      ),
+    _ = retire("inline", [invoice("contact")], "2027-06-01")
+    for (name, other) in [
+      ("part", invoice("contact.fax")),
+      ("alike", invoice("contacts")),
+      ("list", target("/invoices")),
+      ("buyer", invoice("buyer").replaced_by(invoice("contact"))),
     ] {
-      expect propose_on(name, target, `"2027-02-01"`).status() == 201
+      expect retire(name, [other], "2027-02-01").status() == 201
     }
 
     expect_deadlines(acme, "inline", [deadline("2027-06-01", "inline")])
-    _ = propose_on("v1", `{"template":"/invoices/{number}"}`, `"2027-04-01"`)
+    _ = retire("v1", [target(`/invoices/{number}`)], "2027-04-01")
     expect_deadlines(acme, "inline", [deadline("2027-04-01", "v1")])
   })
 }
 
 test "a tied deadline is the target's own retirement's, or else the first name's" {
   with_invoices(acme => {
-    for name in ["c", "b"] { _ = retire_on(name, ["contact"], "2027-03-01") }
-    _ = retire_on("a", ["contact"], none)
+    for name in ["c", "b"] { _ = retire(name, [invoice("contact")], "2027-03-01") }
+    _ = retire("a", [invoice("contact")])
     for (name, first) in [("a", "b"), ("b", "b"), ("c", "c")] {
       expect_deadlines(acme, name, [deadline("2027-03-01", first)])
     }
@@ -1293,9 +1292,9 @@ test "a tied deadline is the target's own retirement's, or else the first name's
 
 test "the reply to a PUT owes no deadline to the targets that it replaced" {
   with_invoices(_ => {
-    _ = retire_on("r", ["contact"], "2027-03-01")
-    _ = retire_on("other", ["contact.fax"], "2027-05-01")
-    reply = retire_on("r", ["contact.fax", "contact.name"], none)
+    _ = retire("r", [invoice("contact")], "2027-03-01")
+    _ = retire("other", [invoice("contact.fax")], "2027-05-01")
+    reply = retire("r", [invoice("contact.fax"), invoice("contact.name")])
     expect deadlines_in(reply, "impact.targets") == [deadline("2027-05-01", "other"), ""]
   })
 }
@@ -1303,16 +1302,16 @@ test "the reply to a PUT owes no deadline to the targets that it replaced" {
 test "an unannounced retirement sets deadlines for staff, but not for partners" {
   date = each(none, some("2027-06-01"))
   with_invoices(acme => {
-    _ = retire_on("fax", ["contact.fax"], date)
+    _ = retire("fax", [invoice("contact.fax")], date)
     (before, early) = (acme.get("/progress").body, deadline("2027-03-01", "draft"))
-    _ = retire_on("draft", ["contact"], "2027-03-01", announced: false)
+    _ = retire("draft", [invoice("contact")], "2027-03-01", announced: false)
     expect staff_deadlines("fax") == [early] and staff_deadlines("draft") == [early]
     expect acme.get("/progress").body == before
     expect staff().get("/partners/acme/progress").body == before
 
-    _ = retire_on("draft", ["contact"], "2027-03-01")
+    _ = retire("draft", [invoice("contact")], "2027-03-01")
     expect_deadlines(acme, "fax", [early])
-    _ = retire_on("draft", ["contact"], "2027-03-01", announced: false)
+    _ = retire("draft", [invoice("contact")], "2027-03-01", announced: false)
     expect acme.get("/progress").body == before
   })
 }
@@ -1320,11 +1319,11 @@ test "an unannounced retirement sets deadlines for staff, but not for partners" 
 test "a date that has passed changes nothing else" {
   with_invoices(acme => {
     call_invoice(61, "billy", "ann", "contact")
-    _ = retire_on("inline", ["contact"], none)
+    _ = retire("inline", [invoice("contact")])
     expect acme.put("/retirements/inline/sign-offs/billy", since(60)).status() == 201
     (before, date) = (all_shown(acme, "inline"), date_ago(90))
 
-    report = retire_on("inline", ["contact"], date)
+    report = retire("inline", [invoice("contact")], date)
     expect_deadlines(acme, "inline", [deadline(date, "inline")])
     expect before == all_shown(acme, "inline").map(body => {
       body
@@ -1340,12 +1339,15 @@ test "a date that has passed changes nothing else" {
 
 test "when two retirements are dated at once, each reply has a deadline that could be right" {
   with_invoices(acme => {
-    _ = (retire_on("fax", ["contact.fax"], "2027-01-01"), retire_on("inline", ["contact"], none))
+    _ = (
+      retire("fax", [invoice("contact.fax")], "2027-01-01"),
+      retire("inline", [invoice("contact")]),
+    )
     replies = simulate(only: [], () => {
       tasks.map_index(2, at => if at == 0 {
-        retire_on("fax", ["contact.fax"], "2027-06-01")
+        retire("fax", [invoice("contact.fax")], "2027-06-01")
       } else {
-        retire_on("inline", ["contact"], "2027-03-01")
+        retire("inline", [invoice("contact")], "2027-03-01")
       })
     })
 
@@ -1369,7 +1371,7 @@ test "old retirements open with no date, and can be given one" {
       == `[{"name":"draft","announced":false},{"name":"r","announced":true}]`
     expect staff_see("proposal.targets.0.replacement.field") == `"buyer"`
 
-    _ = retire_on("r", ["contact"], "2027-06-01")
+    _ = retire("r", [invoice("contact")], "2027-06-01")
     kill()
     start([])
     expect told(acme, "removal_date") == `"2027-06-01"`
@@ -1391,7 +1393,7 @@ test "old layers still tell which calls came before each template" {
   with_data(layered_data, () => {
     for _ in 0..2 {
       for name in ["first", "second", "third", "fourth"] {
-        report = propose(name, json.object().put("template", "/reports/{name}").finish())
+        report = retire(name, [target("/reports/{name}")], announced: false)
         expect report.json_at("impact.apps_under_broader_templates")
           == if name == "third" { `["billy"]` } else { "[]" }
       }
@@ -1408,7 +1410,7 @@ test "a target's final wildcard stands for all that it's under" {
     each(("contact.*", "contact"), ("*", ""), ("contact.*.*", "contact"), ("[0].*", ""))
   with_invoices(acme => {
     call_invoice(0, "billy", "ann", "contact.fax")
-    report = set_targets([sent])
+    report = retire("r", [invoice(sent)])
     expect report.text_at("impact.targets.0.status") == "active"
     expect report.text_at("impact.apps.0.app") == "billy"
     expect report.json_at("impact.customers") == `["ann"]` and told(acme, "is_done") == "false"
@@ -1423,26 +1425,20 @@ test "a target's final wildcard stands for all that it's under" {
 test "but not for what's only spelled like it" {
   with_invoices(_ => {
     call_invoice(0, "billy", "ann", "contacts")
-    expect set_targets(["contact.*"]).text_at("impact.targets.0.status") == "never_used"
+    expect retire("r", [invoice("contact.*")]).text_at("impact.targets.0.status") == "never_used"
   })
 }
 
 test "a target with a wildcard sets deadlines and is signed for as its field is" {
   with_invoices(acme => {
-    _ = retire_on("a", ["contact.*"], "2027-03-01")
-    _ = retire_on("b", ["contact.fax"], "2027-06-01")
+    _ = retire("a", [invoice("contact.*")], "2027-03-01")
+    _ = retire("b", [invoice("contact.fax")], "2027-06-01")
     expect_deadlines(acme, "b", [deadline("2027-03-01", "a")])
 
     expect acme.put("/retirements/a/sign-offs/billy", since(30)).status() == 201
-    expect retire_on("a", ["contact"], "2027-03-01").json_at("readiness.sign_offs.0")
+    expect retire("a", [invoice("contact")], "2027-03-01").json_at("readiness.sign_offs.0")
       == row("billy", 30, "holds", none)
   })
-}
-
-// The field of an invoice is replaced by one of that template.
-fn replacing(field: Str, template: Str, new_field: Str) -> Text {
-  new = json.object().put("template", template).put("field", new_field)
-  json.object().put("template", invoices).put("field", field).object("replacement", new).finish()
 }
 
 test "a replacement is checked and followed without its wildcard" {
@@ -1452,12 +1448,12 @@ test "a replacement is checked and followed without its wildcard" {
       ("contact.fax", "contact.*"),
       ("total", "*"),
     ] {
-      reply = propose("r", replacing(field, invoices, new))
+      reply = retire("r", [invoice(field).replaced_by(invoice(new))], announced: false)
       expect reply.status() == 400 and reply.text_at("field") == "targets[0].replacement"
     }
 
     call_invoice(0, "billy", "ann", "contact buyer.name")
-    _ = propose("r", replacing("contact", invoices, "buyer.*"), announced: true)
+    _ = retire("r", [invoice("contact").replaced_by(invoice("buyer.*"))])
     expect told(acme, "targets.0.replacement.field") == `"buyer"`
     expect told(acme, "targets.0.apps.0.stage") == `"started"`
   })
@@ -1477,7 +1473,7 @@ test "saved retirements and sign-offs lose their wildcards, even if they would n
     expect told(acme, "remaining_apps") == `["billy"]` and told(acme, "is_done") == "false"
     expect staff().put("/retirements/r", staff_see("proposal")).status() == 400
 
-    _ = set_targets(["contact"])
+    _ = retire("r", [invoice("contact")])
     kill()
     start([])
     expect staff_see("readiness.sign_offs.0.state") == `"broken"`
@@ -1490,14 +1486,17 @@ test "an app is warned of if it names what may be an item of a retired field's l
   with_invoices(_ => {
     call_invoice(0, "billy", "ann", named)
     for field in ["lines.amount", "lines.tax"] {
-      report = retire(invoices, field)
+      _ = set_apps("acme", ["billy"])
+      report = retire("r", [invoice(field)])
       expect report.text_at("impact.targets.0.status") == "never_used"
       expect report.json_at("impact.apps_under_broader_templates") == "[]"
       expect_parents(report, `["billy"]`)
     }
 
-    expect_parents(retire(invoices, "total"), "[]")
-    report = retire(invoices, "lines")
+    _ = set_apps("acme", ["billy"])
+    expect_parents(retire("r", [invoice("total")]), "[]")
+    _ = set_apps("acme", ["billy"])
+    report = retire("r", [invoice("lines")])
     expect report.text_at("impact.apps.0.app") == "billy"
     expect report.json_at("impact.apps_using_parents") == "[]"
       and acme_sees("apps_using_parents") == "[]"
@@ -1508,13 +1507,14 @@ test "but not if the name isn't all digits, or the call is too old" {
   (days, named) = each((0, "lines.0a.amount"), (0, "lines.a0.amount"), (101, "lines.0.amount"))
   with_invoices(_ => {
     call_invoice(days, "billy", "ann", named)
-    expect_parents(retire(invoices, "lines.amount"), "[]")
+    _ = set_apps("acme", ["billy"])
+    expect_parents(retire("r", [invoice("lines.amount")]), "[]")
   })
 }
 
 test "a saved call that names a list's item is warned of too, and keeps its spelling" {
   with_data(layered_data, () => {
-    report = set_targets(["lines.amount"])
+    report = retire("r", [invoice("lines.amount")])
     expect report.json_at("impact.apps_using_parents") == `["billy"]`
     expect told(issue_key("acme"), "is_done") == "false"
     expect staff().get("/usage").text_at("templates.0.usage.fields.1.fields.0.fields.0.field")
@@ -1525,7 +1525,7 @@ test "a saved call that names a list's item is warned of too, and keeps its spel
 fn with_retirement(scene: fn()) {
   with_server(() => {
     add_invoices_and_contacts()
-    _ = propose("contacts", retire_contact, announced: true)
+    _ = retire("contacts", [inline_contact()])
     scene()
   })
 }
@@ -1539,8 +1539,8 @@ fn set_up_partner(name: Str) -> Customer {
   _ = post_calls([call("{name}-app", "{name}-customer", "/invoices/1", "contact.name")])
   _ = partner.put("/retirements/contacts/sign-offs/{name}-app", since(30))
   _ = add_template("/{name}-export")
-  _ = propose("{name}-draft", retire_contact)
-  _ = propose("{name}-withdrawn", retire_contact)
+  _ = retire("{name}-draft", [inline_contact()], announced: false)
+  _ = retire("{name}-withdrawn", [inline_contact()], announced: false)
   _ = staff().delete("/retirements/{name}-withdrawn")
   Customer {
     people: [partner],
@@ -1577,20 +1577,20 @@ test "a partner can't tell what another's apps have called" {
     ]))
 
     _ = add_template("/late")
-    _ = propose("late", `{"template":"/late"}`, announced: true)
+    _ = retire("late", [target("/late")])
     try_to_change([acme, anonymous()], "late")
   })
 }
 
 test "a partner can't tell that a proposal has been drafted" {
   set_time_limit(5m)
-  date: Text? = each(none, some(`"2027-03-01"`))
+  date = each(none, some("2027-03-01"))
   two_worlds.run(with_retirement, worlds => {
     _ = set_apps("acme", ["app"])
     acme = issue_key("acme")
     _ = post_calls([call("app", "ann", "/invoices/1", "contact.name total")])
     _ = worlds.secretly(owner: staff(), outsiders: [acme, anonymous()], () => {
-      propose_on("a-draft", `{"template":"/invoices/{id}"}`, date, announced: false)
+      retire("a-draft", [target(invoices)], date, announced: false)
     })
 
     try_to_change([acme, anonymous()], "a-draft")
