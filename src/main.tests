@@ -38,7 +38,7 @@ fn add_template(template: Str) -> Reply {
 
 test "staff add each template once, and it outlasts a crash" {
   with_server(() => {
-    expect add_template(`/invoices/{id}`).status() == 201
+    expect add_template(invoices).status() == 201
     expect add_template("/invoices/:id").status() == 400
     kill()
     start([])
@@ -70,7 +70,7 @@ fn post_calls(calls: [Call], client: TestClient = gateway()) -> Reply {
 
 test "only the gateway reports calls, and it's told how many matched no template" {
   with_server(() => {
-    _ = add_template(`/invoices/{id}`)
+    _ = add_template(invoices)
     calls = [call("a", "c", "/invoices/1?x=1", "total"), call("a", "c", "/bills/1", "")]
     expect post_calls(calls).body == `{"recorded":2,"unmatched":1}`
     expect post_calls(calls, staff()).status() == 403
@@ -313,6 +313,24 @@ fn issue_key(partner: Str) -> TestClient {
   bearer(partner, staff().post("/partners/{partner}/key", "").text_at("key"))
 }
 
+fn add_partner(name: Str, apps: [Text]) -> TestClient {
+  _ = set_apps(name, apps)
+  issue_key(name)
+}
+
+// The server has /invoices/{id}. The scene is given the partner acme, whose one app is billy.
+fn with_acme(scene: fn(TestClient)) {
+  with_server(() => {
+    _ = add_template(invoices)
+    scene(add_partner("acme", ["billy"]))
+  })
+}
+
+fn announce_contacts() {
+  add_invoices_and_contacts()
+  _ = retire("contacts", [inline_contact()])
+}
+
 // A key that signs in gets 403 from a staff route, and one that doesn't gets 401.
 test "a partner's key works until it's replaced, or the partner is removed" {
   with_server(() => {
@@ -366,9 +384,9 @@ test "a partner sees only its own progress, and only once the retirement is anno
 
 // Each return is for another customer, so only the app's days together show the habit.
 test "staff and the partner see a quarterly app as affected until the same day" {
-  with_retirement(() => {
-    _ = set_apps("acme", ["tax"])
-    acme = issue_key("acme")
+  with_server(() => {
+    announce_contacts()
+    acme = add_partner("acme", ["tax"])
     for at, date in ["2026-06-30", "2026-09-30", "2026-12-31"] {
       _ = post_calls([call("tax", "customer-{at}", "/invoices/{at}", "contact.vat", date)])
     }
@@ -391,13 +409,8 @@ test "staff and the partner see a quarterly app as affected until the same day" 
 
 // Today's call is made now, since noon is still to come.
 fn call_ago(days: Int, app: Str, customer: Str, path: Str, fields: Str = "") -> Call {
-  date = "{time.date(Clock.now() - day * days)}"
+  date = date_ago(days)
   call(app, customer, path, fields, if days == 0 { none } else { some(date) })
-}
-
-// What acme is told of that retirement, as JSON.
-fn acme_sees(name: Str) -> Text {
-  issue_key("acme").get("/progress").json_at("retirements.0.{name}")
 }
 
 fn file_yearly_through_two_apps() {
@@ -409,9 +422,8 @@ fn file_yearly_through_two_apps() {
 }
 
 test "a customer who changed apps is affected, though neither app is" {
-  with_server(() => {
+  with_acme(acme => {
     file_yearly_through_two_apps()
-    _ = set_apps("acme", ["billy"])
     report = retire("r", [target("/returns")])
     expect report.text_at("impact.targets.0.status") == "expected"
     expect report.json_at("impact.customers") == `["ann"]`
@@ -421,11 +433,11 @@ test "a customer who changed apps is affected, though neither app is" {
       expect report.int_at("impact.lapsed_apps.{at}.customer_count") == 0
     }
 
-    expect acme_sees("is_done") == "true" and acme_sees("remaining_customer_count") == "0"
+    expect told(acme, "is_done") == "true" and told(acme, "remaining_customer_count") == "0"
 
     _ = set_apps("acme", ["billy", "rival"])
-    expect acme_sees("remaining_apps") == "[]" and acme_sees("remaining_customer_count") == "1"
-    expect acme_sees("is_done") == "false"
+    expect told(acme, "remaining_apps") == "[]" and told(acme, "remaining_customer_count") == "1"
+    expect told(acme, "is_done") == "false"
   })
 }
 
@@ -433,7 +445,6 @@ test "a customer who changed apps is expected, even if somebody else called in b
   with_server(() => {
     file_yearly_through_two_apps()
     _ = post_calls([480, 360, 240].map(days => call_ago(days, "third", "bob", "/returns")))
-    _ = set_apps("acme", ["billy"])
     report = retire("r", [target("/returns")])
     expect report.json_at("impact.customers") == `["ann"]`
     for (reply, row) in [
@@ -447,99 +458,92 @@ test "a customer who changed apps is expected, even if somebody else called in b
 }
 
 test "an app and its customer are affected while a quarterly run is late" {
-  with_server(() => {
+  with_acme(acme => {
     _ = add_template("/returns")
     _ = post_calls([299, 208, 116].map(days => call_ago(days, "billy", "ann", "/returns")))
-    _ = set_apps("acme", ["billy"])
     report = retire("r", [target("/returns")])
     expect report.int_at("impact.app_count") == 1
       and report.json_at("impact.customers") == `["ann"]`
-    expect acme_sees("remaining_apps") == `["billy"]`
+    expect told(acme, "remaining_apps") == `["billy"]`
   })
 }
 
 // Retires contact.fax once billy has made these calls, each some days ago and with some fields.
 fn retire_fax_after(calls: [(Int, Str)]) -> Reply {
-  _ = add_template(`/invoices/{id}`)
   _ = post_calls(
     calls.map(((days, fields)) => call_ago(days, "billy", "ann", "/invoices/1", fields))
   )
-  _ = set_apps("acme", ["billy"])
   retire("r", [invoice("contact.fax")])
 }
 
-fn expect_parents(report: Reply, apps: Str) {
+fn expect_parents(acme: TestClient, report: Reply, apps: Str) {
   expect report.int_at("impact.app_count") == 0
   expect report.json_at("impact.apps_using_parents") == apps
   is_listed = apps.contains("billy")
-  expect acme_sees("apps_using_parents") == if is_listed { `["billy"]` } else { "[]" }
-  expect acme_sees("remaining_apps") == "[]" and acme_sees("is_done") == "{not is_listed}"
+  expect told(acme, "apps_using_parents") == if is_listed { `["billy"]` } else { "[]" }
+  expect told(acme, "remaining_apps") == "[]" and told(acme, "is_done") == "{not is_listed}"
 }
 
 test "an app is warned of if it names a parent whole, or by a wildcard" {
   fields = each("contact", "contact.*", "*")
-  with_server(() => expect_parents(retire_fax_after([(0, fields)]), `["billy"]`))
+  with_acme(acme => expect_parents(acme, retire_fax_after([(0, fields)]), `["billy"]`))
 }
 
 test "a partner isn't done while its app names a parent whole" {
-  with_server(() => {
+  with_acme(acme => {
     _ = retire_fax_after([(0, "contact")])
-    expect acme_sees("remaining_apps") == "[]" and acme_sees("is_done") == "false"
+    expect told(acme, "remaining_apps") == "[]" and told(acme, "is_done") == "false"
   })
 }
 
 test "a call with no fields names no parent" {
-  with_server(() => expect_parents(retire_fax_after([(0, "")]), "[]"))
+  with_acme(acme => expect_parents(acme, retire_fax_after([(0, "")]), "[]"))
 }
 
 test "the warning about a parent clears after 100 days, while its other parts are in use" {
   (days, apps) = each((100, `["billy"]`), (101, "[]"))
-  with_server(
-    () => expect_parents(retire_fax_after([(days, "contact"), (0, "contact.name")]), apps)
+  with_acme(
+    acme => expect_parents(acme, retire_fax_after([(days, "contact"), (0, "contact.name")]), apps)
   )
 }
 
 test "a yearly job that names a parent whole is seen through daily use of a part" {
   daily: List<(Int, Str)> = List.filled_by(601, days => (days, "contact.name"))
-  with_server(() => {
-    expect_parents(retire_fax_after(daily + [(565, "contact"), (200, "contact")]), `["billy"]`)
+  with_acme(acme => {
+    expect_parents(
+      acme,
+      retire_fax_after(daily + [(565, "contact"), (200, "contact")]),
+      `["billy"]`,
+    )
   })
-}
-
-// Billy's quarterly job is counted under a broader template before its own is added.
-fn retire_vat_after_its_runs() -> Reply {
-  _ = add_template(`/reports/{name}`)
-  _ = post_calls([286, 195, 104].map(days => call_ago(days, "billy", "ann", "/reports/vat")))
-  _ = add_template("/reports/vat")
-  _ = set_apps("acme", ["billy"])
-  retire("r", [target("/reports/vat")])
 }
 
 test "a partner isn't done while a broader template has its app's job" {
-  with_server(() => {
-    report = retire_vat_after_its_runs()
+  with_acme(acme => {
+    add_vat_after([286, 195, 104])
+    report = retire("r", [target("/reports/vat")])
     expect report.text_at("impact.targets.0.status") == "never_used"
     expect report.int_at("impact.app_count") == 0
-    expect acme_sees("remaining_apps") == "[]" and acme_sees("is_done") == "false"
-    expect_broader(`["billy"]`)
+    expect told(acme, "remaining_apps") == "[]" and told(acme, "is_done") == "false"
+    expect_broader(acme, `["billy"]`)
     kill()
     start([])
-    expect_broader(`["billy"]`)
+    expect_broader(acme, `["billy"]`)
   })
 }
 
-fn expect_broader(apps: Str) {
+fn expect_broader(acme: TestClient, apps: Str) {
   report = staff().get("/retirements/r")
   expect report.json_at("impact.apps_using_parents") == "[]"
-    and acme_sees("apps_using_parents") == "[]"
+    and told(acme, "apps_using_parents") == "[]"
   expect report.json_at("impact.apps_under_broader_templates") == apps
   is_listed = apps.contains("billy")
-  expect acme_sees("apps_under_broader_templates") == if is_listed { `["billy"]` } else { "[]" }
-  expect acme_sees("is_done") == "{not is_listed}"
+  expect told(acme, "apps_under_broader_templates") == if is_listed { `["billy"]` } else { "[]" }
+  expect told(acme, "is_done") == "{not is_listed}"
 }
 
 test "calls that reach a broader template later don't raise its warning" {
-  with_server(() => {
+  with_acme(acme => {
     _ = add_template(`/reports/{name}`)
     _ = post_calls([
       call_ago(101, "billy", "ann", "/reports/vat"),
@@ -547,32 +551,29 @@ test "calls that reach a broader template later don't raise its warning" {
     ])
     _ = add_template("/reports/vat")
     _ = post_calls([5, 0].map(days => call_ago(days, "billy", "ann", "/reports/sales")))
-    _ = set_apps("acme", ["billy"])
     _ = retire("r", [target("/reports/vat")])
-    expect_broader(`["rival"]`)
+    expect_broader(acme, `["rival"]`)
   })
 }
 
 test "nor do they cancel or prolong it" {
-  with_server(() => {
-    _ = retire_vat_after_its_runs()
+  with_acme(acme => {
+    add_vat_after([286, 195, 104])
+    _ = retire("r", [target("/reports/vat")])
     _ = post_calls(List.filled_by(300, days => call_ago(days, "billy", "ann", "/reports/sales")))
     wait(day * 33)
-    expect_broader(`["billy"]`)
+    expect_broader(acme, `["billy"]`)
     wait(day)
-    expect_broader("[]")
+    expect_broader(acme, "[]")
   })
 }
 
 test "a job is warned of if it began before the broader template too" {
-  with_server(() => {
+  with_acme(acme => {
     _ = post_calls([call_ago(286, "billy", "ann", "/reports/vat")])
-    _ = add_template(`/reports/{name}`)
-    _ = post_calls([195, 104].map(days => call_ago(days, "billy", "ann", "/reports/vat")))
-    _ = add_template("/reports/vat")
-    _ = set_apps("acme", ["billy"])
+    add_vat_after([195, 104])
     expect retire("r", [target("/reports/vat")]).int_at("impact.app_count") == 0
-    expect_broader(`["billy"]`)
+    expect_broader(acme, `["billy"]`)
   })
 }
 
@@ -588,10 +589,6 @@ fn call_report(name: Str, runs: [Int], fields: Str = "") {
   expect post_calls(calls).status() == 200
 }
 
-fn is_ready() -> Bool {
-  staff().get("/retirements/r").json_at("readiness.is_ready") == "true"
-}
-
 test "a job is warned of if its template was added between two runs" {
   jobs: List<(List<Int>, List<Int>)> = [
     ([377, 286, 195], [104]),
@@ -599,16 +596,15 @@ test "a job is warned of if its template was added between two runs" {
     ([565], [200]),
   ]
   (earlier, later) = jobs[each(0..3)]
-  with_server(() => {
+  with_acme(acme => {
     add_vat_after(earlier)
     call_report("vat", later)
-    _ = set_apps("acme", ["billy"])
     _ = retire("r", [target("/reports/vat")])
     for _ in 0..2 {
       report = staff().get("/retirements/r")
       expect report.text_at("impact.targets.0.status") == "abandoned"
-      expect report.int_at("impact.app_count") == 0 and not is_ready()
-      expect_broader(`["billy"]`)
+      expect report.int_at("impact.app_count") == 0 and staff_see("readiness.is_ready") == "false"
+      expect_broader(acme, `["billy"]`)
       kill()
       start([])
     }
@@ -617,40 +613,36 @@ test "a job is warned of if its template was added between two runs" {
 
 test "but not if it's overdue, went on under the broader template, or was another app's" {
   (first, app, name) = each((423, "billy", "vat"), (377, "billy", "sales"), (377, "rival", "vat"))
-  with_server(() => {
+  with_acme(acme => {
     add_vat_after([first, first - 91, first - 182], app)
     call_report(name, [first - 273])
-    _ = set_apps("acme", ["billy"])
     _ = retire("r", [target("/reports/vat")])
-    expect_broader("[]")
-    expect is_ready()
+    expect_broader(acme, "[]")
+    expect staff_see("readiness.is_ready") == "true"
   })
 }
 
 test "nor if its app is affected anyway" {
-  with_server(() => {
+  with_acme(acme => {
     add_vat_after([300])
     call_report("vat", [5])
-    _ = set_apps("acme", ["billy"])
     report = retire("r", [target("/reports/vat")])
     expect report.text_at("impact.apps.0.app") == "billy"
     for list in ["apps_using_parents", "apps_under_broader_templates"] {
-      expect report.json_at("impact.{list}") == "[]" and acme_sees(list) == "[]"
+      expect report.json_at("impact.{list}") == "[]" and told(acme, list) == "[]"
     }
   })
 }
 
 test "a job that's split between two templates is warned of for the fields that it names" {
-  with_server(() => {
+  with_acme(acme => {
     add_vat_after([377, 286, 195], fields: "total")
     call_report("vat", [104], "total")
     call_report("vat", [0], "net")
-    _ = set_apps("acme", ["billy"])
     _ = retire("r", [target("/reports/vat", "total")])
-    expect_broader(`["billy"]`)
-    _ = set_apps("acme", ["billy"])
+    expect_broader(acme, `["billy"]`)
     _ = retire("r", [target("/reports/vat", "notes")])
-    expect_broader("[]")
+    expect_broader(acme, "[]")
 
     // Being affected by one target doesn't hide the doubt about another.
     targets = [target("/reports/vat"), target("/reports/vat", "total")]
@@ -670,7 +662,6 @@ test "a call that comes while its template is being added is counted for it, or 
       })
     })
 
-    _ = set_apps("acme", ["billy"])
     report = retire("r", [target("/reports/vat")])
     for app in ["app0", "app2"] {
       expect report.json_at("impact.apps").contains(app)
@@ -687,38 +678,28 @@ test "a call that comes while its template is being added is counted for it, or 
 // - gone: `contact` and /reports/vat on 2026-01-01
 const old_data: [(Str, [u8])] = embed "../test/old_data/"
 
-fn with_old_data(scene: fn()) { with_data(old_data, scene) }
-
 fn with_data(saved: [(Str, [u8])], scene: fn()) {
   paths = saved.map(file => "data/{file.0}")
   with_files(List.filled_by(paths.size, at => (paths[at][..], saved[at].1)), scene)
 }
 
 test "old data opens, and warns of each app that may name a parent whole" {
-  with_old_data(() => {
+  with_data(old_data, () => {
+    acme = add_partner("acme", ["billy"])
     expect total_calls() == 4
-    _ = set_apps("acme", ["billy"])
-    expect_parents(retire("r", [invoice("contact.fax")]), `["billy","star"]`)
+    expect_parents(acme, retire("r", [invoice("contact.fax")]), `["billy","star"]`)
   })
 }
 
 test "old data warns of a job that a broader template counted, across a restart" {
-  with_old_data(() => {
-    _ = set_apps("acme", ["billy"])
+  with_data(old_data, () => {
+    acme = add_partner("acme", ["billy"])
     _ = retire("r", [target("/reports/vat")])
     _ = post_calls([call_ago(0, "gone", "ann", "/reports/sales")])
-    expect_broader(`["billy"]`)
+    expect_broader(acme, `["billy"]`)
     kill()
     start([])
-    expect_broader(`["billy"]`)
-  })
-}
-
-// The retirement r is of an invoice's contact. The scene is given acme, whose one app is billy.
-fn with_acme(scene: fn(TestClient)) {
-  with_server(() => {
-    _ = (add_template(invoices), retire("r", [invoice("contact")]), set_apps("acme", ["billy"]))
-    scene(issue_key("acme"))
+    expect_broader(acme, `["billy"]`)
   })
 }
 
@@ -726,6 +707,7 @@ fn call_invoice(days: Int, app: Str, customer: Str, fields: Str) {
   expect post_calls([call_ago(days, app, customer, "/invoices/1", fields)]).status() == 200
 }
 
+// Billy named `contact.fax` for ann on each of 30 days, of which the last was 61 days ago.
 fn make_usual_calls() {
   _ = post_calls(
     List.filled_by(30, at => call_ago(61 + at, "billy", "ann", "/invoices/1", "contact.fax"))
@@ -750,6 +732,7 @@ fn row(app: Str, days: Int, state: Str, last_used: Int?) -> Text {
 
 test "staff sign off any app, and withdraw that" {
   with_acme(_ => {
+    _ = retire("r", [invoice("contact")])
     make_usual_calls()
     first = sign(staff(), "billy", 61)
     expect first.status() == 201 and first.body == row("billy", 61, "broken", 61)
@@ -769,6 +752,7 @@ test "staff sign off any app, and withdraw that" {
 test "an app can be signed off whatever its name has in it, if that could be an app's" {
   app = each("shop/eu", "/", "a b?%2F#", "é".repeat(100))
   with_acme(_ => {
+    _ = retire("r", [invoice("contact")])
     call_invoice(3, app, "ann", "contact")
     expect sign(staff(), app.percent_encode(), 30).body == row(app, 30, "broken", 3)
     expect unsign(staff(), app.percent_encode()).status() == 204
@@ -778,6 +762,7 @@ test "an app can be signed off whatever its name has in it, if that could be an 
 
 test "a partner can't reach a draft or another's app, or tell them from what's missing" {
   with_acme(acme => {
+    _ = retire("r", [invoice("contact")])
     _ = (retire("draft", [target(invoices)], announced: false), set_apps("other", ["rival"]))
     other = issue_key("other")
     expect sign(other, "rival", 30).status() == 201
@@ -817,6 +802,7 @@ test "a partner can't reach a draft or another's app, or tell them from what's m
 
 test "a repeat under an idempotency key is checked and answered afresh" {
   with_acme(acme => {
+    _ = retire("r", [invoice("contact")])
     (signing, withdrawing) =
       (acme.with_header("idempotency-key", "a"), acme.with_header("idempotency-key", "b"))
     expect sign(signing, "billy", 30).body == row("billy", 30, "holds", none)
@@ -832,6 +818,7 @@ test "a repeat under an idempotency key is checked and answered afresh" {
 
 test "when staff and a partner sign at once, only one of them is first" {
   with_acme(acme => {
+    _ = retire("r", [invoice("contact")])
     statuses = simulate(only: [], () => {
       tasks.map_index(2, at => sign(if at == 0 { acme } else { staff() }, "billy", 30).status())
     })
@@ -848,6 +835,7 @@ fn readiness(rows: [Text], apps: [Text], customers: [Text], has_names: Bool = tr
     + "\"outstanding_customer_count\":{customers.size},\"is_ready\":{is_ready}{names}}"
 }
 
+// Part of staff's report on the retirement r, as JSON.
 fn staff_see(name: Str) -> Text { staff().get("/retirements/r").json_at(name) }
 
 // What a partner is told of its first retirement, as JSON.
@@ -863,6 +851,7 @@ fn expect_both(partner: TestClient, rows: [Text], apps: [Text], customers: [Text
 
 test "a sign-off that holds leaves nobody outstanding, and changes no impact" {
   with_acme(acme => {
+    _ = retire("r", [invoice("contact")])
     make_usual_calls()
     expect_both(acme, [], ["billy"], ["ann"])
     (impact, stages) = (staff_see("impact"), told(acme, "targets"))
@@ -887,6 +876,7 @@ test "a sign-off that holds leaves nobody outstanding, and changes no impact" {
 
 test "each sign-off replaces the last, unless it's refused" {
   with_acme(acme => {
+    _ = retire("r", [invoice("contact")])
     make_usual_calls()
     for (days, status, state) in [
       (61, 201, "broken"),
@@ -919,6 +909,7 @@ test "each sign-off replaces the last, unless it's refused" {
 
 test "a call that arrives later breaks a sign-off, if it's to a target and isn't too old" {
   with_acme(acme => {
+    _ = retire("r", [invoice("contact")])
     make_usual_calls()
     _ = sign(acme, "billy", 60)
     for (days, field) in [(0, "contacts"), (61, "contact.address.city")] {
@@ -934,6 +925,7 @@ test "a call that arrives later breaks a sign-off, if it's to a target and isn't
 
 test "a call that came before its template breaks a sign-off too" {
   with_acme(acme => {
+    _ = retire("r", [invoice("contact")])
     _ = post_calls([call_ago(5, "billy", "ann", "/late")])
     _ = (add_template("/late"), retire("r", [target("/late")]))
     broken = row("billy", 30, "broken", 5)
@@ -944,6 +936,7 @@ test "a call that came before its template breaks a sign-off too" {
 
 test "a sign-off outlasts edits of its retirement, but clears no new target" {
   with_acme(acme => {
+    _ = retire("r", [invoice("contact")])
     make_usual_calls()
     _ = sign(acme, "billy", 60)
     ready = readiness([row("billy", 60, "holds", 61)], [], [])
@@ -967,6 +960,7 @@ test "a sign-off outlasts edits of its retirement, but clears no new target" {
 
 test "a partner's readiness is that of its own apps, and a sign-off moves with its app" {
   with_acme(acme => {
+    _ = retire("r", [invoice("contact")])
     make_usual_calls()
     call_invoice(70, "billy", "bob", "contact")
     call_invoice(20, "rival", "ann", "contact")
@@ -991,6 +985,7 @@ test "a partner's readiness is that of its own apps, and a sign-off moves with i
 test "a customer who changed apps is outstanding until the app that it used last is cleared" {
   (app, last_used) = each(("billy", 565), ("rival", 200))
   with_acme(acme => {
+    _ = retire("r", [invoice("contact")])
     call_invoice(565, "billy", "ann", "contact")
     call_invoice(200, "rival", "ann", "contact")
     _ = sign(staff(), app, 30)
@@ -1005,6 +1000,7 @@ test "a customer who changed apps is outstanding until the app that it used last
 test "a cleared app's later call doesn't take over a customer's habit" {
   cleared = each("three", "one")
   with_acme(_ => {
+    _ = retire("r", [invoice("contact")])
     for (days, app) in [(565, "one"), (200, "two"), (150, cleared)] {
       call_invoice(days, app, "ann", "contact")
     }
@@ -1038,17 +1034,16 @@ test "a partner's word settles the doubt about a parent" {
 
 test "a partner's word settles the doubt about a broader template" {
   with_acme(acme => {
-    _ = add_template(`/reports/{name}`)
-    _ = post_calls([call_ago(5, "billy", "ann", "/reports/vat")])
-    _ = (add_template("/reports/vat"), retire("r", [target("/reports/vat")]))
+    add_vat_after([5])
+    _ = retire("r", [target("/reports/vat")])
     expect_word_settles(acme, "apps_under_broader_templates")
   })
 }
 
 test "an app in old data can be signed off" {
-  with_old_data(() => {
-    _ = (retire("r", [invoice("contact.fax")]), set_apps("acme", ["billy"]))
-    expect sign(issue_key("acme"), "billy", 30).status() == 201
+  with_data(old_data, () => {
+    _ = retire("r", [invoice("contact.fax")])
+    expect sign(add_partner("acme", ["billy"]), "billy", 30).status() == 201
     kill()
     start([])
     expect staff_see("readiness") == readiness([row("billy", 30, "holds", none)], ["star"], [])
@@ -1067,6 +1062,7 @@ fn sign_during(acme: TestClient, other: fn() -> Reply) -> Int {
 
 test "a sign-off that comes as its retirement is withdrawn isn't left for the next" {
   with_acme(acme => {
+    _ = retire("r", [invoice("contact")])
     expect sign_during(acme, () => staff().delete("/retirements/r")) is 201 | 404
     expect retire("r", [invoice("contact")]).json_at("readiness.sign_offs") == "[]"
   })
@@ -1075,6 +1071,7 @@ test "a sign-off that comes as its retirement is withdrawn isn't left for the ne
 test "a sign-off that comes as a partner loses its right is saved just if it's accepted" {
   (loss, refusal) = each(("app", 404), ("announcement", 404), ("key", 401))
   with_acme(acme => {
+    _ = retire("r", [invoice("contact")])
     status = sign_during(acme, () => match loss {
       "app" => set_apps("acme", [])
       "announcement" => retire("r", [invoice("contact")], announced: false)
@@ -1087,6 +1084,7 @@ test "a sign-off that comes as a partner loses its right is saved just if it's a
 
 test "a call that comes during a sign-off breaks it" {
   with_acme(acme => {
+    _ = retire("r", [invoice("contact")])
     late = call_ago(30, "billy", "ann", "/invoices/1", "contact")
     expect sign_during(acme, () => post_calls([late])) == 201
     expect_both(acme, [row("billy", 30, "broken", 30)], ["billy"], ["ann"])
@@ -1095,6 +1093,7 @@ test "a call that comes during a sign-off breaks it" {
 
 test "a target that's added during a sign-off is signed for just if the reply counted it" {
   with_acme(acme => {
+    _ = retire("r", [invoice("contact")])
     call_invoice(40, "billy", "ann", "total")
     replies = simulate(only: [], () => {
       tasks.map_index(2, at => if at == 0 {
@@ -1111,6 +1110,7 @@ test "a target that's added during a sign-off is signed for just if the reply co
 
 test "whatever fails, a sign-off or a withdrawal that was accepted is kept" {
   with_acme(acme => {
+    _ = retire("r", [invoice("contact")])
     _ = sign(staff(), "rival", 30)
     replies = simulate(() => {
       tasks.map_index(2, at => if at == 0 {
@@ -1123,14 +1123,6 @@ test "whatever fails, a sign-off or a withdrawal that was accepted is kept" {
     rows = staff_see("readiness.sign_offs")
     if replies[0].end is :status(200 | 201) { expect rows.contains("billy") }
     if replies[1].end is :status(204) { expect not rows.contains("rival") }
-  })
-}
-
-// There are no retirements yet. The scene is given acme, whose one app is billy.
-fn with_invoices(scene: fn(TestClient)) {
-  with_server(() => {
-    _ = (add_template(invoices), add_template("/invoices"), set_apps("acme", ["billy"]))
-    scene(issue_key("acme"))
   })
 }
 
@@ -1186,7 +1178,7 @@ fn expect_dated(partner: TestClient, date: Str) {
 }
 
 test "a retirement's date is shown until it's saved without one" {
-  with_invoices(acme => {
+  with_acme(acme => {
     first = retire("fax", [invoice("contact.fax")])
     undated = all_shown(acme, "fax")
     expect has_no_date(first.body) and undated.all(body => has_no_date(body))
@@ -1215,7 +1207,7 @@ fn proposal_dated(date: Str) -> Text {
 }
 
 test "a retirement's date is a day from 2000 to 2099, and a bad one changes nothing" {
-  with_invoices(acme => {
+  with_acme(acme => {
     _ = retire("fax", [invoice("contact.fax")], "2027-06-01")
     before = all_shown(acme, "fax")
     for bad in [
@@ -1247,7 +1239,7 @@ test "a retirement's date is a day from 2000 to 2099, and a bad one changes noth
 }
 
 test "a target goes early with its parent, until that retirement is withdrawn" {
-  with_invoices(acme => {
+  with_acme(acme => {
     _ = retire("fax", [invoice("contact.fax"), invoice("total")], "2027-06-01")
     _ = retire("inline", [invoice("contact")], "2027-03-01")
     own = deadline("2027-06-01", "fax")
@@ -1261,7 +1253,8 @@ test "a target goes early with its parent, until that retirement is withdrawn" {
 }
 
 test "only a retirement that takes all of a target sets its deadline" {
-  with_invoices(acme => {
+  with_acme(acme => {
+    _ = add_template("/invoices")
     _ = retire("inline", [invoice("contact")], "2027-06-01")
     for (name, other) in [
       ("part", invoice("contact.fax")),
@@ -1279,7 +1272,7 @@ test "only a retirement that takes all of a target sets its deadline" {
 }
 
 test "a tied deadline is the target's own retirement's, or else the first name's" {
-  with_invoices(acme => {
+  with_acme(acme => {
     for name in ["c", "b"] { _ = retire(name, [invoice("contact")], "2027-03-01") }
     _ = retire("a", [invoice("contact")])
     for (name, first) in [("a", "b"), ("b", "b"), ("c", "c")] {
@@ -1291,7 +1284,7 @@ test "a tied deadline is the target's own retirement's, or else the first name's
 }
 
 test "the reply to a PUT owes no deadline to the targets that it replaced" {
-  with_invoices(_ => {
+  with_acme(_ => {
     _ = retire("r", [invoice("contact")], "2027-03-01")
     _ = retire("other", [invoice("contact.fax")], "2027-05-01")
     reply = retire("r", [invoice("contact.fax"), invoice("contact.name")])
@@ -1301,7 +1294,7 @@ test "the reply to a PUT owes no deadline to the targets that it replaced" {
 
 test "an unannounced retirement sets deadlines for staff, but not for partners" {
   date = each(none, some("2027-06-01"))
-  with_invoices(acme => {
+  with_acme(acme => {
     _ = retire("fax", [invoice("contact.fax")], date)
     (before, early) = (acme.get("/progress").body, deadline("2027-03-01", "draft"))
     _ = retire("draft", [invoice("contact")], "2027-03-01", announced: false)
@@ -1317,7 +1310,7 @@ test "an unannounced retirement sets deadlines for staff, but not for partners" 
 }
 
 test "a date that has passed changes nothing else" {
-  with_invoices(acme => {
+  with_acme(acme => {
     call_invoice(61, "billy", "ann", "contact")
     _ = retire("inline", [invoice("contact")])
     expect acme.put("/retirements/inline/sign-offs/billy", since(60)).status() == 201
@@ -1338,7 +1331,7 @@ test "a date that has passed changes nothing else" {
 }
 
 test "when two retirements are dated at once, each reply has a deadline that could be right" {
-  with_invoices(acme => {
+  with_acme(acme => {
     _ = (
       retire("fax", [invoice("contact.fax")], "2027-01-01"),
       retire("inline", [invoice("contact")]),
@@ -1408,7 +1401,7 @@ test "old layers still tell which calls came before each template" {
 test "a target's final wildcard stands for all that it's under" {
   (sent, shown) =
     each(("contact.*", "contact"), ("*", ""), ("contact.*.*", "contact"), ("[0].*", ""))
-  with_invoices(acme => {
+  with_acme(acme => {
     call_invoice(0, "billy", "ann", "contact.fax")
     report = retire("r", [invoice(sent)])
     expect report.text_at("impact.targets.0.status") == "active"
@@ -1423,14 +1416,14 @@ test "a target's final wildcard stands for all that it's under" {
 }
 
 test "but not for what's only spelled like it" {
-  with_invoices(_ => {
+  with_acme(_ => {
     call_invoice(0, "billy", "ann", "contacts")
     expect retire("r", [invoice("contact.*")]).text_at("impact.targets.0.status") == "never_used"
   })
 }
 
 test "a target with a wildcard sets deadlines and is signed for as its field is" {
-  with_invoices(acme => {
+  with_acme(acme => {
     _ = retire("a", [invoice("contact.*")], "2027-03-01")
     _ = retire("b", [invoice("contact.fax")], "2027-06-01")
     expect_deadlines(acme, "b", [deadline("2027-03-01", "a")])
@@ -1442,7 +1435,7 @@ test "a target with a wildcard sets deadlines and is signed for as its field is"
 }
 
 test "a replacement is checked and followed without its wildcard" {
-  with_invoices(acme => {
+  with_acme(acme => {
     for (field, new) in [
       ("contact.*", "contact.name"),
       ("contact.fax", "contact.*"),
@@ -1483,32 +1476,28 @@ test "saved retirements and sign-offs lose their wildcards, even if they would n
 
 test "an app is warned of if it names what may be an item of a retired field's list" {
   named = each("lines.0.amount", "lines.*.amount", "lines.0")
-  with_invoices(_ => {
+  with_acme(acme => {
     call_invoice(0, "billy", "ann", named)
     for field in ["lines.amount", "lines.tax"] {
-      _ = set_apps("acme", ["billy"])
       report = retire("r", [invoice(field)])
       expect report.text_at("impact.targets.0.status") == "never_used"
       expect report.json_at("impact.apps_under_broader_templates") == "[]"
-      expect_parents(report, `["billy"]`)
+      expect_parents(acme, report, `["billy"]`)
     }
 
-    _ = set_apps("acme", ["billy"])
-    expect_parents(retire("r", [invoice("total")]), "[]")
-    _ = set_apps("acme", ["billy"])
+    expect_parents(acme, retire("r", [invoice("total")]), "[]")
     report = retire("r", [invoice("lines")])
     expect report.text_at("impact.apps.0.app") == "billy"
     expect report.json_at("impact.apps_using_parents") == "[]"
-      and acme_sees("apps_using_parents") == "[]"
+      and told(acme, "apps_using_parents") == "[]"
   })
 }
 
 test "but not if the name isn't all digits, or the call is too old" {
   (days, named) = each((0, "lines.0a.amount"), (0, "lines.a0.amount"), (101, "lines.0.amount"))
-  with_invoices(_ => {
+  with_acme(acme => {
     call_invoice(days, "billy", "ann", named)
-    _ = set_apps("acme", ["billy"])
-    expect_parents(retire("r", [invoice("lines.amount")]), "[]")
+    expect_parents(acme, retire("r", [invoice("lines.amount")]), "[]")
   })
 }
 
@@ -1522,10 +1511,10 @@ test "a saved call that names a list's item is warned of too, and keeps its spel
   })
 }
 
-fn with_retirement(scene: fn()) {
+// The next two tests add their own partners, and take a server in this form.
+fn with_contacts_announced(scene: fn()) {
   with_server(() => {
-    add_invoices_and_contacts()
-    _ = retire("contacts", [inline_contact()])
+    announce_contacts()
     scene()
   })
 }
@@ -1534,8 +1523,7 @@ fn with_retirement(scene: fn()) {
 // route by themselves, including any that's added later. A partner has just one key, so there's no
 // spare to list as a leaver, and a scene tests that removing a partner ends its key.
 fn set_up_partner(name: Str) -> Customer {
-  _ = set_apps(name, ["{name}-app"])
-  partner = issue_key(name)
+  partner = add_partner(name, ["{name}-app"])
   _ = post_calls([call("{name}-app", "{name}-customer", "/invoices/1", "contact.name")])
   _ = partner.put("/retirements/contacts/sign-offs/{name}-app", since(30))
   _ = add_template("/{name}-export")
@@ -1554,11 +1542,11 @@ fn set_up_partner(name: Str) -> Customer {
 
 test "each route keeps partners apart" {
   set_time_limit(5m)
-  access_test.run(with_retirement, set_up_partner)
+  access_test.run(with_contacts_announced, set_up_partner)
 }
 
 test "no sequence of requests breaks a rule" (seed: request_search.Seed) {
-  request_search.run(with_retirement, seed, set_up_partner)
+  request_search.run(with_contacts_announced, seed, set_up_partner)
 }
 
 // Acme's one call is a year after the rival's first, so that pooling them would make a yearly
@@ -1566,9 +1554,9 @@ test "no sequence of requests breaks a rule" (seed: request_search.Seed) {
 test "a partner can't tell what another's apps have called" {
   set_time_limit(5m)
   path = each("/invoices/1", "/late")
-  two_worlds.run(with_retirement, worlds => {
-    _ = (set_apps("acme", ["app"]), set_apps("rival", ["ap", "app2"]))
-    (acme, rival) = (issue_key("acme"), issue_key("rival"))
+  two_worlds.run(with_server, worlds => {
+    announce_contacts()
+    (acme, rival) = (add_partner("acme", ["app"]), add_partner("rival", ["ap", "app2"]))
     _ = post_calls([call("app", "ann", path, "contact.name", "2026-06-01")])
     _ = worlds.secretly(owner: rival, outsiders: [acme, anonymous()], () => post_calls([
       call("ap", "ann", path, "contact.name", "2025-06-01"),
@@ -1585,9 +1573,9 @@ test "a partner can't tell what another's apps have called" {
 test "a partner can't tell that a proposal has been drafted" {
   set_time_limit(5m)
   date = each(none, some("2027-03-01"))
-  two_worlds.run(with_retirement, worlds => {
-    _ = set_apps("acme", ["app"])
-    acme = issue_key("acme")
+  two_worlds.run(with_server, worlds => {
+    announce_contacts()
+    acme = add_partner("acme", ["app"])
     _ = post_calls([call("app", "ann", "/invoices/1", "contact.name total")])
     _ = worlds.secretly(owner: staff(), outsiders: [acme, anonymous()], () => {
       retire("a-draft", [target(invoices)], date, announced: false)
@@ -1599,9 +1587,9 @@ test "a partner can't tell that a proposal has been drafted" {
 
 test "a partner can't tell that another's app has been signed off" {
   set_time_limit(5m)
-  two_worlds.run(with_retirement, worlds => {
-    _ = (set_apps("acme", ["app"]), set_apps("rival", ["ap"]))
-    (acme, rival) = (issue_key("acme"), issue_key("rival"))
+  two_worlds.run(with_server, worlds => {
+    announce_contacts()
+    (acme, rival) = (add_partner("acme", ["app"]), add_partner("rival", ["ap"]))
     call_invoice(565, "app", "ann", "contact")
     call_invoice(200, "ap", "ann", "contact")
     _ = worlds.secretly(owner: rival, outsiders: [acme, anonymous()], () => {
