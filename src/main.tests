@@ -1,40 +1,20 @@
 // These tests run the real server on a simulated network, disk and clock, which starts on
 // 2027-03-01.
-import json { Json }
+import json
 import tasks
-import time
 import server/access_test { Customer }
 import server/request_search
-import server/scenarios { Reply, TestClient, anonymous, as_user, kill, start, day, wait }
+import server/scenarios { Reply, TestClient, anonymous, day, kill, start, wait }
 import server/two_worlds
+import ./scenes/helpers {
+  Call, Target, add_invoices_and_contacts, add_partner, add_template, add_vat_after, all_shown,
+  announce_contacts, call, call_ago, call_invoice, call_report, contacts, date_ago, expect_both,
+  expect_broader, expect_parents, gateway, has_no_date, inline_contact, invoice, invoices,
+  issue_key, make_usual_calls, post_batch, post_calls, readiness, retire, row, set_apps, sign,
+  since, staff, staff_see, target, told, total_calls, unsign, with_acme, with_data, with_server,
+}
 
 with scenarios
-
-const staff_token = "staff-token-0123456789"
-const gateway_token = "gateway-token-0123456789"
-
-fn with_server(scene: fn()) { with_files([], scene) }
-
-fn with_files(files: [(Str, [u8])], scene: fn()) {
-  scenarios.run(
-    main,
-    settings: ["STAFF_TOKENS=sam:{staff_token}", "GATEWAY_TOKENS=edge:{gateway_token}"],
-    files: files,
-    scene,
-  )
-}
-
-fn bearer(name: Str, token: Str) -> TestClient {
-  as_user(name).with_header("authorization", "Bearer {token}")
-}
-
-fn staff() -> TestClient { bearer("sam", staff_token) }
-
-fn gateway() -> TestClient { bearer("edge", gateway_token) }
-
-fn add_template(template: Str) -> Reply {
-  staff().post("/templates", json.object().put("template", template).finish())
-}
 
 test "staff add each template once, and it outlasts a crash" {
   with_server(() => {
@@ -53,19 +33,6 @@ test "a template has at most 64 segments" {
     expect add_template("/a".repeat(64)).status() == 201
     expect add_template("/a".repeat(65)).status() == 400
   })
-}
-
-data Call { app: Text, customer: Text, path: Text, fields: List<Text>, at: Text? }
-data Batch is Json { calls: List<Call> }
-
-// `fields` are separated by spaces. Without a date, the call is made now.
-fn call(app: Str, customer: Str, path: Str, fields: Str, date: Str? = none) -> Call {
-  at = date.map(text => "{text}T12:00:00Z")
-  Call { app, customer, path, fields: fields.words().map(field => Text(field)), at }
-}
-
-fn post_calls(calls: [Call], client: TestClient = gateway()) -> Reply {
-  client.post("/calls", json.encode(Batch { calls }))
 }
 
 test "only the gateway reports calls, and it's told how many matched no template" {
@@ -166,13 +133,6 @@ test "staff see the paths that match no template, until one is added" {
   })
 }
 
-fn post_batch(number: Int) -> Reply {
-  calls = [call("a", "c", "/x", "f"), call("a", "c{number}", "/x", "g")]
-  post_calls(calls, gateway().with_header("idempotency-key", "batch-{number}"))
-}
-
-fn total_calls() -> Int { staff().get("/usage").int_at("templates.0.usage.calls") }
-
 test "whatever fails, an accepted batch is kept whole, and a retry isn't counted twice" {
   with_server(() => {
     _ = add_template("/x")
@@ -197,33 +157,6 @@ test "no call is missed when its template is added at the same time" {
 
     expect total_calls() == 4
   })
-}
-
-const invoices = `/invoices/{id}`
-const contacts = `/contacts/{id}`
-
-data Replacement { template: Text, field: Text? }
-data Target is Json { template: Text, field: Text?, replacement: Replacement? = none }
-data Proposal is Json { targets: List<Target>, announced: Bool, removal_date: Text? }
-
-fn target(template: Str, field: Str? = none) -> Target { Target { template, field } }
-
-fn invoice(field: Str) -> Target { target(invoices, field) }
-
-fn Target.replaced_by(self, new: Target) -> Target {
-  Target { ..self, replacement: Replacement { template: new.template, field: new.field } }
-}
-
-fn inline_contact() -> Target { invoice("contact").replaced_by(target(contacts)) }
-
-// Saves a retirement, and returns its report.
-fn retire(name: Str, targets: [Target], date: Str? = none, announced: Bool = true) -> Reply {
-  proposal = Proposal { targets, announced, removal_date: date }
-  staff().put("/retirements/{name}", json.encode(proposal))
-}
-
-fn add_invoices_and_contacts() {
-  for template in [invoices, contacts] { expect add_template(template).status() == 201 }
 }
 
 test "staff propose a retirement, and its report follows later calls" {
@@ -305,32 +238,6 @@ test "a report warns when a broader template may have counted a target's earlier
   })
 }
 
-fn set_apps(partner: Str, apps: [Text]) -> Reply {
-  staff().put("/partners/{partner}", json.object().put("apps", apps).finish())
-}
-
-fn issue_key(partner: Str) -> TestClient {
-  bearer(partner, staff().post("/partners/{partner}/key", "").text_at("key"))
-}
-
-fn add_partner(name: Str, apps: [Text]) -> TestClient {
-  _ = set_apps(name, apps)
-  issue_key(name)
-}
-
-// The server has /invoices/{id}. The scene is given the partner acme, whose one app is billy.
-fn with_acme(scene: fn(TestClient)) {
-  with_server(() => {
-    _ = add_template(invoices)
-    scene(add_partner("acme", ["billy"]))
-  })
-}
-
-fn announce_contacts() {
-  add_invoices_and_contacts()
-  _ = retire("contacts", [inline_contact()])
-}
-
 // A key that signs in gets 403 from a staff route, and one that doesn't gets 401.
 test "a partner's key works until it's replaced, or the partner is removed" {
   with_server(() => {
@@ -407,12 +314,6 @@ test "staff and the partner see a quarterly app as affected until the same day" 
   })
 }
 
-// Today's call is made now, since noon is still to come.
-fn call_ago(days: Int, app: Str, customer: Str, path: Str, fields: Str = "") -> Call {
-  date = date_ago(days)
-  call(app, customer, path, fields, if days == 0 { none } else { some(date) })
-}
-
 fn file_yearly_through_two_apps() {
   _ = add_template("/returns")
   _ = post_calls([
@@ -476,14 +377,6 @@ fn retire_fax_after(calls: [(Int, Str)]) -> Reply {
   retire("r", [invoice("contact.fax")])
 }
 
-fn expect_parents(acme: TestClient, report: Reply, apps: Str) {
-  expect report.int_at("impact.app_count") == 0
-  expect report.json_at("impact.apps_using_parents") == apps
-  is_listed = apps.contains("billy")
-  expect told(acme, "apps_using_parents") == if is_listed { `["billy"]` } else { "[]" }
-  expect told(acme, "remaining_apps") == "[]" and told(acme, "is_done") == "{not is_listed}"
-}
-
 test "an app is warned of if it names a parent whole, or by a wildcard" {
   fields = each("contact", "contact.*", "*")
   with_acme(acme => expect_parents(acme, retire_fax_after([(0, fields)]), `["billy"]`))
@@ -532,16 +425,6 @@ test "a partner isn't done while a broader template has its app's job" {
   })
 }
 
-fn expect_broader(acme: TestClient, apps: Str) {
-  report = staff().get("/retirements/r")
-  expect report.json_at("impact.apps_using_parents") == "[]"
-    and told(acme, "apps_using_parents") == "[]"
-  expect report.json_at("impact.apps_under_broader_templates") == apps
-  is_listed = apps.contains("billy")
-  expect told(acme, "apps_under_broader_templates") == if is_listed { `["billy"]` } else { "[]" }
-  expect told(acme, "is_done") == "{not is_listed}"
-}
-
 test "calls that reach a broader template later don't raise its warning" {
   with_acme(acme => {
     _ = add_template(`/reports/{name}`)
@@ -575,18 +458,6 @@ test "a job is warned of if it began before the broader template too" {
     expect retire("r", [target("/reports/vat")]).int_at("impact.app_count") == 0
     expect_broader(acme, `["billy"]`)
   })
-}
-
-// `app` calls /reports/vat on each of these days ago, and then that gets a template of its own.
-fn add_vat_after(runs: [Int], app: Str = "billy", fields: Str = "") {
-  _ = add_template(`/reports/{name}`)
-  _ = post_calls(runs.map(days => call_ago(days, app, "ann", "/reports/vat", fields)))
-  _ = add_template("/reports/vat")
-}
-
-fn call_report(name: Str, runs: [Int], fields: Str = "") {
-  calls = runs.map(days => call_ago(days, "billy", "ann", "/reports/{name}", fields))
-  expect post_calls(calls).status() == 200
 }
 
 test "a job is warned of if its template was added between two runs" {
@@ -678,11 +549,6 @@ test "a call that comes while its template is being added is counted for it, or 
 // - gone: `contact` and /reports/vat on 2026-01-01
 const old_data: [(Str, [u8])] = embed "../test/old_data/"
 
-fn with_data(saved: [(Str, [u8])], scene: fn()) {
-  paths = saved.map(file => "data/{file.0}")
-  with_files(List.filled_by(paths.size, at => (paths[at][..], saved[at].1)), scene)
-}
-
 test "old data opens, and warns of each app that may name a parent whole" {
   with_data(old_data, () => {
     acme = add_partner("acme", ["billy"])
@@ -701,33 +567,6 @@ test "old data warns of a job that a broader template counted, across a restart"
     start([])
     expect_broader(acme, `["billy"]`)
   })
-}
-
-fn call_invoice(days: Int, app: Str, customer: Str, fields: Str) {
-  expect post_calls([call_ago(days, app, customer, "/invoices/1", fields)]).status() == 200
-}
-
-// Billy named `contact.fax` for ann on each of 30 days, of which the last was 61 days ago.
-fn make_usual_calls() {
-  _ = post_calls(
-    List.filled_by(30, at => call_ago(61 + at, "billy", "ann", "/invoices/1", "contact.fax"))
-  )
-}
-
-fn date_ago(days: Int) -> Text { "{time.date(Clock.now() - day * days)}" }
-
-fn since(days: Int) -> Text { json.object().put("since", date_ago(days)).finish() }
-
-fn sign(client: TestClient, app: Str, days: Int) -> Reply {
-  client.put("/retirements/r/sign-offs/{app}", since(days))
-}
-
-fn unsign(client: TestClient, app: Str) -> Reply { client.delete("/retirements/r/sign-offs/{app}") }
-
-// A sign-off's row, as JSON. Its dates are given as days ago.
-fn row(app: Str, days: Int, state: Str, last_used: Int?) -> Text {
-  last = if last_used is some(ago) { "\"{date_ago(ago)}\"" } else { "null" }
-  "\{\"app\":\"{app}\",\"since\":\"{date_ago(days)}\",\"state\":\"{state}\",\"last_used\":{last}}"
 }
 
 test "staff sign off any app, and withdraw that" {
@@ -825,28 +664,6 @@ test "when staff and a partner sign at once, only one of them is first" {
 
     expect statuses.sorted() == [200, 201]
   })
-}
-
-// A readiness as JSON, from what staff would be shown of it. A partner isn't shown the names.
-fn readiness(rows: [Text], apps: [Text], customers: [Text], has_names: Bool = true) -> Text {
-  is_ready = apps.is_empty() and customers.is_empty()
-  names = if has_names { ",\"outstanding_customers\":{json.encode(customers)}" } else { "" }
-  "\{\"sign_offs\":[{rows.join(",")}],\"outstanding_apps\":{json.encode(apps)},"
-    + "\"outstanding_customer_count\":{customers.size},\"is_ready\":{is_ready}{names}}"
-}
-
-// Part of staff's report on the retirement r, as JSON.
-fn staff_see(name: Str) -> Text { staff().get("/retirements/r").json_at(name) }
-
-// What a partner is told of its first retirement, as JSON.
-fn told(partner: TestClient, name: Str) -> Text {
-  partner.get("/progress").json_at("retirements.0.{name}")
-}
-
-// Staff and the partner are shown this same readiness.
-fn expect_both(partner: TestClient, rows: [Text], apps: [Text], customers: [Text]) {
-  expect staff_see("readiness") == readiness(rows, apps, customers)
-  expect told(partner, "readiness") == readiness(rows, apps, customers, has_names: false)
 }
 
 test "a sign-off that holds leaves nobody outstanding, and changes no impact" {
@@ -1124,21 +941,6 @@ test "whatever fails, a sign-off or a withdrawal that was accepted is kept" {
     if replies[0].end is :status(200 | 201) { expect rows.contains("billy") }
     if replies[1].end is :status(204) { expect not rows.contains("rival") }
   })
-}
-
-// Staff's report on a retirement, their list of them, and the partner's progress.
-fn all_shown(partner: TestClient, name: Str) -> List<Text> {
-  replies = [
-    staff().get("/retirements/{name}"),
-    staff().get("/retirements"),
-    partner.get("/progress"),
-  ]
-  expect replies.all(reply => reply.status() == 200)
-  replies.map(reply => copy reply.body)
-}
-
-fn has_no_date(body: Str) -> Bool {
-  not body.contains("removal_date") and not body.contains("deadline")
 }
 
 fn deadline(date: Str, name: Str) -> Text {
