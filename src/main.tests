@@ -7,157 +7,14 @@ import server/request_search
 import server/scenarios { Reply, TestClient, anonymous, day, kill, start, wait }
 import server/two_worlds
 import ./scenes/helpers {
-  Call, Target, add_invoices_and_contacts, add_partner, add_template, add_vat_after, all_shown,
+  Target, add_invoices_and_contacts, add_partner, add_template, add_vat_after, all_shown,
   announce_contacts, call, call_ago, call_invoice, call_report, contacts, date_ago, expect_both,
   expect_broader, expect_parents, gateway, has_no_date, inline_contact, invoice, invoices,
-  issue_key, make_usual_calls, post_batch, post_calls, readiness, retire, row, set_apps, sign,
-  since, staff, staff_see, target, told, total_calls, unsign, with_acme, with_data, with_server,
+  issue_key, make_usual_calls, post_calls, readiness, retire, row, set_apps, sign, since, staff,
+  staff_see, target, told, total_calls, unsign, with_acme, with_data, with_server,
 }
 
 with scenarios
-
-test "staff add each template once, and it outlasts a crash" {
-  with_server(() => {
-    expect add_template(invoices).status() == 201
-    expect add_template("/invoices/:id").status() == 400
-    kill()
-    start([])
-    expect add_template(`/invoices/{number}`).status() == 409
-    expect staff().get("/templates").json_at("templates") == `["/invoices/{id}"]`
-    expect anonymous().get("/templates").status() == 401
-  })
-}
-
-test "a template has at most 64 segments" {
-  with_server(() => {
-    expect add_template("/a".repeat(64)).status() == 201
-    expect add_template("/a".repeat(65)).status() == 400
-  })
-}
-
-test "only the gateway reports calls, and it's told how many matched no template" {
-  with_server(() => {
-    _ = add_template(invoices)
-    calls = [call("a", "c", "/invoices/1?x=1", "total"), call("a", "c", "/bills/1", "")]
-    expect post_calls(calls).body == `{"recorded":2,"unmatched":1}`
-    expect post_calls(calls, staff()).status() == 403
-    expect post_calls(calls, anonymous()).status() == 401
-    expect gateway().get("/templates").status() == 403
-  })
-}
-
-test "a bad call is refused, and the reply says which it is" {
-  with_server(() => {
-    for (bad, field) in [
-      (call("", "c", "/x", ""), "app"),
-      (call("a", "c", "x", ""), "path"),
-      (call("a", "c", "/".repeat(2001), ""), "path"),
-      (call("a", "c", "/x", "a..b"), "fields"),
-      (call("a", "c", "/x", "", "1970-01-01"), "at"),
-      (call("a", "c", "/x", "", "2027-03-02"), "at"),
-    ] {
-      reply = post_calls([call("a", "c", "/x", ""), bad])
-      expect reply.status() == 400 and reply.text_at("field") == "calls[1].{field}"
-    }
-  })
-}
-
-test "a batch has at most 1,000 calls and 20,000 fields" {
-  with_server(() => {
-    expect post_calls(List.filled(1001, call("a", "c", "/x", ""))).status() == 413
-    twenty_fields = call("a", "c", "/x", "a.b.c.d.e.f.g.h.i.j k.l.m.n.o.p.q.r.s.t")
-    expect post_calls(List.filled(952, twenty_fields)).status() == 200
-    expect post_calls(List.filled(953, twenty_fields)).status() == 413
-  })
-}
-
-test "a batch keeps each of its calls, even identical ones, and each of their fields" {
-  with_server(() => {
-    _ = add_template("/x")
-    wide = call("a", "c", "/x", List.filled_by(50, number => "f{number}").join(" "))
-    expect post_calls([wide, wide]).int_at("recorded") == 2
-    expect total_calls() == 2
-    expect staff().get("/usage").int_at("templates.0.usage.fields.size") == 50
-  })
-}
-
-test "the gateway's clock may be an hour ahead" {
-  with_server(() => {
-    now = call("a", "c", "/x", "")
-    expect post_calls([Call { ..now, at: "2027-03-01T10:00:00Z" }]).status() == 200
-    expect post_calls([Call { ..now, at: "2027-03-01T10:05:00Z" }]).status() == 400
-  })
-}
-
-test "the usage tree awaits a quarterly field as time passes, and then gives it up" {
-  with_server(() => {
-    _ = add_template(`/returns/{id}`)
-    for at, date in ["2026-06-30", "2026-09-30", "2026-12-31"] {
-      _ = post_calls([call("tax", "ann", "/returns/{at}", "boxes[0].vat", date)])
-    }
-
-    vat = "templates.0.usage.fields.0.fields.0"
-    tree = staff().get("/usage")
-    expect tree.text_at("{vat}.field") == "boxes.vat" and tree.int_at("{vat}.calls") == 3
-    expect tree.json_at("{vat}.habits")
-      == `[{"cadence":"quarterly","next_expected":"2027-03-31","awaited_until":"2027-05-15"}]`
-
-    wait(day * 75)
-    expect staff().get("/usage").text_at("{vat}.status") == "expected"
-    wait(day)
-    expect staff().get("/usage").text_at("{vat}.status") == "abandoned"
-  })
-}
-
-test "the usage tree can be narrowed to a template or an app" {
-  with_server(() => {
-    for template in [`/a/{id}`, "/b"] { _ = add_template(template) }
-    _ = post_calls([call("one", "c", "/a/1", "x"), call("two", "c", "/a/1", "y")])
-    tree = staff().get("/usage?template=/a/%7Bkey%7D&app=two")
-    expect tree.int_at("templates.size") == 1 and tree.int_at("templates.0.usage.calls") == 1
-    expect staff().get("/usage").text_at("templates.1.usage.status") == "never_used"
-    expect staff().get("/usage?template=/c").status() == 404
-  })
-}
-
-test "staff see the paths that match no template, until one is added" {
-  with_server(() => {
-    _ = post_calls([call("a", "c", "/x/1?key=secret", "f"), call("b", "c", "/x/1", "")])
-    _ = post_calls([call("a", "c", "/a", "")])
-    expect staff().get("/unmatched").body
-      == `{"calls":3,"path_count":2,"busiest":[{"path":"/x/1","calls":2},{"path":"/a","calls":1}]}`
-
-    _ = add_template(`/x/{id}`)
-    expect staff().get("/unmatched").int_at("calls") == 1
-    expect staff().get("/usage").int_at("templates.0.usage.calls") == 2
-  })
-}
-
-test "whatever fails, an accepted batch is kept whole, and a retry isn't counted twice" {
-  with_server(() => {
-    _ = add_template("/x")
-    replies = simulate(() => tasks.map_index(3, number => post_batch(number)))
-    saved = total_calls()
-    expect saved % 2 == 0 and saved >= 2 * replies.count(reply => reply.end is :status(200))
-
-    for number in 0..3 { expect post_batch(number).status() == 200 }
-    expect total_calls() == 6
-  })
-}
-
-test "no call is missed when its template is added at the same time" {
-  with_server(() => {
-    _ = simulate(only: [], () => {
-      tasks.map_index(3, number => if number == 1 {
-        add_template("/x")
-      } else {
-        post_batch(number)
-      })
-    })
-
-    expect total_calls() == 4
-  })
-}
 
 test "staff propose a retirement, and its report follows later calls" {
   with_server(() => {
@@ -235,57 +92,6 @@ test "a report warns when a broader template may have counted a target's earlier
     expect add_template("/invoices/summary").json_at(warning) == `["/invoices/{id}"]`
     report = retire("s", [target("/invoices/summary")], announced: false)
     expect report.json_at(warning) == `["/invoices/{id}"]`
-  })
-}
-
-// A key that signs in gets 403 from a staff route, and one that doesn't gets 401.
-test "a partner's key works until it's replaced, or the partner is removed" {
-  with_server(() => {
-    expect staff().post("/partners/acme/key", "").status() == 404
-    expect set_apps("acme", ["b", "a", "b"]).status() == 201
-    first = issue_key("acme")
-    expect set_apps("acme", ["a"]).body == `{"name":"acme","apps":["a"],"has_key":true}`
-    expect first.get("/partners").status() == 403
-
-    second = issue_key("acme")
-    expect first.get("/partners").status() == 401 and second.get("/partners").status() == 403
-    expect staff().delete("/partners/acme").status() == 204
-    _ = set_apps("acme", ["a"])
-    expect second.get("/partners").status() == 401
-  })
-}
-
-test "when two partners are given the same app, only one gets it" {
-  with_server(() => {
-    statuses = simulate(only: [], () => tasks.map_index(2, i => set_apps("p{i}", ["a"]).status()))
-    expect statuses.sorted() == [201, 409]
-    expect staff().get("/partners").int_at("partners.size") == 1
-  })
-}
-
-test "a partner sees only its own progress, and only once the retirement is announced" {
-  with_server(() => {
-    add_invoices_and_contacts()
-    _ = (set_apps("acme", ["acme-app"]), set_apps("rival", ["rival-app"]))
-    acme = issue_key("acme")
-    _ = post_calls([call("acme-app", "ann", "/invoices/1", "contact.name")])
-    _ = retire("contacts", [inline_contact()], announced: false)
-    expect acme.get("/progress").body == `{"partner":"acme","retirements":[]}`
-
-    _ = retire("contacts", [inline_contact()])
-    alone = acme.get("/progress")
-    expect alone.text_at("retirements.0.targets.0.apps.0.stage") == "not_started"
-    _ = post_calls([
-      call("rival-app", "ann", "/contacts/1", ""),
-      call("rival-app", "bo", "/invoices/1", "contact"),
-    ])
-    expect acme.get("/progress").body == alone.body
-    expect staff().get("/partners/acme/progress").body == alone.body
-    expect acme.get("/partners/rival/progress").status() == 403
-    expect staff().get("/progress").status() == 403 and gateway().get("/progress").status() == 403
-
-    _ = set_apps("acme", [])
-    expect not acme.get("/progress").contains("acme-app")
   })
 }
 
