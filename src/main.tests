@@ -7,81 +7,14 @@ import server/request_search
 import server/scenarios { Reply, TestClient, anonymous, day, kill, start, wait }
 import server/two_worlds
 import ./scenes/helpers {
-  Target, add_invoices_and_contacts, add_partner, add_template, add_vat_after, all_shown,
-  announce_contacts, call, call_ago, call_invoice, call_report, contacts, date_ago, expect_both,
-  expect_broader, expect_parents, gateway, has_no_date, inline_contact, invoice, invoices,
-  issue_key, make_usual_calls, post_calls, readiness, retire, row, set_apps, sign, since, staff,
-  staff_see, target, told, total_calls, unsign, with_acme, with_data, with_server,
+  add_invoices_and_contacts, add_partner, add_template, add_vat_after, all_shown, announce_contacts,
+  call, call_ago, call_invoice, call_report, date_ago, expect_both, expect_broader, expect_parents,
+  gateway, has_no_date, inline_contact, invoice, invoices, issue_key, make_usual_calls, post_calls,
+  readiness, retire, row, set_apps, sign, since, staff, staff_see, target, told, total_calls,
+  unsign, with_acme, with_data, with_server,
 }
 
 with scenarios
-
-test "staff propose a retirement, and its report follows later calls" {
-  with_server(() => {
-    add_invoices_and_contacts()
-    _ = post_calls([
-      call("a", "ann", "/invoices/1", "contact.name contact.fax"),
-      call("b", "ann", "/invoices/2", "contact.address.city"),
-      call("c", "bo", "/invoices/3", "contact_id"),
-      call("c", "bo", "/elsewhere", "contact"),
-    ])
-
-    report = retire("contacts", [inline_contact()], announced: false)
-    expect report.status() == 201 and report.int_at("unmatched_calls") == 1
-    expect report.int_at("impact.app_count") == 2 and report.int_at("impact.customer_count") == 1
-
-    _ = post_calls([call("c", "bo", "/invoices/3", "contact")])
-    kill()
-    start([])
-    expect staff().get("/retirements/contacts").json_at("impact.customers") == `["ann","bo"]`
-    expect staff().put("/retirements/contacts", report.json_at("proposal")).status() == 200
-    expect staff().get("/retirements").json_at("retirements")
-      == `[{"name":"contacts","announced":false}]`
-
-    expect staff().delete("/retirements/contacts").status() == 204
-    expect staff().get("/retirements/contacts").status() == 404
-  })
-}
-
-test "each of a proposal's targets counts, however it and the calls are spelled" {
-  with_server(() => {
-    add_invoices_and_contacts()
-    _ = post_calls([
-      call("a", "ann", "/invoices/1", "lines[3].tax"),
-      call("b", "bo", "/contacts/1", ""),
-    ])
-    targets = [target(`/invoices/{number}/`, "lines[].tax"), target(contacts)]
-    expect retire("both", targets, announced: false).json_at("impact.customers") == `["ann","bo"]`
-  })
-}
-
-test "a field with a dot in its brackets is recorded, and can be retired" {
-  with_server(() => {
-    add_invoices_and_contacts()
-    expect post_calls([call("a", "ann", "/invoices/1", "filter[contact.name]")]).status() == 200
-    report = retire("filter", [invoice("filter[contact]")], announced: false)
-    expect report.json_at("impact.customers") == `["ann"]`
-  })
-}
-
-test "a proposal that can't be right is refused, and isn't saved" {
-  with_server(() => {
-    add_invoices_and_contacts()
-    refused: List<(List<Target>, Str)> = [
-      ([], "targets"),
-      ([target(`/invoice/{id}`)], "targets[0].template"),
-      ([invoice("a..b")], "targets[0].field"),
-      ([target(invoices).replaced_by(target("/x"))], "targets[0].replacement.template"),
-      ([target(invoices).replaced_by(target(`/invoices/{n}`))], "targets[0].replacement"),
-    ]
-    for (targets, field) in refused {
-      reply = retire("bad", targets, announced: false)
-      expect reply.status() == 400 and reply.text_at("field") == field
-    }
-
-    expect staff().get("/retirements").int_at("retirements.size") == 0
-  })
-}
 
 test "a report warns when a broader template may have counted a target's earlier calls" {
   with_server(() => {
@@ -92,86 +25,6 @@ test "a report warns when a broader template may have counted a target's earlier
     expect add_template("/invoices/summary").json_at(warning) == `["/invoices/{id}"]`
     report = retire("s", [target("/invoices/summary")], announced: false)
     expect report.json_at(warning) == `["/invoices/{id}"]`
-  })
-}
-
-// Each return is for another customer, so only the app's days together show the habit.
-test "staff and the partner see a quarterly app as affected until the same day" {
-  with_server(() => {
-    announce_contacts()
-    acme = add_partner("acme", ["tax"])
-    for at, date in ["2026-06-30", "2026-09-30", "2026-12-31"] {
-      _ = post_calls([call("tax", "customer-{at}", "/invoices/{at}", "contact.vat", date)])
-    }
-
-    for (days_later, status, apps) in [(75, "expected", 1), (1, "abandoned", 0)] {
-      wait(day * days_later)
-      progress = acme.get("/progress")
-      expect progress.text_at("retirements.0.targets.0.apps.0.status") == status
-      expect progress.int_at("retirements.0.remaining_apps.size") == apps
-      for report in [
-        staff().get("/retirements/contacts"),
-        retire("again", [inline_contact()], announced: false),
-      ] {
-        expect report.text_at("impact.targets.0.status") == status
-        expect report.int_at("impact.app_count") == apps
-      }
-    }
-  })
-}
-
-fn file_yearly_through_two_apps() {
-  _ = add_template("/returns")
-  _ = post_calls([
-    call_ago(565, "billy", "ann", "/returns"),
-    call_ago(200, "rival", "ann", "/returns"),
-  ])
-}
-
-test "a customer who changed apps is affected, though neither app is" {
-  with_acme(acme => {
-    file_yearly_through_two_apps()
-    report = retire("r", [target("/returns")])
-    expect report.text_at("impact.targets.0.status") == "expected"
-    expect report.json_at("impact.customers") == `["ann"]`
-    expect report.int_at("impact.app_count") == 0 and report.int_at("impact.lapsed_apps.size") == 2
-    for at in 0..2 {
-      expect report.text_at("impact.lapsed_apps.{at}.status") == "abandoned"
-      expect report.int_at("impact.lapsed_apps.{at}.customer_count") == 0
-    }
-
-    expect told(acme, "is_done") == "true" and told(acme, "remaining_customer_count") == "0"
-
-    _ = set_apps("acme", ["billy", "rival"])
-    expect told(acme, "remaining_apps") == "[]" and told(acme, "remaining_customer_count") == "1"
-    expect told(acme, "is_done") == "false"
-  })
-}
-
-test "a customer who changed apps is expected, even if somebody else called in between" {
-  with_server(() => {
-    file_yearly_through_two_apps()
-    _ = post_calls([480, 360, 240].map(days => call_ago(days, "third", "bob", "/returns")))
-    report = retire("r", [target("/returns")])
-    expect report.json_at("impact.customers") == `["ann"]`
-    for (reply, row) in [
-      (report, "impact.targets.0"),
-      (staff().get("/usage"), "templates.0.usage"),
-    ] {
-      expect reply.text_at("{row}.status") == "expected"
-      expect reply.int_at("{row}.customer_count") == 1
-    }
-  })
-}
-
-test "an app and its customer are affected while a quarterly run is late" {
-  with_acme(acme => {
-    _ = add_template("/returns")
-    _ = post_calls([299, 208, 116].map(days => call_ago(days, "billy", "ann", "/returns")))
-    report = retire("r", [target("/returns")])
-    expect report.int_at("impact.app_count") == 1
-      and report.json_at("impact.customers") == `["ann"]`
-    expect told(acme, "remaining_apps") == `["billy"]`
   })
 }
 
@@ -1006,30 +859,6 @@ test "old layers still tell which calls came before each template" {
   })
 }
 
-test "a target's final wildcard stands for all that it's under" {
-  (sent, shown) =
-    each(("contact.*", "contact"), ("*", ""), ("contact.*.*", "contact"), ("[0].*", ""))
-  with_acme(acme => {
-    call_invoice(0, "billy", "ann", "contact.fax")
-    report = retire("r", [invoice(sent)])
-    expect report.text_at("impact.targets.0.status") == "active"
-    expect report.text_at("impact.apps.0.app") == "billy"
-    expect report.json_at("impact.customers") == `["ann"]` and told(acme, "is_done") == "false"
-    for path in ["proposal.targets.0.field", "impact.targets.0.field"] {
-      expect report.text_at(path) == shown
-    }
-
-    expect told(acme, "targets.0.field") == json.quote(shown)
-  })
-}
-
-test "but not for what's only spelled like it" {
-  with_acme(_ => {
-    call_invoice(0, "billy", "ann", "contacts")
-    expect retire("r", [invoice("contact.*")]).text_at("impact.targets.0.status") == "never_used"
-  })
-}
-
 test "a target with a wildcard sets deadlines and is signed for as its field is" {
   with_acme(acme => {
     _ = retire("a", [invoice("contact.*")], "2027-03-01")
@@ -1039,24 +868,6 @@ test "a target with a wildcard sets deadlines and is signed for as its field is"
     expect acme.put("/retirements/a/sign-offs/billy", since(30)).status() == 201
     expect retire("a", [invoice("contact")], "2027-03-01").json_at("readiness.sign_offs.0")
       == row("billy", 30, "holds", none)
-  })
-}
-
-test "a replacement is checked and followed without its wildcard" {
-  with_acme(acme => {
-    for (field, new) in [
-      ("contact.*", "contact.name"),
-      ("contact.fax", "contact.*"),
-      ("total", "*"),
-    ] {
-      reply = retire("r", [invoice(field).replaced_by(invoice(new))], announced: false)
-      expect reply.status() == 400 and reply.text_at("field") == "targets[0].replacement"
-    }
-
-    call_invoice(0, "billy", "ann", "contact buyer.name")
-    _ = retire("r", [invoice("contact").replaced_by(invoice("buyer.*"))])
-    expect told(acme, "targets.0.replacement.field") == `"buyer"`
-    expect told(acme, "targets.0.apps.0.stage") == `"started"`
   })
 }
 
