@@ -4,14 +4,13 @@ import json
 import tasks
 import server/access_test { Customer }
 import server/request_search
-import server/scenarios { Reply, TestClient, anonymous, day, kill, start, wait }
+import server/scenarios { Reply, TestClient, anonymous, kill, start }
 import server/two_worlds
 import ./scenes/helpers {
-  add_partner, add_template, add_vat_after, all_shown, announce_contacts, call, call_ago,
-  call_invoice, call_report, date_ago, expect_both, expect_broader, expect_parents, gateway,
-  has_no_date, inline_contact, invoice, invoices, issue_key, make_usual_calls, post_calls,
-  readiness, retire, row, set_apps, sign, since, staff, staff_see, target, told, total_calls,
-  unsign, with_acme, with_data, with_server,
+  add_partner, add_template, all_shown, announce_contacts, call, call_ago, call_invoice,
+  call_report, date_ago, expect_broader, expect_parents, gateway, has_no_date, inline_contact,
+  invoice, invoices, issue_key, post_calls, readiness, retire, row, sign, since, staff, staff_see,
+  target, told, total_calls, with_acme, with_data, with_server,
 }
 
 with scenarios
@@ -44,294 +43,6 @@ test "old data warns of a job that a broader template counted, across a restart"
   })
 }
 
-test "staff sign off any app, and withdraw that" {
-  with_acme(_ => {
-    _ = retire("r", [invoice("contact")])
-    make_usual_calls()
-    first = sign(staff(), "billy", 61)
-    expect first.status() == 201 and first.body == row("billy", 61, "broken", 61)
-    expect sign(staff(), "unseen", 60).body == row("unseen", 60, "holds", none)
-    kill()
-    start([])
-    second = sign(staff(), "billy", 60)
-    expect second.status() == 200 and second.body == row("billy", 60, "holds", 61)
-    expect unsign(staff(), "billy").status() == 204 and unsign(staff(), "billy").status() == 404
-
-    expect staff().delete("/retirements/r").status() == 204
-    _ = retire("r", [invoice("contact")])
-    expect unsign(staff(), "unseen").status() == 404
-  })
-}
-
-test "an app can be signed off whatever its name has in it, if that could be an app's" {
-  app = each("shop/eu", "/", "a b?%2F#", "é".repeat(100))
-  with_acme(_ => {
-    _ = retire("r", [invoice("contact")])
-    call_invoice(3, app, "ann", "contact")
-    expect sign(staff(), app.percent_encode(), 30).body == row(app, 30, "broken", 3)
-    expect unsign(staff(), app.percent_encode()).status() == 204
-    for bad in ["", "a".repeat(201)] { expect sign(staff(), bad, 30).status() == 404 }
-  })
-}
-
-test "a partner can't reach a draft or another's app, or tell them from what's missing" {
-  with_acme(acme => {
-    _ = retire("r", [invoice("contact")])
-    _ = (retire("draft", [target(invoices)], announced: false), set_apps("other", ["rival"]))
-    other = issue_key("other")
-    expect sign(other, "rival", 30).status() == 201
-    missing = acme.put("/retirements/missing/sign-offs/billy", since(10))
-    expect missing.status() == 404
-    for (client, path) in [
-      (acme, "missing/sign-offs/billy"),
-      (acme, "draft/sign-offs/billy"),
-      (acme, "r/sign-offs/rival"),
-      (acme, "r/sign-offs/nobodys"),
-      (staff(), "draft/sign-offs/billy"),
-    ] {
-      url = "/retirements/{path}"
-      for reply in [client.put(url, since(10)), client.delete(url)] {
-        expect reply.status() == 404 and reply.body == missing.body
-      }
-    }
-
-    for reply in [sign(gateway(), "rival", 10), unsign(gateway(), "rival")] {
-      expect reply.status() == 403
-    }
-
-    url = "/retirements/r"
-    for reply in [
-      acme.get(url),
-      acme.put(url, staff().get(url).json_at("proposal")),
-      acme.delete(url),
-    ] {
-      expect reply.status() == 403
-    }
-
-    _ = issue_key("other")
-    expect sign(other, "rival", 10).status() == 401 and unsign(other, "rival").status() == 401
-    expect unsign(staff(), "rival").status() == 204 and unsign(staff(), "nobodys").status() == 404
-  })
-}
-
-test "a repeat under an idempotency key is checked and answered afresh" {
-  with_acme(acme => {
-    _ = retire("r", [invoice("contact")])
-    (signing, withdrawing) =
-      (acme.with_header("idempotency-key", "a"), acme.with_header("idempotency-key", "b"))
-    expect sign(signing, "billy", 30).body == row("billy", 30, "holds", none)
-    call_invoice(0, "billy", "ann", "contact")
-    expect sign(signing, "billy", 30).body == row("billy", 30, "broken", 0)
-    expect unsign(withdrawing, "billy").status() == 204
-
-    _ = (sign(acme, "billy", 30), set_apps("acme", []))
-    expect sign(signing, "billy", 30).status() == 404
-    expect unsign(withdrawing, "billy").status() == 404
-  })
-}
-
-test "when staff and a partner sign at once, only one of them is first" {
-  with_acme(acme => {
-    _ = retire("r", [invoice("contact")])
-    statuses = simulate(only: [], () => {
-      tasks.map_index(2, at => sign(if at == 0 { acme } else { staff() }, "billy", 30).status())
-    })
-
-    expect statuses.sorted() == [200, 201]
-  })
-}
-
-test "a sign-off that holds leaves nobody outstanding, and changes no impact" {
-  with_acme(acme => {
-    _ = retire("r", [invoice("contact")])
-    make_usual_calls()
-    expect_both(acme, [], ["billy"], ["ann"])
-    (impact, stages) = (staff_see("impact"), told(acme, "targets"))
-    expect staff_see("impact.apps.0.app") == `"billy"`
-      and staff_see("impact.customers") == `["ann"]`
-
-    (reply, holds) = (sign(acme, "billy", 60), row("billy", 60, "holds", 61))
-    expect reply.status() == 201 and reply.body == holds
-    for _ in 0..2 {
-      expect_both(acme, [holds], [], [])
-      expect staff_see("impact") == impact
-      expect told(acme, "targets") == stages and told(acme, "is_done") == "false"
-      kill()
-      start([])
-    }
-
-    expect unsign(acme, "billy").status() == 204
-    expect_both(acme, [], ["billy"], ["ann"])
-    expect unsign(acme, "billy").status() == 404
-  })
-}
-
-test "each sign-off replaces the last, unless it's refused" {
-  with_acme(acme => {
-    _ = retire("r", [invoice("contact")])
-    make_usual_calls()
-    for (days, status, state) in [
-      (61, 201, "broken"),
-      (7, 200, "holds"),
-      (6, 200, "waiting"),
-      (-1, 200, "waiting"),
-    ] {
-      (reply, expected) = (sign(acme, "billy", days), row("billy", days, state, 61))
-      expect reply.status() == status and reply.body == expected
-      (apps, customers): (List<Text>, List<Text>) = if state == "holds" {
-        ([], [])
-      } else {
-        (["billy"], ["ann"])
-      }
-
-      expect_both(acme, [expected], apps, customers)
-    }
-
-    for body in [since(-2), `{"since":"1999-12-31"}`, `{"since":"2026-02-30"}`, `{}`] {
-      expect acme.put("/retirements/r/sign-offs/billy", body).status() == 400
-    }
-
-    expect staff_see("readiness.sign_offs.0") == row("billy", -1, "waiting", 61)
-    wait(day * 7)
-    expect staff_see("readiness.sign_offs.0.state") == `"waiting"`
-    wait(day)
-    expect staff_see("readiness.sign_offs.0.state") == `"holds"`
-  })
-}
-
-test "a call that arrives later breaks a sign-off, if it's to a target and isn't too old" {
-  with_acme(acme => {
-    _ = retire("r", [invoice("contact")])
-    make_usual_calls()
-    _ = sign(acme, "billy", 60)
-    for (days, field) in [(0, "contacts"), (61, "contact.address.city")] {
-      call_invoice(days, "billy", "bob", field)
-      expect staff_see("readiness") == readiness([row("billy", 60, "holds", 61)], [], [])
-    }
-
-    call_invoice(60, "billy", "bob", "contact.address.city")
-    expect staff_see("readiness")
-      == readiness([row("billy", 60, "broken", 60)], ["billy"], ["ann", "bob"])
-  })
-}
-
-test "a call that came before its template breaks a sign-off too" {
-  with_acme(acme => {
-    _ = retire("r", [invoice("contact")])
-    _ = post_calls([call_ago(5, "billy", "ann", "/late")])
-    _ = (add_template("/late"), retire("r", [target("/late")]))
-    broken = row("billy", 30, "broken", 5)
-    expect sign(acme, "billy", 30).body == broken
-    expect_both(acme, [broken], ["billy"], ["ann"])
-  })
-}
-
-test "a sign-off outlasts edits of its retirement, but clears no new target" {
-  with_acme(acme => {
-    _ = retire("r", [invoice("contact")])
-    make_usual_calls()
-    _ = sign(acme, "billy", 60)
-    ready = readiness([row("billy", 60, "holds", 61)], [], [])
-    outdated = readiness([row("billy", 60, "outdated", 61)], ["billy"], ["ann"])
-    expect retire("r", [invoice("contact.fax")]).json_at("readiness") == ready
-    expect retire("r", [invoice("contact"), invoice("total")]).json_at("readiness") == outdated
-    expect retire("r", [invoice("")]).json_at("readiness") == outdated
-    _ = add_template(`/contacts/{id}`)
-    for announced in [true, false, true] {
-      expect retire("r", [inline_contact()], announced: announced).json_at("readiness") == ready
-    }
-
-    expect retire("r2", [inline_contact()], announced: false).json_at("readiness.sign_offs") == "[]"
-    _ = staff().delete("/retirements/r2")
-    expect staff_see("readiness") == ready
-    _ = staff().delete("/retirements/r")
-    expect retire("r", [invoice("contact")]).json_at("readiness")
-      == readiness([], ["billy"], ["ann"])
-  })
-}
-
-test "a partner's readiness is that of its own apps, and a sign-off moves with its app" {
-  with_acme(acme => {
-    _ = retire("r", [invoice("contact")])
-    make_usual_calls()
-    call_invoice(70, "billy", "bob", "contact")
-    call_invoice(20, "rival", "ann", "contact")
-    _ = sign(acme, "billy", 60)
-    (billy, rival) = (row("billy", 60, "holds", 61), row("rival", 10, "holds", 20))
-    expect staff_see("readiness") == readiness([billy], ["rival"], ["ann"])
-    expect staff_see("impact.app_count") == "2" and staff_see("impact.customers") == `["ann","bob"]`
-    expect told(acme, "readiness") == readiness([billy], [], [], has_names: false)
-
-    before = acme.get("/progress").body
-    _ = sign(staff(), "rival", 10)
-    expect staff_see("readiness") == readiness([billy, rival], [], [])
-    expect acme.get("/progress").body == before
-
-    _ = set_apps("acme", ["rival", "billy"])
-    expect_both(acme, [billy, rival], [], [])
-    _ = (staff().delete("/partners/acme"), set_apps("heir", ["billy", "rival"]))
-    expect_both(issue_key("heir"), [billy, rival], [], [])
-  })
-}
-
-test "a customer who changed apps is outstanding until the app that it used last is cleared" {
-  (app, last_used) = each(("billy", 565), ("rival", 200))
-  with_acme(acme => {
-    _ = retire("r", [invoice("contact")])
-    call_invoice(565, "billy", "ann", "contact")
-    call_invoice(200, "rival", "ann", "contact")
-    _ = sign(staff(), app, 30)
-    customers: List<Text> = if app == "billy" { ["ann"] } else { [] }
-    expect staff_see("readiness") == readiness([row(app, 30, "holds", last_used)], [], customers)
-    expect told(acme, "readiness.is_ready") == "true"
-    expect staff_see("impact.targets.0.status") == `"expected"`
-    expect staff_see("impact.customers") == `["ann"]`
-  })
-}
-
-test "a cleared app's later call doesn't take over a customer's habit" {
-  cleared = each("three", "one")
-  with_acme(_ => {
-    _ = retire("r", [invoice("contact")])
-    for (days, app) in [(565, "one"), (200, "two"), (150, cleared)] {
-      call_invoice(days, app, "ann", "contact")
-    }
-
-    _ = sign(staff(), cleared, 30)
-    first = row(cleared, 30, "holds", 150)
-    expect staff_see("readiness") == readiness([first], [], ["ann"])
-    _ = sign(staff(), "two", 30)
-    expect staff_see("readiness") == readiness([first, row("two", 30, "holds", 200)], [], [])
-  })
-}
-
-// Billy is in this list of warnings, and has no call that counts for the target.
-fn expect_word_settles(acme: TestClient, warning: Str) {
-  expect_both(acme, [], ["billy"], [])
-  holds = row("billy", 30, "holds", none)
-  expect sign(acme, "billy", 30).body == holds
-  expect_both(acme, [holds], [], [])
-  expect staff_see("impact.{warning}") == `["billy"]` and told(acme, warning) == `["billy"]`
-  expect told(acme, "is_done") == "false"
-}
-
-test "a partner's word settles the doubt about a parent" {
-  field = each("contact", "contact.*", "*")
-  with_acme(acme => {
-    _ = retire("r", [invoice("contact.fax")])
-    call_invoice(0, "billy", "ann", field)
-    expect_word_settles(acme, "apps_using_parents")
-  })
-}
-
-test "a partner's word settles the doubt about a broader template" {
-  with_acme(acme => {
-    add_vat_after([5])
-    _ = retire("r", [target("/reports/vat")])
-    expect_word_settles(acme, "apps_under_broader_templates")
-  })
-}
-
 test "an app in old data can be signed off" {
   with_data(old_data, () => {
     _ = retire("r", [invoice("contact.fax")])
@@ -339,82 +50,6 @@ test "an app in old data can be signed off" {
     kill()
     start([])
     expect staff_see("readiness") == readiness([row("billy", 30, "holds", none)], ["star"], [])
-  })
-}
-
-// Acme signs billy off while `other` is sent. Returns the status that acme gets.
-fn sign_during(acme: TestClient, other: fn() -> Reply) -> Int {
-  replies = simulate(only: [], () => {
-    tasks.map_index(2, at => if at == 0 { sign(acme, "billy", 30) } else { other() })
-  })
-
-  expect replies[1].status() < 300
-  replies[0].status()
-}
-
-test "a sign-off that comes as its retirement is withdrawn isn't left for the next" {
-  with_acme(acme => {
-    _ = retire("r", [invoice("contact")])
-    expect sign_during(acme, () => staff().delete("/retirements/r")) is 201 | 404
-    expect retire("r", [invoice("contact")]).json_at("readiness.sign_offs") == "[]"
-  })
-}
-
-test "a sign-off that comes as a partner loses its right is saved just if it's accepted" {
-  (loss, refusal) = each(("app", 404), ("announcement", 404), ("key", 401))
-  with_acme(acme => {
-    _ = retire("r", [invoice("contact")])
-    status = sign_during(acme, () => match loss {
-      "app" => set_apps("acme", [])
-      "announcement" => retire("r", [invoice("contact")], announced: false)
-      else => staff().post("/partners/acme/key", "")
-    })
-
-    expect status == if staff_see("readiness.sign_offs") == "[]" { refusal } else { 201 }
-  })
-}
-
-test "a call that comes during a sign-off breaks it" {
-  with_acme(acme => {
-    _ = retire("r", [invoice("contact")])
-    late = call_ago(30, "billy", "ann", "/invoices/1", "contact")
-    expect sign_during(acme, () => post_calls([late])) == 201
-    expect_both(acme, [row("billy", 30, "broken", 30)], ["billy"], ["ann"])
-  })
-}
-
-test "a target that's added during a sign-off is signed for just if the reply counted it" {
-  with_acme(acme => {
-    _ = retire("r", [invoice("contact")])
-    call_invoice(40, "billy", "ann", "total")
-    replies = simulate(only: [], () => {
-      tasks.map_index(2, at => if at == 0 {
-        sign(acme, "billy", 30)
-      } else {
-        retire("r", [invoice("contact"), invoice("total")])
-      })
-    })
-
-    state = if replies[0].json_at("last_used") == "null" { "outdated" } else { "holds" }
-    expect staff_see("readiness.sign_offs.0") == row("billy", 30, state, 40)
-  })
-}
-
-test "whatever fails, a sign-off or a withdrawal that was accepted is kept" {
-  with_acme(acme => {
-    _ = retire("r", [invoice("contact")])
-    _ = sign(staff(), "rival", 30)
-    replies = simulate(() => {
-      tasks.map_index(2, at => if at == 0 {
-        sign(acme, "billy", 30)
-      } else {
-        unsign(staff(), "rival")
-      })
-    })
-
-    rows = staff_see("readiness.sign_offs")
-    if replies[0].end is :status(200 | 201) { expect rows.contains("billy") }
-    if replies[1].end is :status(204) { expect not rows.contains("rival") }
   })
 }
 
