@@ -3,7 +3,7 @@ import tasks
 import server/scenarios { anonymous }
 import ./helpers {
   Call, add_template, call, gateway, invoices, post_batch, post_calls, staff, total_calls,
-  with_server,
+  with_acme, with_server,
 }
 
 with scenarios
@@ -59,6 +59,20 @@ test "the gateway's clock may be an hour ahead" {
     now = call("a", "c", "/x", "")
     expect post_calls([Call { ..now, at: "2027-03-01T10:00:00Z" }]).status() == 200
     expect post_calls([Call { ..now, at: "2027-03-01T10:05:00Z" }]).status() == 400
+  })
+}
+
+test "an idempotency key repeats its own batch's reply, and refuses another batch" {
+  with_acme(_ => {
+    keyed = gateway().with_header("idempotency-key", "k")
+    first = [call("billy", "ann", "/invoices/1", "")]
+    expect post_calls(first, keyed).status() == 200
+    other = post_calls([call("billy", "bob", "/invoices/1", "")], keyed)
+    expect other.status() == 409 and other.text_at("error") == "key_reused"
+
+    repeat = post_calls(first, keyed)
+    expect repeat.status() == 200 and repeat.body == `{"recorded":1,"unmatched":0}`
+    expect total_calls() == 1
   })
 }
 

@@ -3,7 +3,7 @@ import tasks
 import server/scenarios
 import ./helpers {
   add_invoices_and_contacts, call, gateway, inline_contact, issue_key, post_calls, retire, set_apps,
-  staff, with_server,
+  staff, with_acme, with_server,
 }
 
 with scenarios
@@ -22,6 +22,29 @@ test "a partner's key works until it's replaced, or the partner is removed" {
     expect staff().delete("/partners/acme").status() == 204
     _ = set_apps("acme", ["a"])
     expect second.get("/partners").status() == 401
+  })
+}
+
+test "a partner has at most 1,000 apps" {
+  with_acme(_ => {
+    apps = List.filled_by(1001, number => "app{number}")
+    expect set_apps("big", apps[..1000]).status() == 201
+    reply = set_apps("big", apps)
+    expect reply.status() == 400 and reply.text_at("field") == "apps"
+    expect staff().get("/partners").int_at("partners.1.apps.size") == 1000
+  })
+}
+
+test "an app can't be taken from its partner, but is free once that's removed" {
+  with_acme(_ => {
+    _ = set_apps("other", ["rival"])
+    reply = set_apps("other", ["billy", "third"])
+    expect reply.status() == 409 and reply.text_at("error") == "app_taken"
+    expect staff().get("/partners").json_at("partners.1.apps") == `["rival"]`
+
+    for status in [204, 404] { expect staff().delete("/partners/acme").status() == status }
+    expect staff().get("/partners/acme/progress").status() == 404
+    expect set_apps("other", ["billy", "third"]).status() == 200
   })
 }
 

@@ -1,9 +1,10 @@
 // Saving a retirement, and who its report says is affected.
+import json
 import server/scenarios { day, kill, start, wait }
 import ./helpers {
   Target, add_invoices_and_contacts, add_partner, add_template, announce_contacts, call, call_ago,
-  inline_contact, invoice, invoices, post_calls, retire, set_apps, staff, target, told, with_acme,
-  with_server,
+  inline_contact, invoice, invoices, post_calls, retire, set_apps, staff, staff_see, target, told,
+  with_acme, with_server,
 }
 
 with scenarios
@@ -51,6 +52,16 @@ test "a proposal that can't be right is refused, and isn't saved" {
     }
 
     expect staff().get("/retirements").int_at("retirements.size") == 0
+  })
+}
+
+test "a proposal has at most 200 targets" {
+  with_acme(_ => {
+    targets = List.filled_by(201, number => invoice("f{number}"))
+    expect retire("r", targets[..200]).status() == 201
+    reply = retire("r", targets)
+    expect reply.status() == 400 and reply.text_at("field") == "targets"
+    expect staff_see("proposal.targets") == json.encode(targets[..200])
   })
 }
 

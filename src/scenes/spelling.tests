@@ -29,6 +29,30 @@ test "a field with a dot in its brackets is recorded, and can be retired" {
   })
 }
 
+test "a target's number in brackets is a position, so it retires the whole list" {
+  with_acme(_ => {
+    call_invoice(0, "billy", "ann", "lines[0].amount rates[2027]")
+    report = retire("r", [invoice("rates[2019]")])
+    expect report.text_at("impact.targets.0.field") == "rates"
+    expect report.text_at("impact.targets.0.status") == "active"
+    expect report.text_at("impact.apps.0.app") == "billy"
+    expect report.json_at("impact.customers") == `["ann"]`
+  })
+}
+
+test "a target's position in dots is just a spelling, and raises no warning" {
+  field = each("lines.0.amount", "lines.*.amount")
+  with_acme(_ => {
+    call_invoice(0, "billy", "ann", "lines[0].amount rates[2027]")
+    report = retire("r", [invoice(field)])
+    expect report.text_at("impact.targets.0.field") == field
+    expect report.text_at("impact.targets.0.status") == "never_used"
+    for list in ["apps_using_parents", "apps_under_broader_templates"] {
+      expect report.json_at("impact.{list}") == "[]"
+    }
+  })
+}
+
 test "a target's final wildcard stands for all that it's under" {
   (sent, shown) =
     each(("contact.*", "contact"), ("*", ""), ("contact.*.*", "contact"), ("[0].*", ""))
