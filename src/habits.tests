@@ -1,6 +1,4 @@
-fn day(text: Str) -> Day {
-  (time.Date.parse(text) else panic("that's a date")).day_number()
-}
+import ./examples { day }
 
 // Describes each habit in these dates, which are separated by spaces.
 fn habits_in(dates: Str) -> Text { habits_of(dates.words().map(text => day(text))) }

@@ -1,6 +1,4 @@
-fn day(text: Str) -> Day {
-  (time.Date.parse(text) else panic("that's a date")).day_number()
-}
+import ./examples { day }
 
 // The outlook for these dates, which are separated by spaces.
 fn used_on(dates: Str) -> Outlook {

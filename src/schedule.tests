@@ -25,8 +25,9 @@ test "a target goes with whatever it's nested under" {
   expect deadline_of(["own 2027-05-30 /old a.b.c", "other 2027-05-31 {outer}"]) == "2027-05-30 own"
 }
 
-test "a target doesn't go with its parts, its wildcard or what's spelled alike" {
-  other = each("/old a.bc.d", "/old a.b", "/old a.bcd", "/old a.*", "/new", "/new a.bc")
+test "a target doesn't go with its parts, its siblings or what's spelled alike" {
+  other =
+    each("/old a.bc.d", "/old a.b", "/old a.bcd", "/old a.*.bc", "/old a.0", "/new", "/new a.bc")
   expect deadline_of(["own - /old a.bc", "other 2027-03-01 {other}"]) == "none"
 }
 
