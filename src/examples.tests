@@ -66,6 +66,13 @@ pub fn predict(state: State, targets: [Target], today: time.DayNumber) -> Impact
   readiness.with_impact(state, Reader(state, :every_app), "r", targets, today).0
 }
 
+// The impact of retiring these parts, on 2026-06-01.
+pub fn impact_in(state: State, retired: [Str]) -> Impact {
+  predict(state, retired.map(part => target(part)), day("2026-06-01"))
+}
+
+pub fn impact_of(retired: [Str], lines: [Str]) -> Impact { impact_in(state_with(lines), retired) }
+
 // The uses of /old in these calls.
 pub fn uses_in(lines: [Str]) -> List<Frozen<Use>> {
   state = state_with(lines)
