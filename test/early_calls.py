@@ -1,32 +1,14 @@
 #!/usr/bin/env python3
 """Checks that templates which nobody calls don't slow any report of calls that came before theirs."""
 import concurrent.futures
-import json
-import os
 import random
-import subprocess
 import time
-import urllib.request
+
+from harness import Server
 
 PATHS = 100_000
 PATH = "/api/v2/orgs/7/accounting/bills/{id}"
-STAFF, GATEWAY = "staff-token-0123456789", "gateway-token-0123456789"
 REPORTS = ["/usage?app=billy", "/unmatched", "/retirements/bills", "/partners/acme/progress"]
-
-
-def send(method, path, body=None, token=STAFF):
-    request = urllib.request.Request(
-        os.environ["URL"] + path,
-        method=method,
-        data=None if body is None else json.dumps(body).encode(),
-        headers={"authorization": f"Bearer {token}", "content-type": "application/json"},
-    )
-    with urllib.request.urlopen(request, timeout=130) as response:
-        return json.load(response)
-
-
-def add_template(template):
-    send("POST", "/templates", {"template": template})
 
 
 def unused_template(number):
@@ -42,7 +24,7 @@ def seconds_for(report):
     tries = []
     for _ in range(3):
         began = time.monotonic()
-        send("GET", report)
+        server.send("GET", report)
         tries.append(time.monotonic() - began)
     return min(tries)
 
@@ -51,30 +33,22 @@ def main():
     for first in range(0, PATHS, 1000):
         paths = [PATH.format(id=first + at) for at in range(1000)]
         calls = [{"app": "billy", "customer": "ann", "path": path, "fields": []} for path in paths]
-        send("POST", "/calls", {"calls": calls}, GATEWAY)
+        server.post_calls(calls)
     bills = "/api/v2/orgs/{org}/accounting/bills/{id}"
-    add_template(bills)
-    send("PUT", "/retirements/bills", {"targets": [{"template": bills}], "announced": True})
-    send("PUT", "/partners/acme", {"apps": ["billy"]})
+    server.add_template(bills)
+    server.send("PUT", "/retirements/bills", {"targets": [{"template": bills}], "announced": True})
+    server.send("PUT", "/partners/acme", {"apps": ["billy"]})
     alone = {report: seconds_for(report) for report in REPORTS}
 
     with concurrent.futures.ThreadPoolExecutor(4) as pool:
-        list(pool.map(add_template, map(unused_template, range(4999))))
+        list(pool.map(server.add_template, map(unused_template, range(4999))))
     for report in REPORTS:
         seconds = seconds_for(report)
         assert seconds < 5 * alone[report] + 1, f"{report}: {alone[report]:.1f} s, now {seconds:.1f} s"
 
-    used = {row["template"]: row["usage"]["calls"] for row in send("GET", "/usage")["templates"]}
+    used = {row["template"]: row["usage"]["calls"] for row in server.send("GET", "/usage")["templates"]}
     assert used[bills] == sum(used.values()) == PATHS
 
 
-tokens = {"STAFF_TOKENS": f"sam:{STAFF}", "GATEWAY_TOKENS": f"edge:{GATEWAY}"}
-with open("server.log", "w") as log:
-    server = subprocess.Popen(
-        [os.environ["PROGRAM"]], env=os.environ | tokens, stdout=subprocess.PIPE, stderr=log
-    )
-try:
-    assert server.stdout.readline(), "the server didn't start"
+with Server() as server:
     main()
-finally:
-    server.kill()

@@ -4,31 +4,12 @@
 RETIREMENTS sets how many there are.
 """
 import datetime
-import json
 import os
-import subprocess
-import time
-import urllib.request
+
+from harness import Server
 
 RETIREMENTS = int(os.environ.get("RETIREMENTS", 100))
-STAFF, GATEWAY = "staff-token-0123456789", "gateway-token-0123456789"
 TEMPLATE = "/" + "t" * 1999
-slowest = {}
-
-
-def send(method, path, body=None):
-    request = urllib.request.Request(
-        os.environ["URL"] + path,
-        method=method,
-        data=None if body is None else json.dumps(body).encode(),
-        headers={"authorization": f"Bearer {STAFF}", "content-type": "application/json"},
-    )
-    began = time.monotonic()
-    with urllib.request.urlopen(request, timeout=130) as response:
-        reply = response.read()
-    route = f"{method} /{'/'.join(path.split('/')[1::2])}"
-    slowest[route] = max(slowest.get(route, 0), time.monotonic() - began)
-    return json.loads(reply)
 
 
 def date_of(number):
@@ -38,7 +19,7 @@ def date_of(number):
 def retire(name, fields, date, announced=True):
     targets = [{"template": TEMPLATE, "field": field} for field in fields]
     proposal = {"targets": targets, "announced": announced, "removal_date": date}
-    return send("PUT", f"/retirements/{name}", proposal)["impact"]
+    return server.send("PUT", f"/retirements/{name}", proposal)["impact"]
 
 
 def fields_of(number):
@@ -56,31 +37,21 @@ def expected(number, shared=(date_of(0), "r0")):
 
 
 def main():
-    send("POST", "/templates", {"template": TEMPLATE})
-    send("PUT", "/partners/acme", {"apps": ["billy"]})
+    server.add_template(TEMPLATE)
+    server.send("PUT", "/partners/acme", {"apps": ["billy"]})
     for number in range(RETIREMENTS):
         impact = retire(f"r{number}", fields_of(number), date_of(number))
         assert deadlines(impact) == expected(number)
 
     retire("draft", ["shared"], date_of(-1), announced=False)
-    impact = send("GET", "/retirements/r0")["impact"]
+    impact = server.send("GET", "/retirements/r0")["impact"]
     assert deadlines(impact) == expected(0, (date_of(-1), "draft"))
-    assert len(send("GET", "/retirements")["retirements"]) == RETIREMENTS + 1
-    told = send("GET", "/partners/acme/progress")["retirements"]
+    assert len(server.send("GET", "/retirements")["retirements"]) == RETIREMENTS + 1
+    told = server.send("GET", "/partners/acme/progress")["retirements"]
     assert {shown["name"]: deadlines(shown) for shown in told} == {
         f"r{number}": expected(number) for number in range(RETIREMENTS)
     }
 
 
-tokens = {"STAFF_TOKENS": f"sam:{STAFF}", "GATEWAY_TOKENS": f"edge:{GATEWAY}"}
-with open("server.log", "w") as log:
-    server = subprocess.Popen(
-        [os.environ["PROGRAM"]], env=os.environ | tokens, stdout=subprocess.PIPE, stderr=log
-    )
-try:
-    assert server.stdout.readline(), "the server didn't start"
+with Server() as server:
     main()
-finally:
-    server.kill()
-    for route, seconds in slowest.items():
-        print(f"{route}: {seconds:.2f} s at most")

@@ -3,34 +3,14 @@
 
 CUSTOMERS sets how many use the replacement. Each adds 20 tallies.
 """
-import json
 import os
 import random
-import subprocess
-import urllib.request
+
+from harness import Server
 
 CUSTOMERS = int(os.environ.get("CUSTOMERS", 9000))
-STAFF, GATEWAY = "staff-token-0123456789", "gateway-token-0123456789"
 OLD, NEW = "/invoices/{id}", "/v2/invoices/{id}"
 FIELDS = [f"f{number}" for number in range(200)]
-
-
-def send(method, path, body=None, token=STAFF):
-    request = urllib.request.Request(
-        os.environ["URL"] + path,
-        method=method,
-        data=None if body is None else json.dumps(body).encode(),
-        headers={"authorization": f"Bearer {token}", "content-type": "application/json"},
-    )
-    with urllib.request.urlopen(request, timeout=130) as response:
-        return json.load(response)
-
-
-def cpu_seconds():
-    """Other scripts run at the same time, so the clock would measure them too."""
-    with open(f"/proc/{server.pid}/stat") as stat:
-        user, system = stat.read().rpartition(")")[2].split()[11:13]
-    return (int(user) + int(system)) / os.sysconf("SC_CLK_TCK")
 
 
 def seconds_for(replacements):
@@ -38,10 +18,10 @@ def seconds_for(replacements):
     targets = [
         {"template": OLD, "field": field, "replacement": new} for field, new in zip(FIELDS, replacements)
     ]
-    send("PUT", "/retirements/r", {"targets": targets, "announced": True})
-    began = cpu_seconds()
-    [progress] = send("GET", "/partners/acme/progress")["retirements"]
-    seconds = cpu_seconds() - began
+    server.send("PUT", "/retirements/r", {"targets": targets, "announced": True})
+    began = server.cpu_seconds()
+    [progress] = server.send("GET", "/partners/acme/progress")["retirements"]
+    seconds = server.cpu_seconds() - began
 
     assert len(progress["targets"]) == len(targets)
     for target in progress["targets"]:
@@ -60,14 +40,13 @@ def compare(few, many):
 
 def main():
     for template in (OLD, NEW):
-        send("POST", "/templates", {"template": template})
-    send("PUT", "/partners/acme", {"apps": ["billy"]})
+        server.add_template(template)
+    server.send("PUT", "/partners/acme", {"apps": ["billy"]})
     old_call = {"app": "billy", "customer": "ann", "path": "/invoices/1", "fields": FIELDS}
-    send("POST", "/calls", {"calls": [old_call]}, GATEWAY)
+    server.post_calls([old_call])
     new_call = {"app": "billy", "path": "/v2/invoices/1", "fields": FIELDS[:19]}
     calls = [new_call | {"customer": f"c{number}"} for number in range(CUSTOMERS)]
-    for first in range(0, CUSTOMERS, 1000):
-        send("POST", "/calls", {"calls": calls[first : first + 1000]}, GATEWAY)
+    server.post_calls(calls)
 
     whole = {"template": NEW}
     compare([whole], [whole] * 200)
@@ -84,13 +63,5 @@ def main():
         compare(spellings[::2], draw.choices(spellings, k=200))
 
 
-tokens = {"STAFF_TOKENS": f"sam:{STAFF}", "GATEWAY_TOKENS": f"edge:{GATEWAY}"}
-with open("server.log", "w") as log:
-    server = subprocess.Popen(
-        [os.environ["PROGRAM"]], env=os.environ | tokens, stdout=subprocess.PIPE, stderr=log
-    )
-try:
-    assert server.stdout.readline(), "the server didn't start"
+with Server() as server:
     main()
-finally:
-    server.kill()

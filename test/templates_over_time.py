@@ -6,77 +6,49 @@ CUSTOMERS and DAYS set the size. Each customer adds 20 tallies.
 """
 import collections
 import datetime
-import json
 import os
-import subprocess
-import urllib.request
+
+from harness import Server
 
 CUSTOMERS, DAYS = int(os.environ.get("CUSTOMERS", 1000)), int(os.environ.get("DAYS", 130))
-STAFF, GATEWAY = "staff-token-0123456789", "gateway-token-0123456789"
 FIELDS = [f"f{number}" for number in range(19)]
 REPORTS = ["/retirements/r", "/usage", "/partners/acme/progress"]
 NOW = datetime.datetime.now(datetime.timezone.utc)
 
 
-class Server:
+class MeteredServer(Server):
+    """It adds up the CPU time that each kind of request takes."""
+
     def __init__(self, number):
-        self.port = int(os.environ["PORT"]) + number
-        settings = {"STAFF_TOKENS": f"sam:{STAFF}", "GATEWAY_TOKENS": f"edge:{GATEWAY}"}
-        settings |= {"PORT": str(self.port), "DATA": f"data{number}"}
-        with open(f"server{number}.log", "w") as log:
-            self.process = subprocess.Popen(
-                [os.environ["PROGRAM"]], env=os.environ | settings, stdout=subprocess.PIPE, stderr=log
-            )
+        super().__init__(number)
         self.costs = collections.Counter()
 
-    def send(self, method, path, body=None, token=STAFF):
-        request = urllib.request.Request(
-            f"http://127.0.0.1:{self.port}{path}",
-            method=method,
-            data=None if body is None else json.dumps(body).encode(),
-            headers={"authorization": f"Bearer {token}", "content-type": "application/json"},
-        )
+    def send(self, method, path, *rest):
         began = self.cpu_seconds()
-        with urllib.request.urlopen(request, timeout=130) as response:
-            reply = json.load(response)
+        reply = super().send(method, path, *rest)
         self.costs[f"{method} {path}, in s"] += self.cpu_seconds() - began
         return reply
-
-    def add_template(self, name):
-        self.send("POST", "/templates", {"template": f"/reports/{name}"})
 
     def send_day(self, days_ago):
         at = (NOW - datetime.timedelta(days=days_ago)).isoformat()
         call = {"app": "billy", "path": "/reports/sales", "fields": FIELDS, "at": at}
-        calls = [call | {"customer": f"c{number}"} for number in range(CUSTOMERS)]
-        for start in range(0, CUSTOMERS, 1000):
-            self.send("POST", "/calls", {"calls": calls[start : start + 1000]}, GATEWAY)
-
-    def cpu_seconds(self):
-        with open(f"/proc/{self.process.pid}/stat") as stat:
-            user, system = stat.read().rpartition(")")[2].split()[11:13]
-        return (int(user) + int(system)) / os.sysconf("SC_CLK_TCK")
-
-    def peak_megabytes(self):
-        with open(f"/proc/{self.process.pid}/status") as status:
-            return next(int(line.split()[1]) for line in status if line.startswith("VmHWM")) / 1024
+        self.post_calls([call | {"customer": f"c{number}"} for number in range(CUSTOMERS)])
 
 
 def main(first, between):
     """The two take turns, so that whatever else the machine is doing slows both alike."""
     both = [first, between]
     for server in both:
-        assert server.process.stdout.readline(), "the server didn't start"
-        server.add_template("{name}")
+        server.add_template("/reports/{name}")
         proposal = {"targets": [{"template": "/reports/{name}"}], "announced": True}
         server.send("PUT", "/retirements/r", proposal)
         server.send("PUT", "/partners/acme", {"apps": ["billy"]})
     for number in range(1, DAYS + 1):
-        first.add_template(f"r{number}")
+        first.add_template(f"/reports/r{number}")
 
     for number in range(DAYS + 1):
         if number > 0:
-            between.add_template(f"r{number}")
+            between.add_template(f"/reports/r{number}")
         for server in both:
             if number == DAYS - 9:
                 server.costs.clear()  # The last days are the dearest.
@@ -99,9 +71,5 @@ def main(first, between):
         assert impact["apps_under_broader_templates"] == listed
 
 
-servers = [Server(0), Server(1)]
-try:
-    main(*servers)
-finally:
-    for each in servers:
-        each.process.kill()
+with MeteredServer(0) as one, MeteredServer(1) as other:
+    main(one, other)
