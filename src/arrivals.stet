@@ -4,7 +4,13 @@ import time { DayNumber }
 import ./days { Day, DaySet }
 import ./habits { Cadence, has_habit, run_after }
 import ./outlook { days_say }
-import ./state { Era }
+
+// When a call arrived. A template's calls are in a new era each time that one is added which takes
+// paths from it. The era's number is how many templates there are then, so a call came before such
+// a template just if its era is at most that one's `position`.
+pub type Era = Size
+pub const first_era = 1
+pub const old_era = 0  // that of the calls in an old layer
 
 // How long before a tally's last day its days keep their eras. Earlier ones can't show a habit
 // that's still awaited. Without a limit, a batch's tallies could grow too large to be saved.

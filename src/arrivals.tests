@@ -1,4 +1,4 @@
-import ./state { Tally }
+import ./tally { Tally }
 
 type Start = Int where 0 <= it <= 1000
 type DayCount = Int where 1 <= it <= 900

@@ -10,7 +10,8 @@ import ./matcher { Matcher }
 import ./outlook { Outlook }
 import ./retirement { Part, Target }
 import ./rows { Row, Scope, is_around }
-import ./state { State, Tallies, Tally, TallyKey }
+import ./state { State }
+import ./tally { Tallies, Tally, TallyKey }
 import ./templates { Template }
 import ./usage { Use, have_same_calls }
 

@@ -1,10 +1,9 @@
 // Adds the gateway's calls to the stored totals.
+import ./arrivals { Era, first_era }
 import ./days { Day }
 import ./fields
-import ./state {
-  Era, Name, State, Tallies, Tally, TallyKey, count_in, first_era, growth_adds_up, has_day,
-  is_grown,
-}
+import ./state { Name, State }
+import ./tally { Tallies, Tally, TallyKey, count_in, growth_adds_up, has_day, is_grown }
 
 // `path` has no query, and each of `fields` is as `fields.parse` returns it.
 pub data Call { app: Name, customer: Name, path: Text, day: Day, fields: List<Text> }

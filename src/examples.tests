@@ -1,13 +1,14 @@
 // Helpers that build usage for the tests of other modules.
 import time
 import server/store
-import ./arrivals { Arrivals }
+import ./arrivals { Arrivals, old_era }
 import ./calls { Call }
 import ./days { Day }
 import ./impact { Impact }
 import ./readiness
 import ./retirement { Part, Target }
-import ./state { Layer, State, Tallies, Tally, old_era }
+import ./state { State }
+import ./tally { Layer, Tallies, Tally }
 import ./templates { Template }
 import ./usage { Reader, Use }
 

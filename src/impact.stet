@@ -14,7 +14,8 @@ import ./outlook { Standing, answers_ignore_order, days_say }
 import ./retirement { Part, Target }
 import ./rows { is_around }
 import ./schedule { Deadline }
-import ./state { State, TallyKey }
+import ./state { State }
+import ./tally { TallyKey }
 import ./usage {
   Reader, Use, are_uses, customer_days, customer_still_uses, is_still_used, was_used_on,
 }

@@ -5,7 +5,8 @@ import ./days { Day, DaySet }
 import ./fields
 import ./outlook { Outlook }
 import ./retirement { Part, Target }
-import ./state { Layer, State, TallyKey }
+import ./state { State }
+import ./tally { Layer, TallyKey }
 import ./usage { Reader, Use, have_same_calls }
 
 // Some days on which a customer called a field through an app, or on which old data can't tell.

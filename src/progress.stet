@@ -12,7 +12,8 @@ import ./retirement { Part, RemovalDate, Retirement, Target }
 import ./rows { Scope, is_around }
 import ./schedule { Deadline, Schedule }
 import ./sign_off { SignOffRow }
-import ./state { Partner, State, TallyKey }
+import ./state { Partner, State }
+import ./tally { TallyKey }
 import ./usage { Reader, Use, are_uses, have_same_calls, is_still_used }
 import ./warnings { Warnings }
 

@@ -12,7 +12,8 @@ import ./outlook { Outlook, answers_ignore_order, days_say, is_latest, last_used
 import ./retirement { Part, Target }
 import ./rows { Scope, is_around }
 import ./sign_off { SignOff, SignOffRow }
-import ./state { State, TallyKey }
+import ./state { State }
+import ./tally { TallyKey }
 import ./usage { Reader, Use, are_uses, is_still_used, was_used_on }
 import ./warnings { Warnings }
 

@@ -1,7 +1,7 @@
 // Walks over the stored tallies. Each is proved to give just the rows that it should, in the order
 // of their keys, so that what's read depends on no other row.
 import ./retirement { Part }
-import ./state { Tallies, Tally, TallyKey }
+import ./tally { Tallies, Tally, TallyKey }
 
 pub type Row = (TallyKey, Tally)
 

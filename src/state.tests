@@ -1,5 +1,8 @@
 // These tests break each rule in `State.rules` on purpose. The routes never do, so nothing else
 // would notice if a rule were weakened or removed.
+import ./arrivals { Arrivals }
+import ./days { DaySet }
+import ./tally { Tally, TallyKey }
 
 // Returns whether the rules allow this edit, starting from a State that has the template /0, two
 // calls in each table of tallies, the retirements r and draft, and the partner acme. Its app billy

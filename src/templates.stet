@@ -1,5 +1,6 @@
 // Path templates, such as /invoices/{id}, and which of them a call's path belongs to.
 
+pub const max_templates = 5000
 pub const max_path_size = 2000
 
 // Each batch builds a Matcher, which takes memory for every segment of every template.

@@ -8,7 +8,8 @@ import ./matcher { Matcher }
 import ./outlook { Outlook, Question, answers_ignore_order, days_say }
 import ./retirement { Part }
 import ./rows { Row, Scope, are_rows, is_around, reaches }
-import ./state { State, Tally, TallyKey, has_day }
+import ./state { State }
+import ./tally { Tally, TallyKey, has_day }
 
 // One customer's use of one field through one app. `shape` is its template's.
 pub type Use {
