@@ -174,7 +174,7 @@ fn of_app(usage: Tallies, shape: Text, app: Text?, parts: [Part], positions: [Si
   found
 }
 
-// An app's rows of `State.unmatched`.
+// An app's early calls, which are its rows of `State.unmatched`.
 pub fn early(unmatched: Tallies, app: Text) -> List<Row> {
   claim are_rows(result, unmatched, key => key.0 == app)
 

@@ -37,7 +37,7 @@ pub type State {
   pub eras: store.Table<Text, Era> = store.Table(),
 
   pub usage: Tallies = store.Table(),  // by template's shape, app, customer and field
-  pub unmatched: Tallies = store.Table(),  // by app, path, customer and field
+  pub unmatched: Tallies = store.Table(),  // early calls, by app, path, customer and field
   pub retirements: store.Table<Text, Retirement> = store.Table(),  // by name
   pub sign_offs: store.Table<(Text, Text), SignOff> = store.Table(),  // by retirement and app
   // by name

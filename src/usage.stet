@@ -1,5 +1,5 @@
-// Reads the stored totals for a report. Calls that matched no template when they came are matched
-// again here, so a template that's added later has them from the moment that it's saved.
+// Reads the stored totals for a report. An *early* call is one that matched no template when it
+// came. Those are matched again here, so a template has them from the moment that it's added.
 part proofs/reading, proofs/same_reading
 
 import time { DayNumber }
@@ -118,13 +118,13 @@ pub spec fn have_same_calls(a: State, b: State, scope: Scope) -> Bool {
 
 type TalliesByKey = Map<TallyKey, Tally>
 
-// Tallies of one template, by app, customer and field.
-type LateTallies = Map<(Text, Text, Text), Tally>
+// One template's early calls, by app, customer and field.
+type EarlyTallies = Map<(Text, Text, Text), Tally>
 
 pub type Reader {
   pub readonly scope: Scope,
-  matched_late: Map<Text, LateTallies>,    // by shape
-  pub readonly unmatched: Map<Text, Int>,  // the calls to each path that still has no template
+  early_by_shape: Map<Text, EarlyTallies>,  // by shape
+  pub readonly unmatched: Map<Text, Int>,   // the calls to each path that still has no template
 }
 
 // Whether it was made from this State.
@@ -133,7 +133,9 @@ pub spec fn Reader.is_for(self, state: State) -> Bool {
   @has_gained(Reader.empty(@scope), state, early => @scope.has(early.0))
 }
 
-fn Reader.empty(scope: Scope) -> Reader { Reader { scope, matched_late: Map(), unmatched: Map() } }
+fn Reader.empty(scope: Scope) -> Reader {
+  Reader { scope, early_by_shape: Map(), unmatched: Map() }
+}
 
 pub fn Reader.new(state: State, scope: Scope) -> Reader {
   claim identical(result.scope, scope) and result.is_for(state)
@@ -201,9 +203,9 @@ fn Reader.add(edit self, shape: Text?, take early: TallyKey, take tally: Tally) 
 
   (app, path, customer, field) = take early
   if shape is some(found) {
-    edit late = @matched_late.get_or_insert(found, LateTallies())
+    edit sums = @early_by_shape.get_or_insert(found, EarlyTallies())
     key = (app, customer, field)
-    if edit late.get(key) is some(earlier) { earlier.add(tally) } else { late[key] = tally }
+    if edit sums.get(key) is some(sum) { sum.add(tally) } else { sums[key] = tally }
   } else if field == "" {
     @unmatched.get_or_insert(path, 0) += tally.calls
   }
@@ -216,8 +218,8 @@ pub fn Reader.uses_around(self, state: State, parts: [Part]) -> List<Frozen<Use>
   claim are_uses(result, state, @scope, parts)
 
   stored = rows.around(state.usage, @scope, parts, [])
-  late = @late_around(parts)
-  uses = merged(stored, late)
+  early = @early_around(parts)
+  uses = merged(stored, early)
   prove every key: TallyKey {
     (any use in uses { use.key() == key })
       == (is_stored(state, key) and is_around(key, @scope, parts))
@@ -225,15 +227,18 @@ pub fn Reader.uses_around(self, state: State, parts: [Part]) -> List<Frozen<Use>
 
   prove every use in uses {
     is_around(use.key(), @scope, parts)
-      and is_sum(use.tally, state.usage.row(use.key()), @late(use.key()))
+      and is_sum(use.tally, state.usage.row(use.key()), @early_for(use.key()))
   }
 
   uses
 }
 
-fn Reader.late_around(self, parts: [Part]) -> TalliesByKey {
+fn Reader.early_around(self, parts: [Part]) -> TalliesByKey {
   claim every key: TallyKey {
-    identical(result.get(key), if is_around(key, :every_app, parts) { @late(key) } else { none })
+    identical(
+      result.get(key),
+      if is_around(key, :every_app, parts) { @early_for(key) } else { none },
+    )
   }
 
   var found = TalliesByKey()
@@ -242,20 +247,24 @@ fn Reader.late_around(self, parts: [Part]) -> TalliesByKey {
     invariant every key: TallyKey {
       identical(
         found.get(key),
-        if is_around(key, :every_app, parts) and not _rest.has(key.0) { @late(key) } else { none },
+        if is_around(key, :every_app, parts) and not _rest.has(key.0) {
+          @early_for(key)
+        } else {
+          none
+        },
       )
     }
 
-    late = @matched_late.get(shape) else continue
+    early = @early_by_shape.get(shape) else continue
     spec before = found
-    for (app, customer, field), tally in late {
+    for (app, customer, field), tally in early {
       invariant every key: TallyKey {
         identical(
           found.get(key),
           if key.0 == shape
               and not _rest.has((key.1, key.2, key.3))
               and is_around(key, :every_app, parts) {
-            @late(key)
+            @early_for(key)
           } else {
             before.get(key)
           },
@@ -272,27 +281,27 @@ fn Reader.late_around(self, parts: [Part]) -> TalliesByKey {
 }
 
 // One use for each key that either has.
-fn merged(take stored: List<Row>, take late: TalliesByKey) -> List<Frozen<Use>> {
+fn merged(take stored: List<Row>, take early: TalliesByKey) -> List<Frozen<Use>> {
   proved require stored.all_distinct(row => row.0)
   claim result.all_distinct(use => use.key())
   claim every key: TallyKey {
     (any use in result { use.key() == key })
-      == (late.has(key) or any row in stored { row.0 == key })
+      == (early.has(key) or any row in stored { row.0 == key })
   }
 
-  claim every use in result { is_merged(use, stored, late) }
+  claim every use in result { is_merged(use, stored, early) }
 
-  spec (all_stored, all_late) = (stored, late)
-  var left = late, found = List<Frozen<Use>>()
+  spec (all_stored, all_early) = (stored, early)
+  var left = early, found = List<Frozen<Use>>()
   for done, (key, tally) in take stored {
     invariant every other: TallyKey {
       identical(
         left.get(other),
-        if any row in all_stored[..done] { row.0 == other } { none } else { all_late.get(other) },
+        if any row in all_stored[..done] { row.0 == other } { none } else { all_early.get(other) },
       )
     }
 
-    invariant every use in found { is_merged(use, all_stored, all_late) }
+    invariant every use in found { is_merged(use, all_stored, all_early) }
 
     var sum = tally
     if left.swap_remove(key) is some(earlier) { sum.add(earlier) }

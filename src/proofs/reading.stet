@@ -1,8 +1,8 @@
 // Why a Reader gives just the stored uses.
 part of usage
 
-spec fn Reader.late(self, key: TallyKey) -> Tally? {
-  (try @matched_late.get(key.0)).get((key.1, key.2, key.3))
+spec fn Reader.early_for(self, key: TallyKey) -> Tally? {
+  (try @early_by_shape.get(key.0)).get((key.1, key.2, key.3))
 }
 
 // Whether it has gained the calls of just the rows of `State.unmatched` that were read.
@@ -14,16 +14,16 @@ spec fn Reader.has_gained(
 ) -> Bool {
   identical(@scope, before.scope)
     and (every key: TallyKey {
-      (@late(key) is not none)
-        == (before.late(key) is not none or any early: TallyKey {
+      (@early_for(key) is not none)
+        == (before.early_for(key) is not none or any early: TallyKey {
           is_read(early)
             and belongs_under(state, early, key)
             and state.unmatched.row(early) is not none
         })
     })
     and every key: TallyKey, day: Day {
-      @has_late(key, day)
-        == (before.has_late(key, day) or any early: TallyKey {
+      @has_early_day(key, day)
+        == (before.has_early_day(key, day) or any early: TallyKey {
           is_read(early)
             and belongs_under(state, early, key)
             and has_day(state.unmatched, early, day)
@@ -31,8 +31,8 @@ spec fn Reader.has_gained(
     }
 }
 
-spec fn Reader.has_late(self, key: TallyKey, day: Day) -> Bool {
-  @late(key) is some(tally) and tally.days.has(day)
+spec fn Reader.has_early_day(self, key: TallyKey, day: Day) -> Bool {
+  @early_for(key) is some(tally) and tally.days.has(day)
 }
 
 proof fn walks_are_done(reader: Reader, state: State, scope: Scope, walks: [Text?]) {
@@ -72,12 +72,13 @@ spec fn Reader.has_added(self, before: Reader, state: State, read: [Row]) -> Boo
   opaque
   identical(@scope, before.scope)
     and (every key: TallyKey {
-      (@late(key) is not none)
-        == (before.late(key) is not none or any row in read { belongs_under(state, row.0, key) })
+      (@early_for(key) is not none)
+        == (before.early_for(key) is not none
+          or any row in read { belongs_under(state, row.0, key) })
     })
     and every key: TallyKey, day: Day {
-      @has_late(key, day)
-        == (before.has_late(key, day)
+      @has_early_day(key, day)
+        == (before.has_early_day(key, day)
           or any row in read { belongs_under(state, row.0, key) and row.1.days.has(day) })
     }
 }
@@ -92,11 +93,13 @@ spec fn Reader.has_added_row(
   opaque
   identical(@scope, before.scope)
     and (every key: TallyKey {
-      (@late(key) is not none) == (before.late(key) is not none or is_key_for(key, shape, early))
+      (@early_for(key) is not none)
+        == (before.early_for(key) is not none or is_key_for(key, shape, early))
     })
     and every key: TallyKey, day: Day {
-      @has_late(key, day)
-        == (before.has_late(key, day) or (is_key_for(key, shape, early) and tally.days.has(day)))
+      @has_early_day(key, day)
+        == (before.has_early_day(key, day)
+          or (is_key_for(key, shape, early) and tally.days.has(day)))
     }
 }
 
@@ -107,10 +110,10 @@ spec fn is_sum(sum: Tally?, one: Tally?, other: Tally?) -> Bool {
   }
 }
 
-spec fn is_merged(use: Use, stored: [Row], late: TalliesByKey) -> Bool {
+spec fn is_merged(use: Use, stored: [Row], early: TalliesByKey) -> Bool {
   every day: Day {
     use.tally.days.has(day)
-      == ((late.get(use.key()) is some(tally) and tally.days.has(day))
+      == ((early.get(use.key()) is some(tally) and tally.days.has(day))
         or any row in stored { row.0 == use.key() and row.1.days.has(day) })
   }
 }
