@@ -166,7 +166,7 @@ proof fn later_changes_are_ignored(first: Era, changes: [Change], count: Size) {
 }
 
 // It has just the changes that tell which days came before the templates at these positions, which
-// are in order. Without any positions, it has none.
+// are in order.
 pub fn Arrivals.trimmed_to(self, positions: [Size]) -> Arrivals {
   claim never panics
   claim terminates

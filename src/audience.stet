@@ -25,13 +25,13 @@ pub spec fn pool(uses: [Frozen<Use>], shape: Str, field: Str) -> [Day] {
 
   claim every day: Day {
     result.has(day) == any use in uses {
-      use.shape == shape and use.field == field and use.tally.days.has(day)
+      use.shape == shape and use.field == field and use.totals.days.has(day)
     }
   }
 
   uses
     .filter(use => use.shape == shape and use.field == field)
-    .flat_map(use => use.tally.days.members())
+    .flat_map(use => use.totals.days.members())
 }
 
 pub spec fn through_app(app: Str, uses: [Frozen<Use>]) -> [Frozen<Use>] {
@@ -185,7 +185,7 @@ pub proof fn quarterly_job_counts(
   require any other in uses { identical(other, use) }
   require today <= runs.2 + 134
 
-  spec by_customer = is_quarterly_job(use.tally.days.members(), runs)
+  spec by_customer = is_quarterly_job(use.totals.days.members(), runs)
   spec by_app = is_quarterly_job(pool(through_app(use.app, uses), use.shape, use.field), runs)
   spec by_anyone = is_quarterly_job(pool(uses, use.shape, use.field), runs)
   claim if Audience.of(uses, today) returns audience {
@@ -196,7 +196,7 @@ pub proof fn quarterly_job_counts(
       })
   }
 
-  quarterly_job_is_awaited(use.tally.days.members(), runs, today)
+  quarterly_job_is_awaited(use.totals.days.members(), runs, today)
   quarterly_job_is_awaited(pool(through_app(use.app, uses), use.shape, use.field), runs, today)
   quarterly_job_is_awaited(pool(uses, use.shape, use.field), runs, today)
 }
@@ -408,8 +408,8 @@ fn days_by_field(uses: [Frozen<Use>]) -> Map<(Str, Str), DaySet> {
     invariant has_days_of(by_field, uses[..done])
 
     by_field
-      .get_or_insert_by((use.shape, use.field), () => copy use.tally.days)
-      .add_all(use.tally.days)
+      .get_or_insert_by((use.shape, use.field), () => copy use.totals.days)
+      .add_all(use.totals.days)
   }
 
   by_field
@@ -420,7 +420,7 @@ spec fn has_days_of(by_field: Map<(Str, Str), DaySet>, uses: [Frozen<Use>]) -> B
     and every (shape, field), days in by_field {
       (any use in uses { use.shape == shape and use.field == field }) and every day: Day {
         days.has(day) == any use in uses {
-          use.shape == shape and use.field == field and use.tally.days.has(day)
+          use.shape == shape and use.field == field and use.totals.days.has(day)
         }
       }
     }

@@ -45,7 +45,7 @@ pub fn apps_under(
   cutoffs = cutoffs_for(targets, known, with_calls)
   if cutoffs.is_empty() { return [] }
 
-  stored = rows.around(state.usage, scope, whole_parts(cutoffs), all_positions(cutoffs))
+  stored = rows.tallies_around(state.usage, scope, whole_parts(cutoffs), all_positions(cutoffs))
   listed_apps(
     runs_by_app(stored),
     state.unmatched,
@@ -200,7 +200,7 @@ fn shows_use(pool: [Counted], positions: [Size], sequels: [Sequel], today: DayNu
           was_in_use(
             by_customer.get(use.customer) else [],
             [sequel.position],
-            use.tally.days,
+            use.totals.days,
             today,
           )
         })

@@ -54,7 +54,7 @@ pub proof fn same_apps(
 fn naming_a_parent(targets: [Target], uses: [Frozen<Use>]) -> List<Frozen<Use>> {
   parents = all_parents(targets)
   uses.filter(use => {
-    use.tally.layers.any(layer => may_be_whole(use, layer)) and parents.has((use.shape, use.field))
+    use.totals.layers.any(layer => may_be_whole(use, layer)) and parents.has((use.shape, use.field))
   })
 }
 
@@ -105,7 +105,7 @@ fn sightings_by_parent(
   var by_parent = Map<FieldKey, List<Sighting>>()
   for use in naming {
     edit found = by_parent.get_or_insert((use.shape, use.field), [])
-    for layer in use.tally.layers {
+    for layer in use.totals.layers {
       if not may_be_whole(use, layer) { continue }
       seen = Sighting.of(use, use.field, layer.days)
 
@@ -124,7 +124,7 @@ fn sightings_by_parent(
   for use in uses {
     list = fields.possible_list(use.field) else continue
     if parents.has((use.shape, list)) {
-      by_parent.get_or_insert((use.shape, list), []).push(Sighting.of(use, list, use.tally.days))
+      by_parent.get_or_insert((use.shape, list), []).push(Sighting.of(use, list, use.totals.days))
     }
   }
 
@@ -133,7 +133,7 @@ fn sightings_by_parent(
 
 // The fields whose parts have to be read, to see on which old days they were surely named whole.
 fn parts_with_old_calls(uses: [Frozen<Use>]) -> List<Part> {
-  old_uses = uses.filter(use => use.tally.layers.any(layer => layer.is_old))
+  old_uses = uses.filter(use => use.totals.layers.any(layer => layer.is_old))
   Set.of(old_uses.map(use => Part { template: use.shape, shape: use.shape, field: use.field }))
     .keys()
 }
@@ -143,7 +143,7 @@ fn old_days_of_parts(uses: [Frozen<Use>]) -> Map<TallyKey, DaySet> {
   var by_key = Map<TallyKey, DaySet>()
   for use in uses {
     parent = fields.parent(use.field) else continue
-    for layer in use.tally.layers {
+    for layer in use.totals.layers {
       if not layer.is_old { continue }
       by_key
         .get_or_insert_by((use.shape, use.app, use.customer, parent), () => copy layer.days)

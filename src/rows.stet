@@ -1,9 +1,10 @@
 // Walks over the stored tallies. Each is proved to give just the rows that it should, in the order
 // of their keys, so that what's read depends on no other row.
 import ./retirement { Part }
-import ./tally { Tallies, Tally, TallyKey }
+import ./tally { Tallies, Tally, TallyKey, Totals }
 
 pub type Row = (TallyKey, Tally)
+pub type TotalsRow = (TallyKey, Totals)
 
 // Whose calls a report is about.
 pub type Scope = every_app | only(List<Text>)
@@ -42,40 +43,25 @@ pub fn in_order_once(names: [Text]) -> List<Text> {
   Set.of(names).keys().sorted()
 }
 
-// `rows` are just the table's rows whose keys are wanted, in order.
-pub spec fn are_rows(rows: [Row], tallies: Tallies, is_wanted: fn(TallyKey) -> Bool) -> Bool {
-  (every j in 0..rows.size {
-    every i in 0..j { rows[i].0 < rows[j].0 }
-  })
-    and (every row in rows { tallies.row(row.0) == row.1 and is_wanted(row.0) })
-    and every key: TallyKey {
-      if is_wanted(key) and tallies.row(key) is some(tally) { rows.has((key, tally)) }
-    }
-}
-
-// The same, but with each tally's eras trimmed.
-pub spec fn are_trimmed_rows(
-  rows: [Row],
+// `rows` are just the table's rows whose keys are wanted, in order, each with that view of its
+// tally.
+pub spec fn are_rows<V: Exact>(
+  rows: [(TallyKey, V)],
   tallies: Tallies,
-  positions: [Size],
+  view: fn(Tally) -> V,
   is_wanted: fn(TallyKey) -> Bool,
 ) -> Bool {
   (every j in 0..rows.size {
     every i in 0..j { rows[i].0 < rows[j].0 }
   })
     and (every row in rows {
-      tallies.row(row.0) is some(tally) and row.1 == trimmed(tally, positions) and is_wanted(row.0)
+      tallies.row(row.0) is some(tally) and identical(row.1, view(tally)) and is_wanted(row.0)
     })
     and every key: TallyKey {
-      if is_wanted(key) and tallies.row(key) is some(tally) {
-        rows.has((key, trimmed(tally, positions)))
+      if is_wanted(key) and tallies.row(key) is not none {
+        any row in rows { row.0 == key }
       }
     }
-}
-
-fn trimmed(take tally: Tally, positions: [Size]) -> Tally {
-  arrivals = tally.arrivals.trimmed_to(positions)
-  Tally { ..tally, arrivals }
 }
 
 // Whether this key of `State.usage` is for an app in the scope, and for one of the parts, something
@@ -84,76 +70,104 @@ pub spec fn is_around(key: TallyKey, scope: Scope, parts: [Part]) -> Bool {
   scope.has(key.1) and any part in parts { part.concerns(key.0, key.3) }
 }
 
-// A report holds all the rows that it reads, so their eras are trimmed to the templates at
+// The rows of `State.usage` that are around the parts, without their eras.
+pub fn totals_around(usage: Tallies, scope: Scope, parts: [Part]) -> List<TotalsRow> {
+  claim are_rows(result, usage, tally => tally.totals(), key => is_around(key, scope, parts))
+
+  around(usage, scope, parts, tally => tally.totals())
+}
+
+// The same rows, with enough of their eras to tell which days came before the templates at
 // `positions`, which are in order.
-pub fn around(usage: Tallies, scope: Scope, parts: [Part], positions: [Size]) -> List<Row> {
-  claim are_trimmed_rows(result, usage, positions, key => is_around(key, scope, parts))
+pub fn tallies_around(usage: Tallies, scope: Scope, parts: [Part], positions: [Size]) -> List<Row> {
+  claim are_rows(
+    result,
+    usage,
+    tally => tally.trimmed_to(positions),
+    key => is_around(key, scope, parts),
+  )
+
+  around(usage, scope, parts, tally => tally.trimmed_to(positions))
+}
+
+// A report holds all the rows that it reads, so `view` keeps only what it needs of each tally.
+fn around<V: Copy + Owned>(
+  usage: Tallies,
+  scope: Scope,
+  parts: [Part],
+  view: fn(take Tally) -> V,
+) -> List<(TallyKey, V)> {
+  claim are_rows(result, usage, tally => view(tally), key => is_around(key, scope, parts))
 
   shapes = in_order_once(parts.map(part => copy part.shape))
-  var found = List<Row>()
+  var found = List<(TallyKey, V)>()
   for done, shape in shapes {
-    invariant are_trimmed_rows(
+    invariant are_rows(
       found,
       usage,
-      positions,
+      tally => view(tally),
       key => is_around(key, scope, parts) and shapes[..done].has(key.0),
     )
 
-    found.append(
-      of_template(usage, shape, scope, parts.filter(part => part.shape == shape), positions)
-    )
+    found.append(of_template(usage, shape, scope, parts.filter(part => part.shape == shape), view))
   }
 
   found
 }
 
-fn of_template(
+fn of_template<V: Copy + Owned>(
   usage: Tallies,
   shape: Text,
   scope: Scope,
   parts: [Part],
-  positions: [Size],
-) -> List<Row> {
-  claim are_trimmed_rows(
+  view: fn(take Tally) -> V,
+) -> List<(TallyKey, V)> {
+  claim are_rows(
     result,
     usage,
-    positions,
+    tally => view(tally),
     key => key.0 == shape and is_around(key, scope, parts),
   )
 
   walks = scope.walks()
-  var found = List<Row>()
+  var found = List<(TallyKey, V)>()
   for done, app in walks {
-    invariant are_trimmed_rows(
+    invariant are_rows(
       found,
       usage,
-      positions,
+      tally => view(tally),
       key => key.0 == shape
         and is_around(key, scope, parts)
         and any walk in walks[..done] { reaches(walk, key.1) },
     )
 
-    found.append(of_app(usage, shape, app, parts, positions))
+    found.append(of_app(usage, shape, app, parts, view))
   }
 
   found
 }
 
-fn of_app(usage: Tallies, shape: Text, app: Text?, parts: [Part], positions: [Size]) -> List<Row> {
-  claim are_trimmed_rows(
+fn of_app<V: Copy>(
+  usage: Tallies,
+  shape: Text,
+  app: Text?,
+  parts: [Part],
+  view: fn(take Tally) -> V,
+) -> List<(TallyKey, V)> {
+  claim are_rows(
     result,
     usage,
-    positions,
+    tally => view(tally),
     key => key.0 == shape and reaches(app, key.1) and is_around(key, :every_app, parts),
   )
 
   walk = if app is some(name) { usage.all().under((shape, name)) } else { usage.all().under(shape) }
-  var found = List<Row>()
+  var found = List<(TallyKey, V)>()
   for row in walk {
-    invariant are_trimmed_rows(
+    invariant are_rows(
       found,
       usage,
-      positions,
+      tally => view(tally),
       key => key.0 == shape
         and reaches(app, key.1)
         and is_around(key, :every_app, parts)
@@ -166,9 +180,7 @@ fn of_app(usage: Tallies, shape: Text, app: Text?, parts: [Part], positions: [Si
     }
 
     key = row.key()
-    if parts.any(part => part.concerns(key.0, key.3)) {
-      found.push((key, trimmed(row.value(), positions)))
-    }
+    if parts.any(part => part.concerns(key.0, key.3)) { found.push((key, view(row.value()))) }
   }
 
   found
@@ -176,39 +188,21 @@ fn of_app(usage: Tallies, shape: Text, app: Text?, parts: [Part], positions: [Si
 
 // An app's early calls, which are its rows of `State.unmatched`.
 pub fn early(unmatched: Tallies, app: Text) -> List<Row> {
-  claim are_rows(result, unmatched, key => key.0 == app)
+  claim are_rows(result, unmatched, tally => tally, key => key.0 == app)
 
   unmatched.all().under(app).to_list()
 }
 
 // Two tables that have the same wanted rows give the same list.
-pub proof fn same_rows(
-  one: [Row],
+pub proof fn same_rows<V: Exact>(
+  one: [(TallyKey, V)],
   a: Tallies,
-  other: [Row],
+  other: [(TallyKey, V)],
   b: Tallies,
+  view: fn(Tally) -> V,
   is_wanted: fn(TallyKey) -> Bool,
 ) {
-  require are_rows(one, a, is_wanted), are_rows(other, b, is_wanted)
-  require every key: TallyKey {
-    if is_wanted(key) { a.row(key) == b.row(key) }
-  }
-
-  claim identical(one, other)
-
-  same_members_sorted(one, other, (x, y) => x.0 < y.0)
-}
-
-pub proof fn same_trimmed_rows(
-  one: [Row],
-  a: Tallies,
-  other: [Row],
-  b: Tallies,
-  positions: [Size],
-  is_wanted: fn(TallyKey) -> Bool,
-) {
-  require are_trimmed_rows(one, a, positions, is_wanted),
-    are_trimmed_rows(other, b, positions, is_wanted)
+  require are_rows(one, a, view, is_wanted), are_rows(other, b, view, is_wanted)
   require every key: TallyKey {
     if is_wanted(key) { a.row(key) == b.row(key) }
   }

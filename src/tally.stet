@@ -15,12 +15,16 @@ pub data Tally { calls: Size, days: DaySet, layers: List<Layer>, arrivals: Arriv
 // all that was saved before there were layers, and is whole if any of it was.
 pub data Layer { is_old: Bool, is_whole: Bool, days: DaySet }
 
+fn Layer.of_call(day: Day, is_whole: Bool) -> Layer {
+  Layer { is_old: false, is_whole, days: DaySet.of(day) }
+}
+
 fn Layer.is_like(self, other: Layer) -> Bool {
   @is_old == other.is_old and @is_whole == other.is_whole
 }
 
 pub fn Tally.of_call(day: Day, era: Era, is_whole: Bool) -> Tally {
-  layer = Layer { is_old: false, is_whole, days: DaySet.of(day) }
+  layer = Layer.of_call(day, is_whole)
   Tally { calls: 1, days: DaySet.of(day), layers: [layer], arrivals: Arrivals { first: era } }
 }
 
@@ -28,6 +32,13 @@ pub fn Tally.add_call(edit self, day: Day, era: Era, is_whole: Bool) {
   claim @calls == old @calls + 1
   claim every other: Int { @days.has(other) == ((old @days).has(other) or other == day) }
   claim is_grown(old self, self)
+
+  // The day is added to the layer of its kind, and to no other.
+  claim every was_old: Bool, was_whole: Bool, other: Int {
+    had_call(@layers, was_old, was_whole, other)
+      == (had_call(old @layers, was_old, was_whole, other)
+        or (not was_old and was_whole == is_whole and other == day))
+  }
 
   // A day has the era of its first call.
   claim @arrivals.first == old @arrivals.first and every other: Day {
@@ -38,18 +49,35 @@ pub fn Tally.add_call(edit self, day: Day, era: Era, is_whole: Bool) {
   }
 
   is_new = not @days.contains(day)
-  @add(Tally.of_call(day, era, is_whole))
+  layer = Layer.of_call(day, is_whole)
+  @calls += 1
+  @days.add_all(layer.days)
+  add_layer(edit @layers, layer)
   if is_new { @arrivals.add(@days, day, era) }
 }
 
-// This leaves out the other's eras. They're only ever read from a stored tally, and not from a sum.
-pub fn Tally.add(edit self, other: Tally) {
+// It keeps just enough of its eras to tell which days came before the templates at these positions,
+// which are in order.
+pub fn Tally.trimmed_to(take self, positions: [Size]) -> Tally {
+  trimmed = @arrivals.trimmed_to(positions)
+  Tally { ..self, arrivals: trimmed }
+}
+
+// A tally without its eras, as most reports read it. Unlike tallies, these can be added up.
+pub data Totals { calls: Size, days: DaySet, layers: List<Layer> }
+
+pub fn Tally.totals(take self) -> Totals {
+  Tally { calls, days, layers, .. } = take self
+  Totals { calls, days, layers }
+}
+
+pub fn Totals.add(edit self, other: Totals) {
   claim @calls == old @calls + other.calls
   claim every day: Int {
     @days.has(day) == ((old @days).has(day) or other.days.has(day))
   }
 
-  claim keeps_layers(old @layers, @layers) and identical(@arrivals, old @arrivals)
+  claim keeps_layers(old @layers, @layers)
   claim every is_old: Bool, is_whole: Bool, day: Int {
     had_call(@layers, is_old, is_whole, day)
       == (had_call(old @layers, is_old, is_whole, day)

@@ -32,7 +32,7 @@ spec fn Node.is_right_for(self, uses: [Frozen<Use>], today: DayNumber) -> Bool {
     and are_apps_in_use(@apps, uses, today)
     and are_lapsed_apps(@lapsed_apps, uses, today)
     and @customer_count == customer_count_of(uses, today)
-    and @calls == uses.sum(use => if use.field == @field { use.tally.calls } else { 0 })
+    and @calls == uses.sum(use => if use.field == @field { use.totals.calls } else { 0 })
     and @fields.all_distinct(child => child.field)
     and (every use in uses {
       use.field == @field or any child in @fields { fields.covers(child.field, use.field) }
@@ -93,7 +93,7 @@ fn Node.of(field: Str, uses: [Frozen<Use>], today: DayNumber) -> Node {
   audience = Audience.of(uses, today)
   Node {
     field,
-    calls: uses.sum(use => if use.field == field { use.tally.calls } else { 0 }),
+    calls: uses.sum(use => if use.field == field { use.totals.calls } else { 0 }),
     standing: Flat(audience.outlook.standing(today)),
     apps: audience.apps,
     customer_count: audience.customers.size,

@@ -7,9 +7,9 @@ import ./days { Day, DaySet, days_where, last_day }
 import ./matcher { Matcher }
 import ./outlook { Outlook, Question, answers_ignore_order, days_say }
 import ./retirement { Part }
-import ./rows { Row, Scope, are_rows, is_around, reaches }
+import ./rows { Scope, TotalsRow, are_rows, is_around, reaches }
 import ./state { State }
-import ./tally { Tally, TallyKey, has_day }
+import ./tally { TallyKey, Totals, has_day }
 
 // One customer's use of one field through one app. `shape` is its template's.
 pub type Use {
@@ -17,20 +17,20 @@ pub type Use {
   pub readonly app: Text,
   pub readonly customer: Text,
   pub readonly field: Text,
-  pub readonly tally: Tally,
+  pub readonly totals: Totals,
   pub readonly outlook: Outlook,
 }
-  // The outlook is that of the tally's days.
+  // The outlook is that of its days.
   claim every question: Question, today: DayNumber {
-    @outlook.says(question, today) == days_say(@tally.days.members(), question, today)
+    @outlook.says(question, today) == days_say(@totals.days.members(), question, today)
   }
 
-fn Use.of(take key: TallyKey, take tally: Tally) -> Frozen<Use> {
-  claim result.key() == key and identical(result.tally, tally)
+fn Use.of(take key: TallyKey, take totals: Totals) -> Frozen<Use> {
+  claim result.key() == key and identical(result.totals, totals)
 
   (shape, app, customer, field) = take key
-  outlook = Outlook.of(tally.days)
-  Frozen.of(Use { shape, app, customer, field, tally, outlook })
+  outlook = Outlook.of(totals.days)
+  Frozen.of(Use { shape, app, customer, field, totals, outlook })
 }
 
 pub spec fn Use.key(self) -> TallyKey { (@shape, @app, @customer, @field) }
@@ -100,7 +100,7 @@ pub spec fn are_uses(uses: [Frozen<Use>], state: State, scope: Scope, parts: [Pa
     and uses.all_distinct(use => use.key())
     and every use in uses {
       every day: Day {
-        use.tally.days.has(day) == was_used_on(state, use.key(), day)
+        use.totals.days.has(day) == was_used_on(state, use.key(), day)
       }
     }
 }
@@ -116,15 +116,15 @@ pub spec fn have_same_calls(a: State, b: State, scope: Scope) -> Bool {
     }
 }
 
-type TalliesByKey = Map<TallyKey, Tally>
+type TotalsByKey = Map<TallyKey, Totals>
 
 // One template's early calls, by app, customer and field.
-type EarlyTallies = Map<(Text, Text, Text), Tally>
+type EarlyTotals = Map<(Text, Text, Text), Totals>
 
 pub type Reader {
   pub readonly scope: Scope,
-  early_by_shape: Map<Text, EarlyTallies>,  // by shape
-  pub readonly unmatched: Map<Text, Int>,   // the calls to each path that still has no template
+  early_by_shape: Map<Text, EarlyTotals>,
+  pub readonly unmatched: Map<Text, Int>,  // the calls to each path that still has no template
 }
 
 // Whether it was made from this State.
@@ -166,13 +166,14 @@ fn Reader.add_walk(edit self, state: State, matcher: Matcher, app: Text?) {
   // A path's rows are next to each other, so it's matched once.
   var last_path: Text? = none, shape: Text? = none
   walk = if app is some(name) { state.unmatched.all().under(name) } else { state.unmatched.all() }
-  spec var read = List<Row>()
+  spec var read = List<TotalsRow>()
   for row in walk {
     invariant read.size + _rest.rows_allowed() <= 1 << 32
     invariant identical((old self).with_rows(state, read), some(self))
     invariant are_rows(
       read,
       state.unmatched,
+      tally => tally.totals(),
       early => reaches(app, early.0) and not _rest.rows_left().has(early),
     )
     invariant every seen in read {
@@ -186,10 +187,10 @@ fn Reader.add_walk(edit self, state: State, matcher: Matcher, app: Text?) {
     key = row.key()
     if last_path != key.1 { (last_path, shape) = (copy key.1, matcher.shape_for(key.1)) }
 
-    tally = row.value()
+    totals = row.value().totals()
     spec before = self
-    spec added = (key, tally)
-    @add(shape, key, tally)
+    spec added = (key, totals)
+    @add(shape, key, totals)
     proof one_more_row(old self, before, self, state, read, added)
     spec read = read + [added]
   }
@@ -198,16 +199,16 @@ fn Reader.add_walk(edit self, state: State, matcher: Matcher, app: Text?) {
 }
 
 // Adds a row of `State.unmatched`. `shape` is that of the template which its path matches now.
-fn Reader.add(edit self, shape: Text?, take early: TallyKey, take tally: Tally) {
-  claim @has_added_row(old self, shape, early, tally)
+fn Reader.add(edit self, shape: Text?, take early: TallyKey, take totals: Totals) {
+  claim @has_added_row(old self, shape, early, totals)
 
   (app, path, customer, field) = take early
   if shape is some(found) {
-    edit sums = @early_by_shape.get_or_insert(found, EarlyTallies())
+    edit sums = @early_by_shape.get_or_insert(found, EarlyTotals())
     key = (app, customer, field)
-    if edit sums.get(key) is some(sum) { sum.add(tally) } else { sums[key] = tally }
+    if edit sums.get(key) is some(sum) { sum.add(totals) } else { sums[key] = totals }
   } else if field == "" {
-    @unmatched.get_or_insert(path, 0) += tally.calls
+    @unmatched.get_or_insert(path, 0) += totals.calls
   }
 }
 
@@ -217,7 +218,7 @@ pub fn Reader.uses_around(self, state: State, parts: [Part]) -> List<Frozen<Use>
   proved require @is_for(state)
   claim are_uses(result, state, @scope, parts)
 
-  stored = rows.around(state.usage, @scope, parts, [])
+  stored = rows.totals_around(state.usage, @scope, parts)
   early = @early_around(parts)
   uses = merged(stored, early)
   prove every key: TallyKey {
@@ -227,13 +228,13 @@ pub fn Reader.uses_around(self, state: State, parts: [Part]) -> List<Frozen<Use>
 
   prove every use in uses {
     is_around(use.key(), @scope, parts)
-      and is_sum(use.tally, state.usage.row(use.key()), @early_for(use.key()))
+      and is_sum(use.totals, state.usage.row(use.key())?.totals(), @early_for(use.key()))
   }
 
   uses
 }
 
-fn Reader.early_around(self, parts: [Part]) -> TalliesByKey {
+fn Reader.early_around(self, parts: [Part]) -> TotalsByKey {
   claim every key: TallyKey {
     identical(
       result.get(key),
@@ -241,7 +242,7 @@ fn Reader.early_around(self, parts: [Part]) -> TalliesByKey {
     )
   }
 
-  var found = TalliesByKey()
+  var found = TotalsByKey()
   by_shape = parts.group_by(part => copy part.shape)
   for shape, own in by_shape {
     invariant every key: TallyKey {
@@ -257,7 +258,7 @@ fn Reader.early_around(self, parts: [Part]) -> TalliesByKey {
 
     early = @early_by_shape.get(shape) else continue
     spec before = found
-    for (app, customer, field), tally in early {
+    for (app, customer, field), totals in early {
       invariant every key: TallyKey {
         identical(
           found.get(key),
@@ -272,7 +273,7 @@ fn Reader.early_around(self, parts: [Part]) -> TalliesByKey {
       }
 
       if own.any(part => part.concerns(shape, field)) {
-        found[(shape, app, customer, field)] = tally
+        found[(shape, app, customer, field)] = totals
       }
     }
   }
@@ -281,7 +282,7 @@ fn Reader.early_around(self, parts: [Part]) -> TalliesByKey {
 }
 
 // One use for each key that either has.
-fn merged(take stored: List<Row>, take early: TalliesByKey) -> List<Frozen<Use>> {
+fn merged(take stored: List<TotalsRow>, take early: TotalsByKey) -> List<Frozen<Use>> {
   proved require stored.all_distinct(row => row.0)
   claim result.all_distinct(use => use.key())
   claim every key: TallyKey {
@@ -293,7 +294,7 @@ fn merged(take stored: List<Row>, take early: TalliesByKey) -> List<Frozen<Use>>
 
   spec (all_stored, all_early) = (stored, early)
   var left = early, found = List<Frozen<Use>>()
-  for done, (key, tally) in take stored {
+  for done, (key, totals) in take stored {
     invariant every other: TallyKey {
       identical(
         left.get(other),
@@ -303,7 +304,7 @@ fn merged(take stored: List<Row>, take early: TalliesByKey) -> List<Frozen<Use>>
 
     invariant every use in found { is_merged(use, all_stored, all_early) }
 
-    var sum = tally
+    var sum = totals
     if left.swap_remove(key) is some(earlier) { sum.add(earlier) }
     found.push(Use.of(key, sum))
   }
@@ -312,23 +313,23 @@ fn merged(take stored: List<Row>, take early: TalliesByKey) -> List<Frozen<Use>>
   found
 }
 
-fn into_uses(take tallies: TalliesByKey) -> List<Frozen<Use>> {
-  claim result.size == tallies.size and every at, entry in tallies.entry_list() {
-    result[at].key() == entry.key and identical(result[at].tally, entry.value)
+fn into_uses(take by_key: TotalsByKey) -> List<Frozen<Use>> {
+  claim result.size == by_key.size and every at, entry in by_key.entry_list() {
+    result[at].key() == entry.key and identical(result[at].totals, entry.value)
   }
 
   var found = List<Frozen<Use>>()
-  for key, tally in take tallies { found.push(Use.of(key, tally)) }
+  for key, totals in take by_key { found.push(Use.of(key, totals)) }
   found
 }
 
 pub fn days_together(uses: [Frozen<Use>]) -> DaySet {
   require not uses.is_empty()
   claim every day: Day {
-    result.has(day) == any use in uses { use.tally.days.has(day) }
+    result.has(day) == any use in uses { use.totals.days.has(day) }
   }
 
-  var together = copy uses[0].tally.days
-  for use in uses { together.add_all(use.tally.days) }
+  var together = copy uses[0].totals.days
+  for use in uses { together.add_all(use.totals.days) }
   together
 }

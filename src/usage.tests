@@ -10,7 +10,7 @@ test "calls from before and after a template was added make one habit" {
   reader = Reader(state, :every_app)
   [use] = reader.uses_around(state, [part(`/tax/{}`)]).filter(use => use.field == "due")
     else panic("there's one use")
-  expect use.tally.calls == 3 and use.outlook.quarterly == day("2026-04-01")
+  expect use.totals.calls == 3 and use.outlook.quarterly == day("2026-04-01")
   expect reader.unmatched.is_empty()
 }
 

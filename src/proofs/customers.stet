@@ -90,6 +90,6 @@ proof fn habit_counts(uses: [Frozen<Use>], key: TallyKey, today: DayNumber) {
       use.outlook.is_in_use(today)
     }
   } by {
-    answers_ignore_order(pooled, use.tally.days.members())
+    answers_ignore_order(pooled, use.totals.days.members())
   }
 }

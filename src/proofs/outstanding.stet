@@ -23,8 +23,8 @@ pub spec fn has_calls_of(
 }
 
 proof fn have_last_days(uses: [Frozen<Use>]) {
-  claim every use in uses { is_latest(use.outlook.last_used, use.tally.days.members()) } by {
-    last_used_is_latest(use.outlook, use.tally.days.members())
+  claim every use in uses { is_latest(use.outlook.last_used, use.totals.days.members()) } by {
+    last_used_is_latest(use.outlook, use.totals.days.members())
   }
 }
 
@@ -84,8 +84,8 @@ proof fn one_app_has_no_pool(own: [Frozen<Use>], today: DayNumber) {
     if ends_pool(use, own, today) { use.outlook.is_in_use(today) }
   } by {
     spec rest = days_through(pool(own, use.shape, use.field), use.outlook.last_used else 0)
-    last_used_is_latest(use.outlook, use.tally.days.members())
-    answers_ignore_order(rest, use.tally.days.members())
+    last_used_is_latest(use.outlook, use.totals.days.members())
+    answers_ignore_order(rest, use.totals.days.members())
   }
 }
 
@@ -115,7 +115,7 @@ proof fn rest_tells(
 ) {
   require every use in same { use.shape == same[0].shape and use.field == same[0].field }
   require every day: Day {
-    together.has(day) == any use in same { use.tally.days.has(day) }
+    together.has(day) == any use in same { use.totals.days.has(day) }
   }
 
   require rest.is_in_use(today)

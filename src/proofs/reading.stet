@@ -1,7 +1,7 @@
 // Why a Reader gives just the stored uses.
 part of usage
 
-spec fn Reader.early_for(self, key: TallyKey) -> Tally? {
+spec fn Reader.early_for(self, key: TallyKey) -> Totals? {
   (try @early_by_shape.get(key.0)).get((key.1, key.2, key.3))
 }
 
@@ -32,7 +32,7 @@ spec fn Reader.has_gained(
 }
 
 spec fn Reader.has_early_day(self, key: TallyKey, day: Day) -> Bool {
-  @early_for(key) is some(tally) and tally.days.has(day)
+  @early_for(key) is some(totals) and totals.days.has(day)
 }
 
 proof fn walks_are_done(reader: Reader, state: State, scope: Scope, walks: [Text?]) {
@@ -47,8 +47,9 @@ proof fn walks_are_done(reader: Reader, state: State, scope: Scope, walks: [Text
   claim reader.is_for(state)
 }
 
-proof fn walk_is_done(before: Reader, after: Reader, state: State, app: Text?, read: [Row]) {
-  require read.size <= 1 << 32, are_rows(read, state.unmatched, early => reaches(app, early.0))
+proof fn walk_is_done(before: Reader, after: Reader, state: State, app: Text?, read: [TotalsRow]) {
+  require read.size <= 1 << 32,
+    are_rows(read, state.unmatched, tally => tally.totals(), early => reaches(app, early.0))
   require identical(before.with_rows(state, read), some(after))
   require after.has_added(before, state, read)
   claim after.comes_of_walk(before, state, app)
@@ -60,15 +61,15 @@ proof fn one_more_row(
   before: Reader,
   after: Reader,
   state: State,
-  read: [Row],
-  row: Row,
+  read: [TotalsRow],
+  row: TotalsRow,
 ) {
   require before.has_added(start, state, read),
     after.has_added_row(before, state.shape_for(row.0.1), row.0, row.1)
   claim after.has_added(start, state, read + [row])
 }
 
-spec fn Reader.has_added(self, before: Reader, state: State, read: [Row]) -> Bool {
+spec fn Reader.has_added(self, before: Reader, state: State, read: [TotalsRow]) -> Bool {
   opaque
   identical(@scope, before.scope)
     and (every key: TallyKey {
@@ -88,7 +89,7 @@ spec fn Reader.has_added_row(
   before: Reader,
   shape: Text?,
   early: TallyKey,
-  tally: Tally,
+  totals: Totals,
 ) -> Bool {
   opaque
   identical(@scope, before.scope)
@@ -99,21 +100,21 @@ spec fn Reader.has_added_row(
     and every key: TallyKey, day: Day {
       @has_early_day(key, day)
         == (before.has_early_day(key, day)
-          or (is_key_for(key, shape, early) and tally.days.has(day)))
+          or (is_key_for(key, shape, early) and totals.days.has(day)))
     }
 }
 
-spec fn is_sum(sum: Tally?, one: Tally?, other: Tally?) -> Bool {
+spec fn is_sum(sum: Totals?, one: Totals?, other: Totals?) -> Bool {
   sum is some(both) and every day: Day {
     both.days.has(day)
       == ((one is some(a) and a.days.has(day)) or (other is some(b) and b.days.has(day)))
   }
 }
 
-spec fn is_merged(use: Use, stored: [Row], early: TalliesByKey) -> Bool {
+spec fn is_merged(use: Use, stored: [TotalsRow], early: TotalsByKey) -> Bool {
   every day: Day {
-    use.tally.days.has(day)
-      == ((early.get(use.key()) is some(tally) and tally.days.has(day))
+    use.totals.days.has(day)
+      == ((early.get(use.key()) is some(totals) and totals.days.has(day))
         or any row in stored { row.0 == use.key() and row.1.days.has(day) })
   }
 }
@@ -141,6 +142,6 @@ pub proof fn uses_are_as_stored(
     use.outlook.says(:is_in_use, today)
       == days_say(stored_days(state, use.key()), :is_in_use, today)
   } by {
-    answers_ignore_order(use.tally.days.members(), stored_days(state, use.key()))
+    answers_ignore_order(use.totals.days.members(), stored_days(state, use.key()))
   }
 }

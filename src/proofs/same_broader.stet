@@ -25,14 +25,14 @@ pub proof fn same_apps(
       prove whole_parts(cutoffs) returns _
       if whole_parts(cutoffs) returns parts
           and all_positions(cutoffs) returns positions
-          and rows.around(a.usage, scope, parts, positions) returns one
-          and rows.around(b.usage, scope, parts, positions) returns other {
-        rows.same_trimmed_rows(
+          and rows.tallies_around(a.usage, scope, parts, positions) returns one
+          and rows.tallies_around(b.usage, scope, parts, positions) returns other {
+        rows.same_rows(
           one,
           a.usage,
           other,
           b.usage,
-          positions,
+          tally => tally.trimmed_to(positions),
           key => is_around(key, scope, parts),
         )
         prove runs_by_app(one) returns _
@@ -68,7 +68,7 @@ proof fn same_listed(
       and listed_apps(by_app, b, uses, matcher, cutoffs, today) returns other {
     prove every app, _ in by_app { one.has(app) == other.has(app) } by {
       if rows.early(a, app) returns ours and rows.early(b, app) returns theirs {
-        rows.same_rows(ours, a, theirs, b, key => key.0 == app)
+        rows.same_rows(ours, a, theirs, b, tally => tally, key => key.0 == app)
       }
     }
 

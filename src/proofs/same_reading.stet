@@ -17,21 +17,21 @@ spec fn Reader.comes_of_walks(self, state: State, scope: Scope, walks: [Text?]) 
 
 spec fn Reader.comes_of_walk(self, before: Reader, state: State, app: Text?) -> Bool {
   opaque
-  any read: List<Row> {
-    are_rows(read, state.unmatched, early => reaches(app, early.0))
+  any read: List<TotalsRow> {
+    are_rows(read, state.unmatched, tally => tally.totals(), early => reaches(app, early.0))
       and identical(before.with_rows(state, read), some(self))
   }
 }
 
-spec fn Reader.with_rows(self, state: State, read: [Row]) -> Reader? {
-  (early, tally) = read.last() else return self
-  (try @with_rows(state, read[..read.size - 1])).with_row(state.shape_for(early.1), early, tally)
+spec fn Reader.with_rows(self, state: State, read: [TotalsRow]) -> Reader? {
+  (early, totals) = read.last() else return self
+  (try @with_rows(state, read[..read.size - 1])).with_row(state.shape_for(early.1), early, totals)
 }
 
 // `add`, in a form that a claim can call.
-fn Reader.with_row(self, shape: Text?, early: TallyKey, tally: Tally) -> Reader? {
+fn Reader.with_row(self, shape: Text?, early: TallyKey, totals: Totals) -> Reader? {
   var next = copy self
-  next.add(shape, early, tally)
+  next.add(shape, early, totals)
   next
 }
 
@@ -83,18 +83,25 @@ proof fn same_walk(before: Reader, one: Reader, a: State, other: Reader, b: Stat
   require one.comes_of_walk(before, a, app), other.comes_of_walk(before, b, app)
   claim identical(one, other)
 
-  prove every x: List<Row>, y: List<Row> {
-    if are_rows(x, a.unmatched, early => reaches(app, early.0))
-        and are_rows(y, b.unmatched, early => reaches(app, early.0)) {
+  prove every x: List<TotalsRow>, y: List<TotalsRow> {
+    if are_rows(x, a.unmatched, tally => tally.totals(), early => reaches(app, early.0))
+        and are_rows(y, b.unmatched, tally => tally.totals(), early => reaches(app, early.0)) {
       identical(before.with_rows(a, x), before.with_rows(b, y))
     }
   } by {
-    rows.same_rows(x, a.unmatched, y, b.unmatched, early => reaches(app, early.0))
+    rows.same_rows(
+      x,
+      a.unmatched,
+      y,
+      b.unmatched,
+      tally => tally.totals(),
+      early => reaches(app, early.0),
+    )
     same_additions(before, a, b, x)
   }
 }
 
-proof fn same_additions(before: Reader, a: State, b: State, read: [Row]) {
+proof fn same_additions(before: Reader, a: State, b: State, read: [TotalsRow]) {
   require identical(a.templates.entries(), b.templates.entries())
   claim identical(before.with_rows(a, read), before.with_rows(b, read))
 
@@ -107,14 +114,14 @@ pub proof fn same_uses(reader: Reader, a: State, b: State, parts: [Part]) {
     identical(one, other)
   }
 
-  if rows.around(a.usage, reader.scope, parts, []) returns one
-      and rows.around(b.usage, reader.scope, parts, []) returns other {
-    rows.same_trimmed_rows(
+  if rows.totals_around(a.usage, reader.scope, parts) returns one
+      and rows.totals_around(b.usage, reader.scope, parts) returns other {
+    rows.same_rows(
       one,
       a.usage,
       other,
       b.usage,
-      [],
+      tally => tally.totals(),
       key => is_around(key, reader.scope, parts),
     )
   }
