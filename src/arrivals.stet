@@ -10,7 +10,10 @@ import ./outlook { days_say }
 // a template just if its era is at most that one's `position`.
 pub type Era = Size
 pub const first_era = 1
-pub const old_era = 0  // that of the calls in an old layer
+
+// The era of all that was saved before there were eras. Its calls are in old layers, and its
+// templates have it as their position.
+pub const old_era = 0
 
 // How long before a tally's last day its days keep their eras. Earlier ones can't show a habit
 // that's still awaited. Without a limit, a batch's tallies could grow too large to be saved.

@@ -20,11 +20,11 @@ pub proof fn same_apps(
       and a.templates.all().values() returns known
       and b.templates.all().values() returns theirs {
     prove identical(known, theirs)
-    prove cutoffs_for(targets, known, none) returns _
-    if cutoffs_for(targets, known, none) returns cutoffs and not cutoffs.is_empty() {
-      prove whole_parts(cutoffs) returns _
-      if whole_parts(cutoffs) returns parts
-          and all_positions(cutoffs) returns positions
+    prove narrower_by_shape(targets, known, none) returns _
+    if narrower_by_shape(targets, known, none) returns narrower and not narrower.is_empty() {
+      prove whole_parts(narrower) returns _
+      if whole_parts(narrower) returns parts
+          and all_positions(narrower) returns positions
           and rows.tallies_around(a.usage, scope, parts, positions) returns one
           and rows.tallies_around(b.usage, scope, parts, positions) returns other {
         rows.same_rows(
@@ -35,11 +35,11 @@ pub proof fn same_apps(
           tally => tally.trimmed_to(positions),
           key => is_around(key, scope, parts),
         )
-        prove runs_by_app(one) returns _
-        if runs_by_app(one) returns by_app
+        prove rows_by_app(one) returns _
+        if rows_by_app(one) returns by_app
             and uses_by_app(uses) returns used
             and Matcher.of(known) returns matcher {
-          same_listed(by_app, a.unmatched, b.unmatched, used, matcher, cutoffs, today)
+          same_listed(by_app, a.unmatched, b.unmatched, used, matcher, narrower, today)
         }
       }
     }
@@ -52,20 +52,20 @@ proof fn same_listed(
   b: Tallies,
   uses: Map<Text, List<Frozen<Use>>>,
   matcher: Matcher,
-  cutoffs: Cutoffs,
+  narrower: NarrowerByShape,
   today: DayNumber,
 ) {
   require every key: TallyKey {
     if by_app.has(key.0) { a.row(key) == b.row(key) }
   }
 
-  claim if listed_apps(by_app, a, uses, matcher, cutoffs, today) returns one
-      and listed_apps(by_app, b, uses, matcher, cutoffs, today) returns other {
+  claim if listed_apps(by_app, a, uses, matcher, narrower, today) returns one
+      and listed_apps(by_app, b, uses, matcher, narrower, today) returns other {
     identical(one, other)
   }
 
-  if listed_apps(by_app, a, uses, matcher, cutoffs, today) returns one
-      and listed_apps(by_app, b, uses, matcher, cutoffs, today) returns other {
+  if listed_apps(by_app, a, uses, matcher, narrower, today) returns one
+      and listed_apps(by_app, b, uses, matcher, narrower, today) returns other {
     prove every app, _ in by_app { one.has(app) == other.has(app) } by {
       if rows.early(a, app) returns ours and rows.early(b, app) returns theirs {
         rows.same_rows(ours, a, theirs, b, tally => tally, key => key.0 == app)
@@ -83,7 +83,7 @@ spec fn is_answer(
   unmatched: Tallies,
   uses: Map<Text, List<Frozen<Use>>>,
   matcher: Matcher,
-  cutoffs: Cutoffs,
+  narrower: NarrowerByShape,
   today: DayNumber,
 ) -> Bool {
   rows.early(unmatched, app) returns _
@@ -92,9 +92,9 @@ spec fn is_answer(
       rows.early(unmatched, app),
       uses.get(app) else [],
       matcher,
-      cutoffs,
+      narrower,
       today,
     ) returns _
     and answer
-      == is_listed(own, rows.early(unmatched, app), uses.get(app) else [], matcher, cutoffs, today)
+      == is_listed(own, rows.early(unmatched, app), uses.get(app) else [], matcher, narrower, today)
 }
