@@ -52,6 +52,19 @@ test "an old call and a new one can make a habit of naming a parent" {
   expect is_warned_by_old_data(["a ann /old 2024-11-01 contact"], ["a ann /old 2025-11-01 *"])
 }
 
+// Every call here names `rates` whole, so the weekly ones fill that parent's silence. The yearly
+// job shows only in the calls that name `rates.*` whole.
+test "a wildcard is named whole even beside its parts, and a number isn't" {
+  (item, is_warned) = each(("*", true), ("0", false))
+  yearly =
+    ["2024-11-01", "2025-11-01"].map(date => "a ann /old {date} rates.{item} rates.{item}.id")
+  lines = yearly + weekly("rates.{item}.id", "2024-10-01", "2026-01-01")
+  var state = state_with(lines.map(line => line[..]))
+  if each(false, true) { state = as_old_data(state) }
+  warned = impact_in(state, ["/old rates.{item}.tax"]).warnings.value.apps_using_parents
+  expect warned.has("a") == is_warned
+}
+
 test "the warning about parents agrees with a plain model" (
   early: List<NamingRun>,
   late: List<NamingRun>,
