@@ -2,6 +2,7 @@
 import ./arrivals { Era, first_era }
 import ./days { Day }
 import ./fields
+import ./naming
 import ./state { Name, State }
 import ./tally { Tallies, Tally, TallyKey, count_in, growth_adds_up, has_day, is_grown }
 
@@ -14,8 +15,7 @@ spec fn Call.uses(self, field: Str) -> Bool {
 }
 
 // Each field that the call counts for, once: those that it names, all that they're nested under,
-// and the whole template. The value says whether it used the field whole, by naming it and no part
-// of it. A wildcard that it names is whole either way.
+// and the whole template. The value says whether it named that field itself whole.
 pub fn Call.counted_fields(self) -> Map<Text, Bool> {
   claim every field: Text { result.has(field) == @uses(field) }
 
@@ -38,8 +38,10 @@ pub fn Call.counted_fields(self) -> Map<Text, Bool> {
     }
   }
 
+  // So far, a field that it names is false just if it names a part of it too.
   for field in @fields {
-    if fields.wildcard_parent(field) is not none { counted[field] = true }
+    edit is_whole = counted[field]
+    is_whole = naming.is_whole(field, names_part_too: not is_whole)
   }
 
   counted
