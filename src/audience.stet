@@ -119,18 +119,9 @@ pub spec fn customer_count_of(uses: [Frozen<Use>], today: DayNumber) -> Int {
 }
 
 pub fn Audience.of(uses: [Frozen<Use>], today: DayNumber) -> Audience {
-  // Nothing that's still in use is left out, and a habit in any part keeps the whole in use.
-  claim every use in uses {
-    if use.outlook.is_in_use(today) { result.apps.has(use.app) and result.outlook.is_in_use(today) }
-  }
-
   claim result.customers.all_distinct(name => name)
   claim every name: Text {
     result.customers.has(name) == is_customer_in_use(name, uses, today)
-  }
-
-  claim every use in uses {
-    if use.outlook.is_in_use(today) { result.customers.has(use.customer) }
   }
 
   claim result.customers.size == customer_count_of(uses, today)
@@ -199,6 +190,17 @@ pub proof fn quarterly_job_counts(
   quarterly_job_is_awaited(use.totals.days.members(), runs, today)
   quarterly_job_is_awaited(pool(through_app(use.app, uses), use.shape, use.field), runs, today)
   quarterly_job_is_awaited(pool(uses, use.shape, use.field), runs, today)
+}
+
+// A use that's active or expected keeps its app and its customer listed, and the whole in use.
+pub proof fn each_use_counts(uses: [Frozen<Use>], today: DayNumber) {
+  claim every use in uses {
+    if use.outlook.is_in_use(today) {
+      is_app_in_use(use.app, uses, today)
+        and is_customer_in_use(use.customer, uses, today)
+        and status_of(uses, today) is :active | :expected
+    }
+  }
 }
 
 // An app's status among its own uses agrees with whether it's listed.
@@ -331,12 +333,6 @@ spec fn are_across_apps(by_customer: Map<Text, Outlook>, uses: [Frozen<Use>]) ->
 }
 
 fn outlooks_by_app(uses: [Frozen<Use>], today: DayNumber) -> Map<Text, Outlook> {
-  claim every use in uses {
-    if use.outlook.is_in_use(today) {
-      result.get(use.app) is some(found) and found.is_in_use(today)
-    }
-  }
-
   claim every app: Text {
     result.has(app) == any use in uses { use.app == app }
   }

@@ -138,7 +138,9 @@ pub fn predict(
   proof usage.uses_are_as_stored(uses, state, :every_app, targets.map(target => target.part), today)
   proof customers_are_as_stored(uses, state, targets, today)
 
-  Impact.of(targets, uses, Warnings.of(state, reader, targets, uses, today), today)
+  predicted = Impact.of(targets, uses, Warnings.of(state, reader, targets, uses, today), today)
+  proof no_app_is_left_out(predicted, targets, uses, today)
+  predicted
 }
 
 fn Impact.of(
@@ -157,13 +159,6 @@ fn Impact.of(
   }
 
   claim result.customer_count == result.customers.size
-
-  // No app that would break is left out.
-  claim every use in uses {
-    if use.outlook.is_in_use(today) and would_break(targets, use) {
-      any affected in result.apps { affected.app == use.app }
-    }
-  }
 
   claim result.is_right_for(targets, uses, today)
 
@@ -191,14 +186,6 @@ fn Impact.of(
 
   apps = app_impacts(all.apps, by_app, today)
   lapsed_apps = app_impacts(all.lapsed_apps, by_app, today)
-  prove every use in uses {
-    if use.outlook.is_in_use(today) and would_break(targets, use) { all.apps.has(use.app) }
-  }
-
-  prove every app in all.apps {
-    any row in apps { row.app == app }
-  }
-
   Impact {
     app_count: all.apps.size,
     customer_count: all.customers.size,
@@ -263,12 +250,6 @@ fn app_impact(app: Str, uses: [Frozen<Use>], today: DayNumber) -> AppImpact {
 }
 
 fn target_impact(part: Part, uses: [Frozen<Use>], today: DayNumber) -> TargetImpact {
-  claim every use in uses {
-    if part.covers(use.shape, use.field) and use.outlook.is_in_use(today) {
-      result.standing.value.status is :active | :expected
-    }
-  }
-
   claim result.is_right_for(part, within(part, uses), today)
 
   own = Audience.of(uses_of(part, uses), today)

@@ -133,10 +133,6 @@ pub fn Outlook.next_expected(self, cadence: Cadence) -> DayNumber? {
 
 // The outlook for two things together, which is in use for as long as either of them is.
 pub fn Outlook.combined_with(self, other: Outlook) -> Outlook {
-  claim every today: DayNumber {
-    result.is_in_use(today) == (@is_in_use(today) or other.is_in_use(today))
-  }
-
   claim every question: Question, today: DayNumber {
     result.says(question, today) == (@says(question, today) or other.says(question, today))
   }

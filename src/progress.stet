@@ -312,6 +312,11 @@ fn Progress.of(
 
   retired = impact.retired_uses(proposed.targets, uses)
   remaining = Audience.of(retired, today)
+  proof audience.each_use_counts(retired, today)
+  prove every use in retired {
+    if use.outlook.is_in_use(today) { remaining.apps.has(use.app) }
+  }
+
   left = readiness.assess(sign_offs, remaining.apps, warned, retired, today)
   uptakes = uptakes_by_replacement(proposed.targets, uses, today)
   prove every target in proposed.targets {

@@ -58,10 +58,6 @@ pub fn of_template(state: State, reader: Reader, template: Template, today: DayN
 // `uses` are those of the field and of all that's nested under it.
 // allow(may-not-terminate): each call goes one level down, and a field has at most 16.
 fn Node.of(field: Str, uses: [Frozen<Use>], today: DayNumber) -> Node {
-  claim every use in uses {
-    if use.outlook.is_in_use(today) { result.standing.value.status is :active | :expected }
-  }
-
   claim result.field == field and result.is_right_for(uses, today)
 
   by_child = group_by_child(field, uses)

@@ -1,4 +1,5 @@
-// Why the customers of a Reader's uses are just those that the stored days give.
+// Why the customers of a Reader's uses are just those that the stored days give, and why no app
+// is left out.
 part of impact
 
 proof fn customers_are_as_stored(
@@ -91,5 +92,26 @@ proof fn habit_counts(uses: [Frozen<Use>], key: TallyKey, today: DayNumber) {
     }
   } by {
     answers_ignore_order(pooled, use.totals.days.members())
+  }
+}
+
+proof fn no_app_is_left_out(
+  predicted: Impact,
+  targets: [Target],
+  uses: [Frozen<Use>],
+  today: DayNumber,
+) {
+  require predicted.is_right_for(targets, uses, today)
+  claim every use in uses {
+    if use.outlook.is_in_use(today) and would_break(targets, use) {
+      any row in predicted.apps { row.app == use.app }
+    }
+  }
+
+  audience.each_use_counts(broken_by(targets, uses), today)
+  prove every use in uses {
+    if use.outlook.is_in_use(today) and would_break(targets, use) {
+      predicted.apps.map(row => row.app).has(use.app)
+    }
   }
 }
