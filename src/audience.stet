@@ -192,7 +192,7 @@ pub proof fn quarterly_job_counts(
   quarterly_job_is_awaited(pool(uses, use.shape, use.field), runs, today)
 }
 
-// A use that's active or expected keeps its app and its customer listed, and the whole in use.
+// A check on the definitions above: they never leave out a use that's active or expected.
 pub proof fn each_use_counts(uses: [Frozen<Use>], today: DayNumber) {
   claim every use in uses {
     if use.outlook.is_in_use(today) {

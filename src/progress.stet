@@ -312,7 +312,6 @@ fn Progress.of(
 
   retired = impact.retired_uses(proposed.targets, uses)
   remaining = Audience.of(retired, today)
-  proof audience.each_use_counts(retired, today)
   prove every use in retired {
     if use.outlook.is_in_use(today) { remaining.apps.has(use.app) }
   }

@@ -108,7 +108,6 @@ proof fn no_app_is_left_out(
     }
   }
 
-  audience.each_use_counts(broken_by(targets, uses), today)
   prove every use in uses {
     if use.outlook.is_in_use(today) and would_break(targets, use) {
       predicted.apps.map(row => row.app).has(use.app)
