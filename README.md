@@ -1,34 +1,104 @@
 # Who Still Uses This
 
-An HTTP service that totals which interface fields marketplace apps use, and predicts who would be
-affected by retiring any set of them. The gateway reports calls, staff propose retirements, and each
-partner follows its own move to the replacements, and signs its apps off when they're ready.
+This HTTP service tells an accounting platform who would be affected if it retired parts of its
+programming interface. The platform's gateway reports which fields each app uses for each customer. Staff
+propose a retirement, and get the apps and customers that still use it, including those whose monthly,
+quarterly or yearly job hasn't come round again. Each partner follows its own move to the replacements,
+and signs its apps off when they're ready.
+
+Before you act on a report, read [When an all-clear can be wrong](#when-an-all-clear-can-be-wrong).
 
 ## Running it
 
-    stet build
-    export STAFF=$(openssl rand -hex 16) GATEWAY=$(openssl rand -hex 16)
-    STAFF_TOKENS=sam:$STAFF GATEWAY_TOKENS=edge:$GATEWAY tmp/main &
+Run these commands in one bash shell. They need curl, openssl and GNU date. First build the server, and
+start it on an empty folder:
 
-Each of those settings is a list of `name:token` pairs, separated by commas. The server listens on
-`HOST` and `PORT` (127.0.0.1:8080), and saves its data in the folder `DATA` (data).
+```sh
+stet build
+STAFF=$(openssl rand -hex 16) GATEWAY=$(openssl rand -hex 16)
+DATA=$(mktemp -d) STAFF_TOKENS=sam:$STAFF GATEWAY_TOKENS=edge:$GATEWAY tmp/main &
+curl -s --retry 5 --retry-connrefused 127.0.0.1:8080/healthz
 
-    as() { curl -s -H "Authorization: Bearer $1" "127.0.0.1:8080$2" "${@:3}"; echo; }
+as() { curl -s -H "Authorization: Bearer $1" "127.0.0.1:8080$2" "${@:3}"; echo; }
+ago() { date -u -d "$1 days ago" +%F; }
+```
 
-    as $STAFF /templates --json '{"template": "/invoices/{id}"}'
-    as $STAFF /templates --json '{"template": "/contacts/{id}"}'
-    as $GATEWAY /calls -H 'Idempotency-Key: batch-1' --json '{"calls": [{"app": "billy",
-      "customer": "ann", "path": "/invoices/7", "fields": ["total", "contact.address.city"]}]}'
-    as $STAFF /usage
+Staff add the path templates, and the gateway reports two calls. The app billy used part of an invoice's
+`contact` 30 days ago, and ledger uses only its `total`.
 
-    as $STAFF /retirements/inline-contacts -X PUT --json '{"announced": true,
-      "removal_date": "2027-03-01", "targets": [
-      {"template": "/invoices/{id}", "field": "contact", "replacement": {"template": "/contacts/{id}"}}]}'
+```sh
+as $STAFF /templates --json '{"template": "/invoices/{id}"}'
+as $STAFF /templates --json '{"template": "/contacts/{id}"}'
+as $GATEWAY /calls -H 'Idempotency-Key: batch-1' --json '{"calls": [
+  {"app": "billy", "customer": "ann", "path": "/invoices/7", "fields": ["contact.address.city"],
+   "at": "'$(ago 30)'T12:00:00Z"},
+  {"app": "ledger", "customer": "bob", "path": "/invoices/8", "fields": ["total"]}]}'
+```
 
-    as $STAFF /partners/acme -X PUT --json '{"apps": ["billy"]}'
-    KEY=$(as $STAFF /partners/acme/key -X POST | cut -d'"' -f8)
-    as $KEY /progress
-    as $KEY /retirements/inline-contacts/sign-offs/billy -X PUT --json '{"since": "2026-11-08"}'
+Staff then propose to retire `contact`:
+
+```sh
+as $STAFF /retirements/inline-contacts -X PUT --json '{"announced": true,
+  "removal_date": "2027-03-01", "targets": [
+  {"template": "/invoices/{id}", "field": "contact", "replacement": {"template": "/contacts/{id}"}}]}'
+```
+
+The report says that billy and its customer ann are affected. These replies are from 2027-01-07, and
+`…` stands for what's left out.
+
+```
+{"name": "inline-contacts", …,
+ "impact": {"app_count": 1, "customer_count": 1,
+   "apps": [{"app": "billy", "status": "active", "last_used": "2026-12-08", "habits": [], "customer_count": 1}],
+   "customers": ["ann"], …,
+   "lapsed_apps": [], "apps_using_parents": [], "apps_under_broader_templates": []},
+ "readiness": {"sign_offs": [], "outstanding_apps": ["billy"], …, "is_ready": false, …},
+ "unmatched_calls": 0, …}
+```
+
+Billy belongs to the partner acme, which gets a key and asks how it's doing:
+
+```sh
+as $STAFF /partners/acme -X PUT --json '{"apps": ["billy"]}'
+KEY=$(as $STAFF /partners/acme/key -X POST | cut -d'"' -f8)
+as $KEY /progress
+```
+```
+{"partner": "acme", "retirements": [{"name": "inline-contacts", "removal_date": "2027-03-01",
+  "is_done": false, "remaining_apps": ["billy"], "remaining_customer_count": 1, …}]}
+```
+
+Acme says that billy stopped needing `contact` 14 days ago. No call contradicts that, so its sign-off holds:
+
+```sh
+as $KEY /retirements/inline-contacts/sign-offs/billy -X PUT --json '{"since": "'$(ago 14)'"}'
+```
+```
+{"app": "billy", "since": "2026-12-24", "state": "holds", "last_used": "2026-12-08"}
+```
+
+Staff now have nobody left to chase. The last line stops the server.
+
+```sh
+as $STAFF /retirements/inline-contacts
+kill $!
+```
+```
+{…, "readiness": {…, "outstanding_apps": [], "outstanding_customer_count": 0, "is_ready": true, …}, …}
+```
+
+### Settings
+
+`STAFF_TOKENS` and `GATEWAY_TOKENS` are lists of `name:token` pairs, separated by commas. The server
+won't start if they share a token. It listens on `HOST` and `PORT` (127.0.0.1:8080), and saves its data in
+the folder `DATA` (data).
+
+### Upgrading
+
+A new build opens the data of any earlier one. **That can't be undone, so take a backup first:** the
+earlier build may never open it again. Until the store next rewrites its files, opening takes up to twice
+as long. The oldest data also has too little detail for the two warnings, so for a while they may list
+more apps than they need to. NOTES.md has that rule.
 
 ## Routes
 
@@ -48,13 +118,14 @@ Each of those settings is a list of `name:token` pairs, separated by commas. The
 
 ## Reading a report
 
+A retirement's **targets** are the fields or whole templates that it takes away, each with everything
+that's nested under it. As a target or a replacement, `contact.*` is `contact`, and `*` is the whole
+template. Replies show them so.
+
 A `status` is `active` if there was a use in the last 100 days, `expected` if a habit still awaits
 one, and otherwise `abandoned` or `never_used`. An app or a customer is **affected** if its use of
-something being retired is active or expected. A customer's habit counts even if it moved from one
-app to another, though that makes neither app affected.
-
-As a target or a replacement, `contact.*` is `contact`, and `*` is the whole template. Replies show them
-so, even in retirements that an earlier version saved, and its sign-offs count the same way.
+a target is active or expected. A customer's habit counts even if it moved from one app to another, though
+that makes neither app affected. `lapsed_apps` used a target once, and are no longer affected.
 
 | Habit | Uses needed | Days apart | With a silence between them of | Awaited past `next_expected` for |
 |-|-|-|-|-|
@@ -62,40 +133,28 @@ so, even in retirements that an earlier version saved, and its sign-offs count t
 | quarterly | 3 | 91 ± 21 | 40 days | 45 days |
 | yearly | 2 | 365 ± 45 | 150 days | 45 days |
 
-Before you retire something, also look at what the prediction can't be sure of:
-- `lapsed_apps` have gone quiet. One may have a yearly job that has been seen only once.
-- `apps_using_parents` name a field such as `contact` whole, and you're retiring a part of it. An app
-  is listed while those calls, taken alone, are active or expected. `contact.*` names `contact` whole
-  too, and `*` names whole a parent of every field of its template. A call's field also names whole what
-  comes before any of its names that's `*` or all digits, so `lines.0.amount` names `lines`.
-- `unmatched_calls` belong to no template yet.
-- `earlier_calls_counted_under` names broader templates that had calls before a target's was added.
-  Those calls aren't counted for the target.
-- `apps_under_broader_templates` would be affected today by retiring such a template whole, going
-  only by the calls that it had counted by then. Calls that arrive later change nothing, whatever
-  their `at`. It also has each app that isn't affected by a target, but would be if those calls of one
-  broader template had been the target's template's too. That finds a habit whose template was added
-  between two runs.
+### The two warnings
 
-That last list still misses a habit:
-- whose earlier runs were counted by two different broader templates, if neither has enough of them;
-- whose silence is filled by the app's calls to the broader template's other paths, for the same
-  customer and field, since nothing tells those from the job's;
-- of naming a target's parent whole, or of a customer who changed apps, if it's split between a broader
-  template and the target's.
+Two sorted lists name apps that may need a target, going by calls that don't count for it. An app can be
+both listed and affected, and being listed changes no count or stage.
 
-**Only a position in brackets gets an exact answer,** as in `lines[0].amount`. Nothing tells whether the
-0 in `lines.0.amount` is a position or a key, so that call keeps its spelling and doesn't count for
-`lines.amount`. Its app is only warned of, and for any part of `lines`. A target that's written
-`lines.0.amount` or `lines.*.amount` is just the field of that spelling.
+**`apps_using_parents`** name a field such as `contact` whole, when you're retiring a part of it. An app is
+listed while those calls, taken alone, are active or expected. A call's field also names whole what comes
+before any of its names that's `*` or all digits. So `contact.*` names `contact` whole, `lines.0.amount`
+names `lines`, and `*` names a parent of every field of its template.
 
-Both lists of apps are sorted. An app is listed whether or not it's also affected, and being listed
-changes no count or stage.
+**`apps_under_broader_templates`** called a template such as `/reports/{name}` before a target's
+`/reports/vat` was added. Those calls stay with the broader template, which the report names in
+`earlier_calls_counted_under`. An app is listed if those calls alone would make it affected today by
+retiring the broader template whole. It's also listed if it isn't affected by a target, but would be if
+those calls had been the target's template's too. That finds a habit whose template was added between two
+runs. Calls that reach the broader template later change nothing, whatever their `at`.
 
-In a partner's progress, each app and customer that ever used a target is `not_started` (it uses
-only that), `started` (both), `moved` (only the replacement) or `stopped` (neither). Each retirement
-also has `apps_using_parents` and `apps_under_broader_templates`, with the partner's own apps alone.
-`is_done` is true just when no app or customer remains, and both lists are empty.
+### A partner's progress
+
+Each app and customer that ever used a target is `not_started` (it uses only that), `started` (both),
+`moved` (only the replacement) or `stopped` (neither). Each retirement also has the two warnings, with the
+partner's own apps alone. `is_done` is true just when no app or customer remains, and both lists are empty.
 
 ### Dates and deadlines
 
@@ -117,20 +176,15 @@ first. If none of them has a date, `deadline` is left out. It's worked out for e
 So a draft can give staff an earlier deadline than partners have been told.
 
 A date only informs. Even one that has passed changes no status, stage, warning, sign-off, readiness or
-`is_done`. Retirements that an earlier version saved have no date, and that version can't open the data
-once a date has been saved.
+`is_done`.
 
 ### Sign-offs and readiness
 
 An app that has switched over stays affected for 100 days, or about 410 with a yearly habit. So a
 partner can sign it off, with the first day on which it needs none of the targets. That's `since`, a
 date from 2000-01-01 to tomorrow. The reply is the sign-off's row, in which `last_used` is the app's
-last use of any of today's targets, or null:
-
-    {"app": "billy", "since": "2026-11-08", "state": "holds", "last_used": "2026-11-07"}
-
-**A sign-off is the partner's word.** It's checked only against the calls that have arrived, so a job
-that hasn't run since may still break. Its `state` is worked out for each reply, as the first that fits:
+last use of any of today's targets, or null. Its `state` is worked out for each reply, as the first
+that fits:
 
 | State | When |
 |-|-|
@@ -154,24 +208,47 @@ Sign-offs change nothing in a report but its `readiness`, whose lists are sorted
 Each retirement in a partner's progress has a `readiness` too, from its own apps' calls and sign-offs
 alone, and without the customers' names.
 
-### Data from before these warnings
+## When an all-clear can be wrong
 
-Data that an earlier version saved still opens, though that version can't open it again afterward.
-Where it can't tell whether to give a warning, the warning is given:
-- It only says that `contact` was named whole at some time. So on a day when a part of `contact` was
-  used, it may or may not have been named whole too.
-- It doesn't say which of a broader template's calls came before a narrower one was added, so any of
-  them may have. Staff's list leaves out a template that had no calls from any app by then. A
-  partner's can't, since that would tell it of other apps' calls, so it may have more apps.
+An app can still break when nobody is shown as affected or warned of, or when `is_ready` or `is_done` is
+true. These are the known ways.
 
-An app is listed if any reading of that data would list it. Unless later calls carry on a habit that
-it may have begun, the doubt ends within a year and 45 days of its last call.
+**A job isn't recognized as a habit,** so it's abandoned after 100 quiet days. Look at `lapsed_apps`.
+- That happens to a four-monthly job, however often it has run, to a quarterly one that has been seen
+  only twice, and to a yearly one that has been seen only once.
+- It also happens when other use of a job's field, or of what's nested under it, fills its silence.
+
+**A call isn't counted for the target's template.** Look at `unmatched_calls` and
+`earlier_calls_counted_under`. Partners see neither.
+- Unmatched calls, such as one to `/Invoices/1`, hold up neither `is_ready` nor `is_done`. A template
+  that's written `/invoices/<id>` is taken literally, so the calls that it was meant for stay unmatched.
+- A call to `/invoices/search.json` counts under `/invoices/{id}`, and not under `/invoices/search`.
+- The warning about broader templates misses a habit whose earlier runs were counted by two different
+  ones, if neither has enough of them. It misses one whose silence is filled by the app's calls to the
+  broader template's other paths, for the same customer and field. It also misses a habit of naming a parent
+  whole, or of a customer who changed apps, if that's split between a broader template and the target's.
+
+**A field is spelled differently in the call and in the target.** Look at the fields in `GET /usage`.
+- A call that names `contact/fax`, `contact(fax)`, `$.contact` or `total,contact` doesn't count for
+  `contact`, and raises no warning. Nor does a stray space in a call's field or in a target.
+- A target of `lines.0.amount` or `lines.*.amount` is just the field of that spelling. It's `never_used`,
+  with no warning, while apps name `lines[0].amount`. Write `lines.amount` instead. Calls that name
+  `lines[0].amount` count for that, and those that name `lines.0.amount` are only warned of.
+
+**A call may need the target without naming it,** and the warning about parents misses that.
+- A call with no fields names no parent. One that names both `contact` and `contact.name` hasn't named
+  `contact` whole.
+- A customer's habit of naming a parent raises no warning if it's spread over two apps.
+- Frequent past calls to `lines.0.x` can hide a yearly job that names `lines` whole, by filling its silence.
+
+**A sign-off is only the partner's word.** It's checked against the calls that have arrived, so it can hold
+before a yearly job has had a chance to run. `is_ready` is then true, though `impact` still shows the app.
 
 ## What's proved, and what's only tested
 
-The proofs show that reports follow the rules above. An app can still break if those rules miss its
-use, and NOTES.md and REVIEWS.md say when they do. The proofs trust the store's library, and don't show
-that a request finishes within its limits of time and memory.
+`stet prove --thorough` checks the proofs, and `stet test --thorough --scripts` runs the tests. The proofs
+show that reports follow their rules, and not that those rules catch every use. They trust the store's
+library, and don't show that a request finishes within its limits of time and memory.
 
 A **tally** is what's stored of one customer's use of one field through one app: how many calls there
 were, and on which days.
@@ -223,41 +300,34 @@ were, and on which days.
   nothing of how long it takes. It also starts from what's stored for the partner's own apps, and it isn't
   proved that the records behind their warnings are saved without regard to other apps' calls.
 
-**Who is in the two lists of warnings is only tested.** The proofs of `is_done`, `outstanding_apps` and
-`is_ready` take those lists as given.
+**Some rules are only checked on every change.** An app has at most one partner, and there are at most
+5,000 templates. A partner changes nothing but its own apps' sign-offs for announced retirements. That
+check and the routes use the same function to tell whose app it is, and that function is only tested.
 
-**Only checked on every change:** an app has at most one partner, and there are at most 5,000 templates.
-A partner changes nothing but its own apps' sign-offs for announced retirements. That check and the
-routes use the same function to tell whose app it is, and that function is only tested.
+**Who is in the two lists of warnings is only tested,** against plain models and on drawn jobs and fields.
+So are the records behind them, and that a partner's lists have each of its apps that staff's have. The
+proofs of `is_done`, `outstanding_apps` and `is_ready` take those lists as given.
 
-**Only tested:**
-- That each route passes the right caller, filter and date to the proved code, and saves or sends
-  what that returns. Tests also compare all that a partner is sent, with and without a rival's
-  calls, its sign-off or a draft.
-- That a sign-off is saved with the date that was sent and the targets of the time, and which get 404.
-  That sign-offs change nothing but readiness, and the dates in their rows, are tested on drawn data.
-- That a `removal_date` is refused outside its range, and is shown in `proposal` and the list. That it
-  changes nothing else, warnings included, is tested on drawn data.
-- The other dates that a report shows, the tree's `calls`, and how many customers are at each stage.
-  These are compared with a plain model, whose habits are quarterly or yearly.
-- The numbers for monthly and yearly habits, which the claims take from the same table as the code,
-  and that a quarterly habit is awaited for no longer than 45 days.
-- Who is in `apps_using_parents` and `apps_under_broader_templates`, and that a partner's lists have
-  each of its apps that staff's have. That includes recording which calls named a field whole, and
-  which came before a template. Both lists are compared with plain models. Drawn jobs are also tried
-  with their template added between any two runs, and drawn fields with their positions in dots.
-- That old data opens and gives its warnings. Earlier versions wrote the stores in test/old_data,
-  test/undated_data and test/layered_data.
-- That a replacement loses its final wildcards, and that saved retirements and sign-offs lose theirs.
-  That those wildcards change nothing in a reply is tested on drawn data.
-- How much a tally grows as templates are added, and the times and sizes below.
-- `unmatched_calls`, `earlier_calls_counted_under`, the order of lists, and which replacements are
-  saved or refused.
-- The spelling of paths, templates, fields and dates. The claims call the same functions for these
-  as the code does.
-- Who may call each route, and that valid requests are accepted.
-- That accepted calls and sign-offs outlast crashes and disk faults, and that retried calls aren't
-  counted twice.
+**These are only tested too:**
+- Each route lets in just the right callers, and accepts valid requests. It passes the right caller, filter
+  and date to the proved code, and saves or sends what that returns.
+- All that a partner is sent is the same with and without a rival's calls, its sign-off or a draft.
+- Accepted calls and sign-offs outlast crashes and disk faults, and retried calls aren't counted twice.
+- Old data opens, gives its warnings, and loses the final wildcards of its retirements and sign-offs.
+- Paths, templates, fields and dates are read as they should be. The claims call the same functions for
+  these as the code does.
+- Monthly and yearly habits have the numbers above, which the claims take from the same table as the code.
+  A quarterly habit is awaited for no longer than 45 days.
+- A sign-off is saved with the date that was sent and the targets of the time, or else gets its 404. Its
+  row has the right dates, and it changes nothing but readiness.
+- A `removal_date` is refused outside its range, is shown in `proposal` and the list, and changes nothing
+  but deadlines.
+- The right replacements are refused, and the rest lose their final wildcards. Those wildcards change
+  nothing in a reply.
+- A report's other dates, the tree's `calls`, and how many customers are at each stage agree with a plain
+  model, whose habits are quarterly or yearly.
+- `GET /unmatched`, `unmatched_calls`, `earlier_calls_counted_under` and the order of lists are right.
+- A tally grows by no more than is said below.
 
 ## Limits and sizes
 
@@ -274,36 +344,36 @@ routes use the same function to tell whose app it is, and that function is only 
 | Requests open at once | 8 for a member of staff or a partner, and 512 for a gateway |
 | A report | 2 GB of memory, 60 s of CPU time and 120 s in all |
 
-A gateway may send any number of batches, and each idempotency key takes up to 500 bytes of memory
-for a day.
+The server keeps every tally in memory, for good. A path that matches no template has tallies of its own,
+so add templates before sending much traffic. Adding narrower templates between days of traffic makes a
+tally grow, by 3.4 KB at most, and batches take about twice as long. A gateway may send any number of
+batches, and each idempotency key takes up to 500 bytes for a day. Each sign-off keeps a copy of the
+targets, and 200 of those take 25 KB to 1 MB.
 
-The server keeps a tally in memory for each template, field, app and customer, and for good. A path
-that matches no template has tallies of its own, so add templates before sending much traffic.
-With 1.8 million tallies, a full batch took 0.3 s at most, and a report on all of them took 5 to 19 s,
-in about 1.6 GB. Eight such reports at once took about 10 GB. test/load.py runs a tenth of that. A
-report's 2 GB was enough for 3.6 million tallies of one template, all of them retired, but not for
-4 million. A partner's progress needs more, and may not fit at 3.6 million.
+These times were measured on four cores. The scripts in test/ run smaller cases by default.
 
-A tally grows by 4 bytes for the first new day that it's used on after each narrower template, by up
-to 8 for a backdated day, and by 3.4 KB at most.
-With 300,000 tallies and a template added on each of 70 days, a report took under 2 s
-and the server 0.4 GB, against 0.3 GB with the templates first. Batches took twice as long, as they
-did for 20,000 tallies and 130 days, which test/templates_over_time.py runs. With 900 templates between
-backdated days, and days since 2000, a full batch took 1 to 4 s. Data that the last version saved
-takes up to twice as long to open as it did, until the store next rewrites its files.
+| With | This | Took | Script |
+|-|-|-|-|
+| 1.8 million tallies | A full batch | 0.3 s | test/load.py |
+| | A report on them all | 5 to 19 s, and 1.6 GB | test/load.py |
+| | A report on 200 targets under their broader template | 5 s | test/late_templates.py |
+| | Progress with 200 targets that they replace | 5 s | test/shared_replacements.py |
+| | Signing off an app that has them all | 3 s | |
+| 300,000 tallies, and a template added on each of 70 days | A report | 2 s | test/templates_over_time.py |
+| 900 templates added between backdated days | A full batch | 1 to 4 s | |
+| 500 dated retirements of the largest size | A report, and a partner's progress | 0.6 s, and 6 s | test/many_retirements.py |
+| 100,000 sign-offs of 200 targets | A report, and withdrawing the retirement | 16 s, and 2 s | slow/many_sign_offs.py |
 
-A report also reads the tallies of any template that's broader than a target's. For 200 targets under
-one with 1.8 million, it took about 5 s. test/late_templates.py runs a small case of that.
+Eight reports on 1.8 million tallies at once took about 10 GB. A report's 2 GB was enough to retire 3.6
+million tallies, but not 4 million, and a partner's progress needs more. A proposal whose report doesn't
+fit can't be saved, even to unannounce it.
 
-A partner's progress reads a replacement once for each retirement that has it. With 200 targets that
-share one of 1.8 million tallies, it took 5 s, against 4 s for one target. test/shared_replacements.py
-runs a tenth of that.
-
-A report copies every dated retirement, to work out its deadlines. With 500 of the largest that are
-allowed, at 1 MB each, it took 0.6 s, and a partner's progress took 6 s. test/many_retirements.py runs
-a fifth of that.
-
-Signing reads the app's own tallies, under a report's limits, and took 3 s for an app with 1.8 million.
-Each sign-off keeps a copy of the targets. That's about 25 KB for 200 short ones, and 1 MB for the
-longest that are allowed. With 100,000 sign-offs of 200 targets, a report took 16 s, and withdrawing
-the retirement held up other writers for under 2 s. slow/many_sign_offs.py runs that.
+The service also has these known limits:
+- One retirement that outgrows a report's memory takes away a partner's whole progress, since that comes
+  in one reply.
+- The warning about parents is slow when many customers named `*`. With 90,000 of them, a report on 200
+  targets under different parents took 15 s.
+- A slow `PUT` of a retirement can be saved after a later `DELETE`, which brings it back. A slow sign-off
+  can be left on a new retirement of the same name, though it clears no target that wasn't signed for.
+- A replacement may go before its target, if another retirement takes it, and nothing says so.
+- An app that names its replacement only by `*` can be `stopped`, when it has really moved.
